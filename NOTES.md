@@ -1,0 +1,15 @@
+# Notes
+
+## Open questions
+- **Does a wildcard import in an inner scope hide a declaration in an outer one?** The spec says that the nearest enclosing declaration wins, and doesn't rank imports. Here an import counts as a declaration in its own scope, so it does, as in Rust.
+- **Does a private name hide the same name in a wildcard that the file re-exports?** Here it does only inside that file, as in JavaScript. In Rust it would hide it from importers too.
+- **Which language is indexed?** The spec doesn't say, so there's one namespace, a module is a file, and there are no qualified names.
+
+## Rules that must always hold
+1. Jump-to-definition takes me to the nearest enclosing declaration.
+2. When wildcard imports compete, I'm told that the name is ambiguous, and the index never picks one for me.
+3. Circular imports never hang a lookup.
+4. After any file is replaced or removed, every answer matches an index built from scratch, even for a lookup that failed before.
+5. The uses of a symbol are exactly the names that lead to it.
+6. Deleting the imports that are called unused never changes what a name means.
+7. A rename with no conflicts never changes what a name means.
