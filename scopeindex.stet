@@ -1,1 +1,68 @@
 // An index of declarations, scopes and imports that keeps name lookups current as files change.
+
+import ./answers { Location, QueryError, Resolution }
+import ./facts { BadParent, Scope, Span, check_nesting }
+import ./index/ids { FileId }
+import ./index/interner { Interner }
+import ./index/outline { Outline, Site }
+import ./index/resolver { BindingId, Resolver }
+
+// The names in a project's files, and what they mean.
+pub type Index { paths: Interner, names: Interner, resolver: Resolver }
+
+// Returns an index with no files.
+export fn Index.new() -> Index {
+  Index { paths: Interner(), names: Interner(), resolver: Resolver() }
+}
+
+// Adds a file, or replaces the one at that path. If it fails, the index is unchanged.
+export fn Index.set_file(edit self, path: Str, scopes: [Scope]) fails BadParent {
+  check_nesting(scopes)
+
+  file = FileId(@paths.intern(path))
+  outline = Outline(scopes, edit @names)
+  @paths.set_mentions(file, Set.of([u32(file)]))
+  @names.set_mentions(file, outline.mentioned_names())
+  @resolver.put(file, outline)
+}
+
+// Removes a file, and returns whether it was there.
+export fn Index.remove_file(edit self, path: Str) -> Bool {
+  file = @find_file(path) else return false
+  @resolver.remove(file)
+  @names.set_mentions(file, Set())
+  @paths.set_mentions(file, Set())
+  true
+}
+
+// Returns the declaration of the name that's at this offset, or that ends there.
+export fn Index.definition_at(edit self, path: Str, offset: u32) -> Resolution fails QueryError {
+  (file, site) = @site_at(path, offset)
+  declarations = @resolver.declarations(file, site)
+  @resolution(declarations)
+}
+
+fn Index.find_file(self, path: Str) -> FileId? {
+  file = FileId(try @paths.find(path))
+  if @resolver.has(file) { file } else { none }
+}
+
+fn Index.site_at(self, path: Str, offset: u32) -> (FileId, Site) fails QueryError {
+  file = @find_file(path) else fail QueryError.unknown_file
+  site = @resolver.outline(file).site_at(offset) else fail QueryError.no_name_here
+  (file, site)
+}
+
+fn Index.location(self, file: FileId, span: Span) -> Location {
+  Location { path: @paths.word(u32(file)), span }
+}
+
+fn Index.resolution(self, declarations: [BindingId]) -> Resolution {
+  var locations = declarations.map(id => @location(id.file, @resolver.binding(id).span))
+  locations.sort_by(location => location.order())
+  match locations {
+    [] => :unresolved
+    [only] => :found(only)
+    else => :ambiguous(locations)
+  }
+}

@@ -1,0 +1,27 @@
+// What the index tells its caller.
+
+import ./facts { Span }
+
+// A place in the project. Lists of them are sorted by path, and then by span.
+pub data Location { path: Text, span: Span }
+
+// What a name means.
+pub type Resolution =
+  | found(Location)
+  // These declarations compete, and none of them is nearer than the others.
+  | ambiguous(List<Location>)
+  | unresolved
+
+// Why a question has no answer.
+pub type QueryError = unknown_file | no_name_here
+
+QueryError is Shown {
+  fn text(self) -> Text {
+    match self {
+      :unknown_file => "that file isn't in the index"
+      :no_name_here => "there's no name at that position"
+    }
+  }
+}
+
+pub fn Location.order(self) -> (Str, u32, u32) { (@path[..], @span.start, @span.end) }

@@ -1,0 +1,36 @@
+// What the caller's parser reports about a file.
+
+// Where something is written. It includes `start` and not `end`, in any unit that the caller likes.
+pub data Span { start: u32, end: u32 } where start <= end
+
+// A file is a list of scopes. The first is its top level, and has no parent. Each of the others
+// gives the position of its parent in the list, which has to be earlier than its own.
+pub data Scope { parent: Size? = none, declarations: List<Declaration> = [], uses: List<Use> = [] }
+
+// A declaration is visible in the whole of its scope. For one that's only visible from some point
+// on, such as a `let`, open a new scope there.
+pub data Declaration { name: Text, span: Span }
+
+// A place where a name is used.
+pub data Use { name: Text, span: Span }
+
+// The scope at this position has a parent that it can't have, or lacks one.
+pub data BadParent { scope: Size }
+
+BadParent is Shown {
+  fn text(self) -> Text {
+    if @scope == 0 {
+      "scope 0 is the top level, so it can't have a parent"
+    } else {
+      "scope {@scope} needs an earlier scope as its parent"
+    }
+  }
+}
+
+// Fails unless the scopes form one tree.
+pub fn check_nesting(scopes: [Scope]) fails BadParent {
+  for at, scope in scopes {
+    is_nested = if scope.parent is some(parent) { parent < at } else { at == 0 }
+    if not is_nested { fail BadParent { scope: at } }
+  }
+}

@@ -1,0 +1,89 @@
+// Lets tests write their files in a toy language, whose words are separated by spaces.
+//
+//     { … }     a scope
+//     def x     a declaration
+//     x         a use
+//
+// A name can have a tag, as in `x#outer`, which only serves to point at that word. A test writes a
+// place as `path:word`.
+
+import ../answers { Location, Resolution }
+import ../facts { Declaration, Scope, Span, Use }
+import ../scopeindex { Index }
+
+pub type Workspace { pub index: Index, words: Map<Text, List<Text>> = Map() }
+
+pub fn Workspace.new(files: [(Str, Str)]) -> Workspace {
+  var workspace = Workspace { index: Index() }
+  for (path, source) in files { workspace.write(path, source) }
+  workspace
+}
+
+pub fn Workspace.write(edit self, path: Str, source: Str) {
+  words: List<Text> = source.words().map(word => copy word)
+  @index.set_file(path, parse(words))
+  @words[path] = words
+}
+
+// Returns the places of the name's declarations, or "unresolved".
+pub fn Workspace.jump(edit self, place: Str) -> Text {
+  (path, offset) = @cursor(place)
+  resolution = @index.definition_at(path, offset)
+  @describe(resolution)
+}
+
+pub fn Workspace.cursor(self, place: Str) -> (Text, u32) {
+  (path, some(word)) = place.cut(':') else panic("a place is path:word")
+  words = @words[path]
+  at = words.find_where(other => other == word) else panic("the file has no such word")
+  if words[at + 1..].any(other => other == word) { panic("tag the word to tell it from others") }
+  (path, span_of(at).start)
+}
+
+pub fn Workspace.describe(self, resolution: Resolution) -> Text {
+  match resolution {
+    :found(location) => @place(location)
+    :ambiguous(locations) => locations.map(location => @place(location)).join(" or ")
+    :unresolved => "unresolved"
+  }
+}
+
+pub fn Workspace.place(self, location: Location) -> Text {
+  "{location.path}:{@words[location.path][location.span.start / 10]}"
+}
+
+// Each word starts ten units after the one before it.
+pub fn span_of(word: Int) -> Span { Span { start: u32(10 * word), end: u32(10 * word + 5) } }
+
+fn name_of(word: Str) -> Text { word.cut('#').0 }
+
+fn parse(words: [Text]) -> List<Scope> {
+  var scopes: List<Scope> = [Scope {}], current: Size = 0, at = 0
+  while at < words.size {
+    match words[at..] {
+      ["\{", ..] => {
+        scopes.push(Scope { parent: current })
+        current = scopes.size - 1
+        at += 1
+      }
+      ["}", ..] => {
+        current = scopes[current].parent else panic("a brace closes nothing")
+        at += 1
+      }
+      ["def", name, ..] => {
+        scopes[current].declarations.push(Declaration {
+          name: name_of(name),
+          span: span_of(at + 1),
+        })
+
+        at += 2
+      }
+      else => {
+        scopes[current].uses.push(Use { name: name_of(words[at]), span: span_of(at) })
+        at += 1
+      }
+    }
+  }
+
+  scopes
+}
