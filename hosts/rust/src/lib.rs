@@ -1,0 +1,65 @@
+//! A small editor server: it parses a toy language, and leaves the names to the index.
+
+pub mod parser;
+
+use std::{collections::BTreeMap, error::Error};
+use stet_scopeindex::{Index, Location, Resolution};
+
+pub type Result<T> = std::result::Result<T, Box<dyn Error>>;
+
+/// Keeps the text of each file, and tells the index whenever one changes.
+pub struct Editor {
+    pub index: Index,
+    texts: BTreeMap<String, String>,
+}
+
+impl Editor {
+    pub fn new() -> Result<Self> {
+        Ok(Editor { index: Index::new()?, texts: BTreeMap::new() })
+    }
+
+    pub fn write(&mut self, path: &str, text: &str) -> Result<()> {
+        self.index.set_file(path, &parser::parse(text))?;
+        self.texts.insert(path.into(), text.into());
+        Ok(())
+    }
+
+    pub fn remove(&mut self, path: &str) -> Result<()> {
+        self.index.remove_file(path)?;
+        self.texts.remove(path);
+        Ok(())
+    }
+
+    /// Says where the last `word` in a file is declared.
+    pub fn jump(&mut self, path: &str, word: &str) -> Result<String> {
+        let resolution = self.index.definition_at(path, self.cursor(path, word)?)?;
+        Ok(self.describe(&resolution))
+    }
+
+    /// Returns the offset of the last `word` in a file.
+    fn cursor(&self, path: &str, word: &str) -> Result<u32> {
+        let text = self.texts.get(path).ok_or("no such file")?;
+        let (_, span) =
+            parser::words(text).rfind(|(other, _)| *other == word).ok_or("no such word")?;
+        Ok(span.start)
+    }
+
+    /// Writes a location as path:line:column.
+    fn place(&self, location: &Location) -> String {
+        let before = &self.texts[&location.path][..location.span.start as usize];
+        let column = before.chars().rev().take_while(|&c| c != '\n').count() + 1;
+        format!("{}:{}:{column}", location.path, before.matches('\n').count() + 1)
+    }
+
+    fn describe(&self, resolution: &Resolution) -> String {
+        match resolution {
+            Resolution::Found(location) => self.place(location),
+            Resolution::Ambiguous(locations) => locations
+                .iter()
+                .map(|location| self.place(location))
+                .collect::<Vec<_>>()
+                .join(" or "),
+            Resolution::Unresolved => "unresolved".into(),
+        }
+    }
+}

@@ -1,0 +1,29 @@
+use editor::{Editor, Result};
+use stet_scopeindex::{stet, BadParent, Index, QueryError, Scope, Span, Use};
+
+#[test]
+fn a_jump_keeps_up_with_typing() -> Result<()> {
+    let mut editor = Editor::new()?;
+    editor.write("main", "def größe\n{ größe")?;
+    assert_eq!(editor.jump("main", "größe")?, "main:1:5");
+    editor.write("main", "def größe\n{ def größe größe }")?;
+    assert_eq!(editor.jump("main", "größe")?, "main:2:7");
+    Ok(())
+}
+
+#[test]
+fn mistakes_arrive_as_typed_errors_and_leave_the_index_usable() -> Result<()> {
+    let mut index = Index::new()?;
+    let orphan = index.set_file("a", &[Scope::with_defaults(), Scope::with_defaults()]);
+    assert!(matches!(orphan, Err(stet::Error::Failed(BadParent { scope: 1 }))));
+
+    let uses = vec![Use { name: "x".into(), span: Span { start: 2, end: 1 } }];
+    let backward = index.set_file("a", &[Scope { uses, ..Scope::with_defaults() }]);
+    assert!(matches!(backward, Err(stet::Error::Call(_))));
+
+    assert!(matches!(
+        index.definition_at("a", 0),
+        Err(stet::Error::Failed(QueryError::UnknownFile))
+    ));
+    Ok(())
+}

@@ -1,0 +1,7 @@
+#!/bin/sh
+# Builds the library as a Rust crate, and runs the Rust caller's tests. It runs in the package's folder.
+set -eu
+
+stet build --lib rust scopeindex.stet -o dist/rust
+export CARGO_TARGET_DIR=tmp/cargo
+cargo test --offline --quiet --manifest-path hosts/rust/Cargo.toml
