@@ -5,11 +5,30 @@ pub data Span { start: u32, end: u32 } where start <= end
 
 // A file is a list of scopes. The first is its top level, and has no parent. Each of the others
 // gives the position of its parent in the list, which has to be earlier than its own.
-pub data Scope { parent: Size? = none, declarations: List<Declaration> = [], uses: List<Use> = [] }
+pub data Scope {
+  parent: Size? = none,
+  declarations: List<Declaration> = [],
+  imports: List<Import> = [],
+  uses: List<Use> = [],
+}
 
 // A declaration is visible in the whole of its scope. For one that's only visible from some point
-// on, such as a `let`, open a new scope there.
-pub data Declaration { name: Text, span: Span }
+// on, such as a `let`, open a new scope there. Other files can import it if it's exported and at
+// the top level.
+pub data Declaration { name: Text, span: Span, is_exported: Bool = false }
+
+// Brings in a name that the file at `path` exports. `span` is where that name is written. If the
+// import is exported and at the top level, it's a re-export.
+pub data Import {
+  path: Text,
+  name: Text,
+  span: Span,
+  alias: Alias? = none,
+  is_exported: Bool = false,
+}
+
+// The `y` in `import x as y`.
+pub data Alias { name: Text, span: Span }
 
 // A place where a name is used.
 pub data Use { name: Text, span: Span }

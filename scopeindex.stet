@@ -20,8 +20,13 @@ export fn Index.set_file(edit self, path: Str, scopes: [Scope]) fails BadParent 
   check_nesting(scopes)
 
   file = FileId(@paths.intern(path))
-  outline = Outline(scopes, edit @names)
-  @paths.set_mentions(file, Set.of([u32(file)]))
+  outline = Outline(scopes, edit @paths, edit @names)
+
+  // An imported path keeps its number while its file is missing, so the import works once it's
+  // added.
+  var paths = outline.imported_files()
+  paths.add(u32(file))
+  @paths.set_mentions(file, paths)
   @names.set_mentions(file, outline.mentioned_names())
   @resolver.put(file, outline)
 }

@@ -3,17 +3,22 @@
 
 import ../facts
 import ../facts { Span }
-import ./ids { Name }
+import ./ids { FileId, Name }
 import ./interner { Interner }
 
-// Gives a name a meaning in a scope.
+// A declaration or a named import, either of which gives a name a meaning in a scope.
 pub data Binding {
   name: Name,
   span: Span,
   scope: u32,
+  is_exported: Bool,
+  source: Source? = none,  // A declaration has none.
   // The previous binding of this name in the same scope, or else the nearest one in an outer scope.
   previous: u32? = none,
 }
+
+// What an import asks for. Without an alias, its name and span are also the binding's.
+pub data Source { file: FileId, name: Name, span: Span, has_alias: Bool }
 
 pub data Use {
   name: Name,
@@ -27,31 +32,55 @@ pub data Use {
 data Scope { parent: u32?, bindings: Run, uses: Run }
 data Run { start: u32, end: u32 }
 
-// A place where a name is written, by its position in one of the outline's lists.
-pub type Site = use(u32) | binding(u32)
+// A place where a name is written, by its position in one of the outline's lists. An import
+// is both a binding and a source.
+pub type Site = use(u32) | source(u32) | binding(u32)
 
 pub type Outline {
   scopes: List<Scope> = [],
   pub readonly bindings: List<Binding> = [],
   pub readonly uses: List<Use> = [],
+  pub readonly exported: Map<Name, List<u32>> = Map(),
 }
 
 // The scopes have passed `check_nesting`.
-pub fn Outline.new(scopes: [facts.Scope], edit names: Interner) -> Outline {
+pub fn Outline.new(scopes: [facts.Scope], edit paths: Interner, edit names: Interner) -> Outline {
   var outline = Outline {}
-  for scope in scopes { outline.add_scope(scope, edit names) }
+  for scope in scopes { outline.add_scope(scope, edit paths, edit names) }
   outline.link()
+  outline.list_exports()
   outline
 }
 
-fn Outline.add_scope(edit self, given: facts.Scope, edit names: Interner) {
+fn Outline.add_scope(edit self, given: facts.Scope, edit paths: Interner, edit names: Interner) {
   scope = u32(@scopes.size)
+  is_top = scope == 0
   first_binding = u32(@bindings.size)
   first_use = u32(@uses.size)
 
   for declaration in given.declarations {
-    name = Name(names.intern(declaration.name))
-    @bindings.push(Binding { name, span: declaration.span, scope })
+    @bindings.push(Binding {
+      name: Name(names.intern(declaration.name)),
+      span: declaration.span,
+      scope,
+      is_exported: is_top and declaration.is_exported,
+    })
+  }
+
+  for named in given.imports {
+    source = Source {
+      file: FileId(paths.intern(named.path)),
+      name: Name(names.intern(named.name)),
+      span: named.span,
+      has_alias: named.alias is not none,
+    }
+
+    (name, span) = match named.alias {
+      some(alias) => (Name(names.intern(alias.name)), alias.span)
+      none => (source.name, source.span)
+    }
+
+    @bindings.push(Binding { name, span, scope, is_exported: is_top and named.is_exported, source })
   }
 
   for use in given.uses {
@@ -63,6 +92,12 @@ fn Outline.add_scope(edit self, given: facts.Scope, edit names: Interner) {
     bindings: Run { start: first_binding, end: u32(@bindings.size) },
     uses: Run { start: first_use, end: u32(@uses.size) },
   })
+}
+
+fn Outline.list_exports(edit self) {
+  for at, binding in @bindings {
+    if binding.is_exported { @exported.get_or_insert(binding.name, []).push(u32(at)) }
+  }
 }
 
 type Visit = enter(u32) | leave(u32)
@@ -124,9 +159,14 @@ pub fn Outline.nearest_bindings(self, use: Use) -> List<u32> {
   found
 }
 
+pub fn Outline.source(self, at: u32) -> Source {
+  @bindings[at].source else panic("only an import is a source site")
+}
+
 pub fn Outline.span(self, site: Site) -> Span {
   match site {
     :use(at) => @uses[at].span
+    :source(at) => @source(at).span
     :binding(at) => @bindings[at].span
   }
 }
@@ -140,6 +180,10 @@ pub fn Outline.site_at(self, offset: u32) -> Site? {
   }
 
   for at, binding in @bindings {
+    if binding.source is some(source) and touches(source.span, offset) {
+      touched.push(:source(u32(at)))
+    }
+
     if touches(binding.span, offset) { touched.push(:binding(u32(at))) }
   }
 
@@ -153,7 +197,20 @@ fn touches(span: Span, offset: u32) -> Bool { span.start <= offset <= span.end }
 
 pub fn Outline.mentioned_names(self) -> Set<u32> {
   var names = Set<u32>()
-  for binding in @bindings { names.add(u32(binding.name)) }
+  for binding in @bindings {
+    names.add(u32(binding.name))
+    if binding.source is some(source) { names.add(u32(source.name)) }
+  }
+
   for use in @uses { names.add(u32(use.name)) }
   names
+}
+
+pub fn Outline.imported_files(self) -> Set<u32> {
+  var files = Set<u32>()
+  for binding in @bindings {
+    if binding.source is some(source) { files.add(u32(source.file)) }
+  }
+
+  files
 }

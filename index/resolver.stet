@@ -1,6 +1,6 @@
 // Holds every file's outline, and works out which declarations a name leads to.
 
-import ./ids { FileId }
+import ./ids { FileId, Name }
 import ./outline { Binding, Outline, Site }
 
 pub data BindingId { file: FileId, at: u32 }
@@ -23,9 +23,38 @@ pub fn Resolver.binding(self, id: BindingId) -> Binding { @outlines[id.file].bin
 
 // Returns the declarations that a site may mean. There are several if it's ambiguous.
 pub fn Resolver.declarations(self, file: FileId, site: Site) -> List<BindingId> {
+  @follow(@first_bindings(file, site))
+}
+
+// Returns the bindings that give a site its meaning, before any named import is followed.
+fn Resolver.first_bindings(self, file: FileId, site: Site) -> List<BindingId> {
   outline = @outlines[file]
   match site {
     :use(use) => outline.nearest_bindings(outline.uses[use]).map(at => BindingId { file, at })
+    :source(at) => @importable(outline.source(at).file, outline.source(at).name)
     :binding(at) => [BindingId { file, at }]
   }
+}
+
+// Returns the bindings that someone gets by importing a name from a file.
+fn Resolver.importable(self, file: FileId, name: Name) -> List<BindingId> {
+  outline = @outlines.get(file) else return []
+  exported = outline.exported.get(name) else return []
+  exported.map(at => BindingId { file, at })
+}
+
+// Follows named imports to their declarations. Each binding is visited once, so a cycle ends.
+fn Resolver.follow(self, first: [BindingId]) -> List<BindingId> {
+  var seen = Set.of(first), ends = List<BindingId>(), next = 0
+  while next < seen.size {
+    id = seen.key_at(next)
+    next += 1
+    if @binding(id).source is some(source) {
+      seen.extend(@importable(source.file, source.name))
+    } else {
+      ends.push(id)
+    }
+  }
+
+  ends
 }

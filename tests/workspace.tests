@@ -1,14 +1,17 @@
 // Lets tests write their files in a toy language, whose words are separated by spaces.
 //
-//     { … }     a scope
-//     def x     a declaration
-//     x         a use
+//     { … }                a scope
+//     def x                a declaration
+//     from a x             an import from the file a
+//     from a x as y        one with an alias
+//     pub …                exports the declaration or import that follows
+//     x                    a use
 //
 // A name can have a tag, as in `x#outer`, which only serves to point at that word. A test writes a
 // place as `path:word`.
 
 import ../answers { Location, Resolution }
-import ../facts { Declaration, Scope, Span, Use }
+import ../facts { Alias, Declaration, Import, Scope, Span, Use }
 import ../scopeindex { Index }
 
 pub type Workspace { pub index: Index, words: Map<Text, List<Text>> = Map() }
@@ -60,30 +63,43 @@ fn name_of(word: Str) -> Text { word.cut('#').0 }
 fn parse(words: [Text]) -> List<Scope> {
   var scopes: List<Scope> = [Scope {}], current: Size = 0, at = 0
   while at < words.size {
-    match words[at..] {
-      ["\{", ..] => {
-        scopes.push(Scope { parent: current })
-        current = scopes.size - 1
-        at += 1
-      }
-      ["}", ..] => {
-        current = scopes[current].parent else panic("a brace closes nothing")
-        at += 1
-      }
-      ["def", name, ..] => {
-        scopes[current].declarations.push(Declaration {
-          name: name_of(name),
-          span: span_of(at + 1),
-        })
-
-        at += 2
-      }
-      else => {
-        scopes[current].uses.push(Use { name: name_of(words[at]), span: span_of(at) })
-        at += 1
-      }
+    if words[at] == "\{" {
+      scopes.push(Scope { parent: current })
+      current = scopes.size - 1
+      at += 1
+    } else if words[at] == "}" {
+      current = scopes[current].parent else panic("a brace closes nothing")
+      at += 1
+    } else {
+      is_exported = words[at] == "pub"
+      at = parse_item(words, at + Int(is_exported), is_exported, edit scopes[current])
     }
   }
 
   scopes
+}
+
+// Returns where the item ends.
+fn parse_item(words: [Text], at: Int, is_exported: Bool, edit scope: Scope) -> Int {
+  match words[at..] {
+    ["def", name, ..] => {
+      span = span_of(at + 1)
+      scope.declarations.push(Declaration { name: name_of(name), span, is_exported })
+      at + 2
+    }
+    ["from", path, name, "as", alias_word, ..] => {
+      span = span_of(at + 2)
+      alias = Alias { name: name_of(alias_word), span: span_of(at + 4) }
+      scope.imports.push(Import { path, name: name_of(name), span, alias, is_exported })
+      at + 5
+    }
+    ["from", path, name, ..] => {
+      scope.imports.push(Import { path, name: name_of(name), span: span_of(at + 2), is_exported })
+      at + 3
+    }
+    else => {
+      scope.uses.push(Use { name: name_of(words[at]), span: span_of(at) })
+      at + 1
+    }
+  }
 }

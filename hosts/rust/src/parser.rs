@@ -1,14 +1,17 @@
 //! Parses a toy language, whose words are separated by whitespace.
 //!
 //! ```text
-//! { … }     a scope
-//! def x     a declaration
-//! x         a use
+//! { … }            a scope
+//! def x            a declaration
+//! from a x         an import from the file a
+//! from a x as y    one with an alias
+//! pub …            exports the declaration or import that follows
+//! x                a use
 //! ```
 //!
 //! Any text parses, since a file is seldom complete while someone types in it.
 
-use stet_scopeindex::{Declaration, Scope, Span, Use};
+use stet_scopeindex::{Alias, Declaration, Import, Scope, Span, Use};
 
 /// Returns each word, with its span in bytes.
 pub fn words(text: &str) -> impl DoubleEndedIterator<Item = (&str, Span)> {
@@ -36,16 +39,41 @@ pub fn parse(text: &str) -> Vec<Scope> {
                 current = scopes[current].parent.unwrap_or(0);
                 after
             }
-            [("def", _), (name, span), after @ ..] => {
-                scopes[current]
-                    .declarations
-                    .push(Declaration { name: name.to_string(), span: *span });
-                after
-            }
-            [(name, span), after @ ..] => {
-                scopes[current].uses.push(Use { name: name.to_string(), span: *span });
-                after
-            }
+            [("pub", _), item @ ..] => parse_item(item, true, &mut scopes[current]),
+            item => parse_item(item, false, &mut scopes[current]),
         };
+    }
+}
+
+type Words<'a> = &'a [(&'a str, Span)];
+
+/// Adds the item that the words begin with to the scope, and returns the words after it.
+fn parse_item<'a>(words: Words<'a>, is_exported: bool, scope: &mut Scope) -> Words<'a> {
+    match *words {
+        [] => words,
+        [("def", _), (name, span), ref after @ ..] => {
+            scope.declarations.push(Declaration { name: name.into(), span, is_exported });
+            after
+        }
+        [("from", _), (path, _), (name, span), ref after @ ..] => {
+            let (alias, after) = match *after {
+                [("as", _), (name, span), ref after @ ..] => {
+                    (Some(Alias { name: name.into(), span }), after)
+                }
+                _ => (None, after),
+            };
+            scope.imports.push(Import {
+                path: path.into(),
+                name: name.into(),
+                span,
+                alias,
+                is_exported,
+            });
+            after
+        }
+        [(name, span), ref after @ ..] => {
+            scope.uses.push(Use { name: name.into(), span });
+            after
+        }
     }
 }

@@ -27,3 +27,15 @@ fn mistakes_arrive_as_typed_errors_and_leave_the_index_usable() -> Result<()> {
     ));
     Ok(())
 }
+
+#[test]
+fn an_import_follows_its_file_as_it_comes_and_goes() -> Result<()> {
+    let mut editor = Editor::new()?;
+    editor.write("main", "from shapes area as size\nsize")?;
+    assert_eq!(editor.jump("main", "size")?, "unresolved");
+    editor.write("shapes", "pub def area")?;
+    assert_eq!(editor.jump("main", "size")?, "shapes:1:9");
+    editor.remove("shapes")?;
+    assert_eq!(editor.jump("main", "size")?, "unresolved");
+    Ok(())
+}

@@ -1,0 +1,55 @@
+import ./workspace { Workspace }
+
+test "an import leads through re-exports and aliases" {
+  var project = Workspace([
+    ("a", "pub def x"),
+    ("b", "pub from a x as y"),
+    ("c", "pub from b y"),
+    ("d", "from c y as z#alias z#use x"),
+  ])
+
+  expect project.jump(each("d:z#use", "d:z#alias", "d:y", "c:y", "b:x")) == "a:x"
+  expect project.jump("d:x") == "unresolved"
+}
+
+test "only what's exported at the top level can be imported" {
+  source = each("def x", "from a x", `{ pub def x }`, `{ pub from a x }`)
+  var project = Workspace([("a", "pub def x"), ("b", source), ("c", "from b x")])
+  expect project.jump("c:x") == "unresolved"
+}
+
+test "an import hides outer declarations, even if it's broken" {
+  var project =
+    Workspace([("a", "pub def x"), ("b", `def x def y { from a x from a y x#use y#use }`)])
+
+  expect project.jump("b:x#use") == "a:x"
+  expect project.jump("b:y#use") == "unresolved"
+}
+
+test "an import competes with a declaration in its scope, but not with itself" {
+  var project = Workspace([
+    ("a", "pub def x"),
+    ("b", "from a x def x#own x#use"),
+    ("c", "from a x from a x x#use"),
+  ])
+
+  expect project.jump("b:x#use") == "a:x or b:x#own"
+  expect project.jump("c:x#use") == "a:x"
+}
+
+test "a circle of named imports is unresolved until it has a declaration" {
+  var project = Workspace([("a", "pub from b y as x"), ("b", "pub from a x as y")])
+  expect project.jump("a:x") == "unresolved"
+  project.write("b", "pub from a x as y pub def y#own")
+  expect project.jump("a:x") == "b:y#own"
+}
+
+test "a removed file's importers don't find the next file that's added" {
+  var project = Workspace([("a", "pub def x"), ("b", "from a x")])
+  expect project.index.remove_file("a")
+  project.write("c", "pub def x")
+  expect project.jump("b:x") == "unresolved"
+  expect project.jump("a:x") fails :unknown_file
+  project.write("a", "pub def x#back")
+  expect project.jump("b:x") == "a:x#back"
+}
