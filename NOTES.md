@@ -13,3 +13,7 @@
 5. The uses of a symbol are exactly the names that lead to it.
 6. Deleting the imports that are called unused never changes what a name means.
 7. A rename with no conflicts never changes what a name means.
+
+## Other rules that a user would notice
+- A named import that leads nowhere still hides outer declarations of its name, even when it arrives through a wildcard. If it competes with a real declaration, that one is the answer.
+- Where spans overlap, a cursor picks the narrowest, and then a use before an import or a declaration.

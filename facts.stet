@@ -9,6 +9,7 @@ pub data Scope {
   parent: Size? = none,
   declarations: List<Declaration> = [],
   imports: List<Import> = [],
+  wildcards: List<Wildcard> = [],
   uses: List<Use> = [],
 }
 
@@ -29,6 +30,10 @@ pub data Import {
 
 // The `y` in `import x as y`.
 pub data Alias { name: Text, span: Span }
+
+// Brings in every name that the file at `path` exports, apart from those that its own scope
+// declares or imports by name. If it's exported and at the top level, it re-exports them.
+pub data Wildcard { path: Text, span: Span, is_exported: Bool = false }
 
 // A place where a name is used.
 pub data Use { name: Text, span: Span }

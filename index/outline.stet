@@ -3,6 +3,7 @@
 
 import ../facts
 import ../facts { Span }
+import ./exports { Interface }
 import ./ids { FileId, Name }
 import ./interner { Interner }
 
@@ -20,6 +21,8 @@ pub data Binding {
 // What an import asks for. Without an alias, its name and span are also the binding's.
 pub data Source { file: FileId, name: Name, span: Span, has_alias: Bool }
 
+pub data Wildcard { file: FileId, span: Span, is_exported: Bool }
+
 pub data Use {
   name: Name,
   span: Span,
@@ -28,9 +31,17 @@ pub data Use {
   nearest: u32? = none,
 }
 
-// A scope's bindings and uses are next to each other in the outline's lists.
-data Scope { parent: u32?, bindings: Run, uses: Run }
-data Run { start: u32, end: u32 }
+// A scope's bindings, wildcards and uses are next to each other in the outline's lists.
+data Scope {
+  parent: u32?,
+  bindings: Run,
+  wildcards: Run,
+  uses: Run,
+  // This scope if it has wildcards, or else the nearest one around it that does.
+  wildcard_scope: u32?,
+}
+
+pub data Run { start: u32, end: u32 }
 
 // A place where a name is written, by its position in one of the outline's lists. An import
 // is both a binding and a source.
@@ -39,6 +50,7 @@ pub type Site = use(u32) | source(u32) | binding(u32)
 pub type Outline {
   scopes: List<Scope> = [],
   pub readonly bindings: List<Binding> = [],
+  pub readonly wildcards: List<Wildcard> = [],
   pub readonly uses: List<Use> = [],
   pub readonly exported: Map<Name, List<u32>> = Map(),
 }
@@ -56,6 +68,7 @@ fn Outline.add_scope(edit self, given: facts.Scope, edit paths: Interner, edit n
   scope = u32(@scopes.size)
   is_top = scope == 0
   first_binding = u32(@bindings.size)
+  first_wildcard = u32(@wildcards.size)
   first_use = u32(@uses.size)
 
   for declaration in given.declarations {
@@ -83,16 +96,29 @@ fn Outline.add_scope(edit self, given: facts.Scope, edit paths: Interner, edit n
     @bindings.push(Binding { name, span, scope, is_exported: is_top and named.is_exported, source })
   }
 
+  for wildcard in given.wildcards {
+    @wildcards.push(Wildcard {
+      file: FileId(paths.intern(wildcard.path)),
+      span: wildcard.span,
+      is_exported: is_top and wildcard.is_exported,
+    })
+  }
+
   for use in given.uses {
     @uses.push(Use { name: Name(names.intern(use.name)), span: use.span, scope })
   }
 
+  parent = given.parent.map(at => u32(at))
   @scopes.push(Scope {
-    parent: given.parent.map(parent => u32(parent)),
+    parent,
     bindings: Run { start: first_binding, end: u32(@bindings.size) },
+    wildcards: Run { start: first_wildcard, end: u32(@wildcards.size) },
     uses: Run { start: first_use, end: u32(@uses.size) },
+    wildcard_scope: if given.wildcards.is_empty() { @wildcard_scope(parent) } else { scope },
   })
 }
+
+fn Outline.wildcard_scope(self, scope: u32?) -> u32? { @scopes[try scope].wildcard_scope }
 
 fn Outline.list_exports(edit self) {
   for at, binding in @bindings {
@@ -159,6 +185,27 @@ pub fn Outline.nearest_bindings(self, use: Use) -> List<u32> {
   found
 }
 
+// Returns the wildcards of each scope that's nearer to the use than its nearest binding, from the
+// inside out.
+pub fn Outline.nearer_wildcards(self, use: Use) -> List<Run> {
+  var runs = List<Run>(), next = @wildcard_scope(use.scope)
+  while next is some(scope) {
+    // Both scopes enclose the use, so the one that's earlier in the list is the outer one.
+    if use.nearest is some(nearest) and scope <= @bindings[nearest].scope { break }
+    runs.push(@scopes[scope].wildcards)
+    next = @wildcard_scope(@scopes[scope].parent)
+  }
+
+  runs
+}
+
+pub fn Outline.interface(self) -> Interface {
+  Interface {
+    names: Set.of(@exported.keys()),
+    wildcards: @wildcards.filter(wildcard => wildcard.is_exported).map(wildcard => wildcard.file),
+  }
+}
+
 pub fn Outline.source(self, at: u32) -> Source {
   @bindings[at].source else panic("only an import is a source site")
 }
@@ -207,7 +254,7 @@ pub fn Outline.mentioned_names(self) -> Set<u32> {
 }
 
 pub fn Outline.imported_files(self) -> Set<u32> {
-  var files = Set<u32>()
+  var files = Set.of(@wildcards.map(wildcard => u32(wildcard.file)))
   for binding in @bindings {
     if binding.source is some(source) { files.add(u32(source.file)) }
   }

@@ -1,19 +1,24 @@
 // Holds every file's outline, and works out which declarations a name leads to.
 
+import ./exports { Exports, Interface }
 import ./ids { FileId, Name }
-import ./outline { Binding, Outline, Site }
+import ./outline { Binding, Outline, Site, Use }
 
 pub data BindingId { file: FileId, at: u32 }
 
-pub type Resolver { outlines: Map<FileId, Frozen<Outline>> = Map() }
+pub type Resolver { outlines: Map<FileId, Frozen<Outline>> = Map(), exports: Exports = Exports() }
 
 pub fn Resolver.new() -> Resolver { Resolver {} }
 
 pub fn Resolver.put(edit self, file: FileId, take outline: Outline) {
+  @exports.set(file, outline.interface())
   @outlines[file] = Frozen.of(outline)
 }
 
-pub fn Resolver.remove(edit self, file: FileId) { @outlines.swap_remove(file) }
+pub fn Resolver.remove(edit self, file: FileId) {
+  @exports.set(file, Interface {})
+  @outlines.swap_remove(file)
+}
 
 pub fn Resolver.has(self, file: FileId) -> Bool { @outlines.has(file) }
 
@@ -30,17 +35,35 @@ pub fn Resolver.declarations(self, file: FileId, site: Site) -> List<BindingId> 
 fn Resolver.first_bindings(self, file: FileId, site: Site) -> List<BindingId> {
   outline = @outlines[file]
   match site {
-    :use(use) => outline.nearest_bindings(outline.uses[use]).map(at => BindingId { file, at })
+    :use(use) => @visible_bindings(file, outline.uses[use])
     :source(at) => @importable(outline.source(at).file, outline.source(at).name)
     :binding(at) => [BindingId { file, at }]
   }
 }
 
+// The nearest scope that has the name supplies it, by its own bindings or else by its wildcards.
+fn Resolver.visible_bindings(self, file: FileId, use: Use) -> List<BindingId> {
+  outline = @outlines[file]
+  for run in outline.nearer_wildcards(use) {
+    var bindings = List<BindingId>()
+    for wildcard in outline.wildcards[run.start..run.end] {
+      bindings.append(@importable(wildcard.file, use.name))
+    }
+
+    if not bindings.is_empty() { return bindings }
+  }
+
+  outline.nearest_bindings(use).map(at => BindingId { file, at })
+}
+
 // Returns the bindings that someone gets by importing a name from a file.
 fn Resolver.importable(self, file: FileId, name: Name) -> List<BindingId> {
-  outline = @outlines.get(file) else return []
-  exported = outline.exported.get(name) else return []
-  exported.map(at => BindingId { file, at })
+  var bindings = List<BindingId>()
+  for supplier in @exports.suppliers(file, name) {
+    for at in @outlines[supplier].exported[name] { bindings.push(BindingId { file: supplier, at }) }
+  }
+
+  bindings
 }
 
 // Follows named imports to their declarations. Each binding is visited once, so a cycle ends.

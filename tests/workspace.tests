@@ -4,6 +4,7 @@
 //     def x                a declaration
 //     from a x             an import from the file a
 //     from a x as y        one with an alias
+//     from a *             a wildcard import
 //     pub …                exports the declaration or import that follows
 //     x                    a use
 //
@@ -11,7 +12,7 @@
 // place as `path:word`.
 
 import ../answers { Location, Resolution }
-import ../facts { Alias, Declaration, Import, Scope, Span, Use }
+import ../facts { Alias, Declaration, Import, Scope, Span, Use, Wildcard }
 import ../scopeindex { Index }
 
 pub type Workspace { pub index: Index, words: Map<Text, List<Text>> = Map() }
@@ -86,6 +87,10 @@ fn parse_item(words: [Text], at: Int, is_exported: Bool, edit scope: Scope) -> I
       span = span_of(at + 1)
       scope.declarations.push(Declaration { name: name_of(name), span, is_exported })
       at + 2
+    }
+    ["from", path, star, ..] if name_of(star) == "*" => {
+      scope.wildcards.push(Wildcard { path, span: span_of(at + 2), is_exported })
+      at + 3
     }
     ["from", path, name, "as", alias_word, ..] => {
       span = span_of(at + 2)

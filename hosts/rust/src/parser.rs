@@ -5,13 +5,14 @@
 //! def x            a declaration
 //! from a x         an import from the file a
 //! from a x as y    one with an alias
+//! from a *         a wildcard import
 //! pub …            exports the declaration or import that follows
 //! x                a use
 //! ```
 //!
 //! Any text parses, since a file is seldom complete while someone types in it.
 
-use stet_scopeindex::{Alias, Declaration, Import, Scope, Span, Use};
+use stet_scopeindex::{Alias, Declaration, Import, Scope, Span, Use, Wildcard};
 
 /// Returns each word, with its span in bytes.
 pub fn words(text: &str) -> impl DoubleEndedIterator<Item = (&str, Span)> {
@@ -53,6 +54,10 @@ fn parse_item<'a>(words: Words<'a>, is_exported: bool, scope: &mut Scope) -> Wor
         [] => words,
         [("def", _), (name, span), ref after @ ..] => {
             scope.declarations.push(Declaration { name: name.into(), span, is_exported });
+            after
+        }
+        [("from", _), (path, _), ("*", span), ref after @ ..] => {
+            scope.wildcards.push(Wildcard { path: path.into(), span, is_exported });
             after
         }
         [("from", _), (path, _), (name, span), ref after @ ..] => {

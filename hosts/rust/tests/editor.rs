@@ -39,3 +39,15 @@ fn an_import_follows_its_file_as_it_comes_and_goes() -> Result<()> {
     assert_eq!(editor.jump("main", "size")?, "unresolved");
     Ok(())
 }
+
+#[test]
+fn wildcards_compete_even_in_a_circle() -> Result<()> {
+    let mut editor = Editor::new()?;
+    editor.write("main", "from b * from a * draw")?;
+    editor.write("a", "pub from b *\npub def draw")?;
+    editor.write("b", "pub from a *")?;
+    assert_eq!(editor.jump("main", "draw")?, "a:2:9");
+    editor.write("b", "pub from a *\npub def draw")?;
+    assert_eq!(editor.jump("main", "draw")?, "a:2:9 or b:2:9");
+    Ok(())
+}
