@@ -61,7 +61,7 @@ pub fn span_of(word: Int) -> Span { Span { start: u32(10 * word), end: u32(10 * 
 
 fn name_of(word: Str) -> Text { word.cut('#').0 }
 
-fn parse(words: [Text]) -> List<Scope> {
+pub fn parse(words: [Text]) -> List<Scope> {
   var scopes: List<Scope> = [Scope {}], current: Size = 0, at = 0
   while at < words.size {
     if words[at] == "\{" {

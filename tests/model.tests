@@ -1,0 +1,105 @@
+// A slow, plain version of the index, which works out every answer afresh from the caller's facts.
+// It shares none of the index's code.
+
+import ../answers { Location, Resolution }
+import ../facts { Scope }
+
+pub data Model { files: Map<Text, List<Scope>> = Map() }
+
+pub type Role = declaration | use | import_source | alias
+
+// A name as it's written in a file, with the declarations that it leads to.
+pub data Word { location: Location, name: Text, role: Role, meanings: List<Location> }
+
+// The (path, name) pairs that are being imported further up the call stack.
+type Trail = List<(Text, Text)>
+
+pub fn Model.words(self) -> List<Word> {
+  var words = List<Word>()
+  for path, scopes in @files {
+    for at, scope in scopes {
+      for declaration in scope.declarations {
+        location = Location { path, span: declaration.span }
+        words.push(word(location, declaration.name, :declaration, [location]))
+      }
+
+      for named in scope.imports {
+        meanings = @imported(named.path, named.name, []) else []
+        words.push(word(Location { path, span: named.span }, named.name, :import_source, meanings))
+        if named.alias is some(alias) {
+          words.push(word(Location { path, span: alias.span }, alias.name, :alias, meanings))
+        }
+      }
+
+      for use in scope.uses {
+        meanings = if @deciding_scope(path, at, use.name) is some(deciding) {
+          @in_scope(path, scopes[deciding], use.name, false, []) else []
+        } else {
+          []
+        }
+
+        words.push(word(Location { path, span: use.span }, use.name, :use, meanings))
+      }
+    }
+  }
+
+  words.sorted_by(each_word => (each_word.location.path[..], each_word.location.span.start))
+}
+
+fn word(location: Location, name: Str, role: Role, found: [Location]) -> Word {
+  var meanings = found.sorted_by(meaning => (meaning.path[..], meaning.span.start))
+  meanings.dedup()
+  Word { location, name, role, meanings }
+}
+
+pub fn Word.resolution(self) -> Resolution {
+  if @meanings.size > 1 { return :ambiguous(@meanings) }
+  if @meanings.first() is some(only) { :found(only) } else { :unresolved }
+}
+
+// Returns the nearest scope, from this one outward, that has the name.
+fn Model.deciding_scope(self, path: Str, at: Size, name: Str) -> Size? {
+  scope = @files[path][at]
+  if @in_scope(path, scope, name, false, []) is not none { return at }
+  @deciding_scope(path, try scope.parent, name)
+}
+
+// Returns none if the file doesn't export the name, and an empty list if that leads nowhere.
+fn Model.imported(self, path: Str, name: Str, trail: Trail) -> List<Location>? {
+  top = try (try @files.get(path)).first()
+  step: (Text, Text) = (path, name)
+  if trail.has(step) { return none }
+  @in_scope(path, top, name, true, trail + [step])
+}
+
+fn Model.in_scope(
+  self,
+  path: Str,
+  scope: Scope,
+  name: Str,
+  is_from_outside: Bool,
+  trail: Trail,
+) -> List<Location>? {
+  var found = List<List<Location>>()
+  for declaration in scope.declarations {
+    if declaration.name == name and (declaration.is_exported or not is_from_outside) {
+      found.push([Location { path, span: declaration.span }])
+    }
+  }
+
+  for named in scope.imports {
+    local_name = if named.alias is some(alias) { alias.name } else { named.name }
+    if local_name == name and (named.is_exported or not is_from_outside) {
+      found.push(@imported(named.path, named.name, trail) else [])
+    }
+  }
+
+  if found.is_empty() {
+    for wildcard in scope.wildcards {
+      if is_from_outside and not wildcard.is_exported { continue }
+      if @imported(wildcard.path, name, trail) is some(locations) { found.push(locations) }
+    }
+  }
+
+  if found.is_empty() { none } else { found.flat_map(locations => locations) }
+}

@@ -1,0 +1,54 @@
+// Makes random edits to an index and to the model. With so few paths and names, most projects have
+// shadowing, competing wildcards, circles and missing files.
+
+import random
+import ../scopeindex { Index }
+import ./model { Model }
+import ./workspace { parse }
+
+pub const paths: List<Text> = ["a", "b", "c", "d"]
+pub const names: List<Text> = ["x", "y", "z"]
+
+pub data Session { index: Index, model: Model, rng: random.Rng }
+
+pub fn Session.new(seed: u64) -> Session {
+  Session { index: Index(), model: Model {}, rng: random.new(seed) }
+}
+
+// Adds, replaces or removes one file.
+pub fn Session.change(edit self) {
+  path = @pick(paths)
+  if @rng.below(6) == 0 {
+    was_there = @model.files.swap_remove(path) is not none
+    expect @index.remove_file(path) == was_there
+  } else {
+    scopes = parse(@source().words().map(word => copy word))
+    @index.set_file(path, scopes)
+    @model.files[path] = scopes
+  }
+}
+
+fn Session.pick(edit self, choices: [Text]) -> Text { choices[@rng.below(choices.size)] }
+
+fn Session.source(edit self) -> Text {
+  var source = "", depth = 0
+  for _ in 0..@rng.below(16) {
+    prefix = if @rng.below(3) == 0 { "" } else { "pub " }
+    name = @pick(names)
+    path = @pick(paths)
+    item: Text = match @rng.below(14) {
+      0 | 1 => "{prefix}def {name}"
+      2 => "{prefix}from {path} {name}"
+      3 => "{prefix}from {path} {name} as {@pick(names)}"
+      4..=6 => "{prefix}from {path} *"
+      7 | 8 if depth > 0 => "}"
+      8 | 9 => "\{"
+      else => name
+    }
+
+    depth += Int(item == "\{") - Int(item == "}")
+    source.add("{item} ")
+  }
+
+  source
+}
