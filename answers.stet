@@ -12,6 +12,14 @@ pub type Resolution =
   | ambiguous(List<Location>)
   | unresolved
 
+pub data CacheStats {
+  // How many lookups have had to search the files, because no answer was remembered or it was
+  // stale.
+  searches: Int,
+  // About how much memory the remembered lookups take.
+  bytes: Int,
+}
+
 // Why a question has no answer.
 pub type QueryError = unknown_file | no_name_here
 

@@ -1,6 +1,6 @@
 // An index of declarations, scopes and imports that keeps name lookups current as files change.
 
-import ./answers { Location, QueryError, Resolution }
+import ./answers { CacheStats, Location, QueryError, Resolution }
 import ./facts { BadParent, Scope, Span, check_nesting }
 import ./index/ids { FileId }
 import ./index/interner { Interner }
@@ -10,9 +10,13 @@ import ./index/resolver { BindingId, Resolver }
 // The names in a project's files, and what they mean.
 pub type Index { paths: Interner, names: Interner, resolver: Resolver }
 
-// Returns an index with no files.
-export fn Index.new() -> Index {
-  Index { paths: Interner(), names: Interner(), resolver: Resolver() }
+// Returns an index with no files, which may spend about 256 MiB on remembering lookups.
+export fn Index.new() -> Index { Index.with_cache_limit(256 << 20) }
+
+// Returns an index with no files. When its remembered lookups take more than about `max_bytes`, it
+// forgets them, which costs time and changes no answer.
+export fn Index.with_cache_limit(max_bytes: Size) -> Index {
+  Index { paths: Interner(), names: Interner(), resolver: Resolver(max_bytes) }
 }
 
 // Adds a file, or replaces the one at that path. If it fails, the index is unchanged.
@@ -45,6 +49,11 @@ export fn Index.definition_at(edit self, path: Str, offset: u32) -> Resolution f
   (file, site) = @site_at(path, offset)
   declarations = @resolver.declarations(file, site)
   @resolution(declarations)
+}
+
+// Shows how well lookups are being remembered.
+export fn Index.cache_stats(self) -> CacheStats {
+  CacheStats { searches: @resolver.exports.searches, bytes: @resolver.exports.cache_bytes }
 }
 
 fn Index.find_file(self, path: Str) -> FileId? {

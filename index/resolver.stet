@@ -6,9 +6,11 @@ import ./outline { Binding, Outline, Site, Use }
 
 pub data BindingId { file: FileId, at: u32 }
 
-pub type Resolver { outlines: Map<FileId, Frozen<Outline>> = Map(), exports: Exports = Exports() }
+pub type Resolver { outlines: Map<FileId, Frozen<Outline>> = Map(), pub readonly exports: Exports }
 
-pub fn Resolver.new() -> Resolver { Resolver {} }
+pub fn Resolver.new(max_cache_bytes: Size) -> Resolver {
+  Resolver { exports: Exports(max_cache_bytes) }
+}
 
 pub fn Resolver.put(edit self, file: FileId, take outline: Outline) {
   @exports.set(file, outline.interface())
@@ -27,12 +29,12 @@ pub fn Resolver.outline(self, file: FileId) -> read Frozen<Outline> { @outlines[
 pub fn Resolver.binding(self, id: BindingId) -> Binding { @outlines[id.file].bindings[id.at] }
 
 // Returns the declarations that a site may mean. There are several if it's ambiguous.
-pub fn Resolver.declarations(self, file: FileId, site: Site) -> List<BindingId> {
+pub fn Resolver.declarations(edit self, file: FileId, site: Site) -> List<BindingId> {
   @follow(@first_bindings(file, site))
 }
 
 // Returns the bindings that give a site its meaning, before any named import is followed.
-fn Resolver.first_bindings(self, file: FileId, site: Site) -> List<BindingId> {
+fn Resolver.first_bindings(edit self, file: FileId, site: Site) -> List<BindingId> {
   outline = @outlines[file]
   match site {
     :use(use) => @visible_bindings(file, outline.uses[use])
@@ -42,7 +44,7 @@ fn Resolver.first_bindings(self, file: FileId, site: Site) -> List<BindingId> {
 }
 
 // The nearest scope that has the name supplies it, by its own bindings or else by its wildcards.
-fn Resolver.visible_bindings(self, file: FileId, use: Use) -> List<BindingId> {
+fn Resolver.visible_bindings(edit self, file: FileId, use: Use) -> List<BindingId> {
   outline = @outlines[file]
   for run in outline.nearer_wildcards(use) {
     var bindings = List<BindingId>()
@@ -57,7 +59,7 @@ fn Resolver.visible_bindings(self, file: FileId, use: Use) -> List<BindingId> {
 }
 
 // Returns the bindings that someone gets by importing a name from a file.
-fn Resolver.importable(self, file: FileId, name: Name) -> List<BindingId> {
+fn Resolver.importable(edit self, file: FileId, name: Name) -> List<BindingId> {
   var bindings = List<BindingId>()
   for supplier in @exports.suppliers(file, name) {
     for at in @outlines[supplier].exported[name] { bindings.push(BindingId { file: supplier, at }) }
@@ -67,7 +69,7 @@ fn Resolver.importable(self, file: FileId, name: Name) -> List<BindingId> {
 }
 
 // Follows named imports to their declarations. Each binding is visited once, so a cycle ends.
-fn Resolver.follow(self, first: [BindingId]) -> List<BindingId> {
+fn Resolver.follow(edit self, first: [BindingId]) -> List<BindingId> {
   var seen = Set.of(first), ends = List<BindingId>(), next = 0
   while next < seen.size {
     id = seen.key_at(next)

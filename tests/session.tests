@@ -11,8 +11,10 @@ pub const names: List<Text> = ["x", "y", "z"]
 
 pub data Session { index: Index, model: Model, rng: random.Rng }
 
+// One session in four has a cache so small that it keeps filling up.
 pub fn Session.new(seed: u64) -> Session {
-  Session { index: Index(), model: Model {}, rng: random.new(seed) }
+  index = if seed % 4 == 3 { Index.with_cache_limit(500) } else { Index() }
+  Session { index, model: Model {}, rng: random.new(seed) }
 }
 
 // Adds, replaces or removes one file.
