@@ -12,6 +12,15 @@ pub type Resolution =
   | ambiguous(List<Location>)
   | unresolved
 
+// A place where a symbol is named, apart from its declaration.
+pub data Reference {
+  location: Location,
+  // It's the name that an import asks for, and not a use.
+  is_import: Bool,
+  // The symbol is only one of the declarations that it may mean.
+  is_ambiguous: Bool,
+}
+
 pub data CacheStats {
   // How many lookups have had to search the files, because no answer was remembered or it was
   // stale.
@@ -21,13 +30,15 @@ pub data CacheStats {
 }
 
 // Why a question has no answer.
-pub type QueryError = unknown_file | no_name_here
+pub type QueryError = unknown_file | no_name_here | unresolved_name | ambiguous_name
 
 QueryError is Shown {
   fn text(self) -> Text {
     match self {
       :unknown_file => "that file isn't in the index"
       :no_name_here => "there's no name at that position"
+      :unresolved_name => "that name doesn't lead to a declaration"
+      :ambiguous_name => "that name is ambiguous"
     }
   }
 }

@@ -1,10 +1,11 @@
 // An index of declarations, scopes and imports that keeps name lookups current as files change.
 
-import ./answers { CacheStats, Location, QueryError, Resolution }
-import ./facts { BadParent, Scope, Span, check_nesting }
+import ./answers { CacheStats, Location, QueryError, Reference, Resolution }
+import ./facts { BadParent, Scope, check_nesting }
 import ./index/ids { FileId }
 import ./index/interner { Interner }
 import ./index/outline { Outline, Site }
+import ./index/references { find_references }
 import ./index/resolver { BindingId, Resolver }
 
 // The names in a project's files, and what they mean.
@@ -51,6 +52,21 @@ export fn Index.definition_at(edit self, path: Str, offset: u32) -> Resolution f
   @resolution(declarations)
 }
 
+// Returns every use and import of the symbol at this offset, including those through an alias.
+export fn Index.uses_at(edit self, path: Str, offset: u32) -> List<Reference> fails QueryError {
+  (file, site) = @site_at(path, offset)
+  target = only_symbol(@resolver.declarations(file, site))
+  matches = find_references(edit @resolver, @names, target)
+  var references = matches.map(found => Reference {
+    location: @site_location(found.file, found.site),
+    is_import: found.site is :source(_),
+    is_ambiguous: found.is_ambiguous,
+  })
+
+  references.sort_by(found => (found.location.order(), found.is_import, found.is_ambiguous))
+  references
+}
+
 // Shows how well lookups are being remembered.
 export fn Index.cache_stats(self) -> CacheStats {
   CacheStats { searches: @resolver.exports.searches, bytes: @resolver.exports.cache_bytes }
@@ -67,12 +83,20 @@ fn Index.site_at(self, path: Str, offset: u32) -> (FileId, Site) fails QueryErro
   (file, site)
 }
 
-fn Index.location(self, file: FileId, span: Span) -> Location {
-  Location { path: @paths.word(u32(file)), span }
+fn only_symbol(candidates: [BindingId]) -> BindingId fails QueryError {
+  match candidates {
+    [] => fail QueryError.unresolved_name
+    [only] => only
+    else => fail QueryError.ambiguous_name
+  }
+}
+
+fn Index.site_location(self, file: FileId, site: Site) -> Location {
+  Location { path: @paths.word(u32(file)), span: @resolver.outline(file).span(site) }
 }
 
 fn Index.resolution(self, declarations: [BindingId]) -> Resolution {
-  var locations = declarations.map(id => @location(id.file, @resolver.binding(id).span))
+  var locations = declarations.map(id => @site_location(id.file, :binding(id.at)))
   locations.sort_by(location => location.order())
   match locations {
     [] => :unresolved

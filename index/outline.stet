@@ -242,6 +242,20 @@ pub fn Outline.site_at(self, offset: u32) -> Site? {
 
 fn touches(span: Span, offset: u32) -> Bool { span.start <= offset <= span.end }
 
+// Returns the uses of a name, and the imports that ask for it.
+pub fn Outline.references_named(self, name: Name) -> List<Site> {
+  var sites = List<Site>()
+  for at, use in @uses {
+    if use.name == name { sites.push(:use(u32(at))) }
+  }
+
+  for at, binding in @bindings {
+    if binding.source?.name == name { sites.push(:source(u32(at))) }
+  }
+
+  sites
+}
+
 pub fn Outline.mentioned_names(self) -> Set<u32> {
   var names = Set<u32>()
   for binding in @bindings {

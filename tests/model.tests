@@ -1,7 +1,7 @@
 // A slow, plain version of the index, which works out every answer afresh from the caller's facts.
 // It shares none of the index's code.
 
-import ../answers { Location, Resolution }
+import ../answers { Location, Reference, Resolution }
 import ../facts { Scope }
 
 pub data Model { files: Map<Text, List<Scope>> = Map() }
@@ -55,6 +55,16 @@ fn word(location: Location, name: Str, role: Role, found: [Location]) -> Word {
 pub fn Word.resolution(self) -> Resolution {
   if @meanings.size > 1 { return :ambiguous(@meanings) }
   if @meanings.first() is some(only) { :found(only) } else { :unresolved }
+}
+
+pub fn references_to(declaration: Location, words: [Word]) -> List<Reference> {
+  words
+    .filter(found => found.role is :use | :import_source and found.meanings.has(declaration))
+    .map(found => Reference {
+      location: found.location,
+      is_import: found.role == :import_source,
+      is_ambiguous: found.meanings.size > 1,
+    })
 }
 
 // Returns the nearest scope, from this one outward, that has the name.

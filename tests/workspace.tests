@@ -36,6 +36,15 @@ pub fn Workspace.jump(edit self, place: Str) -> Text {
   @describe(resolution)
 }
 
+// Returns the places that refer to a symbol, with a ? after each that's ambiguous.
+pub fn Workspace.uses(edit self, place: Str) -> Text {
+  (path, offset) = @cursor(place)
+  references = @index.uses_at(path, offset)
+  references
+    .map(found => @place(found.location) + if found.is_ambiguous { "?" } else { "" })
+    .join(" ")
+}
+
 pub fn Workspace.cursor(self, place: Str) -> (Text, u32) {
   (path, some(word)) = place.cut(':') else panic("a place is path:word")
   words = @words[path]

@@ -36,6 +36,12 @@ impl Editor {
         Ok(self.describe(&resolution))
     }
 
+    /// Lists the places that refer to the last `word` in a file.
+    pub fn uses(&mut self, path: &str, word: &str) -> Result<Vec<String>> {
+        let references = self.index.uses_at(path, self.cursor(path, word)?)?;
+        Ok(references.iter().map(|reference| self.place(&reference.location)).collect())
+    }
+
     /// Returns the offset of the last `word` in a file.
     fn cursor(&self, path: &str, word: &str) -> Result<u32> {
         let text = self.texts.get(path).ok_or("no such file")?;

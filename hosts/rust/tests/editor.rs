@@ -51,3 +51,12 @@ fn wildcards_compete_even_in_a_circle() -> Result<()> {
     assert_eq!(editor.jump("main", "draw")?, "a:2:9 or b:2:9");
     Ok(())
 }
+
+#[test]
+fn uses_are_found_through_an_alias() -> Result<()> {
+    let mut editor = Editor::new()?;
+    editor.write("shapes", "pub def area")?;
+    editor.write("main", "from shapes area as size\nsize { def size size }")?;
+    assert_eq!(editor.uses("shapes", "area")?, ["main:1:13", "main:2:1"]);
+    Ok(())
+}
