@@ -17,3 +17,5 @@
 ## Other rules that a user would notice
 - A named import that leads nowhere still hides outer declarations of its name, even when it arrives through a wildcard. If it competes with a real declaration, that one is the answer.
 - Where spans overlap, a cursor picks the narrowest, and then a use before an import or a declaration.
+- A wildcard import of a file that isn't in the index supplies no names, so it's reported as unused. A broken named import is reported only if nothing uses its name.
+- If several imports supply the same use, none of them is unused.

@@ -1,12 +1,13 @@
 // An index of declarations, scopes and imports that keeps name lookups current as files change.
 
 import ./answers { CacheStats, Location, QueryError, Reference, Resolution }
-import ./facts { BadParent, Scope, check_nesting }
+import ./facts { BadParent, Scope, Span, check_nesting }
 import ./index/ids { FileId }
 import ./index/interner { Interner }
 import ./index/outline { Outline, Site }
 import ./index/references { find_references }
 import ./index/resolver { BindingId, Resolver }
+import ./index/unused { find_unused_imports }
 
 // The names in a project's files, and what they mean.
 pub type Index { paths: Interner, names: Interner, resolver: Resolver }
@@ -65,6 +66,12 @@ export fn Index.uses_at(edit self, path: Str, offset: u32) -> List<Reference> fa
 
   references.sort_by(found => (found.location.order(), found.is_import, found.is_ambiguous))
   references
+}
+
+// Returns the span of each import that no use in the file needs. A re-export is never unused.
+export fn Index.unused_imports(edit self, path: Str) -> List<Span> fails QueryError {
+  file = @find_file(path) else fail QueryError.unknown_file
+  find_unused_imports(edit @resolver, file)
 }
 
 // Shows how well lookups are being remembered.

@@ -46,16 +46,33 @@ fn Resolver.first_bindings(edit self, file: FileId, site: Site) -> List<BindingI
 // The nearest scope that has the name supplies it, by its own bindings or else by its wildcards.
 fn Resolver.visible_bindings(edit self, file: FileId, use: Use) -> List<BindingId> {
   outline = @outlines[file]
-  for run in outline.nearer_wildcards(use) {
-    var bindings = List<BindingId>()
-    for wildcard in outline.wildcards[run.start..run.end] {
-      bindings.append(@importable(wildcard.file, use.name))
-    }
-
-    if not bindings.is_empty() { return bindings }
+  wildcards = @supplying_wildcards(file, use)
+  if wildcards.is_empty() {
+    return outline.nearest_bindings(use).map(at => BindingId { file, at })
   }
 
-  outline.nearest_bindings(use).map(at => BindingId { file, at })
+  var bindings = List<BindingId>()
+  for at in wildcards {
+    bindings.append(@importable(outline.wildcards[at].file, use.name))
+  }
+
+  bindings
+}
+
+// Returns the wildcards that a use gets its name from. There are none if a binding is nearer.
+pub fn Resolver.supplying_wildcards(edit self, file: FileId, use: Use) -> List<u32> {
+  outline = @outlines[file]
+  var supplying = List<u32>()
+  for run in outline.nearer_wildcards(use) {
+    for at in run.start..run.end {
+      suppliers = @exports.suppliers(outline.wildcards[at].file, use.name)
+      if not suppliers.is_empty() { supplying.push(at) }
+    }
+
+    if not supplying.is_empty() { break }
+  }
+
+  supplying
 }
 
 // Returns the bindings that someone gets by importing a name from a file.

@@ -2,7 +2,7 @@
 // It shares none of the index's code.
 
 import ../answers { Location, Reference, Resolution }
-import ../facts { Scope }
+import ../facts { Import, Scope, Span }
 
 pub data Model { files: Map<Text, List<Scope>> = Map() }
 
@@ -67,6 +67,43 @@ pub fn references_to(declaration: Location, words: [Word]) -> List<Reference> {
     })
 }
 
+pub fn Model.unused_imports(self, path: Str) -> List<Span> {
+  var unused = List<Span>()
+  for at, scope in @files[path] {
+    needed = @names_decided_by(path, at)
+    for named in scope.imports {
+      is_re_export = at == 0 and named.is_exported
+      if not is_re_export and not needed.has(local_name(named)) { unused.push(named.span) }
+    }
+
+    own = scope.declarations.map(declaration => declaration.name) + scope.imports.map(local_name)
+    for wildcard in scope.wildcards {
+      is_re_export = at == 0 and wildcard.is_exported
+      supplies =
+        needed.any(name => not own.has(name) and @imported(wildcard.path, name, []) is not none)
+      if not is_re_export and not supplies { unused.push(wildcard.span) }
+    }
+  }
+
+  unused.sorted_by(span => span.start)
+}
+
+// Returns the names of the uses that get their meaning from this scope.
+fn Model.names_decided_by(self, path: Str, deciding: Size) -> List<Text> {
+  var names = List<Text>()
+  for at, scope in @files[path] {
+    for use in scope.uses {
+      if @deciding_scope(path, at, use.name) == deciding { names.push(use.name) }
+    }
+  }
+
+  names
+}
+
+fn local_name(named: Import) -> Text {
+  if named.alias is some(alias) { alias.name } else { named.name }
+}
+
 // Returns the nearest scope, from this one outward, that has the name.
 fn Model.deciding_scope(self, path: Str, at: Size, name: Str) -> Size? {
   scope = @files[path][at]
@@ -98,8 +135,7 @@ fn Model.in_scope(
   }
 
   for named in scope.imports {
-    local_name = if named.alias is some(alias) { alias.name } else { named.name }
-    if local_name == name and (named.is_exported or not is_from_outside) {
+    if local_name(named) == name and (named.is_exported or not is_from_outside) {
       found.push(@imported(named.path, named.name, trail) else [])
     }
   }

@@ -1,4 +1,4 @@
-import ./model { references_to }
+import ./model { Word, references_to }
 import ./session { Session }
 
 test "after each edit, every definition matches the model" (seed: u64) {
@@ -25,5 +25,34 @@ test "after each edit, every symbol's uses match the model" (seed: u64) {
         else => expect session.index.uses_at(path, offset) fails :ambiguous_name
       }
     }
+  }
+}
+
+test "after each edit, every file's unused imports match the model" (seed: u64) {
+  var session = Session(seed)
+  for _ in 0..30 {
+    session.change()
+    for path in session.model.files.keys() {
+      expect session.index.unused_imports(path) == session.model.unused_imports(path)
+    }
+  }
+}
+
+fn uses_in(words: [Word]) -> List<Word> { words.filter(word => word.role == :use) }
+
+test "deleting all the unused imports changes the meaning of no use" (seed: u64) {
+  var session = Session(seed)
+  for _ in 0..30 {
+    session.change()
+    var tidied = copy session.model
+    for path in session.model.files.keys() {
+      unused = session.index.unused_imports(path)
+      for edit scope in tidied.files[path] {
+        scope.imports.retain(named => not unused.has(named.span))
+        scope.wildcards.retain(wildcard => not unused.has(wildcard.span))
+      }
+    }
+
+    expect uses_in(tidied.words()) == uses_in(session.model.words())
   }
 }

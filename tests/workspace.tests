@@ -45,6 +45,11 @@ pub fn Workspace.uses(edit self, place: Str) -> Text {
     .join(" ")
 }
 
+pub fn Workspace.unused(edit self, path: Str) -> Text {
+  spans = @index.unused_imports(path)
+  spans.map(span => @place(Location { path, span })).join(" ")
+}
+
 pub fn Workspace.cursor(self, place: Str) -> (Text, u32) {
   (path, some(word)) = place.cut(':') else panic("a place is path:word")
   words = @words[path]

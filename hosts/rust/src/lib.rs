@@ -42,6 +42,14 @@ impl Editor {
         Ok(references.iter().map(|reference| self.place(&reference.location)).collect())
     }
 
+    pub fn unused_imports(&mut self, path: &str) -> Result<Vec<String>> {
+        let spans = self.index.unused_imports(path)?;
+        Ok(spans
+            .into_iter()
+            .map(|span| self.place(&Location { path: path.into(), span }))
+            .collect())
+    }
+
     /// Returns the offset of the last `word` in a file.
     fn cursor(&self, path: &str, word: &str) -> Result<u32> {
         let text = self.texts.get(path).ok_or("no such file")?;

@@ -60,3 +60,14 @@ fn uses_are_found_through_an_alias() -> Result<()> {
     assert_eq!(editor.uses("shapes", "area")?, ["main:1:13", "main:2:1"]);
     Ok(())
 }
+
+#[test]
+fn a_wildcard_is_unused_until_its_file_has_the_name() -> Result<()> {
+    let mut editor = Editor::new()?;
+    editor.write("shapes", "")?;
+    editor.write("main", "from shapes *\narea")?;
+    assert_eq!(editor.unused_imports("main")?, ["main:1:13"]);
+    editor.write("shapes", "pub def area")?;
+    assert!(editor.unused_imports("main")?.is_empty());
+    Ok(())
+}

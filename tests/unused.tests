@@ -1,0 +1,26 @@
+import ./workspace { Workspace }
+
+fn unused_in(source: Str) -> Text {
+  var project = Workspace([("a", "pub def x pub def y"), ("b", "pub def x"), ("main", source)])
+  project.unused("main")
+}
+
+test unused_in {
+  "from a x#1 from a y#1 y"         => "main:x#1"
+  "from a x#1 as y x"               => "main:x#1"
+  "from a *#a from b *#b y"         => "main:*#b"
+  "from a *#a from b x x"           => "main:*#a"
+  `from a x#1 { def x x }`          => "main:x#1"
+  `from a x#1 { from b * x }`       => "main:x#1"
+  `{ from a x#1 } x`                => "main:x#1"
+  `{ pub from a x#1 }`              => "main:x#1"
+  "from gone *#1 from gone y#1 x"   => "main:*#1 main:y#1"
+  "from a * from b * x"             => ""
+  "from gone x x"                   => ""
+  "pub from a x pub from b * def z" => ""
+}
+
+test "a file that isn't in the index is refused" {
+  var project = Workspace([("a", "from b *")])
+  expect project.unused("b") fails :unknown_file
+}
