@@ -21,6 +21,12 @@ pub data Reference {
   is_ambiguous: Bool,
 }
 
+// What a rename would do.
+pub data RenamePlan {
+  // The places where the new name has to be written.
+  edits: List<Location>,
+}
+
 pub data CacheStats {
   // How many lookups have had to search the files, because no answer was remembered or it was
   // stale.

@@ -1,11 +1,12 @@
 // An index of declarations, scopes and imports that keeps name lookups current as files change.
 
-import ./answers { CacheStats, Location, QueryError, Reference, Resolution }
+import ./answers { CacheStats, Location, QueryError, Reference, RenamePlan, Resolution }
 import ./facts { BadParent, Scope, Span, check_nesting }
 import ./index/ids { FileId }
 import ./index/interner { Interner }
 import ./index/outline { Outline, Site }
 import ./index/references { find_references }
+import ./index/rename { plan_rename }
 import ./index/resolver { BindingId, Resolver }
 import ./index/unused { find_unused_imports }
 
@@ -72,6 +73,24 @@ export fn Index.uses_at(edit self, path: Str, offset: u32) -> List<Reference> fa
 export fn Index.unused_imports(edit self, path: Str) -> List<Span> fails QueryError {
   file = @find_file(path) else fail QueryError.unknown_file
   find_unused_imports(edit @resolver, file)
+}
+
+// Plans a rename of the declaration or the alias that gives the name at this offset its spelling.
+// It changes no file: the caller makes the edits, and then passes on the files as usual.
+export fn Index.rename_at(edit self, path: Str, offset: u32) -> RenamePlan fails QueryError {
+  (file, site) = @site_at(path, offset)
+  origins = @resolver.origins(file, site)
+  target = only_symbol(origins.filter(id => @resolver.binding(id).chooses_its_name()))
+  rename = plan_rename(edit @resolver, @names, target)
+
+  var edits = List<Location>()
+  for edited_file, sites in rename.edits {
+    for edited in sites { edits.push(@site_location(edited_file, edited)) }
+  }
+
+  edits.sort_by(location => location.order())
+  edits.dedup()  // One word can be several sites, as in a macro's argument.
+  RenamePlan { edits }
 }
 
 // Shows how well lookups are being remembered.

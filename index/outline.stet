@@ -206,6 +206,9 @@ pub fn Outline.interface(self) -> Interface {
   }
 }
 
+// A plain import only passes on a name that was chosen somewhere else.
+pub fn Binding.chooses_its_name(self) -> Bool { @source?.has_alias else true }
+
 pub fn Outline.source(self, at: u32) -> Source {
   @bindings[at].source else panic("only an import is a source site")
 }

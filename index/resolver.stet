@@ -30,7 +30,14 @@ pub fn Resolver.binding(self, id: BindingId) -> Binding { @outlines[id.file].bin
 
 // Returns the declarations that a site may mean. There are several if it's ambiguous.
 pub fn Resolver.declarations(edit self, file: FileId, site: Site) -> List<BindingId> {
-  @follow(@first_bindings(file, site))
+  var ends = @follow(@first_bindings(file, site), :through_aliases)
+  ends.retain(id => @binding(id).source is none)
+  ends
+}
+
+// Returns the bindings that decide how a site is spelled: declarations, aliases and broken imports.
+pub fn Resolver.origins(edit self, file: FileId, site: Site) -> List<BindingId> {
+  @follow(@first_bindings(file, site), :up_to_aliases)
 }
 
 // Returns the bindings that give a site its meaning, before any named import is followed.
@@ -85,17 +92,22 @@ fn Resolver.importable(edit self, file: FileId, name: Name) -> List<BindingId> {
   bindings
 }
 
-// Follows named imports to their declarations. Each binding is visited once, so a cycle ends.
-fn Resolver.follow(edit self, first: [BindingId]) -> List<BindingId> {
+type Reach = through_aliases | up_to_aliases
+
+// Follows named imports, and returns the bindings at which that stops. Each binding is visited
+// once, so a cycle ends.
+fn Resolver.follow(edit self, first: [BindingId], reach: Reach) -> List<BindingId> {
   var seen = Set.of(first), ends = List<BindingId>(), next = 0
   while next < seen.size {
     id = seen.key_at(next)
     next += 1
-    if @binding(id).source is some(source) {
-      seen.extend(@importable(source.file, source.name))
-    } else {
-      ends.push(id)
+    onward: List<BindingId> = match @binding(id).source {
+      none => []
+      some(source) if source.has_alias and reach == :up_to_aliases => []
+      some(source) => @importable(source.file, source.name)
     }
+
+    if onward.is_empty() { ends.push(id) } else { seen.extend(onward) }
   }
 
   ends

@@ -4,7 +4,13 @@
 import ../answers { Location, Reference, Resolution }
 import ../facts { Import, Scope, Span }
 
-pub data Model { files: Map<Text, List<Scope>> = Map() }
+pub data Model { files: Map<Text, List<Scope>> = Map(), view: View = :declarations }
+
+// What counts as a meaning. Each view has those of the view before it, but in `origins` an alias
+// stands for itself.
+pub type View = declarations | with_broken_imports | origins
+
+pub fn Model.seen_as(self, view: View) -> Model { Model { ..self, view } }
 
 pub type Role = declaration | use | import_source | alias
 
@@ -27,7 +33,8 @@ pub fn Model.words(self) -> List<Word> {
         meanings = @imported(named.path, named.name, []) else []
         words.push(word(Location { path, span: named.span }, named.name, :import_source, meanings))
         if named.alias is some(alias) {
-          words.push(word(Location { path, span: alias.span }, alias.name, :alias, meanings))
+          location = Location { path, span: alias.span }
+          words.push(word(location, alias.name, :alias, @through_import(path, named, [])))
         }
       }
 
@@ -119,6 +126,19 @@ fn Model.imported(self, path: Str, name: Str, trail: Trail) -> List<Location>? {
   @in_scope(path, top, name, true, trail + [step])
 }
 
+fn Model.through_import(self, path: Str, named: Import, trail: Trail) -> List<Location> {
+  if @view == :origins and named.alias is some(alias) {
+    return [Location { path, span: alias.span }]
+  }
+
+  if @view != :declarations
+      and @seen_as(:declarations).imported(named.path, named.name, []) is none {
+    return [Location { path, span: named.span }]
+  }
+
+  @imported(named.path, named.name, trail) else []
+}
+
 fn Model.in_scope(
   self,
   path: Str,
@@ -136,7 +156,7 @@ fn Model.in_scope(
 
   for named in scope.imports {
     if local_name(named) == name and (named.is_exported or not is_from_outside) {
-      found.push(@imported(named.path, named.name, trail) else [])
+      found.push(@through_import(path, named, trail))
     }
   }
 

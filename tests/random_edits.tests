@@ -56,3 +56,17 @@ test "deleting all the unused imports changes the meaning of no use" (seed: u64)
     expect uses_in(tidied.words()) == uses_in(session.model.words())
   }
 }
+
+test "a rename edits just the words whose only origin is the renamed one" (seed: u64) {
+  var session = Session(seed)
+  for _ in 0..30 {
+    session.change()
+    words = session.model.seen_as(:origins).words()
+    for target in words.filter(word => word.role is :declaration | :alias) {
+      edits = words.filter(word => word.meanings == [target.location]).map(word => word.location)
+      for cursor in edits {
+        expect session.index.rename_at(cursor.path, cursor.span.start).edits == edits
+      }
+    }
+  }
+}

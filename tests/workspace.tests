@@ -50,6 +50,12 @@ pub fn Workspace.unused(edit self, path: Str) -> Text {
   spans.map(span => @place(Location { path, span })).join(" ")
 }
 
+pub fn Workspace.edits(edit self, place: Str) -> Text {
+  (path, offset) = @cursor(place)
+  plan = @index.rename_at(path, offset)
+  plan.edits.map(location => @place(location)).join(" ")
+}
+
 pub fn Workspace.cursor(self, place: Str) -> (Text, u32) {
   (path, some(word)) = place.cut(':') else panic("a place is path:word")
   words = @words[path]
