@@ -25,7 +25,26 @@ pub data Reference {
 pub data RenamePlan {
   // The places where the new name has to be written.
   edits: List<Location>,
+  // If there are none, the edits leave every name with the meaning that it has now.
+  conflicts: List<Conflict>,
 }
+
+pub data Conflict {
+  kind: ConflictKind,
+  location: Location,
+  // What the name at that place would mean after the edits.
+  would_mean: Resolution,
+}
+
+pub type ConflictKind =
+  // This declaration or import has the new name already, in a scope that the rename gives it to.
+  | duplicate
+  // This is spelled like the new name, and its meaning would change.
+  | captured
+  // This would be renamed, and then something else would hide the symbol or compete with it.
+  | shadowed
+  // This stands for the symbol and for something else too, so no one spelling is right for it.
+  | ambiguous
 
 pub data CacheStats {
   // How many lookups have had to search the files, because no answer was remembered or it was

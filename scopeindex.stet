@@ -1,6 +1,6 @@
 // An index of declarations, scopes and imports that keeps name lookups current as files change.
 
-import ./answers { CacheStats, Location, QueryError, Reference, RenamePlan, Resolution }
+import ./answers { CacheStats, Conflict, Location, QueryError, Reference, RenamePlan, Resolution }
 import ./facts { BadParent, Scope, Span, check_nesting }
 import ./index/ids { FileId }
 import ./index/interner { Interner }
@@ -77,11 +77,12 @@ export fn Index.unused_imports(edit self, path: Str) -> List<Span> fails QueryEr
 
 // Plans a rename of the declaration or the alias that gives the name at this offset its spelling.
 // It changes no file: the caller makes the edits, and then passes on the files as usual.
-export fn Index.rename_at(edit self, path: Str, offset: u32) -> RenamePlan fails QueryError {
+export fn Index.rename_at(edit self, path: Str, offset: u32, new_name: Str) -> RenamePlan
+    fails QueryError {
   (file, site) = @site_at(path, offset)
   origins = @resolver.origins(file, site)
   target = only_symbol(origins.filter(id => @resolver.binding(id).chooses_its_name()))
-  rename = plan_rename(edit @resolver, @names, target)
+  rename = plan_rename(edit @resolver, @names, target, new_name)
 
   var edits = List<Location>()
   for edited_file, sites in rename.edits {
@@ -90,7 +91,15 @@ export fn Index.rename_at(edit self, path: Str, offset: u32) -> RenamePlan fails
 
   edits.sort_by(location => location.order())
   edits.dedup()  // One word can be several sites, as in a macro's argument.
-  RenamePlan { edits }
+
+  var conflicts = rename.clashes.map(clash => Conflict {
+    kind: clash.kind,
+    location: @site_location(clash.file, clash.site),
+    would_mean: @resolution(clash.would_mean),
+  })
+
+  conflicts.sort_by(conflict => (conflict.location.order(), Int(conflict.kind)))
+  RenamePlan { edits, conflicts }
 }
 
 // Shows how well lookups are being remembered.

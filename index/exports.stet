@@ -29,6 +29,11 @@ pub type Exports {
 
 pub fn Exports.new(max_cache_bytes: Size) -> Exports { Exports { max_cache_bytes } }
 
+// Returns a copy to try changes on, which leaves out the remembered lookups to be cheap.
+pub fn Exports.draft(self) -> Exports {
+  Exports { entries: @entries, revision: @revision, max_cache_bytes: @max_cache_bytes }
+}
+
 // Most keystrokes leave a file's interface as it was, and those disturb no lookup.
 pub fn Exports.set(edit self, file: FileId, take interface: Interface) {
   if @entries.get(file) is some(entry) and entry.interface.value == interface { return }

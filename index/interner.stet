@@ -18,6 +18,9 @@ pub fn Interner.find(self, word: Str) -> u32? { try @numbers.get(word) }
 
 pub fn Interner.word(self, number: u32) -> Str { @entries[number].word }
 
+// Returns a number that no word has now.
+pub fn Interner.unused_number(self) -> u32 { u32(@entries.size) }
+
 pub fn Interner.files_mentioning(self, number: u32) -> read Set<FileId> { @entries[number].files }
 
 // Returns the word's number. The caller goes on to pass it to `set_mentions`, or it's never freed.

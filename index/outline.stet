@@ -120,6 +120,32 @@ fn Outline.add_scope(edit self, given: facts.Scope, edit paths: Interner, edit n
 
 fn Outline.wildcard_scope(self, scope: u32?) -> u32? { @scopes[try scope].wildcard_scope }
 
+// Returns a copy with another name at these sites. Everything keeps its position.
+pub fn Outline.renamed(self, sites: [Site], name: Name) -> Outline {
+  var outline = Outline { ..self, exported: Map() }
+  for site in sites {
+    if @binding_spelled_at(site) is some(at) { outline.bindings[at].name = name }
+    match site {
+      :use(at) => outline.uses[at].name = name
+      :source(at) => outline.bindings[at].source = Source { ..@source(at), name }
+      :binding(_) => {}
+    }
+  }
+
+  outline.link()
+  outline.list_exports()
+  outline
+}
+
+// Returns the binding whose name is written at this site, if there is one.
+pub fn Outline.binding_spelled_at(self, site: Site) -> u32? {
+  match site {
+    :use(_) => none
+    :source(at) => if @source(at).has_alias { none } else { at }
+    :binding(at) => at
+  }
+}
+
 fn Outline.list_exports(edit self) {
   for at, binding in @bindings {
     if binding.is_exported { @exported.get_or_insert(binding.name, []).push(u32(at)) }

@@ -1,39 +1,130 @@
-// Works out what a rename has to edit.
+// Works out what a rename has to edit, and what it would break. It makes the edits in a draft of
+// the project, and compares meanings, so the rules of lookup aren't written here a second time.
 
+import ../answers { ConflictKind }
 import ./ids { FileId, Name }
 import ./interner { Interner }
-import ./outline { Site }
+import ./outline { Outline, Site }
 import ./resolver { BindingId, Resolver }
 
-pub data Rename { edits: Map<FileId, List<Site>> = Map() }
+pub data Clash { kind: ConflictKind, file: FileId, site: Site, would_mean: List<BindingId> }
 
-// The target is a declaration or an alias. A name is edited if the target is its only origin, so
-// one that merely has the same spelling, or that comes through an alias, is left alone.
-pub fn plan_rename(edit resolver: Resolver, names: Interner, target: BindingId) -> Rename {
+pub type Edits = Map<FileId, List<Site>>
+pub data Rename { edits: Edits, clashes: List<Clash> }
+
+// A site that's a conflict of this kind if its meaning changes.
+data Suspect { kind: ConflictKind, file: FileId, site: Site }
+
+// The target is a declaration or an alias.
+pub fn plan_rename(
+  edit resolver: Resolver,
+  names: Interner,
+  target: BindingId,
+  spelling: Str,
+) -> Rename {
   old_name = resolver.binding(target).name
-  var rename = Rename {}
-  rename.edits[target.file] = [:binding(target.at)]
-  for file in files_in_reach(resolver, names, target, old_name) {
-    for site in resolver.outline(file).references_named(old_name) {
-      if resolver.origins(file, site) == [target] {
-        rename.edits.get_or_insert(file, []).push(site)
-      }
+  known_name = names.find(spelling).map(number => Name(number))
+  if known_name == old_name { return Rename { edits: Map(), clashes: [] } }
+
+  // Any other name can only change its meaning through an import that's one of these suspects.
+  var (edits, suspects) = find_edits(edit resolver, names, target)
+  if known_name is some(name) {
+    for (file, site) in references_in_reach(resolver, names, target, name) {
+      suspects.push(Suspect { kind: :captured, file, site })
     }
   }
 
-  rename
+  new_name = known_name else Name(names.unused_number())
+  var draft = resolver.draft()
+  for file, sites in edits {
+    draft.put(file, resolver.outline(file).renamed(sites, new_name))
+  }
+
+  var clashes = List<Clash>()
+  for Suspect { kind, file, site } in suspects {
+    if Set.of(resolver.ends(file, site)) != Set.of(draft.ends(file, site)) {
+      clashes.push(clash(edit draft, kind, file, site))
+    }
+  }
+
+  for file, sites in edits {
+    outline = resolver.outline(file)
+    for site in duplicates(outline, sites, new_name) {
+      clashes.push(clash(edit draft, :duplicate, file, site))
+    }
+
+    for site in bystanders(outline, sites, old_name) {
+      clashes.push(clash(edit draft, :ambiguous, file, site))
+    }
+  }
+
+  Rename { edits, clashes }
 }
 
-// Returns the files in which a name could lead to the target.
-fn files_in_reach(
+fn clash(edit draft: Resolver, kind: ConflictKind, file: FileId, site: Site) -> Clash {
+  Clash { kind, file, site, would_mean: draft.declarations(file, site) }
+}
+
+// A name is edited if the target is its only origin. So one that merely has the same spelling, or
+// that comes through an alias, is left alone.
+fn find_edits(
+  edit resolver: Resolver,
+  names: Interner,
+  target: BindingId,
+) -> (Edits, List<Suspect>) {
+  var edits: Edits = Map(), suspects = List<Suspect>()
+  edits[target.file] = [:binding(target.at)]
+  for (file, site) in references_in_reach(resolver, names, target, resolver.binding(target).name) {
+    origins = resolver.origins(file, site)
+    if origins == [target] {
+      edits.get_or_insert(file, []).push(site)
+      suspects.push(Suspect { kind: :shadowed, file, site })
+    } else if origins.has(target) {
+      suspects.push(Suspect { kind: :ambiguous, file, site })
+    }
+  }
+
+  (edits, suspects)
+}
+
+// Returns the uses and imports of a name, in the files that could see the target.
+fn references_in_reach(
   resolver: Resolver,
   names: Interner,
   target: BindingId,
   name: Name,
-) -> List<FileId> {
-  if resolver.binding(target).is_exported {
+) -> List<(FileId, Site)> {
+  files: List<FileId> = if resolver.binding(target).is_exported {
     names.files_mentioning(u32(name)).keys()
   } else {
     [target.file]
   }
+
+  files.flat_map(file => resolver.outline(file).references_named(name).map(site => (file, site)))
+}
+
+// Returns the bindings that already have the new name, in a scope where an edit gives it to
+// another.
+fn duplicates(outline: Outline, edits: [Site], new_name: Name) -> List<Site> {
+  scopes =
+    Set.of(edits.filter_map(site => outline.bindings[try outline.binding_spelled_at(site)].scope))
+  var found = List<Site>()
+  for at, binding in outline.bindings {
+    if binding.name == new_name and scopes.has(binding.scope) { found.push(:binding(u32(at))) }
+  }
+
+  found
+}
+
+// One word can be several sites, as a macro's argument or a shorthand field is. Returns those that
+// should keep the old name, but share their word with one that's edited.
+fn bystanders(outline: Outline, edits: [Site], old_name: Name) -> List<Site> {
+  edited = Set.of(edits)
+  spans = Set.of(edits.map(site => outline.span(site)))
+  var sites = outline.references_named(old_name)
+  for at, binding in outline.bindings {
+    if binding.name == old_name and binding.chooses_its_name() { sites.push(:binding(u32(at))) }
+  }
+
+  sites.filter(site => not edited.has(site) and spans.has(outline.span(site)))
 }

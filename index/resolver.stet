@@ -12,6 +12,11 @@ pub fn Resolver.new(max_cache_bytes: Size) -> Resolver {
   Resolver { exports: Exports(max_cache_bytes) }
 }
 
+// Returns a copy to try changes on. It shares the outlines until they're replaced.
+pub fn Resolver.draft(self) -> Resolver {
+  Resolver { outlines: @outlines, exports: @exports.draft() }
+}
+
 pub fn Resolver.put(edit self, file: FileId, take outline: Outline) {
   @exports.set(file, outline.interface())
   @outlines[file] = Frozen.of(outline)
@@ -30,9 +35,15 @@ pub fn Resolver.binding(self, id: BindingId) -> Binding { @outlines[id.file].bin
 
 // Returns the declarations that a site may mean. There are several if it's ambiguous.
 pub fn Resolver.declarations(edit self, file: FileId, site: Site) -> List<BindingId> {
-  var ends = @follow(@first_bindings(file, site), :through_aliases)
+  var ends = @ends(file, site)
   ends.retain(id => @binding(id).source is none)
   ends
+}
+
+// Returns the declarations and the broken imports that a site leads to. A broken import may stand
+// for something real that isn't indexed, so a rename has to keep it too.
+pub fn Resolver.ends(edit self, file: FileId, site: Site) -> List<BindingId> {
+  @follow(@first_bindings(file, site), :through_aliases)
 }
 
 // Returns the bindings that decide how a site is spelled: declarations, aliases and broken imports.

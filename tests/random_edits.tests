@@ -65,7 +65,7 @@ test "a rename edits just the words whose only origin is the renamed one" (seed:
     for target in words.filter(word => word.role is :declaration | :alias) {
       edits = words.filter(word => word.meanings == [target.location]).map(word => word.location)
       for cursor in edits {
-        expect session.index.rename_at(cursor.path, cursor.span.start).edits == edits
+        expect session.index.rename_at(cursor.path, cursor.span.start, "fresh").edits == edits
       }
     }
   }

@@ -1,3 +1,5 @@
+import ../facts { Declaration, Scope, Span, Use }
+import ../scopeindex { Index }
 import ./workspace { Workspace }
 
 test "a rename edits the declaration, and the imports and uses that follow its name" {
@@ -30,4 +32,51 @@ test "a rename can't start from an ambiguous name" {
   var project = Workspace([("a", "def x#1 def x#2 x#use")])
   expect project.edits("a:x#use") fails :ambiguous_name
   expect project.edits("a:x#1") == "a:x#1"
+}
+
+// Renames a's `x#old` to `y`, in a project that also has a file b.
+fn conflicts(a: Str, b: Str) -> Text {
+  var project = Workspace([("a", a), ("b", b), ("rival", "pub def y")])
+  project.conflicts("a:x#old", "y").join("; ")
+}
+
+test conflicts {
+  `def y { def x#old y#1 } y#2`, ""                => "a:y#1 captured: a:x#old"
+  `def x#old { def y x#1 } x#2`, ""                => "a:x#1 shadowed: a:y"
+  "def x#old def y", ""                            => "a:y duplicate: a:y"
+  "def x#old y#builtin", ""                        => "a:y#builtin captured: a:x#old"
+  "def x#old from rival * y", ""                   => "a:y captured: a:x#old"
+  "def x#old def x#2 x#use", ""                    => "a:x#use ambiguous: a:x#2"
+  `from gone y { from gone z as x#old y#use }`, "" => "a:y#use captured: unresolved"
+  "pub def x#old", "from a x def y"                => "b:y duplicate: b:y"
+  "pub def x#old", "from a * def y x"              => "b:x shadowed: b:y"
+  "pub def x#old", "from a * from rival * x"       => "b:x shadowed: a:x#old or rival:y"
+  "pub def x#old", "from a * from rival * y"       => "b:y captured: a:x#old or rival:y"
+  "pub def x#old pub from rival *", "from a y"     => "b:y captured: a:x#old"
+  `{ def x#old x } { def y y }`, ""                => ""
+  "pub def x#old", "from a x as y y"               => ""
+  "def x#old", "from a * y"                        => ""
+}
+
+test "planning a rename changes nothing, and the same name needs no edits" {
+  var project = Workspace([("a", "pub def x"), ("b", "from a * x y")])
+  expect project.conflicts("a:x", "y") == ["b:y captured: a:x"]
+  expect project.jump("b:x") == "a:x" and project.jump("b:y") == "unresolved"
+
+  (path, offset) = project.cursor("a:x")
+  plan = project.index.rename_at(path, offset, "x")
+  expect plan.edits.is_empty() and plan.conflicts.is_empty()
+}
+
+test "a word that also declares something else can't be renamed safely" {
+  shared = Span { start: 5, end: 6 }
+  outer = Declaration { name: "x", span: Span { start: 0, end: 1 } }
+  var index = Index()
+  index.set_file("a", [
+    Scope { declarations: [outer], uses: [Use { name: "x", span: shared }] },
+    Scope { parent: 0, declarations: [Declaration { name: "x", span: shared }] },
+  ])
+
+  plan = index.rename_at("a", 0, "y")
+  expect plan.conflicts.map(found => (found.kind, found.location.span)) == [(:ambiguous, shared)]
 }

@@ -52,8 +52,16 @@ pub fn Workspace.unused(edit self, path: Str) -> Text {
 
 pub fn Workspace.edits(edit self, place: Str) -> Text {
   (path, offset) = @cursor(place)
-  plan = @index.rename_at(path, offset)
+  plan = @index.rename_at(path, offset, "fresh")
   plan.edits.map(location => @place(location)).join(" ")
+}
+
+pub fn Workspace.conflicts(edit self, place: Str, new_name: Str) -> List<Text> {
+  (path, offset) = @cursor(place)
+  plan = @index.rename_at(path, offset, new_name)
+  plan.conflicts.map(
+    found => "{@place(found.location)} {found.kind.name}: {@describe(found.would_mean)}"
+  )
 }
 
 pub fn Workspace.cursor(self, place: Str) -> (Text, u32) {
