@@ -1,0 +1,118 @@
+// Carries out the index's rename plans on the model, and looks at what really changed.
+
+import ../answers { Conflict, ConflictKind, Location, RenamePlan }
+import ../facts { Scope, Span }
+import ./model { Model, Word }
+import ./session { Session, names }
+
+data Trial { target: Word, new_name: Text, plan: RenamePlan, before: Model, after: Model }
+
+// Changes a file, and then plans a rename of each declaration and alias to some other name.
+fn next_trials(edit session: Session) -> List<Trial> {
+  session.change()
+  var trials = List<Trial>()
+  for target in session.model.words().filter(word => word.role is :declaration | :alias) {
+    choices = (names + ["fresh"]).filter(name => name != target.name)
+    new_name = choices[session.rng.below(choices.size)]
+    plan = session.index.rename_at(target.location.path, target.location.span.start, new_name)
+    after = edited(session.model, plan.edits, new_name)
+    trials.push(Trial { target, new_name, plan, before: session.model, after })
+  }
+
+  trials
+}
+
+fn edited(take model: Model, edits: [Location], new_name: Str) -> Model {
+  for Location { path, span } in edits {
+    for edit scope in model.files[path] {
+      for edit declaration in scope.declarations {
+        if declaration.span == span { declaration.name = new_name }
+      }
+
+      for edit use in scope.uses {
+        if use.span == span { use.name = new_name }
+      }
+
+      for edit named in scope.imports {
+        if named.span == span { named.name = new_name }
+        if edit named.alias is some(alias) and alias.span == span { alias.name = new_name }
+      }
+    }
+  }
+
+  model
+}
+
+fn meanings(model: Model) -> List<List<Location>> { model.words().map(word => word.meanings) }
+
+test "a rename with no conflicts changes the meaning of no word" (seed: u64) {
+  var session = Session(seed)
+  for _ in 0..20 {
+    for trial in next_trials(edit session) {
+      if trial.plan.conflicts.is_empty() { expect meanings(trial.after) == meanings(trial.before) }
+    }
+  }
+}
+
+// Returns the names that a scope declares or imports, each with the span where it's written.
+fn bound_names(scope: Scope) -> List<(Text, Span)> {
+  imported = scope.imports.map(named => match named.alias {
+    some(alias) => (alias.name, alias.span)
+    none => (named.name, named.span)
+  })
+
+  scope.declarations.map(declaration => (declaration.name, declaration.span)) + imported
+}
+
+fn Trial.duplicates(self) -> List<Location> {
+  var found = List<Location>()
+  for path, scopes in @before.files {
+    for scope in scopes {
+      bound = bound_names(scope)
+      if not bound.any(((_, span)) => @plan.edits.has(Location { path, span })) { continue }
+      for (name, span) in bound {
+        if name == @new_name { found.push(Location { path, span }) }
+      }
+    }
+  }
+
+  found
+}
+
+fn Trial.expected_conflicts(self) -> List<Conflict> {
+  duplicates = @duplicates()
+  before = meanings(@before.seen_as(:with_broken_imports))
+  after = meanings(@after.seen_as(:with_broken_imports))
+  words_after = @after.words()
+
+  var conflicts = List<Conflict>()
+  for at, word in @before.seen_as(:origins).words() {
+    var kinds = List<ConflictKind>()
+    if duplicates.has(word.location) { kinds.push(:duplicate) }
+    if word.role is :use | :import_source and before[at] != after[at] {
+      if word.name == @new_name {
+        kinds.push(:captured)
+      } else if @plan.edits.has(word.location) {
+        kinds.push(:shadowed)
+      } else if word.meanings.has(@target.location) {
+        kinds.push(:ambiguous)
+      }
+    }
+
+    would_mean = words_after[at].resolution()
+    for kind in kinds {
+      conflicts.push(Conflict { kind, location: word.location, would_mean })
+    }
+  }
+
+  conflicts
+}
+
+test "a rename's conflicts are exactly those that making its edits shows" (seed: u64) {
+  var session = Session(seed)
+  for _ in 0..20 {
+    for trial in next_trials(edit session) {
+      expect trial.plan.conflicts == trial.expected_conflicts()
+    }
+  }
+}
