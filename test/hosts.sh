@@ -5,3 +5,4 @@ set -eu
 stet build --lib rust scopeindex.stet -o dist/rust
 export CARGO_TARGET_DIR=tmp/cargo
 cargo test --offline --quiet --manifest-path hosts/rust/Cargo.toml
+cargo run --offline --quiet --manifest-path hosts/rust/Cargo.toml | diff - hosts/rust/demo.txt

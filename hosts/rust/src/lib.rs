@@ -3,7 +3,7 @@
 pub mod parser;
 
 use std::{collections::BTreeMap, error::Error};
-use stet_scopeindex::{Index, Location, Resolution};
+use stet_scopeindex::{Conflict, ConflictKind, Index, Location, Resolution};
 
 pub type Result<T> = std::result::Result<T, Box<dyn Error>>;
 
@@ -48,6 +48,40 @@ impl Editor {
             .into_iter()
             .map(|span| self.place(&Location { path: path.into(), span }))
             .collect())
+    }
+
+    /// Renames the last `word` in a file. If that would cause conflicts, it changes nothing, and
+    /// returns a warning for each.
+    pub fn rename(&mut self, path: &str, word: &str, new_name: &str) -> Result<Vec<String>> {
+        let plan = self.index.rename_at(path, self.cursor(path, word)?, new_name)?;
+        if !plan.conflicts.is_empty() {
+            return Ok(plan.conflicts.iter().map(|conflict| self.warning(conflict)).collect());
+        }
+
+        for edits in plan.edits.chunk_by(|a, b| a.path == b.path) {
+            let mut text = self.texts[&edits[0].path].clone();
+            // The last edit is made first, so that the others' spans stay right.
+            for Location { span, .. } in edits.iter().rev() {
+                text.replace_range(span.start as usize..span.end as usize, new_name);
+            }
+            self.write(&edits[0].path, &text)?;
+        }
+        Ok(vec![])
+    }
+
+    pub fn text(&self, path: &str) -> Option<&str> {
+        self.texts.get(path).map(String::as_str)
+    }
+
+    fn warning(&self, conflict: &Conflict) -> String {
+        let place = self.place(&conflict.location);
+        let meaning = self.describe(&conflict.would_mean);
+        match conflict.kind {
+            ConflictKind::Duplicate => format!("{place} already has that name"),
+            ConflictKind::Captured => format!("{place} would be captured by {meaning}"),
+            ConflictKind::Shadowed => format!("{place} would mean {meaning}"),
+            ConflictKind::Ambiguous => format!("{place} may also mean something else"),
+        }
     }
 
     /// Returns the offset of the last `word` in a file.

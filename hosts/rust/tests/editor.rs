@@ -1,4 +1,5 @@
 use editor::{Editor, Result};
+use std::{sync::Mutex, thread};
 use stet_scopeindex::{stet, BadParent, Index, QueryError, Scope, Span, Use};
 
 #[test]
@@ -69,5 +70,45 @@ fn a_wildcard_is_unused_until_its_file_has_the_name() -> Result<()> {
     assert_eq!(editor.unused_imports("main")?, ["main:1:13"]);
     editor.write("shapes", "pub def area")?;
     assert!(editor.unused_imports("main")?.is_empty());
+    Ok(())
+}
+
+#[test]
+fn a_rename_is_made_only_if_it_captures_nothing() -> Result<()> {
+    let mut editor = Editor::new()?;
+    editor.write("shapes", "pub def area area")?;
+    editor.write("main", "from shapes area\n{ def size area }")?;
+
+    assert_eq!(editor.rename("main", "area", "size")?, ["main:2:12 would mean main:2:7"]);
+    assert_eq!(editor.text("shapes"), Some("pub def area area"));
+
+    assert!(editor.rename("main", "area", "surface")?.is_empty());
+    assert_eq!(editor.text("shapes"), Some("pub def surface surface"));
+    assert_eq!(editor.text("main"), Some("from shapes surface\n{ def size surface }"));
+    assert_eq!(editor.jump("main", "surface")?, "shapes:1:9");
+    Ok(())
+}
+
+#[test]
+fn a_watcher_and_a_typist_can_share_the_index() -> Result<()> {
+    let mut editor = Editor::new()?;
+    editor.write("main", "from shapes * area")?;
+    let editor = Mutex::new(editor);
+    thread::scope(|threads| {
+        threads.spawn(|| {
+            for _ in 0..500 {
+                editor.lock().unwrap().write("shapes", "pub def area").unwrap();
+                editor.lock().unwrap().remove("shapes").unwrap();
+            }
+        });
+        threads.spawn(|| {
+            for _ in 0..1000 {
+                let mut editor = editor.lock().unwrap();
+                let expected =
+                    if editor.text("shapes").is_some() { "shapes:1:9" } else { "unresolved" };
+                assert_eq!(editor.jump("main", "area").unwrap(), expected);
+            }
+        });
+    });
     Ok(())
 }
