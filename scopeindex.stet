@@ -50,15 +50,15 @@ export fn Index.remove_file(edit self, path: Str) -> Bool {
 // Returns the declaration of the name that's at this offset, or that ends there.
 export fn Index.definition_at(edit self, path: Str, offset: u32) -> Resolution fails QueryError {
   (file, site) = @site_at(path, offset)
-  declarations = @resolver.declarations(file, site)
+  declarations = @resolver.resolve(file, site, :declarations)
   @resolution(declarations)
 }
 
 // Returns every use and import of the symbol at this offset, including those through an alias.
 export fn Index.uses_at(edit self, path: Str, offset: u32) -> List<Reference> fails QueryError {
   (file, site) = @site_at(path, offset)
-  target = only_symbol(@resolver.declarations(file, site))
-  matches = find_references(edit @resolver, @names, target)
+  target = only_symbol(@resolver.resolve(file, site, :declarations))
+  matches = find_references(@resolver, @names, target)
   var references = matches.map(found => Reference {
     location: @site_location(found.file, found.site),
     is_import: found.site is :source(_),
@@ -80,7 +80,7 @@ export fn Index.unused_imports(edit self, path: Str) -> List<Span> fails QueryEr
 export fn Index.rename_at(edit self, path: Str, offset: u32, new_name: Str) -> RenamePlan
     fails QueryError {
   (file, site) = @site_at(path, offset)
-  origins = @resolver.origins(file, site)
+  origins = @resolver.resolve(file, site, :origins)
   target = only_symbol(origins.filter(id => @resolver.binding(id).chooses_its_name()))
   rename = plan_rename(edit @resolver, @names, target, new_name)
 

@@ -41,7 +41,7 @@ data Scope {
   wildcard_scope: u32?,
 }
 
-pub data Run { start: u32, end: u32 }
+data Run { start: u32, end: u32 }
 
 // A place where a name is written, by its position in one of the outline's lists. An import
 // is both a binding and a source.
@@ -211,25 +211,30 @@ pub fn Outline.nearest_bindings(self, use: Use) -> List<u32> {
   found
 }
 
-// Returns the wildcards of each scope that's nearer to the use than its nearest binding, from the
-// inside out.
-pub fn Outline.nearer_wildcards(self, use: Use) -> List<Run> {
-  var runs = List<Run>(), next = @wildcard_scope(use.scope)
-  while next is some(scope) {
+// Returns the wildcards that a use gets its name from, given a way to ask whether a file exports
+// that name. There are none if a binding is as near as they are.
+pub fn Outline.supplying_wildcards(self, use: Use, exports_name: fn(FileId) -> Bool) -> List<u32> {
+  var supplying = List<u32>(), next = @wildcard_scope(use.scope)
+  while supplying.is_empty() and next is some(scope) {
     // Both scopes enclose the use, so the one that's earlier in the list is the outer one.
     if use.nearest is some(nearest) and scope <= @bindings[nearest].scope { break }
-    runs.push(@scopes[scope].wildcards)
+    run = @scopes[scope].wildcards
+    for at in run.start..run.end {
+      if exports_name(@wildcards[at].file) { supplying.push(at) }
+    }
+
     next = @wildcard_scope(@scopes[scope].parent)
   }
 
-  runs
+  supplying
+}
+
+pub fn Outline.re_exported_files(self) -> List<FileId> {
+  @wildcards.filter(wildcard => wildcard.is_exported).map(wildcard => wildcard.file)
 }
 
 pub fn Outline.interface(self) -> Interface {
-  Interface {
-    names: Set.of(@exported.keys()),
-    wildcards: @wildcards.filter(wildcard => wildcard.is_exported).map(wildcard => wildcard.file),
-  }
+  Interface { names: Set.of(@exported.keys()), wildcards: @re_exported_files() }
 }
 
 // A plain import only passes on a name that was chosen somewhere else.

@@ -4,6 +4,7 @@ import ./ids { FileId, Name }
 import ./interner { Interner }
 import ./outline { Site }
 import ./resolver { BindingId, Resolver }
+import ./survey { Survey }
 
 pub data Match { file: FileId, site: Site, is_ambiguous: Bool }
 
@@ -12,16 +13,16 @@ type Plan { searches: Set<(FileId, Name)> = Set(), exported_names: Set<Name> = S
 
 // Only the files that mention the declaration's name are searched. Each alias that turns up there
 // adds another name.
-pub fn find_references(edit resolver: Resolver, names: Interner, target: BindingId) -> List<Match> {
-  var plan = Plan {}, matches = List<Match>(), next = 0
+pub fn find_references(resolver: Resolver, names: Interner, target: BindingId) -> List<Match> {
+  var plan = Plan {}, survey = Survey(target), matches = List<Match>(), next = 0
   plan.add(resolver, names, target)
   while next < plan.searches.size {
     (file, name) = plan.searches.key_at(next)
     next += 1
     for site in resolver.outline(file).references_named(name) {
-      declarations = resolver.declarations(file, site)
-      if not declarations.has(target) { continue }
-      matches.push(Match { file, site, is_ambiguous: declarations.size > 1 })
+      summary = survey.summary(resolver, file, site, :declarations)
+      if not summary.has_target { continue }
+      matches.push(Match { file, site, is_ambiguous: summary.others != :nothing })
       if site is :source(at) { plan.add(resolver, names, BindingId { file, at }) }
     }
   }

@@ -6,13 +6,14 @@ import ./ids { FileId, Name }
 import ./interner { Interner }
 import ./outline { Outline, Site }
 import ./resolver { BindingId, Resolver }
+import ./survey { Survey }
 
 pub data Clash { kind: ConflictKind, file: FileId, site: Site, would_mean: List<BindingId> }
 
 pub type Edits = Map<FileId, List<Site>>
 pub data Rename { edits: Edits, clashes: List<Clash> }
 
-// A site that's a conflict of this kind if its meaning changes.
+// A site that may turn out to be a conflict of this kind.
 data Suspect { kind: ConflictKind, file: FileId, site: Site }
 
 // The target is a declaration or an alias.
@@ -27,7 +28,7 @@ pub fn plan_rename(
   if known_name == old_name { return Rename { edits: Map(), clashes: [] } }
 
   // Any other name can only change its meaning through an import that's one of these suspects.
-  var (edits, suspects) = find_edits(edit resolver, names, target)
+  var (edits, suspects) = find_edits(resolver, names, target)
   if known_name is some(name) {
     for (file, site) in references_in_reach(resolver, names, target, name) {
       suspects.push(Suspect { kind: :captured, file, site })
@@ -40,46 +41,45 @@ pub fn plan_rename(
     draft.put(file, resolver.outline(file).renamed(sites, new_name))
   }
 
-  var clashes = List<Clash>()
-  for Suspect { kind, file, site } in suspects {
-    if Set.of(resolver.ends(file, site)) != Set.of(draft.ends(file, site)) {
-      clashes.push(clash(edit draft, kind, file, site))
-    }
-  }
+  var before = Survey(target), after = Survey(target)
+  var problems = suspects.filter(suspect => {
+    ends_before = before.resolve(edit resolver, suspect.file, suspect.site, :ends)
+    ends_after = after.resolve(edit draft, suspect.file, suspect.site, :ends)
+    Set.of(ends_before) != Set.of(ends_after)
+  })
 
   for file, sites in edits {
     outline = resolver.outline(file)
     for site in duplicates(outline, sites, new_name) {
-      clashes.push(clash(edit draft, :duplicate, file, site))
+      problems.push(Suspect { kind: :duplicate, file, site })
     }
 
     for site in bystanders(outline, sites, old_name) {
-      clashes.push(clash(edit draft, :ambiguous, file, site))
+      problems.push(Suspect { kind: :ambiguous, file, site })
     }
+  }
+
+  var clashes = List<Clash>()
+  for Suspect { kind, file, site } in problems {
+    would_mean = after.resolve(edit draft, file, site, :declarations)
+    clashes.push(Clash { kind, file, site, would_mean })
   }
 
   Rename { edits, clashes }
 }
 
-fn clash(edit draft: Resolver, kind: ConflictKind, file: FileId, site: Site) -> Clash {
-  Clash { kind, file, site, would_mean: draft.declarations(file, site) }
-}
-
 // A name is edited if the target is its only origin. So one that merely has the same spelling, or
 // that comes through an alias, is left alone.
-fn find_edits(
-  edit resolver: Resolver,
-  names: Interner,
-  target: BindingId,
-) -> (Edits, List<Suspect>) {
-  var edits: Edits = Map(), suspects = List<Suspect>()
+fn find_edits(resolver: Resolver, names: Interner, target: BindingId) -> (Edits, List<Suspect>) {
+  var edits: Edits = Map(), survey = Survey(target), suspects = List<Suspect>()
   edits[target.file] = [:binding(target.at)]
   for (file, site) in references_in_reach(resolver, names, target, resolver.binding(target).name) {
-    origins = resolver.origins(file, site)
-    if origins == [target] {
+    origins = survey.summary(resolver, file, site, :origins)
+    if not origins.has_target { continue }
+    if origins.others == :nothing {
       edits.get_or_insert(file, []).push(site)
       suspects.push(Suspect { kind: :shadowed, file, site })
-    } else if origins.has(target) {
+    } else {
       suspects.push(Suspect { kind: :ambiguous, file, site })
     }
   }

@@ -2,9 +2,30 @@
 
 import ./exports { Exports, Interface }
 import ./ids { FileId, Name }
-import ./outline { Binding, Outline, Site, Use }
+import ./outline { Binding, Outline, Site, Source, Use }
 
 pub data BindingId { file: FileId, at: u32 }
+
+// How far to follow named imports.
+pub type Depth =
+  // Not at all.
+  | bindings
+  // To what decides a name's spelling: a declaration, an alias or a broken import.
+  | origins
+  // To a declaration or a broken import, which may stand for something real that isn't indexed.
+  | ends
+  // To declarations alone.
+  | declarations
+
+pub fn Depth.source_to_follow(self, binding: Binding) -> Source? {
+  match self {
+    :bindings => none
+    :origins => if binding.chooses_its_name() { none } else { binding.source }
+    :ends | :declarations => binding.source
+  }
+}
+
+pub fn Depth.counts_broken_imports(self) -> Bool { self != :declarations }
 
 pub type Resolver { outlines: Map<FileId, Frozen<Outline>> = Map(), pub readonly exports: Exports }
 
@@ -33,22 +54,22 @@ pub fn Resolver.outline(self, file: FileId) -> read Frozen<Outline> { @outlines[
 
 pub fn Resolver.binding(self, id: BindingId) -> Binding { @outlines[id.file].bindings[id.at] }
 
-// Returns the declarations that a site may mean. There are several if it's ambiguous.
-pub fn Resolver.declarations(edit self, file: FileId, site: Site) -> List<BindingId> {
-  var ends = @ends(file, site)
-  ends.retain(id => @binding(id).source is none)
+// Returns the bindings that a site leads to. Each is visited once, so a circle of imports ends.
+pub fn Resolver.resolve(edit self, file: FileId, site: Site, depth: Depth) -> List<BindingId> {
+  var seen = Set.of(@first_bindings(file, site)), ends = List<BindingId>(), next = 0
+  while next < seen.size {
+    id = seen.key_at(next)
+    next += 1
+    if depth.source_to_follow(@binding(id)) is some(source) {
+      onward = @importable(source.file, source.name)
+      if onward.is_empty() and depth.counts_broken_imports() { ends.push(id) }
+      seen.extend(onward)
+    } else {
+      ends.push(id)
+    }
+  }
+
   ends
-}
-
-// Returns the declarations and the broken imports that a site leads to. A broken import may stand
-// for something real that isn't indexed, so a rename has to keep it too.
-pub fn Resolver.ends(edit self, file: FileId, site: Site) -> List<BindingId> {
-  @follow(@first_bindings(file, site), :through_aliases)
-}
-
-// Returns the bindings that decide how a site is spelled: declarations, aliases and broken imports.
-pub fn Resolver.origins(edit self, file: FileId, site: Site) -> List<BindingId> {
-  @follow(@first_bindings(file, site), :up_to_aliases)
 }
 
 // Returns the bindings that give a site its meaning, before any named import is followed.
@@ -77,20 +98,11 @@ fn Resolver.visible_bindings(edit self, file: FileId, use: Use) -> List<BindingI
   bindings
 }
 
-// Returns the wildcards that a use gets its name from. There are none if a binding is nearer.
 pub fn Resolver.supplying_wildcards(edit self, file: FileId, use: Use) -> List<u32> {
-  outline = @outlines[file]
-  var supplying = List<u32>()
-  for run in outline.nearer_wildcards(use) {
-    for at in run.start..run.end {
-      suppliers = @exports.suppliers(outline.wildcards[at].file, use.name)
-      if not suppliers.is_empty() { supplying.push(at) }
-    }
-
-    if not supplying.is_empty() { break }
-  }
-
-  supplying
+  @outlines[file].supplying_wildcards(
+    use,
+    from => not @exports.suppliers(from, use.name).is_empty(),
+  )
 }
 
 // Returns the bindings that someone gets by importing a name from a file.
@@ -101,25 +113,4 @@ fn Resolver.importable(edit self, file: FileId, name: Name) -> List<BindingId> {
   }
 
   bindings
-}
-
-type Reach = through_aliases | up_to_aliases
-
-// Follows named imports, and returns the bindings at which that stops. Each binding is visited
-// once, so a cycle ends.
-fn Resolver.follow(edit self, first: [BindingId], reach: Reach) -> List<BindingId> {
-  var seen = Set.of(first), ends = List<BindingId>(), next = 0
-  while next < seen.size {
-    id = seen.key_at(next)
-    next += 1
-    onward: List<BindingId> = match @binding(id).source {
-      none => []
-      some(source) if source.has_alias and reach == :up_to_aliases => []
-      some(source) => @importable(source.file, source.name)
-    }
-
-    if onward.is_empty() { ends.push(id) } else { seen.extend(onward) }
-  }
-
-  ends
 }

@@ -28,3 +28,15 @@ test "uses go away with their file, and with the re-export that they came throug
   project.write("b", "from a *")
   expect project.uses("a:x") == ""
 }
+
+test "the uses around a circle are found without a search from each file" {
+  imported = each("*", "x#import")
+  var project = Workspace([("m0", "pub def x pub from m1 {imported}")])
+  for at in 1..50 {
+    project.write("m{at}", "x#use pub from m{(at + 1) % 50} {imported}")
+  }
+
+  expect project.uses("m0:x").count("x#use") == 49
+  expect project.conflicts("m0:x", "y").is_empty()
+  expect project.index.cache_stats().searches == 0
+}
