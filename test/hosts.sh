@@ -1,8 +1,10 @@
 #!/bin/sh
-# Builds the library as a Rust crate, and runs the Rust caller's tests. It runs in the package's folder.
+# Builds the library as a Rust crate, and runs the Rust caller: its tests, its demo, and the largest
+# projects. It runs in the package's folder.
 set -eu
 
 stet build --lib rust scopeindex.stet -o dist/rust
 export CARGO_TARGET_DIR=tmp/cargo
 cargo test --offline --quiet --manifest-path hosts/rust/Cargo.toml
 cargo run --offline --quiet --manifest-path hosts/rust/Cargo.toml | diff - hosts/rust/demo.txt
+cargo run --offline --quiet --manifest-path hosts/rust/Cargo.toml --release --example scale

@@ -1,0 +1,114 @@
+//! Times the index on a large project and on some hostile ones, and checks its answers there.
+//! Its argument is the number of files, which is 20,000 if it's left out.
+
+use editor::{parser::parse, Result};
+use std::time::Instant;
+use stet_scopeindex::{Index, Resolution};
+
+const MODULES_IN_PRELUDE: usize = 200;
+const FUNCTIONS_PER_FILE: usize = 20;
+
+fn main() -> Result<()> {
+    let files = std::env::args().nth(1).map_or(Ok(20_000), |count| count.parse())?;
+    if files <= MODULES_IN_PRELUDE {
+        return Err(format!("the project needs over {MODULES_IN_PRELUDE} files").into());
+    }
+
+    large_project(files)?;
+    deep_nesting(10 * files)?;
+    long_circle("*", files)?;
+    long_circle("x", files)
+}
+
+fn timed<T>(label: &str, work: impl FnOnce() -> T) -> T {
+    let start = Instant::now();
+    let result = work();
+    println!("  {:>10.1?}  {label}", start.elapsed());
+    result
+}
+
+/// Each function has 25 uses: of locals, an import, names in the prelude, and a builtin.
+fn module_text(module: usize, files: usize) -> String {
+    let next = (module + 1) % files;
+    let mut text = format!("from prelude * from m{next} f{next}_1 from m{next} f{next}_2\n");
+    for function in 0..FUNCTIONS_PER_FILE {
+        let shared = (module * 7 + function * 13) % MODULES_IN_PRELUDE;
+        let block = format!("{{ def value value item f{next}_1 f{shared}_{function} print ");
+        text += &format!("pub def f{module}_{function} {{ def item {}", block.repeat(5));
+        text += "} } } } } }\n";
+    }
+    text + "f0_0"
+}
+
+fn large_project(files: usize) -> Result<()> {
+    println!("{files} files with 500 uses each, and a prelude of {MODULES_IN_PRELUDE} wildcards");
+    let mut index = Index::new()?;
+    let prelude: String = (0..MODULES_IN_PRELUDE).map(|at| format!("pub from m{at} * ")).collect();
+    timed("write, parse and load them all", || -> Result<()> {
+        for module in 0..files {
+            index.set_file(&format!("m{module}"), &parse(&module_text(module, files)))?;
+        }
+        Ok(index.set_file("prelude", &parse(&prelude))?)
+    })?;
+
+    timed("unused imports of every file", || -> Result<()> {
+        for module in 0..files {
+            assert_eq!(index.unused_imports(&format!("m{module}"))?.len(), 1);
+        }
+        Ok(())
+    })?;
+
+    // The file that's typed in is part of the prelude, so every other file depends on it.
+    let text = module_text(1, files);
+    let cursor = u32::try_from(text.len() - 1)?;
+    for (label, typed) in [("a keystroke in a body", " x"), ("one in an export", " pub def x")] {
+        let scopes = parse(&(text.clone() + typed));
+        timed(label, || index.set_file("m1", &scopes))?;
+        let resolution = timed("  then a jump", || index.definition_at("m1", cursor))?;
+        assert!(matches!(resolution, Resolution::Found(location) if location.path == "m0"));
+        timed("  then its unused imports", || index.unused_imports("m1"))?;
+    }
+
+    let uses = timed("uses of a symbol that every file uses", || index.uses_at("m1", cursor))?;
+    let plan = timed("its rename", || index.rename_at("m1", cursor, "fresh"))?;
+    assert!(uses.len() >= files && plan.edits.len() == uses.len() + 1 && plan.conflicts.is_empty());
+
+    let local = u32::try_from(text.find("item").ok_or("no local")?)?;
+    let plan = timed("a local's rename", || index.rename_at("m1", local, "value"))?;
+    assert_eq!((plan.edits.len(), plan.conflicts.len()), (6, 5));
+    Ok(())
+}
+
+fn deep_nesting(depth: usize) -> Result<()> {
+    println!("one file with {depth} nested scopes");
+    let mut index = Index::new()?;
+    let scopes = parse(&format!("def x from gone * {}", "{ def y x print ".repeat(depth)));
+    timed("load it", || index.set_file("a", &scopes))?;
+    assert_eq!(timed("uses", || index.uses_at("a", 4))?.len(), depth);
+    assert_eq!(timed("unused imports", || index.unused_imports("a"))?.len(), 1);
+    assert_eq!(timed("a rename", || index.rename_at("a", 4, "y"))?.conflicts.len(), depth);
+    Ok(())
+}
+
+/// Each file re-exports `imported` from the next, and uses `x`, which only one of them declares.
+fn long_circle(imported: &str, files: usize) -> Result<()> {
+    println!("a circle of {files} files that each re-export {imported}");
+    let mut index = Index::new()?;
+    for at in 0..files {
+        let text = format!("x pub from m{} {imported}", (at + 1) % files);
+        index.set_file(&format!("m{at}"), &parse(&text))?;
+    }
+
+    assert_eq!(
+        timed("a jump that fails", || index.definition_at("m1", 0))?,
+        Resolution::Unresolved
+    );
+    index.set_file("m0", &parse(&format!("x pub from m1 {imported} pub def x")))?;
+    let resolution = timed("a jump that goes all the way round", || index.definition_at("m1", 0))?;
+    assert!(matches!(resolution, Resolution::Found(location) if location.path == "m0"));
+    let uses = timed("uses", || index.uses_at("m1", 0))?;
+    assert_eq!(uses.iter().filter(|found| !found.is_import).count(), files);
+    let plan = timed("a rename", || index.rename_at("m1", 0, "y"))?;
+    assert!(plan.edits.len() == uses.len() + 1 && plan.conflicts.is_empty());
+    Ok(())
+}
