@@ -24,6 +24,12 @@ export fn Index.with_cache_limit(max_bytes: Size) -> Index {
 
 // Adds a file, or replaces the one at that path. If it fails, the index is unchanged.
 export fn Index.set_file(edit self, path: Str, scopes: [Scope]) fails BadParent {
+  claim fails == any at, scope in scopes {
+    if at == 0 { scope.parent is not none } else { (scope.parent else at) >= at }
+  }
+
+  claim if fails { identical(self, old self) }
+
   check_nesting(scopes)
 
   file = FileId(@paths.intern(path))

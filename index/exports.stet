@@ -67,6 +67,7 @@ pub fn Exports.suppliers(edit self, start: FileId, name: Name) -> List<FileId> {
   }
 
   claim identical(@entries, old @entries)
+  claim terminates
 
   if edit @lookups.get((start, name)) is some(known) {
     if known.checked_at == @revision or is_current(known, @entries) {
@@ -93,9 +94,13 @@ fn is_current(lookup: Lookup, entries: Map<FileId, Entry>) -> Bool {
 fn search(entries: Map<FileId, Entry>, start: FileId, name: Name, revision: Int) -> Lookup {
   claim is_finished(entries, name, start, result.files_read, result.suppliers)
   claim result.checked_at == revision
+  claim every i, file in result.files_read { not result.files_read[..i].has(file) }
+  claim terminates
 
   var seen = Set.of([start]), suppliers = List<FileId>(), next = 0
   while next < seen.size {
+    // Only reading a file that has an entry can add to the queue, and there are only so many.
+    decreases (unread(entries.keys(), seen.keys()[..next]), seen.size - next)
     invariant 0 <= next <= seen.size and seen.size > 0 and seen.keys()[0] == start
     invariant every i in 1..seen.size {
       any j in 0..i { passes_on(entries, name, seen.keys()[j], seen.keys()[i]) }
@@ -112,13 +117,18 @@ fn search(entries: Map<FileId, Entry>, start: FileId, name: Name, revision: Int)
     }
 
     file = seen.key_at(next)
+    spec read_before = seen.keys()[..next]
     next += 1
-    entry = entries.get(file) else continue
-    if entry.interface.names.has(name) {
-      suppliers.push(file)
-    } else {
-      seen.extend(entry.interface.wildcards)
+    if entries.get(file) is some(entry) {
+      if entry.interface.names.has(name) {
+        suppliers.push(file)
+      } else {
+        seen.extend(entry.interface.wildcards)
+      }
     }
+
+    prove seen.keys()[..next] == read_before + [file] and not read_before.has(file)
+    proof reading_leaves_fewer(entries.keys(), read_before, file)
   }
 
   Lookup { suppliers, files_read: seen.keys(), checked_at: revision }

@@ -113,3 +113,12 @@ proof fn what_is_reachable_was_read(
     what_is_reachable_was_read(entries, name, start, files, suppliers, hops - 1)
   }
 }
+
+spec fn unread(files: [FileId], done: [FileId]) -> Int { files.count(file => not done.has(file)) }
+
+proof fn reading_leaves_fewer(files: [FileId], done: [FileId], file: FileId) {
+  require not done.has(file)
+  claim unread(files, done + [file]) <= unread(files, done) - Int(files.has(file))
+
+  if files.size > 0 { reading_leaves_fewer(files[..files.size - 1], done, file) }
+}
