@@ -123,7 +123,8 @@ fn Survey.explore(edit self, resolver: Resolver, start: Link, depth: Depth) -> S
   @summaries[(depth, start)]
 }
 
-// Returns what a link adds by itself, and the links that it leads to.
+// Returns what a link adds by itself, and the links that it leads to. It may call `explore` again,
+// but at a depth that follows no import, so the recursion goes no further.
 fn Survey.step(edit self, resolver: Resolver, link: Link, depth: Depth) -> (Summary, List<Link>) {
   match link {
     :offer(file, name) => (Summary {}, offered(resolver, file, name))
