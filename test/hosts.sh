@@ -8,3 +8,7 @@ export CARGO_TARGET_DIR=tmp/cargo
 cargo test --offline --quiet --manifest-path hosts/rust/Cargo.toml
 cargo run --offline --quiet --manifest-path hosts/rust/Cargo.toml | diff - hosts/rust/demo.txt
 cargo run --offline --quiet --manifest-path hosts/rust/Cargo.toml --release --example scale
+
+# The digest covers every answer of a working day, as the first version of the index gave them.
+digest=$(cargo run --offline --quiet --manifest-path hosts/rust/Cargo.toml --release --example day 1000 2000)
+test "$digest" = 358ce4e1b885aa7a
