@@ -1,17 +1,11 @@
 // An index of declarations, scopes and imports that keeps name lookups current as files change.
 
-import ./answers { CacheStats, Conflict, Location, QueryError, Reference, RenamePlan, Resolution }
+import ./answers { CacheStats, QueryError, Reference, RenamePlan, Resolution }
 import ./facts { BadParent, Scope, Span, check_nesting }
-import ./index/ids { FileId }
-import ./index/interner { Interner }
-import ./index/outline { Outline, Site }
-import ./index/references { find_references }
-import ./index/rename { plan_rename }
-import ./index/resolver { BindingId, Resolver }
-import ./index/unused { find_unused_imports }
+import ./plain/plain_index { PlainIndex }
 
 // The names in a project's files, and what they mean.
-pub type Index { paths: Interner, names: Interner, resolver: Resolver }
+pub type Index { plain: PlainIndex }
 
 // Returns an index with no files, which may spend about 256 MiB on remembering lookups.
 export fn Index.new() -> Index { Index.with_cache_limit(256 << 20) }
@@ -19,7 +13,7 @@ export fn Index.new() -> Index { Index.with_cache_limit(256 << 20) }
 // Returns an index with no files. When its remembered lookups take more than about `max_bytes`, it
 // forgets them, which costs time and changes no answer.
 export fn Index.with_cache_limit(max_bytes: Size) -> Index {
-  Index { paths: Interner(), names: Interner(), resolver: Resolver(max_bytes) }
+  Index { plain: PlainIndex.with_cache_limit(max_bytes) }
 }
 
 // Adds a file, or replaces the one at that path. If it fails, the index is unchanged.
@@ -32,116 +26,33 @@ export fn Index.set_file(edit self, path: Str, scopes: [Scope]) fails BadParent 
 
   check_nesting(scopes)
 
-  file = FileId(@paths.intern(path))
-  outline = Outline(scopes, edit @paths, edit @names)
-
-  // An imported path keeps its number while its file is missing, so the import works once it's
-  // added.
-  var paths = outline.imported_files()
-  paths.add(u32(file))
-  @paths.set_mentions(file, paths)
-  @names.set_mentions(file, outline.mentioned_names())
-  @resolver.put(file, outline)
+  @plain.set_file(path, scopes)
 }
 
 // Removes a file, and returns whether it was there.
-export fn Index.remove_file(edit self, path: Str) -> Bool {
-  file = @find_file(path) else return false
-  @resolver.remove(file)
-  @names.set_mentions(file, Set())
-  @paths.set_mentions(file, Set())
-  true
-}
+export fn Index.remove_file(edit self, path: Str) -> Bool { @plain.remove_file(path) }
 
 // Returns the declaration of the name that's at this offset, or that ends there.
 export fn Index.definition_at(edit self, path: Str, offset: u32) -> Resolution fails QueryError {
-  (file, site) = @site_at(path, offset)
-  declarations = @resolver.resolve(file, site, :declarations)
-  @resolution(declarations)
+  @plain.definition_at(path, offset)
 }
 
 // Returns every use and import of the symbol at this offset, including those through an alias.
 export fn Index.uses_at(edit self, path: Str, offset: u32) -> List<Reference> fails QueryError {
-  (file, site) = @site_at(path, offset)
-  target = only_symbol(@resolver.resolve(file, site, :declarations))
-  matches = find_references(@resolver, @names, target)
-  var references = matches.map(found => Reference {
-    location: @site_location(found.file, found.site),
-    is_import: found.site is :source(_),
-    is_ambiguous: found.is_ambiguous,
-  })
-
-  references.sort_by(found => (found.location.order(), found.is_import, found.is_ambiguous))
-  references
+  @plain.uses_at(path, offset)
 }
 
 // Returns the span of each import that no use in the file needs. A re-export is never unused.
 export fn Index.unused_imports(edit self, path: Str) -> List<Span> fails QueryError {
-  file = @find_file(path) else fail QueryError.unknown_file
-  find_unused_imports(edit @resolver, file)
+  @plain.unused_imports(path)
 }
 
 // Plans a rename of the declaration or the alias that gives the name at this offset its spelling.
 // It changes no file: the caller makes the edits, and then passes on the files as usual.
 export fn Index.rename_at(edit self, path: Str, offset: u32, new_name: Str) -> RenamePlan
     fails QueryError {
-  (file, site) = @site_at(path, offset)
-  origins = @resolver.resolve(file, site, :origins)
-  target = only_symbol(origins.filter(id => @resolver.binding(id).chooses_its_name()))
-  rename = plan_rename(edit @resolver, @names, target, new_name)
-
-  var edits = List<Location>()
-  for edited_file, sites in rename.edits {
-    for edited in sites { edits.push(@site_location(edited_file, edited)) }
-  }
-
-  edits.sort_by(location => location.order())
-  edits.dedup()  // One word can be several sites, as in a macro's argument.
-
-  var conflicts = rename.clashes.map(clash => Conflict {
-    kind: clash.kind,
-    location: @site_location(clash.file, clash.site),
-    would_mean: @resolution(clash.would_mean),
-  })
-
-  conflicts.sort_by(conflict => (conflict.location.order(), Int(conflict.kind)))
-  RenamePlan { edits, conflicts }
+  @plain.rename_at(path, offset, new_name)
 }
 
 // Shows how well lookups are being remembered.
-export fn Index.cache_stats(self) -> CacheStats {
-  CacheStats { searches: @resolver.exports.searches, bytes: @resolver.exports.cache_bytes }
-}
-
-fn Index.find_file(self, path: Str) -> FileId? {
-  file = FileId(try @paths.find(path))
-  if @resolver.has(file) { file } else { none }
-}
-
-fn Index.site_at(self, path: Str, offset: u32) -> (FileId, Site) fails QueryError {
-  file = @find_file(path) else fail QueryError.unknown_file
-  site = @resolver.outline(file).site_at(offset) else fail QueryError.no_name_here
-  (file, site)
-}
-
-fn only_symbol(candidates: [BindingId]) -> BindingId fails QueryError {
-  match candidates {
-    [] => fail QueryError.unresolved_name
-    [only] => only
-    else => fail QueryError.ambiguous_name
-  }
-}
-
-fn Index.site_location(self, file: FileId, site: Site) -> Location {
-  Location { path: @paths.word(u32(file)), span: @resolver.outline(file).span(site) }
-}
-
-fn Index.resolution(self, declarations: [BindingId]) -> Resolution {
-  var locations = declarations.map(id => @site_location(id.file, :binding(id.at)))
-  locations.sort_by(location => location.order())
-  match locations {
-    [] => :unresolved
-    [only] => :found(only)
-    else => :ambiguous(locations)
-  }
-}
+export fn Index.cache_stats(self) -> CacheStats { @plain.cache_stats() }
