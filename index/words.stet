@@ -1,0 +1,90 @@
+// Hashes names and paths. Their sizes vary too much to predict, so a word of up to 32 bytes is read
+// without a branch.
+
+import hint
+
+// A name or a path, with its hash. Different words can have the same hash.
+pub data Word { text: Str, hash: u32 }
+
+// Words with different keys differ. Those of up to `max_whole_size` bytes are equal if their keys
+// are, since these four pieces cover them. The pieces overlap, and start at `piece_offsets`.
+pub data Key { first: u64, second: u64, third: u64, last: u64, size: Size }
+
+pub const max_whole_size = 32
+
+const zeros: [u8; 8] = [0; 8]
+
+// Returns where a word's last three pieces start. Under 8 bytes, they're all zero.
+pub inline fn piece_offsets(size: Size) -> (Size, Size, Size) {
+  last = max(size, 8) - 8
+  (min(last, 8), min(last, 16), last)
+}
+
+// Each way to read is tried, and is given zeros if the word is too short for it.
+pub inline fn Key.of(word: [u8]) -> Key {
+  long: [u8] = if word.size >= 8 { word } else { zeros[..] }
+  medium: [u8] = if word.size >= 4 { word } else { zeros[..4] }
+  short: [u8] = if word.size >= 1 { word } else { zeros[..1] }
+
+  half = min(medium.size - 4, 4)
+  halves = u64(medium.load_le32(0)) | (u64(medium.load_le32(half)) << (8 * half))
+  (second_byte, third_byte) = (min(short.size - 1, 1), min(short.size - 1, 2))
+  bytes = u64(short[0])
+    | (u64(short[second_byte]) << (8 * second_byte))
+    | (u64(short[third_byte]) << (8 * third_byte))
+
+  last = long.size - 8
+  Key {
+    first: halves | bytes,
+    second: long.load_le64(min(last, 8)),
+    third: long.load_le64(min(last, 16)),
+    last: long.load_le64(last),
+    size: word.size,
+  }
+}
+
+pub inline fn Key.matches(self, other: Key) -> Bool {
+  pieces = (@first ^ other.first) | (@second ^ other.second) | (@third ^ other.third)
+  (pieces | (@last ^ other.last) | u64(@size ^ other.size)) == 0
+}
+
+pub type Hasher { secrets: [u64; 4], multiplier: u64 }
+
+// The secrets are random, so that nobody can slow the index with names that collide.
+pub fn Hasher.new() -> Hasher {
+  noise = Random.bytes(32)
+  multiplier: u64 = 0x9e37_79b9_7f4a_7c15
+  var secrets = [u64(0); 4]
+  for at in 0..4 {
+    secrets[at] = noise.load_le64(8 * at) ^ multiplier.rotate_left(16 * at + 8)
+  }
+
+  Hasher { secrets, multiplier }
+}
+
+// Returns a hasher that gives every word one of two hashes, for testing that no answer trusts one.
+pub fn Hasher.colliding() -> Hasher { Hasher { ..Hasher(), multiplier: 1 << 63 } }
+
+pub fn Hasher.word(self, text: Str) -> Word {
+  from text
+
+  Word { text, hash: @hash(text.bytes, Key.of(text.bytes)) }
+}
+
+// The key has to be the word's.
+pub inline fn Hasher.hash(self, word: [u8], key: Key) -> u32 {
+  var mixed = fold(key.first ^ @secrets[0], key.second ^ @secrets[1])
+    ^ fold(key.third ^ @secrets[2], key.last ^ @secrets[3])
+  if word.size > max_whole_size { mixed = @mix_in(mixed, word) }
+  u32(((mixed +% u64(key.size)) *% @multiplier) >> 32)
+}
+
+// Adds the bytes that a long word's key leaves out.
+fn Hasher.mix_in(self, start: u64, word: [u8]) -> u64 {
+  hint.no_inline()
+  var mixed = start
+  for at in 24..word.size - 8 by 8 { mixed = fold(mixed ^ word.load_le64(at), @secrets[1]) }
+  mixed
+}
+
+inline fn fold(a: u64, b: u64) -> u64 { (a *% b) ^ a.mul_high(b) }
