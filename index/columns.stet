@@ -5,13 +5,15 @@ import masks { bitmask_x32, clear_first_set_bit }
 // Where a list starts in its block, times eight, plus the bytes in each number: 0, 1, 2 or 4.
 pub type Column { packed: Size = 0 }
 
+pub fn Column.new() -> Column { Column {} }
+
 pub inline fn Column.start(self) -> Size { @packed >> 3 }
 pub inline fn Column.width(self) -> Size { @packed & 7 }
+inline fn Column.largest(self) -> u32 { u32.wrap((1 << (8 * @width())) - 1) }
 
 // It reads four bytes whatever the width, so that it needs no branch.
 pub inline fn Column.get(self, block: [u8], at: u32) -> u32 {
-  word = block.load_le32(@start() + Int(at) * @width())
-  u32(u64(word) & ((u64(1) << (8 * @width())) - 1))
+  block.load_le32(@start() + Int(at) * @width()) & @largest()
 }
 
 // Builds one block after another, in the same buffer.
@@ -55,33 +57,56 @@ pub fn Packer.finish(edit self) -> List<u8> {
   copy @buffer[..replace(edit @size, 0) + 4]
 }
 
-// Adds each position from `start` to `end` that has this number to `found`, in order.
+// Adds each position under `end` whose number is from `low` to `high` to `found`, in order.
 pub simd fn Column.find_all(
   self,
   block: [u8],
-  start: u32,
   end: u32,
-  number: u32,
+  low: u32,
+  high: u32,
   edit found: List<u32>,
 ) {
-  var next = Int(start)
-  if @width() == 1 and number <= 0xff {
-    while next < end and @start() + next + 32 <= block.size {
-      bytes = block[@start() + next..][..32]
-      add_hits(bitmask_x32(k => bytes[k] == u8(number)), next, end, edit found)
-      next += 32
+  require low <= high
+
+  largest = @largest()
+  if low > largest { return }
+
+  spread = min(high, largest) - low
+  var next = 0
+  while next < end and @width() > 0 and @start() + (next + 32) * @width() <= block.size {
+    bytes = block[@start() + next * @width()..]
+    hits = match @width() {
+      1 => hits_in_bytes(bytes[..32], u8(low), u8(spread))
+      2 => hits_in_pairs(bytes[..64], u16(low), u16(spread))
+      else => hits_in_quads(bytes[..128], low, spread)
     }
-  } else if @width() == 2 and number <= 0xffff {
-    while next < end and @start() + 2 * next + 64 <= block.size {
-      bytes = block[@start() + 2 * next..][..64]
-      add_hits(bitmask_x32(k => bytes.load_le16(2 * k) == u16(number)), next, end, edit found)
-      next += 32
-    }
+
+    add_hits(hits, next, end, edit found)
+    next += 32
   }
 
   for at in next..Int(end) {
-    if @get(block, u32(at)) == number { found.push(u32(at)) }
+    if low <= @get(block, u32(at)) <= high { found.push(u32(at)) }
   }
+}
+
+// In these, a number under `low` wraps around, so one comparison tests both ends of the range.
+inline fn hits_in_bytes(bytes: [u8], low: u8, spread: u8) -> u32 {
+  require bytes.size == 32
+
+  bitmask_x32(k => bytes[k] -% low <= spread)
+}
+
+inline fn hits_in_pairs(bytes: [u8], low: u16, spread: u16) -> u32 {
+  require bytes.size == 64
+
+  bitmask_x32(k => bytes.load_le16(2 * k) -% low <= spread)
+}
+
+inline fn hits_in_quads(bytes: [u8], low: u32, spread: u32) -> u32 {
+  require bytes.size == 128
+
+  bitmask_x32(k => bytes.load_le32(4 * k) -% low <= spread)
 }
 
 inline fn add_hits(mask: u32, first: Int, end: u32, edit found: List<u32>) {

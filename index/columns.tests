@@ -18,9 +18,10 @@ test "packed numbers read back, and can be searched" (seed: u64) {
       start = rng.below(end + 1)
       for wanted in numbers.first_items(2) + [0, 0x100, 0x1_0000] {
         var found = List<u32>()
-        column.find_all(block, u32(start), u32(end), wanted, edit found)
-        positions = List.filled_by(end - start, at => u32(start + at))
-        expect found == positions.filter(at => numbers[at] == wanted)
+        low = wanted / u32(1 + rng.below(3))
+        column.find_all(block, u32(end), low, wanted, edit found)
+        positions = List.filled_by(end, at => u32(at))
+        expect found == positions.filter(at => low <= numbers[at] <= wanted)
 
         smaller = numbers.sorted()[start..end].count(number => number < wanted)
         expect in_order.lower_bound(block, u32(start), u32(end), wanted) == start + smaller

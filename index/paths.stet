@@ -30,7 +30,7 @@ pub fn Paths.new() -> Paths { Paths {} }
 pub fn Paths.path(self, file: FileId) -> read Frozen<Text> { @entries[u32(file)].path }
 
 pub fn Paths.find(self, path: Word) -> FileId? {
-  at = try @numbers.find(path.hash, number => @entries[number].path.value == path.text)
+  at = try @numbers.find(path.hash, number => @entries[number].path.value.bytes == path.text)
   FileId(@numbers.value(at))
 }
 
@@ -41,7 +41,8 @@ pub fn Paths.hold(edit self, path: Word) -> FileId {
     return known
   }
 
-  entry = Entry { path: Frozen.of(copy path.text), hash: path.hash, holders: 1 }
+  text = path.text.utf8() else panic("a path comes from a Str")
+  entry = Entry { path: Frozen.of(copy text), hash: path.hash, holders: 1 }
   file = @free_numbers.pop() else FileId(u32(@entries.size))
   if u32(file) == @entries.size {
     @entries.push(entry)

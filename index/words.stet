@@ -4,7 +4,7 @@
 import hint
 
 // A name or a path, with its hash. Different words can have the same hash.
-pub data Word { text: Str, hash: u32 }
+pub data Word { text: [u8], hash: u32 }
 
 // Words with different keys differ. Those of up to `max_whole_size` bytes are equal if their keys
 // are, since these four pieces cover them. The pieces overlap, and start at `piece_offsets`.
@@ -65,10 +65,10 @@ pub fn Hasher.new() -> Hasher {
 // Returns a hasher that gives every word one of two hashes, for testing that no answer trusts one.
 pub fn Hasher.colliding() -> Hasher { Hasher { ..Hasher(), multiplier: 1 << 63 } }
 
-pub fn Hasher.word(self, text: Str) -> Word {
+pub fn Hasher.word(self, text: [u8]) -> Word {
   from text
 
-  Word { text, hash: @hash(text.bytes, Key.of(text.bytes)) }
+  Word { text, hash: @hash(text, Key.of(text)) }
 }
 
 // The key has to be the word's.

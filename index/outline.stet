@@ -1,0 +1,196 @@
+// One file, packed into a single block of about three bytes for each use. It holds its own copy of
+// each name, so making or dropping one touches nothing that other files share.
+
+part outliner
+
+import ../facts { Scope, Span }
+import ./columns { Column, Packer }
+import ./name_table { NameTable }
+import ./nesting { Nesting }
+import ./paths { FileId, Paths }
+import ./words { Hasher, Word }
+
+// A place where a name or a wildcard is written. Sites are numbered by kind, in the order of
+// `SiteKind`, and within a kind in the caller's order, which is also the order of their scopes.
+pub type Site = u32
+
+// An import has two sites. Its `source` is the name that it asks for, and `imported` is the name
+// that it binds, which has the same span unless it's an alias.
+pub type SiteKind = use | source | declaration | imported | wildcard
+
+// The bits of `link_flags`. A link is an import or a wildcard.
+const is_exported_bit: u32 = 1
+const has_alias_bit: u32 = 2
+const is_used_from_top_bit: u32 = 4
+
+// With more exports than this, they're sorted by hash.
+const few_exports = 64
+
+pub type Outline {
+  block: List<u8> = [],
+
+  pub readonly first_source: Site = 0,
+  pub readonly first_declaration: Site = 0,
+  pub readonly first_imported: Site = 0,
+  pub readonly first_wildcard: Site = 0,
+  pub readonly site_count: u32 = 0,
+  pub readonly scope_count: u32 = 0,
+  pub readonly name_count: u32 = 0,
+  pub readonly export_count: u32 = 0,
+  pub readonly free_name_count: u32 = 0,
+  longest_span: u32 = 0,
+
+  // The exported declarations and imports.
+  export_hashes: Column = Column(),
+  export_sites: Column = Column(),
+
+  link_files: Column = Column(),
+  link_scopes: Column = Column(),
+  link_flags: Column = Column(),
+
+  // If the file has wildcards, these are the names of the uses that no binding encloses.
+  free_names: Column = Column(),
+
+  // For each name, the top byte of its hash, and where it starts and ends in the text.
+  name_tags: Column = Column(),
+  name_bounds: Column = Column(),
+  text: Column = Column(),
+
+  site_names: Column = Column(),
+  starts: Column = Column(),
+  // A span's length, xor its name's size. That's usually zero throughout, and then takes no room.
+  odd_lengths: Column = Column(),
+
+  // For each scope, its parent, and where its uses and its declarations end.
+  parents: Column = Column(),
+  use_ends: Column = Column(),
+  declaration_ends: Column = Column(),
+}
+
+pub fn Outline.empty() -> Outline { Outline {} }
+
+pub inline fn Outline.kind(self, site: Site) -> SiteKind {
+  if site < @first_source { return :use }
+  if site < @first_declaration { return :source }
+  if site < @first_imported { return :declaration }
+  if site < @first_wildcard { :imported } else { :wildcard }
+}
+
+pub fn Outline.parent(self, scope: u32) -> u32 { @parents.get(@block, scope) }
+
+pub fn Outline.scope_of(self, site: Site) -> u32 {
+  match @kind(site) {
+    :use => @use_ends.lower_bound(@block, 0, @scope_count, site + 1)
+    :declaration => {
+      @declaration_ends.lower_bound(@block, 0, @scope_count, site - @first_declaration + 1)
+    }
+    :source | :imported | :wildcard => @link_scopes.get(@block, @link(site))
+  }
+}
+
+// A wildcard has no name, and counts as one byte long.
+pub inline fn Outline.span(self, site: Site) -> Span {
+  size = if site < @first_wildcard { u32(@name(@name_at(site)).size) } else { 1 }
+  start = @starts.get(@block, site)
+  Span { start, end: start + (@odd_lengths.get(@block, site) ^ size) }
+}
+
+// Returns the number that the site's name has in this file.
+pub inline fn Outline.name_at(self, site: Site) -> u32 { @site_names.get(@block, site) }
+
+pub inline fn Outline.name(self, number: u32) -> [u8] {
+  start = @text.start() + @name_bounds.get(@block, number)
+  @block[start..@text.start() + @name_bounds.get(@block, number + 1)]
+}
+
+pub inline fn Outline.free_name(self, at: u32) -> [u8] { @name(@free_names.get(@block, at)) }
+
+// Sets `sites` to those that have this name, in order.
+pub fn Outline.find_sites(self, name: Word, edit sites: List<Site>) {
+  sites.clear()
+  @name_tags.find_all(@block, @name_count, name.hash >> 24, name.hash >> 24, edit sites)
+  found = sites.find_where(number => @name(number) == name.text).map(at => sites[at])
+  sites.clear()
+  if found is some(number) {
+    @site_names.find_all(@block, @first_wildcard, number, number, edit sites)
+  }
+}
+
+// Returns the name under a cursor, or else the one that ends there, as it does while it's typed.
+// Where spans overlap, the narrowest wins, and then a use.
+pub fn Outline.site_at(self, offset: u32) -> Site? {
+  var near = List<Site>()
+  @starts.find_all(@block, @first_wildcard, offset.saturating_sub(@longest_span), offset, edit near)
+  near.retain(site => offset <= @span(site).end)
+  if near is [only] { return only }
+
+  try near.min_by(site => {
+    span = @span(site)
+    (span.end == offset, span.end - span.start, @written_order(site))
+  })
+}
+
+// The uses come first. Then, scope by scope, come the declarations, and each import's two sites.
+fn Outline.written_order(self, site: Site) -> (Int, Site, Site) {
+  match @kind(site) {
+    :use => (-1, site, site)
+    :source => (Int(@scope_of(site)), @imported_by(site), site)
+    :declaration | :imported | :wildcard => (Int(@scope_of(site)), site, site)
+  }
+}
+
+inline fn Outline.link(self, site: Site) -> u32 {
+  site - if site < @first_declaration { @first_source } else { @first_imported }
+}
+
+// These lead from one of an import's sites to the other.
+pub fn Outline.imported_by(self, source: Site) -> Site { @first_imported + @link(source) }
+pub fn Outline.source_of(self, imported: Site) -> Site { @first_source + @link(imported) }
+
+// Returns the file that an import or a wildcard reads.
+pub inline fn Outline.linked_file(self, site: Site) -> FileId {
+  FileId(@link_files.get(@block, @link(site)))
+}
+
+inline fn Outline.link_has(self, site: Site, bit: u32) -> Bool {
+  @link_flags.get(@block, @link(site)) & bit != 0
+}
+
+pub fn Outline.has_alias(self, site: Site) -> Bool { @link_has(site, has_alias_bit) }
+pub fn Outline.is_re_export(self, site: Site) -> Bool { @link_has(site, is_exported_bit) }
+
+// Whether the import's name has a use that no inner scope's binding encloses.
+pub fn Outline.is_used_from_top(self, site: Site) -> Bool { @link_has(site, is_used_from_top_bit) }
+
+// Whether some import or wildcard isn't at the top level.
+pub fn Outline.has_inner_links(self) -> Bool { @link_scopes.width() > 0 }
+
+pub inline fn Outline.export_hash(self, at: u32) -> u32 { @export_hashes.get(@block, at) }
+
+pub inline fn Outline.export_name(self, at: u32) -> [u8] {
+  @name(@name_at(@export_sites.get(@block, at)))
+}
+
+// Visits each declaration and import that the file exports under this name.
+pub inline fn Outline.each_export(self, name: Word, visit: fn(Site)) {
+  is_sorted = @export_count > few_exports
+  first = if is_sorted {
+    @export_hashes.lower_bound(@block, 0, @export_count, name.hash)
+  } else {
+    0
+  }
+
+  for at in first..@export_count {
+    if @export_hash(at) == name.hash {
+      if @export_name(at) == name.text { visit(@export_sites.get(@block, at)) }
+    } else if is_sorted {
+      break
+    }
+  }
+}
+
+pub fn Outline.exports(self, name: Word) -> Bool {
+  var is_found = false
+  @each_export(name, _ => { is_found = true })
+  is_found
+}

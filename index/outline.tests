@@ -1,0 +1,37 @@
+import ../tests/workspace { parse, span_of }
+
+fn outline_of(source: Str, hasher: Hasher) -> Outline {
+  var outliner = Outliner(hasher), paths = Paths()
+  outliner.outline(parse(source.words().map(word => copy word)), edit paths)
+}
+
+test "an outline gives back each site's kind, scope and span" {
+  hasher = each(Hasher(), Hasher.colliding())
+  outline = outline_of(`x def x { y { x from a x as y } def x } from b x`, hasher)
+  var sites = List<Site>()
+  outline.find_sites(hasher.word("x"), edit sites)
+  found = sites.map(site => (outline.kind(site), Int(outline.scope_of(site)), outline.span(site)))
+  expect found == [
+    (:use, 0, span_of(0)),
+    (:use, 2, span_of(6)),
+    (:source, 0, span_of(18)),
+    (:source, 2, span_of(9)),
+    (:declaration, 0, span_of(2)),
+    (:declaration, 1, span_of(14)),
+    (:imported, 0, span_of(18)),
+  ]
+}
+
+test "a name is free if one of its uses is outside all its bindings" {
+  outline = outline_of(`from a * def top { def in in out top } { def both both } both`, Hasher())
+  names = List.filled_by(outline.free_name_count, at => outline.free_name(u32(at)).utf8_lossy())
+  expect names == ["both", "out"]
+}
+
+test "an export is found among few or many" {
+  (hasher, count) = (each(Hasher(), Hasher.colliding()), each(3, 200))
+  source = List.filled_by(count, at => "pub def x{at}").join(" ") + ` def no { pub def inner }`
+  outline = outline_of(source, hasher)
+  for at in 0..count { expect outline.exports(hasher.word("x{at}")) }
+  expect not outline.exports(hasher.word("no")) and not outline.exports(hasher.word("inner"))
+}
