@@ -67,7 +67,11 @@ pub type Outline {
   declaration_ends: Column = Column(),
 }
 
-pub fn Outline.empty() -> Outline { Outline {} }
+// Stands for a file that isn't in the index, and has nothing in it.
+pub fn Outline.missing() -> Outline { Outline {} }
+
+// Even an empty file's block has some spare bytes.
+pub fn Outline.is_missing(self) -> Bool { @block.is_empty() }
 
 pub inline fn Outline.kind(self, site: Site) -> SiteKind {
   if site < @first_source { return :use }

@@ -27,6 +27,9 @@ pub type Paths {
 
 pub fn Paths.new() -> Paths { Paths {} }
 
+// Every file's number is under this.
+pub fn Paths.number_limit(self) -> Size { @entries.size }
+
 pub fn Paths.path(self, file: FileId) -> read Frozen<Text> { @entries[u32(file)].path }
 
 pub fn Paths.find(self, path: Word) -> FileId? {

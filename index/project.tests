@@ -1,0 +1,48 @@
+import ../tests/workspace { parse }
+import ./outline { Outliner }
+
+data Bench { project: Project, paths: Paths }
+
+fn Bench.new() -> Bench { Bench { project: Project(Hasher()), paths: Paths() } }
+
+fn Bench.write(edit self, path: Str, source: Str) -> FileId {
+  var outliner = Outliner(@project.hasher)
+  file = @paths.hold(@project.hasher.word(path))
+  outline = outliner.outline(parse(source.words().map(word => copy word)), edit @paths)
+  @project.put(file, outline, edit @paths)
+  file
+}
+
+test "a name's exporters follow the edits" {
+  var bench = Bench()
+  hash = bench.project.hasher.word("x").hash
+  a = bench.write("a", "pub def w pub def x pub def y")
+  expect bench.project.exporters.candidates(hash) == :one(a)
+
+  b = bench.write("b", "pub from a x")
+  expect bench.project.exporters.candidates(hash) == :rivals
+  expect bench.project.exporters.rivals_for(hash).files == [a, b]
+
+  _ = bench.write("a", "pub def w def x pub def y")
+  expect bench.project.exporters.candidates(hash) == :one(b)
+  bench.project.put(b, Outline.missing(), edit bench.paths)
+  expect bench.project.exporters.candidates(hash) == :nobody
+}
+
+test "a circle of re-exports reaches each file once, even a missing one" {
+  var bench = Bench()
+  a = bench.write("a", "pub from b * from private *")
+  _ = bench.write("b", "pub from a * pub from missing *")
+  reached = bench.project.re_exports.reach(a, _ => true).list()
+  paths = reached.map(file => bench.paths.path(FileId(u32(file))).value[..])
+  expect paths == ["a", "b", "missing"]
+}
+
+test "a path is forgotten with the last file that has or imports it" {
+  var bench = Bench()
+  _ = bench.write("a", "from old x")
+  a = bench.write("a", "from new x from a *")
+  expect bench.paths.find(bench.project.hasher.word("old")) is none
+  bench.project.put(a, Outline.missing(), edit bench.paths)
+  expect bench.paths.find(bench.project.hasher.word(each("a", "new"))) is none
+}
