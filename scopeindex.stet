@@ -1,11 +1,23 @@
 // An index of declarations, scopes and imports that keeps name lookups current as files change.
 
-import ./answers { CacheStats, QueryError, Reference, RenamePlan, Resolution }
+import ./answers { CacheStats, Location, QueryError, Reference, RenamePlan, Resolution }
 import ./facts { BadParent, Scope, Span, check_nesting }
+import ./index/lookups { Lookups }
+import ./index/outline { Outline, Outliner, Site }
+import ./index/paths { FileId, Paths }
+import ./index/project { BindingId, Project }
+import ./index/resolver { resolve }
+import ./index/words { Hasher }
 import ./plain/plain_index { PlainIndex }
 
 // The names in a project's files, and what they mean.
-pub type Index { plain: PlainIndex }
+pub type Index {
+  paths: Paths,
+  project: Project,
+  lookups: Lookups,
+  outliner: Outliner,
+  plain: PlainIndex,
+}
 
 // Returns an index with no files, which may spend about 256 MiB on remembering lookups.
 export fn Index.new() -> Index { Index.with_cache_limit(256 << 20) }
@@ -13,28 +25,48 @@ export fn Index.new() -> Index { Index.with_cache_limit(256 << 20) }
 // Returns an index with no files. When its remembered lookups take more than about `max_bytes`, it
 // forgets them, which costs time and changes no answer.
 export fn Index.with_cache_limit(max_bytes: Size) -> Index {
-  Index { plain: PlainIndex.with_cache_limit(max_bytes) }
+  Index.with_hasher(Hasher(), max_bytes)
+}
+
+// The tests use this to make hashes collide.
+pub fn Index.with_hasher(hasher: Hasher, max_cache_bytes: Size) -> Index {
+  Index {
+    paths: Paths(),
+    project: Project(hasher),
+    lookups: Lookups(max_cache_bytes),
+    outliner: Outliner(hasher),
+    plain: PlainIndex.with_cache_limit(max_cache_bytes),
+  }
 }
 
 // Adds a file, or replaces the one at that path. If it fails, the index is unchanged.
 export fn Index.set_file(edit self, path: Str, scopes: [Scope]) fails BadParent {
-  claim fails == any at, scope in scopes {
+  tested claim fails == any at, scope in scopes {
     if at == 0 { scope.parent is not none } else { (scope.parent else at) >= at }
   }
 
-  claim if fails { identical(self, old self) }
+  tested claim if fails { identical(self, old self) }
 
   check_nesting(scopes)
 
+  file = @paths.hold(@project.hasher.word(path))
+  outline = @outliner.outline(scopes, edit @paths)
+  @project.put(file, outline, edit @paths)
   @plain.set_file(path, scopes)
 }
 
 // Removes a file, and returns whether it was there.
-export fn Index.remove_file(edit self, path: Str) -> Bool { @plain.remove_file(path) }
+export fn Index.remove_file(edit self, path: Str) -> Bool {
+  file = @find_file(path) else return false
+  @project.put(file, Outline.missing(), edit @paths)
+  @plain.remove_file(path)
+}
 
 // Returns the declaration of the name that's at this offset, or that ends there.
 export fn Index.definition_at(edit self, path: Str, offset: u32) -> Resolution fails QueryError {
-  @plain.definition_at(path, offset)
+  (file, site) = @site_at(path, offset)
+  declarations = resolve(@project, edit @lookups, file, site, :declarations)
+  @resolution(declarations)
 }
 
 // Returns every use and import of the symbol at this offset, including those through an alias.
@@ -55,4 +87,32 @@ export fn Index.rename_at(edit self, path: Str, offset: u32, new_name: Str) -> R
 }
 
 // Shows how well lookups are being remembered.
-export fn Index.cache_stats(self) -> CacheStats { @plain.cache_stats() }
+export fn Index.cache_stats(self) -> CacheStats {
+  CacheStats { searches: @lookups.searches, bytes: @lookups.bytes }
+}
+
+fn Index.find_file(self, path: Str) -> FileId? {
+  file = try @paths.find(@project.hasher.word(path))
+  if @project.outline(file).is_missing() { none } else { file }
+}
+
+fn Index.site_at(self, path: Str, offset: u32) -> (FileId, Site) fails QueryError {
+  file = @find_file(path) else fail QueryError.unknown_file
+  site = @project.outline(file).site_at(offset) else fail QueryError.no_name_here
+  (file, site)
+}
+
+fn Index.location(self, file: FileId, site: Site) -> Location {
+  Location { path: @paths.path(file).value, span: @project.outline(file).span(site) }
+}
+
+fn Index.resolution(self, declarations: [BindingId]) -> Resolution {
+  match declarations {
+    [] => :unresolved
+    [only] => :found(@location(only.file, only.site))
+    else => {
+      locations = declarations.map(id => @location(id.file, id.site))
+      :ambiguous(locations.sorted_by(location => location.order()))
+    }
+  }
+}

@@ -115,9 +115,12 @@ pub fn Outline.find_sites(self, name: Word, edit sites: List<Site>) {
   @name_tags.find_all(@block, @name_count, name.hash >> 24, name.hash >> 24, edit sites)
   found = sites.find_where(number => @name(number) == name.text).map(at => sites[at])
   sites.clear()
-  if found is some(number) {
-    @site_names.find_all(@block, @first_wildcard, number, number, edit sites)
-  }
+  if found is some(number) { @find_sites_numbered(number, edit sites) }
+}
+
+// Adds the sites whose name has this number to `sites`, in order.
+pub fn Outline.find_sites_numbered(self, number: u32, edit sites: List<Site>) {
+  @site_names.find_all(@block, @first_wildcard, number, number, edit sites)
 }
 
 // Returns the name under a cursor, or else the one that ends there, as it does while it's typed.

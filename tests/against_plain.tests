@@ -3,6 +3,7 @@
 
 import random
 import ../facts { Alias, Declaration, Import, Scope, Span, Use, Wildcard }
+import ../index/words { Hasher }
 import ../plain/plain_index { PlainIndex }
 import ../scopeindex { Index }
 
@@ -22,7 +23,8 @@ fn Trial.new(seed: u64, paths: Int, names: Int, scopes: Int, items: Int) -> Tria
     items,
   }
 
-  index = if seed % 4 == 3 { Index.with_cache_limit(500) } else { Index() }
+  hasher = if rng.below(3) == 0 { Hasher.colliding() } else { Hasher() }
+  index = Index.with_hasher(hasher, if rng.below(4) == 0 { 500 } else { 1 << 30 })
   Trial { index, plain: PlainIndex(), shape, rng }
 }
 

@@ -1,7 +1,8 @@
 import ../scopeindex { Index }
 import ./workspace { Workspace }
 
-// Both names in `main` have been looked up once. `x` was found, and `y` wasn't.
+// Both names in `main` have been looked up once. `x` was found, and `y` wasn't. They depend on
+// the same files, so one search served both.
 fn warm_project() -> Workspace {
   var project = Workspace([
     ("main", "from prelude * x y"),
@@ -11,7 +12,7 @@ fn warm_project() -> Workspace {
   ])
 
   expect project.jump("main:x") == "a:x" and project.jump("main:y") == "unresolved"
-  expect project.index.cache_stats().searches == 2
+  expect project.index.cache_stats().searches == 1
   project
 }
 
@@ -26,7 +27,7 @@ test "an edit that no lookup depends on causes no search" {
 
   project.write(path, source)
   expect project.jump("main:x") == "a:x" and project.jump("main:y") == "unresolved"
-  expect project.index.cache_stats().searches == 2
+  expect project.index.cache_stats().searches == 1
 }
 
 test "a lookup that failed is redone when a file that it read changes or appears" {
@@ -65,4 +66,45 @@ test "a full cache is emptied" {
     expect project.jump("main:{name}") == "a:{name}"
     expect project.index.cache_stats().bytes <= limit
   }
+}
+
+// Twenty files export x, and `prelude` re-exports the first `count` of them.
+fn project_with_rivals(count: Int) -> Workspace {
+  var project = Workspace([("main", "from prelude * x")])
+  for at in 0..20 { project.write("f{at}", "pub def x") }
+  project.write(
+    "prelude",
+    "pub from missing * " + List.filled_by(count, at => "pub from f{at} *").join(" "),
+  )
+  project
+}
+
+test "a lookup among rival exports is remembered, even if it failed, until they change" {
+  (count, before, after) =
+    each((0, "unresolved", "missing:x"), (2, "f0:x or f1:x", "f0:x or f1:x or missing:x"))
+  var project = project_with_rivals(count)
+  for _ in 0..3 {
+    expect project.jump("main:x") == before
+    expect project.index.cache_stats().searches == 2
+    project.write("f19", "typing pub def x")
+  }
+
+  project.write("missing", "pub def x")
+  expect project.jump("main:x") == after
+}
+
+test "the files in a circle share what they depend on, until it's broken" {
+  var project = Workspace([
+    ("a", "pub from b * pub from c *"),
+    ("b", "pub from a *"),
+    ("c", "pub def x"),
+    ("main", "from a x#a from b x#b"),
+  ])
+
+  expect project.jump("main:x#a") == "c:x"
+  bytes = project.index.cache_stats().bytes
+  expect project.jump("main:x#b") == "c:x" and project.index.cache_stats().bytes == bytes
+
+  project.write("b", "pub from missing *")
+  expect project.jump("main:x#a") == "c:x" and project.jump("main:x#b") == "unresolved"
 }
