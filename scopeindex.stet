@@ -7,6 +7,7 @@ import ./index/outline { Outline, Outliner, Site }
 import ./index/paths { FileId, Paths }
 import ./index/project { BindingId, Project }
 import ./index/resolver { resolve }
+import ./index/unused { find_unused_imports }
 import ./index/words { Hasher }
 import ./plain/plain_index { PlainIndex }
 
@@ -76,7 +77,8 @@ export fn Index.uses_at(edit self, path: Str, offset: u32) -> List<Reference> fa
 
 // Returns the span of each import that no use in the file needs. A re-export is never unused.
 export fn Index.unused_imports(edit self, path: Str) -> List<Span> fails QueryError {
-  @plain.unused_imports(path)
+  file = @find_file(path) else fail QueryError.unknown_file
+  find_unused_imports(@project, edit @lookups, file)
 }
 
 // Plans a rename of the declaration or the alias that gives the name at this offset its spelling.

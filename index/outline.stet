@@ -92,6 +92,35 @@ pub fn Outline.scope_of(self, site: Site) -> u32 {
   }
 }
 
+// Each of these returns where a scope's sites of one kind start and end.
+pub fn Outline.uses_in(self, scope: u32) -> (Site, Site) { @run(@use_ends, 0, scope) }
+
+pub fn Outline.declarations_in(self, scope: u32) -> (Site, Site) {
+  @run(@declaration_ends, @first_declaration, scope)
+}
+
+pub fn Outline.imports_in(self, scope: u32) -> (Site, Site) {
+  @links_in(@first_imported, @first_wildcard, scope)
+}
+
+pub fn Outline.wildcards_in(self, scope: u32) -> (Site, Site) {
+  @links_in(@first_wildcard, @site_count, scope)
+}
+
+inline fn Outline.run(self, ends: Column, first: Site, scope: u32) -> (Site, Site) {
+  start = if scope == 0 { 0 } else { ends.get(@block, scope - 1) }
+  (first + start, first + ends.get(@block, scope))
+}
+
+fn Outline.links_in(self, first: Site, limit: Site, scope: u32) -> (Site, Site) {
+  (low, high) = (first - @first_imported, limit - @first_imported)
+  start = @link_scopes.lower_bound(@block, low, high, scope)
+  (
+    @first_imported + start,
+    @first_imported + @link_scopes.lower_bound(@block, start, high, scope + 1),
+  )
+}
+
 // A wildcard has no name, and counts as one byte long.
 pub inline fn Outline.span(self, site: Site) -> Span {
   size = if site < @first_wildcard { u32(@name(@name_at(site)).size) } else { 1 }

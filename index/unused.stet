@@ -1,0 +1,177 @@
+// Finds the imports that a file doesn't need. An import is needed if it's a re-export, or if some
+// use in the file gets its name from it.
+
+import ../facts { Span }
+import ./lookups { Lookups }
+import ./nesting { Nesting }
+import ./outline { Outline, Site }
+import ./paths { FileId }
+import ./project { Project }
+
+pub fn find_unused_imports(project: Project, edit lookups: Lookups, file: FileId) -> List<Span> {
+  outline = project.outline(file)
+  unused = if outline.has_inner_links() {
+    unused_in_any_scope(project, edit lookups, outline)
+  } else {
+    unused_at_top(project, edit lookups, outline)
+  }
+
+  var spans = unused.map(site => {
+    outline.span(if site < outline.first_wildcard { outline.source_of(site) } else { site })
+  })
+
+  spans.sort_by(span => (span.start, span.end))
+  spans
+}
+
+// When all the imports are at the top level, the outline already says which names get that far.
+fn unused_at_top(project: Project, edit lookups: Lookups, outline: Outline) -> List<Site> {
+  var unused = List<Site>()
+  for site in outline.first_wildcard..outline.site_count {
+    if not outline.is_re_export(site) { unused.push(site) }
+  }
+
+  for at in 0..outline.free_name_count {
+    if unused.is_empty() { break }
+    name = project.hasher.word(outline.free_name(at))
+    match project.exporters.candidates(name.hash) {
+      :nobody => {}
+      :one(exporter) => {
+        unused.retain(
+          site => not lookups.is_supplier(project, outline.linked_file(site), exporter, name)
+        )
+      }
+      :rivals => {
+        unused.retain(
+          site => lookups.suppliers(project, outline.linked_file(site), name).is_empty()
+        )
+      }
+    }
+  }
+
+  for site in outline.first_imported..outline.first_wildcard {
+    if not outline.is_re_export(site) and not outline.is_used_from_top(site) { unused.push(site) }
+  }
+
+  unused
+}
+
+// Stands for all the bindings of one name in one scope. `outer` is the next one out for that name.
+data Binder { scope: u32, outer: u32?, is_used: Bool = false }
+
+// Which bindings are in sight, as a pass goes through the scopes in the order of their nesting.
+data Sight { nesting: Nesting, binders: List<Binder> = [], latest: List<u32?> }
+
+// Returns the name's nearest binder, once those of the scopes that have ended are passed over.
+fn Sight.nearest(edit self, name: u32, position: Int) -> u32? {
+  while @latest[name] is some(at) and @nesting.exits[@binders[at].scope] <= position {
+    @latest[name] = @binders[at].outer
+  }
+
+  @latest[name]
+}
+
+fn Sight.bind(edit self, name: u32, position: Int) -> u32 {
+  (scope, outer) = (@nesting.order[position], @nearest(name, position))
+  if outer is some(same) and @binders[same].scope == scope { return same }
+
+  @latest[name] = u32(@binders.size)
+  @binders.push(Binder { scope, outer })
+  u32(@binders.size - 1)
+}
+
+// One pass does all the uses, since searching outward from each would be slow where thousands of
+// `let`s nest.
+fn unused_in_any_scope(project: Project, edit lookups: Lookups, outline: Outline) -> List<Site> {
+  var sight = Sight { nesting: Nesting(), latest: List<u32?>.filled(outline.name_count, none) }
+  sight.nesting.arrange(List.filled_by(outline.scope_count, scope => outline.parent(u32(scope))))
+  var wildcards = Wildcards(outline), binder_of = Map<Site, u32>()
+  for position in 0..outline.scope_count {
+    scope = sight.nesting.order[position]
+    (first_declaration, declaration_end) = outline.declarations_in(scope)
+    for site in first_declaration..declaration_end {
+      _ = sight.bind(outline.name_at(site), position)
+    }
+
+    (first_imported, imported_end) = outline.imports_in(scope)
+    for site in first_imported..imported_end {
+      binder_of[site] = sight.bind(outline.name_at(site), position)
+    }
+
+    (first_use, use_end) = outline.uses_in(scope)
+    for site in first_use..use_end {
+      name = outline.name_at(site)
+      nearest = sight.nearest(name, position)
+      bound_in = nearest.map(at => sight.binders[at].scope)
+      is_supplied = wildcards.supply(project, edit lookups, outline, name, scope, bound_in)
+      if not is_supplied and nearest is some(at) { sight.binders[at].is_used = true }
+    }
+  }
+
+  var unused = List<Site>()
+  for site in outline.first_imported..outline.site_count {
+    is_used = match binder_of.get(site) {
+      some(at) => sight.binders[at].is_used
+      none => wildcards.used.has(site)
+    }
+
+    if not is_used and not outline.is_re_export(site) { unused.push(site) }
+  }
+
+  unused
+}
+
+data Wildcards {
+  // For each scope, itself if it has wildcards, or else the nearest one around it that does.
+  nearest_scopes: List<u32?>,
+  // For each name, the scope whose wildcards were last asked for it, and whether one supplied it.
+  last_asked: List<(u32, Bool)?>,
+  used: Set<Site> = Set(),
+}
+
+fn Wildcards.new(outline: Outline) -> Wildcards {
+  var nearest_scopes = List<u32?>.filled(outline.scope_count, none)
+  for site in outline.first_wildcard..outline.site_count {
+    nearest_scopes[outline.scope_of(site)] = outline.scope_of(site)
+  }
+
+  for scope in 1..outline.scope_count {
+    nearest_scopes[scope] = nearest_scopes[scope] else nearest_scopes[outline.parent(scope)]
+  }
+
+  Wildcards { nearest_scopes, last_asked: List<(u32, Bool)?>.filled(outline.name_count, none) }
+}
+
+// Returns whether a use gets its name from wildcards that are nearer than the scope that binds it,
+// and marks them as used.
+fn Wildcards.supply(
+  edit self,
+  project: Project,
+  edit lookups: Lookups,
+  outline: Outline,
+  name: u32,
+  use_scope: u32,
+  bound_in: u32?,
+) -> Bool {
+  // Both scopes enclose the use, so the one that's earlier in the list is the outer one.
+  first = @nearest_scopes[use_scope] else return false
+  if bound_in is some(inner) and inner >= first { return false }
+  if @last_asked[name] is some((asked, answer)) and asked == first { return answer }
+
+  word = project.hasher.word(outline.name(name))
+  var next: u32? = first, is_supplied = false
+  while not is_supplied and next is some(scope) {
+    if bound_in is some(inner) and inner >= scope { break }
+    (start, end) = outline.wildcards_in(scope)
+    for site in start..end {
+      if lookups.suppliers(project, outline.linked_file(site), word).is_empty() { continue }
+      @used.add(site)
+      is_supplied = true
+    }
+
+    next = if scope == 0 { none } else { @nearest_scopes[outline.parent(scope)] }
+  }
+
+  @last_asked[name] = (first, is_supplied)
+  is_supplied
+}
