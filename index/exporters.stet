@@ -26,6 +26,14 @@ pub inline fn Exporters.candidates(self, hash: u32) -> Candidates {
 
 pub fn Exporters.rivals_for(self, hash: u32) -> read Rivals { @rivals[hash] }
 
+pub fn Exporters.each_candidate(self, hash: u32, visit: fn(FileId)) {
+  match @candidates(hash) {
+    :nobody => {}
+    :one(file) => visit(file)
+    :rivals => for file in @rivals[hash].files { visit(file) }
+  }
+}
+
 // Most keystrokes change no export, and the rest change one. So this passes over the exports that
 // are the same at each end of the two lists.
 pub fn Exporters.update(edit self, file: FileId, before: Outline, after: Outline) {
