@@ -3,22 +3,17 @@
 import ./answers { CacheStats, Location, QueryError, Reference, RenamePlan, Resolution }
 import ./facts { BadParent, Scope, Span, check_nesting }
 import ./index/lookups { Lookups }
-import ./index/outline { Outline, Outliner, Site }
+import ./index/outline { Site }
 import ./index/paths { FileId, Paths }
 import ./index/project { BindingId, Project }
+import ./index/references { find_references }
 import ./index/resolver { resolve }
 import ./index/unused { find_unused_imports }
 import ./index/words { Hasher }
 import ./plain/plain_index { PlainIndex }
 
 // The names in a project's files, and what they mean.
-pub type Index {
-  paths: Paths,
-  project: Project,
-  lookups: Lookups,
-  outliner: Outliner,
-  plain: PlainIndex,
-}
+pub type Index { paths: Paths, project: Project, lookups: Lookups, plain: PlainIndex }
 
 // Returns an index with no files, which may spend about 256 MiB on remembering lookups.
 export fn Index.new() -> Index { Index.with_cache_limit(256 << 20) }
@@ -35,7 +30,6 @@ pub fn Index.with_hasher(hasher: Hasher, max_cache_bytes: Size) -> Index {
     paths: Paths(),
     project: Project(hasher),
     lookups: Lookups(max_cache_bytes),
-    outliner: Outliner(hasher),
     plain: PlainIndex.with_cache_limit(max_cache_bytes),
   }
 }
@@ -50,16 +44,14 @@ export fn Index.set_file(edit self, path: Str, scopes: [Scope]) fails BadParent 
 
   check_nesting(scopes)
 
-  file = @paths.hold(@project.hasher.word(path))
-  outline = @outliner.outline(scopes, edit @paths)
-  @project.put(file, outline, edit @paths)
+  @project.set(path, scopes, edit @paths)
   @plain.set_file(path, scopes)
 }
 
 // Removes a file, and returns whether it was there.
 export fn Index.remove_file(edit self, path: Str) -> Bool {
   file = @find_file(path) else return false
-  @project.put(file, Outline.missing(), edit @paths)
+  @project.remove(file, edit @paths)
   @plain.remove_file(path)
 }
 
@@ -72,7 +64,9 @@ export fn Index.definition_at(edit self, path: Str, offset: u32) -> Resolution f
 
 // Returns every use and import of the symbol at this offset, including those through an alias.
 export fn Index.uses_at(edit self, path: Str, offset: u32) -> List<Reference> fails QueryError {
-  @plain.uses_at(path, offset)
+  (file, site) = @site_at(path, offset)
+  target = only_symbol(resolve(@project, edit @lookups, file, site, :declarations))
+  find_references(@project, edit @paths, target)
 }
 
 // Returns the span of each import that no use in the file needs. A re-export is never unused.
@@ -102,6 +96,14 @@ fn Index.site_at(self, path: Str, offset: u32) -> (FileId, Site) fails QueryErro
   file = @find_file(path) else fail QueryError.unknown_file
   site = @project.outline(file).site_at(offset) else fail QueryError.no_name_here
   (file, site)
+}
+
+fn only_symbol(candidates: [BindingId]) -> BindingId fails QueryError {
+  match candidates {
+    [] => fail QueryError.unresolved_name
+    [only] => only
+    else => fail QueryError.ambiguous_name
+  }
 }
 
 fn Index.location(self, file: FileId, site: Site) -> Location {

@@ -5,6 +5,7 @@ part outliner
 
 import ../facts { Scope, Span }
 import ./columns { Column, Packer }
+import ./mentions { Filter }
 import ./name_table { NameTable }
 import ./nesting { Nesting }
 import ./paths { FileId, Paths }
@@ -25,6 +26,8 @@ const is_used_from_top_bit: u32 = 4
 
 // With more exports than this, they're sorted by hash.
 const few_exports = 64
+
+const max_prefetch = 2048
 
 pub type Outline {
   block: List<u8> = [],
@@ -137,6 +140,12 @@ pub inline fn Outline.name(self, number: u32) -> [u8] {
 }
 
 pub inline fn Outline.free_name(self, at: u32) -> [u8] { @name(@free_names.get(@block, at)) }
+
+// Starts to load what `find_sites` reads first.
+pub inline fn Outline.prefetch_names(self) {
+  end = min(@starts.start(), @link_files.start() + max_prefetch)
+  for at in @link_files.start()..end by 64 { @block.prefetch(at) }
+}
 
 // Sets `sites` to those that have this name, in order.
 pub fn Outline.find_sites(self, name: Word, edit sites: List<Site>) {

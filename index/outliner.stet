@@ -190,6 +190,22 @@ fn Outliner.list_free_names(edit self, counts: Outline) {
   @free_names.truncate(count)
 }
 
+// Returns the names that the last outline may get from other files, or give to its imports.
+pub fn Outliner.mentions(self, outline: Outline) -> Filter {
+  var filter = Filter()
+  if outline.has_inner_links() {
+    for hash in @names.hashes { filter.add(hash) }
+  } else {
+    for number in @free_names { filter.add(@names.hashes[number]) }
+    for source in outline.first_source..outline.first_declaration {
+      filter.add(@names.hashes[@site_names[source]])
+      filter.add(@names.hashes[@site_names[outline.imported_by(source)]])
+    }
+  }
+
+  filter
+}
+
 // Columns that a question reads together are next to each other.
 fn Outliner.pack(edit self, edit outline: Outline) {
   outline.name_count = u32(@names.hashes.size)

@@ -1,7 +1,9 @@
 // Holds every file's outline, and keeps the tables that span the files in step with them.
 
+import ../facts { Scope }
 import ./exporters { Exporters }
-import ./outline { Outline, Site }
+import ./mentions { Filter, Mentions }
+import ./outline { Outline, Outliner, Site }
 import ./paths { FileId, Paths }
 import ./re_exports { ReExports }
 import ./words { Hasher, Word }
@@ -11,13 +13,15 @@ pub data BindingId { file: FileId, site: Site }
 
 pub type Project {
   pub readonly hasher: Hasher,
+  outliner: Outliner,
   // A path that's imported but isn't in the index has a missing outline.
   outlines: List<Outline> = [],
   pub readonly exporters: Exporters = Exporters(),
   pub readonly re_exports: ReExports = ReExports(),
+  pub readonly mentions: Mentions = Mentions(),
 }
 
-pub fn Project.new(hasher: Hasher) -> Project { Project { hasher } }
+pub fn Project.new(hasher: Hasher) -> Project { Project { hasher, outliner: Outliner(hasher) } }
 
 pub inline fn Project.outline(self, file: FileId) -> read Outline { @outlines[u32(file)] }
 
@@ -25,9 +29,34 @@ pub fn Project.name_at(self, file: FileId, site: Site) -> Word {
   @hasher.word(@outline(file).name(@outline(file).name_at(site)))
 }
 
-// Replaces a file's outline, and releases the paths that the old one held. The caller holds the
-// file's own path once more, unless the new outline is the missing one.
-pub fn Project.put(edit self, file: FileId, take outline: Outline, edit paths: Paths) {
+pub fn Project.is_exported(self, id: BindingId) -> Bool {
+  var is_found = false
+  @outline(id.file).each_export(@name_at(id.file, id.site), site => { is_found |= site == id.site })
+  is_found
+}
+
+// A pass over thousands of files would spend most of its time waiting for memory. So when it's at
+// `files[at]`, this starts to load the next ones: first an outline, and later its block.
+pub inline fn Project.prefetch_ahead(self, files: [FileId], at: Int) {
+  if files.get(at + 6) is some(file) { @outlines.prefetch(u32(file)) }
+  if files.get(at + 3) is some(file) { @outline(file).prefetch_names() }
+}
+
+// Adds or replaces a file. The scopes have passed `check_nesting`.
+pub fn Project.set(edit self, path: Str, scopes: [Scope], edit paths: Paths) {
+  file = paths.hold(@hasher.word(path))
+  outline = @outliner.outline(scopes, edit paths)
+  @mentions.set(file, @outliner.mentions(outline))
+  @put(file, outline, edit paths)
+}
+
+pub fn Project.remove(edit self, file: FileId, edit paths: Paths) {
+  @mentions.set(file, Filter())
+  @put(file, Outline.missing(), edit paths)
+}
+
+// Releases the paths that the old outline held, and its own.
+fn Project.put(edit self, file: FileId, take outline: Outline, edit paths: Paths) {
   while @outlines.size < paths.number_limit() { @outlines.push(Outline.missing()) }
   @re_exports.grow_to(@outlines.size)
 

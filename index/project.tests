@@ -1,16 +1,12 @@
 import ../tests/workspace { parse }
-import ./outline { Outliner }
 
 data Bench { project: Project, paths: Paths }
 
 fn Bench.new() -> Bench { Bench { project: Project(Hasher()), paths: Paths() } }
 
 fn Bench.write(edit self, path: Str, source: Str) -> FileId {
-  var outliner = Outliner(@project.hasher)
-  file = @paths.hold(@project.hasher.word(path))
-  outline = outliner.outline(parse(source.words().map(word => copy word)), edit @paths)
-  @project.put(file, outline, edit @paths)
-  file
+  @project.set(path, parse(source.words().map(word => copy word)), edit @paths)
+  @paths.find(@project.hasher.word(path)) else panic("it was just added")
 }
 
 test "a name's exporters follow the edits" {
@@ -25,7 +21,7 @@ test "a name's exporters follow the edits" {
 
   _ = bench.write("a", "pub def w def x pub def y")
   expect bench.project.exporters.candidates(hash) == :one(b)
-  bench.project.put(b, Outline.missing(), edit bench.paths)
+  bench.project.remove(b, edit bench.paths)
   expect bench.project.exporters.candidates(hash) == :nobody
 }
 
@@ -43,6 +39,17 @@ test "a path is forgotten with the last file that has or imports it" {
   _ = bench.write("a", "from old x")
   a = bench.write("a", "from new x from a *")
   expect bench.paths.find(bench.project.hasher.word("old")) is none
-  bench.project.put(a, Outline.missing(), edit bench.paths)
+  bench.project.remove(a, edit bench.paths)
   expect bench.paths.find(bench.project.hasher.word(each("a", "new"))) is none
+}
+
+test "a file is found by each name that it may get from another file" {
+  var bench = Bench()
+  source = each("from b x", "from b y as x", "from b * x", `def x { from b * x }`)
+  a = bench.write("a", source)
+  hash = bench.project.hasher.word("x").hash
+  expect bench.project.mentions.files(hash) == [a]
+
+  _ = bench.write("a", "from b * def x x")
+  expect bench.project.mentions.files(hash).is_empty()
 }

@@ -83,6 +83,10 @@ pub fn Survey.name_id(edit self, project: Project, text: [u8]) -> NameId {
   id
 }
 
+pub inline fn Survey.word(self, name: NameId) -> Word {
+  Word { text: @names[u32(name)].text, hash: @names[u32(name)].hash }
+}
+
 inline fn Name.may_come_from(self, file: FileId) -> Bool {
   (@exporter_bits >> (u32(file) % 64)) & 1 == 1 and @exporters.has(file)
 }

@@ -1,19 +1,17 @@
 import ../tests/workspace { parse }
-import ./outline { Outliner }
 import ./paths { Paths }
 import ./words { Hasher }
 
-// The target is the last x in the first file. Returns the meaning of each reference to x in the
-// last file.
+// The target is the last x in the first file. Returns the meaning of each reference to x in
+// main.
 fn meanings_of_x(files: [(Str, Str)]) -> List<Meaning> {
   hasher = Hasher()
-  var project = Project(hasher), paths = Paths(), outliner = Outliner(hasher), file = FileId(0)
+  var project = Project(hasher), paths = Paths()
   for (path, source) in files {
-    file = paths.hold(hasher.word(path))
-    outline = outliner.outline(parse(source.words().map(word => copy word)), edit paths)
-    project.put(file, outline, edit paths)
+    project.set(path, parse(source.words().map(word => copy word)), edit paths)
   }
 
+  file = paths.find(hasher.word("main")) else panic("there's no main")
   var sites = List<Site>(), reading = Reading()
   project.outline(FileId(0)).find_sites(hasher.word("x"), edit sites)
   var survey = Survey(AsWritten {}, BindingId { file: FileId(0), site: sites[sites.size - 1] })
