@@ -58,3 +58,5 @@ pub fn check_nesting(scopes: [Scope]) fails BadParent {
     if not is_nested { fail BadParent { scope: at } }
   }
 }
+
+pub fn Span.order(self) -> (u32, u32) { (@start, @end) }

@@ -1,19 +1,19 @@
 // An index of declarations, scopes and imports that keeps name lookups current as files change.
 
-import ./answers { CacheStats, Location, QueryError, Reference, RenamePlan, Resolution }
+import ./answers { CacheStats, QueryError, Reference, RenamePlan, Resolution }
 import ./facts { BadParent, Scope, Span, check_nesting }
 import ./index/lookups { Lookups }
 import ./index/outline { Site }
 import ./index/paths { FileId, Paths }
 import ./index/project { BindingId, Project }
 import ./index/references { find_references }
+import ./index/rename { plan_rename }
 import ./index/resolver { resolve }
 import ./index/unused { find_unused_imports }
 import ./index/words { Hasher }
-import ./plain/plain_index { PlainIndex }
 
 // The names in a project's files, and what they mean.
-pub type Index { paths: Paths, project: Project, lookups: Lookups, plain: PlainIndex }
+pub type Index { paths: Paths, project: Project, lookups: Lookups }
 
 // Returns an index with no files, which may spend about 256 MiB on remembering lookups.
 export fn Index.new() -> Index { Index.with_cache_limit(256 << 20) }
@@ -26,12 +26,7 @@ export fn Index.with_cache_limit(max_bytes: Size) -> Index {
 
 // The tests use this to make hashes collide.
 pub fn Index.with_hasher(hasher: Hasher, max_cache_bytes: Size) -> Index {
-  Index {
-    paths: Paths(),
-    project: Project(hasher),
-    lookups: Lookups(max_cache_bytes),
-    plain: PlainIndex.with_cache_limit(max_cache_bytes),
-  }
+  Index { paths: Paths(), project: Project(hasher), lookups: Lookups(max_cache_bytes) }
 }
 
 // Adds a file, or replaces the one at that path. If it fails, the index is unchanged.
@@ -45,21 +40,20 @@ export fn Index.set_file(edit self, path: Str, scopes: [Scope]) fails BadParent 
   check_nesting(scopes)
 
   @project.set(path, scopes, edit @paths)
-  @plain.set_file(path, scopes)
 }
 
 // Removes a file, and returns whether it was there.
 export fn Index.remove_file(edit self, path: Str) -> Bool {
   file = @find_file(path) else return false
   @project.remove(file, edit @paths)
-  @plain.remove_file(path)
+  true
 }
 
 // Returns the declaration of the name that's at this offset, or that ends there.
 export fn Index.definition_at(edit self, path: Str, offset: u32) -> Resolution fails QueryError {
   (file, site) = @site_at(path, offset)
   declarations = resolve(@project, edit @lookups, file, site, :declarations)
-  @resolution(declarations)
+  @project.resolution(@paths, declarations)
 }
 
 // Returns every use and import of the symbol at this offset, including those through an alias.
@@ -79,7 +73,9 @@ export fn Index.unused_imports(edit self, path: Str) -> List<Span> fails QueryEr
 // It changes no file: the caller makes the edits, and then passes on the files as usual.
 export fn Index.rename_at(edit self, path: Str, offset: u32, new_name: Str) -> RenamePlan
     fails QueryError {
-  @plain.rename_at(path, offset, new_name)
+  (file, site) = @site_at(path, offset)
+  target = only_symbol(resolve(@project, edit @lookups, file, site, :origins))
+  plan_rename(@project, edit @paths, target, new_name)
 }
 
 // Shows how well lookups are being remembered.
@@ -103,20 +99,5 @@ fn only_symbol(candidates: [BindingId]) -> BindingId fails QueryError {
     [] => fail QueryError.unresolved_name
     [only] => only
     else => fail QueryError.ambiguous_name
-  }
-}
-
-fn Index.location(self, file: FileId, site: Site) -> Location {
-  Location { path: @paths.path(file).value, span: @project.outline(file).span(site) }
-}
-
-fn Index.resolution(self, declarations: [BindingId]) -> Resolution {
-  match declarations {
-    [] => :unresolved
-    [only] => :found(@location(only.file, only.site))
-    else => {
-      locations = declarations.map(id => @location(id.file, id.site))
-      :ambiguous(locations.sorted_by(location => location.order()))
-    }
   }
 }

@@ -204,6 +204,17 @@ inline fn Outline.link_has(self, site: Site, bit: u32) -> Bool {
 pub fn Outline.has_alias(self, site: Site) -> Bool { @link_has(site, has_alias_bit) }
 pub fn Outline.is_re_export(self, site: Site) -> Bool { @link_has(site, is_exported_bit) }
 
+// A declaration or an alias does. A plain import only passes on a name that was chosen elsewhere.
+pub fn Outline.chooses_its_name(self, binding: Site) -> Bool {
+  binding < @first_imported or @has_alias(binding)
+}
+
+// Returns the declarations and imports among some sites that are in order, by their scopes.
+pub fn Outline.bindings_among(self, sites: [Site]) -> List<Site> {
+  bindings = sites[sites.partition_point(site => site < @first_declaration)..]
+  bindings.sorted_by(site => @scope_of(site))
+}
+
 // Whether the import's name has a use that no inner scope's binding encloses.
 pub fn Outline.is_used_from_top(self, site: Site) -> Bool { @link_has(site, is_used_from_top_bit) }
 

@@ -1,5 +1,6 @@
 // Holds every file's outline, and keeps the tables that span the files in step with them.
 
+import ../answers { Location, Resolution }
 import ../facts { Scope }
 import ./exporters { Exporters }
 import ./mentions { Filter, Mentions }
@@ -10,6 +11,8 @@ import ./words { Hasher, Word }
 
 // A declaration, or the `imported` site of an import.
 pub data BindingId { file: FileId, site: Site }
+
+BindingId is Ordered
 
 pub type Project {
   pub readonly hasher: Hasher,
@@ -33,6 +36,19 @@ pub fn Project.is_exported(self, id: BindingId) -> Bool {
   var is_found = false
   @outline(id.file).each_export(@name_at(id.file, id.site), site => { is_found |= site == id.site })
   is_found
+}
+
+fn Project.location(self, paths: Paths, id: BindingId) -> Location {
+  Location { path: paths.path(id.file).value, span: @outline(id.file).span(id.site) }
+}
+
+pub fn Project.resolution(self, paths: Paths, declarations: [BindingId]) -> Resolution {
+  match declarations {
+    [] => :unresolved
+    [only] => :found(@location(paths, only))
+    else =>
+      :ambiguous(declarations.map(id => @location(paths, id)).sorted_by(found => found.order()))
+  }
 }
 
 // A pass over thousands of files would spend most of its time waiting for memory. So when it's at

@@ -36,7 +36,7 @@ pub fn resolve(
     if is_declaration and pending.is_empty() and ends.is_empty() { return [id] }
 
     if not seen.add(id) { continue }
-    if is_declaration or (depth == :origins and outline.has_alias(id.site)) {
+    if is_declaration or (depth == :origins and outline.chooses_its_name(id.site)) {
       ends.push(id)
     } else {
       add_imported(project, edit lookups, id.file, outline.source_of(id.site), edit pending)

@@ -63,6 +63,8 @@ pub type Survey<V: View> {
   leads: List<Lead> = [],
   // The offers before this one have their meanings.
   settled: Size = 0,
+  kept_ends: Map<OfferId, List<BindingId>> = Map(),
+  kept_count: Size = 0,
 }
 
 pub fn Survey.new(take view: V, target: BindingId) -> Survey<V> { Survey { view, target } }

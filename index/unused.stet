@@ -20,7 +20,7 @@ pub fn find_unused_imports(project: Project, edit lookups: Lookups, file: FileId
     outline.span(if site < outline.first_wildcard { outline.source_of(site) } else { site })
   })
 
-  spans.sort_by(span => (span.start, span.end))
+  spans.sort_by(span => span.order())
   spans
 }
 

@@ -1,0 +1,267 @@
+// Works out what a rename has to edit, and what it would break. It surveys the project as it is and
+// as the edits would leave it, and compares meanings, so the rules of lookup aren't written here a
+// second time. The edits are never made: the second survey just reads some sites by the new name.
+
+import ../answers { Conflict, ConflictKind, Location, RenamePlan }
+import ../facts { Span }
+import ./meaning { Meaning }
+import ./outline { Site }
+import ./paths { FileId, Paths }
+import ./project { BindingId, Project }
+import ./survey { AsWritten, NameId, Reading, Survey, View }
+import ./words { Word }
+
+// The project as the edits would leave it.
+type Renamed { before: Survey<AsWritten>, target: BindingId, old_name: Word, new_name: Word }
+
+// A name is edited if the target is its only origin. So one that merely has the same spelling, or
+// that comes through an alias, is left alone.
+inline fn is_edited(meaning: Meaning) -> Bool {
+  meaning.has_target_origin and not meaning.has_other_origin
+}
+
+// Both surveys are given the old name first, and then the new one.
+const old_id = NameId(0)
+const new_id = NameId(1)
+
+// The import has to ask for the old name.
+fn Renamed.edits_source(edit self, project: Project, file: FileId, site: Site) -> Bool {
+  is_edited(@before.offered(project, project.outline(file).linked_file(site), old_id))
+}
+
+// The binding has to have the old name.
+fn Renamed.edits_binding(edit self, project: Project, file: FileId, site: Site) -> Bool {
+  if project.outline(file).chooses_its_name(site) { return BindingId { file, site } == @target }
+  @edits_source(project, file, site)
+}
+
+Renamed is View {
+  fn each_exporter(self, project: Project, name: Word, visit: fn(FileId)) {
+    project.exporters.each_candidate(name.hash, visit)
+    if name == @new_name { project.exporters.each_candidate(@old_name.hash, visit) }
+  }
+
+  fn add_exports(edit self, project: Project, file: FileId, name: Word, edit sites: List<Site>) {
+    outline = project.outline(file)
+    if name != @old_name { outline.each_export(name, site => sites.push(site)) }
+    if name == @old_name or name == @new_name {
+      (old_name, is_new) = (@old_name, name == @new_name)
+      outline.each_export(old_name, site => {
+        if @edits_binding(project, file, site) == is_new { sites.push(site) }
+      })
+    }
+  }
+
+  fn source_name(edit self, project: Project, file: FileId, source: Site) -> List<u8> {
+    name = project.name_at(file, source)
+    if name == @old_name and @edits_source(project, file, source) {
+      copy @new_name.text
+    } else {
+      copy name.text
+    }
+  }
+}
+
+// The sites that have one name in one file, and what they mean.
+data Sites { sites: List<Site> = [], reading: Reading = Reading() }
+
+data Clash { kind: ConflictKind, span: Span, ends: List<BindingId> }
+
+// Apart from the surveys and the plan, this describes one file at a time.
+type Planner {
+  after: Survey<Renamed>,
+  plan: RenamePlan = RenamePlan { edits: [], conflicts: [] },
+  old_before: Sites = Sites {},
+  new_before: Sites = Sites {},
+  old_after: Sites = Sites {},
+  new_after: Sites = Sites {},
+  edited: List<Site> = [],
+  edited_spans: List<Span> = [],
+  clashes: List<Clash> = [],
+}
+
+// The target is a declaration or an alias.
+pub fn plan_rename(
+  project: Project,
+  edit paths: Paths,
+  target: BindingId,
+  spelling: Str,
+) -> RenamePlan {
+  (old_name, new_name) = (project.name_at(target.file, target.site), project.hasher.word(spelling))
+  if old_name == new_name { return RenamePlan { edits: [], conflicts: [] } }
+
+  before = Survey(AsWritten {}, target)
+  var planner = Planner { after: Survey(Renamed { before, target, old_name, new_name }, target) }
+  for name in [old_name, new_name] {
+    _ = planner.after.name_id(project, name.text)
+    _ = planner.after.view.before.name_id(project, name.text)
+  }
+
+  // Any other name can only change its meaning through an import of one of these two.
+  var files: List<FileId> = [target.file]
+  if project.is_exported(target) {
+    files.append(project.mentions.files(old_name.hash))
+    files.append(project.mentions.files(new_name.hash))
+    paths.sort(edit files, file => file)
+    files.dedup()
+  }
+
+  for at, file in files {
+    project.prefetch_ahead(files, at)
+    planner.plan_file(project, paths, file)
+  }
+
+  take planner.plan
+}
+
+fn Planner.plan_file(edit self, project: Project, paths: Paths, file: FileId) {
+  outline = project.outline(file)
+  outline.find_sites(@after.view.old_name, edit @old_before.sites)
+  outline.find_sites(@after.view.new_name, edit @new_before.sites)
+  if @old_before.sites.is_empty() and @new_before.sites.is_empty() { return }
+
+  @find_edits(project, file)
+  for span in @edited_spans {
+    @plan.edits.push(Location { path: paths.path(file).value, span })
+  }
+
+  @check_new_name(project, file)
+  if not @new_before.sites.is_empty() { @check_duplicates(project, file) }
+  if not @old_after.sites.is_empty() { @check_old_name(project, file) }
+
+  @clashes.sort_by(clash => (clash.span.start, clash.span.end, Int(clash.kind)))
+  for Clash { kind, span, ends } in @clashes {
+    location = Location { path: paths.path(file).value, span }
+    @plan.conflicts.push(Conflict { kind, location, would_mean: project.resolution(paths, ends) })
+  }
+
+  @clashes.clear()
+}
+
+// Splits the old name's sites into those that are edited and those that keep it.
+fn Planner.find_edits(edit self, project: Project, file: FileId) {
+  outline = project.outline(file)
+  @after.view.before.read(project, file, old_id, @old_before.sites, edit @old_before.reading)
+  @edited.clear()
+  @edited_spans.clear()
+  @old_after.sites.clear()
+  for at, site in @old_before.sites {
+    is_respelled = if site < outline.first_declaration {
+      is_edited(@old_before.reading.meaning(at))
+    } else {
+      @after.view.edits_binding(project, file, site)
+    }
+
+    if is_respelled {
+      @edited.push(site)
+      @edited_spans.push(outline.span(site))
+    } else {
+      @old_after.sites.push(site)
+    }
+  }
+
+  @edited_spans.sort_by(span => span.order())
+  @edited_spans.dedup()  // One word can be several sites, as in a macro's argument.
+}
+
+// Checks the sites that would have the new name, whether they're edited or have it already.
+fn Planner.check_new_name(edit self, project: Project, file: FileId) {
+  @new_after.sites.clear()
+  @new_after.sites.extend(@edited)
+  if not @new_before.sites.is_empty() {
+    @after.view.before.read(project, file, new_id, @new_before.sites, edit @new_before.reading)
+    @new_after.sites.extend(@new_before.sites)
+    @new_after.sites.sort()
+  }
+
+  @after.read(project, file, new_id, @new_after.sites, edit @new_after.reading)
+  var in_old = 0, in_new = 0
+  for at in 0..@new_after.reading.group_of.size {
+    site = @new_after.sites[at]
+    if @new_before.sites.get(in_new) == site {
+      if has_changed(edit @after, @new_before.reading, in_new, @new_after.reading, at) {
+        @add_clash(project, file, :captured, site, @after.ends(@new_after.reading, at))
+      }
+
+      in_new += 1
+    } else {
+      while @old_before.sites[in_old] != site { in_old += 1 }
+      if has_changed(edit @after, @old_before.reading, in_old, @new_after.reading, at) {
+        @add_clash(project, file, :shadowed, site, @after.ends(@new_after.reading, at))
+      }
+    }
+  }
+}
+
+// Finds the bindings that already have the new name, in a scope where an edit gives it to another.
+fn Planner.check_duplicates(edit self, project: Project, file: FileId) {
+  outline = project.outline(file)
+  scopes = outline.bindings_among(@edited).map(site => outline.scope_of(site))
+  for site in outline.bindings_among(@new_before.sites) {
+    scope = outline.scope_of(site)
+    if scopes.get(scopes.partition_point(other => other < scope)) == scope {
+      ends = @after.binding_ends(project, BindingId { file, site }, new_id)
+      @add_clash(project, file, :duplicate, site, ends)
+    }
+  }
+}
+
+// Checks the sites that keep the old name. One may stand for the target and for something else. Or
+// it may share its word with one that's edited, as a macro's argument or a shorthand field does.
+fn Planner.check_old_name(edit self, project: Project, file: FileId) {
+  outline = project.outline(file)
+  @after.read(project, file, old_id, @old_after.sites, edit @old_after.reading)
+  var in_old = 0
+  for at in 0..@old_after.reading.group_of.size {
+    site = @old_after.sites[at]
+    while @old_before.sites[in_old] != site { in_old += 1 }
+    if not @old_before.reading.meaning(in_old).has_target_origin { continue }
+    if has_changed(edit @after, @old_before.reading, in_old, @old_after.reading, at) {
+      @add_clash(project, file, :ambiguous, site, @after.ends(@old_after.reading, at))
+    }
+  }
+
+  for at in 0..@old_after.reading.group_of.size {
+    site = @old_after.sites[at]
+    if @edits_span(outline.span(site)) {
+      @add_clash(project, file, :ambiguous, site, @after.ends(@old_after.reading, at))
+    }
+  }
+
+  for site in outline.bindings_among(@old_after.sites) {
+    if outline.chooses_its_name(site) and @edits_span(outline.span(site)) {
+      ends = @after.binding_ends(project, BindingId { file, site }, old_id)
+      @add_clash(project, file, :ambiguous, site, ends)
+    }
+  }
+}
+
+fn Planner.edits_span(self, span: Span) -> Bool {
+  @edited_spans.get(@edited_spans.partition_point(other => other.order() < span.order())) == span
+}
+
+fn Planner.add_clash(
+  edit self,
+  project: Project,
+  file: FileId,
+  kind: ConflictKind,
+  site: Site,
+  take ends: List<BindingId>,
+) {
+  ends.retain(id => project.outline(id.file).kind(id.site) == :declaration)
+  @clashes.push(Clash { kind, span: project.outline(file).span(site), ends })
+}
+
+// Returns whether a site has different ends in two readings, given its position in each.
+inline fn has_changed(
+  edit survey: Survey<Renamed>,
+  before: Reading,
+  in_before: Int,
+  after: Reading,
+  in_after: Int,
+) -> Bool {
+  (was, now) = (before.meaning(in_before), after.meaning(in_after))
+  if was.ends_at_target != now.ends_at_target or was.other_ends != now.other_ends { return true }
+  was.other_ends == :many
+    and survey.view.before.ends(before, in_before) != survey.ends(after, in_after)
+}
