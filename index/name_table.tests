@@ -1,14 +1,19 @@
 fn expect_numbers(names: [List<u8>], is_colliding: Bool) {
-  var table = NameTable(if is_colliding { Hasher.colliding() } else { Hasher() })
-  for _ in 0..2 {
+  hasher = if is_colliding { Hasher.colliding() } else { Hasher() }
+  var table = NameTable(hasher)
+  for sites in [names + names, names.reversed()] {
+    table.reset(sites.size)
+    for site, name in sites { table.set(site, name) }
+    table.number()
+
     var seen = List<List<u8>>()
-    table.reset(2 * names.size)
-    for name in names + names {
+    for site, name in sites {
       seen.push_unique(name)
-      expect Int(table.number(name)) == seen.find(name)
+      expect Int(table.site_names[site]) == seen.find(name)
     }
 
     expect table.text() == seen.flatten()
+    expect table.hashes == seen.map(name => hasher.word(name).hash)
   }
 }
 

@@ -3,10 +3,10 @@
 
 part outliner
 
-import ../facts { Scope, Span }
+import ../facts { Declaration, Scope, Span }
 import ./columns { Column, Packer }
 import ./mentions { Filter }
-import ./name_table { NameTable }
+import ./name_table { NameTable, resize }
 import ./nesting { Nesting }
 import ./paths { FileId, Paths }
 import ./words { Hasher, Word }

@@ -2,7 +2,7 @@ import ../tests/workspace { parse, span_of }
 
 fn outline_of(source: Str, hasher: Hasher) -> Outline {
   var outliner = Outliner(hasher), paths = Paths()
-  outliner.outline(parse(source.words().map(word => copy word)), edit paths)
+  outliner.outline(parse(source.words().map(word => copy word)), edit paths, _ => {})
 }
 
 test "an outline gives back each site's kind, scope and span" {

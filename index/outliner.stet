@@ -2,26 +2,15 @@
 
 part of outline
 
-// What's known about a name in the file that's being read.
-data NameState {
-  // Before this position in the order of scopes, the name is bound by an inner scope.
-  hidden_until: u32 = 0,
-  is_used_from_top: Bool = false,
-  is_bound_at_top: Bool = false,
-}
-
 // Holds each column at full width until it's packed. It serves file after file, so that its lists
 // are only allocated once.
 pub type Outliner {
   hasher: Hasher,
   names: NameTable,
-  states: List<NameState> = [],
   nesting: Nesting = Nesting(),
   packer: Packer = Packer(),
-  site_names: List<u32> = [],
   starts: List<u32> = [],
   odd_lengths: List<u32> = [],
-  longest_span: u32 = 0,
   parents: List<u32> = [],
   use_ends: List<u32> = [],
   declaration_ends: List<u32> = [],
@@ -29,6 +18,9 @@ pub type Outliner {
   link_scopes: List<u32> = [],
   link_flags: List<u32> = [],
   export_sites: List<Site> = [],
+  // For each name, whether it has a use that no inner scope's binding encloses.
+  is_used_from_top: List<Bool> = [],
+  hidden_until: List<u32> = [],
   free_names: List<u32> = [],
   numbers: List<u32> = [],
 }
@@ -36,16 +28,23 @@ pub type Outliner {
 pub fn Outliner.new(hasher: Hasher) -> Outliner { Outliner { hasher, names: NameTable(hasher) } }
 
 // The scopes have passed `check_nesting`. The outline holds a path for each of its links.
-pub fn Outliner.outline(edit self, scopes: [Scope], edit paths: Paths) -> Outline {
+// `on_export` gets each export's hash early on, in time to prefetch what it will need.
+pub fn Outliner.outline(
+  edit self,
+  scopes: [Scope],
+  edit paths: Paths,
+  on_export: fn(u32),
+) -> Outline {
   var outline = @count_sites(scopes)
-  @nesting.arrange(@parents)
-  for position in 0..scopes.size {
-    scope = @nesting.order[position]
-    @add_scope(outline, scopes[scope], scope, u32(position))
-  }
+  longest_use = add_uses(scopes, edit @names, edit @starts, edit @odd_lengths)
+  longest_binding = add_bindings(outline, scopes, edit @names, edit @starts, edit @odd_lengths)
+  outline.longest_span = max(longest_use, longest_binding)
+  @names.number()
 
-  @add_links(outline, scopes, edit paths)
   @list_exports(outline, scopes)
+  for site in @export_sites { on_export(@names.hashes[@names.site_names[site]]) }
+  @find_uses_from_top(outline)
+  @add_links(outline, scopes, edit paths)
   @list_free_names(outline)
   @pack(edit outline)
   outline
@@ -69,15 +68,11 @@ fn Outliner.count_sites(edit self, scopes: [Scope]) -> Outline {
 
   named = uses + declarations + 2 * imports
   @names.reset(named)
-  @states.clear()
-  @states.grow_to(named, NameState {})
-  resize(edit @site_names, named)
   resize(edit @starts, named + wildcards)
   resize(edit @odd_lengths, named + wildcards)
   resize(edit @link_files, imports + wildcards)
   resize(edit @link_scopes, imports + wildcards)
   resize(edit @link_flags, imports + wildcards)
-  @longest_span = 0
 
   Outline {
     first_source: u32(uses),
@@ -89,60 +84,139 @@ fn Outliner.count_sites(edit self, scopes: [Scope]) -> Outline {
   }
 }
 
-// The items are left as they were, to be overwritten.
-inline fn resize(edit list: List<u32>, size: Size) {
-  list.truncate(size)
-  list.grow_to(size, 0)
+// Returns the span's length.
+inline fn add_site(
+  site: Int,
+  name: Str,
+  span: Span,
+  edit names: NameTable,
+  edit starts: [u32],
+  edit odd_lengths: [u32],
+) -> u32 {
+  names.set(site, name.bytes)
+  starts[site] = span.start
+  odd_lengths[site] = (span.end - span.start) ^ u32(name.size)
+  span.end - span.start
 }
 
-// Returns the name's number.
-inline fn Outliner.add_site(edit self, site: Int, name: Str, span: Span) -> u32 {
-  number = @names.number(name.bytes)
-  @site_names[site] = number
-  @starts[site] = span.start
-  @odd_lengths[site] = (span.end - span.start) ^ u32(name.size)
-  @longest_span = max(@longest_span, span.end - span.start)
-  number
-}
+// Returns the length of the longest span.
+simd fn add_uses(
+  scopes: [Scope],
+  edit names: NameTable,
+  edit starts: [u32],
+  edit odd_lengths: [u32],
+) -> u32 {
+  require starts.size == odd_lengths.size
 
-inline fn Outliner.add_scope(edit self, counts: Outline, given: Scope, scope: u32, position: u32) {
-  is_top = scope == 0
-  first_declaration =
-    Int(counts.first_declaration) + @declaration_ends[scope] - given.declarations.size
-  hidden_until = if is_top { 0 } else { @nesting.exits[scope] }
-  for at, declaration in given.declarations {
-    edit state = @states[@add_site(first_declaration + at, declaration.name, declaration.span)]
-    state.hidden_until = max(state.hidden_until, hidden_until)
-    state.is_bound_at_top |= is_top
+  var site = 0, longest: u32 = 0
+  for scope in scopes {
+    for use in scope.uses {
+      longest =
+        max(longest, add_site(site, use.name, use.span, edit names, edit starts, edit odd_lengths))
+      site += 1
+    }
   }
 
-  first_use = @use_ends[scope] - given.uses.size
-  for at, use in given.uses {
-    edit state = @states[@add_site(first_use + at, use.name, use.span)]
-    state.is_used_from_top |= state.hidden_until <= position
+  longest
+}
+
+// Does the same for the declarations, and for both sites of each import.
+simd fn add_bindings(
+  counts: Outline,
+  scopes: [Scope],
+  edit names: NameTable,
+  edit starts: [u32],
+  edit odd_lengths: [u32],
+) -> u32 {
+  require starts.size == odd_lengths.size
+
+  var site = Int(counts.first_declaration), longest: u32 = 0
+  for scope in scopes {
+    for Declaration { name, span, .. } in scope.declarations {
+      longest = max(longest, add_site(site, name, span, edit names, edit starts, edit odd_lengths))
+      site += 1
+    }
+  }
+
+  var source = Int(counts.first_source)
+  for scope in scopes {
+    for named in scope.imports {
+      (name, span) = if named.alias is some(alias) {
+        (alias.name[..], alias.span)
+      } else {
+        (named.name[..], named.span)
+      }
+
+      asked = add_site(source, named.name, named.span, edit names, edit starts, edit odd_lengths)
+      bound = add_site(site, name, span, edit names, edit starts, edit odd_lengths)
+      longest = max(longest, max(asked, bound))
+      (source, site) = (source + 1, site + 1)
+    }
+  }
+
+  longest
+}
+
+// This only has to be right for the names of imports, and of all uses if the file has wildcards. An
+// inner import doesn't count as hiding a name, since a file that has one is searched in full.
+fn Outliner.find_uses_from_top(edit self, counts: Outline) {
+  @is_used_from_top.clear()
+  @is_used_from_top.grow_to(@names.hashes.size, false)
+  @hidden_until.clear()
+  @hidden_until.grow_to(@names.hashes.size, 0)
+  if counts.scope_count == 0 { return }
+
+  needs_scopes = counts.site_count > counts.first_wildcard or @may_hide_an_import(counts)
+  names = @names.site_names[..]
+  if not needs_scopes {
+    // The uses come first, so their names have the lowest numbers.
+    var used = 0
+    for name in names[..counts.first_source] { used = max(used, name + 1) }
+    @is_used_from_top[..used].fill(true)
+    return
+  }
+
+  @nesting.arrange(@parents)
+  declared = names[counts.first_declaration..counts.first_imported]
+  for position, scope in @nesting.order {
+    // Before its `hidden_until` in the order of the scopes, a name is bound by an inner one.
+    if scope > 0 {
+      exit = @nesting.exits[scope]
+      for name in declared[@declaration_ends[scope - 1]..@declaration_ends[scope]] {
+        @hidden_until[name] = max(@hidden_until[name], exit)
+      }
+    }
+
+    first_use = if scope > 0 { @use_ends[scope - 1] } else { 0 }
+    for name in names[first_use..@use_ends[scope]] {
+      @is_used_from_top[name] |= @hidden_until[name] <= position
+    }
   }
 }
 
-// An inner import doesn't count as hiding a name, since `is_used_from_top` and the free names are
-// only trusted in a file that has no inner links.
+// Returns whether an inner scope declares the name of an import.
+fn Outliner.may_hide_an_import(edit self, counts: Outline) -> Bool {
+  names = @names.site_names[..]
+  for name in names[counts.first_declaration + @declaration_ends[0]..counts.first_imported] {
+    @hidden_until[name] = 1
+  }
+
+  is_declared = names[counts.first_imported..].any(name => @hidden_until[name] == 1)
+  @hidden_until.fill(0)
+  is_declared
+}
+
 fn Outliner.add_links(edit self, counts: Outline, scopes: [Scope], edit paths: Paths) {
   var import_at = 0, wildcard_at = Int(counts.first_wildcard - counts.first_imported)
   for scope, given in scopes {
     is_top = scope == 0
     for named in given.imports {
-      _ = @add_site(counts.first_source + import_at, named.name, named.span)
-      site = counts.first_imported + import_at
-      number = match named.alias {
-        some(alias) => @add_site(site, alias.name, alias.span)
-        none => @add_site(site, named.name, named.span)
-      }
-
-      @states[number].is_bound_at_top |= is_top
+      name = @names.site_names[counts.first_imported + import_at]
       @link_files[import_at] = u32(paths.hold(@hasher.word(named.path)))
       @link_scopes[import_at] = u32(scope)
       @link_flags[import_at] = bit_if(is_top and named.is_exported, is_exported_bit)
         | bit_if(named.alias is not none, has_alias_bit)
-        | bit_if(@states[number].is_used_from_top, is_used_from_top_bit)
+        | bit_if(@is_used_from_top[name], is_used_from_top_bit)
       import_at += 1
     }
 
@@ -174,17 +248,29 @@ fn Outliner.list_exports(edit self, counts: Outline, scopes: [Scope]) {
   }
 
   if @export_sites.size > few_exports {
-    @export_sites.sort_by_int(site => Int(@names.hashes[@site_names[site]]))
+    @export_sites.sort_by_int(site => Int(@names.hashes[@names.site_names[site]]))
   }
 }
 
+// It uses up `is_used_from_top`, and so comes after the links.
 fn Outliner.list_free_names(edit self, counts: Outline) {
-  names = if counts.site_count > counts.first_wildcard { @names.hashes.size } else { 0 }
-  resize(edit @free_names, names)
+  @free_names.clear()
+  if counts.site_count == counts.first_wildcard { return }
+
+  names = @names.site_names[..]
+  for name in names[counts.first_declaration..][..@declaration_ends[0]] {
+    @is_used_from_top[name] = false
+  }
+
+  for link, name in names[counts.first_imported..] {
+    if @link_scopes[link] == 0 { @is_used_from_top[name] = false }
+  }
+
+  @free_names.grow_to(@is_used_from_top.size, 0)
   var count = 0
-  for number, state in @states[..names] {
-    @free_names[count] = u32(number)
-    count += Int(state.is_used_from_top & (not state.is_bound_at_top))
+  for name, is_free in @is_used_from_top {
+    @free_names[count] = u32(name)
+    count += Int(is_free)
   }
 
   @free_names.truncate(count)
@@ -198,8 +284,8 @@ pub fn Outliner.mentions(self, outline: Outline) -> Filter {
   } else {
     for number in @free_names { filter.add(@names.hashes[number]) }
     for source in outline.first_source..outline.first_declaration {
-      filter.add(@names.hashes[@site_names[source]])
-      filter.add(@names.hashes[@site_names[outline.imported_by(source)]])
+      filter.add(@names.hashes[@names.site_names[source]])
+      filter.add(@names.hashes[@names.site_names[outline.imported_by(source)]])
     }
   }
 
@@ -211,10 +297,9 @@ fn Outliner.pack(edit self, edit outline: Outline) {
   outline.name_count = u32(@names.hashes.size)
   outline.export_count = u32(@export_sites.size)
   outline.free_name_count = u32(@free_names.size)
-  outline.longest_span = @longest_span
 
   resize(edit @numbers, @export_sites.size)
-  for at, site in @export_sites { @numbers[at] = @names.hashes[@site_names[site]] }
+  for at, site in @export_sites { @numbers[at] = @names.hashes[@names.site_names[site]] }
   outline.export_hashes = @packer.add(@numbers)
   outline.export_sites = @packer.add(@export_sites)
 
@@ -229,7 +314,7 @@ fn Outliner.pack(edit self, edit outline: Outline) {
   outline.name_bounds = @packer.add(@names.bounds)
   outline.text = @packer.add_bytes(@names.text())
 
-  outline.site_names = @packer.add(@site_names)
+  outline.site_names = @packer.add(@names.site_names)
   outline.starts = @packer.add(@starts)
   outline.odd_lengths = @packer.add(@odd_lengths)
   outline.parents = @packer.add(@parents)

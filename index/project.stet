@@ -61,7 +61,7 @@ pub inline fn Project.prefetch_ahead(self, files: [FileId], at: Int) {
 // Adds or replaces a file. The scopes have passed `check_nesting`.
 pub fn Project.set(edit self, path: Str, scopes: [Scope], edit paths: Paths) {
   file = paths.hold(@hasher.word(path))
-  outline = @outliner.outline(scopes, edit paths)
+  outline = @outliner.outline(scopes, edit paths, hash => @exporters.prefetch(hash))
   @mentions.set(file, @outliner.mentions(outline))
   @put(file, outline, edit paths)
 }

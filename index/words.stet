@@ -20,15 +20,15 @@ pub inline fn piece_offsets(size: Size) -> (Size, Size, Size) {
   (min(last, 8), min(last, 16), last)
 }
 
-// Each way to read is tried, and is given zeros if the word is too short for it.
+// Each way to read is tried, and is given zeros if the word's size doesn't suit it.
 pub inline fn Key.of(word: [u8]) -> Key {
   long: [u8] = if word.size >= 8 { word } else { zeros[..] }
   medium: [u8] = if word.size >= 4 { word } else { zeros[..4] }
-  short: [u8] = if word.size >= 1 { word } else { zeros[..1] }
+  short: [u8] = if u64.wrap(word.size - 1) < 3 { word } else { zeros[..1] }
 
   half = min(medium.size - 4, 4)
   halves = u64(medium.load_le32(0)) | (u64(medium.load_le32(half)) << (8 * half))
-  (second_byte, third_byte) = (min(short.size - 1, 1), min(short.size - 1, 2))
+  (second_byte, third_byte) = (short.size >> 1, short.size - 1)
   bytes = u64(short[0])
     | (u64(short[second_byte]) << (8 * second_byte))
     | (u64(short[third_byte]) << (8 * third_byte))
@@ -41,11 +41,6 @@ pub inline fn Key.of(word: [u8]) -> Key {
     last: long.load_le64(last),
     size: word.size,
   }
-}
-
-pub inline fn Key.matches(self, other: Key) -> Bool {
-  pieces = (@first ^ other.first) | (@second ^ other.second) | (@third ^ other.third)
-  (pieces | (@last ^ other.last) | u64(@size ^ other.size)) == 0
 }
 
 pub type Hasher { secrets: [u64; 4], multiplier: u64 }
