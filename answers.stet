@@ -3,7 +3,11 @@
 import ./facts { Span }
 
 // A place in the project. Lists of them are sorted by path, and then by span.
-pub data Location { path: Text, span: Span }
+pub data Location { path: Frozen<Text>, span: Span }
+
+pub fn Location.new(path: Str, span: Span) -> Location {
+  Location { path: Frozen.of(copy path), span }
+}
 
 // What a name means.
 pub type Resolution =
@@ -68,4 +72,4 @@ QueryError is Shown {
   }
 }
 
-pub fn Location.order(self) -> (Str, u32, u32) { (@path[..], @span.start, @span.end) }
+pub fn Location.order(self) -> (Str, u32, u32) { (@path.value[..], @span.start, @span.end) }

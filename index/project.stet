@@ -39,7 +39,7 @@ pub fn Project.is_exported(self, id: BindingId) -> Bool {
 }
 
 fn Project.location(self, paths: Paths, id: BindingId) -> Location {
-  Location { path: paths.path(id.file).value, span: @outline(id.file).span(id.site) }
+  Location { path: paths.path(id.file), span: @outline(id.file).span(id.site) }
 }
 
 pub fn Project.resolution(self, paths: Paths, declarations: [BindingId]) -> Resolution {

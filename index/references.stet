@@ -92,7 +92,7 @@ fn Search.references(edit self, edit paths: Paths) -> List<Reference> {
       found => (found.span.start, found.span.end, found.is_import, found.is_ambiguous)
     )
     for Match { span, is_import, is_ambiguous } in in_file {
-      location = Location { path: paths.path(run.file).value, span }
+      location = Location { path: paths.path(run.file), span }
       references.push(Reference { location, is_import, is_ambiguous })
     }
 

@@ -121,9 +121,7 @@ fn Planner.plan_file(edit self, project: Project, paths: Paths, file: FileId) {
   if @old_before.sites.is_empty() and @new_before.sites.is_empty() { return }
 
   @find_edits(project, file)
-  for span in @edited_spans {
-    @plan.edits.push(Location { path: paths.path(file).value, span })
-  }
+  for span in @edited_spans { @plan.edits.push(Location { path: paths.path(file), span }) }
 
   @check_new_name(project, file)
   if not @new_before.sites.is_empty() { @check_duplicates(project, file) }
@@ -131,7 +129,7 @@ fn Planner.plan_file(edit self, project: Project, paths: Paths, file: FileId) {
 
   @clashes.sort_by(clash => (clash.span.start, clash.span.end, Int(clash.kind)))
   for Clash { kind, span, ends } in @clashes {
-    location = Location { path: paths.path(file).value, span }
+    location = Location { path: paths.path(file), span }
     @plan.conflicts.push(Conflict { kind, location, would_mean: project.resolution(paths, ends) })
   }
 

@@ -133,7 +133,7 @@ fn only_symbol(candidates: [BindingId]) -> BindingId fails QueryError {
 }
 
 fn PlainIndex.site_location(self, file: FileId, site: Site) -> Location {
-  Location { path: @paths.word(u32(file)), span: @resolver.outline(file).span(site) }
+  Location(@paths.word(u32(file)), @resolver.outline(file).span(site))
 }
 
 fn PlainIndex.resolution(self, declarations: [BindingId]) -> Resolution {

@@ -25,15 +25,15 @@ pub fn Model.words(self) -> List<Word> {
   for path, scopes in @files {
     for at, scope in scopes {
       for declaration in scope.declarations {
-        location = Location { path, span: declaration.span }
+        location = Location(path, declaration.span)
         words.push(word(location, declaration.name, :declaration, [location]))
       }
 
       for named in scope.imports {
         meanings = @imported(named.path, named.name, []) else []
-        words.push(word(Location { path, span: named.span }, named.name, :import_source, meanings))
+        words.push(word(Location(path, named.span), named.name, :import_source, meanings))
         if named.alias is some(alias) {
-          location = Location { path, span: alias.span }
+          location = Location(path, alias.span)
           words.push(word(location, alias.name, :alias, @through_import(path, named, [])))
         }
       }
@@ -45,7 +45,7 @@ pub fn Model.words(self) -> List<Word> {
           []
         }
 
-        words.push(word(Location { path, span: use.span }, use.name, :use, meanings))
+        words.push(word(Location(path, use.span), use.name, :use, meanings))
       }
     }
   }
@@ -127,13 +127,11 @@ fn Model.imported(self, path: Str, name: Str, trail: Trail) -> List<Location>? {
 }
 
 fn Model.through_import(self, path: Str, named: Import, trail: Trail) -> List<Location> {
-  if @view == :origins and named.alias is some(alias) {
-    return [Location { path, span: alias.span }]
-  }
+  if @view == :origins and named.alias is some(alias) { return [Location(path, alias.span)] }
 
   if @view != :declarations
       and @seen_as(:declarations).imported(named.path, named.name, []) is none {
-    return [Location { path, span: named.span }]
+    return [Location(path, named.span)]
   }
 
   @imported(named.path, named.name, trail) else []
@@ -150,7 +148,7 @@ fn Model.in_scope(
   var found = List<List<Location>>()
   for declaration in scope.declarations {
     if declaration.name == name and (declaration.is_exported or not is_from_outside) {
-      found.push([Location { path, span: declaration.span }])
+      found.push([Location(path, declaration.span)])
     }
   }
 

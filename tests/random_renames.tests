@@ -69,9 +69,9 @@ fn Trial.duplicates(self) -> List<Location> {
   for path, scopes in @before.files {
     for scope in scopes {
       bound = bound_names(scope)
-      if not bound.any(((_, span)) => @plan.edits.has(Location { path, span })) { continue }
+      if not bound.any(((_, span)) => @plan.edits.has(Location(path, span))) { continue }
       for (name, span) in bound {
-        if name == @new_name { found.push(Location { path, span }) }
+        if name == @new_name { found.push(Location(path, span)) }
       }
     }
   }

@@ -57,7 +57,7 @@ test "a cursor picks the narrowest name that it's in, or else one that it follow
   ])
 
   (offset, span) = each((0, wide), (2, first), (4, wide), (9, last), (20, last))
-  expect index.definition_at("a", u32(offset)) == :found(Location { path: "a", span })
+  expect index.definition_at("a", u32(offset)) == :found(Location("a", span))
   expect index.definition_at("a", 21) fails :no_name_here
 }
 

@@ -47,7 +47,7 @@ pub fn Workspace.uses(edit self, place: Str) -> Text {
 
 pub fn Workspace.unused(edit self, path: Str) -> Text {
   spans = @index.unused_imports(path)
-  spans.map(span => @place(Location { path, span })).join(" ")
+  spans.map(span => @place(Location(path, span))).join(" ")
 }
 
 pub fn Workspace.edits(edit self, place: Str) -> Text {
