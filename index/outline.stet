@@ -27,8 +27,6 @@ const is_used_from_top_bit: u32 = 4
 // With more exports than this, they're sorted by hash.
 const few_exports = 64
 
-const max_prefetch = 2048
-
 pub type Outline {
   block: List<u8> = [],
 
@@ -115,7 +113,11 @@ inline fn Outline.run(self, ends: Column, first: Site, scope: u32) -> (Site, Sit
   (first + start, first + ends.get(@block, scope))
 }
 
-fn Outline.links_in(self, first: Site, limit: Site, scope: u32) -> (Site, Site) {
+inline fn Outline.links_in(self, first: Site, limit: Site, scope: u32) -> (Site, Site) {
+  if not @has_inner_links() {
+    return (if scope == 0 { first } else { limit }, limit)
+  }
+
   (low, high) = (first - @first_imported, limit - @first_imported)
   start = @link_scopes.lower_bound(@block, low, high, scope)
   (
@@ -141,19 +143,51 @@ pub inline fn Outline.name(self, number: u32) -> [u8] {
 
 pub inline fn Outline.free_name(self, at: u32) -> [u8] { @name(@free_names.get(@block, at)) }
 
-// Starts to load what `find_sites` reads first.
+// Starts to load the columns that `guess_sites` reads, and the links.
 pub inline fn Outline.prefetch_names(self) {
-  end = min(@starts.start(), @link_files.start() + max_prefetch)
-  for at in @link_files.start()..end by 64 { @block.prefetch(at) }
+  @prefetch(@link_files.start(), @text.start())
+  @prefetch(@site_names.start(), @starts.start())
+}
+
+// The processor notices a longer run by itself.
+inline fn Outline.prefetch(self, start: Size, end: Size) {
+  for at in start..min(end, start + 1024) + 63 by 64 { @block.prefetch(at) }
+}
+
+// Does what `find_sites` does, except that it may take another name for this one, since it goes by
+// their tags and sizes. That way it needn't wait for the text, which it starts to load, along with
+// the spans. `confirm_sites` finishes the job.
+pub fn Outline.guess_sites(self, name: Word, edit sites: List<Site>) {
+  number = @find_name(name, edit sites, other => other.size == name.text.size) else return
+  @name(number).prefetch(0)
+  @find_sites_numbered(number, edit sites)
+  for site in sites.first_items(16) { @block.prefetch(@starts.start() + site * @starts.width()) }
+}
+
+pub inline fn Outline.confirm_sites(self, name: Word, edit sites: List<Site>) {
+  if sites.first() is some(site) and @name(@name_at(site)) != name.text {
+    @find_sites(name, edit sites)
+  }
+}
+
+// Returns the first name with this one's tag that passes the test, and leaves `scratch` empty.
+inline fn Outline.find_name(
+  self,
+  name: Word,
+  edit scratch: List<u32>,
+  test: fn([u8]) -> Bool,
+) -> u32? {
+  scratch.clear()
+  @name_tags.find_all(@block, @name_count, name.hash >> 24, name.hash >> 24, edit scratch)
+  found = scratch.find_where(number => test(@name(number))).map(at => scratch[at])
+  scratch.clear()
+  found
 }
 
 // Sets `sites` to those that have this name, in order.
 pub fn Outline.find_sites(self, name: Word, edit sites: List<Site>) {
-  sites.clear()
-  @name_tags.find_all(@block, @name_count, name.hash >> 24, name.hash >> 24, edit sites)
-  found = sites.find_where(number => @name(number) == name.text).map(at => sites[at])
-  sites.clear()
-  if found is some(number) { @find_sites_numbered(number, edit sites) }
+  number = @find_name(name, edit sites, other => other == name.text) else return
+  @find_sites_numbered(number, edit sites)
 }
 
 // Adds the sites whose name has this number to `sites`, in order.

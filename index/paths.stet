@@ -14,6 +14,8 @@ const unranked: u32 = 0xffff_ffff
 // Sorting fewer items than this by their text costs less than bringing the ranks up to date.
 const few_items = 64
 
+const batch_size = 64
+
 pub type Paths {
   numbers: Slots = Slots(),
   entries: List<Entry> = [],
@@ -31,6 +33,13 @@ pub fn Paths.new() -> Paths { Paths {} }
 pub fn Paths.number_limit(self) -> Size { @entries.size }
 
 pub fn Paths.path(self, file: FileId) -> read Frozen<Text> { @entries[u32(file)].path }
+
+// A pass that's at `items[at]` calls this to load the paths that it will need next. Getting to one
+// takes two waits for memory, which overlap only if a batch of them is loaded together.
+pub inline fn Paths.prefetch_ahead<T>(self, items: [T], at: Size, file_of: fn(T) -> FileId) {
+  if at % batch_size != 0 { return }
+  for item in items[at..].first_items(batch_size) { @path(file_of(item)).value.bytes.prefetch(0) }
+}
 
 pub fn Paths.find(self, path: Word) -> FileId? {
   at = try @numbers.find(path.hash, number => @entries[number].path.value.bytes == path.text)

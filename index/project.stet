@@ -51,11 +51,25 @@ pub fn Project.resolution(self, paths: Paths, declarations: [BindingId]) -> Reso
   }
 }
 
-// A pass over thousands of files would spend most of its time waiting for memory. So when it's at
-// `files[at]`, this starts to load the next ones: first an outline, and later its block.
-pub inline fn Project.prefetch_ahead(self, files: [FileId], at: Int) {
-  if files.get(at + 6) is some(file) { @outlines.prefetch(u32(file)) }
-  if files.get(at + 3) is some(file) { @outline(file).prefetch_names() }
+// Visits each file with its sites that have the name. A pass over thousands of files would spend
+// most of its time waiting for memory, so this loads each one in stages, ahead of its turn.
+pub inline fn Project.each_with_sites(
+  self,
+  files: [FileId],
+  name: Word,
+  visit: fn(FileId, [Site]),
+) {
+  var sites = List<Site>(), next_sites = List<Site>()
+  if files.first() is some(first) { @outline(first).guess_sites(name, edit next_sites) }
+  for at, file in files {
+    swap(edit sites, edit next_sites)
+    if files.get(at + 6) is some(later) { @outlines.prefetch(u32(later)) }
+    if files.get(at + 3) is some(later) { @outline(later).prefetch_names() }
+    if files.get(at + 1) is some(next) { @outline(next).guess_sites(name, edit next_sites) }
+
+    @outline(file).confirm_sites(name, edit sites)
+    visit(file, sites)
+  }
 }
 
 // Adds or replaces a file. The scopes have passed `check_nesting`.

@@ -86,6 +86,14 @@ fn Survey.read_scopes(
     (declarations, imports) = (declarations[own_declarations.size..], imports[own_imports.size..])
 
     wildcards = outline.wildcards_in(scope)
+    if scope > 0
+        and own_declarations.is_empty()
+        and own_imports.is_empty()
+        and wildcards.0 == wildcards.1 {
+      reading.group_by_scope.push(reading.group_by_scope[outline.parent(scope)])
+      continue
+    }
+
     group =
       @read_scope(project, file, name, own_declarations, own_imports, wildcards, edit reading.leads)
     if group.meaning.is_offered or scope == 0 {

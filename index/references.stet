@@ -19,7 +19,6 @@ type Search {
   private_names: Set<(FileId, NameId)> = Set(),
   matches: List<Match> = [],
   runs: List<Run> = [],
-  sites: List<Site> = [],
   reading: Reading = Reading(),
 }
 
@@ -33,18 +32,23 @@ pub fn find_references(project: Project, edit paths: Paths, target: BindingId) -
   var next = 0
   while next < search.exported_names.size {
     name = search.exported_names.key_at(next)
-    var files = project.mentions.files(search.survey.word(name).hash)
+    text = copy search.survey.word(name).text
+    word = project.hasher.word(text)
+    var files = project.mentions.files(word.hash)
     if next == 0 { files.push_unique(target.file) }
-    for at, file in files {
-      project.prefetch_ahead(files, at)
-      search.search_file(project, file, name)
-    }
-
+    project.each_with_sites(
+      files,
+      word,
+      (file, sites) => search.add_matches(project, file, name, sites),
+    )
     next += 1
   }
 
+  var sites = List<Site>()
   for (file, name) in search.private_names.keys() {
-    if not search.exported_names.has(name) { search.search_file(project, file, name) }
+    if search.exported_names.has(name) { continue }
+    project.outline(file).find_sites(search.survey.word(name), edit sites)
+    search.add_matches(project, file, name, sites)
   }
 
   search.references(edit paths)
@@ -55,15 +59,14 @@ fn Search.add_name(edit self, project: Project, id: BindingId, is_exported: Bool
   if is_exported { @exported_names.add(name) } else { @private_names.add((id.file, name)) }
 }
 
-fn Search.search_file(edit self, project: Project, file: FileId, name: NameId) {
-  outline = project.outline(file)
-  outline.find_sites(@survey.word(name), edit @sites)
-  if @sites.is_empty() { return }
+fn Search.add_matches(edit self, project: Project, file: FileId, name: NameId, sites: [Site]) {
+  if sites.is_empty() { return }
 
-  @survey.read(project, file, name, @sites, edit @reading)
+  outline = project.outline(file)
+  @survey.read(project, file, name, sites, edit @reading)
   start = @matches.size
   for at in 0..@reading.group_of.size {
-    (site, meaning) = (@sites[at], @reading.meaning(at))
+    (site, meaning) = (sites[at], @reading.meaning(at))
     if not meaning.ends_at_target { continue }
 
     is_import = site >= outline.first_source
@@ -85,6 +88,8 @@ fn Search.references(edit self, edit paths: Paths) -> List<Reference> {
   var references = List<Reference>(), in_file = List<Match>()
   references.reserve_exact(@matches.size)
   for at, run in @runs {
+    paths.prefetch_ahead(@runs, at, later => later.file)
+    if @runs.get(at + 8) is some(later) { @matches.prefetch(later.start) }
     in_file.extend(@matches[run.start..run.end])
     if @runs.get(at + 1)?.file == run.file { continue }
 

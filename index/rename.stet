@@ -106,18 +106,20 @@ pub fn plan_rename(
     files.dedup()
   }
 
-  for at, file in files {
-    project.prefetch_ahead(files, at)
-    planner.plan_file(project, paths, file)
-  }
+  var visited = 0
+  project.each_with_sites(files, old_name, (file, sites) => {
+    paths.prefetch_ahead(files, visited, later => later)
+    visited += 1
+    planner.plan_file(project, paths, file, sites)
+  })
 
   take planner.plan
 }
 
-fn Planner.plan_file(edit self, project: Project, paths: Paths, file: FileId) {
-  outline = project.outline(file)
-  outline.find_sites(@after.view.old_name, edit @old_before.sites)
-  outline.find_sites(@after.view.new_name, edit @new_before.sites)
+fn Planner.plan_file(edit self, project: Project, paths: Paths, file: FileId, old_sites: [Site]) {
+  @old_before.sites.clear()
+  @old_before.sites.extend(old_sites)
+  project.outline(file).find_sites(@after.view.new_name, edit @new_before.sites)
   if @old_before.sites.is_empty() and @new_before.sites.is_empty() { return }
 
   @find_edits(project, file)
