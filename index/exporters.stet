@@ -57,11 +57,7 @@ inline fn is_same(a: Outline, in_a: u32, b: Outline, in_b: u32) -> Bool {
 }
 
 inline fn Exporters.add(edit self, file: FileId, hash: u32) {
-  if @table.find(hash, _ => true) is some(at) {
-    @add_rival(file, hash, at)
-  } else {
-    @table.insert(hash, u32(file))
-  }
+  if @table.find_or_insert(hash, u32(file)) is some(at) { @add_rival(file, hash, at) }
 }
 
 fn Exporters.add_rival(edit self, file: FileId, hash: u32, at: Size) {

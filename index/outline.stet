@@ -44,6 +44,7 @@ pub type Outline {
   // The exported declarations and imports.
   export_hashes: Column = Column(),
   export_sites: Column = Column(),
+  export_names: Column = Column(),
 
   link_files: Column = Column(),
   link_scopes: Column = Column(),
@@ -257,12 +258,12 @@ pub fn Outline.has_inner_links(self) -> Bool { @link_scopes.width() > 0 }
 
 pub inline fn Outline.export_hash(self, at: u32) -> u32 { @export_hashes.get(@block, at) }
 
-pub inline fn Outline.export_name(self, at: u32) -> [u8] {
-  @name(@name_at(@export_sites.get(@block, at)))
-}
+pub inline fn Outline.export_name(self, at: u32) -> [u8] { @name(@export_names.get(@block, at)) }
 
 // Visits each declaration and import that the file exports under this name.
 pub inline fn Outline.each_export(self, name: Word, visit: fn(Site)) {
+  @prefetch(@export_hashes.start(), @link_files.start())
+  @prefetch(@name_bounds.start(), @text.start())
   is_sorted = @export_count > few_exports
   first = if is_sorted {
     @export_hashes.lower_bound(@block, 0, @export_count, name.hash)

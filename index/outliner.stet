@@ -209,6 +209,8 @@ fn Outliner.may_hide_an_import(edit self, counts: Outline) -> Bool {
 fn Outliner.add_links(edit self, counts: Outline, scopes: [Scope], edit paths: Paths) {
   var import_at = 0, wildcard_at = Int(counts.first_wildcard - counts.first_imported)
   for scope, given in scopes {
+    if given.imports.is_empty() and given.wildcards.is_empty() { continue }
+
     is_top = scope == 0
     for named in given.imports {
       name = @names.site_names[counts.first_imported + import_at]
@@ -220,11 +222,15 @@ fn Outliner.add_links(edit self, counts: Outline, scopes: [Scope], edit paths: P
       import_at += 1
     }
 
-    for wildcard in given.wildcards {
+    // A package's index has thousands of these, so the waits for their paths are made to overlap.
+    resize(edit @numbers, given.wildcards.size)
+    for at, wildcard in given.wildcards { @numbers[at] = @hasher.word(wildcard.path).hash }
+    for hash in @numbers { paths.prefetch(hash) }
+    for at, wildcard in given.wildcards {
       site = counts.first_imported + wildcard_at
       @starts[site] = wildcard.span.start
       @odd_lengths[site] = (wildcard.span.end - wildcard.span.start) ^ 1
-      @link_files[wildcard_at] = u32(paths.hold(@hasher.word(wildcard.path)))
+      @link_files[wildcard_at] = u32(paths.hold(Word { text: wildcard.path, hash: @numbers[at] }))
       @link_scopes[wildcard_at] = u32(scope)
       @link_flags[wildcard_at] = bit_if(is_top and wildcard.is_exported, is_exported_bit)
       wildcard_at += 1
@@ -302,6 +308,8 @@ fn Outliner.pack(edit self, edit outline: Outline) {
   for at, site in @export_sites { @numbers[at] = @names.hashes[@names.site_names[site]] }
   outline.export_hashes = @packer.add(@numbers)
   outline.export_sites = @packer.add(@export_sites)
+  for at, site in @export_sites { @numbers[at] = @names.site_names[site] }
+  outline.export_names = @packer.add(@numbers)
 
   outline.link_files = @packer.add(@link_files)
   outline.link_scopes = @packer.add(@link_scopes)

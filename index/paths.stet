@@ -46,6 +46,12 @@ pub fn Paths.find(self, path: Word) -> FileId? {
   FileId(@numbers.value(at))
 }
 
+// Starts to load what holding a path with this hash will read.
+pub inline fn Paths.prefetch(self, hash: u32) {
+  at = @numbers.find(hash, _ => true) else return
+  @path(FileId(@numbers.value(at))).value.bytes.prefetch(0)
+}
+
 // Returns the path's number, which it keeps until there's been a `release` for each `hold`.
 pub fn Paths.hold(edit self, path: Word) -> FileId {
   if @find(path) is some(known) {

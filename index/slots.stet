@@ -39,14 +39,39 @@ pub fn Slots.set_value(edit self, at: Size, value: u32) {
 inline fn slot_of(hash: u32, value: u32) -> u64 { (u64(hash) << 32) | u64(value + 1) }
 
 pub fn Slots.insert(edit self, hash: u32, value: u32) {
+  @make_room()
+  @place(slot_of(hash, value))
   @count += 1
-  if 4 * @count > 3 * @slots.size {
-    for slot in replace(edit @slots, List.filled(@slots.size * 3 / 2, 0)) {
-      if slot != 0 { @place(slot) }
-    }
+}
+
+// Returns the position of a slot that has the hash already, or else inserts one.
+pub inline fn Slots.find_or_insert(edit self, hash: u32, value: u32) -> Size? {
+  @make_room()
+  var at = @home(hash)
+  while @slots[at] != 0 {
+    if hash_in(@slots[at]) == hash { return at }
+    at = @after(at)
   }
 
-  @place(slot_of(hash, value))
+  @slots[at] = slot_of(hash, value)
+  @count += 1
+  none
+}
+
+inline fn Slots.make_room(edit self) {
+  if 4 * @count >= 3 * @slots.size { @grow() }
+}
+
+fn Slots.grow(edit self) {
+  var before = replace(edit @slots, List.filled(2 * @slots.size, 0)), kept = 0
+
+  // Which slots are empty can't be predicted, so they're dropped without a branch.
+  for at in 0..before.size {
+    before[kept] = before[at]
+    kept += Int(before[at] != 0)
+  }
+
+  for slot in before[..kept] { @place(slot) }
 }
 
 inline fn Slots.place(edit self, slot: u64) {
