@@ -46,8 +46,8 @@ pub fn Exporters.update(edit self, file: FileId, before: Outline, after: Outline
   }
 
   for at in start..before_end { @prefetch(before.export_hash(at)) }
-  for at in start..after_end { @prefetch(after.export_hash(at)) }
   for at in start..before_end { @remove(file, before.export_hash(at)) }
+  @table.reserve(after_end - start)
   for at in start..after_end { @add(file, after.export_hash(at)) }
 }
 

@@ -14,6 +14,9 @@ pub data BindingId { file: FileId, site: Site }
 
 BindingId is Ordered
 
+// The outliner's lists aren't kept after a file with more sites and scopes than this.
+const huge_file = 1 << 17
+
 pub type Project {
   pub readonly hasher: Hasher,
   outliner: Outliner,
@@ -77,6 +80,7 @@ pub fn Project.set(edit self, path: Str, scopes: [Scope], edit paths: Paths) {
   file = paths.hold(@hasher.word(path))
   outline = @outliner.outline(scopes, edit paths, hash => @exporters.prefetch(hash))
   @mentions.set(file, @outliner.mentions(outline))
+  if outline.site_count + Int(outline.scope_count) > huge_file { @outliner = Outliner(@hasher) }
   @put(file, outline, edit paths)
 }
 

@@ -39,14 +39,14 @@ pub fn Slots.set_value(edit self, at: Size, value: u32) {
 inline fn slot_of(hash: u32, value: u32) -> u64 { (u64(hash) << 32) | u64(value + 1) }
 
 pub fn Slots.insert(edit self, hash: u32, value: u32) {
-  @make_room()
+  @reserve(1)
   @place(slot_of(hash, value))
   @count += 1
 }
 
 // Returns the position of a slot that has the hash already, or else inserts one.
 pub inline fn Slots.find_or_insert(edit self, hash: u32, value: u32) -> Size? {
-  @make_room()
+  @reserve(1)
   var at = @home(hash)
   while @slots[at] != 0 {
     if hash_in(@slots[at]) == hash { return at }
@@ -58,8 +58,10 @@ pub inline fn Slots.find_or_insert(edit self, hash: u32, value: u32) -> Size? {
   none
 }
 
-inline fn Slots.make_room(edit self) {
-  if 4 * @count >= 3 * @slots.size { @grow() }
+// Call this before inserting many hashes in order. Otherwise they'd pile up at one end of a table
+// that's still small, which takes quadratic time.
+pub inline fn Slots.reserve(edit self, more: Size) {
+  while 4 * (@count + more) > 3 * @slots.size { @grow() }
 }
 
 fn Slots.grow(edit self) {

@@ -24,7 +24,15 @@ fn Trial.new(seed: u64, paths: Int, names: Int, scopes: Int, items: Int) -> Tria
   }
 
   hasher = if rng.below(3) == 0 { Hasher.colliding() } else { Hasher() }
-  index = Index.with_hasher(hasher, if rng.below(4) == 0 { 500 } else { 1 << 30 })
+  var index = Index.with_hasher(hasher, if rng.below(4) == 0 { 500 } else { 1 << 30 })
+
+  // This file, which no question is about, pushes the others' numbers up.
+  unrelated = List.filled_by(400 * rng.below(2), at => Wildcard {
+    path: "unrelated {at}",
+    span: Span { start: 0, end: 1 },
+  })
+
+  index.set_file("unrelated", [Scope { wildcards: unrelated }])
   Trial { index, plain: PlainIndex(), shape, rng }
 }
 

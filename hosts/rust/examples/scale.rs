@@ -17,7 +17,10 @@ fn main() -> Result<()> {
     large_project(files)?;
     deep_nesting(10 * files)?;
     long_circle("*", files)?;
-    long_circle("x", files)
+    long_circle("x", files)?;
+    many_rivals(files)?;
+    many_exports(5 * files)?;
+    tiny_projects(files)
 }
 
 fn timed<T>(label: &str, work: impl FnOnce() -> T) -> T {
@@ -111,4 +114,72 @@ fn long_circle(imported: &str, files: usize) -> Result<()> {
     let plan = timed("a rename", || index.rename_at("m1", 0, "y"))?;
     assert!(plan.edits.len() == uses.len() + 1 && plan.conflicts.is_empty());
     Ok(())
+}
+
+/// Every file exports the same name, and has its own imports in an inner scope.
+fn many_rivals(files: usize) -> Result<()> {
+    println!("{files} files that all export one long name, with a prelude for each ten");
+    let name = "a_name_that_is_much_too_long_to_fit_in_a_key";
+    let mut index = Index::new()?;
+    timed("load them", || -> Result<()> {
+        for at in 0..files {
+            let text = format!("{{ {name} from p{} * from gone x }} pub def {name}", at / 10);
+            index.set_file(&format!("m{at}"), &parse(&text))?;
+        }
+        for at in 0..files.div_ceil(10) {
+            let text: String = (0..10).map(|k| format!("pub from m{} * ", 10 * at + k)).collect();
+            index.set_file(&format!("p{at}"), &parse(&text))?;
+        }
+        Ok(())
+    })?;
+
+    timed("unused imports of every file", || -> Result<()> {
+        for at in 0..files {
+            assert_eq!(index.unused_imports(&format!("m{at}"))?.len(), 1);
+        }
+        Ok(())
+    })?;
+
+    let Resolution::Ambiguous(rivals) = timed("a jump", || index.definition_at("m0", 2))? else {
+        return Err("ten files compete".into());
+    };
+    let (path, cursor) = (&rivals[0].path, rivals[0].span.start);
+    assert_eq!(timed("uses", || index.uses_at(path, cursor))?.len(), 10);
+    assert_eq!(timed("a rename", || index.rename_at(path, cursor, "y"))?.conflicts.len(), 10);
+    timed("remove them", || -> Result<()> {
+        for at in 0..files {
+            assert!(index.remove_file(&format!("m{at}"))?);
+        }
+        Ok(())
+    })
+}
+
+fn many_exports(count: usize) -> Result<()> {
+    println!("one file with {count} exports, and one that uses them all");
+    let mut index = Index::new()?;
+    let names: String = (0..count).map(|at| format!("x{at} ")).collect();
+    let (library, user) =
+        (parse(&names.replace('x', "pub def x")), parse(&(names + "from a * from b *")));
+    timed("load them", || index.set_file("a", &library).and(index.set_file("user", &user)))?;
+    assert_eq!(timed("unused imports", || index.unused_imports("user"))?.len(), 1);
+    assert!(matches!(timed("a jump", || index.definition_at("user", 0))?, Resolution::Found(_)));
+    assert_eq!(timed("a rename", || index.rename_at("user", 0, "x1"))?.edits.len(), 2);
+    Ok(())
+}
+
+fn tiny_projects(count: usize) -> Result<()> {
+    println!("{count} projects of two tiny files");
+    let (library, user) = (parse("pub def x"), parse("from a * x"));
+    timed("make each, and ask it every question", || {
+        for _ in 0..count {
+            let mut index = Index::new()?;
+            index.set_file("a", &library)?;
+            index.set_file("b", &user)?;
+            assert!(matches!(index.definition_at("b", 9)?, Resolution::Found(_)));
+            assert!(index.unused_imports("b")?.is_empty());
+            assert_eq!(index.uses_at("b", 9)?.len(), 1);
+            assert_eq!(index.rename_at("b", 9, "y")?.edits.len(), 2);
+        }
+        Ok(())
+    })
 }
