@@ -31,11 +31,11 @@ pub fn Index.with_hasher(hasher: Hasher, max_cache_bytes: Size) -> Index {
 
 // Adds a file, or replaces the one at that path. If it fails, the index is unchanged.
 export fn Index.set_file(edit self, path: Str, scopes: [Scope]) fails BadParent {
-  tested claim fails == any at, scope in scopes {
+  claim fails == any at, scope in scopes {
     if at == 0 { scope.parent is not none } else { (scope.parent else at) >= at }
   }
 
-  tested claim if fails { identical(self, old self) }
+  claim if fails { identical(self, old self) }
 
   check_nesting(scopes)
 

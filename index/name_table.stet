@@ -3,7 +3,6 @@
 // Whether a name is new can't be predicted. So this goes over the sites in separate short passes,
 // none of which branches on that.
 
-import hint
 import ./words { Hasher, Key, max_whole_size, piece_offsets }
 
 // Two sites have the same name just if they have equal spellings. A name that's too long for a key
@@ -55,7 +54,6 @@ pub inline fn resize(edit list: List<u32>, size: Size) {
 
 pub inline fn NameTable.set(edit self, site: Int, name: [u8]) {
   if name.size > max_whole_size {
-    hint.cold_path()
     @spellings[site] = spell_long(edit @long_names, @hasher, name)
     return
   }
@@ -67,7 +65,6 @@ pub inline fn NameTable.set(edit self, site: Int, name: [u8]) {
 }
 
 fn spell_long(edit long_names: Set<List<u8>>, hasher: Hasher, name: [u8]) -> Spelling {
-  hint.no_inline()
   position = long_names.position(name) else long_names.size
   if position == long_names.size { long_names.add(copy name) }
   hash_and_size = u64(hasher.word(name).hash) | ((max_whole_size + 1) << 32)
@@ -113,7 +110,6 @@ simd fn number_sites(
     // An empty slot counts as having this very site, which is later than any in the table.
     var at = Int(spelling.hash()) & (slots.size - 1), first = min(Int(slots[at]), site)
     while not spellings[first].matches(spelling) {
-      hint.cold_path()
       at = (at + 1) & (slots.size - 1)
       first = min(Int(slots[at]), site)
     }
@@ -153,7 +149,6 @@ simd fn list_names(
       room.store_le64(0, spelling.first)
       end += size
     } else {
-      hint.cold_path()
       name = long_names.key_at(Int(spelling.first))
       text[end..end + name.size].copy_from(name)
       end += name.size

@@ -6,7 +6,6 @@
 
 part reading
 
-import hint
 import ./meaning { Meaning }
 import ./outline { Outline, Site }
 import ./paths { FileId }
@@ -134,7 +133,6 @@ inline fn Survey.follow(self, lead: Lead) -> Meaning {
 
 // Works out the new offers, and with them every new one that they lead to.
 fn Survey.settle(edit self, project: Project) {
-  hint.no_inline()
   first = @settled
   var sites = List<Site>()
   while @settled < @offers.size {

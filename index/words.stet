@@ -1,8 +1,6 @@
 // Hashes names and paths. Their sizes vary too much to predict, so a word of up to 32 bytes is read
 // without a branch.
 
-import hint
-
 // A name or a path, with its hash. Different words can have the same hash.
 pub data Word { text: [u8], hash: u32 }
 
@@ -76,7 +74,6 @@ pub inline fn Hasher.hash(self, word: [u8], key: Key) -> u32 {
 
 // Adds the bytes that a long word's key leaves out.
 fn Hasher.mix_in(self, start: u64, word: [u8]) -> u64 {
-  hint.no_inline()
   var mixed = start
   for at in 24..word.size - 8 by 8 { mixed = fold(mixed ^ word.load_le64(at), @secrets[1]) }
   mixed
