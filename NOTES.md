@@ -3,6 +3,7 @@
 ## Open questions
 - **Does a wildcard import in an inner scope hide a declaration in an outer one?** The spec says that the nearest enclosing declaration wins, and doesn't rank imports. Here an import counts as a declaration in its own scope, so it does, as in Rust.
 - **Does a private name hide the same name in a wildcard that the file re-exports?** Here it does only inside that file, as in JavaScript. In Rust it would hide it from importers too.
+- **Does each lookup need a record of its own?** The spec says to remember which lookups depended on which files, including those that failed. Here all the lookups that start from one file share one record of those files, and a name that no file exports fails without a search. So `cache_stats` counts one search for them all, and one more for each answer among rival exports.
 - **Which language is indexed?** The spec doesn't say, so there's one namespace, a module is a file, and there are no qualified names.
 
 ## Rules that must always hold

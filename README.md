@@ -63,41 +63,59 @@ A question takes `&mut self`, since it may remember a lookup, so share an index 
 - Paths and names are compared byte for byte. It's up to you to turn a module's name into its path,
   and to check that a new name is an identifier.
 
-Each lookup of an imported name is remembered with the files that it read, including missing files,
-and even if it found nothing. It's redone only when it's needed again and one of those files has
-changed what it exports. So typing in a function's body disturbs none.
+The index remembers which files each lookup of an imported name depends on, including missing files,
+and whether or not it finds anything. Those are the files that the wildcard re-exports lead to, so
+they're remembered once for all the names that are imported from one file. They're searched again
+only when they're next needed and one of them has changed its wildcard re-exports. A table of who
+exports each name settles the rest, so a failed lookup succeeds as soon as its name is exported.
+Where rivals export one name, the answer is remembered too, until they change. Typing in a
+function's body disturbs none of this.
 
 ## Speed
 
-hosts/rust/examples/scale.rs measured these, on 20,000 files with 10 million uses, held in 820 MB.
+hosts/rust/examples/day plays an editor's working day, on 20,000 files with 6 million uses:
 
-| Job | Time |
-|-|-|
-| Parse and load everything | 3 s |
-| Replace a file, and then jump to a definition | 0.2 ms |
-| One file's unused imports, after a change to an export | 0.3 ms |
-| All uses of a symbol that every file uses | 0.1 s |
-| Its rename, which takes 500 MB more for the moment | 1 s |
-| In a circle of 20,000 re-exports: a jump, all uses, a rename | 6 ms, 30 ms, 140 ms |
+    cargo run --offline --release --manifest-path hosts/rust/Cargo.toml --example day
+
+These times are for the index's calls alone, on one thread. They vary by about a fifth from run to run.
+
+| Job | Time | Before tuning |
+|-|-|-|
+| Load everything | 0.26 s | 1.0 s |
+| Every file's unused imports | 37 ms | 87 s |
+| A keystroke: replace the file, jump, and list its unused imports | 9 µs | 700 µs |
+| All uses of an ordinary export, and of one that most files use | 40 µs, 10 ms | 2.4 ms, 54 ms |
+| Rename a local, an ordinary export, and one that most files use | 20 µs, 1.7 ms, 14 ms | 1.1 ms, 33 ms, 290 ms |
+| A switch of branch, with 1,000 files | 12 ms | 43 ms |
+| The whole day, with 5,000 keystrokes | 0.54 s | 94 s |
+| The program's peak memory | 113 MB | 970 MB |
+
+The ordinary export's rename is an average. Most of it comes from renames to a builtin's name, which
+have to check every file that uses the builtin.
+
+hosts/rust/examples/scale.rs times unusual projects. In a circle of 20,000 re-exports, a jump takes
+about 1 ms, all uses 10 ms and a rename 15 ms. Two jobs are slower than they were before tuning:
+loading one file with 200,000 nested scopes (60 ms, from 46), and making an index of two tiny files
+and asking it each question (7 µs, from 6).
 
 A rename is slower for names that have two or more rival meanings, since it follows each one's
-re-exports separately.
+re-exports separately. A new index asks the system for 32 random bytes, so that nobody can slow it
+down with names whose hashes collide. No answer depends on them.
 
 ## What's proved and what's tested
 
 Proved, for every input:
-- The remembered lookups are never stale. Given the names and wildcards that each file exports now,
-  a lookup through wildcard re-exports finds exactly the files that supply the name, whatever was
-  asked or changed before. Working out a file's exports, and using that answer, are only tested.
-- That lookup always ends, even in a circle, and reads no file twice.
 - `set_file` refuses just the scopes whose parents are wrong, and then changes nothing.
 
-Only tested, by examples and against a separate plain model over random edits:
+Only tested, by examples, against a separate plain model over random edits, and against the index
+as it was before tuning, which is kept in plain/:
+- That remembered lookups are never stale, and that they end, even in a circle. That's proved of
+  the wildcard lookups in plain/, but only the tests run that code.
 - Shadowing, ambiguity, named imports and aliases, including that their circles end.
 - Uses, unused imports and renames. The tests also delete the unused imports, and carry out the
   renames that have no conflicts, and check that no meaning changes.
-- That all four answers match an index built from scratch.
+- That all four answers match an index built from scratch, and don't change when hashes collide.
 
-Checked at run time: a span that ends before it starts is refused. Some of the index's own array
+Checked at run time: a span that ends before it starts is refused. Many of the index's own array
 accesses are checked too, so a bug there would return an error and may close the index, which you'd
-then have to load again.
+then have to load again. So would a file whose different names add up to 4 GiB.

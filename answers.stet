@@ -52,7 +52,7 @@ pub type ConflictKind =
 
 pub data CacheStats {
   // How many lookups have had to search the files, because no answer was remembered or it was
-  // stale.
+  // stale. One search serves the other lookups that start from the same file.
   searches: Int,
   // About how much memory the remembered lookups take.
   bytes: Int,
