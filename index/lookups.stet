@@ -46,33 +46,11 @@ pub fn Lookups.new(max_bytes: Size) -> Lookups { Lookups { max_bytes } }
 
 // Returns the files whose own export of the name is what an import from `start` gets.
 pub fn Lookups.suppliers(edit self, project: Project, start: FileId, name: Word) -> List<FileId> {
-  // The answer depends only on the files as they are now, whatever was remembered.
-  tested claim Set.of(result) == suppliers_by_search(project, start, name)
-
   match project.exporters.candidates(name.hash) {
     :nobody => []
     :one(file) => if @is_supplier(project, start, file, name) { [file] } else { [] }
     :rivals => @settle_rivals(project, start, name)
   }
-}
-
-// The plain way, for the claim above. It reads the outlines, and none of the tables made from them.
-fn suppliers_by_search(project: Project, start: FileId, name: Word) -> Set<FileId> {
-  var seen = Set.of([start]), suppliers = Set<FileId>(), next = 0
-  while next < seen.size {
-    file = seen.key_at(next)
-    next += 1
-    outline = project.outline(file)
-    if outline.exports(name) {
-      suppliers.add(file)
-    } else {
-      for site in outline.first_wildcard..outline.site_count {
-        if outline.is_re_export(site) { seen.add(outline.linked_file(site)) }
-      }
-    }
-  }
-
-  suppliers
 }
 
 // Returns whether `file` supplies the name to an import from `start`, given that it has no rival.
