@@ -1,22 +1,8 @@
 // Compares a long-lived index with a new one. Unlike the model's tests, this lets spans overlap, so
 // that it would notice a tie that's broken by the history of edits.
 
-import ../facts { Scope, Span }
 import ../scopeindex { Index }
 import ./session { Session, names, paths }
-
-// Gives every three words the same span.
-fn overlapped(span: Span) -> Span { Span { start: span.start / 30, end: span.start / 30 + 1 } }
-
-fn overlap_spans(edit scope: Scope) {
-  for edit declaration in scope.declarations { declaration.span = overlapped(declaration.span) }
-  for edit wildcard in scope.wildcards { wildcard.span = overlapped(wildcard.span) }
-  for edit use in scope.uses { use.span = overlapped(use.span) }
-  for edit named in scope.imports {
-    named.span = overlapped(named.span)
-    if edit named.alias is some(alias) { alias.span = overlapped(alias.span) }
-  }
-}
 
 fn all_answers(edit index: Index) -> List<Text> {
   var answers = List<Text>()
@@ -33,19 +19,16 @@ fn all_answers(edit index: Index) -> List<Text> {
   answers
 }
 
+// The long-lived index gets each edit and nothing else. Giving it a file again could heal the stale
+// state that this looks for.
 test "after any edits, every answer matches an index built from scratch" (seed: u64) {
-  var session = Session(seed)
-  for _ in 0..8 {
-    for _ in 0..=session.rng.below(4) { session.change() }
+  var session = Session { ..Session(seed), overlaps_spans: true }
+  for _ in 0..12 {
+    for _ in 0..=session.rng.below(3) { session.change() }
 
     var fresh = Index(), order = session.model.files.keys()
     session.rng.shuffle(edit order)
-    for path in order {
-      var scopes = copy session.model.files[path]
-      for edit scope in scopes { overlap_spans(edit scope) }
-      session.index.set_file(path, scopes)
-      fresh.set_file(path, scopes)
-    }
+    for path in order { fresh.set_file(path, session.model.files[path]) }
 
     expect all_answers(edit session.index) == all_answers(edit fresh)
   }

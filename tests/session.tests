@@ -2,6 +2,7 @@
 // shadowing, competing wildcards, circles and missing files.
 
 import random
+import ../facts { Scope, Span }
 import ../scopeindex { Index }
 import ./model { Model }
 import ./workspace { parse }
@@ -9,7 +10,7 @@ import ./workspace { parse }
 pub const paths: List<Text> = ["a", "b", "c", "d"]
 pub const names: List<Text> = ["x", "y", "z"]
 
-pub data Session { index: Index, model: Model, rng: random.Rng }
+pub data Session { index: Index, model: Model, rng: random.Rng, overlaps_spans: Bool = false }
 
 // One session in four has a cache so small that it keeps filling up.
 pub fn Session.new(seed: u64) -> Session {
@@ -24,9 +25,26 @@ pub fn Session.change(edit self) {
     was_there = @model.files.swap_remove(path) is not none
     expect @index.remove_file(path) == was_there
   } else {
-    scopes = parse(@source().words().map(word => copy word))
+    var scopes = parse(@source().words().map(word => copy word))
+    if @overlaps_spans {
+      for edit scope in scopes { overlap_spans(edit scope) }
+    }
+
     @index.set_file(path, scopes)
     @model.files[path] = scopes
+  }
+}
+
+// Gives every three words the same span.
+fn overlapped(span: Span) -> Span { Span { start: span.start / 30, end: span.start / 30 + 1 } }
+
+fn overlap_spans(edit scope: Scope) {
+  for edit declaration in scope.declarations { declaration.span = overlapped(declaration.span) }
+  for edit wildcard in scope.wildcards { wildcard.span = overlapped(wildcard.span) }
+  for edit use in scope.uses { use.span = overlapped(use.span) }
+  for edit named in scope.imports {
+    named.span = overlapped(named.span)
+    if edit named.alias is some(alias) { alias.span = overlapped(alias.span) }
   }
 }
 
