@@ -1,4 +1,5 @@
-import ../tests/workspace { parse }
+import ../facts { Use }
+import ../tests/workspace { Workspace, parse, span_of }
 
 data Bench { project: Project, paths: Paths }
 
@@ -52,4 +53,25 @@ test "a file is found by each name that it may get from another file" {
 
   _ = bench.write("a", "from b * def x x")
   expect bench.project.mentions.files(hash).is_empty()
+}
+
+test "files that are set before and after a huge one still find each other" {
+  var project = Workspace([("before", "from after y#import y#use pub def x")])
+
+  // Its one scope, its declaration and its wildcard count toward the size too.
+  use_count = huge_file - 3 + each(0, 1)
+  var huge = parse(["pub", "def", "z", "from", "before", "*"])
+  huge[0].uses = List.filled_by(use_count, at => Use { name: "z", span: span_of(6 + at) })
+  huge[0].uses[use_count - 1].name = "x"
+  project.index.set_file("huge", huge)
+  project.write("after", "from before * from huge * x z pub def y")
+
+  expect project.jump("after:x") == "before:x" and project.jump("before:y#use") == "after:y"
+  expect project.uses("after:y") == "before:y#import before:y#use"
+  expect project.unused("after") == "" and project.unused("huge") == ""
+
+  (x, z) = (project.cursor("after:x").1, project.cursor("after:z").1)
+  expect project.index.definition_at("after", z) == :found(Location("huge", span_of(2)))
+  expect project.index.uses_at("after", x).map(found => found.location)
+    == [Location("after", span_of(6)), Location("huge", span_of(5 + use_count))]
 }

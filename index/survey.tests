@@ -2,9 +2,8 @@ import ../tests/workspace { parse }
 import ./paths { Paths }
 import ./words { Hasher }
 
-// The target is the last x in the first file. Returns the meaning of each reference to x in
-// main.
-fn meanings_of_x(files: [(Str, Str)]) -> List<Meaning> {
+// The target is the last x in the first file. Reads the references to x in main.
+fn survey_x(files: [(Str, Str)]) -> (Survey<AsWritten>, Reading) {
   hasher = Hasher()
   var project = Project(hasher), paths = Paths()
   for (path, source) in files {
@@ -17,6 +16,11 @@ fn meanings_of_x(files: [(Str, Str)]) -> List<Meaning> {
   var survey = Survey(AsWritten {}, BindingId { file: FileId(0), site: sites[sites.size - 1] })
   project.outline(file).find_sites(hasher.word("x"), edit sites)
   survey.read(project, file, survey.name_id(project, "x"), sites, edit reading)
+  (survey, reading)
+}
+
+fn meanings_of_x(files: [(Str, Str)]) -> List<Meaning> {
+  (_, reading) = survey_x(files)
   List.filled_by(reading.group_of.size, at => reading.meaning(at))
 }
 
@@ -41,4 +45,26 @@ test "an alias is an origin, and a broken import is an end" {
 
   expect use.ends_at_target and use.other_ends is :one(_) and not use.has_other_declaration
   expect use.has_other_origin and not use.has_target_origin
+}
+
+test "a name's ends are the same whether or not there's room to keep them" {
+  (fresh, reading) = survey_x([
+    ("a", "pub def x"),
+    ("b", "pub def x"),
+    ("c", "pub def x"),
+    ("three", "pub from two * pub from a *"),
+    ("two", "pub from c * pub from b *"),
+    ("main", "from three x from two x"),
+  ])
+
+  (room, kept) = each((0, 0), (1, 0), (2, 2), (3, 3), (4, 3), (5, 5), (9, 5))
+  var survey = fresh
+  survey.kept_count = max_kept_ends - room
+  for _ in 0..2 {
+    expect survey.ends(reading, 0).map(id => u32(id.file)) == [0, 1, 2]
+    expect survey.ends(reading, 1).map(id => u32(id.file)) == [1, 2]
+  }
+
+  expect survey.kept_ends.values().sum(ends => ends.size) == kept
+  expect survey.kept_count == max_kept_ends - room + kept
 }

@@ -19,6 +19,7 @@ fn main() -> Result<()> {
     long_circle("*", files)?;
     long_circle("x", files)?;
     many_rivals(files)?;
+    rivals_behind_many_files()?;
     many_exports(5 * files)?;
     tiny_projects(files)
 }
@@ -152,6 +153,29 @@ fn many_rivals(files: usize) -> Result<()> {
         }
         Ok(())
     })
+}
+
+/// The rename meets more ends than a survey keeps, which is `max_kept_ends` in index/reading.stet.
+fn rivals_behind_many_files() -> Result<()> {
+    let (rivals, hubs) = (1_000, 1_100);
+    println!("{rivals} rival exports, which are imported by way of {hubs} different files");
+    let mut index = Index::new()?;
+    for at in 0..rivals {
+        index.set_file(&format!("m{at}"), &parse("pub def x"))?;
+    }
+    let all: String = (0..rivals).map(|at| format!("pub from m{at} * ")).collect();
+    index.set_file("all", &parse(&all))?;
+    for at in 0..hubs {
+        index.set_file(&format!("hub{at}"), &parse("pub from all *"))?;
+        index.set_file(&format!("user{at}"), &parse(&format!("from hub{at} * x")))?;
+    }
+
+    let plan = timed("a rename of one", || index.rename_at("m0", 8, "y"))?;
+    assert_eq!((plan.edits.len(), plan.conflicts.len()), (1, hubs));
+    let others = &plan.conflicts[0].would_mean;
+    assert!(matches!(others, Resolution::Ambiguous(left) if left.len() == rivals - 1));
+    assert!(plan.conflicts.iter().all(|conflict| conflict.would_mean == *others));
+    Ok(())
 }
 
 fn many_exports(count: usize) -> Result<()> {
