@@ -1,6 +1,7 @@
 // Finds the imports that a file doesn't need. An import is needed if it's a re-export, or if some
 // use in the file gets its name from it.
 
+import bitset { BitSet }
 import ../facts { Span }
 import ./lookups { Lookups }
 import ./nesting { Nesting }
@@ -121,25 +122,33 @@ fn unused_in_any_scope(project: Project, edit lookups: Lookups, outline: Outline
   unused
 }
 
+// A scope that has wildcards. `outer` is the position of the next such scope around it.
+data Layer { scope: u32, first: Site, end: Site, outer: u32? }
+
 data Wildcards {
-  // For each scope, itself if it has wildcards, or else the nearest one around it that does.
-  nearest_scopes: List<u32?>,
-  // For each name, the scope whose wildcards were last asked for it, and whether one supplied it.
+  layers: List<Layer>,
+  // For each scope, its own layer, or else the nearest one around it.
+  nearest_layers: List<u32?>,
+  // For each name, the layer that was last asked for it, and whether a wildcard supplied it.
   last_asked: List<(u32, Bool)?>,
   used: Set<Site> = Set(),
 }
 
 fn Wildcards.new(outline: Outline) -> Wildcards {
-  var nearest_scopes = List<u32?>.filled(outline.scope_count, none)
-  for site in outline.first_wildcard..outline.site_count {
-    nearest_scopes[outline.scope_of(site)] = outline.scope_of(site)
+  var layers = List<Layer>(), nearest_layers = List<u32?>()
+  for scope in 0..outline.scope_count {
+    outer = if scope == 0 { none } else { nearest_layers[outline.parent(scope)] }
+    (first, end) = outline.wildcards_in(scope)
+    if first == end {
+      nearest_layers.push(outer)
+    } else {
+      nearest_layers.push(u32(layers.size))
+      layers.push(Layer { scope, first, end, outer })
+    }
   }
 
-  for scope in 1..outline.scope_count {
-    nearest_scopes[scope] = nearest_scopes[scope] else nearest_scopes[outline.parent(scope)]
-  }
-
-  Wildcards { nearest_scopes, last_asked: List<(u32, Bool)?>.filled(outline.name_count, none) }
+  last_asked = List<(u32, Bool)?>.filled(outline.name_count, none)
+  Wildcards { layers, nearest_layers, last_asked }
 }
 
 // Returns whether a use gets its name from wildcards that are nearer than the scope that binds it,
@@ -154,22 +163,30 @@ fn Wildcards.supply(
   bound_in: u32?,
 ) -> Bool {
   // Both scopes enclose the use, so the one that's earlier in the list is the outer one.
-  first = @nearest_scopes[use_scope] else return false
-  if bound_in is some(inner) and inner >= first { return false }
+  first = @nearest_layers[use_scope] else return false
+  if bound_in is some(inner) and inner >= @layers[first].scope { return false }
   if @last_asked[name] is some((asked, answer)) and asked == first { return answer }
 
   word = project.hasher.word(outline.name(name))
-  var next: u32? = first, is_supplied = false
-  while not is_supplied and next is some(scope) {
-    if bound_in is some(inner) and inner >= scope { break }
-    (start, end) = outline.wildcards_in(scope)
-    for site in start..end {
-      if lookups.suppliers(project, outline.linked_file(site), word).is_empty() { continue }
-      @used.add(site)
-      is_supplied = true
+  if project.exporters.candidates(word.hash) == :nobody { return false }
+
+  // Nested scopes often import from the same files, which needn't be asked again.
+  var next: u32? = first, is_supplied = false, lacking = BitSet()
+  while not is_supplied and next is some(at) {
+    layer = @layers[at]
+    if bound_in is some(inner) and inner >= layer.scope { break }
+    for site in layer.first..layer.end {
+      start = outline.linked_file(site)
+      if lacking.has(u32(start)) { continue }
+      if lookups.suppliers(project, start, word).is_empty() {
+        lacking.add(u32(start))
+      } else {
+        @used.add(site)
+        is_supplied = true
+      }
     }
 
-    next = if scope == 0 { none } else { @nearest_scopes[outline.parent(scope)] }
+    next = layer.outer
   }
 
   @last_asked[name] = (first, is_supplied)

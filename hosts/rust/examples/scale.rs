@@ -2,7 +2,7 @@
 //! Its argument is the number of files, which is 20,000 if it's left out.
 
 use editor::{parser::parse, Result};
-use std::time::Instant;
+use std::time::{Duration, Instant};
 use stet_scopeindex::{Index, Resolution};
 
 const MODULES_IN_PRELUDE: usize = 200;
@@ -16,6 +16,9 @@ fn main() -> Result<()> {
 
     large_project(files)?;
     deep_nesting(10 * files)?;
+    for exporters in 0..3 {
+        nested_wildcards(files / 5, exporters)?;
+    }
     long_circle("*", files)?;
     long_circle("x", files)?;
     many_rivals(files)?;
@@ -29,6 +32,15 @@ fn timed<T>(label: &str, work: impl FnOnce() -> T) -> T {
     let result = work();
     println!("  {:>10.1?}  {label}", start.elapsed());
     result
+}
+
+/// The quickest of several runs, which a busy machine seldom disturbs.
+fn best_time<T>(mut work: impl FnMut() -> T) -> Duration {
+    (0..9).fold(Duration::MAX, |best, _| {
+        let start = Instant::now();
+        work();
+        best.min(start.elapsed())
+    })
 }
 
 /// Each function has 25 uses: of locals, an import, names in the prelude, and a builtin.
@@ -91,6 +103,27 @@ fn deep_nesting(depth: usize) -> Result<()> {
     assert_eq!(timed("uses", || index.uses_at("a", 4))?.len(), depth);
     assert_eq!(timed("unused imports", || index.unused_imports("a"))?.len(), 1);
     assert_eq!(timed("a rename", || index.rename_at("a", 4, "y"))?.conflicts.len(), depth);
+    Ok(())
+}
+
+/// Each scope has a wildcard, a use that it supplies, and an unresolved name of its own. Those names
+/// are exported by `exporters` files that no wildcard leads to.
+fn nested_wildcards(depth: usize, exporters: usize) -> Result<()> {
+    println!("{depth} nested wildcards, and unresolved names that {exporters} other files export");
+    let mut index = Index::new()?;
+    index.set_file("a", &parse("pub def x"))?;
+    let exports: String = (0..depth).map(|at| format!("pub def y{at} ")).collect();
+    for at in 0..exporters {
+        index.set_file(&format!("other{at}"), &parse(&exports))?;
+    }
+
+    let text: String = (0..depth).map(|at| format!("{{ from a * x y{at} ")).collect();
+    let scopes = parse(&text);
+    let load = best_time(|| index.set_file("user", &scopes));
+    assert!(timed("unused imports", || index.unused_imports("user"))?.is_empty());
+
+    // The two take about as long, unless every wildcard is asked for names that nobody exports.
+    assert!(exporters > 0 || best_time(|| index.unused_imports("user")) < 20 * load);
     Ok(())
 }
 
