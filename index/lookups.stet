@@ -9,7 +9,7 @@
 import bitset { BitSet }
 import ./paths { FileId }
 import ./project { Project }
-import ./re_exports { ReExports }
+import ./re_exports { ReExports, Sweep }
 import ./words { Word }
 
 // Checking this many exporters against a walk is quicker than finding a remembered answer.
@@ -124,7 +124,7 @@ fn search(
     return exporting.keys()
   }
 
-  reached = project.re_exports.reach(start, hub => not exporting.has(hub))
+  reached = project.re_exports.reach(start, exporting)
   exporting.keys().filter(file => reached.has(u32(file)))
 }
 
@@ -157,16 +157,22 @@ fn Lookups.new_walk(edit self, graph: ReExports, start: FileId) -> u32 {
   @searches += 1
 
   // If `start` leads to a hub that leads back to it, the two reach the same files.
-  var in_circle: u32? = none
-  files = graph.reach(start, hub => {
-    if in_circle is none and @current_walk(graph, hub) is some(known) {
-      if @walks[known].files.has(start) { in_circle = known }
+  var sweep = Sweep(graph, start, proof_only([]))
+  while sweep.next_hub() is some(hub) {
+    invariant identical(sweep.graph, graph), sweep.stops == [], sweep.start == start
+
+    if @current_walk(graph, hub) is some(known) and @walks[known].files.has(start) {
+      return @add_start(known, start)
     }
 
-    in_circle is none
-  })
+    sweep.advance(graph, is_stop: false)
+  }
 
-  at = in_circle else @add_walk(files, graph.revision)
+  at = @add_walk(sweep.finish(), graph.revision)
+  @add_start(at, start)
+}
+
+fn Lookups.add_start(edit self, at: u32, start: FileId) -> u32 {
   @walks[at].starts.push(start)
   @walk_from.grow_to(u32(start) + 1, no_walk)
   @walk_from[u32(start)] = at

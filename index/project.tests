@@ -30,7 +30,7 @@ test "a circle of re-exports reaches each file once, even a missing one" {
   var bench = Bench()
   a = bench.write("a", "pub from b * from private *")
   _ = bench.write("b", "pub from a * pub from missing *")
-  reached = bench.project.re_exports.reach(a, _ => true).list()
+  reached = bench.project.re_exports.reach(a, Set()).list()
   paths = reached.map(file => bench.paths.path(FileId(u32(file))).value[..])
   expect paths == ["a", "b", "missing"]
 }
