@@ -191,8 +191,10 @@ pub fn Outline.find_sites(self, name: Word, edit sites: List<Site>) {
   @find_sites_numbered(number, edit sites)
 }
 
-// Adds the sites whose name has this number to `sites`, in order.
+// Fills `sites` with those whose name has this number, in order.
 pub fn Outline.find_sites_numbered(self, number: u32, edit sites: List<Site>) {
+  proved require sites.is_empty()
+
   @site_names.find_all(@block, @first_wildcard, number, number, edit sites)
 }
 
