@@ -51,6 +51,10 @@ BadParent is Shown {
   }
 }
 
+pub spec fn has_parents_first(scopes: [Scope]) -> Bool {
+  every at in 1..scopes.size { scopes[at].parent is some(parent) and parent < at }
+}
+
 // Fails unless the scopes form one tree.
 pub fn check_nesting(scopes: [Scope]) fails BadParent {
   for at, scope in scopes {

@@ -29,6 +29,8 @@ pub spec fn Column.number(self, block: [u8], at: Int) -> u32 {
 }
 
 pub spec fn Column.holds(self, block: [u8], numbers: [u32]) -> Bool {
+  opaque
+
   @start() + numbers.size * @width() <= block.size
     and every at, number in numbers { @number(block, at) == number }
 }
@@ -39,9 +41,17 @@ pub spec fn Column.is_in_order(self, block: [u8], start: Int, end: Int) -> Bool 
   }
 }
 
-// A column reads the same when more is packed after it.
+// Whether every column of one block reads the same in another.
+pub spec fn keeps_columns(block: [u8], longer: [u8]) -> Bool {
+  opaque
+
+  block.is_prefix_of(longer)
+}
+
 pub proof fn still_holds(column: Column, numbers: [u32], block: [u8], longer: [u8]) {
-  require column.holds(block, numbers), block.is_prefix_of(longer)
+  require column.holds(block, numbers), keeps_columns(block, longer)
+
+  about column.holds(block, numbers), keeps_columns(block, longer)
   claim column.holds(longer, numbers)
 
   prove every at in 0..numbers.size { column.number(longer, at) == column.number(block, at) } by {
@@ -68,7 +78,7 @@ pub spec fn Packer.packed(self) -> [u8] { @buffer[..@size] }
 pub fn Packer.new() -> Packer { Packer {} }
 
 pub fn Packer.add_bytes(edit self, bytes: [u8]) -> Column {
-  claim (old self).packed().is_prefix_of(@packed())
+  claim keeps_columns((old self).packed(), @packed())
 
   column = @make_room(bytes.size, 1)
   @buffer[column.start()..@size].copy_from(bytes)
@@ -77,7 +87,7 @@ pub fn Packer.add_bytes(edit self, bytes: [u8]) -> Column {
 
 pub simd fn Packer.add(edit self, numbers: [u32]) -> Column {
   claim result.holds(@packed(), numbers)
-  claim (old self).packed().is_prefix_of(@packed())
+  claim keeps_columns((old self).packed(), @packed())
 
   var bits: u32 = 0
   for at, number in numbers {
@@ -131,7 +141,7 @@ inline fn Packer.make_room(edit self, count: Size, width: Size) -> Column {
 
 // Returns the block, with the spare bytes that `Column.get` may read, and starts another.
 pub fn Packer.finish(edit self) -> List<u8> {
-  claim (old self).packed().is_prefix_of(result)
+  claim keeps_columns((old self).packed(), result)
 
   _ = @make_room(0, 0)
   copy @buffer[..replace(edit @size, 0) + 4]

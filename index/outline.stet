@@ -1,10 +1,10 @@
 // One file, packed into a single block of about three bytes for each use. It holds its own copy of
 // each name, so making or dropping one touches nothing that other files share.
 
-part outliner
+part contents, outliner
 
-import ../facts { Declaration, Scope, Span }
-import ./columns { Column, Packer }
+import ../facts { Declaration, Scope, Span, has_parents_first }
+import ./columns { Column, Packer, is_rising }
 import ./mentions { Filter }
 import ./name_table { NameTable, resize }
 import ./nesting { Nesting }
@@ -68,6 +68,20 @@ pub type Outline {
   use_ends: Column = Column(),
   declaration_ends: Column = Column(),
 }
+  claim @first_source <= @first_declaration <= @first_imported <= @first_wildcard <= @site_count
+  claim @first_declaration - @first_source == @first_wildcard - @first_imported
+  // Going outward from any scope gets to the top level.
+  claim every scope in 1..@scope_count { @parents.number(@block, scope) < scope }
+  // The columns that are searched by halves are in order.
+  claim @use_ends.is_in_order(@block, 0, @scope_count)
+  claim @declaration_ends.is_in_order(@block, 0, @scope_count)
+  claim @link_scopes.is_in_order(@block, 0, @first_wildcard - @first_imported)
+  claim @link_scopes.is_in_order(
+    @block,
+    @first_wildcard - @first_imported,
+    @site_count - @first_imported,
+  )
+  claim @export_count <= few_exports or @export_hashes.is_in_order(@block, 0, @export_count)
 
 // Stands for a file that isn't in the index, and has nothing in it.
 pub fn Outline.missing() -> Outline { Outline {} }
@@ -82,9 +96,15 @@ pub inline fn Outline.kind(self, site: Site) -> SiteKind {
   if site < @first_wildcard { :imported } else { :wildcard }
 }
 
-pub fn Outline.parent(self, scope: u32) -> u32 { @parents.get(@block, scope) }
+pub fn Outline.parent(self, scope: u32) -> u32 {
+  claim result == @outer_scope(scope)
+
+  @parents.get(@block, scope)
+}
 
 pub fn Outline.scope_of(self, site: Site) -> u32 {
+  claim result == @home_scope(site)
+
   match @kind(site) {
     :use => @use_ends.lower_bound(@block, 0, @scope_count, site + 1)
     :declaration => {
@@ -135,9 +155,15 @@ pub inline fn Outline.span(self, site: Site) -> Span {
 }
 
 // Returns the number that the site's name has in this file.
-pub inline fn Outline.name_at(self, site: Site) -> u32 { @site_names.get(@block, site) }
+pub inline fn Outline.name_at(self, site: Site) -> u32 {
+  claim result == @name_number(site)
+
+  @site_names.get(@block, site)
+}
 
 pub inline fn Outline.name(self, number: u32) -> [u8] {
+  claim result == @spelling(number)
+
   start = @text.start() + @name_bounds.get(@block, number)
   @block[start..@text.start() + @name_bounds.get(@block, number + 1)]
 }
@@ -194,6 +220,10 @@ pub fn Outline.find_sites(self, name: Word, edit sites: List<Site>) {
 // Fills `sites` with those whose name has this number, in order.
 pub fn Outline.find_sites_numbered(self, number: u32, edit sites: List<Site>) {
   proved require sites.is_empty()
+  claim is_rising(sites)
+  claim every site: Site {
+    sites.has(site) == (site < @first_wildcard and @name_number(site) == number)
+  }
 
   @site_names.find_all(@block, @first_wildcard, number, number, edit sites)
 }
@@ -231,6 +261,8 @@ pub fn Outline.source_of(self, imported: Site) -> Site { @first_source + @link(i
 
 // Returns the file that an import or a wildcard reads.
 pub inline fn Outline.linked_file(self, site: Site) -> FileId {
+  claim result == @link_target(site)
+
   FileId(@link_files.get(@block, @link(site)))
 }
 
@@ -239,7 +271,12 @@ inline fn Outline.link_has(self, site: Site, bit: u32) -> Bool {
 }
 
 pub fn Outline.has_alias(self, site: Site) -> Bool { @link_has(site, has_alias_bit) }
-pub fn Outline.is_re_export(self, site: Site) -> Bool { @link_has(site, is_exported_bit) }
+
+pub fn Outline.is_re_export(self, site: Site) -> Bool {
+  claim result == @is_exported_link(site)
+
+  @link_has(site, is_exported_bit)
+}
 
 // A declaration or an alias does. A plain import only passes on a name that was chosen elsewhere.
 pub fn Outline.chooses_its_name(self, binding: Site) -> Bool {
@@ -262,28 +299,67 @@ pub inline fn Outline.export_hash(self, at: u32) -> u32 { @export_hashes.get(@bl
 
 pub inline fn Outline.export_name(self, at: u32) -> [u8] { @name(@export_names.get(@block, at)) }
 
-// Visits each declaration and import that the file exports under this name.
-pub inline fn Outline.each_export(self, name: Word, visit: fn(Site)) {
+pub inline fn Outline.export_site(self, at: u32) -> Site { @export_sites.get(@block, at) }
+
+// Returns the position of the first export that has this name.
+pub inline fn Outline.first_export(self, name: Word) -> u32? {
+  claim @is_next_export(name, 0, result)
+
   @prefetch(@export_hashes.start(), @link_files.start())
   @prefetch(@name_bounds.start(), @text.start())
-  is_sorted = @export_count > few_exports
-  first = if is_sorted {
+  first = if @export_count > few_exports {
     @export_hashes.lower_bound(@block, 0, @export_count, name.hash)
   } else {
     0
   }
 
+  @next_export(name, first)
+}
+
+// Does the same for the exports from `first` on.
+pub inline fn Outline.next_export(self, name: Word, first: u32) -> u32? {
+  claim @is_next_export(name, first, result)
+
+  is_sorted = @export_count > few_exports
   for at in first..@export_count {
-    if @export_hash(at) == name.hash {
-      if @export_name(at) == name.text { visit(@export_sites.get(@block, at)) }
-    } else if is_sorted {
+    invariant every passed in first..at { not @export_at(passed).is_named(name) }
+
+    hash = @export_hash(at)
+    if hash == name.hash {
+      if @export_name(at) == name.text { return at }
+    } else if is_sorted and hash > name.hash {
       break
     }
+  }
+
+  none
+}
+
+spec fn Outline.is_next_export(self, name: Word, first: Int, found: u32?) -> Bool {
+  (if found is some(at) {
+    first <= at < @export_count and @export_at(at).is_named(name)
+  } else {
+    true
+  })
+    and every passed in first..Int(found else @export_count) {
+      not @export_at(passed).is_named(name)
+    }
+}
+
+// Visits each declaration and import that the file exports under this name.
+pub inline fn Outline.each_export(self, name: Word, visit: fn(Site)) {
+  var next = @first_export(name)
+  while next is some(at) {
+    decreases @export_count - (next else @export_count)
+    invariant (next else 0) <= @export_count and next != @export_count
+
+    visit(@export_site(at))
+    next = @next_export(name, at + 1)
   }
 }
 
 pub fn Outline.exports(self, name: Word) -> Bool {
-  var is_found = false
-  @each_export(name, _ => { is_found = true })
-  is_found
+  claim result == @has_export(name)
+
+  @first_export(name) is not none
 }

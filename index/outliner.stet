@@ -27,7 +27,7 @@ pub type Outliner {
 
 pub fn Outliner.new(hasher: Hasher) -> Outliner { Outliner { hasher, names: NameTable(hasher) } }
 
-// The scopes have passed `check_nesting`. The outline holds a path for each of its links.
+// The outline holds a path for each of its links.
 // `on_export` gets each export's hash early on, in time to prefetch what it will need.
 pub fn Outliner.outline(
   edit self,
@@ -35,6 +35,8 @@ pub fn Outliner.outline(
   edit paths: Paths,
   on_export: fn(u32),
 ) -> Outline {
+  proved require has_parents_first(scopes)
+
   var outline = @count_sites(scopes)
   longest_use = add_uses(scopes, edit @names, edit @starts, edit @odd_lengths)
   longest_binding = add_bindings(outline, scopes, edit @names, edit @starts, edit @odd_lengths)
@@ -50,13 +52,47 @@ pub fn Outliner.outline(
   outline
 }
 
+spec fn is_in_order(numbers: [u32], start: Int, end: Int) -> Bool {
+  0 <= start and end <= numbers.size and every later in start..end {
+    every earlier in start..later { numbers[earlier] <= numbers[later] }
+  }
+}
+
+spec fn Outliner.has_scopes_of(self, counts: Outline) -> Bool {
+  @parents.size == counts.scope_count
+    and (every scope in 1..@parents.size { @parents[scope] < scope })
+    and is_in_order(@use_ends, 0, counts.scope_count)
+    and is_in_order(@declaration_ends, 0, counts.scope_count)
+}
+
+spec fn Outliner.has_links_of(self, counts: Outline) -> Bool {
+  imports = counts.first_wildcard - counts.first_imported
+  is_in_order(@link_scopes, 0, imports)
+    and is_in_order(@link_scopes, imports, counts.site_count - counts.first_imported)
+}
+
 // Returns an outline that has only the counts, and makes room for its sites.
 fn Outliner.count_sites(edit self, scopes: [Scope]) -> Outline {
+  proved require has_parents_first(scopes)
+  claim @has_scopes_of(result)
+  claim result.first_wildcard - result.first_imported == scopes.sum(scope => scope.imports.size)
+  claim result.site_count - result.first_wildcard == scopes.sum(scope => scope.wildcards.size)
+  claim @link_scopes.size == result.site_count - result.first_imported
+
   resize(edit @parents, scopes.size)
   resize(edit @use_ends, scopes.size)
   resize(edit @declaration_ends, scopes.size)
   var uses = 0, declarations = 0, imports = 0, wildcards = 0
   for at, scope in scopes {
+    invariant every done in 1..at { @parents[done] < done }
+    invariant is_in_order(@use_ends, 0, at), is_in_order(@declaration_ends, 0, at)
+    invariant every done in 0..at {
+      @use_ends[done] <= uses and @declaration_ends[done] <= declarations
+    }
+
+    invariant imports == scopes[..at].sum(done => done.imports.size)
+    invariant wildcards == scopes[..at].sum(done => done.wildcards.size)
+
     uses += scope.uses.size
     declarations += scope.declarations.size
     imports += scope.imports.size
@@ -207,12 +243,31 @@ fn Outliner.may_hide_an_import(edit self, counts: Outline) -> Bool {
 }
 
 fn Outliner.add_links(edit self, counts: Outline, scopes: [Scope], edit paths: Paths) {
+  proved require counts.first_wildcard - counts.first_imported
+    == scopes.sum(scope => scope.imports.size)
+  proved require counts.site_count - counts.first_wildcard
+    == scopes.sum(scope => scope.wildcards.size)
+  proved require @link_scopes.size == counts.site_count - counts.first_imported
+  claim @has_links_of(counts)
+
   var import_at = 0, wildcard_at = Int(counts.first_wildcard - counts.first_imported)
+  spec imports = wildcard_at
   for scope, given in scopes {
+    invariant import_at == scopes[..scope].sum(done => done.imports.size)
+    invariant wildcard_at == imports + scopes[..scope].sum(done => done.wildcards.size)
+    invariant rises_to(@link_scopes, 0, import_at, scope)
+    invariant rises_to(@link_scopes, imports, wildcard_at, scope)
+
+    prove scopes[..scope + 1].sum(done => done.imports.size) <= imports
+    spec (first_import, first_wildcard) = (import_at, wildcard_at)
     if given.imports.is_empty() and given.wildcards.is_empty() { continue }
 
     is_top = scope == 0
-    for named in given.imports {
+    for _done, named in given.imports {
+      invariant import_at == first_import + _done
+      invariant rises_to(@link_scopes, 0, import_at, scope)
+      invariant rises_to(@link_scopes, imports, wildcard_at, scope)
+
       name = @names.site_names[counts.first_imported + import_at]
       @link_files[import_at] = u32(paths.hold(@hasher.word(named.path)))
       @link_scopes[import_at] = u32(scope)
@@ -227,6 +282,10 @@ fn Outliner.add_links(edit self, counts: Outline, scopes: [Scope], edit paths: P
     for at, wildcard in given.wildcards { @numbers[at] = @hasher.word(wildcard.path).hash }
     for hash in @numbers { paths.prefetch(hash) }
     for at, wildcard in given.wildcards {
+      invariant wildcard_at == first_wildcard + at
+      invariant rises_to(@link_scopes, 0, import_at, scope)
+      invariant rises_to(@link_scopes, imports, wildcard_at, scope)
+
       site = counts.first_imported + wildcard_at
       @starts[site] = wildcard.span.start
       @odd_lengths[site] = (wildcard.span.end - wildcard.span.start) ^ 1
@@ -238,11 +297,29 @@ fn Outliner.add_links(edit self, counts: Outline, scopes: [Scope], edit paths: P
   }
 }
 
+spec fn rises_to(numbers: [u32], start: Int, end: Int, most: Int) -> Bool {
+  is_in_order(numbers, start, end) and every at in start..end { numbers[at] <= most }
+}
+
 inline fn bit_if(is_set: Bool, bit: u32) -> u32 {
   if is_set { bit } else { 0 }
 }
 
+spec fn Outliner.hash_at(self, site: Int) -> u32? {
+  @names.hashes.get(try @names.site_names.get(site))
+}
+
+spec fn Outliner.has_exports_in_order(self) -> Bool {
+  @export_sites.size <= few_exports or every later in 0..@export_sites.size {
+    every earlier in 0..later {
+      (@hash_at(@export_sites[earlier]) else 0) <= (@hash_at(@export_sites[later]) else 0)
+    }
+  }
+}
+
 fn Outliner.list_exports(edit self, counts: Outline, scopes: [Scope]) {
+  claim @has_exports_in_order()
+
   @export_sites.clear()
   top = scopes.first() else return
   for at, declaration in top.declarations {
@@ -300,12 +377,16 @@ pub fn Outliner.mentions(self, outline: Outline) -> Filter {
 
 // Columns that a question reads together are next to each other.
 fn Outliner.pack(edit self, edit outline: Outline) {
+  proved require @has_scopes_of(outline), @has_links_of(outline), @has_exports_in_order()
+
   outline.name_count = u32(@names.hashes.size)
   outline.export_count = u32(@export_sites.size)
   outline.free_name_count = u32(@free_names.size)
 
   resize(edit @numbers, @export_sites.size)
   for at, site in @export_sites { @numbers[at] = @names.hashes[@names.site_names[site]] }
+  spec export_hashes = @numbers
+  prove export_hashes.size <= few_exports or is_in_order(export_hashes, 0, export_hashes.size)
   outline.export_hashes = @packer.add(@numbers)
   outline.export_sites = @packer.add(@export_sites)
   for at, site in @export_sites { @numbers[at] = @names.site_names[site] }
@@ -329,4 +410,9 @@ fn Outliner.pack(edit self, edit outline: Outline) {
   outline.use_ends = @packer.add(@use_ends)
   outline.declaration_ends = @packer.add(@declaration_ends)
   outline.block = @packer.finish()
+  prove outline.export_hashes.holds(outline.block, export_hashes)
+  prove outline.link_scopes.holds(outline.block, @link_scopes)
+  prove outline.parents.holds(outline.block, @parents)
+  prove outline.use_ends.holds(outline.block, @use_ends)
+  prove outline.declaration_ends.holds(outline.block, @declaration_ends)
 }

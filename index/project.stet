@@ -1,7 +1,7 @@
 // Holds every file's outline, and keeps the tables that span the files in step with them.
 
 import ../answers { Location, Resolution }
-import ../facts { Scope }
+import ../facts { Scope, has_parents_first }
 import ./exporters { Exporters }
 import ./mentions { Filter, Mentions }
 import ./outline { Outline, Outliner, Site }
@@ -75,8 +75,10 @@ pub inline fn Project.each_with_sites(
   }
 }
 
-// Adds or replaces a file. The scopes have passed `check_nesting`.
+// Adds or replaces a file.
 pub fn Project.set(edit self, path: Str, scopes: [Scope], edit paths: Paths) {
+  proved require has_parents_first(scopes)
+
   file = paths.hold(@hasher.word(path))
   outline = @outliner.outline(scopes, edit paths, hash => @exporters.prefetch(hash))
   @mentions.set(file, @outliner.mentions(outline))

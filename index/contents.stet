@@ -1,0 +1,85 @@
+// What an outline holds, in the terms that claims use. None of this is built. Unlike the methods
+// that read the block, these have a value for every argument.
+
+part of outline
+
+pub spec fn Outline.name_number(self, site: Int) -> u32 { @site_names.number(@block, site) }
+
+pub spec fn Outline.spelling(self, number: Int) -> [u8] {
+  opaque
+
+  start = @text.start() + @name_bounds.number(@block, number)
+  end = @text.start() + @name_bounds.number(@block, number + 1)
+  if start <= end <= @block.size { @block[start..end] } else { [] }
+}
+
+pub spec fn Outline.outer_scope(self, scope: Int) -> u32 { @parents.number(@block, scope) }
+
+// The scope that a site is written in.
+pub spec fn Outline.home_scope(self, site: Site) -> Int {
+  opaque
+
+  claim result >= 0
+
+  match @kind(site) {
+    :use => first_ending_after(@use_ends, @block, @scope_count, site)
+    :declaration =>
+      first_ending_after(@declaration_ends, @block, @scope_count, site - @first_declaration)
+    :source | :imported | :wildcard => Int(@link_scopes.number(@block, @link_number(site)))
+  }
+}
+
+spec fn first_ending_after(ends: Column, block: [u8], scope_count: u32, at: Int) -> Int {
+  opaque
+
+  claim 0 <= result <= scope_count
+  claim every scope in 0..result { ends.number(block, scope) <= at }
+  claim result == scope_count or ends.number(block, result) > at
+
+  range_list(0, scope_count).find_where(scope => ends.number(block, scope) > at)
+    else Int(scope_count)
+}
+
+spec fn Outline.link_number(self, site: Int) -> Int {
+  site - if site < @first_declaration { @first_source } else { @first_imported }
+}
+
+// The file that an import or a wildcard reads.
+pub spec fn Outline.link_target(self, site: Int) -> FileId {
+  FileId(@link_files.number(@block, @link_number(site)))
+}
+
+pub spec fn Outline.is_exported_link(self, site: Int) -> Bool {
+  @link_flags.number(@block, @link_number(site)) & is_exported_bit != 0
+}
+
+// Whether the file has a wildcard that re-exports `target`.
+pub spec fn Outline.passes_on(self, target: FileId) -> Bool {
+  any site in @first_wildcard..@site_count {
+    @is_exported_link(site) and @link_target(site) == target
+  }
+}
+
+pub spec data Export { hash: u32, name: List<u8>, site: Site }
+
+pub spec fn Export.is_named(self, name: Word) -> Bool { @hash == name.hash and @name == name.text }
+
+pub spec fn Outline.export_at(self, at: Int) -> Export {
+  Export {
+    hash: @export_hashes.number(@block, at),
+    name: @spelling(@export_names.number(@block, at)),
+    site: @export_sites.number(@block, at),
+  }
+}
+
+// Whether the file exports this declaration or import under the name.
+pub spec fn Outline.exports_site(self, name: Word, site: Site) -> Bool {
+  any at in 0..@export_count {
+    @export_at(at).is_named(name) and @export_at(at).site == site
+  }
+}
+
+// Whether the file exports the name itself, and not just by a wildcard.
+pub spec fn Outline.has_export(self, name: Word) -> Bool {
+  any at in 0..@export_count { @export_at(at).is_named(name) }
+}
