@@ -64,6 +64,10 @@ pub spec data Export { hash: u32, name: List<u8>, site: Site }
 
 pub spec fn Export.is_named(self, name: Word) -> Bool { @hash == name.hash and @name == name.text }
 
+pub spec fn Export.is_like(self, other: Export) -> Bool {
+  @hash == other.hash and @name == other.name
+}
+
 pub spec fn Outline.export_at(self, at: Int) -> Export {
   Export {
     hash: @export_hashes.number(@block, at),
@@ -82,4 +86,13 @@ pub spec fn Outline.exports_site(self, name: Word, site: Site) -> Bool {
 // Whether the file exports the name itself, and not just by a wildcard.
 pub spec fn Outline.has_export(self, name: Word) -> Bool {
   any at in 0..@export_count { @export_at(at).is_named(name) }
+}
+
+pub spec fn Outline.exported_hashes(self) -> [u32] {
+  opaque
+
+  claim result.size == @export_count
+  claim every at in 0..@export_count { result[at] == @export_at(at).hash }
+
+  range_list(0, @export_count).map(at => @export_at(at).hash)
 }

@@ -26,6 +26,62 @@ pub type Project {
   pub readonly re_exports: ReExports = ReExports(),
   pub readonly mentions: Mentions = Mentions(),
 }
+  // The table of exporters agrees with the outlines: it lists a file once for each of its exports.
+  claim every file: FileId {
+    every hash: u32 {
+      @exporters.listings(hash, file)
+        == outline_in(@outlines, file).exported_hashes().count_of(hash)
+    }
+  }
+  // So does the graph: it has an edge just where a file has a wildcard re-export.
+  claim every file: FileId {
+    every target: FileId {
+      @re_exports.edges(file).has(target) == outline_in(@outlines, file).passes_on(target)
+    }
+  }
+
+spec fn outline_in(outlines: [Outline], file: FileId) -> Outline {
+  outlines.get(u32(file)) else Outline.missing()
+}
+
+pub spec fn Project.contents(self, file: FileId) -> Outline { outline_in(@outlines, file) }
+
+// Whether an import of the name from `start` gets `file`'s own export of it. A file that exports
+// the name itself hides what its wildcards have under that name.
+pub spec fn Project.supplies(self, start: FileId, name: Word, file: FileId) -> Bool {
+  @contents(file).has_export(name) and @re_exports.leads(@files_exporting(name), start, file)
+}
+
+pub spec fn Project.files_exporting(self, name: Word) -> [FileId] {
+  opaque
+
+  claim every file: FileId { result.has(file) == @contents(file).has_export(name) }
+
+  @files().filter(file => @contents(file).has_export(name))
+}
+
+pub spec fn Project.files(self) -> [FileId] {
+  opaque
+
+  claim every file: FileId { u32(file) >= @outlines.size or result.get(u32(file)) == file }
+  claim every file: FileId { result.has(file) == (u32(file) < @outlines.size) }
+
+  range_list(0, min(@outlines.size, 1 << 32)).map(number => FileId(u32(number)))
+}
+
+// Whether all that has changed since the earlier project, as far as a lookup could tell, is marked
+// with a later revision.
+pub spec fn Project.follows(self, earlier: Project) -> Bool {
+  @re_exports.follows(earlier.re_exports)
+    and @exporters.revision >= earlier.exporters.revision
+    and every name: Word {
+      if @exporters.is_as_of(name.hash, earlier.exporters.revision) {
+        @exporters.stamp(name.hash) == earlier.exporters.stamp(name.hash) and every file: FileId {
+          @contents(file).has_export(name) == earlier.contents(file).has_export(name)
+        }
+      }
+    }
+}
 
 pub fn Project.new(hasher: Hasher) -> Project { Project { hasher, outliner: Outliner(hasher) } }
 
@@ -78,6 +134,7 @@ pub inline fn Project.each_with_sites(
 // Adds or replaces a file.
 pub fn Project.set(edit self, path: Str, scopes: [Scope], edit paths: Paths) {
   proved require has_parents_first(scopes)
+  claim @follows(old self)
 
   file = paths.hold(@hasher.word(path))
   outline = @outliner.outline(scopes, edit paths, hash => @exporters.prefetch(hash))
@@ -87,13 +144,22 @@ pub fn Project.set(edit self, path: Str, scopes: [Scope], edit paths: Paths) {
 }
 
 pub fn Project.remove(edit self, file: FileId, edit paths: Paths) {
+  claim @follows(old self)
+
   @mentions.set(file, Filter())
   @put(file, Outline.missing(), edit paths)
 }
 
 // Releases the paths that the old outline held, and its own.
 fn Project.put(edit self, file: FileId, take outline: Outline, edit paths: Paths) {
-  while @outlines.size < paths.number_limit() { @outlines.push(Outline.missing()) }
+  claim @follows(old self)
+  claim identical(@contents(file), old outline)
+  claim every other: FileId {
+    other == file or identical(@contents(other), (old self).contents(other))
+  }
+
+  @outlines.grow_to(paths.number_limit(), Outline.missing())
+  prove every other: FileId { identical(@contents(other), (old self).contents(other)) }
   @re_exports.grow_to(@outlines.size)
 
   @exporters.update(file, @outlines[u32(file)], outline)
@@ -105,8 +171,16 @@ fn Project.put(edit self, file: FileId, take outline: Outline, edit paths: Paths
 }
 
 fn re_exported_files(outline: Outline) -> List<FileId> {
+  claim every target: FileId { result.has(target) == outline.passes_on(target) }
+
   var files = List<FileId>()
   for site in outline.first_wildcard..outline.site_count {
+    invariant every target: FileId {
+      files.has(target) == any done in outline.first_wildcard..site {
+        outline.is_exported_link(done) and outline.link_target(done) == target
+      }
+    }
+
     if outline.is_re_export(site) { files.push(outline.linked_file(site)) }
   }
 
