@@ -14,6 +14,8 @@ import ./index/words { Hasher }
 
 // The names in a project's files, and what they mean.
 pub type Index { paths: Paths, project: Project, lookups: Lookups }
+  // What's remembered is about these very files, so that it can't be stale.
+  claim @lookups.is_for(@project)
 
 // Returns an index with no files, which may spend about 256 MiB on remembering lookups.
 export fn Index.new() -> Index { Index.with_cache_limit(256 << 20) }
@@ -26,7 +28,9 @@ export fn Index.with_cache_limit(max_bytes: Size) -> Index {
 
 // The tests use this to make hashes collide.
 pub fn Index.with_hasher(hasher: Hasher, max_cache_bytes: Size) -> Index {
-  Index { paths: Paths(), project: Project(hasher), lookups: Lookups(max_cache_bytes) }
+  project = Project(hasher)
+  lookups = Lookups(project, max_cache_bytes)
+  Index { paths: Paths(), project, lookups }
 }
 
 // Adds a file, or replaces the one at that path. If it fails, the index is unchanged.
@@ -40,12 +44,14 @@ export fn Index.set_file(edit self, path: Str, scopes: [Scope]) fails BadParent 
   check_nesting(scopes)
 
   @project.set(path, scopes, edit @paths)
+  @lookups.follow_edit(@project)
 }
 
 // Removes a file, and returns whether it was there.
 export fn Index.remove_file(edit self, path: Str) -> Bool {
   file = @find_file(path) else return false
   @project.remove(file, edit @paths)
+  @lookups.follow_edit(@project)
   true
 }
 

@@ -85,6 +85,8 @@ pub spec fn Outline.exports_site(self, name: Word, site: Site) -> Bool {
 
 // Whether the file exports the name itself, and not just by a wildcard.
 pub spec fn Outline.has_export(self, name: Word) -> Bool {
+  opaque
+
   any at in 0..@export_count { @export_at(at).is_named(name) }
 }
 

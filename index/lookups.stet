@@ -6,10 +6,14 @@
 // against it. A walk is redone when it's next needed after one of its files has changed its
 // wildcard re-exports. Where a name has rival exporters, the walk remembers the answer too.
 
+part proofs/lookups
+
 import bitset { BitSet }
 import ./paths { FileId }
 import ./project { Project }
-import ./re_exports { ReExports, Sweep }
+import ./re_exports {
+  ReExports, Sweep, circle_leads_alike, dead_end, leads_alike, some_stop_hides, stops_only_hide,
+}
 import ./words { Word }
 
 // Checking this many exporters against a walk is quicker than finding a remembered answer.
@@ -28,6 +32,7 @@ type Walk {
   answers: Map<(FileId, u32), Answer> = Map(),
   bytes: Int,
 }
+  claim @files.is_well_formed()
 
 // It's right for as long as its walk is, and the name's rivals still have this `changed_at`.
 data Answer { name: List<u8>, suppliers: List<FileId>, rivals_changed_at: Int }
@@ -40,12 +45,56 @@ pub type Lookups {
   max_bytes: Size,
   pub readonly bytes: Int = 0,
   pub readonly searches: Int = 0,
+  // The project as of its last edit.
+  pub readonly project: ProofOnly<Project>,
+}
+  claim every walk in @walks { walk.is_sound(@project) }
+  claim every start: FileId {
+    if @walk_from.get(u32(start)) is some(at) and at != no_walk {
+      at < @walks.size and @walks[at].starts.has(start)
+    }
+  }
+  claim every method except [follow_edit] { identical(@project, old @project) }
+
+pub spec fn Lookups.is_for(self, project: Project) -> Bool { identical(@project, project) }
+
+pub fn Lookups.new(project: Project, max_bytes: Size) -> Lookups {
+  claim result.is_for(project)
+
+  Lookups { max_bytes, project: proof_only(project) }
 }
 
-pub fn Lookups.new(max_bytes: Size) -> Lookups { Lookups { max_bytes } }
+// This does nothing as it runs. It's where the proof shows that an edit has marked all that it made
+// stale.
+pub inline fn Lookups.follow_edit(edit self, project: Project) {
+  proved require project.follows(@project)
+  claim @is_for(project)
+
+  prove every walk in @walks { walk.is_sound(project) } by {
+    walk_survives_edit(walk, @project, project)
+  }
+
+  @project = proof_only(project)
+}
+
+pub spec fn are_the_suppliers(
+  files: [FileId],
+  project: Project,
+  start: FileId,
+  name: Word,
+) -> Bool {
+  every file: FileId { files.has(file) == project.supplies(start, name, file) }
+}
 
 // Returns the files whose own export of the name is what an import from `start` gets.
 pub fn Lookups.suppliers(edit self, project: Project, start: FileId, name: Word) -> List<FileId> {
+  proved require @is_for(project)
+
+  // The answer depends only on the files as they are now, whatever was remembered.
+  claim are_the_suppliers(result, project, start, name)
+  claim terminates
+
+  proof exporters_are_listed(project, name)
   match project.exporters.candidates(name.hash) {
     :nobody => []
     :one(file) => if @is_supplier(project, start, file, name) { [file] } else { [] }
@@ -61,6 +110,17 @@ pub inline fn Lookups.is_supplier(
   file: FileId,
   name: Word,
 ) -> Bool {
+  proved require @is_for(project)
+  proved require every other: FileId {
+    other == file or project.exporters.listings(name.hash, other) == 0
+  }
+
+  claim result == project.supplies(start, name, file)
+
+  proof exporters_are_listed(project, name)
+  proof dead_end(project.re_exports, project.files_exporting(name), start)
+  proof only_a_hub_hides(project, start, name)
+
   if file != start {
     if not project.re_exports.is_a_hub(start) { return false }
     at = @walk(project.re_exports, start)
@@ -73,6 +133,11 @@ pub inline fn Lookups.is_supplier(
 }
 
 fn Lookups.settle_rivals(edit self, project: Project, start: FileId, name: Word) -> List<FileId> {
+  proved require @is_for(project)
+  claim are_the_suppliers(result, project, start, name)
+
+  proof dead_end(project.re_exports, project.files_exporting(name), start)
+
   if project.outline(start).exports(name) { return [start] }
   if not project.re_exports.is_a_hub(start) { return [] }
 
@@ -83,14 +148,25 @@ fn Lookups.settle_rivals(edit self, project: Project, start: FileId, name: Word)
 }
 
 fn Lookups.answer(edit self, project: Project, at: u32, start: FileId, name: Word) -> List<FileId> {
+  proved require @is_for(project), @is_current(at, start)
+  claim are_the_suppliers(result, project, start, name)
+
+  proof exporters_are_listed(project, name)
   rivals = project.exporters.rivals_for(name.hash)
-  edit walk = @walks[at]
-  if rivals.files.size <= few_rivals and rivals.files.count(file => walk.files.has(file)) <= 1 {
-    return rivals.files.filter(file => walk.files.has(file) and project.outline(file).exports(name))
+  if rivals.files.size <= few_rivals {
+    near = @walks[at].files.among(rivals.files)
+    if near.size <= 1 {
+      proof only_a_hub_hides(project, start, name)
+      return those_exporting(project, near, name)
+    }
   }
 
+  proof unfold @walks[at].is_sound(project)
+  prove @walks[at].files.is_unchanged(project.re_exports, @walks[at].checked_at)
+  edit walk = @walks[at]
   if walk.answers.get((start, name.hash)) is some(known) {
     if known.rivals_changed_at == rivals.changed_at and known.name == name.text {
+      proof unfold known.is_sound(project, start, name.hash)
       return known.suppliers
     }
   }
@@ -98,9 +174,11 @@ fn Lookups.answer(edit self, project: Project, at: u32, start: FileId, name: Wor
   @searches += 1
   suppliers = search(project, walk, rivals.files, start, name)
   answer = Answer { name: copy name.text, suppliers, rivals_changed_at: rivals.changed_at }
+  prove answer.is_sound(project, start, name.hash)
   var added = answer.bytes()
   if walk.answers.put((start, name.hash), answer) is some(stale) { added -= stale.bytes() }
   walk.bytes += added
+  prove walk.is_sound(project) by { unfold walk.is_sound(project) }
   @bytes += added
   suppliers
 }
@@ -113,23 +191,57 @@ fn search(
   start: FileId,
   name: Word,
 ) -> List<FileId> {
-  near = if walk.file_count < rivals.size {
-    walk.files.list()
-  } else {
-    rivals.filter(file => walk.files.has(file))
+  proved require walk.files.is_reach_of(project.re_exports, start)
+  proved require every file: FileId {
+    if project.contents(file).has_export(name) { rivals.has(file) }
   }
 
-  exporting = Set.of(near.filter(file => project.outline(file).exports(name)))
+  claim are_the_suppliers(result, project, start, name)
+
+  near = if walk.file_count < rivals.size { walk.files.list() } else { walk.files.among(rivals) }
+
+  exporting = Set.of(those_exporting(project, near, name))
+  prove every file: FileId {
+    exporting.has(file) == is_exporter_in_reach(project, start, name, file)
+  }
+
+  proof only_a_hub_hides(project, start, name)
   if exporting.size <= 1 or not exporting.any(file => project.re_exports.is_a_hub(file)) {
     return exporting.keys()
+  }
+
+  proof {
+    (graph, stops) = (project.re_exports, project.files_exporting(name))
+    stops_only_hide(graph, stops, start)
+    leads_alike(graph, stops, graph, exporting.keys(), start)
   }
 
   reached = project.re_exports.reach(start, exporting)
   exporting.keys().filter(file => reached.has(u32(file)))
 }
 
+fn those_exporting(project: Project, files: [FileId], name: Word) -> List<FileId> {
+  claim every file: FileId {
+    result.has(file) == (files.has(file) and project.contents(file).has_export(name))
+  }
+
+  var found = List<FileId>()
+  for _done, file in files {
+    invariant every other: FileId {
+      found.has(other) == (files[.._done].has(other) and project.contents(other).has_export(name))
+    }
+
+    if project.outline(file).exports(name) { found.push(file) }
+  }
+
+  found
+}
+
 // Returns the position of a current walk from this hub.
 inline fn Lookups.walk(edit self, graph: ReExports, start: FileId) -> u32 {
+  proved require identical(graph, @project.re_exports)
+  claim @is_current(result, start)
+
   at = @walk_from.get(u32(start)) else no_walk
   if at != no_walk and @walks[at].checked_at == graph.revision { return at }
   @current_walk(graph, start) else @new_walk(graph, start)
@@ -137,9 +249,13 @@ inline fn Lookups.walk(edit self, graph: ReExports, start: FileId) -> u32 {
 
 // Forgets the hub's walk if it's stale.
 fn Lookups.current_walk(edit self, graph: ReExports, hub: FileId) -> u32? {
+  proved require identical(graph, @project.re_exports)
+  claim if result is some(found) { @is_current(found, hub) }
+
   at = @walk_from.get(u32(hub)) else no_walk
   if at == no_walk { return none }
 
+  proof unfold @walks[at].is_sound(@project)
   edit walk = @walks[at]
   if walk.checked_at != graph.revision {
     if walk.files.list().any(file => graph.has_changed_since(file, walk.checked_at)) {
@@ -147,6 +263,7 @@ fn Lookups.current_walk(edit self, graph: ReExports, hub: FileId) -> u32? {
       return none
     }
 
+    prove walk.files.is_unchanged(graph, walk.checked_at)
     walk.checked_at = graph.revision
   }
 
@@ -154,14 +271,20 @@ fn Lookups.current_walk(edit self, graph: ReExports, hub: FileId) -> u32? {
 }
 
 fn Lookups.new_walk(edit self, graph: ReExports, start: FileId) -> u32 {
+  proved require identical(graph, @project.re_exports)
+  claim @is_current(result, start)
+
   @searches += 1
 
   // If `start` leads to a hub that leads back to it, the two reach the same files.
   var sweep = Sweep(graph, start, proof_only([]))
   while sweep.next_hub() is some(hub) {
+    decreases sweep.turns_left()
+    invariant identical(@project, old @project)
     invariant identical(sweep.graph, graph), sweep.stops == [], sweep.start == start
 
     if @current_walk(graph, hub) is some(known) and @walks[known].files.has(start) {
+      proof circle_leads_alike(graph, start, hub)
       return @add_start(known, start)
     }
 
@@ -173,6 +296,10 @@ fn Lookups.new_walk(edit self, graph: ReExports, start: FileId) -> u32 {
 }
 
 fn Lookups.add_start(edit self, at: u32, start: FileId) -> u32 {
+  proved require at < @walks.size, @walks[at].checked_at == @project.re_exports.revision
+  proved require @walks[at].files.is_reach_of(@project.re_exports, start)
+  claim @is_current(result, start)
+
   @walks[at].starts.push(start)
   @walk_from.grow_to(u32(start) + 1, no_walk)
   @walk_from[u32(start)] = at
@@ -180,6 +307,13 @@ fn Lookups.add_start(edit self, at: u32, start: FileId) -> u32 {
 }
 
 fn Lookups.add_walk(edit self, take reached: BitSet, revision: Int) -> u32 {
+  proved require revision == @project.re_exports.revision
+  proved require FileSet.bits(reached).is_well_formed()
+  claim result < @walks.size and @walks[result].checked_at == revision
+  claim every file: FileId {
+    @walks[result].files.holds(file) == (old reached).has(u32(file))
+  }
+
   (file_count, word_count) = (reached.count(), reached.key().size)
   files: FileSet = if file_count < word_count { :listed(reached.list()) } else { :bits(reached) }
   bytes = overhead + 8 * min(file_count, word_count)
@@ -189,11 +323,27 @@ fn Lookups.add_walk(edit self, take reached: BitSet, revision: Int) -> u32 {
 }
 
 fn Lookups.forget(edit self, at: u32) {
+  claim @walks.size < old @walks.size
+
   stale = @walks.swap_remove(at)
   @bytes -= stale.bytes
-  for start in stale.starts { @walk_from[u32(start)] = no_walk }
-  if @walks.get(at) is some(moved) {
-    for start in moved.starts { @walk_from[u32(start)] = at }
+  point_to(edit @walk_from, stale.starts, no_walk)
+  if @walks.get(at) is some(moved) { point_to(edit @walk_from, moved.starts, at) }
+}
+
+inline fn point_to(edit walk_from: [u32], starts: [FileId], at: u32) {
+  claim every start: FileId {
+    walk_from.get(u32(start))
+      == if starts.has(start) { at } else { (old walk_from).get(u32(start)) }
+  }
+
+  for _done, start in starts {
+    invariant every file: FileId {
+      walk_from.get(u32(file))
+        == if starts[.._done].has(file) { at } else { (old walk_from).get(u32(file)) }
+    }
+
+    walk_from[u32(start)] = at
   }
 }
 
@@ -210,15 +360,27 @@ const overhead = 160
 fn Answer.bytes(self) -> Int { overhead + @name.size + 4 * @suppliers.size }
 
 inline fn FileSet.has(self, file: FileId) -> Bool {
+  claim if @is_well_formed() { result == @holds(file) }
+
   match self {
     :listed(files) => files.get(files.partition_point(other => other < u32(file))) == Int(u32(file))
     :bits(files) => files.has(u32(file))
   }
 }
 
+fn FileSet.among(self, files: [FileId]) -> List<FileId> {
+  proved require @is_well_formed()
+  claim every file: FileId { result.has(file) == (files.has(file) and @holds(file)) }
+
+  files.filter(file => @has(file))
+}
+
 fn FileSet.list(self) -> List<FileId> {
+  proved require @is_well_formed()
+  claim every file: FileId { result.has(file) == @holds(file) }
+
   match self {
     :listed(files) => files.map(file => FileId(u32(file)))
-    :bits(files) => files.iter().map(file => FileId(u32(file)))
+    :bits(files) => files.list().map(file => FileId(u32(file)))
   }
 }

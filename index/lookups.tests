@@ -32,7 +32,8 @@ fn any_source(files: Int, edit rng: random.Rng) -> List<Text> {
 test "a lookup finds just the files that supply a name, whatever was asked before" (seed: u64) {
   var rng = random.new(seed)
   hasher = if rng.below(3) == 0 { Hasher.colliding() } else { Hasher() }
-  var project = Project(hasher), paths = Paths(), lookups = Lookups([0, 600, 1 << 30][rng.below(3)])
+  var project = Project(hasher), paths = Paths()
+  var lookups = Lookups(project, [0, 600, 1 << 30][rng.below(3)])
   files = 2 + rng.below(30)
   for _ in 0..80 {
     path = "{rng.below(files)}"
@@ -42,6 +43,7 @@ test "a lookup finds just the files that supply a name, whatever was asked befor
       project.remove(file, edit paths)
     }
 
+    lookups.follow_edit(project)
     for _ in 0..4 {
       start = paths.find(hasher.word("{rng.below(files)}")) else continue
       text = "x{rng.below(1 + rng.below(8))}"

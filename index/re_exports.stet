@@ -28,7 +28,11 @@ pub spec fn ReExports.edges(self, file: FileId) -> [FileId] {
   if @targets.get(file) is some(files) { files } else { [] }
 }
 
-pub spec fn ReExports.last_change(self, file: FileId) -> Int { @changed_at.get(u32(file)) else 0 }
+pub spec fn ReExports.last_change(self, file: FileId) -> Int {
+  claim result <= @revision
+
+  @changed_at.get(u32(file)) else 0
+}
 
 // Whether some chain of re-exports leads from `start` to `file`. It may end at one of the `stops`,
 // but can't go on from there.

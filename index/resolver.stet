@@ -20,6 +20,8 @@ pub fn resolve(
   site: Site,
   depth: Depth,
 ) -> List<BindingId> {
+  proved require lookups.is_for(project)
+
   var pending = List<BindingId>()
   match project.outline(file).kind(site) {
     :use => add_visible(project, edit lookups, file, site, edit pending)
@@ -54,6 +56,8 @@ fn add_visible(
   use: Site,
   edit found: List<BindingId>,
 ) {
+  proved require lookups.is_for(project)
+
   outline = project.outline(file)
   var sites = List<Site>()
   outline.find_sites_numbered(outline.name_at(use), edit sites)
@@ -107,6 +111,8 @@ fn add_imported(
   source: Site,
   edit found: List<BindingId>,
 ) {
+  proved require lookups.is_for(project)
+
   start = project.outline(file).linked_file(source)
   add_exports(project, edit lookups, start, project.name_at(file, source), edit found)
 }
@@ -119,6 +125,8 @@ fn add_exports(
   name: Word,
   edit found: List<BindingId>,
 ) {
+  proved require lookups.is_for(project)
+
   for file in lookups.suppliers(project, start, name) {
     project.outline(file).each_export(name, site => found.push(BindingId { file, site }))
   }

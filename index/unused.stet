@@ -10,6 +10,8 @@ import ./paths { FileId }
 import ./project { Project }
 
 pub fn find_unused_imports(project: Project, edit lookups: Lookups, file: FileId) -> List<Span> {
+  proved require lookups.is_for(project)
+
   outline = project.outline(file)
   unused = if outline.has_inner_links() {
     unused_in_any_scope(project, edit lookups, outline)
@@ -27,6 +29,8 @@ pub fn find_unused_imports(project: Project, edit lookups: Lookups, file: FileId
 
 // When all the imports are at the top level, the outline already says which names get that far.
 fn unused_at_top(project: Project, edit lookups: Lookups, outline: Outline) -> List<Site> {
+  proved require lookups.is_for(project)
+
   var unused = List<Site>()
   for site in outline.first_wildcard..outline.site_count {
     if not outline.is_re_export(site) { unused.push(site) }
@@ -84,6 +88,8 @@ fn Sight.bind(edit self, name: u32, position: Int) -> u32 {
 // One pass does all the uses, since searching outward from each would be slow where thousands of
 // `let`s nest.
 fn unused_in_any_scope(project: Project, edit lookups: Lookups, outline: Outline) -> List<Site> {
+  proved require lookups.is_for(project)
+
   var sight = Sight { nesting: Nesting(), latest: List<u32?>.filled(outline.name_count, none) }
   sight.nesting.arrange(List.filled_by(outline.scope_count, scope => outline.parent(u32(scope))))
   var wildcards = Wildcards(outline), binder_of = Map<Site, u32>()
@@ -162,6 +168,8 @@ fn Wildcards.supply(
   use_scope: u32,
   bound_in: u32?,
 ) -> Bool {
+  proved require lookups.is_for(project)
+
   // Both scopes enclose the use, so the one that's earlier in the list is the outer one.
   first = @nearest_layers[use_scope] else return false
   if bound_in is some(inner) and inner >= @layers[first].scope { return false }

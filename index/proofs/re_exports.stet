@@ -83,3 +83,94 @@ proof fn hops_stay_in(
 
   if hops > 0 { hops_stay_in(graph, stops, start, is_inside, hops - 1) }
 }
+
+pub proof fn dead_end(graph: ReExports, stops: [FileId], start: FileId) {
+  claim graph.leads(stops, start, start)
+  claim if stops.has(start) or graph.edges(start).size == 0 {
+    every file: FileId { graph.leads(stops, start, file) == (file == start) }
+  } by {
+    leads_stay_in(graph, stops, start, other => other == start)
+  }
+
+  leads_to_itself(graph, stops, start)
+}
+
+proof fn leads_is_closed(graph: ReExports, stops: [FileId], start: FileId) {
+  claim graph.leads(stops, start, start)
+  claim every via: FileId {
+    if graph.leads(stops, start, via) and not stops.has(via) {
+      every file in graph.edges(via) { graph.leads(stops, start, file) }
+    }
+  } by {
+    leads_onward(graph, stops, start, via)
+  }
+
+  leads_to_itself(graph, stops, start)
+}
+
+pub proof fn stops_only_hide(graph: ReExports, stops: [FileId], start: FileId) {
+  claim every file: FileId {
+    if graph.leads(stops, start, file) { graph.leads([], start, file) }
+  }
+
+  leads_is_closed(graph, [], start)
+  leads_stay_in(graph, stops, start, file => graph.leads([], start, file))
+}
+
+// Where a chain leads depends only on the files that it gets to.
+pub proof fn leads_alike(
+  a: ReExports,
+  a_stops: [FileId],
+  b: ReExports,
+  b_stops: [FileId],
+  start: FileId,
+) {
+  require every file: FileId {
+    if a.leads(a_stops, start, file) {
+      a.edges(file) == b.edges(file) and a_stops.has(file) == b_stops.has(file)
+    }
+  }
+
+  claim every file: FileId {
+    a.leads(a_stops, start, file) == b.leads(b_stops, start, file)
+  }
+
+  leads_is_closed(a, a_stops, start)
+  leads_is_closed(b, b_stops, start)
+  leads_stay_in(
+    a,
+    a_stops,
+    start,
+    file => a.leads(a_stops, start, file) and b.leads(b_stops, start, file),
+  )
+  leads_stay_in(
+    b,
+    b_stops,
+    start,
+    file => a.leads(a_stops, start, file) and b.leads(b_stops, start, file),
+  )
+}
+
+pub proof fn circle_leads_alike(graph: ReExports, a: FileId, b: FileId) {
+  require graph.leads([], a, b), graph.leads([], b, a)
+  claim every file: FileId { graph.leads([], a, file) == graph.leads([], b, file) }
+
+  leads_is_closed(graph, [], a)
+  leads_is_closed(graph, [], b)
+  leads_stay_in(graph, [], a, file => graph.leads([], b, file))
+  leads_stay_in(graph, [], b, file => graph.leads([], a, file))
+}
+
+// If the stops cut a file off, one of them is another hub on the way.
+pub proof fn some_stop_hides(graph: ReExports, stops: [FileId], start: FileId, file: FileId) {
+  require graph.leads([], start, file), not graph.leads(stops, start, file)
+  claim any hub in stops {
+    hub != file and graph.leads([], start, hub) and graph.edges(hub).size > 0
+  }
+
+  stops_only_hide(graph, stops, start)
+  leads_is_closed(graph, stops, start)
+  if not stops.any(hub => graph.leads(stops, start, hub) and graph.edges(hub).size > 0) {
+    leads_stay_in(graph, [], start, other => graph.leads(stops, start, other))
+  }
+}
