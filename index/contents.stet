@@ -8,6 +8,8 @@ pub spec fn Outline.name_number(self, site: Int) -> u32 { @site_names.number(@bl
 pub spec fn Outline.spelling(self, number: Int) -> [u8] {
   opaque
 
+  claim result.size <= @block.size
+
   start = @text.start() + @name_bounds.number(@block, number)
   end = @text.start() + @name_bounds.number(@block, number + 1)
   if start <= end <= @block.size { @block[start..end] } else { [] }
@@ -26,6 +28,35 @@ pub spec fn Outline.home_scope(self, site: Site) -> Int {
     :declaration =>
       first_ending_after(@declaration_ends, @block, @scope_count, site - @first_declaration)
     :source | :imported | :wildcard => Int(@link_scopes.number(@block, @link_number(site)))
+  }
+}
+
+pub spec fn Outline.is_in_scope_order(self, sites: [Site]) -> Bool {
+  every later in 0..sites.size {
+    every earlier in 0..later { @home_scope(sites[earlier]) <= @home_scope(sites[later]) }
+  }
+}
+
+// Sites of one kind are numbered in the order of their scopes.
+pub proof fn scopes_rise(outline: Outline, earlier: Site, later: Site) {
+  require earlier <= later < outline.site_count, outline.kind(earlier) == outline.kind(later)
+  claim outline.home_scope(earlier) <= outline.home_scope(later)
+
+  unfold outline.home_scope(earlier)
+  unfold outline.home_scope(later)
+}
+
+pub proof fn sites_are_in_scope_order(outline: Outline, sites: [Site], kind: SiteKind) {
+  require is_rising(sites),
+    every site in sites { site < outline.site_count and outline.kind(site) == kind }
+  claim outline.is_in_scope_order(sites)
+
+  prove every later in 0..sites.size {
+    every earlier in 0..later {
+      outline.home_scope(sites[earlier]) <= outline.home_scope(sites[later])
+    }
+  } by {
+    scopes_rise(outline, sites[earlier], sites[later])
   }
 }
 
@@ -53,6 +84,14 @@ pub spec fn Outline.is_exported_link(self, site: Int) -> Bool {
   @link_flags.number(@block, @link_number(site)) & is_exported_bit != 0
 }
 
+pub spec fn Outline.is_aliased(self, site: Int) -> Bool {
+  @link_flags.number(@block, @link_number(site)) & has_alias_bit != 0
+}
+
+pub spec fn Outline.source_site(self, imported: Int) -> Int {
+  @first_source + @link_number(imported)
+}
+
 // Whether the file has a wildcard that re-exports `target`.
 pub spec fn Outline.passes_on(self, target: FileId) -> Bool {
   any site in @first_wildcard..@site_count {
@@ -78,7 +117,12 @@ pub spec fn Outline.export_at(self, at: Int) -> Export {
 
 // Whether the file exports this declaration or import under the name.
 pub spec fn Outline.exports_site(self, name: Word, site: Site) -> Bool {
-  any at in 0..@export_count {
+  @exports_among(@export_count, name, site)
+}
+
+// The same, for its first `count` exports.
+pub spec fn Outline.exports_among(self, count: Int, name: Word, site: Site) -> Bool {
+  any at in 0..count {
     @export_at(at).is_named(name) and @export_at(at).site == site
   }
 }

@@ -97,6 +97,7 @@ pub inline fn Outline.kind(self, site: Site) -> SiteKind {
 }
 
 pub fn Outline.parent(self, scope: u32) -> u32 {
+  require scope < @scope_count
   claim result == @outer_scope(scope)
 
   @parents.get(@block, scope)

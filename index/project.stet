@@ -46,6 +46,12 @@ spec fn outline_in(outlines: [Outline], file: FileId) -> Outline {
 
 pub spec fn Project.contents(self, file: FileId) -> Outline { outline_in(@outlines, file) }
 
+pub spec fn Project.word_at(self, file: FileId, site: Int) -> Word {
+  opaque
+
+  @hasher.word(@contents(file).spelling(@contents(file).name_number(site)))
+}
+
 // Whether an import of the name from `start` gets `file`'s own export of it. A file that exports
 // the name itself hides what its wildcards have under that name.
 pub spec fn Project.supplies(self, start: FileId, name: Word, file: FileId) -> Bool {
@@ -69,6 +75,30 @@ pub spec fn Project.files(self) -> [FileId] {
   range_list(0, min(@outlines.size, 1 << 32)).map(number => FileId(u32(number)))
 }
 
+pub spec fn Project.all_exports(self) -> [BindingId] {
+  opaque
+
+  claim every file: FileId {
+    every at in 0..@contents(file).export_count {
+      result.has(BindingId { file, site: @contents(file).export_at(at).site })
+    }
+  }
+
+  @files().flat_map(file => @exports_of(file))
+}
+
+spec fn Project.exports_of(self, file: FileId) -> [BindingId] {
+  opaque
+
+  claim every at in 0..@contents(file).export_count {
+    result.get(at) == BindingId { file, site: @contents(file).export_at(at).site }
+  }
+
+  outline = @contents(file)
+  range_list(0, outline.export_count)
+    .map(at => BindingId { file, site: outline.export_at(at).site })
+}
+
 // Whether all that has changed since the earlier project, as far as a lookup could tell, is marked
 // with a later revision.
 pub spec fn Project.follows(self, earlier: Project) -> Bool {
@@ -88,6 +118,8 @@ pub fn Project.new(hasher: Hasher) -> Project { Project { hasher, outliner: Outl
 pub inline fn Project.outline(self, file: FileId) -> read Outline { @outlines[u32(file)] }
 
 pub fn Project.name_at(self, file: FileId, site: Site) -> Word {
+  claim result == @word_at(file, site)
+
   @hasher.word(@outline(file).name(@outline(file).name_at(site)))
 }
 

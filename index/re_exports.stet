@@ -43,7 +43,7 @@ pub spec fn ReExports.leads(self, stops: [FileId], start: FileId, file: FileId) 
 }
 
 // A spec type's Int has no limit.
-spec data Hops { count: Int }
+pub spec data Hops { count: Int }
 
 spec fn ReExports.leads_within(
   self,

@@ -1,9 +1,13 @@
 // Works out which declarations one name leads to.
 
 import ./lookups { Lookups }
-import ./outline { Outline, Site }
+import ./outline { Outline, Site, scopes_rise, sites_are_in_scope_order }
 import ./paths { FileId }
 import ./project { BindingId, Project }
+import ./rules {
+  Query, binds, deciding_scope, gets_no_further, gets_onward, gets_to_what_it_names, goes_on_to,
+  is_end, names, offers, scope_gives, wildcard_gives,
+}
 import ./words { Word }
 
 // How far to follow named imports.
@@ -20,7 +24,12 @@ pub fn resolve(
   site: Site,
   depth: Depth,
 ) -> List<BindingId> {
+  spec query = Query { project, file, site, depth }
+
   proved require lookups.is_for(project)
+  claim every id: BindingId { result.has(id) == query.means(id) }
+  claim result.all_distinct(id => id)
+  claim terminates
 
   var pending = List<BindingId>()
   match project.outline(file).kind(site) {
@@ -30,21 +39,46 @@ pub fn resolve(
     :wildcard => panic("a wildcard isn't a name")
   }
 
+  prove every id: BindingId { pending.has(id) == names(project, file, site, id) }
+  proof gets_to_what_it_names(query)
+
+  // An import can only lead to an export, and there are only so many of those.
+  spec candidates = pending + project.all_exports()
   var seen = Set<BindingId>(), ends = List<BindingId>()
   while pending.pop() is some(id) {
+    decreases (max(candidates.size - seen.size, 0), pending.size)
+    invariant every met in pending { query.gets_to(met) and candidates.has(met) }
+    invariant every met in seen { query.gets_to(met) and candidates.has(met) }
+    invariant query.misses_nothing(seen.keys(), pending)
+    invariant every met: BindingId {
+      ends.has(met) == (seen.has(met) and is_end(project, depth, met))
+    }
+
+    invariant ends.all_distinct(end => end)
+
     // Most names lead straight to one declaration, and needn't pay for a set.
     outline = project.outline(id.file)
     is_declaration = outline.kind(id.site) == :declaration
-    if is_declaration and pending.is_empty() and ends.is_empty() { return [id] }
+    if is_declaration and pending.is_empty() and ends.is_empty() {
+      proof gets_no_further(query, seen.keys() + [id])
+      return [id]
+    }
 
     if not seen.add(id) { continue }
+    proof pigeonhole(seen.keys(), met => met, candidates)
+    proof gets_onward(query, id)
     if is_declaration or (depth == :origins and outline.chooses_its_name(id.site)) {
       ends.push(id)
     } else {
+      spec waiting = pending
       add_imported(project, edit lookups, id.file, outline.source_of(id.site), edit pending)
+      prove every met: BindingId {
+        pending.has(met) == (waiting.has(met) or goes_on_to(project, depth, id, met))
+      }
     }
   }
 
+  proof gets_no_further(query, seen.keys())
   ends
 }
 
@@ -57,6 +91,8 @@ fn add_visible(
   edit found: List<BindingId>,
 ) {
   proved require lookups.is_for(project)
+  proved require found.is_empty(), project.contents(file).kind(use) == :use
+  claim every id: BindingId { found.has(id) == names(project, file, use, id) }
 
   outline = project.outline(file)
   var sites = List<Site>()
@@ -67,19 +103,45 @@ fn add_visible(
   // Each of these is in the order of its scopes, and is read backward as the search moves outward.
   var declarations = sites[first_declaration..first_imported], imports = sites[first_imported..]
   var wildcard_end = outline.site_count, scope = outline.scope_of(use)
-  loop {
-    declarations = add_in_scope(outline, file, declarations, scope, edit found)
-    imports = add_in_scope(outline, file, imports, scope, edit found)
-    if not found.is_empty() { return }
+  proof sites_are_in_scope_order(outline, declarations, :declaration)
+  proof sites_are_in_scope_order(outline, imports, :imported)
+  spec decider = deciding_scope(project, file, scope, use)
+  prove every id: BindingId {
+    names(project, file, use, id) == scope_gives(project, file, decider, use, id)
+  }
 
-    while wildcard_end > outline.first_wildcard and outline.scope_of(wildcard_end - 1) >= scope {
-      wildcard_end -= 1
-      if outline.scope_of(wildcard_end) == scope {
-        start = outline.linked_file(wildcard_end)
-        add_exports(project, edit lookups, start, project.name_at(file, use), edit found)
+  loop {
+    decreases scope
+    invariant found.is_empty()
+    invariant deciding_scope(project, file, scope, use) == decider
+    invariant outline.is_in_scope_order(declarations), outline.is_in_scope_order(imports)
+    invariant every site: Site {
+      if outline.home_scope(site) <= scope {
+        (declarations.has(site) or imports.has(site))
+          == binds(outline, outline.home_scope(site), use, site)
       }
     }
 
+    invariant has_passed(outline, wildcard_end, scope + 1)
+
+    declarations = add_in_scope(outline, file, declarations, scope, edit found)
+    imports = add_in_scope(outline, file, imports, scope, edit found)
+    prove every site: Site {
+      found.has(BindingId { file, site }) == binds(outline, scope, use, site)
+    }
+
+    prove if found.first() is some(id) { binds(outline, scope, use, id.site) }
+    if found.is_empty() {
+      wildcard_end =
+        add_from_wildcards(project, edit lookups, file, use, scope, wildcard_end, edit found)
+    }
+
+    prove every id: BindingId { found.has(id) == scope_gives(project, file, scope, use, id) }
+    prove if found.first() is some(id) {
+      scope_gives(project, file, scope, use, id) and decider == scope
+    }
+
+    prove if scope == 0 { decider == scope }
     if not found.is_empty() or scope == 0 { return }
     scope = outline.parent(scope)
   }
@@ -94,14 +156,86 @@ fn add_in_scope(
   edit found: List<BindingId>,
 ) -> [Site] {
   from bindings
+  proved require outline.is_in_scope_order(bindings)
+  claim outline.is_in_scope_order(result)
+  claim every site: Site {
+    result.has(site) == (bindings.has(site) and outline.home_scope(site) < scope)
+  }
+
+  claim every id: BindingId {
+    found.has(id)
+      == ((old found).has(id)
+        or (id.file == file and bindings.has(id.site) and outline.home_scope(id.site) == scope))
+  }
 
   for at, site in reverse bindings {
+    invariant every done in bindings[at..] { outline.home_scope(done) >= scope }
+    invariant every id: BindingId {
+      found.has(id)
+        == ((old found).has(id)
+          or (id.file == file
+            and bindings[at..].has(id.site)
+            and outline.home_scope(id.site) == scope))
+    }
+
     own_scope = outline.scope_of(site)
     if own_scope < scope { return bindings[..at + 1] }
     if own_scope == scope { found.push(BindingId { file, site }) }
   }
 
   bindings[..0]
+}
+
+// Whether the wildcards from `end` on are all in this scope or later ones.
+spec fn has_passed(outline: Outline, end: Site, scope: Int) -> Bool {
+  outline.first_wildcard <= end <= outline.site_count
+    and every wildcard in end..outline.site_count { outline.home_scope(wildcard) >= scope }
+}
+
+// Adds what this scope's wildcards offer, and returns where those of earlier scopes end.
+inline fn add_from_wildcards(
+  project: Project,
+  edit lookups: Lookups,
+  file: FileId,
+  use: Site,
+  scope: u32,
+  wildcard_end: Site,
+  edit found: List<BindingId>,
+) -> Site {
+  proved require lookups.is_for(project), found.is_empty()
+  proved require has_passed(project.contents(file), wildcard_end, scope + 1)
+  claim has_passed(project.contents(file), result, scope)
+  claim every id: BindingId {
+    found.has(id) == any wildcard: Site { wildcard_gives(project, file, scope, use, wildcard, id) }
+  }
+
+  outline = project.outline(file)
+  var end = wildcard_end
+  while end > outline.first_wildcard and outline.scope_of(end - 1) >= scope {
+    invariant has_passed(outline, end, scope)
+    invariant every id: BindingId {
+      found.has(id) == any wildcard: Site {
+        wildcard >= end and wildcard_gives(project, file, scope, use, wildcard, id)
+      }
+    }
+
+    end -= 1
+    if outline.scope_of(end) == scope {
+      add_exports(
+        project,
+        edit lookups,
+        outline.linked_file(end),
+        project.name_at(file, use),
+        edit found,
+      )
+    }
+  }
+
+  prove every wildcard in outline.first_wildcard..end { outline.home_scope(wildcard) < scope } by {
+    scopes_rise(outline, wildcard, u32(end - 1))
+  }
+
+  end
 }
 
 fn add_imported(
@@ -112,6 +246,13 @@ fn add_imported(
   edit found: List<BindingId>,
 ) {
   proved require lookups.is_for(project)
+  claim has_added_offers(
+    found,
+    old found,
+    project,
+    project.contents(file).link_target(source),
+    project.word_at(file, source),
+  )
 
   start = project.outline(file).linked_file(source)
   add_exports(project, edit lookups, start, project.name_at(file, source), edit found)
@@ -126,8 +267,54 @@ fn add_exports(
   edit found: List<BindingId>,
 ) {
   proved require lookups.is_for(project)
+  claim has_added_offers(found, old found, project, start, name)
 
-  for file in lookups.suppliers(project, start, name) {
-    project.outline(file).each_export(name, site => found.push(BindingId { file, site }))
+  suppliers = lookups.suppliers(project, start, name)
+  for _done, file in suppliers {
+    invariant every id: BindingId {
+      found.has(id)
+        == ((old found).has(id)
+          or (suppliers[.._done].has(id.file)
+            and project.contents(id.file).exports_site(name, id.site)))
+    }
+
+    add_own_exports(project.outline(file), file, name, edit found)
+  }
+}
+
+spec fn has_added_offers(
+  found: [BindingId],
+  before: [BindingId],
+  project: Project,
+  start: FileId,
+  name: Word,
+) -> Bool {
+  (every id: BindingId {
+    found.has(id) == (before.has(id) or offers(project, start, name, id))
+  }) and every id in found { before.has(id) or project.all_exports().has(id) }
+}
+
+inline fn add_own_exports(outline: Outline, file: FileId, name: Word, edit found: List<BindingId>) {
+  claim every id: BindingId {
+    found.has(id)
+      == ((old found).has(id) or (id.file == file and outline.exports_site(name, id.site)))
+  }
+
+  var next = outline.first_export(name)
+  while next is some(at) {
+    decreases outline.export_count - (next else outline.export_count)
+    invariant if next is some(named) {
+      named < outline.export_count and outline.export_at(named).is_named(name)
+    }
+
+    invariant every id: BindingId {
+      found.has(id)
+        == ((old found).has(id)
+          or (id.file == file
+            and outline.exports_among(next else outline.export_count, name, id.site)))
+    }
+
+    found.push(BindingId { file, site: outline.export_site(at) })
+    next = outline.next_export(name, at + 1)
   }
 }

@@ -60,6 +60,9 @@ pub fn Hasher.colliding() -> Hasher { Hasher { ..Hasher(), multiplier: 1 << 63 }
 
 pub fn Hasher.word(self, text: [u8]) -> Word {
   from text
+  claim result.text == text
+  claim never panics
+  claim terminates
 
   Word { text, hash: @hash(text, Key.of(text)) }
 }

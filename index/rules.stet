@@ -1,0 +1,126 @@
+// The rules of what a name means, which the resolver is proved to follow. None of this is built.
+
+part proofs/rules
+
+import ./outline { Outline, Site }
+import ./paths { FileId }
+import ./project { BindingId, Project }
+import ./re_exports { Hops }
+import ./resolver { Depth }
+import ./words { Word }
+
+// Whether importing the name from `start` gets this declaration or import.
+pub spec fn offers(project: Project, start: FileId, name: Word, id: BindingId) -> Bool {
+  opaque
+
+  project.supplies(start, name, id.file) and project.contents(id.file).exports_site(name, id.site)
+}
+
+// Whether the site declares or imports the use's name in this scope.
+pub spec fn binds(outline: Outline, scope: Int, use: Site, site: Site) -> Bool {
+  outline.first_declaration <= site < outline.first_wildcard
+    and outline.name_number(site) == outline.name_number(use)
+    and outline.home_scope(site) == scope
+}
+
+// Whether this wildcard is in the scope, and offers the binding under the use's name.
+pub spec fn wildcard_gives(
+  project: Project,
+  file: FileId,
+  scope: Int,
+  use: Site,
+  wildcard: Site,
+  id: BindingId,
+) -> Bool {
+  outline = project.contents(file)
+  outline.first_wildcard <= wildcard < outline.site_count
+    and outline.home_scope(wildcard) == scope
+    and offers(project, outline.link_target(wildcard), project.word_at(file, use), id)
+}
+
+// A scope gives a name its own bindings, or if it has none, what every one of its wildcards offers.
+pub spec fn scope_gives(
+  project: Project,
+  file: FileId,
+  scope: Int,
+  use: Site,
+  id: BindingId,
+) -> Bool {
+  opaque
+
+  outline = project.contents(file)
+  if any site: Site { binds(outline, scope, use, site) } {
+    id.file == file and binds(outline, scope, use, id.site)
+  } else {
+    any wildcard: Site { wildcard_gives(project, file, scope, use, wildcard, id) }
+  }
+}
+
+// The nearest scope, from this one outward, that gives the use's name anything. If none does, it's
+// the top level.
+pub spec fn deciding_scope(project: Project, file: FileId, scope: Int, use: Site) -> Int {
+  decreases max(scope, 0)
+
+  outline = project.contents(file)
+  if not 0 < scope < outline.scope_count { return scope }
+  if any id: BindingId { scope_gives(project, file, scope, use, id) } { return scope }
+  deciding_scope(project, file, outline.outer_scope(scope), use)
+}
+
+// Whether a site names this binding, before any named import is followed.
+pub spec fn names(project: Project, file: FileId, site: Site, id: BindingId) -> Bool {
+  opaque
+
+  outline = project.contents(file)
+  match outline.kind(site) {
+    :use => scope_gives(
+      project,
+      file,
+      deciding_scope(project, file, outline.home_scope(site), site),
+      site,
+      id,
+    )
+    :source => offers(project, outline.link_target(site), project.word_at(file, site), id)
+    :declaration | :imported => id == BindingId { file, site }
+    :wildcard => false
+  }
+}
+
+pub spec fn is_end(project: Project, depth: Depth, id: BindingId) -> Bool {
+  outline = project.contents(id.file)
+  outline.kind(id.site) == :declaration
+    or (depth == :origins and (id.site < outline.first_imported or outline.is_aliased(id.site)))
+}
+
+// Whether `imported` is a named import that has to be followed, and gets this binding.
+pub spec fn goes_on_to(project: Project, depth: Depth, imported: BindingId, id: BindingId) -> Bool {
+  opaque
+
+  outline = project.contents(imported.file)
+  source = outline.source_site(imported.site)
+  not is_end(project, depth, imported)
+    and offers(project, outline.link_target(source), project.word_at(imported.file, source), id)
+}
+
+// The name at a site, and how far its imports are to be followed.
+pub spec data Query { project: Project, file: FileId, site: Site, depth: Depth }
+
+// Whether the name leads to this binding, through any number of named imports, and stops there.
+pub spec fn Query.means(self, id: BindingId) -> Bool {
+  @gets_to(id) and is_end(@project, @depth, id)
+}
+
+pub spec fn Query.gets_to(self, id: BindingId) -> Bool {
+  opaque
+
+  any hops: Hops { @gets_within(id, hops.count) }
+}
+
+spec fn Query.gets_within(self, id: BindingId, hops: Int) -> Bool {
+  decreases max(hops, 0)
+
+  if names(@project, @file, @site, id) { return true }
+  hops > 0 and any via: BindingId {
+    @gets_within(via, hops - 1) and goes_on_to(@project, @depth, via, id)
+  }
+}
