@@ -16,6 +16,14 @@ pub type Resolution =
   | ambiguous(List<Location>)
   | unresolved
 
+pub spec fn Resolution.locations(self) -> [Location] {
+  match self {
+    :found(location) => [location]
+    :ambiguous(locations) => locations
+    :unresolved => []
+  }
+}
+
 // A place where a symbol is named, apart from its declaration.
 pub data Reference {
   location: Location,

@@ -9,6 +9,7 @@ import ./index/project { BindingId, Project }
 import ./index/references { find_references }
 import ./index/rename { plan_rename }
 import ./index/resolver { resolve }
+import ./index/rules { Query }
 import ./index/unused { find_unused_imports }
 import ./index/words { Hasher }
 
@@ -57,9 +58,37 @@ export fn Index.remove_file(edit self, path: Str) -> Bool {
 
 // Returns the declaration of the name that's at this offset, or that ends there.
 export fn Index.definition_at(edit self, path: Str, offset: u32) -> Resolution fails QueryError {
+  claim if (old self).site_at(path, offset) returns (file, site) {
+    succeeds and @answers(Query { project: @project, file, site, depth: :declarations }, result)
+  }
+
+  claim identical(@project, old @project)
+  claim terminates
+
   (file, site) = @site_at(path, offset)
   declarations = resolve(@project, edit @lookups, file, site, :declarations)
+  spec query = Query { project: @project, file, site, depth: :declarations }
+  prove if declarations.size > 1 {
+    query.means(declarations[0])
+      and query.means(declarations[1])
+      and declarations[0] != declarations[1]
+  }
+
+  prove query.is_ambiguous() == (declarations.size > 1)
   @project.resolution(@paths, declarations)
+}
+
+// Whether the resolution has just the declarations that the name means, and is ambiguous just if
+// there's more than one.
+spec fn Index.answers(self, query: Query, resolution: Resolution) -> Bool {
+  locations = resolution.locations()
+  (every id: BindingId {
+    not query.means(id) or any location in locations { @project.locates(@paths, id, location) }
+  })
+    and (every location in locations {
+      any id: BindingId { query.means(id) and @project.locates(@paths, id, location) }
+    })
+    and (resolution is :ambiguous(_)) == query.is_ambiguous()
 }
 
 // Returns every use and import of the symbol at this offset, including those through an alias.

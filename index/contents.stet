@@ -15,6 +15,14 @@ pub spec fn Outline.spelling(self, number: Int) -> [u8] {
   if start <= end <= @block.size { @block[start..end] } else { [] }
 }
 
+pub spec fn Outline.has_span(self, site: Site, span: Span) -> Bool {
+  opaque
+
+  size = if site < @first_wildcard { @spelling(@name_number(site)).size } else { 1 }
+  span.start == @starts.number(@block, site)
+    and span.end - span.start == (@odd_lengths.number(@block, site) ^ u32.wrap(size))
+}
+
 pub spec fn Outline.outer_scope(self, scope: Int) -> u32 { @parents.number(@block, scope) }
 
 // The scope that a site is written in.

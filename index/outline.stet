@@ -150,6 +150,8 @@ inline fn Outline.links_in(self, first: Site, limit: Site, scope: u32) -> (Site,
 
 // A wildcard has no name, and counts as one byte long.
 pub inline fn Outline.span(self, site: Site) -> Span {
+  claim @has_span(site, result)
+
   size = if site < @first_wildcard { u32(@name(@name_at(site)).size) } else { 1 }
   start = @starts.get(@block, site)
   Span { start, end: start + (@odd_lengths.get(@block, site) ^ size) }

@@ -32,6 +32,8 @@ pub fn Paths.new() -> Paths { Paths {} }
 // Every file's number is under this.
 pub fn Paths.number_limit(self) -> Size { @entries.size }
 
+pub spec fn Paths.text_of(self, file: FileId) -> Text? { (try @entries.get(u32(file))).path.value }
+
 pub fn Paths.path(self, file: FileId) -> read Frozen<Text> { @entries[u32(file)].path }
 
 // A pass that's at `items[at]` calls this to load the paths that it will need next. Getting to one

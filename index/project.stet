@@ -130,10 +130,32 @@ pub fn Project.is_exported(self, id: BindingId) -> Bool {
 }
 
 fn Project.location(self, paths: Paths, id: BindingId) -> Location {
+  claim @locates(paths, id, result)
+
   Location { path: paths.path(id.file), span: @outline(id.file).span(id.site) }
 }
 
+// Whether the location is where this binding is written.
+pub spec fn Project.locates(self, paths: Paths, id: BindingId, location: Location) -> Bool {
+  paths.text_of(id.file) == location.path.value
+    and @contents(id.file).has_span(id.site, location.span)
+}
+
 pub fn Project.resolution(self, paths: Paths, declarations: [BindingId]) -> Resolution {
+  claim match result {
+    :unresolved => declarations.size == 0
+    :found(_) => declarations.size == 1
+    :ambiguous(locations) => declarations.size > 1 and locations.size == declarations.size
+  }
+
+  claim every id in declarations {
+    any location in result.locations() { @locates(paths, id, location) }
+  }
+
+  claim every location in result.locations() {
+    any id in declarations { @locates(paths, id, location) }
+  }
+
   match declarations {
     [] => :unresolved
     [only] => :found(@location(paths, only))

@@ -1,6 +1,6 @@
 // The rules of what a name means, which the resolver is proved to follow. None of this is built.
 
-part proofs/rules
+part laws, proofs/rules
 
 import ./outline { Outline, Site }
 import ./paths { FileId }
@@ -86,9 +86,13 @@ pub spec fn names(project: Project, file: FileId, site: Site, id: BindingId) -> 
   }
 }
 
+pub spec fn is_declaration(project: Project, id: BindingId) -> Bool {
+  project.contents(id.file).kind(id.site) == :declaration
+}
+
 pub spec fn is_end(project: Project, depth: Depth, id: BindingId) -> Bool {
   outline = project.contents(id.file)
-  outline.kind(id.site) == :declaration
+  is_declaration(project, id)
     or (depth == :origins and (id.site < outline.first_imported or outline.is_aliased(id.site)))
 }
 
@@ -108,6 +112,12 @@ pub spec data Query { project: Project, file: FileId, site: Site, depth: Depth }
 // Whether the name leads to this binding, through any number of named imports, and stops there.
 pub spec fn Query.means(self, id: BindingId) -> Bool {
   @gets_to(id) and is_end(@project, @depth, id)
+}
+
+pub spec fn Query.is_ambiguous(self) -> Bool {
+  any one: BindingId {
+    any other: BindingId { one != other and @means(one) and @means(other) }
+  }
 }
 
 pub spec fn Query.gets_to(self, id: BindingId) -> Bool {

@@ -1,0 +1,104 @@
+// What the spec promises, in its own terms. These follow from the rules, so that a slip in those
+// would show here.
+
+part of rules
+
+// Whether `outer` is this scope or encloses it, and no scope on the way there declares the use's
+// name, imports it, or has a wildcard that offers it.
+spec fn has_clear_way(project: Project, file: FileId, use: Site, scope: Int, outer: Int) -> Bool {
+  decreases max(scope, 0)
+
+  outline = project.contents(file)
+  if scope == outer { return true }
+  0 < scope < outline.scope_count
+    and (every site: Site { not binds(outline, scope, use, site) })
+    and (every site: Site {
+      every id: BindingId { not wildcard_gives(project, file, scope, use, site, id) }
+    })
+    and has_clear_way(project, file, use, outline.outer_scope(scope), outer)
+}
+
+// Whether the query is about a use that nothing nearer than this scope gives a meaning.
+spec fn Query.gets_out_to(self, scope: Int) -> Bool {
+  outline = @project.contents(@file)
+  outline.kind(@site) == :use
+    and has_clear_way(@project, @file, @site, outline.home_scope(@site), scope)
+}
+
+// A use means the nearest enclosing declaration. Nothing further out competes with it, and nor does
+// a wildcard beside it. Only another binding of the name in the same scope can.
+pub proof fn the_nearest_declaration_wins(query: Query, scope: u32, site: Site) {
+  spec outline = query.project.contents(query.file)
+  spec declaration = BindingId { file: query.file, site }
+
+  require outline.kind(site) == :declaration, binds(outline, scope, query.site, site)
+  require query.gets_out_to(scope)
+
+  claim query.means(declaration)
+  claim if every other: Site {
+    other == site or not binds(outline, scope, query.site, other)
+  } {
+    every id: BindingId { query.means(id) == (id == declaration) }
+  } by {
+    gets_no_further(query, [declaration])
+  }
+
+  prove scope_gives(query.project, query.file, scope, query.site, declaration)
+  that_scope_decides(query, scope, declaration)
+}
+
+// If two wildcards of the nearest scope that has the name offer different declarations, the use
+// means both, so that neither is picked.
+pub proof fn competing_wildcards_are_ambiguous(
+  query: Query,
+  scope: u32,
+  one: (Site, BindingId),
+  other: (Site, BindingId),
+) {
+  spec project = query.project
+
+  require query.gets_out_to(scope)
+  require every site: Site {
+    not binds(project.contents(query.file), scope, query.site, site)
+  }
+
+  require wildcard_gives(project, query.file, scope, query.site, one.0, one.1)
+  require wildcard_gives(project, query.file, scope, query.site, other.0, other.1)
+  require one.1 != other.1, is_declaration(project, one.1), is_declaration(project, other.1)
+
+  claim query.means(one.1) and query.means(other.1) and query.is_ambiguous()
+
+  prove scope_gives(project, query.file, scope, query.site, one.1)
+  prove scope_gives(project, query.file, scope, query.site, other.1)
+  that_scope_decides(query, scope, one.1)
+}
+
+proof fn that_scope_decides(query: Query, scope: u32, given: BindingId) {
+  require query.gets_out_to(scope), scope_gives(query.project, query.file, scope, query.site, given)
+  claim every id: BindingId {
+    names(query.project, query.file, query.site, id)
+      == scope_gives(query.project, query.file, scope, query.site, id)
+  }
+
+  claim every id: BindingId {
+    if names(query.project, query.file, query.site, id) { query.gets_to(id) }
+  }
+
+  gets_to_what_it_names(query)
+  decides_from(query, query.project.contents(query.file).home_scope(query.site), scope, given)
+}
+
+proof fn decides_from(query: Query, inner: Int, scope: u32, given: BindingId) {
+  require has_clear_way(query.project, query.file, query.site, inner, scope)
+  require scope_gives(query.project, query.file, scope, query.site, given)
+  claim deciding_scope(query.project, query.file, inner, query.site) == scope
+  decreases max(inner, 0)
+
+  if inner != scope {
+    prove every id: BindingId {
+      not scope_gives(query.project, query.file, inner, query.site, id)
+    }
+
+    decides_from(query, query.project.contents(query.file).outer_scope(inner), scope, given)
+  }
+}
