@@ -93,6 +93,8 @@ spec fn Index.answers(self, query: Query, resolution: Resolution) -> Bool {
 
 // Returns every use and import of the symbol at this offset, including those through an alias.
 export fn Index.uses_at(edit self, path: Str, offset: u32) -> List<Reference> fails QueryError {
+  claim terminates
+
   (file, site) = @site_at(path, offset)
   target = only_symbol(resolve(@project, edit @lookups, file, site, :declarations))
   find_references(@project, edit @paths, target)
@@ -108,6 +110,8 @@ export fn Index.unused_imports(edit self, path: Str) -> List<Span> fails QueryEr
 // It changes no file: the caller makes the edits, and then passes on the files as usual.
 export fn Index.rename_at(edit self, path: Str, offset: u32, new_name: Str) -> RenamePlan
     fails QueryError {
+  claim terminates
+
   (file, site) = @site_at(path, offset)
   target = only_symbol(resolve(@project, edit @lookups, file, site, :origins))
   plan_rename(@project, edit @paths, target, new_name)

@@ -7,17 +7,41 @@
 
 import ./project { BindingId }
 
-pub data Meaning {
+pub type Meaning {
   // Whether there's any binding, even an import that goes round in a circle.
-  is_offered: Bool = false,
-  ends_at_target: Bool = false,
-  other_ends: Others = :nothing,
-  has_other_declaration: Bool = false,
-  has_target_origin: Bool = false,
-  has_other_origin: Bool = false,
+  pub readonly is_offered: Bool = false,
+  pub readonly ends_at_target: Bool = false,
+  pub readonly other_ends: Others = :nothing,
+  pub readonly has_other_declaration: Bool = false,
+  pub readonly has_target_origin: Bool = false,
+  pub readonly has_other_origin: Bool = false,
 }
+  claim @is_offered
+    or not (@ends_at_target
+      or @other_ends != :nothing
+      or @has_other_declaration
+      or @has_target_origin
+      or @has_other_origin)
 
 pub type Others = nothing | one(BindingId) | many
+
+// Returns the meaning of a name that isn't offered.
+pub inline fn Meaning.new() -> Meaning { Meaning {} }
+
+pub inline fn Meaning.without_ends(self) -> Meaning { Meaning { is_offered: @is_offered } }
+
+// How many more times it could grow.
+pub spec fn Meaning.room(self) -> Int {
+  claim result >= 0
+
+  Int(not @is_offered)
+    + Int(not @ends_at_target)
+    + Int(@other_ends == :nothing)
+    + Int(@other_ends != :many)
+    + Int(not @has_other_declaration)
+    + Int(not @has_target_origin)
+    + Int(not @has_other_origin)
+}
 
 pub inline fn Meaning.of_declaration(id: BindingId, target: BindingId) -> Meaning {
   Meaning { ..Meaning.of_end(id, target), has_other_declaration: id != target }
@@ -46,6 +70,8 @@ pub inline fn Meaning.through_import(
 }
 
 pub inline fn Meaning.joined(self, other: Meaning) -> Meaning {
+  claim result == self or result.room() < @room()
+
   if not @is_offered { return other }
   if not other.is_offered { return self }
 

@@ -99,6 +99,50 @@ spec fn Project.exports_of(self, file: FileId) -> [BindingId] {
     .map(at => BindingId { file, site: outline.export_at(at).site })
 }
 
+// The name at each site of each file.
+pub spec fn Project.spellings(self) -> [List<u8>] {
+  opaque
+
+  claim every file: FileId {
+    every site in 0..@contents(file).site_count { result.has(@word_at(file, site).text) }
+  }
+
+  @files().flat_map(file => @spellings_in(file))
+}
+
+spec fn Project.spellings_in(self, file: FileId) -> [List<u8>] {
+  opaque
+
+  claim every site in 0..@contents(file).site_count {
+    result.get(site) == @word_at(file, site).text
+  }
+
+  range_list(0, @contents(file).site_count).map(site => @word_at(file, site).text)
+}
+
+// The files that some import or wildcard reads.
+pub spec fn Project.linked_files(self) -> [FileId] {
+  opaque
+
+  claim every file: FileId {
+    every site in @contents(file).first_imported..@contents(file).site_count {
+      result.has(@contents(file).link_target(site))
+    }
+  }
+
+  @files().flat_map(file => links_of(@contents(file)))
+}
+
+spec fn links_of(outline: Outline) -> [FileId] {
+  opaque
+
+  claim every site in outline.first_imported..outline.site_count {
+    result.get(site - outline.first_imported) == outline.link_target(site)
+  }
+
+  range_list(outline.first_imported, outline.site_count).map(site => outline.link_target(site))
+}
+
 // Whether all that has changed since the earlier project, as far as a lookup could tell, is marked
 // with a later revision.
 pub spec fn Project.follows(self, earlier: Project) -> Bool {
@@ -118,7 +162,9 @@ pub fn Project.new(hasher: Hasher) -> Project { Project { hasher, outliner: Outl
 pub inline fn Project.outline(self, file: FileId) -> read Outline { @outlines[u32(file)] }
 
 pub fn Project.name_at(self, file: FileId, site: Site) -> Word {
+  require site < @outline(file).first_wildcard
   claim result == @word_at(file, site)
+  claim @spellings().has(result.text)
 
   @hasher.word(@outline(file).name(@outline(file).name_at(site)))
 }

@@ -27,6 +27,8 @@ pub fn Survey.read(
   sites: [Site],
   edit reading: Reading,
 ) {
+  claim @adds_written_names(old self, project)
+
   reading.group_of.clear()
   reading.groups.clear()
   reading.leads.clear()
@@ -59,6 +61,8 @@ pub fn Survey.read(
   }
 
   for source in sites[first_source..first_declaration] {
+    invariant @adds_written_names(old self, project)
+
     lead = Lead.offer(@offer_id(outline.linked_file(source), name))
     at = u32(reading.leads.size)
     reading.leads.push(lead)
@@ -77,10 +81,14 @@ fn Survey.read_scopes(
   all_imports: [Site],
   edit reading: Reading,
 ) {
+  claim @adds_written_names(old self, project)
+
   outline = project.outline(file)
   var declarations = all_declarations, imports = all_imports
   reading.group_by_scope.clear()
   for scope in 0..outline.scope_count {
+    invariant @adds_written_names(old self, project)
+
     own_declarations = declarations[..count_before(declarations, outline.declarations_in(scope).1)]
     own_imports = imports[..count_before(imports, outline.imports_in(scope).1)]
     (declarations, imports) = (declarations[own_declarations.size..], imports[own_imports.size..])
@@ -122,9 +130,13 @@ inline fn Survey.read_scope(
   wildcards: (Site, Site),
   edit leads: List<Lead>,
 ) -> Group {
+  claim @adds_written_names(old self, project)
+
   first = leads.size
   for site in declarations { leads.push(:declaration(BindingId { file, site })) }
   for site in imports {
+    invariant @adds_written_names(old self, project)
+
     leads.push(@lead_of(project, BindingId { file, site }, name))
   }
 
@@ -135,8 +147,13 @@ inline fn Survey.read_scope(
     }
   }
 
-  var meaning = Meaning {}
-  for lead in leads[first..] { meaning = meaning.joined(@meaning_of(project, lead)) }
+  var meaning = Meaning()
+  for lead in leads[first..] {
+    invariant @adds_written_names(old self, project)
+
+    meaning = meaning.joined(@meaning_of(project, lead))
+  }
+
   Group { meaning, leads: (u32(first), u32(leads.size)) }
 }
 
@@ -202,10 +219,17 @@ fn Survey.offer_ends(edit self, start: OfferId) -> List<BindingId> {
 
   var seen = Set.of([start]), ends = List<BindingId>(), next = 0
   while next < seen.size {
+    decreases max(@offers.size - next, 0)
+    invariant 0 <= next <= seen.size and every done in seen.keys()[..next] { done < @offers.size }
+
     offer = @offers[seen.key_at(next)]
     next += 1
+    spec met = seen.keys()
+    proof pigeonhole_in_range(met[..next], done => Int(done), 0, @offers.size)
     if @add_summarized(offer.meaning, edit ends) { continue }
     for lead in @leads[offer.leads.0..offer.leads.1] {
+      invariant met.is_prefix_of(seen.keys())
+
       if @next_offer(lead, edit ends) is some(onward) { seen.add(onward) }
     }
   }

@@ -5,7 +5,7 @@ import ../facts { Span }
 import ./outline { Site }
 import ./paths { FileId, Paths }
 import ./project { BindingId, Project }
-import ./survey { AsWritten, NameId, Reading, Survey }
+import ./survey { AsWritten, NameId, Reading, Survey, names_are_limited }
 
 data Match { span: Span, is_import: Bool, is_ambiguous: Bool }
 
@@ -21,6 +21,7 @@ type Search {
   runs: List<Run> = [],
   reading: Reading = Reading(),
 }
+  claim every name in @exported_names { u32(name) < @survey.texts().size }
 
 // Only the files that may mention the declaration's name are searched. Each alias that turns up
 // there adds another name.
@@ -30,17 +31,29 @@ pub fn find_references(project: Project, edit paths: Paths, target: BindingId) -
 
   // An import can only ask for an exported name, so this finds all the aliases.
   var next = 0
+  spec at_first = search.survey
   while next < search.exported_names.size {
+    decreases max(at_first.name_limit(project) - next, 0)
+    invariant search.survey.adds_written_names(at_first, project)
+
+    proof names_are_limited(search.survey, at_first, project)
+    proof pigeonhole_in_range(
+      search.exported_names.keys(),
+      id => Int(u32(id)),
+      0,
+      search.survey.texts().size,
+    )
     name = search.exported_names.key_at(next)
     text = copy search.survey.word(name).text
     word = project.hasher.word(text)
     var files = project.mentions.files(word.hash)
     if next == 0 { files.push_unique(target.file) }
-    project.each_with_sites(
-      files,
-      word,
-      (file, sites) => search.add_matches(project, file, name, sites),
-    )
+    project.each_with_sites(files, word, (file, sites) => {
+      invariant search.survey.adds_written_names(at_first, project)
+
+      search.add_matches(project, file, name, sites)
+    })
+
     next += 1
   }
 
@@ -55,17 +68,23 @@ pub fn find_references(project: Project, edit paths: Paths, target: BindingId) -
 }
 
 fn Search.add_name(edit self, project: Project, id: BindingId, is_exported: Bool) {
+  claim @survey.adds_written_names(old @survey, project)
+
   name = @survey.name_id(project, project.name_at(id.file, id.site).text)
   if is_exported { @exported_names.add(name) } else { @private_names.add((id.file, name)) }
 }
 
 fn Search.add_matches(edit self, project: Project, file: FileId, name: NameId, sites: [Site]) {
+  claim @survey.adds_written_names(old @survey, project)
+
   if sites.is_empty() { return }
 
   outline = project.outline(file)
   @survey.read(project, file, name, sites, edit @reading)
   start = @matches.size
   for at in 0..@reading.group_of.size {
+    invariant @survey.adds_written_names(old @survey, project)
+
     (site, meaning) = (sites[at], @reading.meaning(at))
     if not meaning.ends_at_target { continue }
 

@@ -60,6 +60,8 @@ Renamed is View {
       copy name.text
     }
   }
+
+  fn extra_name(self) -> [u8] { @new_name.text }
 }
 
 // The sites that have one name in one file, and what they mean.

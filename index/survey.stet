@@ -4,7 +4,7 @@
 // each site walks it again. A survey follows each link once, and keeps a summary of where it leads.
 // It lasts for one question, in which no file changes, so nothing in it can go stale.
 
-part reading
+part reading, proofs/survey
 
 import ./meaning { Meaning }
 import ./outline { Outline, Site }
@@ -20,6 +20,9 @@ pub trait View {
 
   // Returns what an import with an alias asks for.
   source_name(edit self, project: Project, file: FileId, source: Site) -> List<u8>
+
+  // The one name that it may have and the project may not. Only the proofs ask for it.
+  extra_name(self) -> [u8]
 }
 
 pub data AsWritten {}
@@ -36,6 +39,8 @@ pub AsWritten is View {
   fn source_name(edit self, project: Project, file: FileId, source: Site) -> List<u8> {
     copy project.name_at(file, source).text
   }
+
+  fn extra_name(self) -> [u8] { [] }
 }
 
 // A position in the survey's `names`, and one in its `offers`.
@@ -46,7 +51,7 @@ type OfferId = u32
 data Name { text: List<u8>, hash: u32, exporters: Set<FileId> = Set(), exporter_bits: u64 = 0 }
 
 // What someone gets by importing a name from a file. Its leads are a range of the survey's.
-data Offer { file: FileId, name: NameId, meaning: Meaning = Meaning {}, leads: (u32, u32) = (0, 0) }
+data Offer { file: FileId, name: NameId, meaning: Meaning = Meaning(), leads: (u32, u32) = (0, 0) }
 
 // One step toward what a name means.
 type Lead = declaration(BindingId) | imported(BindingId, Bool, OfferId) | offer(OfferId)
@@ -65,10 +70,16 @@ pub type Survey<V: View> {
   kept_ends: Map<OfferId, List<BindingId>> = Map(),
   kept_count: Size = 0,
 }
+  // It has one record for each name, and one for each pair of a file and a name.
+  claim @names.size == @name_ids.size and every _, id in @name_ids { u32(id) < @names.size }
+  claim @offers.size == @offer_ids.size and every _, id in @offer_ids { id < @offers.size }
 
 pub fn Survey.new(take view: V, target: BindingId) -> Survey<V> { Survey { view, target } }
 
 pub fn Survey.name_id(edit self, project: Project, text: [u8]) -> NameId {
+  claim u32(result) < @texts().size
+  claim if @can_spell(project, text) { @adds_written_names(old self, project) }
+
   if @name_ids.get(text) is some(known) { return known }
 
   word = project.hasher.word(text)
@@ -98,6 +109,8 @@ pub fn Survey.offered(edit self, project: Project, file: FileId, name: NameId) -
 }
 
 inline fn Survey.meaning_of(edit self, project: Project, lead: Lead) -> Meaning {
+  claim @adds_written_names(old self, project)
+
   if @settled < @offers.size { @settle(project) }
   @follow(lead)
 }
@@ -110,6 +123,10 @@ inline fn Survey.offer_id(edit self, file: FileId, name: NameId) -> OfferId {
 }
 
 inline fn Survey.lead_of(edit self, project: Project, id: BindingId, name: NameId) -> Lead {
+  require id.site < project.outline(id.file).first_wildcard
+  claim @adds_written_names(old self, project)
+  claim if u32(name) < old @names.size { @adds_written_offers(old self, project) }
+
   outline = project.outline(id.file)
   if id.site < outline.first_imported { return :declaration(id) }
 
@@ -133,9 +150,16 @@ inline fn Survey.follow(self, lead: Lead) -> Meaning {
 
 // Works out the new offers, and with them every new one that they lead to.
 fn Survey.settle(edit self, project: Project) {
+  claim @adds_written_names(old self, project)
+  claim terminates
+
   first = @settled
   var sites = List<Site>()
   while @settled < @offers.size {
+    decreases max((old self).possible_offers(project).size - @settled, 0)
+    invariant @adds_written_names(old self, project), @adds_written_offers(old self, project)
+
+    proof offers_are_limited(self, old self, project)
     first_lead = u32(@leads.size)
     @add_leads(project, @offers[@settled].file, @offers[@settled].name, edit sites)
     @offers[@settled].leads = (first_lead, u32(@leads.size))
@@ -171,8 +195,10 @@ inline fn Survey.spread(
 ) {
   var pending = copy all
   while pending.pop() is some((at, lead)) {
+    decreases (@offers.sum(offer => offer.meaning.room()), pending.size)
+
     found = @follow(lead)
-    addition = if is_final { found } else { Meaning { is_offered: found.is_offered } }
+    addition = if is_final { found } else { found.without_ends() }
     joined = @offers[at].meaning.joined(addition)
     if joined != @offers[at].meaning {
       @offers[at].meaning = joined
@@ -189,6 +215,9 @@ fn Survey.add_leads(
   name: NameId,
   edit sites: List<Site>,
 ) {
+  claim @adds_written_names(old self, project)
+  claim @adds_written_offers(old self, project)
+
   if @names[u32(name)].exporters.is_empty() { return }
 
   sites.clear()
@@ -198,6 +227,8 @@ fn Survey.add_leads(
   }
 
   for site in sites {
+    invariant @adds_written_names(old self, project), @adds_written_offers(old self, project)
+
     lead = @lead_of(project, BindingId { file, site }, name)
     @leads.push(lead)
   }
@@ -205,6 +236,9 @@ fn Survey.add_leads(
   if not sites.is_empty() { return }
 
   for next in project.re_exports.targets_of(file) {
+    invariant @adds_written_names(old self, project), @adds_written_offers(old self, project)
+
+    prove project.contents(file).passes_on(next)
     if project.re_exports.is_a_hub(next) or @names[u32(name)].may_come_from(next) {
       offer = @offer_id(next, name)
       @leads.push(:offer(offer))
