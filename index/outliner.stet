@@ -58,6 +58,13 @@ spec fn is_in_order(numbers: [u32], start: Int, end: Int) -> Bool {
   }
 }
 
+spec fn Outline.has_counts_of(self, scopes: [Scope]) -> Bool {
+  @first_source == scopes.sum(scope => scope.uses.size)
+    and @first_imported - @first_declaration == scopes.sum(scope => scope.declarations.size)
+    and @first_wildcard - @first_imported == scopes.sum(scope => scope.imports.size)
+    and @site_count - @first_wildcard == scopes.sum(scope => scope.wildcards.size)
+}
+
 spec fn Outliner.has_scopes_of(self, counts: Outline) -> Bool {
   @parents.size == counts.scope_count
     and (every scope in 1..@parents.size { @parents[scope] < scope })
@@ -74,9 +81,8 @@ spec fn Outliner.has_links_of(self, counts: Outline) -> Bool {
 // Returns an outline that has only the counts, and makes room for its sites.
 fn Outliner.count_sites(edit self, scopes: [Scope]) -> Outline {
   proved require has_parents_first(scopes)
-  claim @has_scopes_of(result)
-  claim result.first_wildcard - result.first_imported == scopes.sum(scope => scope.imports.size)
-  claim result.site_count - result.first_wildcard == scopes.sum(scope => scope.wildcards.size)
+  claim @has_scopes_of(result), result.has_counts_of(scopes)
+  claim @names.site_names.size == result.first_wildcard
   claim @link_scopes.size == result.site_count - result.first_imported
 
   resize(edit @parents, scopes.size)
@@ -90,6 +96,8 @@ fn Outliner.count_sites(edit self, scopes: [Scope]) -> Outline {
       @use_ends[done] <= uses and @declaration_ends[done] <= declarations
     }
 
+    invariant uses == scopes[..at].sum(done => done.uses.size)
+    invariant declarations == scopes[..at].sum(done => done.declarations.size)
     invariant imports == scopes[..at].sum(done => done.imports.size)
     invariant wildcards == scopes[..at].sum(done => done.wildcards.size)
 
@@ -143,10 +151,16 @@ simd fn add_uses(
   edit odd_lengths: [u32],
 ) -> u32 {
   require starts.size == odd_lengths.size
+  claim names.has_named(0, scopes.sum(scope => scope.uses.size))
 
   var site = 0, longest: u32 = 0
-  for scope in scopes {
-    for use in scope.uses {
+  for _at, scope in scopes {
+    invariant names.has_named(0, site), site == scopes[.._at].sum(done => done.uses.size)
+
+    spec first = site
+    for _done, use in scope.uses {
+      invariant names.has_named(0, site), site == first + _done
+
       longest =
         max(longest, add_site(site, use.name, use.span, edit names, edit starts, edit odd_lengths))
       site += 1
@@ -165,18 +179,38 @@ simd fn add_bindings(
   edit odd_lengths: [u32],
 ) -> u32 {
   require starts.size == odd_lengths.size
+  proved require counts.has_counts_of(scopes), names.has_named(0, counts.first_source)
+  claim names.has_named(0, counts.first_wildcard)
 
   var site = Int(counts.first_declaration), longest: u32 = 0
-  for scope in scopes {
-    for Declaration { name, span, .. } in scope.declarations {
+  for _at, scope in scopes {
+    invariant names.has_named(0, counts.first_source),
+      names.has_named(counts.first_declaration, site)
+    invariant site == counts.first_declaration + scopes[.._at].sum(done => done.declarations.size)
+
+    spec first = site
+    for _done, Declaration { name, span, .. } in scope.declarations {
+      invariant names.has_named(0, counts.first_source),
+        names.has_named(counts.first_declaration, site)
+      invariant site == first + _done
+
       longest = max(longest, add_site(site, name, span, edit names, edit starts, edit odd_lengths))
       site += 1
     }
   }
 
   var source = Int(counts.first_source)
-  for scope in scopes {
-    for named in scope.imports {
+  for _at, scope in scopes {
+    invariant names.has_named(0, source), names.has_named(counts.first_declaration, site)
+    invariant source == counts.first_source + scopes[.._at].sum(done => done.imports.size)
+    invariant site - counts.first_imported == source - counts.first_source
+
+    spec first = source
+    for _done, named in scope.imports {
+      invariant names.has_named(0, source), names.has_named(counts.first_declaration, site)
+      invariant source == first + _done,
+        site - counts.first_imported == source - counts.first_source
+
       (name, span) = if named.alias is some(alias) {
         (alias.name[..], alias.span)
       } else {
@@ -243,10 +277,7 @@ fn Outliner.may_hide_an_import(edit self, counts: Outline) -> Bool {
 }
 
 fn Outliner.add_links(edit self, counts: Outline, scopes: [Scope], edit paths: Paths) {
-  proved require counts.first_wildcard - counts.first_imported
-    == scopes.sum(scope => scope.imports.size)
-  proved require counts.site_count - counts.first_wildcard
-    == scopes.sum(scope => scope.wildcards.size)
+  proved require counts.has_counts_of(scopes)
   proved require @link_scopes.size == counts.site_count - counts.first_imported
   claim @has_links_of(counts)
 

@@ -18,8 +18,30 @@ pub inline fn piece_offsets(size: Size) -> (Size, Size, Size) {
   (min(last, 8), min(last, 16), last)
 }
 
+pub spec fn byte_of(piece: u64, at: Int) -> u8 {
+  if 0 <= at < 8 { u8.wrap(piece >> (8 * at)) } else { 0 }
+}
+
+// The byte at this position in a word of up to `max_whole_size` bytes.
+pub spec fn Key.byte_at(self, at: Int) -> u8 {
+  (second, third, last) = piece_offsets(@size)
+  if at < 8 { return byte_of(@first, at) }
+  if at < second + 8 { return byte_of(@second, at - second) }
+  if at < third + 8 { byte_of(@third, at - third) } else { byte_of(@last, at - last) }
+}
+
+proof fn loads_its_bytes(word: [u8], start: Int) {
+  require 0 <= start and start + 8 <= word.size
+  claim every k in 0..8 { byte_of(word.load_le64(start), k) == word[start + k] } by { cases k }
+}
+
 // Each way to read is tried, and is given zeros if the word's size doesn't suit it.
 pub inline fn Key.of(word: [u8]) -> Key {
+  claim result.size == word.size
+  claim if word.size <= max_whole_size {
+    every at, byte in word { result.byte_at(at) == byte }
+  }
+
   long: [u8] = if word.size >= 8 { word } else { zeros[..] }
   medium: [u8] = if word.size >= 4 { word } else { zeros[..4] }
   short: [u8] = if u64.wrap(word.size - 1) < 3 { word } else { zeros[..1] }
@@ -32,6 +54,16 @@ pub inline fn Key.of(word: [u8]) -> Key {
     | (u64(short[third_byte]) << (8 * third_byte))
 
   last = long.size - 8
+  prove every k in 0..min(word.size, 8) { byte_of(halves | bytes, k) == word[k] } by {
+    cases min(word.size, 8), k
+  }
+
+  proof {
+    loads_its_bytes(long, min(last, 8))
+    loads_its_bytes(long, min(last, 16))
+    loads_its_bytes(long, last)
+  }
+
   Key {
     first: halves | bytes,
     second: long.load_le64(min(last, 8)),
@@ -58,9 +90,13 @@ pub fn Hasher.new() -> Hasher {
 // Returns a hasher that gives every word one of two hashes, for testing that no answer trusts one.
 pub fn Hasher.colliding() -> Hasher { Hasher { ..Hasher(), multiplier: 1 << 63 } }
 
+pub spec fn Hasher.hash_of(self, text: [u8]) -> u32 {
+  if text.size <= 1 << 48 { @hash(text, Key.of(text)) } else { 0 }  // No real text is longer.
+}
+
 pub fn Hasher.word(self, text: [u8]) -> Word {
   from text
-  claim result.text == text
+  claim result.text == text and result.hash == @hash_of(text)
   claim never panics
   claim terminates
 
