@@ -230,6 +230,8 @@ simd fn add_bindings(
 // This only has to be right for the names of imports, and of all uses if the file has wildcards. An
 // inner import doesn't count as hiding a name, since a file that has one is searched in full.
 fn Outliner.find_uses_from_top(edit self, counts: Outline) {
+  proved require @has_scopes_of(counts)
+
   @is_used_from_top.clear()
   @is_used_from_top.grow_to(@names.hashes.size, false)
   @hidden_until.clear()
