@@ -41,6 +41,12 @@ pub spec fn Column.is_in_order(self, block: [u8], start: Int, end: Int) -> Bool 
   }
 }
 
+pub spec fn Column.holds_bytes(self, block: [u8], bytes: [u8]) -> Bool {
+  opaque
+
+  @start() + bytes.size <= block.size and block[@start()..@start() + bytes.size] == bytes
+}
+
 // Whether every column of one block reads the same in another.
 pub spec fn keeps_columns(block: [u8], longer: [u8]) -> Bool {
   opaque
@@ -61,6 +67,13 @@ pub proof fn still_holds(column: Column, numbers: [u32], block: [u8], longer: [u
   }
 }
 
+pub proof fn still_holds_bytes(column: Column, bytes: [u8], block: [u8], longer: [u8]) {
+  require column.holds_bytes(block, bytes), keeps_columns(block, longer)
+
+  about column.holds_bytes(block, bytes), keeps_columns(block, longer)
+  claim column.holds_bytes(longer, bytes)
+}
+
 // It reads four bytes whatever the width, so that it needs no branch.
 pub inline fn Column.get(self, block: [u8], at: u32) -> u32 {
   claim result == @number(block, at) by { cases @width() }
@@ -78,6 +91,7 @@ pub spec fn Packer.packed(self) -> [u8] { @buffer[..@size] }
 pub fn Packer.new() -> Packer { Packer {} }
 
 pub fn Packer.add_bytes(edit self, bytes: [u8]) -> Column {
+  claim result.holds_bytes(@packed(), bytes)
   claim keeps_columns((old self).packed(), @packed())
 
   column = @make_room(bytes.size, 1)

@@ -25,6 +25,15 @@ pub spec fn Outline.has_span(self, site: Site, span: Span) -> Bool {
 
 pub spec fn Outline.outer_scope(self, scope: Int) -> u32 { @parents.number(@block, scope) }
 
+pub spec fn Outline.parent_list(self) -> [u32] {
+  opaque
+
+  claim result.size == @scope_count
+    and every scope, parent in result { parent == @outer_scope(scope) }
+
+  range_list(0, @scope_count).map(scope => @outer_scope(scope))
+}
+
 // The scope that a site is written in.
 pub spec fn Outline.home_scope(self, site: Site) -> Int {
   opaque
@@ -104,6 +113,29 @@ pub spec fn Outline.source_site(self, imported: Int) -> Int {
 pub spec fn Outline.passes_on(self, target: FileId) -> Bool {
   any site in @first_wildcard..@site_count {
     @is_exported_link(site) and @link_target(site) == target
+  }
+}
+
+pub spec fn Outline.imports_name(self, name: u32) -> Bool {
+  any site in @first_imported..@first_wildcard { @name_number(site) == name }
+}
+
+pub spec fn Outline.declares_around(self, scope: Int, name: u32) -> Bool {
+  any site in @first_declaration..@first_imported {
+    @name_number(site) == name and encloses(@parent_list(), @home_scope(site), scope)
+  }
+}
+
+// Whether the name at this site might get its meaning from another file. laws.stet shows that no
+// other name does.
+pub spec fn Outline.may_lead_outside(self, site: Site) -> Bool {
+  name = @name_number(site)
+  match @kind(site) {
+    :source | :imported => true
+    :declaration | :wildcard => false
+    :use => @has_inner_links()
+      or @imports_name(name)
+      or (@site_count > @first_wildcard and not @declares_around(@home_scope(site), name))
   }
 }
 

@@ -73,32 +73,14 @@ pub proof fn competing_wildcards_are_ambiguous(
   that_scope_decides(query, scope, one.1)
 }
 
-proof fn that_scope_decides(query: Query, scope: u32, given: BindingId) {
-  require query.gets_out_to(scope), scope_gives(query.project, query.file, scope, query.site, given)
-  claim every id: BindingId {
-    names(query.project, query.file, query.site, id)
-      == scope_gives(query.project, query.file, scope, query.site, id)
-  }
+// If a name leads to anything in another file, the filter that uses and renames go by has its file.
+pub proof fn the_filter_skips_no_file(query: Query, id: BindingId) {
+  spec project = query.project
 
-  claim every id: BindingId {
-    if names(query.project, query.file, query.site, id) { query.gets_to(id) }
-  }
+  require query.gets_to(id), id.file != query.file
 
-  gets_to_what_it_names(query)
-  decides_from(query, query.project.contents(query.file).home_scope(query.site), scope, given)
-}
+  claim project.mentions.has(query.file, project.word_at(query.file, query.site).hash)
 
-proof fn decides_from(query: Query, inner: Int, scope: u32, given: BindingId) {
-  require has_clear_way(query.project, query.file, query.site, inner, scope)
-  require scope_gives(query.project, query.file, scope, query.site, given)
-  claim deciding_scope(query.project, query.file, inner, query.site) == scope
-  decreases max(inner, 0)
-
-  if inner != scope {
-    prove every id: BindingId {
-      not scope_gives(query.project, query.file, inner, query.site, id)
-    }
-
-    decides_from(query, query.project.contents(query.file).outer_scope(inner), scope, given)
-  }
+  if not project.contents(query.file).may_lead_outside(query.site) { stays_in_its_file(query) }
+  unfold project.word_at(query.file, query.site)
 }

@@ -12,7 +12,11 @@ pub type Filter { lanes: [u64; lane_count] = [0; lane_count] }
 
 pub fn Filter.new() -> Filter { Filter {} }
 
-pub spec fn Filter.has(self, hash: u32) -> Bool { has_bits_of(@lanes[hash % lane_count], hash) }
+pub spec fn Filter.has(self, hash: u32) -> Bool {
+  opaque
+
+  has_bits_of(@lanes[hash % lane_count], hash)
+}
 
 spec fn has_bits_of(word: u64, hash: u32) -> Bool { word & bits_of(hash) == bits_of(hash) }
 

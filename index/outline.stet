@@ -1,13 +1,13 @@
 // One file, packed into a single block of about three bytes for each use. It holds its own copy of
 // each name, so making or dropping one touches nothing that other files share.
 
-part contents, outliner
+part contents, outliner, proofs/outliner
 
 import ../facts { Declaration, Scope, Span, has_parents_first }
 import ./columns { Column, Packer, is_rising }
 import ./mentions { Filter }
-import ./name_table { NameTable, resize }
-import ./nesting { Nesting }
+import ./name_table { NameTable, is_listed, resize }
+import ./nesting { Nesting, encloses, top_encloses_all }
 import ./paths { FileId, Paths }
 import ./words { Hasher, Word }
 

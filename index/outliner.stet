@@ -5,7 +5,7 @@ part of outline
 // Holds each column at full width until it's packed. It serves file after file, so that its lists
 // are only allocated once.
 pub type Outliner {
-  hasher: Hasher,
+  pub readonly hasher: Hasher,
   names: NameTable,
   nesting: Nesting = Nesting(),
   packer: Packer = Packer(),
@@ -24,6 +24,7 @@ pub type Outliner {
   free_names: List<u32> = [],
   numbers: List<u32> = [],
 }
+  claim identical(@names.hasher, @hasher)
 
 pub fn Outliner.new(hasher: Hasher) -> Outliner { Outliner { hasher, names: NameTable(hasher) } }
 
@@ -36,6 +37,7 @@ pub fn Outliner.outline(
   on_export: fn(u32),
 ) -> Outline {
   proved require has_parents_first(scopes)
+  claim @has_made(result)
 
   var outline = @count_sites(scopes)
   longest_use = add_uses(scopes, edit @names, edit @starts, edit @odd_lengths)
@@ -50,32 +52,6 @@ pub fn Outliner.outline(
   @list_free_names(outline)
   @pack(edit outline)
   outline
-}
-
-spec fn is_in_order(numbers: [u32], start: Int, end: Int) -> Bool {
-  0 <= start and end <= numbers.size and every later in start..end {
-    every earlier in start..later { numbers[earlier] <= numbers[later] }
-  }
-}
-
-spec fn Outline.has_counts_of(self, scopes: [Scope]) -> Bool {
-  @first_source == scopes.sum(scope => scope.uses.size)
-    and @first_imported - @first_declaration == scopes.sum(scope => scope.declarations.size)
-    and @first_wildcard - @first_imported == scopes.sum(scope => scope.imports.size)
-    and @site_count - @first_wildcard == scopes.sum(scope => scope.wildcards.size)
-}
-
-spec fn Outliner.has_scopes_of(self, counts: Outline) -> Bool {
-  @parents.size == counts.scope_count
-    and (every scope in 1..@parents.size { @parents[scope] < scope })
-    and is_in_order(@use_ends, 0, counts.scope_count)
-    and is_in_order(@declaration_ends, 0, counts.scope_count)
-}
-
-spec fn Outliner.has_links_of(self, counts: Outline) -> Bool {
-  imports = counts.first_wildcard - counts.first_imported
-  is_in_order(@link_scopes, 0, imports)
-    and is_in_order(@link_scopes, imports, counts.site_count - counts.first_imported)
 }
 
 // Returns an outline that has only the counts, and makes room for its sites.
@@ -96,6 +72,7 @@ fn Outliner.count_sites(edit self, scopes: [Scope]) -> Outline {
       @use_ends[done] <= uses and @declaration_ends[done] <= declarations
     }
 
+    invariant (@use_ends.get(at - 1) else 0) == uses
     invariant uses == scopes[..at].sum(done => done.uses.size)
     invariant declarations == scopes[..at].sum(done => done.declarations.size)
     invariant imports == scopes[..at].sum(done => done.imports.size)
@@ -231,6 +208,7 @@ simd fn add_bindings(
 // inner import doesn't count as hiding a name, since a file that has one is searched in full.
 fn Outliner.find_uses_from_top(edit self, counts: Outline) {
   proved require @has_scopes_of(counts)
+  claim @has_marked_uses(counts)
 
   @is_used_from_top.clear()
   @is_used_from_top.grow_to(@names.hashes.size, false)
@@ -250,17 +228,35 @@ fn Outliner.find_uses_from_top(edit self, counts: Outline) {
 
   @nesting.arrange(@parents)
   declared = names[counts.first_declaration..counts.first_imported]
+  spec around = @declared(counts)
   for position, scope in @nesting.order {
+    invariant hides_rightly(@hidden_until, @nesting.order, around, position)
+    invariant every done in 0..position {
+      has_marked(@is_used_from_top, names, @use_ends, around, @nesting.order[done])
+    }
+
     // Before its `hidden_until` in the order of the scopes, a name is bound by an inner one.
     if scope > 0 {
       exit = @nesting.exits[scope]
-      for name in declared[@declaration_ends[scope - 1]..@declaration_ends[scope]] {
+      for _at, name in declared[@declaration_ends[scope - 1]..@declaration_ends[scope]] {
+        invariant hides_rightly(@hidden_until, @nesting.order, around, position)
+
+        proof is_declared_in(around, scope, @declaration_ends[scope - 1] + _at)
         @hidden_until[name] = max(@hidden_until[name], exit)
       }
     }
 
     first_use = if scope > 0 { @use_ends[scope - 1] } else { 0 }
-    for name in names[first_use..@use_ends[scope]] {
+    spec marked = @is_used_from_top
+    for _at, name in names[first_use..@use_ends[scope]] {
+      invariant every other, was_marked in marked {
+        if was_marked { @is_used_from_top.get(other) == true }
+      }
+
+      invariant every use in Int(first_use)..first_use + _at {
+        @is_used_from_top.get(names[use]) == true or around.is_around(scope, names[use])
+      }
+
       @is_used_from_top[name] |= @hidden_until[name] <= position
     }
   }
@@ -330,24 +326,8 @@ fn Outliner.add_links(edit self, counts: Outline, scopes: [Scope], edit paths: P
   }
 }
 
-spec fn rises_to(numbers: [u32], start: Int, end: Int, most: Int) -> Bool {
-  is_in_order(numbers, start, end) and every at in start..end { numbers[at] <= most }
-}
-
 inline fn bit_if(is_set: Bool, bit: u32) -> u32 {
   if is_set { bit } else { 0 }
-}
-
-spec fn Outliner.hash_at(self, site: Int) -> u32? {
-  @names.hashes.get(try @names.site_names.get(site))
-}
-
-spec fn Outliner.has_exports_in_order(self) -> Bool {
-  @export_sites.size <= few_exports or every later in 0..@export_sites.size {
-    every earlier in 0..later {
-      (@hash_at(@export_sites[earlier]) else 0) <= (@hash_at(@export_sites[later]) else 0)
-    }
-  }
 }
 
 fn Outliner.list_exports(edit self, counts: Outline, scopes: [Scope]) {
@@ -370,21 +350,45 @@ fn Outliner.list_exports(edit self, counts: Outline, scopes: [Scope]) {
 
 // It uses up `is_used_from_top`, and so comes after the links.
 fn Outliner.list_free_names(edit self, counts: Outline) {
+  proved require @has_scopes_of(counts), @has_marked_uses(counts)
+  claim @has_free_names_of(counts)
+
   @free_names.clear()
   if counts.site_count == counts.first_wildcard { return }
 
   names = @names.site_names[..]
-  for name in names[counts.first_declaration..][..@declaration_ends[0]] {
+  spec around = @declared(counts)
+  proof top_encloses_all(@parents)
+  for _at, name in names[counts.first_declaration..counts.first_imported][..@declaration_ends[0]] {
+    invariant every other, was_marked in old @is_used_from_top {
+      not was_marked or @is_used_from_top.get(other) == true or around.is_everywhere(other)
+    }
+
+    proof is_declared_in(around, 0, _at)
     @is_used_from_top[name] = false
   }
 
   for link, name in names[counts.first_imported..] {
+    invariant every other, was_marked in old @is_used_from_top {
+      not was_marked
+        or @is_used_from_top.get(other) == true
+        or around.is_everywhere(other)
+        or any site in Int(counts.first_imported)..names.size { names[site] == other }
+    }
+
     if @link_scopes[link] == 0 { @is_used_from_top[name] = false }
   }
 
   @free_names.grow_to(@is_used_from_top.size, 0)
   var count = 0
   for name, is_free in @is_used_from_top {
+    invariant 0 <= count <= name
+    invariant every done in 0..name {
+      if @is_used_from_top[done] {
+        any at in 0..count { @free_names[at] == done }
+      }
+    }
+
     @free_names[count] = u32(name)
     count += Int(is_free)
   }
@@ -392,17 +396,57 @@ fn Outliner.list_free_names(edit self, counts: Outline) {
   @free_names.truncate(count)
 }
 
+pub spec fn Outliner.has_made(self, outline: Outline) -> Bool {
+  @has_packed(outline) and @has_free_names_of(outline)
+}
+
 // Returns the names that the last outline may get from other files, or give to its imports.
 pub fn Outliner.mentions(self, outline: Outline) -> Filter {
+  proved require @has_made(outline)
+  claim every site: Site {
+    if outline.may_lead_outside(site) {
+      result.has(@hasher.hash_of(outline.spelling(outline.name_number(site))))
+    }
+  }
+
   var filter = Filter()
   if outline.has_inner_links() {
-    for hash in @names.hashes { filter.add(hash) }
-  } else {
-    for number in @free_names { filter.add(@names.hashes[number]) }
-    for source in outline.first_source..outline.first_declaration {
-      filter.add(@names.hashes[@names.site_names[source]])
-      filter.add(@names.hashes[@names.site_names[outline.imported_by(source)]])
+    for _at, hash in @names.hashes {
+      invariant every done in 0.._at { filter.has(@names.hashes[done]) }
+
+      filter.add(hash)
     }
+
+    return filter
+  }
+
+  for _at, number in @free_names {
+    invariant every done in 0.._at { @has_added(filter, @free_names[done]) }
+
+    filter.add(@names.hashes[number])
+  }
+
+  for source in outline.first_source..outline.first_declaration {
+    invariant every number in @free_names { @has_added(filter, number) }
+    invariant every done in outline.first_source..source {
+      @has_added(filter, outline.name_number(done))
+    }
+
+    invariant every done in Int(outline.first_imported)
+        ..outline.first_imported + source - outline.first_source {
+      @has_added(filter, outline.name_number(done))
+    }
+
+    filter.add(@names.hashes[@names.site_names[source]])
+    filter.add(@names.hashes[@names.site_names[outline.imported_by(source)]])
+  }
+
+  prove every use: Site {
+    if use < outline.first_source and outline.may_lead_outside(use) {
+      @has_added(filter, outline.name_number(use))
+    }
+  } by {
+    use_is_listed(self, outline, use)
   }
 
   filter
@@ -411,6 +455,8 @@ pub fn Outliner.mentions(self, outline: Outline) -> Filter {
 // Columns that a question reads together are next to each other.
 fn Outliner.pack(edit self, edit outline: Outline) {
   proved require @has_scopes_of(outline), @has_links_of(outline), @has_exports_in_order()
+  proved require @names.is_numbered(), @names.site_names.size == outline.first_wildcard
+  claim @has_packed(outline)
 
   outline.name_count = u32(@names.hashes.size)
   outline.export_count = u32(@export_sites.size)
@@ -434,7 +480,8 @@ fn Outliner.pack(edit self, edit outline: Outline) {
   for at, hash in @names.hashes { @numbers[at] = hash >> 24 }
   outline.name_tags = @packer.add(@numbers)
   outline.name_bounds = @packer.add(@names.bounds)
-  outline.text = @packer.add_bytes(@names.text())
+  text = @names.text()
+  outline.text = @packer.add_bytes(text)
 
   outline.site_names = @packer.add(@names.site_names)
   outline.starts = @packer.add(@starts)
@@ -448,4 +495,12 @@ fn Outliner.pack(edit self, edit outline: Outline) {
   prove outline.parents.holds(outline.block, @parents)
   prove outline.use_ends.holds(outline.block, @use_ends)
   prove outline.declaration_ends.holds(outline.block, @declaration_ends)
+  prove outline.site_names.holds(outline.block, @names.site_names)
+  prove outline.name_bounds.holds(outline.block, @names.bounds)
+  prove outline.text.holds_bytes(outline.block, text)
+  prove every site, number in @names.site_names {
+    @names.given.get(site) is some(name) and outline.spelling(number) == name
+  } by {
+    spelling_reads_back(outline, @names.bounds, text, number, @names.given[site])
+  }
 }

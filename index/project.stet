@@ -39,6 +39,19 @@ pub type Project {
       @re_exports.edges(file).has(target) == outline_in(@outlines, file).passes_on(target)
     }
   }
+  // Each file's filter has every name that the file might get from another.
+  claim every file: FileId {
+    outline = outline_in(@outlines, file)
+    every site: Site {
+      if outline.may_lead_outside(site) { @mentions.has(file, hash_at(@hasher, outline, site)) }
+    }
+  }
+  // All the files are hashed alike, even those that follow a huge one.
+  claim identical(@outliner.hasher, @hasher)
+
+spec fn hash_at(hasher: Hasher, outline: Outline, site: Site) -> u32 {
+  hasher.hash_of(outline.spelling(outline.name_number(site)))
+}
 
 spec fn outline_in(outlines: [Outline], file: FileId) -> Outline {
   outlines.get(u32(file)) else Outline.missing()
@@ -238,20 +251,23 @@ pub fn Project.set(edit self, path: Str, scopes: [Scope], edit paths: Paths) {
 
   file = paths.hold(@hasher.word(path))
   outline = @outliner.outline(scopes, edit paths, hash => @exporters.prefetch(hash))
-  @mentions.set(file, @outliner.mentions(outline))
+  filter = @outliner.mentions(outline)
   if outline.site_count + Int(outline.scope_count) > huge_file { @outliner = Outliner(@hasher) }
-  @put(file, outline, edit paths)
+  @put(file, outline, filter, edit paths)
 }
 
 pub fn Project.remove(edit self, file: FileId, edit paths: Paths) {
   claim @follows(old self)
 
-  @mentions.set(file, Filter())
-  @put(file, Outline.missing(), edit paths)
+  @put(file, Outline.missing(), Filter(), edit paths)
 }
 
 // Releases the paths that the old outline held, and its own.
-fn Project.put(edit self, file: FileId, take outline: Outline, edit paths: Paths) {
+fn Project.put(edit self, file: FileId, take outline: Outline, filter: Filter, edit paths: Paths) {
+  proved require every site: Site {
+    if outline.may_lead_outside(site) { filter.has(hash_at(@hasher, outline, site)) }
+  }
+
   claim @follows(old self)
   claim identical(@contents(file), old outline)
   claim every other: FileId {
@@ -264,6 +280,7 @@ fn Project.put(edit self, file: FileId, take outline: Outline, edit paths: Paths
 
   @exporters.update(file, @outlines[u32(file)], outline)
   @re_exports.set(file, re_exported_files(outline))
+  @mentions.set(file, filter)
 
   before = replace(edit @outlines[u32(file)], outline)
   for site in before.first_imported..before.site_count { paths.release(before.linked_file(site)) }

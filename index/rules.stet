@@ -2,6 +2,7 @@
 
 part laws, proofs/rules
 
+import ./nesting { encloses }
 import ./outline { Outline, Site }
 import ./paths { FileId }
 import ./project { BindingId, Project }

@@ -91,6 +91,8 @@ pub fn Hasher.new() -> Hasher {
 pub fn Hasher.colliding() -> Hasher { Hasher { ..Hasher(), multiplier: 1 << 63 } }
 
 pub spec fn Hasher.hash_of(self, text: [u8]) -> u32 {
+  opaque
+
   if text.size <= 1 << 48 { @hash(text, Key.of(text)) } else { 0 }  // No real text is longer.
 }
 

@@ -1,4 +1,4 @@
-// Facts about chains of named imports.
+// Facts about chains of named imports, and the steps behind laws.stet.
 
 part of rules
 
@@ -79,4 +79,103 @@ proof fn hops_get_no_further(query: Query, done: [BindingId], hops: Int) {
   decreases max(hops, 0)
 
   if hops > 0 { hops_get_no_further(query, done, hops - 1) }
+}
+
+proof fn that_scope_decides(query: Query, scope: u32, given: BindingId) {
+  require query.gets_out_to(scope), scope_gives(query.project, query.file, scope, query.site, given)
+  claim every id: BindingId {
+    names(query.project, query.file, query.site, id)
+      == scope_gives(query.project, query.file, scope, query.site, id)
+  }
+
+  claim every id: BindingId {
+    if names(query.project, query.file, query.site, id) { query.gets_to(id) }
+  }
+
+  gets_to_what_it_names(query)
+  decides_from(query, query.project.contents(query.file).home_scope(query.site), scope, given)
+}
+
+proof fn decides_from(query: Query, inner: Int, scope: u32, given: BindingId) {
+  require has_clear_way(query.project, query.file, query.site, inner, scope)
+  require scope_gives(query.project, query.file, scope, query.site, given)
+  claim deciding_scope(query.project, query.file, inner, query.site) == scope
+  decreases max(inner, 0)
+
+  if inner != scope {
+    prove every id: BindingId {
+      not scope_gives(query.project, query.file, inner, query.site, id)
+    }
+
+    decides_from(query, query.project.contents(query.file).outer_scope(inner), scope, given)
+  }
+}
+
+proof fn stays_in_its_file(query: Query) {
+  require not query.project.contents(query.file).may_lead_outside(query.site)
+  claim every id: BindingId {
+    if query.gets_to(id) { id.file == query.file }
+  }
+
+  Query { project, file, site, .. } = query
+  outline = project.contents(file)
+  prove every id: BindingId {
+    if names(project, file, site, id) { id.file == file and is_declaration(project, id) }
+  } by {
+    unfold names(project, file, site, id)
+    if outline.kind(site) == :use { use_names_own_declaration(project, file, site, id) }
+  }
+
+  own = range_list(outline.first_declaration, outline.first_imported)
+    .map(at => BindingId { file, site: u32(at) })
+  prove every id: BindingId {
+    if names(project, file, site, id) { own.get(id.site - outline.first_declaration) == id }
+  }
+
+  prove every id in own { id.file == file and is_declaration(project, id) }
+  gets_no_further(query, own)
+}
+
+proof fn use_names_own_declaration(project: Project, file: FileId, use: Site, id: BindingId) {
+  spec outline = project.contents(file)
+  spec decider = deciding_scope(project, file, outline.home_scope(use), use)
+
+  require outline.kind(use) == :use, not outline.may_lead_outside(use)
+  require scope_gives(project, file, decider, use, id)
+
+  claim id.file == file and is_declaration(project, id)
+
+  prove every site in outline.first_wildcard..outline.site_count {
+    outline.home_scope(site) == 0
+  } by {
+    unfold outline.home_scope(site)
+  }
+
+  prove every site: Site {
+    if binds(outline, outline.home_scope(site), use, site)
+        and encloses(outline.parent_list(), outline.home_scope(site), outline.home_scope(use)) {
+      decider >= outline.home_scope(site)
+    }
+  } by {
+    decides_no_further_out(project, file, outline.home_scope(use), use, site)
+  }
+
+  unfold scope_gives(project, file, decider, use, id)
+}
+
+proof fn decides_no_further_out(project: Project, file: FileId, scope: Int, use: Site, site: Site) {
+  spec outline = project.contents(file)
+  spec outer = outline.home_scope(site)
+
+  require binds(outline, outer, use, site), encloses(outline.parent_list(), outer, scope)
+
+  claim scope >= outer and deciding_scope(project, file, scope, use) >= outer
+
+  decreases max(scope, 0)
+
+  if scope == outer {
+    prove scope_gives(project, file, scope, use, BindingId { file, site })
+  } else {
+    decides_no_further_out(project, file, outline.outer_scope(scope), use, site)
+  }
 }
