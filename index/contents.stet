@@ -182,3 +182,20 @@ pub spec fn Outline.exported_hashes(self) -> [u32] {
 
   range_list(0, @export_count).map(at => @export_at(at).hash)
 }
+
+pub spec fn Outline.text_at(self, site: Int) -> [u8] { @spelling(@name_number(site)) }
+
+// Whether each export is a binding of its name, an import with no alias asks for the name that it
+// binds, and each use is in a scope.
+pub spec fn Outline.is_consistent(self) -> Bool {
+  opaque
+
+  (every at in 0..@export_count {
+    Export { name, site, .. } = @export_at(at)
+    @first_declaration <= site < @first_wildcard and name == @text_at(site)
+  })
+    and (every site in @first_imported..@first_wildcard {
+      @is_aliased(site) or @text_at(@source_site(site)) == @text_at(site)
+    })
+    and every use in 0..@first_source { @home_scope(use) < @scope_count }
+}

@@ -3,7 +3,7 @@
 
 part contents, outliner, proofs/outliner
 
-import ../facts { Declaration, Scope, Span, has_parents_first }
+import ../facts { Declaration, Import, Scope, Span, has_parents_first }
 import ./columns { Column, Packer, is_rising }
 import ./mentions { Filter }
 import ./name_table { NameTable, is_listed, resize }

@@ -37,7 +37,7 @@ pub fn Outliner.outline(
   on_export: fn(u32),
 ) -> Outline {
   proved require has_parents_first(scopes)
-  claim @has_made(result)
+  claim @has_made(result), result.is_consistent()
 
   var outline = @count_sites(scopes)
   longest_use = add_uses(scopes, edit @names, edit @starts, edit @odd_lengths)
@@ -157,7 +157,8 @@ simd fn add_bindings(
 ) -> u32 {
   require starts.size == odd_lengths.size
   proved require counts.has_counts_of(scopes), names.has_named(0, counts.first_source)
-  claim names.has_named(0, counts.first_wildcard)
+  claim names.has_named(0, counts.first_wildcard),
+    has_import_names(names, counts, imports_of(scopes))
 
   var site = Int(counts.first_declaration), longest: u32 = 0
   for _at, scope in scopes {
@@ -181,12 +182,15 @@ simd fn add_bindings(
     invariant names.has_named(0, source), names.has_named(counts.first_declaration, site)
     invariant source == counts.first_source + scopes[.._at].sum(done => done.imports.size)
     invariant site - counts.first_imported == source - counts.first_source
+    invariant imports_of(scopes[.._at]).size == source - counts.first_source
+    invariant has_import_names(names, counts, imports_of(scopes[.._at]))
 
     spec first = source
     for _done, named in scope.imports {
       invariant names.has_named(0, source), names.has_named(counts.first_declaration, site)
       invariant source == first + _done,
         site - counts.first_imported == source - counts.first_source
+      invariant has_import_names(names, counts, imports_of(scopes[.._at]) + scope.imports[.._done])
 
       (name, span) = if named.alias is some(alias) {
         (alias.name[..], alias.span)
@@ -277,7 +281,8 @@ fn Outliner.may_hide_an_import(edit self, counts: Outline) -> Bool {
 fn Outliner.add_links(edit self, counts: Outline, scopes: [Scope], edit paths: Paths) {
   proved require counts.has_counts_of(scopes)
   proved require @link_scopes.size == counts.site_count - counts.first_imported
-  claim @has_links_of(counts)
+  proved require has_import_names(@names, counts, imports_of(scopes))
+  claim @has_links_of(counts), @has_aliases_of(counts)
 
   var import_at = 0, wildcard_at = Int(counts.first_wildcard - counts.first_imported)
   spec imports = wildcard_at
@@ -286,6 +291,8 @@ fn Outliner.add_links(edit self, counts: Outline, scopes: [Scope], edit paths: P
     invariant wildcard_at == imports + scopes[..scope].sum(done => done.wildcards.size)
     invariant rises_to(@link_scopes, 0, import_at, scope)
     invariant rises_to(@link_scopes, imports, wildcard_at, scope)
+    invariant imports_of(scopes[..scope]).size == import_at
+    invariant has_alias_bits(@link_flags, imports_of(scopes[..scope]))
 
     prove scopes[..scope + 1].sum(done => done.imports.size) <= imports
     spec (first_import, first_wildcard) = (import_at, wildcard_at)
@@ -296,6 +303,7 @@ fn Outliner.add_links(edit self, counts: Outline, scopes: [Scope], edit paths: P
       invariant import_at == first_import + _done
       invariant rises_to(@link_scopes, 0, import_at, scope)
       invariant rises_to(@link_scopes, imports, wildcard_at, scope)
+      invariant has_alias_bits(@link_flags, imports_of(scopes[..scope]) + given.imports[.._done])
 
       name = @names.site_names[counts.first_imported + import_at]
       @link_files[import_at] = u32(paths.hold(@hasher.word(named.path)))
@@ -314,6 +322,7 @@ fn Outliner.add_links(edit self, counts: Outline, scopes: [Scope], edit paths: P
       invariant wildcard_at == first_wildcard + at
       invariant rises_to(@link_scopes, 0, import_at, scope)
       invariant rises_to(@link_scopes, imports, wildcard_at, scope)
+      invariant has_alias_bits(@link_flags, imports_of(scopes[..scope]) + given.imports)
 
       site = counts.first_imported + wildcard_at
       @starts[site] = wildcard.span.start
@@ -331,7 +340,8 @@ inline fn bit_if(is_set: Bool, bit: u32) -> u32 {
 }
 
 fn Outliner.list_exports(edit self, counts: Outline, scopes: [Scope]) {
-  claim @has_exports_in_order()
+  proved require counts.has_counts_of(scopes)
+  claim @has_exports_in_order(), are_bindings(@export_sites, counts)
 
   @export_sites.clear()
   top = scopes.first() else return
@@ -404,9 +414,7 @@ pub spec fn Outliner.has_made(self, outline: Outline) -> Bool {
 pub fn Outliner.mentions(self, outline: Outline) -> Filter {
   proved require @has_made(outline)
   claim every site: Site {
-    if outline.may_lead_outside(site) {
-      result.has(@hasher.hash_of(outline.spelling(outline.name_number(site))))
-    }
+    if outline.may_lead_outside(site) { result.has(@hasher.hash_of(outline.text_at(site))) }
   }
 
   var filter = Filter()
@@ -456,7 +464,8 @@ pub fn Outliner.mentions(self, outline: Outline) -> Filter {
 fn Outliner.pack(edit self, edit outline: Outline) {
   proved require @has_scopes_of(outline), @has_links_of(outline), @has_exports_in_order()
   proved require @names.is_numbered(), @names.site_names.size == outline.first_wildcard
-  claim @has_packed(outline)
+  proved require @has_aliases_of(outline), are_bindings(@export_sites, outline)
+  claim @has_packed(outline), outline.is_consistent()
 
   outline.name_count = u32(@names.hashes.size)
   outline.export_count = u32(@export_sites.size)
@@ -469,6 +478,7 @@ fn Outliner.pack(edit self, edit outline: Outline) {
   outline.export_hashes = @packer.add(@numbers)
   outline.export_sites = @packer.add(@export_sites)
   for at, site in @export_sites { @numbers[at] = @names.site_names[site] }
+  spec export_names = @numbers
   outline.export_names = @packer.add(@numbers)
 
   outline.link_files = @packer.add(@link_files)
@@ -503,4 +513,6 @@ fn Outliner.pack(edit self, edit outline: Outline) {
   } by {
     spelling_reads_back(outline, @names.bounds, text, number, @names.given[site])
   }
+
+  proof packs_consistently(self, outline, export_names)
 }

@@ -210,3 +210,63 @@ proof fn use_is_listed(outliner: Outliner, outline: Outline, use: Site) {
 spec fn Outliner.has_added(self, filter: Filter, name: u32) -> Bool {
   @names.hashes.get(name) is some(hash) and filter.has(hash)
 }
+
+spec fn imports_of(scopes: [Scope]) -> [Import] { scopes.flat_map(scope => scope.imports) }
+
+spec fn asks_for_own_name(names: NameTable, counts: Outline, link: Int) -> Bool {
+  names.given.get(counts.first_source + link) == names.given.get(counts.first_imported + link)
+}
+
+spec fn has_import_names(names: NameTable, counts: Outline, imports: [Import]) -> Bool {
+  every link, named in imports {
+    named.alias is not none or asks_for_own_name(names, counts, link)
+  }
+}
+
+spec fn has_alias_bits(flags: [u32], imports: [Import]) -> Bool {
+  imports.size <= flags.size
+    and every link, named in imports { named.alias is none or flags[link] & has_alias_bit != 0 }
+}
+
+spec fn Outliner.has_aliases_of(self, counts: Outline) -> Bool {
+  every link in 0..counts.first_wildcard - counts.first_imported {
+    @link_flags.get(link) is some(flags)
+      and (flags & has_alias_bit != 0 or asks_for_own_name(@names, counts, link))
+  }
+}
+
+spec fn are_bindings(sites: [Site], counts: Outline) -> Bool {
+  every site in sites { counts.first_declaration <= site < counts.first_wildcard }
+}
+
+proof fn packs_consistently(outliner: Outliner, outline: Outline, export_names: [u32]) {
+  spec names = outliner.names
+
+  require outliner.has_packed(outline), outliner.has_aliases_of(outline)
+  require every site in 0..outline.first_wildcard {
+    names.given.get(site) is some(name) and outline.text_at(site) == name
+  }
+
+  require outline.link_flags.holds(outline.block, outliner.link_flags)
+  require outline.export_sites.holds(outline.block, outliner.export_sites)
+  require outline.export_names.holds(outline.block, export_names)
+  require are_bindings(outliner.export_sites, outline),
+    outline.export_count == outliner.export_sites.size
+  require every at, site in outliner.export_sites { export_names.get(at) == names.site_names[site] }
+
+  claim outline.is_consistent()
+
+  unfold outline.link_flags.holds(outline.block, outliner.link_flags)
+  unfold outline.export_sites.holds(outline.block, outliner.export_sites)
+  unfold outline.export_names.holds(outline.block, export_names)
+  prove every site in outline.first_imported..outline.first_wildcard {
+    outline.is_aliased(site) or asks_for_own_name(names, outline, site - outline.first_imported)
+  }
+
+  prove every use in 0..outline.first_source { outline.home_scope(use) < outline.scope_count } by {
+    unfold outline.home_scope(use)
+    home_is(outline.use_ends, outline.block, outliner.use_ends, outline.scope_count, use)
+  }
+
+  unfold outline.is_consistent()
+}
