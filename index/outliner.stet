@@ -505,6 +505,11 @@ fn Outliner.pack(edit self, edit outline: Outline) {
   prove outline.parents.holds(outline.block, @parents)
   prove outline.use_ends.holds(outline.block, @use_ends)
   prove outline.declaration_ends.holds(outline.block, @declaration_ends)
+  proof {
+    packs_in_order(outline.use_ends, outline.block, @use_ends)
+    packs_in_order(outline.declaration_ends, outline.block, @declaration_ends)
+  }
+
   prove outline.site_names.holds(outline.block, @names.site_names)
   prove outline.name_bounds.holds(outline.block, @names.bounds)
   prove outline.text.holds_bytes(outline.block, text)

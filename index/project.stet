@@ -46,11 +46,12 @@ pub type Project {
       if outline.may_lead_outside(site) { @mentions.has(file, hash_at(@hasher, outline, site)) }
     }
   }
+  claim every file: FileId { outline_in(@outlines, file).is_consistent() }
   // All the files are hashed alike, even those that follow a huge one.
   claim identical(@outliner.hasher, @hasher)
 
 spec fn hash_at(hasher: Hasher, outline: Outline, site: Site) -> u32 {
-  hasher.hash_of(outline.spelling(outline.name_number(site)))
+  hasher.hash_of(outline.text_at(site))
 }
 
 spec fn outline_in(outlines: [Outline], file: FileId) -> Outline {
@@ -62,7 +63,7 @@ pub spec fn Project.contents(self, file: FileId) -> Outline { outline_in(@outlin
 pub spec fn Project.word_at(self, file: FileId, site: Int) -> Word {
   opaque
 
-  @hasher.word(@contents(file).spelling(@contents(file).name_number(site)))
+  @hasher.word(@contents(file).text_at(site))
 }
 
 // Whether an import of the name from `start` gets `file`'s own export of it. A file that exports
@@ -264,6 +265,7 @@ pub fn Project.remove(edit self, file: FileId, edit paths: Paths) {
 
 // Releases the paths that the old outline held, and its own.
 fn Project.put(edit self, file: FileId, take outline: Outline, filter: Filter, edit paths: Paths) {
+  proved require outline.is_consistent()
   proved require every site: Site {
     if outline.may_lead_outside(site) { filter.has(hash_at(@hasher, outline, site)) }
   }

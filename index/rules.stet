@@ -115,6 +115,10 @@ pub spec fn Query.means(self, id: BindingId) -> Bool {
   @gets_to(id) and is_end(@project, @depth, id)
 }
 
+pub spec fn Query.at(self, id: BindingId) -> Query {
+  Query { ..self, file: id.file, site: id.site }
+}
+
 pub spec fn Query.is_ambiguous(self) -> Bool {
   any one: BindingId {
     any other: BindingId { one != other and @means(one) and @means(other) }

@@ -155,10 +155,8 @@ pub proof fn circle_leads_alike(graph: ReExports, a: FileId, b: FileId) {
   require graph.leads([], a, b), graph.leads([], b, a)
   claim every file: FileId { graph.leads([], a, file) == graph.leads([], b, file) }
 
-  leads_is_closed(graph, [], a)
-  leads_is_closed(graph, [], b)
-  leads_stay_in(graph, [], a, file => graph.leads([], b, file))
-  leads_stay_in(graph, [], b, file => graph.leads([], a, file))
+  leads_by_way_of(graph, [], a, b)
+  leads_by_way_of(graph, [], b, a)
 }
 
 // If the stops cut a file off, one of them is another hub on the way.
@@ -173,4 +171,46 @@ pub proof fn some_stop_hides(graph: ReExports, stops: [FileId], start: FileId, f
   if not stops.any(hub => graph.leads(stops, start, hub) and graph.edges(hub).size > 0) {
     leads_stay_in(graph, [], start, other => graph.leads(stops, start, other))
   }
+}
+
+proof fn leads_by_way_of(graph: ReExports, stops: [FileId], start: FileId, via: FileId) {
+  require graph.leads(stops, start, via)
+  claim every file: FileId {
+    if graph.leads(stops, via, file) { graph.leads(stops, start, file) }
+  }
+
+  leads_is_closed(graph, stops, start)
+  leads_stay_in(graph, stops, via, file => graph.leads(stops, start, file))
+}
+
+spec fn leads_after_a_hop(graph: ReExports, stops: [FileId], start: FileId, file: FileId) -> Bool {
+  any next in graph.edges(start) { graph.leads(stops, next, file) }
+}
+
+pub proof fn leads_by_first_hop(graph: ReExports, stops: [FileId], start: FileId) {
+  require not stops.has(start)
+  claim every file: FileId {
+    graph.leads(stops, start, file)
+      == (file == start or leads_after_a_hop(graph, stops, start, file))
+  }
+
+  leads_is_closed(graph, stops, start)
+  prove every next in graph.edges(start) {
+    graph.leads(stops, next, next) and every via: FileId {
+      if graph.leads(stops, next, via) {
+        graph.leads(stops, start, via)
+          and (stops.has(via) or every file in graph.edges(via) { graph.leads(stops, next, file) })
+      }
+    }
+  } by {
+    leads_is_closed(graph, stops, next)
+    leads_by_way_of(graph, stops, start, next)
+  }
+
+  leads_stay_in(
+    graph,
+    stops,
+    start,
+    file => file == start or leads_after_a_hop(graph, stops, start, file),
+  )
 }

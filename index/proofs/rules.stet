@@ -61,24 +61,156 @@ pub proof fn gets_no_further(query: Query, done: [BindingId]) {
     if query.gets_to(id) { done.has(id) }
   }
 
+  gets_only_inside(query, id => done.has(id))
+}
+
+// What's true of all that the site names, and is passed along each import, is true of all that it
+// gets to.
+pub proof fn gets_only_inside(query: Query, is_inside: fn(BindingId) -> Bool) {
+  require every id: BindingId {
+    if names(query.project, query.file, query.site, id) { is_inside(id) }
+  }
+
+  require every via: BindingId {
+    every id: BindingId {
+      if is_inside(via) and goes_on_to(query.project, query.depth, via, id) { is_inside(id) }
+    }
+  }
+
+  claim every id: BindingId {
+    if query.gets_to(id) { is_inside(id) }
+  }
+
   prove every hops: Hops {
     every id: BindingId {
-      if query.gets_within(id, hops.count) { done.has(id) }
+      if query.gets_within(id, hops.count) { is_inside(id) }
     }
   } by {
-    hops_get_no_further(query, done, hops.count)
+    hops_get_only_inside(query, is_inside, hops.count)
   }
 }
 
-proof fn hops_get_no_further(query: Query, done: [BindingId], hops: Int) {
-  require query.misses_nothing(done, [])
+proof fn hops_get_only_inside(query: Query, is_inside: fn(BindingId) -> Bool, hops: Int) {
+  require every id: BindingId {
+    if names(query.project, query.file, query.site, id) { is_inside(id) }
+  }
+
+  require every via: BindingId {
+    every id: BindingId {
+      if is_inside(via) and goes_on_to(query.project, query.depth, via, id) { is_inside(id) }
+    }
+  }
+
   claim every id: BindingId {
-    if query.gets_within(id, hops) { done.has(id) }
+    if query.gets_within(id, hops) { is_inside(id) }
   }
 
   decreases max(hops, 0)
 
-  if hops > 0 { hops_get_no_further(query, done, hops - 1) }
+  if hops > 0 { hops_get_only_inside(query, is_inside, hops - 1) }
+}
+
+// Whether the query gets to all that any binding which it gets to goes on to.
+spec fn Query.is_closed(self) -> Bool {
+  every via: BindingId {
+    if @gets_to(via) {
+      every id: BindingId {
+        if goes_on_to(@project, @depth, via, id) { @gets_to(id) }
+      }
+    }
+  }
+}
+
+proof fn gets_is_closed(query: Query) {
+  claim query.is_closed()
+
+  prove every via: BindingId {
+    if query.gets_to(via) {
+      every id: BindingId {
+        if goes_on_to(query.project, query.depth, via, id) { query.gets_to(id) }
+      }
+    }
+  } by {
+    gets_onward(query, via)
+  }
+}
+
+spec fn is_binding(project: Project, id: BindingId) -> Bool {
+  project.contents(id.file).kind(id.site) is :declaration | :imported
+}
+
+pub proof fn offers_a_binding(project: Project, start: FileId, name: Word, id: BindingId) {
+  about offers(project, start, name, id)
+  claim if offers(project, start, name, id) { is_binding(project, id) }
+
+  unfold offers(project, start, name, id)
+  unfold project.contents(id.file).is_consistent()
+}
+
+// Whether a query from the binding gets to that binding, and to nothing that this one doesn't.
+spec fn Query.passes_through(self, via: BindingId) -> Bool {
+  @at(via).gets_to(via) and @at(via).is_closed() and every id: BindingId {
+    if @at(via).gets_to(id) { @gets_to(id) }
+  }
+}
+
+proof fn gets_by_way_of(query: Query, via: BindingId) {
+  require query.gets_to(via)
+  claim query.passes_through(via)
+
+  gets_only_inside(query, id => is_binding(query.project, id))
+  prove every id: BindingId { names(query.project, via.file, via.site, id) == (id == via) }
+  gets_to_what_it_names(query.at(via))
+  gets_is_closed(query)
+  gets_is_closed(query.at(via))
+  gets_only_inside(query.at(via), id => query.gets_to(id))
+}
+
+spec fn Query.gets_by_name(self, id: BindingId) -> Bool {
+  any first: BindingId {
+    names(@project, @file, @site, first) and @at(first).gets_to(id)
+  }
+}
+
+pub proof fn gets_by_what_it_names(query: Query) {
+  claim every id: BindingId { query.gets_to(id) == query.gets_by_name(id) }
+
+  gets_to_what_it_names(query)
+  prove every first: BindingId {
+    if names(query.project, query.file, query.site, first) { query.passes_through(first) }
+  } by {
+    gets_by_way_of(query, first)
+  }
+
+  gets_only_inside(query, id => query.gets_by_name(id))
+}
+
+spec fn Query.gets_past(self, binding: BindingId, id: BindingId) -> Bool {
+  any next: BindingId {
+    goes_on_to(@project, @depth, binding, next) and @at(next).gets_to(id)
+  }
+}
+
+pub proof fn gets_from_binding(query: Query, binding: BindingId) {
+  require binding == BindingId { file: query.file, site: query.site },
+    is_binding(query.project, binding)
+  claim every id: BindingId {
+    query.gets_to(id) == (id == binding or query.gets_past(binding, id))
+  }
+
+  prove every id: BindingId {
+    names(query.project, query.file, query.site, id) == (id == binding)
+  }
+
+  gets_to_what_it_names(query)
+  gets_onward(query, binding)
+  prove every next: BindingId {
+    if goes_on_to(query.project, query.depth, binding, next) { query.passes_through(next) }
+  } by {
+    gets_by_way_of(query, next)
+  }
+
+  gets_only_inside(query, id => id == binding or query.gets_past(binding, id))
 }
 
 proof fn that_scope_decides(query: Query, scope: u32, given: BindingId) {

@@ -1,0 +1,97 @@
+// What's true of a name follows from what's true one step further on, which is how a survey works.
+
+part of truth
+
+pub proof fn truth_of_site(truth: Truth, file: FileId, site: Site, fact: Fact) {
+  claim truth.of_jump(file, site, fact) == any id: BindingId {
+    names(truth.project, file, site, id) and truth.of_jump(id.file, id.site, fact)
+  }
+
+  gets_by_what_it_names(truth.query(file, site))
+  unfold truth.of_jump(file, site, fact)
+  prove every id: BindingId {
+    truth.of_jump(id.file, id.site, fact) == any end: BindingId {
+      truth.query(file, site).at(id).means(end) and truth.counts(end, fact)
+    }
+  } by {
+    unfold truth.of_jump(id.file, id.site, fact)
+  }
+}
+
+pub proof fn truth_of_declaration(truth: Truth, id: BindingId, fact: Fact) {
+  require is_declaration(truth.project, id)
+  claim truth.of_jump(id.file, id.site, fact) == truth.counts(id, fact)
+
+  gets_from_binding(truth.query(id.file, id.site), id)
+  prove every end: BindingId { truth.query(id.file, id.site).means(end) == (end == id) }
+  prove truth.query(id.file, id.site).means(id)
+}
+
+pub proof fn truth_of_import(truth: Truth, id: BindingId, fact: Fact) {
+  require truth.is_import(id), fact != :offered
+  claim truth.of_jump(id.file, id.site, fact) == truth.of_ask(truth.ask_of(id), fact)
+
+  (query, ask) = (truth.query(id.file, id.site), truth.ask_of(id))
+  gets_from_binding(query, id)
+  prove every next: BindingId {
+    goes_on_to(truth.project, :declarations, id, next)
+      == offers(truth.project, ask.file, ask.name(), next)
+  }
+
+  prove every next: BindingId {
+    truth.of_jump(next.file, next.site, fact)
+      == any end: BindingId { query.at(next).means(end) and truth.counts(end, fact) }
+  } by {
+    unfold truth.of_jump(next.file, next.site, fact)
+  }
+
+  unfold truth.of_jump(id.file, id.site, fact)
+  unfold truth.of_ask(ask, fact)
+}
+
+// A file offers its own exports of a name, or if it has none, all that its wildcards offer.
+pub proof fn truth_of_ask(truth: Truth, ask: Ask, fact: Fact) {
+  spec project = truth.project
+  spec outline = project.contents(ask.file)
+
+  claim if outline.has_export(ask.name()) {
+    truth.of_ask(ask, fact) == any site: Site {
+      outline.exports_site(ask.name(), site)
+        and truth.of_binding(BindingId { file: ask.file, site }, fact)
+    }
+  } by {
+    dead_end(project.re_exports, project.files_exporting(ask.name()), ask.file)
+    prove every id: BindingId {
+      offers(project, ask.file, ask.name(), id)
+        == (id.file == ask.file and outline.exports_site(ask.name(), id.site))
+    }
+
+    prove every site: Site {
+      if outline.exports_site(ask.name(), site) {
+        offers(project, ask.file, ask.name(), BindingId { file: ask.file, site })
+      }
+    }
+  }
+
+  claim if not outline.has_export(ask.name()) {
+    truth.of_ask(ask, fact) == any next in project.re_exports.edges(ask.file) {
+      truth.of_ask(Ask { ..ask, file: next }, fact)
+    }
+  } by {
+    leads_by_first_hop(project.re_exports, project.files_exporting(ask.name()), ask.file)
+    prove every id: BindingId {
+      offers(project, ask.file, ask.name(), id)
+        == any next in project.re_exports.edges(ask.file) { offers(project, next, ask.name(), id) }
+    }
+
+    prove every next in project.re_exports.edges(ask.file) {
+      truth.of_ask(Ask { ..ask, file: next }, fact) == any id: BindingId {
+        offers(project, next, ask.name(), id) and truth.of_binding(id, fact)
+      }
+    } by {
+      unfold truth.of_ask(Ask { ..ask, file: next }, fact)
+    }
+  }
+
+  unfold truth.of_ask(ask, fact)
+}
