@@ -79,11 +79,15 @@ pub fn Exporters.rivals_for(self, hash: u32) -> read Rivals {
   @rivals[hash]
 }
 
-pub fn Exporters.each_candidate(self, hash: u32, visit: fn(FileId)) {
+pub fn Exporters.add_candidates(self, hash: u32, edit files: Set<FileId>) {
+  claim every file: FileId {
+    if @listings(hash, file) > 0 { files.has(file) }
+  }
+
   match @candidates(hash) {
     :nobody => {}
-    :one(file) => visit(file)
-    :rivals => for file in @rivals[hash].files { visit(file) }
+    :one(file) => files.add(file)
+    :rivals => files.extend(@rivals[hash].files)
   }
 }
 

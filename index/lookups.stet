@@ -10,7 +10,7 @@ part proofs/lookups
 
 import bitset { BitSet }
 import ./paths { FileId }
-import ./project { Project }
+import ./project { Project, exporters_are_listed }
 import ./re_exports {
   ReExports, Sweep, circle_leads_alike, dead_end, leads_alike, some_stop_hides, stops_only_hide,
 }

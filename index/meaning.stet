@@ -6,6 +6,7 @@
 // are the same, except that the way stops at an alias.
 
 import ./project { BindingId }
+import ./truth { Fact }
 
 pub type Meaning {
   // Whether there's any binding, even an import that goes round in a circle.
@@ -29,6 +30,14 @@ pub type Others = nothing | one(BindingId) | many
 pub inline fn Meaning.new() -> Meaning { Meaning {} }
 
 pub inline fn Meaning.without_ends(self) -> Meaning { Meaning { is_offered: @is_offered } }
+
+pub spec fn Meaning.says(self, fact: Fact) -> Bool {
+  match fact {
+    :offered => @is_offered
+    :target => @ends_at_target
+    :other_declaration => @has_other_declaration
+  }
+}
 
 // How many more times it could grow.
 pub spec fn Meaning.room(self) -> Int {
@@ -71,6 +80,7 @@ pub inline fn Meaning.through_import(
 
 pub inline fn Meaning.joined(self, other: Meaning) -> Meaning {
   claim result == self or result.room() < @room()
+  claim every fact: Fact { result.says(fact) == (@says(fact) or other.says(fact)) }
 
   if not @is_offered { return other }
   if not other.is_offered { return self }

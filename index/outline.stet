@@ -361,6 +361,41 @@ pub inline fn Outline.each_export(self, name: Word, visit: fn(Site)) {
   }
 }
 
+// Adds an item to `found` for each of those.
+pub inline fn Outline.add_exports<T: Plain + Equal>(
+  self,
+  name: Word,
+  edit found: List<T>,
+  item_of: fn(Site) -> T,
+) {
+  claim every item: T {
+    found.has(item)
+      == ((old found).has(item)
+        or any site: Site { @exports_site(name, site) and item_of(site) == item })
+  }
+
+  var next = @first_export(name)
+  while next is some(at) {
+    decreases @export_count - (next else @export_count)
+    invariant if next is some(named) { named < @export_count and @export_at(named).is_named(name) }
+    invariant every item: T {
+      found.has(item)
+        == ((old found).has(item) or any site: Site {
+          @exports_among(next else @export_count, name, site) and item_of(site) == item
+        })
+    }
+
+    site = @export_site(at)
+    found.push(item_of(site))
+    next = @next_export(name, at + 1)
+    prove @exports_among(next else @export_count, name, site)
+    prove every other: Site {
+      @exports_among(next else @export_count, name, other)
+        == (other == site or @exports_among(at, name, other))
+    }
+  }
+}
+
 pub fn Outline.exports(self, name: Word) -> Bool {
   claim result == @has_export(name)
 

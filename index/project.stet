@@ -157,6 +157,12 @@ spec fn links_of(outline: Outline) -> [FileId] {
   range_list(outline.first_imported, outline.site_count).map(site => outline.link_target(site))
 }
 
+pub proof fn exporters_are_listed(project: Project, name: Word) {
+  claim every file: FileId {
+    if project.contents(file).has_export(name) { project.exporters.listings(name.hash, file) > 0 }
+  }
+}
+
 // Whether all that has changed since the earlier project, as far as a lookup could tell, is marked
 // with a later revision.
 pub spec fn Project.follows(self, earlier: Project) -> Bool {

@@ -36,9 +36,9 @@ fn Renamed.edits_binding(edit self, project: Project, file: FileId, site: Site) 
 }
 
 Renamed is View {
-  fn each_exporter(self, project: Project, name: Word, visit: fn(FileId)) {
-    project.exporters.each_candidate(name.hash, visit)
-    if name == @new_name { project.exporters.each_candidate(@old_name.hash, visit) }
+  fn add_exporters(self, project: Project, name: Word, edit files: Set<FileId>) {
+    project.exporters.add_candidates(name.hash, edit files)
+    if name == @new_name { project.exporters.add_candidates(@old_name.hash, edit files) }
   }
 
   fn add_exports(edit self, project: Project, file: FileId, name: Word, edit sites: List<Site>) {
@@ -61,7 +61,7 @@ Renamed is View {
     }
   }
 
-  fn extra_name(self) -> [u8] { @new_name.text }
+  fn new_spelling(self) -> [u8]? { @new_name.text }
 }
 
 // The sites that have one name in one file, and what they mean.

@@ -278,7 +278,7 @@ fn add_exports(
             and project.contents(id.file).exports_site(name, id.site)))
     }
 
-    add_own_exports(project.outline(file), file, name, edit found)
+    project.outline(file).add_exports(name, edit found, site => BindingId { file, site })
   }
 }
 
@@ -292,29 +292,4 @@ spec fn has_added_offers(
   (every id: BindingId {
     found.has(id) == (before.has(id) or offers(project, start, name, id))
   }) and every id in found { before.has(id) or project.all_exports().has(id) }
-}
-
-inline fn add_own_exports(outline: Outline, file: FileId, name: Word, edit found: List<BindingId>) {
-  claim every id: BindingId {
-    found.has(id)
-      == ((old found).has(id) or (id.file == file and outline.exports_site(name, id.site)))
-  }
-
-  var next = outline.first_export(name)
-  while next is some(at) {
-    decreases outline.export_count - (next else outline.export_count)
-    invariant if next is some(named) {
-      named < outline.export_count and outline.export_at(named).is_named(name)
-    }
-
-    invariant every id: BindingId {
-      found.has(id)
-        == ((old found).has(id)
-          or (id.file == file
-            and outline.exports_among(next else outline.export_count, name, id.site)))
-    }
-
-    found.push(BindingId { file, site: outline.export_site(at) })
-    next = outline.next_export(name, at + 1)
-  }
 }

@@ -4,43 +4,49 @@
 // each site walks it again. A survey follows each link once, and keeps a summary of where it leads.
 // It lasts for one question, in which no file changes, so nothing in it can go stale.
 
-part reading, proofs/survey
+part reading, proofs/leads, proofs/survey
 
 import ./meaning { Meaning }
 import ./outline { Outline, Site }
 import ./paths { FileId }
-import ./project { BindingId, Project }
+import ./project { BindingId, Project, exporters_are_listed }
+import ./re_exports { leads_stay_in }
+import ./rules { gets_only_inside, goes_on_to, is_declaration, names, offers }
+import ./truth {
+  Ask, Fact, Truth, export_is_a_binding, exports_are_bindings, offers_need_an_exporter,
+  truth_of_ask, truth_of_declaration, truth_of_import,
+}
 import ./words { Word }
 
 // How the files' exports are spelled: as they are, or as a rename would leave them.
 pub trait View {
-  // Visits at least each file that exports the name.
-  each_exporter(self, project: Project, name: Word, visit: fn(FileId))
+  // Adds at least each file that exports the name.
+  add_exporters(self, project: Project, name: Word, edit files: Set<FileId>)
   add_exports(edit self, project: Project, file: FileId, name: Word, edit sites: List<Site>)
 
   // Returns what an import with an alias asks for.
   source_name(edit self, project: Project, file: FileId, source: Site) -> List<u8>
 
-  // The one name that it may have and the project may not. Only the proofs ask for it.
-  extra_name(self) -> [u8]
+  // Returns the rename's new name, if there's a rename. Only the proofs ask for it.
+  new_spelling(self) -> [u8]?
 }
 
 pub data AsWritten {}
 
 pub AsWritten is View {
-  fn each_exporter(self, project: Project, name: Word, visit: fn(FileId)) {
-    project.exporters.each_candidate(name.hash, visit)
+  fn add_exporters(self, project: Project, name: Word, edit files: Set<FileId>) {
+    project.exporters.add_candidates(name.hash, edit files)
   }
 
   fn add_exports(edit self, project: Project, file: FileId, name: Word, edit sites: List<Site>) {
-    project.outline(file).each_export(name, site => sites.push(site))
+    project.outline(file).add_exports(name, edit sites, site => site)
   }
 
   fn source_name(edit self, project: Project, file: FileId, source: Site) -> List<u8> {
     copy project.name_at(file, source).text
   }
 
-  fn extra_name(self) -> [u8] { [] }
+  fn new_spelling(self) -> [u8]? { none }
 }
 
 // A position in the survey's `names`, and one in its `offers`.
@@ -59,7 +65,7 @@ type Lead = declaration(BindingId) | imported(BindingId, Bool, OfferId) | offer(
 // Every call has to pass the same project.
 pub type Survey<V: View> {
   pub view: V,
-  target: BindingId,
+  pub readonly target: BindingId,
   names: List<Name> = [],
   name_ids: Map<List<u8>, NameId> = Map(),
   offers: List<Offer> = [],
@@ -69,25 +75,38 @@ pub type Survey<V: View> {
   settled: Size = 0,
   kept_ends: Map<OfferId, List<BindingId>> = Map(),
   kept_count: Size = 0,
+  // Each offer's file and name.
+  asks: ProofOnly<List<Ask>> = proof_only([]),
 }
   // It has one record for each name, and one for each pair of a file and a name.
-  claim @names.size == @name_ids.size and every _, id in @name_ids { u32(id) < @names.size }
-  claim @offers.size == @offer_ids.size and every _, id in @offer_ids { id < @offers.size }
+  claim @names.size == @name_ids.size
+    and @offers.size == @offer_ids.size
+    and @asks.size == @offers.size
+  claim every text, id in @name_ids { u32(id) < @names.size and @names[u32(id)].text == text }
+  claim every (file, name), id in @offer_ids {
+    id < @offers.size and @offers[id].file == file and @offers[id].name == name
+  }
+  claim every id, offer in @offers { ask_for(@names, offer.file, offer.name) == @asks[id] }
+
+// Whether it surveys the project as it's written, for a declaration, and each offer that's settled
+// says just what's true.
+pub spec fn Survey.is_right(self, project: Project) -> Bool { @is_right_before(project, @settled) }
 
 pub fn Survey.new(take view: V, target: BindingId) -> Survey<V> { Survey { view, target } }
 
 pub fn Survey.name_id(edit self, project: Project, text: [u8]) -> NameId {
-  claim u32(result) < @texts().size
+  claim u32(result) < @texts().size, @only_adds_to(old self, project)
+  claim @text_of(result) is some(own) and own == text
   claim if @can_spell(project, text) { @adds_written_names(old self, project) }
 
   if @name_ids.get(text) is some(known) { return known }
 
   word = project.hasher.word(text)
-  var name = Name { text: copy text, hash: word.hash }
-  @view.each_exporter(project, word, file => {
-    name.exporters.add(file)
-    name.exporter_bits |= u64(1) << (u32(file) % 64)
-  })
+  var exporters = Set<FileId>()
+  @view.add_exporters(project, word, edit exporters)
+  name = Name(word, exporters)
+  proof exporters_are_listed(project, word)
+  prove @view.new_spelling() is not none or name.is_right(project)
 
   id = NameId(u32(@names.size))
   @names.push(name)
@@ -97,6 +116,21 @@ pub fn Survey.name_id(edit self, project: Project, text: [u8]) -> NameId {
 
 pub inline fn Survey.word(self, name: NameId) -> Word {
   Word { text: @names[u32(name)].text, hash: @names[u32(name)].hash }
+}
+
+fn Name.new(word: Word, take exporters: Set<FileId>) -> Name {
+  claim result.text == word.text and result.hash == word.hash
+  claim every file in old exporters { result.may_come_from(file) }
+
+  var exporter_bits: u64 = 0
+  for file in exporters {
+    invariant every done in exporters { _rest.has(done) or has_bit(exporter_bits, u32(done) % 64) }
+
+    proof set_bit_if(exporter_bits, u32(file) % 64, true)
+    exporter_bits |= u64(1) << (u32(file) % 64)
+  }
+
+  Name { text: copy word.text, hash: word.hash, exporters, exporter_bits }
 }
 
 inline fn Name.may_come_from(self, file: FileId) -> Bool {
@@ -110,15 +144,33 @@ pub fn Survey.offered(edit self, project: Project, file: FileId, name: NameId) -
 
 inline fn Survey.meaning_of(edit self, project: Project, lead: Lead) -> Meaning {
   claim @adds_written_names(old self, project)
+  claim @stays_right(old self, project)
+  claim if (old self).is_right(project) and lead.is_valid(@truth(project), old @asks) {
+    every fact: Fact {
+      result.says(fact) == lead.is_true(@truth(project), old @asks, fact)
+    }
+  }
 
   if @settled < @offers.size { @settle(project) }
+  proof if @is_right(project) and lead.is_valid(@truth(project), @asks) {
+    lead_is_right(@web(project), @settled, lead)
+  }
+
   @follow(lead)
 }
 
 // A new offer has no meaning until it's settled.
 inline fn Survey.offer_id(edit self, file: FileId, name: NameId) -> OfferId {
+  require u32(name) < @names.size
+  claim result < @asks.size and ask_for(@names, file, name) == @asks[result]
+  claim every project: Project { @only_adds_to(old self, project) }
+
   id = @offer_ids.get_or_insert((file, name), u32(@offers.size))
-  if id == @offers.size { @offers.push(Offer { file, name }) }
+  if id == @offers.size {
+    @offers.push(Offer { file, name })
+    @asks = proof_only(@asks + [@names[u32(name)].asked_of(file)])
+  }
+
   id
 }
 
@@ -126,6 +178,10 @@ inline fn Survey.lead_of(edit self, project: Project, id: BindingId, name: NameI
   require id.site < project.outline(id.file).first_wildcard
   claim @adds_written_names(old self, project)
   claim if u32(name) < old @names.size { @adds_written_offers(old self, project) }
+  claim @only_adds_to(old self, project), result.binding() == id
+  claim if (old self).has_right_names(project) and (old self).is_binding_of(project, id, name) {
+    result.is_valid(@truth(project), @asks)
+  }
 
   outline = project.outline(id.file)
   if id.site < outline.first_imported { return :declaration(id) }
@@ -137,10 +193,18 @@ inline fn Survey.lead_of(edit self, project: Project, id: BindingId, name: NameI
     name
   }
 
+  proof unfold outline.is_consistent()
+  proof unfold project.word_at(id.file, outline.source_site(id.site))
   :imported(id, has_alias, @offer_id(outline.linked_file(id.site), asked))
 }
 
 inline fn Survey.follow(self, lead: Lead) -> Meaning {
+  claim every project: Project {
+    if @has_right_names(project) and lead.is_valid(@truth(project), @asks) {
+      every fact: Fact { result.says(fact) == lead.says(@web(project), fact) }
+    }
+  }
+
   match lead {
     :declaration(id) => Meaning.of_declaration(id, @target)
     :imported(id, has_alias, offer) => @offers[offer].meaning.through_import(id, has_alias, @target)
@@ -150,61 +214,134 @@ inline fn Survey.follow(self, lead: Lead) -> Meaning {
 
 // Works out the new offers, and with them every new one that they lead to.
 fn Survey.settle(edit self, project: Project) {
-  claim @adds_written_names(old self, project)
+  claim @adds_written_names(old self, project),
+    @stays_right(old self, project),
+    @settled >= @offers.size
   claim terminates
 
   first = @settled
-  var sites = List<Site>()
+  all = @find_leads(project)
+  incoming = by_end(all, first, @offers.size)
+
+  // An import of a name that isn't offered is an end, so that has to be known first.
+  @spread(project, all, incoming, first, is_final: false)
+  @spread(project, all, incoming, first, is_final: true)
+  proof if (old self).is_right(project) { spreading_misses_nothing(@web(project), all, first) }
+}
+
+// Returns the leads of all the new offers, each with the offer that it starts from.
+inline fn Survey.find_leads(edit self, project: Project) -> List<(OfferId, Lead)> {
+  claim @adds_written_names(old self, project),
+    @only_adds_to(old self, project),
+    @settled >= @offers.size
+  claim if (old self).is_right(project) {
+    lists_leads(result, @truth(project), @asks, old @settled, @settled)
+  }
+
+  var all = List<(OfferId, Lead)>(), sites = List<Site>()
   while @settled < @offers.size {
     decreases max((old self).possible_offers(project).size - @settled, 0)
     invariant @adds_written_names(old self, project), @adds_written_offers(old self, project)
+    invariant @only_adds_to(old self, project)
+    invariant if (old self).is_right(project) {
+      lists_leads(all, @truth(project), @asks, old @settled, @settled)
+    }
 
     proof offers_are_limited(self, old self, project)
-    first_lead = u32(@leads.size)
-    @add_leads(project, @offers[@settled].file, @offers[@settled].name, edit sites)
-    @offers[@settled].leads = (first_lead, u32(@leads.size))
+    spec asks = @asks
+    (at, first_lead) = (u32(@settled), u32(@leads.size))
+    @add_leads(project, @offers[at].file, @offers[at].name, edit sites)
+    proof if (old self).is_right(project) {
+      lists_more_leads(all, @leads[first_lead..], @truth(project), asks, @asks, old @settled, at)
+    }
+
+    add_pairs(at, @leads[first_lead..], edit all)
+    @offers[at].leads = (first_lead, u32(@leads.size))
     @settled += 1
   }
 
-  // For each new offer, the leads that end at it, each with the offer that it starts from.
-  var incoming = List.filled(@offers.size - first, List<(OfferId, Lead)>())
-  var all = List<(OfferId, Lead)>()
-  for at in first..@offers.size {
-    (start, end) = @offers[at].leads
-    for lead in @leads[start..end] {
-      all.push((u32(at), lead))
-      if lead is :imported(_, _, next) | :offer(next) and next >= first {
-        incoming[next - first].push((u32(at), lead))
-      }
-    }
+  all
+}
+
+inline fn add_pairs(offer: OfferId, leads: [Lead], edit all: List<(OfferId, Lead)>) {
+  claim all == old all + leads.map(lead => (offer, lead))
+
+  for lead in leads { all.push((offer, lead)) }
+}
+
+inline fn Lead.next(self) -> OfferId? {
+  if self is :imported(_, _, offer) | :offer(offer) { offer } else { none }
+}
+
+// For each offer from `first` up to `end`, returns the leads that go on to it.
+inline fn by_end(all: [(OfferId, Lead)], first: Size, end: Size) -> List<List<(OfferId, Lead)>> {
+  claim is_by_end(result, all, first)
+
+  var incoming = List.filled(end - first, List<(OfferId, Lead)>())
+  for _done, pair in all {
+    invariant is_by_end(incoming, all[.._done], first)
+
+    if pair.1.next() is some(next) and next >= first { incoming[next - first].push(pair) }
   }
 
-  // An import of a name that isn't offered is an end, so that has to be known first.
-  @spread(all, incoming, first, is_final: false)
-  @spread(all, incoming, first, is_final: true)
+  incoming
 }
 
 // Meanings flow backward along the leads. Each can only grow a few times, so that stops, even in a
 // circle.
 inline fn Survey.spread(
   edit self,
+  _project: Project,
   all: [(OfferId, Lead)],
   incoming: [List<(OfferId, Lead)>],
   first: Size,
   is_final: Bool,
 ) {
+  spec was_right = (old self).is_right_before(_project, first)
+    and lists_leads(all, (old self).truth(_project), old @asks, first, old @asks.size)
+
+  proved require is_by_end(incoming, all, first)
+  claim if was_right { @is_right_before(_project, first) }
+  claim if was_right and is_final {
+    every pair in all { @web(_project).has_taken(pair) }
+  }
+
   var pending = copy all
   while pending.pop() is some((at, lead)) {
-    decreases (@offers.sum(offer => offer.meaning.room()), pending.size)
+    decreases (@room(), pending.size)
+    invariant every pair in pending { all.has(pair) }
+    invariant if was_right { @is_right_before(_project, first) }
+    invariant if was_right and is_final {
+      every pair in all { pending.has(pair) or @web(_project).has_taken(pair) }
+    }
 
+    spec before = @web(_project)
+    proof if was_right { lead_says_what_is_true(before, all, first, (at, lead)) }
     found = @follow(lead)
-    addition = if is_final { found } else { found.without_ends() }
-    joined = @offers[at].meaning.joined(addition)
-    if joined != @offers[at].meaning {
-      @offers[at].meaning = joined
+    if @join(at, if is_final { found } else { found.without_ends() }) {
       pending.extend(incoming[at - first])
     }
+
+    prove every pair in all {
+      if before.has_taken(pair) and pair.1.next() != at { @web(_project).has_taken(pair) }
+    }
   }
+}
+
+// Returns whether that added anything to the offer's meaning.
+inline fn Survey.join(edit self, at: OfferId, addition: Meaning) -> Bool {
+  claim if result { @room() < (old self).room() } else { @offers == old @offers }
+  claim at < @offers.size and every other, offer in @offers {
+    every fact: Fact {
+      offer.meaning.says(fact)
+        == ((old @offers)[other].meaning.says(fact) or (other == at and addition.says(fact)))
+    }
+  }
+
+  joined = @offers[at].meaning.joined(addition)
+  if joined == @offers[at].meaning { return false }
+  @offers[at].meaning = joined
+  true
 }
 
 // A file's own exports hide what its wildcards have under that name.
@@ -215,10 +352,10 @@ fn Survey.add_leads(
   name: NameId,
   edit sites: List<Site>,
 ) {
-  claim @adds_written_names(old self, project)
-  claim @adds_written_offers(old self, project)
-
-  if @names[u32(name)].exporters.is_empty() { return }
+  claim @adds_leads_to(old self, project)
+  claim if (old self).has_right_names(project) and ask_for(old @names, file, name) is some(ask) {
+    are_leads_of(@leads[old @leads.size..], @truth(project), @asks, ask)
+  }
 
   sites.clear()
   if @names[u32(name)].may_come_from(file) {
@@ -226,17 +363,70 @@ fn Survey.add_leads(
     @view.add_exports(project, file, word, edit sites)
   }
 
-  for site in sites {
-    invariant @adds_written_names(old self, project), @adds_written_offers(old self, project)
+  spec (ask, outline) = (@names[u32(name)].asked_of(file), project.contents(file))
+  prove if @has_right_names(project) {
+    every site: Site { sites.has(site) == outline.exports_site(ask.name(), site) }
+  }
+
+  proof if @has_right_names(project) { exports_are_bindings(project, file, ask.name(), sites) }
+  if not sites.is_empty() {
+    @add_own_leads(project, file, name, sites)
+    proof if (old self).has_right_names(project) {
+      own_leads_suffice(@leads[old @leads.size..], @truth(project), @asks, ask, sites)
+    }
+  } else {
+    @add_onward_leads(project, file, name)
+    proof if (old self).has_right_names(project) {
+      onward_leads_suffice(@leads[old @leads.size..], @truth(project), @asks, ask)
+    }
+  }
+}
+
+inline fn Survey.add_own_leads(
+  edit self,
+  project: Project,
+  file: FileId,
+  name: NameId,
+  sites: [Site],
+) {
+  spec was_right =
+    (old self).has_right_names(project) and (old self).are_bindings_of(project, file, sites, name)
+
+  require u32(name) < @names.size
+  claim @adds_leads_to(old self, project)
+  claim if was_right {
+    lead_to_bindings(@leads[old @leads.size..], @truth(project), @asks, file, sites)
+  }
+
+  for _done, site in sites {
+    invariant @adds_leads_to(old self, project)
+    invariant if was_right {
+      lead_to_bindings(@leads[old @leads.size..], @truth(project), @asks, file, sites[.._done])
+    }
 
     lead = @lead_of(project, BindingId { file, site }, name)
     @leads.push(lead)
   }
+}
 
-  if not sites.is_empty() { return }
+inline fn Survey.add_onward_leads(edit self, project: Project, file: FileId, name: NameId) {
+  spec ask = (old @names)[u32(name)].asked_of(file)
+  spec targets = project.re_exports.edges(file)
 
-  for next in project.re_exports.targets_of(file) {
-    invariant @adds_written_names(old self, project), @adds_written_offers(old self, project)
+  require u32(name) < @names.size
+  claim @adds_leads_to(old self, project)
+  claim if (old self).has_right_names(project) {
+    lead_to_files(@leads[old @leads.size..], @truth(project), @asks, ask, targets)
+  }
+
+  proof offers_need_an_exporter(@truth(project), ask)
+  if @names[u32(name)].exporters.is_empty() { return }
+
+  for _done, next in project.re_exports.targets_of(file) {
+    invariant @adds_leads_to(old self, project)
+    invariant if (old self).has_right_names(project) {
+      lead_to_files(@leads[old @leads.size..], @truth(project), @asks, ask, targets[.._done])
+    }
 
     prove project.contents(file).passes_on(next)
     if project.re_exports.is_a_hub(next) or @names[u32(name)].may_come_from(next) {

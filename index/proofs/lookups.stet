@@ -110,12 +110,6 @@ proof fn answer_survives_edit(
   }
 }
 
-proof fn exporters_are_listed(project: Project, name: Word) {
-  claim every file: FileId {
-    if project.contents(file).has_export(name) { project.exporters.listings(name.hash, file) > 0 }
-  }
-}
-
 // An exporter that's in reach can only be hidden by another one, which has to be a hub.
 proof fn only_a_hub_hides(project: Project, start: FileId, name: Word) {
   spec graph = project.re_exports

@@ -5,7 +5,7 @@ part of survey
 
 // Whether every name that's new since the earlier survey is written in the view.
 pub spec fn Survey.adds_written_names(self, earlier: Survey<V>, project: Project) -> Bool {
-  @view.extra_name() == earlier.view.extra_name()
+  @view.new_spelling() == earlier.view.new_spelling()
     and earlier.texts().is_prefix_of(@texts())
     and every text in @texts() { earlier.texts().has(text) or @can_spell(project, text) }
 }
@@ -21,8 +21,11 @@ spec fn Survey.adds_written_offers(self, earlier: Survey<V>, project: Project) -
 pub spec fn Survey.texts(self) -> [List<u8>] { @name_ids.keys() }
 
 spec fn Survey.can_spell(self, project: Project, text: [u8]) -> Bool {
-  project.spellings().has(text) or text == @view.extra_name()
+  project.spellings().has(text) or text == (@view.new_spelling() else [])
 }
+
+// How many more times its meanings could grow.
+spec fn Survey.room(self) -> Int { @offers.sum(offer => offer.meaning.room()) }
 
 // The most names that it can come to have.
 pub spec fn Survey.name_limit(self, project: Project) -> Int {
@@ -36,7 +39,7 @@ pub proof fn names_are_limited<V: View>(survey: Survey<V>, earlier: Survey<V>, p
   pigeonhole(
     survey.texts(),
     text => text,
-    earlier.texts() + project.spellings() + [earlier.view.extra_name()],
+    earlier.texts() + project.spellings() + [earlier.view.new_spelling() else []],
   )
 }
 

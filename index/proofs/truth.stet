@@ -95,3 +95,51 @@ pub proof fn truth_of_ask(truth: Truth, ask: Ask, fact: Fact) {
 
   unfold truth.of_ask(ask, fact)
 }
+
+pub proof fn export_is_a_binding(project: Project, id: BindingId, name: Word) {
+  spec outline = project.contents(id.file)
+
+  require outline.exports_site(name, id.site)
+
+  claim outline.has_export(name) and outline.text_at(id.site) == name.text
+  claim outline.first_declaration <= id.site < outline.first_wildcard
+
+  unfold outline.is_consistent()
+}
+
+pub proof fn exports_are_bindings(project: Project, file: FileId, name: Word, sites: [Site]) {
+  spec outline = project.contents(file)
+
+  require every site: Site { sites.has(site) == outline.exports_site(name, site) }
+
+  claim outline.has_export(name) == (sites.size > 0)
+  claim every site in sites {
+    outline.text_at(site) == name.text
+      and outline.first_declaration <= site < outline.first_wildcard
+  }
+
+  prove every site in sites { outline.exports_site(name, site) }
+  prove every at in 0..outline.export_count {
+    if outline.export_at(at).is_named(name) { sites.has(outline.export_at(at).site) }
+  }
+
+  if sites.first() is some(site) { export_is_a_binding(project, BindingId { file, site }, name) }
+  unfold outline.is_consistent()
+}
+
+// A file only offers a name that it exports, or that some file does if it's a hub.
+pub proof fn offers_need_an_exporter(truth: Truth, ask: Ask) {
+  spec project = truth.project
+
+  claim every file: FileId {
+    if truth.of_ask(Ask { ..ask, file }, :offered) {
+      any exporter: FileId {
+        project.contents(exporter).has_export(ask.name())
+          and (exporter == file or project.re_exports.edges(file).size > 0)
+      }
+    }
+  } by {
+    dead_end(project.re_exports, project.files_exporting(ask.name()), file)
+    unfold truth.of_ask(Ask { ..ask, file }, :offered)
+  }
+}
