@@ -38,7 +38,7 @@ pub spec fn Outline.parent_list(self) -> [u32] {
 pub spec fn Outline.home_scope(self, site: Site) -> Int {
   opaque
 
-  claim result >= 0
+  claim 0 <= result <= u32.max_value()
 
   match @kind(site) {
     :use => first_ending_after(@use_ends, @block, @scope_count, site)
@@ -198,4 +198,30 @@ pub spec fn Outline.is_consistent(self) -> Bool {
       @is_aliased(site) or @text_at(@source_site(site)) == @text_at(site)
     })
     and every use in 0..@first_source { @home_scope(use) < @scope_count }
+}
+
+// Whether these have this name, and are all the sites with its number, in order.
+pub spec fn Outline.are_sites_of(self, text: [u8], sites: [Site]) -> Bool {
+  @are_numbered_alike(sites) and every site in sites { @text_at(site) == text }
+}
+
+pub spec fn Outline.are_numbered_alike(self, sites: [Site]) -> Bool {
+  first = sites.first() else return true
+  is_rising(sites) and every site: Site {
+    sites.has(site) == (site < @first_wildcard and @name_number(site) == @name_number(first))
+  }
+}
+
+pub spec fn Outline.are_wildcards_of(self, scope: Int, wildcards: (Site, Site)) -> Bool {
+  every site: Site {
+    (wildcards.0 <= site < wildcards.1)
+      == (@first_wildcard <= site < @site_count and @home_scope(site) == scope)
+  }
+}
+
+// Whether the sites of this kind that come before `end` are those of the scopes up to this one.
+pub spec fn Outline.is_end_of(self, kind: SiteKind, scope: Int, end: Site) -> Bool {
+  every site: Site {
+    if @kind(site) == kind { (site < end) == (@home_scope(site) <= scope) }
+  }
 }

@@ -119,14 +119,20 @@ pub fn Outline.scope_of(self, site: Site) -> u32 {
 pub fn Outline.uses_in(self, scope: u32) -> (Site, Site) { @run(@use_ends, 0, scope) }
 
 pub fn Outline.declarations_in(self, scope: u32) -> (Site, Site) {
+  claim if scope < @scope_count { @is_end_of(:declaration, scope, result.1) }
+
   @run(@declaration_ends, @first_declaration, scope)
 }
 
 pub fn Outline.imports_in(self, scope: u32) -> (Site, Site) {
+  claim @is_end_of(:imported, scope, result.1)
+
   @links_in(@first_imported, @first_wildcard, scope)
 }
 
 pub fn Outline.wildcards_in(self, scope: u32) -> (Site, Site) {
+  claim @are_wildcards_of(scope, result)
+
   @links_in(@first_wildcard, @site_count, scope)
 }
 
@@ -136,6 +142,16 @@ inline fn Outline.run(self, ends: Column, first: Site, scope: u32) -> (Site, Sit
 }
 
 inline fn Outline.links_in(self, first: Site, limit: Site, scope: u32) -> (Site, Site) {
+  proved require @first_imported <= first <= limit
+  proved require @link_scopes.is_in_order(@block, first - @first_imported, limit - @first_imported)
+  claim first <= result.0 <= result.1 <= limit
+  claim every site in first..limit {
+    (site < result.0) == (@home_scope(site) < scope)
+      and (site < result.1) == (@home_scope(site) <= scope)
+  } by {
+    unfold @home_scope(site)
+  }
+
   if not @has_inner_links() {
     return (if scope == 0 { first } else { limit }, limit)
   }

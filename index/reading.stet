@@ -18,6 +18,29 @@ pub fn Reading.new() -> Reading { Reading {} }
 
 pub inline fn Reading.meaning(self, at: Int) -> Meaning { @groups[@group_of[at]].meaning }
 
+// Whether the meaning says just what a jump from the site finds: the target, other declarations,
+// both or neither.
+pub spec fn agrees_with_jump(meaning: Meaning, truth: Truth, file: FileId, site: Site) -> Bool {
+  meaning.ends_at_target == truth.of_jump(file, site, :target)
+    and meaning.has_other_declaration == truth.of_jump(file, site, :other_declaration)
+}
+
+pub spec fn Reading.meaning_at(self, at: Int) -> Meaning? {
+  (try @groups.get(try @group_of.get(at))).meaning
+}
+
+pub spec fn Survey.can_read(
+  self,
+  project: Project,
+  file: FileId,
+  name: NameId,
+  sites: [Site],
+) -> Bool {
+  @is_right(project)
+    and @text_of(name) is some(text)
+    and project.contents(file).are_sites_of(text, sites)
+}
+
 // The sites are all those that have the name in the survey's view, in order.
 pub fn Survey.read(
   edit self,
@@ -27,47 +50,123 @@ pub fn Survey.read(
   sites: [Site],
   edit reading: Reading,
 ) {
-  claim @adds_written_names(old self, project)
+  spec is_ready = (old self).can_read(project, file, name, sites)
+  spec subject = (old self).subject(project, file, name, sites)
+
+  claim @carries_on_from(old self, project)
+  claim if is_ready {
+    reading.group_of.size <= sites.size and every at, site in sites {
+      if site < project.contents(file).first_declaration {
+        reading.meaning_at(at) is some(meaning)
+          and agrees_with_jump(meaning, @truth(project), file, site)
+      } else {
+        at >= reading.group_of.size
+      }
+    }
+  }
 
   reading.group_of.clear()
   reading.groups.clear()
   reading.leads.clear()
 
   outline = project.outline(file)
+  (first_source, first_declaration, first_imported) = split_by_kind(outline, sites)
+  (uses, declarations) = (sites[..first_source], sites[first_declaration..first_imported])
+  imports = sites[first_imported..]
+  prove if is_ready {
+    subject.is_valid() and subject.has_rest(declarations, imports, 0)
+  }
+
+  prove if is_ready {
+    every use in uses { outline.home_scope(use) < outline.scope_count }
+  } by {
+    unfold outline.is_consistent()
+  }
+
+  if not uses.is_empty() {
+    @read_uses(project, file, name, uses, declarations, imports, edit reading, proof_only(sites))
+  }
+
+  for _done, source in sites[first_source..first_declaration] {
+    invariant @carries_on_from(old self, project), reading.group_of.size == first_source + _done
+    invariant if is_ready { subject.has_site_groups(reading.group_of, reading.groups) }
+
+    lead = Lead.offer(@offer_id(outline.linked_file(source), name))
+    meaning = @meaning_of(project, lead)
+    proof if is_ready { source_is_read(subject, source, meaning) }
+    at = u32(reading.leads.size)
+    reading.leads.push(lead)
+    reading.group_of.push(u32(reading.groups.size))
+    reading.groups.push(Group { meaning, leads: (at, at + 1) })
+  }
+}
+
+// Returns where the sources, the declarations and the imported names start among some sites.
+inline fn split_by_kind(outline: Outline, sites: [Site]) -> (Int, Int, Int) {
+  claim splits(sites, result.0, outline.first_source),
+    splits(sites, result.1, outline.first_declaration),
+    splits(sites, result.2, outline.first_imported)
+
   var first_source = 0, first_declaration = 0, first_imported = 0
-  for site in sites {
+  for _done, site in sites {
+    invariant splits(sites[.._done], first_source, outline.first_source)
+    invariant splits(sites[.._done], first_declaration, outline.first_declaration)
+    invariant splits(sites[.._done], first_imported, outline.first_imported)
+
     first_source += Int(site < outline.first_source)
     first_declaration += Int(site < outline.first_declaration)
     first_imported += Int(site < outline.first_imported)
   }
 
-  (uses, declarations) = (sites[..first_source], sites[first_declaration..first_imported])
-  imports = sites[first_imported..]
-  if not uses.is_empty() {
-    has_inner_declaration =
-      declarations.last() is some(last) and last >= outline.declarations_in(0).1
-    if has_inner_declaration or outline.has_inner_links() {
-      @read_scopes(project, file, name, declarations, imports, edit reading)
-      for use in uses {
-        reading.group_of.push(reading.group_by_scope[outline.scope_of(use)])
-      }
-    } else {
-      wildcards = (outline.first_wildcard, outline.site_count)
-      reading.groups.push(
-        @read_scope(project, file, name, declarations, imports, wildcards, edit reading.leads)
-      )
-      for _ in uses { reading.group_of.push(0) }
+  (first_source, first_declaration, first_imported)
+}
+
+// Whether just the first `count` sites are before `end`, if they're in order.
+spec fn splits(sites: [Site], count: Int, end: Site) -> Bool {
+  0 <= count <= sites.size
+    and (not is_rising(sites) or every at, site in sites { (at < count) == (site < end) })
+}
+
+// Gives each use a group. They all share one, unless an inner scope may have the name.
+inline fn Survey.read_uses(
+  edit self,
+  project: Project,
+  file: FileId,
+  name: NameId,
+  uses: [Site],
+  declarations: [Site],
+  imports: [Site],
+  edit reading: Reading,
+  sites: ProofOnly<List<Site>>,
+) {
+  spec subject = (old self).subject(project, file, name, sites)
+  spec is_ready = (old self).is_ready_for(subject, name)
+    and subject.has_rest(declarations, imports, 0)
+    and subject.starts_with_uses(uses)
+
+  proved require reading.group_of.is_empty(), not uses.is_empty()
+  claim @carries_on_from(old self, project), reading.group_of.size == uses.size
+  claim if is_ready { subject.has_site_groups(reading.group_of, reading.groups) }
+
+  outline = project.outline(file)
+  has_inner_declaration = declarations.last() is some(last) and last >= outline.declarations_in(0).1
+  if has_inner_declaration or outline.has_inner_links() {
+    @read_scopes(project, file, name, declarations, imports, edit reading, sites)
+    for _done, use in uses {
+      invariant reading.group_of.size == _done
+      invariant if is_ready { subject.has_site_groups(reading.group_of, reading.groups) }
+
+      group = reading.group_by_scope[outline.scope_of(use)]
+      proof if is_ready { use_is_read(subject, use, reading.groups[group].meaning) }
+      reading.group_of.push(group)
     }
-  }
-
-  for source in sites[first_source..first_declaration] {
-    invariant @adds_written_names(old self, project)
-
-    lead = Lead.offer(@offer_id(outline.linked_file(source), name))
-    at = u32(reading.leads.size)
-    reading.leads.push(lead)
-    reading.group_of.push(u32(reading.groups.size))
-    reading.groups.push(Group { meaning: @meaning_of(project, lead), leads: (at, at + 1) })
+  } else {
+    wildcards = (outline.first_wildcard, outline.site_count)
+    top = @read_scope(project, file, name, declarations, imports, wildcards, edit reading.leads)
+    prove if is_ready { outline.home_scope(uses[0]) < outline.scope_count }
+    proof if is_ready { top_is_read(subject, declarations, imports, top.meaning) }
+    reading.group_of.grow_to(uses.size, u32(reading.groups.size))
+    reading.groups.push(top)
   }
 }
 
@@ -80,46 +179,69 @@ fn Survey.read_scopes(
   all_declarations: [Site],
   all_imports: [Site],
   edit reading: Reading,
+  _sites: ProofOnly<List<Site>>,
 ) {
-  claim @adds_written_names(old self, project)
+  spec subject = (old self).subject(project, file, name, _sites)
+  spec is_ready =
+    (old self).is_ready_for(subject, name) and subject.has_rest(all_declarations, all_imports, 0)
+
+  claim @carries_on_from(old self, project)
+  claim if is_ready {
+    subject.has_scope_groups(reading.group_by_scope, reading.groups)
+  }
 
   outline = project.outline(file)
   var declarations = all_declarations, imports = all_imports
   reading.group_by_scope.clear()
   for scope in 0..outline.scope_count {
-    invariant @adds_written_names(old self, project)
+    invariant @carries_on_from(old self, project), reading.group_by_scope.size == scope
+    invariant if is_ready { subject.has_rest(declarations, imports, scope) }
+    invariant if is_ready {
+      subject.has_scope_groups(reading.group_by_scope, reading.groups)
+    }
 
-    own_declarations = declarations[..count_before(declarations, outline.declarations_in(scope).1)]
-    own_imports = imports[..count_before(imports, outline.imports_in(scope).1)]
+    (declaration_end, import_end) = (outline.declarations_in(scope).1, outline.imports_in(scope).1)
+    own_declarations = declarations[..count_before(declarations, declaration_end)]
+    own_imports = imports[..count_before(imports, import_end)]
+    proof if is_ready {
+      part_splits(
+        subject, declarations, :declaration, scope, declaration_end, own_declarations.size,
+      )
+      part_splits(subject, imports, :imported, scope, import_end, own_imports.size)
+    }
+
     (declarations, imports) = (declarations[own_declarations.size..], imports[own_imports.size..])
 
     wildcards = outline.wildcards_in(scope)
-    if scope > 0
-        and own_declarations.is_empty()
-        and own_imports.is_empty()
-        and wildcards.0 == wildcards.1 {
-      reading.group_by_scope.push(reading.group_by_scope[outline.parent(scope)])
-      continue
-    }
-
     group =
       @read_scope(project, file, name, own_declarations, own_imports, wildcards, edit reading.leads)
+    proof if is_ready {
+      scope_is_read(subject, scope, own_declarations, own_imports, wildcards, group.meaning)
+    }
+
     if group.meaning.is_offered or scope == 0 {
+      proof if is_ready { scope_decides(subject, scope, group.meaning) }
       reading.group_by_scope.push(u32(reading.groups.size))
       reading.groups.push(group)
     } else {
-      reading.group_by_scope.push(reading.group_by_scope[outline.parent(scope)])
+      outer = reading.group_by_scope[outline.parent(scope)]
+      proof if is_ready {
+        parent_decides(subject, scope, group.meaning, reading.groups[outer].meaning)
+      }
+
+      reading.group_by_scope.push(outer)
     }
   }
 }
 
 inline fn count_before(sites: [Site], end: Site) -> Size {
+  claim splits(sites, result, end)
+
   var count = 0
   while count < sites.size and sites[count] < end { count += 1 }
   count
 }
 
-// A scope supplies a name by its own bindings, or else by its wildcards.
 inline fn Survey.read_scope(
   edit self,
   project: Project,
@@ -130,31 +252,87 @@ inline fn Survey.read_scope(
   wildcards: (Site, Site),
   edit leads: List<Lead>,
 ) -> Group {
-  claim @adds_written_names(old self, project)
+  spec ask = (old self).subject(project, file, name, []).ask
+  spec is_ready = (old self).can_read_scope(project, file, name, declarations, imports)
 
-  first = leads.size
-  for site in declarations { leads.push(:declaration(BindingId { file, site })) }
-  for site in imports {
-    invariant @adds_written_names(old self, project)
-
-    leads.push(@lead_of(project, BindingId { file, site }, name))
+  claim @carries_on_from(old self, project)
+  claim if is_ready {
+    is_meaning_of(result.meaning, @truth(project), ask, declarations + imports, wildcards)
   }
 
-  if leads.size == first {
-    outline = project.outline(file)
-    for site in wildcards.0..wildcards.1 {
-      leads.push(:offer(@offer_id(outline.linked_file(site), name)))
-    }
+  first = leads.size
+  @add_scope_leads(project, file, name, declarations, imports, wildcards, edit leads)
+  spec (truth, asks) = (@truth(project), @asks)
+  prove if is_ready {
+    every lead in leads[first..] { lead.is_valid(truth, asks) }
   }
 
   var meaning = Meaning()
-  for lead in leads[first..] {
-    invariant @adds_written_names(old self, project)
+  for _done, lead in leads[first..] {
+    invariant @carries_on_from(old self, project), asks.is_prefix_of(@asks)
+    invariant if is_ready { joins_leads(meaning, leads[first..][.._done], truth, asks) }
 
     meaning = meaning.joined(@meaning_of(project, lead))
   }
 
+  proof if is_ready {
+    leads_give_meaning(meaning, leads[first..], truth, asks, ask, declarations + imports, wildcards)
+  }
+
   Group { meaning, leads: (u32(first), u32(leads.size)) }
+}
+
+// A scope supplies a name by its own bindings, or else by its wildcards.
+inline fn Survey.add_scope_leads(
+  edit self,
+  project: Project,
+  file: FileId,
+  name: NameId,
+  declarations: [Site],
+  imports: [Site],
+  wildcards: (Site, Site),
+  edit leads: List<Lead>,
+) {
+  spec truth = (old self).truth(project)
+  spec ask = (old self).subject(project, file, name, []).ask
+  spec is_ready = (old self).can_read_scope(project, file, name, declarations, imports)
+  spec first = old leads.size
+
+  claim @carries_on_from(old self, project), leads.size >= first
+  claim if is_ready {
+    are_scope_leads(leads[first..], truth, @asks, ask, declarations + imports, wildcards)
+  }
+
+  if declarations.is_empty() and imports.is_empty() {
+    for site in wildcards.0..wildcards.1 {
+      invariant @carries_on_from(old self, project), leads.size >= first
+      invariant if is_ready {
+        lead_to_wildcards(leads[first..], truth, @asks, ask, wildcards.0, site)
+      }
+
+      leads.push(:offer(@offer_id(project.outline(file).linked_file(site), name)))
+    }
+
+    return
+  }
+
+  for _done, site in declarations {
+    invariant leads.size >= first
+    invariant if is_ready {
+      lead_to_bindings(leads[first..], truth, @asks, file, declarations[.._done])
+    }
+
+    leads.push(:declaration(BindingId { file, site }))
+  }
+
+  for _done, site in imports {
+    invariant @carries_on_from(old self, project), leads.size >= first
+    invariant if is_ready {
+      lead_to_bindings(leads[first..], truth, @asks, file, declarations + imports[.._done])
+    }
+
+    leads.push(@lead_of(project, BindingId { file, site }, name))
+  }
 }
 
 // Returns the declarations and broken imports that a site leads to, in order.

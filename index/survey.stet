@@ -4,17 +4,20 @@
 // each site walks it again. A survey follows each link once, and keeps a summary of where it leads.
 // It lasts for one question, in which no file changes, so nothing in it can go stale.
 
-part reading, proofs/leads, proofs/survey
+part reading, proofs/leads, proofs/reading, proofs/survey
 
+import ./columns { is_rising }
 import ./meaning { Meaning }
-import ./outline { Outline, Site }
+import ./outline { Outline, Site, SiteKind }
 import ./paths { FileId }
 import ./project { BindingId, Project, exporters_are_listed }
 import ./re_exports { leads_stay_in }
-import ./rules { gets_only_inside, goes_on_to, is_declaration, names, offers }
+import ./rules {
+  binds, deciding_scope, gets_only_inside, goes_on_to, is_declaration, names, offers,
+}
 import ./truth {
   Ask, Fact, Truth, export_is_a_binding, exports_are_bindings, offers_need_an_exporter,
-  truth_of_ask, truth_of_declaration, truth_of_import,
+  truth_of_ask, truth_of_declaration, truth_of_import, truth_of_scope, truth_of_site, truth_of_use,
 }
 import ./words { Word }
 
@@ -143,8 +146,7 @@ pub fn Survey.offered(edit self, project: Project, file: FileId, name: NameId) -
 }
 
 inline fn Survey.meaning_of(edit self, project: Project, lead: Lead) -> Meaning {
-  claim @adds_written_names(old self, project)
-  claim @stays_right(old self, project)
+  claim @carries_on_from(old self, project)
   claim if (old self).is_right(project) and lead.is_valid(@truth(project), old @asks) {
     every fact: Fact {
       result.says(fact) == lead.is_true(@truth(project), old @asks, fact)
@@ -214,9 +216,7 @@ inline fn Survey.follow(self, lead: Lead) -> Meaning {
 
 // Works out the new offers, and with them every new one that they lead to.
 fn Survey.settle(edit self, project: Project) {
-  claim @adds_written_names(old self, project),
-    @stays_right(old self, project),
-    @settled >= @offers.size
+  claim @carries_on_from(old self, project), @settled >= @offers.size
   claim terminates
 
   first = @settled

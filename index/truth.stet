@@ -7,7 +7,8 @@ import ./paths { FileId }
 import ./project { BindingId, Project }
 import ./re_exports { dead_end, leads_by_first_hop }
 import ./rules {
-  Query, gets_by_what_it_names, gets_from_binding, goes_on_to, is_declaration, names, offers,
+  Query, binds, deciding_scope, scope_gives, wildcard_gives, gets_by_what_it_names,
+  gets_from_binding, goes_on_to, is_declaration, names, offers,
 }
 import ./words { Word }
 
@@ -51,6 +52,14 @@ pub spec fn Truth.of_ask(self, ask: Ask, fact: Fact) -> Bool {
 
   any id: BindingId {
     offers(@project, ask.file, ask.name(), id) and @of_binding(id, fact)
+  }
+}
+
+pub spec fn Truth.of_scope(self, file: FileId, scope: Int, use: Site, fact: Fact) -> Bool {
+  opaque
+
+  any id: BindingId {
+    scope_gives(@project, file, scope, use, id) and @of_binding(id, fact)
   }
 }
 

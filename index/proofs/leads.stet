@@ -98,8 +98,11 @@ spec fn Survey.adds_leads_to(self, earlier: Survey<V>, project: Project) -> Bool
     and earlier.leads.is_prefix_of(@leads)
 }
 
-pub spec fn Survey.stays_right(self, earlier: Survey<V>, project: Project) -> Bool {
-  @extends(earlier) and (@is_right(project) or not earlier.is_right(project))
+// What every step of a survey keeps to.
+pub spec fn Survey.carries_on_from(self, earlier: Survey<V>, project: Project) -> Bool {
+  @adds_written_names(earlier, project)
+    and @extends(earlier)
+    and (@is_right(project) or not earlier.is_right(project))
 }
 
 spec fn Lead.binding(self) -> BindingId? {

@@ -143,3 +143,75 @@ pub proof fn offers_need_an_exporter(truth: Truth, ask: Ask) {
     unfold truth.of_ask(Ask { ..ask, file }, :offered)
   }
 }
+
+pub proof fn truth_of_use(truth: Truth, file: FileId, use: Site, fact: Fact) {
+  spec outline = truth.project.contents(file)
+  spec decider = deciding_scope(truth.project, file, outline.home_scope(use), use)
+
+  require use < outline.first_source, fact != :offered
+
+  claim truth.of_jump(file, use, fact) == truth.of_scope(file, decider, use, fact)
+
+  prove every id: BindingId {
+    names(truth.project, file, use, id) == scope_gives(truth.project, file, decider, use, id)
+  }
+
+  truth_of_site(truth, file, use, fact)
+  unfold truth.of_scope(file, decider, use, fact)
+}
+
+// The use is in `ask.file`, and these are the scope's bindings of its name, and its wildcards.
+pub proof fn truth_of_scope(
+  truth: Truth,
+  ask: Ask,
+  scope: Int,
+  use: Site,
+  bindings: [Site],
+  wildcards: (Site, Site),
+  fact: Fact,
+) {
+  spec outline = truth.project.contents(ask.file)
+
+  require every site: Site { bindings.has(site) == binds(outline, scope, use, site) }
+  require outline.are_wildcards_of(scope, wildcards),
+    truth.project.word_at(ask.file, use) == ask.name()
+
+  claim truth.of_scope(ask.file, scope, use, fact)
+    == if bindings.size > 0 {
+      any site in bindings { truth.of_binding(BindingId { file: ask.file, site }, fact) }
+    } else {
+      any site in wildcards.0..wildcards.1 {
+        truth.of_ask(Ask { ..ask, file: outline.link_target(site) }, fact)
+      }
+    }
+
+  (project, file) = (truth.project, ask.file)
+  if bindings.size > 0 {
+    prove binds(outline, scope, use, bindings[0])
+    prove every id: BindingId {
+      scope_gives(project, file, scope, use, id) == (id.file == file and bindings.has(id.site))
+    }
+
+    prove every site in bindings {
+      scope_gives(project, file, scope, use, BindingId { file, site })
+    }
+  } else {
+    prove every id: BindingId {
+      scope_gives(project, file, scope, use, id) == any site in wildcards.0..wildcards.1 {
+        offers(project, outline.link_target(site), ask.name(), id)
+      }
+    } by {
+      unfold scope_gives(project, file, scope, use, id)
+    }
+
+    prove every next: FileId {
+      truth.of_ask(Ask { ..ask, file: next }, fact) == any id: BindingId {
+        offers(project, next, ask.name(), id) and truth.of_binding(id, fact)
+      }
+    } by {
+      unfold truth.of_ask(Ask { ..ask, file: next }, fact)
+    }
+  }
+
+  unfold truth.of_scope(file, scope, use, fact)
+}

@@ -1,0 +1,384 @@
+// Why a reading gives each site what the rules do.
+
+part of survey
+
+// One name's sites in one file, which is `ask.file`.
+spec data Subject { truth: Truth, ask: Ask, sites: List<Site> }
+
+spec fn Survey.subject(
+  self,
+  project: Project,
+  file: FileId,
+  name: NameId,
+  sites: [Site],
+) -> Subject {
+  ask = ask_for(@names, file, name) else Ask { file, text: [], hash: 0 }
+  Subject { truth: @truth(project), ask, sites }
+}
+
+spec fn Subject.outline(self) -> Outline { @truth.project.contents(@ask.file) }
+
+spec fn Subject.is_valid(self) -> Bool {
+  @outline().are_sites_of(@ask.text, @sites)
+    and @ask.hash == @truth.project.hasher.hash_of(@ask.text)
+}
+
+spec fn Survey.is_ready_for(self, subject: Subject, name: NameId) -> Bool {
+  @is_right(subject.truth.project) and u32(name) < @names.size and subject.is_valid()
+}
+
+spec fn Survey.can_read_scope(
+  self,
+  project: Project,
+  file: FileId,
+  name: NameId,
+  declarations: [Site],
+  imports: [Site],
+) -> Bool {
+  @is_right(project)
+    and u32(name) < @names.size
+    and @are_bindings_of(project, file, imports, name)
+    and every site in declarations { is_declaration(project, BindingId { file, site }) }
+}
+
+spec fn Subject.starts_with_uses(self, uses: [Site]) -> Bool {
+  uses.is_prefix_of(@sites) and every use in uses {
+    use < @outline().first_source and @outline().home_scope(use) < @outline().scope_count
+  }
+}
+
+// Whether `part` has just the sites of this kind whose scopes are from `first` to `last`.
+spec fn Subject.has_part(self, part: [Site], kind: SiteKind, first: Int, last: Int) -> Bool {
+  is_rising(part) and every site: Site {
+    part.has(site)
+      == (@sites.has(site)
+        and @outline().kind(site) == kind
+        and first <= @outline().home_scope(site) <= last)
+  }
+}
+
+spec fn Subject.has_rest(self, declarations: [Site], imports: [Site], first: Int) -> Bool {
+  @has_part(declarations, :declaration, first, u32.max_value())
+    and @has_part(imports, :imported, first, u32.max_value())
+}
+
+proof fn part_splits(
+  subject: Subject,
+  part: [Site],
+  kind: SiteKind,
+  scope: u32,
+  end: Site,
+  count: Int,
+) {
+  require subject.has_part(part, kind, scope, u32.max_value()),
+    splits(part, count, end),
+    subject.outline().is_end_of(kind, scope, end)
+  claim subject.has_part(part[..count], kind, scope, scope)
+  claim subject.has_part(part[count..], kind, scope + 1, u32.max_value())
+
+  prove every site: Site { part[..count].has(site) == (part.has(site) and site < end) }
+  prove every site: Site { part[count..].has(site) == (part.has(site) and site >= end) }
+}
+
+// Whether it's the meaning of what this very scope gives the name.
+spec fn Subject.is_meaning_in(self, scope: Int, meaning: Meaning) -> Bool {
+  opaque
+
+  every use in @sites {
+    every fact: Fact {
+      meaning.says(fact) == @truth.of_scope(@ask.file, scope, use, fact)
+    }
+  }
+}
+
+// Whether it's the meaning of a use in this scope.
+spec fn Subject.is_meaning_from(self, scope: Int, meaning: Meaning) -> Bool {
+  opaque
+
+  every use in @sites {
+    decider = deciding_scope(@truth.project, @ask.file, scope, use)
+    every fact: Fact {
+      meaning.says(fact) == @truth.of_scope(@ask.file, decider, use, fact)
+    }
+  }
+}
+
+spec fn Subject.has_scope_groups(self, group_by_scope: [u32], groups: [Group]) -> Bool {
+  every scope, group in group_by_scope {
+    group < groups.size and @is_meaning_from(scope, groups[group].meaning)
+  }
+}
+
+spec fn Subject.has_site_groups(self, group_of: [u32], groups: [Group]) -> Bool {
+  group_of.size <= @sites.size and every at, group in group_of {
+    group < groups.size and agrees_with_jump(groups[group].meaning, @truth, @ask.file, @sites[at])
+  }
+}
+
+// Whether it's the meaning of these bindings, or if there are none, of these wildcards.
+spec fn is_meaning_of(
+  meaning: Meaning,
+  truth: Truth,
+  ask: Ask,
+  bindings: [Site],
+  wildcards: (Site, Site),
+) -> Bool {
+  opaque
+
+  outline = truth.project.contents(ask.file)
+  every fact: Fact {
+    meaning.says(fact)
+      == if bindings.size > 0 {
+        any site in bindings { truth.of_binding(BindingId { file: ask.file, site }, fact) }
+      } else {
+        any site in wildcards.0..wildcards.1 {
+          truth.of_ask(Ask { ..ask, file: outline.link_target(site) }, fact)
+        }
+      }
+  }
+}
+
+// Whether there's a lead for each wildcard from `first` up to `end`.
+spec fn lead_to_wildcards(
+  leads: [Lead],
+  truth: Truth,
+  asks: [Ask],
+  ask: Ask,
+  first: Int,
+  end: Int,
+) -> Bool {
+  outline = truth.project.contents(ask.file)
+  leads.size == max(end - first, 0) and every at, lead in leads {
+    lead is :offer(offer)
+      and asks.get(offer) == Ask { ..ask, file: outline.link_target(first + at) }
+  }
+}
+
+spec fn are_scope_leads(
+  leads: [Lead],
+  truth: Truth,
+  asks: [Ask],
+  ask: Ask,
+  bindings: [Site],
+  wildcards: (Site, Site),
+) -> Bool {
+  if bindings.size > 0 {
+    lead_to_bindings(leads, truth, asks, ask.file, bindings)
+  } else {
+    lead_to_wildcards(leads, truth, asks, ask, wildcards.0, wildcards.1)
+  }
+}
+
+spec fn joins_leads(meaning: Meaning, leads: [Lead], truth: Truth, asks: [Ask]) -> Bool {
+  every fact: Fact {
+    meaning.says(fact) == any lead in leads { lead.is_true(truth, asks, fact) }
+  }
+}
+
+proof fn leads_give_meaning(
+  meaning: Meaning,
+  leads: [Lead],
+  truth: Truth,
+  asks: [Ask],
+  ask: Ask,
+  bindings: [Site],
+  wildcards: (Site, Site),
+) {
+  require are_scope_leads(leads, truth, asks, ask, bindings, wildcards),
+    joins_leads(meaning, leads, truth, asks)
+  claim is_meaning_of(meaning, truth, ask, bindings, wildcards)
+
+  outline = truth.project.contents(ask.file)
+  if bindings.size > 0 {
+    prove every at, site in bindings {
+      every fact: Fact {
+        leads[at].is_true(truth, asks, fact)
+          == truth.of_binding(BindingId { file: ask.file, site }, fact)
+      }
+    }
+  } else {
+    prove every site in wildcards.0..wildcards.1 {
+      every fact: Fact {
+        leads[site - wildcards.0].is_true(truth, asks, fact)
+          == truth.of_ask(Ask { ..ask, file: outline.link_target(site) }, fact)
+      }
+    }
+  }
+
+  unfold is_meaning_of(meaning, truth, ask, bindings, wildcards)
+}
+
+proof fn scope_is_read(
+  subject: Subject,
+  scope: Int,
+  declarations: [Site],
+  imports: [Site],
+  wildcards: (Site, Site),
+  meaning: Meaning,
+) {
+  require subject.is_valid(), subject.outline().are_wildcards_of(scope, wildcards)
+  require subject.has_part(declarations, :declaration, scope, scope),
+    subject.has_part(imports, :imported, scope, scope)
+  require is_meaning_of(meaning, subject.truth, subject.ask, declarations + imports, wildcards)
+  claim subject.is_meaning_in(scope, meaning)
+
+  Subject { truth, ask, sites } = subject
+  bindings = declarations + imports
+  prove every use in sites {
+    every fact: Fact {
+      meaning.says(fact) == truth.of_scope(ask.file, scope, use, fact)
+    }
+  } by {
+    prove every site: Site {
+      bindings.has(site) == binds(subject.outline(), scope, use, site)
+    }
+
+    prove truth.project.word_at(ask.file, use) == ask.name()
+    truth_of_scope(truth, ask, scope, use, bindings, wildcards, fact)
+    unfold is_meaning_of(meaning, truth, ask, bindings, wildcards)
+  }
+
+  unfold subject.is_meaning_in(scope, meaning)
+}
+
+proof fn scope_decides(subject: Subject, scope: Int, own: Meaning) {
+  require subject.is_meaning_in(scope, own), own.is_offered or scope == 0
+  claim subject.is_meaning_from(scope, own)
+
+  unfold subject.is_meaning_in(scope, own)
+  prove every use in subject.sites {
+    deciding_scope(subject.truth.project, subject.ask.file, scope, use) == scope
+  } by {
+    prove own.is_offered == subject.truth.of_scope(subject.ask.file, scope, use, :offered)
+  }
+}
+
+proof fn parent_decides(subject: Subject, scope: Int, own: Meaning, outer: Meaning) {
+  spec parent = subject.outline().outer_scope(scope)
+
+  require subject.is_meaning_in(scope, own),
+    not own.is_offered,
+    0 < scope < subject.outline().scope_count
+  require subject.is_meaning_from(parent, outer)
+
+  claim subject.is_meaning_from(scope, outer)
+
+  (project, file) = (subject.truth.project, subject.ask.file)
+  unfold subject.is_meaning_in(scope, own)
+  prove every use in subject.sites {
+    deciding_scope(project, file, scope, use) == deciding_scope(project, file, parent, use)
+  } by {
+    prove not subject.truth.of_scope(file, scope, use, :offered)
+    unfold subject.truth.of_scope(file, scope, use, :offered)
+  }
+}
+
+proof fn empty_scope(subject: Subject, scope: Int) {
+  spec outline = subject.outline()
+
+  require subject.is_valid()
+  require every site in subject.sites {
+    site < outline.first_declaration or outline.home_scope(site) != scope
+  }
+
+  require every site in outline.first_wildcard..outline.site_count {
+    outline.home_scope(site) != scope
+  }
+
+  claim subject.is_meaning_in(scope, Meaning())
+
+  scope_is_read(subject, scope, [], [], (0, 0), Meaning())
+}
+
+// If the name's bindings and all the wildcards are at the top level, it decides for every scope.
+proof fn top_decides(subject: Subject, scope: Int, meaning: Meaning) {
+  spec outline = subject.outline()
+
+  require subject.is_valid(), subject.is_meaning_in(0, meaning), 0 <= scope < outline.scope_count
+  require every site in subject.sites {
+    site < outline.first_declaration or outline.home_scope(site) == 0
+  }
+
+  require every site in outline.first_wildcard..outline.site_count { outline.home_scope(site) == 0 }
+
+  claim subject.is_meaning_from(scope, meaning)
+
+  decreases scope
+
+  if scope == 0 {
+    scope_decides(subject, 0, meaning)
+  } else {
+    top_decides(subject, outline.outer_scope(scope), meaning)
+    empty_scope(subject, scope)
+    parent_decides(subject, scope, Meaning(), meaning)
+  }
+}
+
+proof fn use_is_read(subject: Subject, use: Site, meaning: Meaning) {
+  spec scope = subject.outline().home_scope(use)
+
+  require subject.sites.has(use),
+    use < subject.outline().first_source,
+    subject.is_meaning_from(scope, meaning)
+
+  claim agrees_with_jump(meaning, subject.truth, subject.ask.file, use)
+
+  unfold subject.is_meaning_from(scope, meaning)
+  truth_of_use(subject.truth, subject.ask.file, use, :target)
+  truth_of_use(subject.truth, subject.ask.file, use, :other_declaration)
+}
+
+proof fn top_is_read(subject: Subject, declarations: [Site], imports: [Site], meaning: Meaning) {
+  spec outline = subject.outline()
+  spec wildcards = (outline.first_wildcard, outline.site_count)
+
+  require subject.is_valid(), subject.has_rest(declarations, imports, 0)
+  require not outline.has_inner_links(),
+    every site in declarations { outline.home_scope(site) == 0 }
+  require is_meaning_of(meaning, subject.truth, subject.ask, declarations + imports, wildcards)
+
+  claim every use in subject.sites {
+    if use < outline.first_source {
+      agrees_with_jump(meaning, subject.truth, subject.ask.file, use)
+    }
+  } by {
+    unfold outline.is_consistent()
+    top_decides(subject, outline.home_scope(use), meaning)
+    use_is_read(subject, use, meaning)
+  }
+
+  prove every site: Site {
+    if site >= outline.first_imported { outline.home_scope(site) == 0 }
+  } by {
+    unfold outline.home_scope(site)
+  }
+
+  prove every site in subject.sites {
+    site < outline.first_declaration or declarations.has(site) or site >= outline.first_imported
+  }
+
+  scope_is_read(subject, 0, declarations, imports, wildcards, meaning)
+}
+
+proof fn source_is_read(subject: Subject, source: Site, meaning: Meaning) {
+  spec asked = Ask { ..subject.ask, file: subject.outline().link_target(source) }
+
+  require subject.is_valid(), subject.sites.has(source), subject.outline().kind(source) == :source
+  require every fact: Fact { meaning.says(fact) == subject.truth.of_ask(asked, fact) }
+
+  claim agrees_with_jump(meaning, subject.truth, subject.ask.file, source)
+
+  Subject { truth, ask, .. } = subject
+  prove truth.project.word_at(ask.file, source) == ask.name()
+  prove every id: BindingId {
+    names(truth.project, ask.file, source, id)
+      == offers(truth.project, asked.file, asked.name(), id)
+  }
+
+  prove every fact: Fact {
+    fact == :offered or truth.of_jump(ask.file, source, fact) == truth.of_ask(asked, fact)
+  } by {
+    truth_of_site(truth, ask.file, source, fact)
+    unfold truth.of_ask(asked, fact)
+  }
+}
