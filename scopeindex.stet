@@ -6,10 +6,11 @@ import ./index/lookups { Lookups }
 import ./index/outline { Site }
 import ./index/paths { FileId, Paths }
 import ./index/project { BindingId, Project }
-import ./index/references { find_references }
+import ./index/references { find_references, is_true_reference }
 import ./index/rename { plan_rename }
 import ./index/resolver { resolve }
 import ./index/rules { Query }
+import ./index/truth { Truth }
 import ./index/unused { find_unused_imports }
 import ./index/words { Hasher }
 
@@ -93,6 +94,16 @@ spec fn Index.answers(self, query: Query, resolution: Resolution) -> Bool {
 
 // Returns every use and import of the symbol at this offset, including those through an alias.
 export fn Index.uses_at(edit self, path: Str, offset: u32) -> List<Reference> fails QueryError {
+  // Each reference leads to the symbol. That none is left out is only tested.
+  claim if succeeds and (old self).site_at(path, offset) returns (file, site) {
+    any target: BindingId {
+      Query { project: @project, file, site, depth: :declarations }.means(target)
+        and every reference in result {
+          is_true_reference(reference, Truth { project: @project, target }, @paths)
+        }
+    }
+  }
+
   claim terminates
 
   (file, site) = @site_at(path, offset)

@@ -204,6 +204,8 @@ inline fn Outline.prefetch(self, start: Size, end: Size) {
 // their tags and sizes. That way it needn't wait for the text, which it starts to load, along with
 // the spans. `confirm_sites` finishes the job.
 pub fn Outline.guess_sites(self, name: Word, edit sites: List<Site>) {
+  claim @are_numbered_alike(sites)
+
   number = @find_name(name, edit sites, other => other.size == name.text.size) else return
   @name(number).prefetch(0)
   @find_sites_numbered(number, edit sites)
@@ -211,6 +213,9 @@ pub fn Outline.guess_sites(self, name: Word, edit sites: List<Site>) {
 }
 
 pub inline fn Outline.confirm_sites(self, name: Word, edit sites: List<Site>) {
+  proved require @are_numbered_alike(sites)
+  claim @are_sites_of(name.text, sites)
+
   if sites.first() is some(site) and @name(@name_at(site)) != name.text {
     @find_sites(name, edit sites)
   }
@@ -232,6 +237,8 @@ inline fn Outline.find_name(
 
 // Sets `sites` to those that have this name, in order.
 pub fn Outline.find_sites(self, name: Word, edit sites: List<Site>) {
+  claim @are_sites_of(name.text, sites)
+
   number = @find_name(name, edit sites, other => other == name.text) else return
   @find_sites_numbered(number, edit sites)
 }

@@ -241,6 +241,8 @@ pub inline fn Project.each_with_sites(
   var sites = List<Site>(), next_sites = List<Site>()
   if files.first() is some(first) { @outline(first).guess_sites(name, edit next_sites) }
   for at, file in files {
+    invariant at == files.size or @contents(files[at]).are_numbered_alike(next_sites)
+
     swap(edit sites, edit next_sites)
     if files.get(at + 6) is some(later) { @outlines.prefetch(u32(later)) }
     if files.get(at + 3) is some(later) { @outline(later).prefetch_names() }

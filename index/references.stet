@@ -5,7 +5,9 @@ import ../facts { Span }
 import ./outline { Site }
 import ./paths { FileId, Paths }
 import ./project { BindingId, Project }
+import ./rules { is_declaration }
 import ./survey { AsWritten, NameId, Reading, Survey, names_are_limited }
+import ./truth { Truth }
 
 data Match { span: Span, is_import: Bool, is_ambiguous: Bool }
 
@@ -23,9 +25,43 @@ type Search {
 }
   claim every name in @exported_names { u32(name) < @survey.texts().size }
 
+// Whether the reference is a use or an import from which a jump finds the target, and is marked as
+// ambiguous just if that jump finds something else too.
+pub spec fn is_true_reference(reference: Reference, truth: Truth, paths: Paths) -> Bool {
+  Reference { location, is_import, is_ambiguous } = reference
+  any file: FileId {
+    paths.text_of(file) == location.path.value
+      and Match { span: location.span, is_import, is_ambiguous }.is_true(truth, file)
+  }
+}
+
+spec fn Match.is_true(self, truth: Truth, file: FileId) -> Bool {
+  opaque
+
+  outline = truth.project.contents(file)
+  any site in 0..outline.first_declaration {
+    outline.has_span(site, @span)
+      and truth.of_jump(file, site, :target)
+      and @is_ambiguous == truth.of_jump(file, site, :other_declaration)
+      and @is_import == (site >= outline.first_source)
+  }
+}
+
+spec fn are_true(runs: [Run], matches: [Match], truth: Truth) -> Bool {
+  every run in runs {
+    run.end <= matches.size
+      and every at in run.start..run.end { matches[at].is_true(truth, run.file) }
+  }
+}
+
 // Only the files that may mention the declaration's name are searched. Each alias that turns up
 // there adds another name.
 pub fn find_references(project: Project, edit paths: Paths, target: BindingId) -> List<Reference> {
+  spec truth = Truth { project, target }
+
+  proved require is_declaration(project, target)
+  claim every reference in result { is_true_reference(reference, truth, paths) }
+
   var search = Search { survey: Survey(AsWritten {}, target) }
   search.add_name(project, target, project.is_exported(target))
 
@@ -34,7 +70,8 @@ pub fn find_references(project: Project, edit paths: Paths, target: BindingId) -
   spec at_first = search.survey
   while next < search.exported_names.size {
     decreases max(at_first.name_limit(project) - next, 0)
-    invariant search.survey.adds_written_names(at_first, project)
+    invariant search.survey.carries_on_from(at_first, project)
+    invariant are_true(search.runs, search.matches, truth)
 
     proof names_are_limited(search.survey, at_first, project)
     proof pigeonhole_in_range(
@@ -49,7 +86,9 @@ pub fn find_references(project: Project, edit paths: Paths, target: BindingId) -
     var files = project.mentions.files(word.hash)
     if next == 0 { files.push_unique(target.file) }
     project.each_with_sites(files, word, (file, sites) => {
-      invariant search.survey.adds_written_names(at_first, project)
+      invariant search.survey.carries_on_from(at_first, project),
+        search.survey.text_of(name) == text
+      invariant are_true(search.runs, search.matches, truth)
 
       search.add_matches(project, file, name, sites)
     })
@@ -59,23 +98,31 @@ pub fn find_references(project: Project, edit paths: Paths, target: BindingId) -
 
   var sites = List<Site>()
   for (file, name) in search.private_names.keys() {
+    invariant search.survey.carries_on_from(at_first, project)
+    invariant are_true(search.runs, search.matches, truth)
+
     if search.exported_names.has(name) { continue }
     project.outline(file).find_sites(search.survey.word(name), edit sites)
     search.add_matches(project, file, name, sites)
   }
 
-  search.references(edit paths)
+  search.references(edit paths, proof_only(truth))
 }
 
 fn Search.add_name(edit self, project: Project, id: BindingId, is_exported: Bool) {
-  claim @survey.adds_written_names(old @survey, project)
+  claim @survey.carries_on_from(old @survey, project)
 
   name = @survey.name_id(project, project.name_at(id.file, id.site).text)
   if is_exported { @exported_names.add(name) } else { @private_names.add((id.file, name)) }
 }
 
 fn Search.add_matches(edit self, project: Project, file: FileId, name: NameId, sites: [Site]) {
-  claim @survey.adds_written_names(old @survey, project)
+  spec truth = (old @survey).truth(project)
+  spec was_right =
+    (old @survey).can_read(project, file, name, sites) and are_true(old @runs, old @matches, truth)
+
+  claim @survey.carries_on_from(old @survey, project)
+  claim if was_right { are_true(@runs, @matches, truth) }
 
   if sites.is_empty() { return }
 
@@ -83,7 +130,11 @@ fn Search.add_matches(edit self, project: Project, file: FileId, name: NameId, s
   @survey.read(project, file, name, sites, edit @reading)
   start = @matches.size
   for at in 0..@reading.group_of.size {
-    invariant @survey.adds_written_names(old @survey, project)
+    invariant @survey.carries_on_from(old @survey, project)
+    invariant (old @matches).is_prefix_of(@matches)
+    invariant if was_right {
+      every new in start..@matches.size { @matches[new].is_true(truth, file) }
+    }
 
     (site, meaning) = (sites[at], @reading.meaning(at))
     if not meaning.ends_at_target { continue }
@@ -102,11 +153,17 @@ fn Search.add_matches(edit self, project: Project, file: FileId, name: NameId, s
   }
 }
 
-fn Search.references(edit self, edit paths: Paths) -> List<Reference> {
+fn Search.references(edit self, edit paths: Paths, _truth: ProofOnly<Truth>) -> List<Reference> {
+  proved require are_true(@runs, @matches, _truth)
+  claim every reference in result { is_true_reference(reference, _truth, paths) }
+
   paths.sort(edit @runs, run => run.file)
   var references = List<Reference>(), in_file = List<Match>()
   references.reserve_exact(@matches.size)
   for at, run in @runs {
+    invariant every reference in references { is_true_reference(reference, _truth, paths) }
+    invariant every found in in_file { at < @runs.size and found.is_true(_truth, @runs[at].file) }
+
     paths.prefetch_ahead(@runs, at, later => later.file)
     if @runs.get(at + 8) is some(later) { @matches.prefetch(later.start) }
     in_file.extend(@matches[run.start..run.end])
@@ -116,6 +173,8 @@ fn Search.references(edit self, edit paths: Paths) -> List<Reference> {
       found => (found.span.start, found.span.end, found.is_import, found.is_ambiguous)
     )
     for Match { span, is_import, is_ambiguous } in in_file {
+      invariant every reference in references { is_true_reference(reference, _truth, paths) }
+
       location = Location { path: paths.path(run.file), span }
       references.push(Reference { location, is_import, is_ambiguous })
     }

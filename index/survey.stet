@@ -95,7 +95,16 @@ pub type Survey<V: View> {
 // says just what's true.
 pub spec fn Survey.is_right(self, project: Project) -> Bool { @is_right_before(project, @settled) }
 
-pub fn Survey.new(take view: V, target: BindingId) -> Survey<V> { Survey { view, target } }
+pub fn Survey.new(take view: V, target: BindingId) -> Survey<V> {
+  claim result.target == target
+  claim every project: Project {
+    if (old view).new_spelling() is none and is_declaration(project, target) {
+      result.is_right(project)
+    }
+  }
+
+  Survey { view, target }
+}
 
 pub fn Survey.name_id(edit self, project: Project, text: [u8]) -> NameId {
   claim u32(result) < @texts().size, @only_adds_to(old self, project)
@@ -118,6 +127,8 @@ pub fn Survey.name_id(edit self, project: Project, text: [u8]) -> NameId {
 }
 
 pub inline fn Survey.word(self, name: NameId) -> Word {
+  claim @text_of(name) is some(text) and text == result.text
+
   Word { text: @names[u32(name)].text, hash: @names[u32(name)].hash }
 }
 
