@@ -1,5 +1,5 @@
 import random
-import ../tests/workspace { parse }
+import ../tests/workspace { Workspace, parse }
 import ./paths { Paths }
 import ./words { Hasher }
 
@@ -52,5 +52,24 @@ test "a lookup finds just the files that supply a name, whatever was asked befor
       expected = suppliers_by_search(project, start, name)
       expect Set.of(found) == expected and found.size == expected.size
     }
+  }
+}
+
+// With many unrelated paths, a walk keeps its files in a list and not as bits.
+test "a lookup keeps up as its rivals go from few to many and back" {
+  unrelated = List.filled_by(each(0, 400), at => "from unrelated{at} *").join(" ")
+  var project = Workspace([
+    ("unrelated", unrelated),
+    ("main", "from hub * x"),
+    ("hub", "pub from near * pub from also_near *"),
+    ("near", "pub def x"),
+  ])
+
+  for step in 0..2 * few_rivals {
+    project.write("far{step % few_rivals}", if step < few_rivals { "pub def x" } else { "" })
+    expect project.jump("main:x") == "near:x"
+    project.write("also_near", "pub def x")
+    expect project.jump("main:x") == "also_near:x or near:x"
+    expect project.index.remove_file("also_near")
   }
 }

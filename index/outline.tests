@@ -29,7 +29,7 @@ test "a name is free if one of its uses is outside all its bindings" {
 }
 
 test "an export is found among few or many" {
-  (hasher, count) = (each(Hasher(), Hasher.colliding()), each(3, 200))
+  (hasher, count) = (each(Hasher(), Hasher.colliding()), each(3, few_exports, few_exports + 1, 200))
   source = List.filled_by(count, at => "pub def x{at}").join(" ") + ` def no { pub def inner }`
   outline = outline_of(source, hasher)
   for at in 0..count { expect outline.exports(hasher.word("x{at}")) }

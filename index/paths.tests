@@ -19,6 +19,14 @@ test "typing a long path takes one entry, and not one for each letter" {
   expect paths.entries.size == 1
 }
 
+test "files are sorted alike by their text and by their ranks" {
+  hasher = Hasher()
+  var paths = Paths()
+  var held = List.filled_by(few_items - each(0, 1), at => paths.hold(hasher.word("{1000 - at}")))
+  paths.sort(edit held, file => file)
+  expect held.is_sorted_by(file => paths.path(file).value[..])
+}
+
 test "files are sorted by path, however paths have come and gone" (seed: u64) {
   hasher = Hasher()
   var rng = random.new(seed), paths = Paths(), held = List<FileId>()

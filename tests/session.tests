@@ -10,7 +10,13 @@ import ./workspace { parse }
 pub const paths: List<Text> = ["a", "b", "c", "d"]
 pub const names: List<Text> = ["x", "y", "z"]
 
-pub data Session { index: Index, model: Model, rng: random.Rng, overlaps_spans: Bool = false }
+pub data Session {
+  index: Index,
+  model: Model,
+  rng: random.Rng,
+  overlaps_spans: Bool = false,
+  all_paths: List<Text> = paths,
+}
 
 // One session in four has a cache so small that it keeps filling up.
 pub fn Session.new(seed: u64) -> Session {
@@ -20,7 +26,7 @@ pub fn Session.new(seed: u64) -> Session {
 
 // Adds, replaces or removes one file.
 pub fn Session.change(edit self) {
-  path = @pick(paths)
+  path = @pick(@all_paths)
   if @rng.below(6) == 0 {
     was_there = @model.files.swap_remove(path) is not none
     expect @index.remove_file(path) == was_there
@@ -55,7 +61,7 @@ fn Session.source(edit self) -> Text {
   for _ in 0..@rng.below(16) {
     prefix = if @rng.below(3) == 0 { "" } else { "pub " }
     name = @pick(names)
-    path = @pick(paths)
+    path = @pick(@all_paths)
     item: Text = match @rng.below(14) {
       0 | 1 => "{prefix}def {name}"
       2 => "{prefix}from {path} {name}"

@@ -24,3 +24,9 @@ test "a file that isn't in the index is refused" {
   var project = Workspace([("a", "from b *")])
   expect project.unused("b") fails :unknown_file
 }
+
+test "nested wildcards of one file are each judged by the uses that get to them" {
+  expect unused_in(`from a *#1 { from b *#2 { from b *#3 y nowhere } }`) == "main:*#2 main:*#3"
+  expect unused_in(`from a *#1 { from b *#2 { from b *#3 y x } }`) == "main:*#2"
+  expect unused_in(`{ from b *#1 { from b *#2 from b *#3 x } }`) == "main:*#1"
+}
