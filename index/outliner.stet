@@ -505,9 +505,15 @@ fn Outliner.pack(edit self, edit outline: Outline) {
   prove outline.parents.holds(outline.block, @parents)
   prove outline.use_ends.holds(outline.block, @use_ends)
   prove outline.declaration_ends.holds(outline.block, @declaration_ends)
+
+  // The columns that were in order still are.
   proof {
-    packs_in_order(outline.use_ends, outline.block, @use_ends)
-    packs_in_order(outline.declaration_ends, outline.block, @declaration_ends)
+    (block, imports) = (outline.block, outline.first_wildcard - outline.first_imported)
+    links = outline.site_count - outline.first_imported
+    packs_in_order(outline.use_ends, block, @use_ends, 0, outline.scope_count)
+    packs_in_order(outline.declaration_ends, block, @declaration_ends, 0, outline.scope_count)
+    packs_in_order(outline.link_scopes, block, @link_scopes, 0, imports)
+    packs_in_order(outline.link_scopes, block, @link_scopes, imports, links)
   }
 
   prove outline.site_names.holds(outline.block, @names.site_names)

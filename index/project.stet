@@ -225,9 +225,22 @@ pub fn Project.resolution(self, paths: Paths, declarations: [BindingId]) -> Reso
   match declarations {
     [] => :unresolved
     [only] => :found(@location(paths, only))
-    else =>
-      :ambiguous(declarations.map(id => @location(paths, id)).sorted_by(found => found.order()))
+    else => :ambiguous(@locations(paths, declarations).sorted_by(found => found.order()))
   }
+}
+
+fn Project.locations(self, paths: Paths, ids: [BindingId]) -> List<Location> {
+  claim result.size == ids.size and every at, id in ids { @locates(paths, id, result[at]) }
+
+  var locations = List<Location>()
+  for _done, id in ids {
+    invariant locations.size == _done
+      and every at in 0.._done { @locates(paths, ids[at], locations[at]) }
+
+    locations.push(@location(paths, id))
+  }
+
+  locations
 }
 
 // Visits each file with its sites that have the name. A pass over thousands of files would spend

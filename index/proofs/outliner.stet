@@ -143,9 +143,9 @@ spec fn Outliner.has_packed(self, outline: Outline) -> Bool {
     }
 }
 
-proof fn packs_in_order(column: Column, block: [u8], numbers: [u32]) {
-  require column.holds(block, numbers), is_in_order(numbers, 0, numbers.size)
-  claim column.is_in_order(block, 0, numbers.size)
+proof fn packs_in_order(column: Column, block: [u8], numbers: [u32], start: Int, end: Int) {
+  require column.holds(block, numbers), is_in_order(numbers, start, end)
+  claim column.is_in_order(block, start, end)
 }
 
 proof fn spelling_reads_back(outline: Outline, bounds: [u32], text: [u8], number: u32, name: [u8]) {
