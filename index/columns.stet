@@ -59,12 +59,6 @@ pub proof fn still_holds(column: Column, numbers: [u32], block: [u8], longer: [u
 
   about column.holds(block, numbers), keeps_columns(block, longer)
   claim column.holds(longer, numbers)
-
-  prove every at in 0..numbers.size { column.number(longer, at) == column.number(block, at) } by {
-    cases column.width()
-    unfold column.number(longer, at)
-    unfold column.number(block, at)
-  }
 }
 
 pub proof fn still_holds_bytes(column: Column, bytes: [u8], block: [u8], longer: [u8]) {
@@ -114,11 +108,7 @@ pub simd fn Packer.add(edit self, numbers: [u32]) -> Column {
   column = @make_room(numbers.size, width)
   edit bytes = @buffer[column.start()..@size]
   match width {
-    1 => for at, number in numbers {
-      invariant every done in 0..at { bytes[done] == numbers[done] }
-
-      bytes[at] = u8.wrap(number)
-    }
+    1 => for at, number in numbers { bytes[at] = u8.wrap(number) }
     2 => for at, number in numbers {
       invariant 2 * at <= bytes.size
         and every done in 0..at { bytes.load_le16(2 * done) == numbers[done] }
@@ -132,11 +122,6 @@ pub simd fn Packer.add(edit self, numbers: [u32]) -> Column {
       bytes.store_le32(4 * at, number)
     }
     else => {}
-  }
-
-  prove every at, number in numbers { column.number(@packed(), at) == number } by {
-    cases width
-    unfold column.number(@packed(), at)
   }
 
   column
@@ -201,20 +186,11 @@ pub simd fn Column.find_all(
   spread = min(high, largest) - low
   var next = 0
   while next < end and @width() > 0 and @start() + (next + 32) * @width() <= block.size {
-    invariant next >= 0 and @has_found(block, min(next, Int(end)), low, high, found)
-
     bytes = block[@start() + next * @width()..]
     hits = match @width() {
       1 => hits_in_bytes(bytes[..32], u8(low), u8(spread))
       2 => hits_in_pairs(bytes[..64], u16(low), u16(spread))
       else => hits_in_quads(bytes[..128], low, spread)
-    }
-
-    prove every k in 0..32 {
-      has_bit(u64(hits), k) == (low <= @number(block, next + k) <= high)
-    } by {
-      cases @width()
-      unfold @number(block, next + k)
     }
 
     add_hits(hits, next, end, edit found)

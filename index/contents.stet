@@ -58,23 +58,12 @@ pub spec fn Outline.is_in_scope_order(self, sites: [Site]) -> Bool {
 pub proof fn scopes_rise(outline: Outline, earlier: Site, later: Site) {
   require earlier <= later < outline.site_count, outline.kind(earlier) == outline.kind(later)
   claim outline.home_scope(earlier) <= outline.home_scope(later)
-
-  unfold outline.home_scope(earlier)
-  unfold outline.home_scope(later)
 }
 
 pub proof fn sites_are_in_scope_order(outline: Outline, sites: [Site], kind: SiteKind) {
   require is_rising(sites),
     every site in sites { site < outline.site_count and outline.kind(site) == kind }
   claim outline.is_in_scope_order(sites)
-
-  prove every later in 0..sites.size {
-    every earlier in 0..later {
-      outline.home_scope(sites[earlier]) <= outline.home_scope(sites[later])
-    }
-  } by {
-    scopes_rise(outline, sites[earlier], sites[later])
-  }
 }
 
 spec fn first_ending_after(ends: Column, block: [u8], scope_count: u32, at: Int) -> Int {

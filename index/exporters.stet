@@ -119,7 +119,6 @@ pub fn Exporters.update(edit self, file: FileId, before: Outline, after: Outline
 
   (start, before_end, after_end) = changed_part(before, after)
   spec (was, now) = (before.exported_hashes(), after.exported_hashes())
-  prove was[..start] == now[..start] and was[before_end..] == now[after_end..]
   prove every hash: u32 {
     was.count_of(hash) - was[start..before_end].count_of(hash)
       == now.count_of(hash) - now[start..after_end].count_of(hash)
@@ -131,7 +130,6 @@ pub fn Exporters.update(edit self, file: FileId, before: Outline, after: Outline
 
     prove was[start..at + 1] == was[start..at] + [was[at]]
     prove was == was[..start] + was[start..at + 1] + was[at + 1..]
-    prove was.count_of(was[at]) > was[start..at].count_of(was[at])
     @remove(file, before.export_hash(at))
   }
 
@@ -182,7 +180,6 @@ inline fn changed_part(before: Outline, after: Outline) -> (u32, u32, u32) {
 
   var start: u32 = 0, before_end = before.export_count, after_end = after.export_count
   while start < min(before_end, after_end) and is_same(before, start, after, start) {
-    invariant start <= min(before_end, after_end)
     invariant every at in 0..start { before.export_at(at).is_like(after.export_at(at)) }
 
     start += 1

@@ -43,7 +43,6 @@ pub proof fn the_nearest_declaration_wins(query: Query, scope: u32, site: Site) 
     gets_no_further(query, [declaration])
   }
 
-  prove scope_gives(query.project, query.file, scope, query.site, declaration)
   that_scope_decides(query, scope, declaration)
 }
 
@@ -68,7 +67,6 @@ pub proof fn competing_wildcards_are_ambiguous(
 
   claim query.means(one.1) and query.means(other.1) and query.is_ambiguous()
 
-  prove scope_gives(project, query.file, scope, query.site, one.1)
   prove scope_gives(project, query.file, scope, query.site, other.1)
   that_scope_decides(query, scope, one.1)
 }
@@ -82,5 +80,4 @@ pub proof fn the_filter_skips_no_file(query: Query, id: BindingId) {
   claim project.mentions.has(query.file, project.word_at(query.file, query.site).hash)
 
   if not project.contents(query.file).may_lead_outside(query.site) { stays_in_its_file(query) }
-  unfold project.word_at(query.file, query.site)
 }

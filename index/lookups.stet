@@ -226,11 +226,7 @@ fn those_exporting(project: Project, files: [FileId], name: Word) -> List<FileId
   }
 
   var found = List<FileId>()
-  for _done, file in files {
-    invariant every other: FileId {
-      found.has(other) == (files[.._done].has(other) and project.contents(other).has_export(name))
-    }
-
+  for file in files {
     if project.outline(file).exports(name) { found.push(file) }
   }
 
@@ -263,7 +259,6 @@ fn Lookups.current_walk(edit self, graph: ReExports, hub: FileId) -> u32? {
       return none
     }
 
-    prove walk.files.is_unchanged(graph, walk.checked_at)
     walk.checked_at = graph.revision
   }
 
@@ -280,8 +275,6 @@ fn Lookups.new_walk(edit self, graph: ReExports, start: FileId) -> u32 {
   var sweep = Sweep(graph, start, proof_only([]))
   while sweep.next_hub() is some(hub) {
     decreases sweep.turns_left()
-    invariant identical(@project, old @project)
-    invariant identical(sweep.graph, graph), sweep.stops == [], sweep.start == start
 
     if @current_walk(graph, hub) is some(known) and @walks[known].files.has(start) {
       proof circle_leads_alike(graph, start, hub)
@@ -337,14 +330,7 @@ inline fn point_to(edit walk_from: [u32], starts: [FileId], at: u32) {
       == if starts.has(start) { at } else { (old walk_from).get(u32(start)) }
   }
 
-  for _done, start in starts {
-    invariant every file: FileId {
-      walk_from.get(u32(file))
-        == if starts[.._done].has(file) { at } else { (old walk_from).get(u32(file)) }
-    }
-
-    walk_from[u32(start)] = at
-  }
+  for start in starts { walk_from[u32(start)] = at }
 }
 
 // Along a chain of thousands of re-exports, each has a long walk of its own, and keeping them all

@@ -78,8 +78,6 @@ pub simd fn Mentions.files(self, hash: u32) -> List<FileId> {
   (lane, bits) = (@lanes[hash % lane_count][..], bits_of(hash))
   var files = List<FileId>()
   for first in 0..lane.size by 32 {
-    invariant has_found(files, lane, bits, first)
-
     words = lane[first..][..32]
     var hits = u64(bitmask_x32(k => words[k] & bits == bits))
     spec var done = 0

@@ -168,7 +168,6 @@ simd fn number_sites(
 
   var count: Size = 0
   for site, spelling in spellings {
-    invariant count <= site
     invariant every done in 0..site {
       numbers[done] < count and spellings.get(first_sites[numbers[done]]) == spellings[done]
     }
@@ -239,7 +238,6 @@ simd fn list_names(
       text[..end],
     )
 
-    spec earlier = text[..end]
     spelling = spellings[site]
     size = spelling.size()
     if size <= max_whole_size {
@@ -251,8 +249,6 @@ simd fn list_names(
       end += name.size
     }
 
-    prove earlier.is_prefix_of(text[..end])
-    prove spelling.spells(text[earlier.size..end], long_names.keys())
     hashes[number] = spelling.hash()
     bounds[number + 1] = u32(end)
   }

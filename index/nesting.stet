@@ -53,6 +53,8 @@ pub fn Nesting.arrange(edit self, parents: [u32]) {
       plan.sizes == sizes,
       plan.starts.size == scope,
       plan.next.size == scope
+
+    // Two scopes' stretches of the order are apart, unless one scope encloses the other.
     invariant plan.is_sound()
     invariant every done in 0..scope {
       next[done] == plan.next[done]
@@ -71,7 +73,6 @@ pub fn Nesting.arrange(edit self, parents: [u32]) {
   }
 
   proof finished_plan(plan)
-  prove every position, scope in @order { plan.starts.get(scope) == position }
 }
 
 // Adds to each scope's 1 the number of scopes inside it.
@@ -80,18 +81,9 @@ inline fn count_scopes(parents: [u32], edit sizes: [u32]) {
   proved require every size in sizes { size == 1 }
   claim are_sizes(parents, sizes, 1) and sizes[0] == parents.size
 
-  prove sizes.sum() == parents.size
   for scope in reverse 1..parents.size {
     invariant are_sizes(parents, sizes, scope), sizes[..scope].sum() == parents.size
 
-    spec before = sizes
     sizes[parents[scope]] += sizes[scope]
-    prove every outer in 0..parents.size {
-      room_for(parents, sizes, outer, scope + 1) == room_for(parents, before, outer, scope + 1)
-    } by {
-      same_room(parents, sizes, before, outer, scope + 1)
-    }
-
-    prove sizes[..scope] == before[..scope].with_item_at(parents[scope], sizes[parents[scope]])
   }
 }

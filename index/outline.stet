@@ -148,8 +148,6 @@ inline fn Outline.links_in(self, first: Site, limit: Site, scope: u32) -> (Site,
   claim every site in first..limit {
     (site < result.0) == (@home_scope(site) < scope)
       and (site < result.1) == (@home_scope(site) <= scope)
-  } by {
-    unfold @home_scope(site)
   }
 
   if not @has_inner_links() {
@@ -348,8 +346,6 @@ pub inline fn Outline.next_export(self, name: Word, first: u32) -> u32? {
 
   is_sorted = @export_count > few_exports
   for at in first..@export_count {
-    invariant every passed in first..at { not @export_at(passed).is_named(name) }
-
     hash = @export_hash(at)
     if hash == name.hash {
       if @export_name(at) == name.text { return at }
@@ -412,10 +408,6 @@ pub inline fn Outline.add_exports<T: Plain + Equal>(
     found.push(item_of(site))
     next = @next_export(name, at + 1)
     prove @exports_among(next else @export_count, name, site)
-    prove every other: Site {
-      @exports_among(next else @export_count, name, other)
-        == (other == site or @exports_among(at, name, other))
-    }
   }
 }
 

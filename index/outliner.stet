@@ -76,7 +76,6 @@ fn Outliner.count_sites(edit self, scopes: [Scope]) -> Outline {
     invariant uses == scopes[..at].sum(done => done.uses.size)
     invariant declarations == scopes[..at].sum(done => done.declarations.size)
     invariant imports == scopes[..at].sum(done => done.imports.size)
-    invariant wildcards == scopes[..at].sum(done => done.wildcards.size)
 
     uses += scope.uses.size
     declarations += scope.declarations.size
@@ -242,21 +241,15 @@ fn Outliner.find_uses_from_top(edit self, counts: Outline) {
     // Before its `hidden_until` in the order of the scopes, a name is bound by an inner one.
     if scope > 0 {
       exit = @nesting.exits[scope]
-      for _at, name in declared[@declaration_ends[scope - 1]..@declaration_ends[scope]] {
+      for name in declared[@declaration_ends[scope - 1]..@declaration_ends[scope]] {
         invariant hides_rightly(@hidden_until, @nesting.order, around, position)
 
-        proof is_declared_in(around, scope, @declaration_ends[scope - 1] + _at)
         @hidden_until[name] = max(@hidden_until[name], exit)
       }
     }
 
     first_use = if scope > 0 { @use_ends[scope - 1] } else { 0 }
-    spec marked = @is_used_from_top
     for _at, name in names[first_use..@use_ends[scope]] {
-      invariant every other, was_marked in marked {
-        if was_marked { @is_used_from_top.get(other) == true }
-      }
-
       invariant every use in Int(first_use)..first_use + _at {
         @is_used_from_top.get(names[use]) == true or around.is_around(scope, names[use])
       }
@@ -289,8 +282,6 @@ fn Outliner.add_links(edit self, counts: Outline, scopes: [Scope], edit paths: P
   for scope, given in scopes {
     invariant import_at == scopes[..scope].sum(done => done.imports.size)
     invariant wildcard_at == imports + scopes[..scope].sum(done => done.wildcards.size)
-    invariant rises_to(@link_scopes, 0, import_at, scope)
-    invariant rises_to(@link_scopes, imports, wildcard_at, scope)
     invariant imports_of(scopes[..scope]).size == import_at
     invariant has_alias_bits(@link_flags, imports_of(scopes[..scope]))
 
@@ -302,7 +293,6 @@ fn Outliner.add_links(edit self, counts: Outline, scopes: [Scope], edit paths: P
     for _done, named in given.imports {
       invariant import_at == first_import + _done
       invariant rises_to(@link_scopes, 0, import_at, scope)
-      invariant rises_to(@link_scopes, imports, wildcard_at, scope)
       invariant has_alias_bits(@link_flags, imports_of(scopes[..scope]) + given.imports[.._done])
 
       name = @names.site_names[counts.first_imported + import_at]
@@ -320,9 +310,7 @@ fn Outliner.add_links(edit self, counts: Outline, scopes: [Scope], edit paths: P
     for hash in @numbers { paths.prefetch(hash) }
     for at, wildcard in given.wildcards {
       invariant wildcard_at == first_wildcard + at
-      invariant rises_to(@link_scopes, 0, import_at, scope)
       invariant rises_to(@link_scopes, imports, wildcard_at, scope)
-      invariant has_alias_bits(@link_flags, imports_of(scopes[..scope]) + given.imports)
 
       site = counts.first_imported + wildcard_at
       @starts[site] = wildcard.span.start
@@ -369,12 +357,7 @@ fn Outliner.list_free_names(edit self, counts: Outline) {
   names = @names.site_names[..]
   spec around = @declared(counts)
   proof top_encloses_all(@parents)
-  for _at, name in names[counts.first_declaration..counts.first_imported][..@declaration_ends[0]] {
-    invariant every other, was_marked in old @is_used_from_top {
-      not was_marked or @is_used_from_top.get(other) == true or around.is_everywhere(other)
-    }
-
-    proof is_declared_in(around, 0, _at)
+  for name in names[counts.first_declaration..counts.first_imported][..@declaration_ends[0]] {
     @is_used_from_top[name] = false
   }
 
@@ -392,7 +375,6 @@ fn Outliner.list_free_names(edit self, counts: Outline) {
   @free_names.grow_to(@is_used_from_top.size, 0)
   var count = 0
   for name, is_free in @is_used_from_top {
-    invariant 0 <= count <= name
     invariant every done in 0..name {
       if @is_used_from_top[done] {
         any at in 0..count { @free_names[at] == done }
@@ -501,10 +483,7 @@ fn Outliner.pack(edit self, edit outline: Outline) {
   outline.declaration_ends = @packer.add(@declaration_ends)
   outline.block = @packer.finish()
   prove outline.export_hashes.holds(outline.block, export_hashes)
-  prove outline.link_scopes.holds(outline.block, @link_scopes)
   prove outline.parents.holds(outline.block, @parents)
-  prove outline.use_ends.holds(outline.block, @use_ends)
-  prove outline.declaration_ends.holds(outline.block, @declaration_ends)
 
   // The columns that were in order still are.
   proof {

@@ -315,12 +315,6 @@ fn re_exported_files(outline: Outline) -> List<FileId> {
 
   var files = List<FileId>()
   for site in outline.first_wildcard..outline.site_count {
-    invariant every target: FileId {
-      files.has(target) == any done in outline.first_wildcard..site {
-        outline.is_exported_link(done) and outline.link_target(done) == target
-      }
-    }
-
     if outline.is_re_export(site) { files.push(outline.linked_file(site)) }
   }
 

@@ -117,7 +117,6 @@ pub fn ReExports.reach(self, start: FileId, stops: Set<FileId>) -> BitSet {
   var sweep = Sweep(self, start, proof_only(stops.keys()))
   while sweep.next_hub() is some(hub) {
     decreases sweep.turns_left()
-    invariant identical(sweep.graph, self), sweep.stops == stops.keys(), sweep.start == start
 
     sweep.advance(self, is_stop: stops.has(hub))
   }
@@ -158,7 +157,6 @@ pub type Sweep {
 pub fn Sweep.new(graph: ReExports, start: FileId, stops: ProofOnly<List<FileId>>) -> Sweep {
   claim identical(result.graph, graph), result.start == start, result.stops == stops
 
-  proof leads_to_itself(graph, stops, start)
   var seen = BitSet()
   seen.add(u32(start))
   Sweep { seen, hubs: [start], graph: proof_only(graph), start: proof_only(start), stops }

@@ -108,11 +108,7 @@ inline fn split_by_kind(outline: Outline, sites: [Site]) -> (Int, Int, Int) {
     splits(sites, result.2, outline.first_imported)
 
   var first_source = 0, first_declaration = 0, first_imported = 0
-  for _done, site in sites {
-    invariant splits(sites[.._done], first_source, outline.first_source)
-    invariant splits(sites[.._done], first_declaration, outline.first_declaration)
-    invariant splits(sites[.._done], first_imported, outline.first_imported)
-
+  for site in sites {
     first_source += Int(site < outline.first_source)
     first_declaration += Int(site < outline.first_declaration)
     first_imported += Int(site < outline.first_imported)

@@ -161,7 +161,6 @@ fn Search.references(edit self, edit paths: Paths, _truth: ProofOnly<Truth>) -> 
   var references = List<Reference>(), in_file = List<Match>()
   references.reserve_exact(@matches.size)
   for at, run in @runs {
-    invariant every reference in references { is_true_reference(reference, _truth, paths) }
     invariant every found in in_file { at < @runs.size and found.is_true(_truth, @runs[at].file) }
 
     paths.prefetch_ahead(@runs, at, later => later.file)
@@ -173,8 +172,6 @@ fn Search.references(edit self, edit paths: Paths, _truth: ProofOnly<Truth>) -> 
       found => (found.span.start, found.span.end, found.is_import, found.is_ambiguous)
     )
     for Match { span, is_import, is_ambiguous } in in_file {
-      invariant every reference in references { is_true_reference(reference, _truth, paths) }
-
       location = Location { path: paths.path(run.file), span }
       references.push(Reference { location, is_import, is_ambiguous })
     }

@@ -134,10 +134,6 @@ pub inline fn Slots.find(self, hash: u32, is_wanted: fn(u32) -> Bool) -> Size? {
     at = after(@slots.size, at)
   }
 
-  prove every passed, slot in @slots {
-    slot == 0 or hash_in(slot) != hash or not is_wanted(@value(passed))
-  }
-
   none
 }
 
@@ -153,7 +149,6 @@ pub fn Slots.set_value(edit self, at: Size, value: u32) {
     @differs_by(old self, (hash, was), (hash, value))
   }
 
-  proof is_its_halves(@slots[at])
   @slots[at] = slot_of(hash_in(@slots[at]), value)
 }
 
@@ -181,7 +176,6 @@ pub inline fn Slots.find_or_insert(edit self, hash: u32, value: u32) -> Size? {
   var at = home(@slots.size, hash)
   spec (start, stop) = (at, backstop(@slots))
   while @slots[at] != 0 {
-    invariant at < @slots.size and not is_between(start, stop, at)
     invariant every passed, slot in @slots {
       if is_between(start, passed, at) { slot != 0 and hash_in(slot) != hash }
     }
@@ -191,7 +185,6 @@ pub inline fn Slots.find_or_insert(edit self, hash: u32, value: u32) -> Size? {
   }
 
   prove every slot in @slots { slot == 0 or hash_in(slot) != hash }
-  prove every other: u32 { @copies(hash, other) == 0 }
   @slots[at] = slot_of(hash, value)
   @count += 1
   none
@@ -202,11 +195,7 @@ pub inline fn Slots.find_or_insert(edit self, hash: u32, value: u32) -> Size? {
 pub inline fn Slots.reserve(edit self, more: Size) {
   claim @differs_by(old self, none, none) and 4 * (@count + more) <= 3 * @slots.size
 
-  while 4 * (@count + more) > 3 * @slots.size {
-    invariant @differs_by(old self, none, none)
-
-    @grow()
-  }
+  while 4 * (@count + more) > 3 * @slots.size { @grow() }
 }
 
 fn Slots.grow(edit self) {
@@ -216,23 +205,18 @@ fn Slots.grow(edit self) {
 
   // Which slots are empty can't be predicted, so they're dropped without a branch.
   for at in 0..before.size {
-    invariant 0 <= kept <= at, before.size == old @slots.size
-    invariant every later in at..before.size { before[later] == (old @slots)[later] }
     invariant before[..kept] == (old @slots)[..at].filter(slot => slot != 0)
 
     before[kept] = before[at]
     kept += Int(before[at] != 0)
   }
 
-  prove kept == @count
   prove every slot: u64 {
     slot == 0 or before[..kept].count_of(slot) == (old @slots).count_of(slot)
   }
 
-  prove every slot in before[..kept] { u32.wrap(slot) > 0 }
   for at, slot in before[..kept] {
     invariant @slots.size == 2 * before.size, filled_count(@slots) == at, has_no_gaps(@slots)
-    invariant every other in @slots { other == 0 or u32.wrap(other) > 0 }
     invariant every other: u64 {
       other == 0 or @slots.count_of(other) == before[..at].count_of(other)
     }
@@ -249,15 +233,7 @@ inline fn place(edit slots: [u64], slot: u64) {
   }
 
   var at = home(slots.size, hash_in(slot))
-  spec (start, stop) = (at, backstop(slots))
-  while slots[at] != 0 {
-    invariant at < slots.size and not is_between(start, stop, at)
-    invariant every passed in 0..slots.size {
-      if is_between(start, passed, at) { slots[passed] != 0 }
-    }
-
-    at = after(slots.size, at)
-  }
+  while slots[at] != 0 { at = after(slots.size, at) }
 
   slots[at] = slot
 }
@@ -275,8 +251,6 @@ pub fn Slots.remove(edit self, at: Size) {
     // The gap isn't emptied until the end, so it holds a spare copy of some entry.
     invariant @slots.size == size, gap < size, next < size, gap != next
     invariant @slots[gap] != 0, @slots[stop] == 0, not is_between(gap, stop, next)
-    invariant filled_count(@slots) == @count, has_no_gaps(@slots)
-    invariant every slot in @slots { slot == 0 or u32.wrap(slot) > 0 }
     invariant every slot: u64 {
       @slots.count_of(slot) - Int(slot == @slots[gap])
         == (old @slots).count_of(slot) - Int(slot == (old @slots)[at])
@@ -296,6 +270,7 @@ pub fn Slots.remove(edit self, at: Size) {
     next = after(size, next)
   }
 
+  // No search has to pass the gap any more.
   prove every other, slot in @slots {
     slot == 0 or not is_between(home(size, hash_in(slot)), gap, other)
   }

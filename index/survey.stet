@@ -137,12 +137,7 @@ fn Name.new(word: Word, take exporters: Set<FileId>) -> Name {
   claim every file in old exporters { result.may_come_from(file) }
 
   var exporter_bits: u64 = 0
-  for file in exporters {
-    invariant every done in exporters { _rest.has(done) or has_bit(exporter_bits, u32(done) % 64) }
-
-    proof set_bit_if(exporter_bits, u32(file) % 64, true)
-    exporter_bits |= u64(1) << (u32(file) % 64)
-  }
+  for file in exporters { exporter_bits |= u64(1) << (u32(file) % 64) }
 
   Name { text: copy word.text, hash: word.hash, exporters, exporter_bits }
 }
@@ -289,9 +284,7 @@ inline fn by_end(all: [(OfferId, Lead)], first: Size, end: Size) -> List<List<(O
   claim is_by_end(result, all, first)
 
   var incoming = List.filled(end - first, List<(OfferId, Lead)>())
-  for _done, pair in all {
-    invariant is_by_end(incoming, all[.._done], first)
-
+  for pair in all {
     if pair.1.next() is some(next) and next >= first { incoming[next - first].push(pair) }
   }
 
@@ -375,9 +368,6 @@ fn Survey.add_leads(
   }
 
   spec (ask, outline) = (@names[u32(name)].asked_of(file), project.contents(file))
-  prove if @has_right_names(project) {
-    every site: Site { sites.has(site) == outline.exports_site(ask.name(), site) }
-  }
 
   proof if @has_right_names(project) { exports_are_bindings(project, file, ask.name(), sites) }
   if not sites.is_empty() {

@@ -32,7 +32,7 @@ pub spec fn Key.byte_at(self, at: Int) -> u8 {
 
 proof fn loads_its_bytes(word: [u8], start: Int) {
   require 0 <= start and start + 8 <= word.size
-  claim every k in 0..8 { byte_of(word.load_le64(start), k) == word[start + k] } by { cases k }
+  claim every k in 0..8 { byte_of(word.load_le64(start), k) == word[start + k] }
 }
 
 // Each way to read is tried, and is given zeros if the word's size doesn't suit it.

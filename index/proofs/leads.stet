@@ -213,7 +213,6 @@ proof fn are_still_its_leads(
   unfold are_leads_of(leads, truth, asks, ask)
   prove every lead in leads { same.has(lead) and lead.serves(truth, more, ask) }
   prove every lead in same { leads.has(lead) and lead.serves(truth, more, ask) }
-  unfold are_leads_of(same, truth, more, ask)
 }
 
 proof fn lists_more_leads(
@@ -232,9 +231,6 @@ proof fn lists_more_leads(
 
   claim lists_leads(longer, truth, more, first, offer + 1)
 
-  prove every at, lead in leads { longer[all.size + at] == (offer, lead) }
-  prove every at, pair in all { longer[at] == pair }
-  are_still_its_leads(leads, leads_from(longer, offer), truth, more, more, more[offer])
   prove every earlier in first..Int(offer) {
     are_leads_of(leads_from(longer, earlier), truth, more, more[earlier])
   } by {
@@ -323,8 +319,6 @@ proof fn lack_goes_one_step(web: Web, all: [(OfferId, Lead)], first: Int, ask: A
       }
     } by {
       id = BindingId { file: ask.file, site }
-      export_is_a_binding(truth.project, id, ask.name())
-      prove not truth.of_binding(id, fact)
       if truth.is_import(id) {
         truth_of_import(truth, id, fact)
       } else {
@@ -338,8 +332,6 @@ proof fn lack_goes_one_step(web: Web, all: [(OfferId, Lead)], first: Int, ask: A
   prove every offer in 0..web.asks.size {
     if web.asks[offer] == ask and not web.says(offer, fact) { web.first_steps_lack(ask, fact) }
   } by {
-    prove offer >= first
-    prove every lead in leads_from(all, offer) { not lead.says(web, fact) }
     leads_lack(web, leads_from(all, offer), ask, fact)
   }
 }
@@ -349,16 +341,8 @@ proof fn leads_lack(web: Web, leads: [Lead], ask: Ask, fact: Fact) {
     every lead in leads { not lead.says(web, fact) }
   claim web.first_steps_lack(ask, fact)
 
-  unfold are_leads_of(leads, web.truth, web.asks, ask)
   prove every id: BindingId {
     if has_binding(leads, id) { web.binding_lacks(id, fact) }
-  }
-
-  prove every file: FileId {
-    if has_ask(leads, web.asks, Ask { ..ask, file })
-        or not web.truth.of_ask(Ask { ..ask, file }, :offered) {
-      web.lacks(Ask { ..ask, file }, fact)
-    }
   }
 }
 
@@ -375,9 +359,6 @@ proof fn lack_goes_through_wildcards(
 
   claim every id: BindingId {
     if offers(project, ask.file, ask.name(), id) { web.binding_lacks(id, fact) }
-  } by {
-    unfold offers(project, ask.file, ask.name(), id)
-    prove web.first_steps_lack(Ask { ..ask, file: id.file }, fact)
   }
 
   prove every file: FileId {
@@ -414,19 +395,14 @@ proof fn what_it_lacks_is_false(
       }
     }
   } by {
-    unfold goes_on_to(project, :declarations, via, id)
     lack_goes_through_wildcards(web, all, first, truth.ask_of(via), fact)
   }
 
   prove every id: BindingId {
     if offers(project, ask.file, ask.name(), id) { not truth.of_binding(id, fact) }
   } by {
-    prove every named: BindingId { names(project, id.file, id.site, named) == (named == id) }
     gets_only_inside(truth.query(id.file, id.site), end => web.binding_lacks(end, fact))
-    unfold truth.of_jump(id.file, id.site, fact)
   }
-
-  unfold truth.of_ask(ask, fact)
 }
 
 proof fn spreading_misses_nothing(web: Web, all: [(OfferId, Lead)], first: Int) {
@@ -455,7 +431,6 @@ proof fn lead_says_what_is_true(
 
   prove leads_from(all, pair.0).has(pair.1)
 
-  unfold are_leads_of(leads_from(all, pair.0), web.truth, web.asks, web.asks[pair.0])
   lead_is_right(web, first, pair.1)
 }
 
@@ -516,8 +491,6 @@ proof fn own_leads_suffice(leads: [Lead], truth: Truth, asks: [Ask], ask: Ask, s
   } by {
     truth_of_ask(truth, ask, fact)
   }
-
-  unfold are_leads_of(leads, truth, asks, ask)
 }
 
 proof fn onward_leads_suffice(leads: [Lead], truth: Truth, asks: [Ask], ask: Ask) {
@@ -532,6 +505,4 @@ proof fn onward_leads_suffice(leads: [Lead], truth: Truth, asks: [Ask], ask: Ask
   } by {
     truth_of_ask(truth, ask, fact)
   }
-
-  unfold are_leads_of(leads, truth, asks, ask)
 }

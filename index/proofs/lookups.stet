@@ -66,9 +66,7 @@ proof fn walk_survives_edit(walk: Walk, before: Project, after: Project) {
   require walk.is_sound(before), after.follows(before)
   claim walk.is_sound(after)
 
-  unfold walk.is_sound(before)
   if walk.files.is_unchanged(after.re_exports, walk.checked_at) {
-    prove walk.files.is_unchanged(before.re_exports, walk.checked_at)
     prove every start in walk.starts { walk.files.is_reach_of(after.re_exports, start) } by {
       leads_alike(before.re_exports, [], after.re_exports, [], start)
     }
@@ -77,8 +75,6 @@ proof fn walk_survives_edit(walk: Walk, before: Project, after: Project) {
       answer_survives_edit(answer, before, after, start, hash)
     }
   }
-
-  unfold walk.is_sound(after)
 }
 
 proof fn answer_survives_edit(
@@ -98,13 +94,9 @@ proof fn answer_survives_edit(
 
   claim answer.is_sound(after, start, hash)
 
-  unfold answer.is_sound(before, start, hash)
-  unfold answer.is_sound(after, start, hash)
   if after.exporters.stamp(hash) == answer.rivals_changed_at {
     name = Word { text: answer.name, hash }
     (were, are) = (before.files_exporting(name), after.files_exporting(name))
-    prove after.exporters.is_as_of(name.hash, before.exporters.revision)
-    prove every file: FileId { were.has(file) == are.has(file) }
     stops_only_hide(before.re_exports, were, start)
     leads_alike(before.re_exports, were, after.re_exports, are, start)
   }

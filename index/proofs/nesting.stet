@@ -27,14 +27,6 @@ spec fn are_sizes(parents: [u32], sizes: [u32], first: Int) -> Bool {
     and every scope, size in sizes { size == 1 + room_for(parents, sizes, scope, first) }
 }
 
-proof fn same_room(parents: [u32], a: [u32], b: [u32], outer: Int, first: Int) {
-  require first >= 0, a.size == b.size, every scope in first..a.size { a[scope] == b[scope] }
-  claim room_for(parents, a, outer, first) == room_for(parents, b, outer, first)
-  decreases max(parents.size - first, 0)
-
-  if first < parents.size { same_room(parents, a, b, outer, first + 1) }
-}
-
 // For each scope that's been placed, where its stretch starts, and where the free part of it does.
 spec data Plan { parents: List<u32>, sizes: List<u32>, starts: List<Int>, next: List<Int> }
 
@@ -85,42 +77,6 @@ proof fn placing_is_sound(plan: Plan) {
   claim plan.with_next_scope().is_sound()
   claim plan.next.get(plan.parents[plan.starts.size]) is some(position)
     and not plan.starts.has(position)
-
-  unfold plan.is_sound()
-  (scope, after) = (plan.starts.size, plan.with_next_scope())
-  parent = Int(plan.parents[scope])
-  prove every outer in 0..scope + 1 {
-    room_for(plan.parents, plan.sizes, outer, scope)
-      == room_for(plan.parents, plan.sizes, outer, scope + 1)
-        + if outer == parent { Int(plan.sizes[scope]) } else { 0 }
-  }
-
-  prove every first in 1..scope + 1 {
-    plan.sizes[scope] == 1 + room_for(plan.parents, plan.sizes, scope, first)
-  }
-
-  prove every other in 0..scope { after.end(other) == plan.end(other) }
-  prove after.end(scope) <= plan.end(parent)
-  prove every other in 0..scope {
-    other == parent
-      or if other < parent {
-        plan.are_nested_or_apart(other, parent)
-      } else {
-        plan.are_nested_or_apart(parent, other)
-      }
-  }
-
-  prove every earlier in 0..scope { after.are_nested_or_apart(earlier, scope) } by {
-    unfold encloses(plan.parents, earlier, scope) 2
-  }
-
-  prove every later in 0..scope {
-    every earlier in 0..later { after.are_nested_or_apart(earlier, later) }
-  } by {
-    prove plan.are_nested_or_apart(earlier, later)
-  }
-
-  unfold after.is_sound()
 }
 
 proof fn finished_plan(plan: Plan) {
@@ -134,6 +90,5 @@ proof fn finished_plan(plan: Plan) {
     }
   }
 
-  unfold plan.is_sound()
   pigeonhole_in_range(plan.starts, start => start, 0, plan.parents.size)
 }

@@ -82,13 +82,6 @@ spec fn Declared.is_everywhere(self, name: Int) -> Bool {
   every scope in 0..@parents.size { @is_around(scope, name) }
 }
 
-proof fn is_declared_in(declared: Declared, outer: Int, at: Int) {
-  require 0 <= at < declared.names.size, is_in(declared.ends, outer, at)
-  claim every scope in 0..declared.parents.size {
-    if encloses(declared.parents, outer, scope) { declared.is_around(scope, declared.names[at]) }
-  }
-}
-
 // Whether each use in the scope is marked, unless a declaration of its name encloses it.
 spec fn has_marked(
   marks: [Bool],
@@ -153,10 +146,6 @@ proof fn spelling_reads_back(outline: Outline, bounds: [u32], text: [u8], number
     outline.text.holds_bytes(outline.block, text)
   require is_listed(name, number, bounds, text)
   claim outline.spelling(number) == name
-
-  unfold outline.name_bounds.holds(outline.block, bounds)
-  unfold outline.text.holds_bytes(outline.block, text)
-  unfold outline.spelling(number)
 }
 
 proof fn home_is(ends: Column, block: [u8], numbers: [u32], count: u32, at: Int) {
@@ -168,8 +157,6 @@ proof fn home_is(ends: Column, block: [u8], numbers: [u32], count: u32, at: Int)
   claim if at < (numbers.get(count - 1) else 0) {
     is_in(numbers, first_ending_after(ends, block, count, at), at)
   }
-
-  unfold ends.holds(block, numbers)
 }
 
 // A use that no declaration encloses has a free name, or that of an import.
@@ -185,10 +172,7 @@ proof fn use_is_listed(outliner: Outliner, outline: Outline, use: Site) {
   declared = outliner.declared(outline)
   unfold outline.home_scope(use)
   home_is(outline.use_ends, outline.block, outliner.use_ends, outline.scope_count, use)
-  prove is_in(outliner.use_ends, scope, use) and outliner.names.site_names[use] == name
-  prove outline.parent_list() == outliner.parents by {
-    unfold outline.parents.holds(outline.block, outliner.parents)
-  }
+  prove outline.parent_list() == outliner.parents
 
   prove every at in 0..declared.names.size {
     every outer in 0..declared.ends.size {
@@ -196,9 +180,6 @@ proof fn use_is_listed(outliner: Outliner, outline: Outline, use: Site) {
         outline.home_scope(u32(outline.first_declaration + at)) == outer
       }
     }
-  } by {
-    home_is(outline.declaration_ends, outline.block, declared.ends, outline.scope_count, at)
-    unfold outline.home_scope(u32(outline.first_declaration + at))
   }
 
   prove every at, number in declared.names {
@@ -206,10 +187,8 @@ proof fn use_is_listed(outliner: Outliner, outline: Outline, use: Site) {
   }
 
   prove outline.has_inner_links()
-      or outline.imports_name(name)
-      or not declared.is_around(scope, name) by {
-    unfold declared.is_around(scope, name)
-  }
+    or outline.imports_name(name)
+    or not declared.is_around(scope, name)
 }
 
 spec fn Outliner.has_added(self, filter: Filter, name: u32) -> Bool {
@@ -260,18 +239,4 @@ proof fn packs_consistently(outliner: Outliner, outline: Outline, export_names: 
   require every at, site in outliner.export_sites { export_names.get(at) == names.site_names[site] }
 
   claim outline.is_consistent()
-
-  unfold outline.link_flags.holds(outline.block, outliner.link_flags)
-  unfold outline.export_sites.holds(outline.block, outliner.export_sites)
-  unfold outline.export_names.holds(outline.block, export_names)
-  prove every site in outline.first_imported..outline.first_wildcard {
-    outline.is_aliased(site) or asks_for_own_name(names, outline, site - outline.first_imported)
-  }
-
-  prove every use in 0..outline.first_source { outline.home_scope(use) < outline.scope_count } by {
-    unfold outline.home_scope(use)
-    home_is(outline.use_ends, outline.block, outliner.use_ends, outline.scope_count, use)
-  }
-
-  unfold outline.is_consistent()
 }

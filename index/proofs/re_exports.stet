@@ -4,14 +4,10 @@ part of re_exports
 
 proof fn leads_in(graph: ReExports, stops: [FileId], start: FileId, file: FileId, hops: Hops) {
   claim if graph.leads_within(stops, start, file, hops.count) { graph.leads(stops, start, file) }
-
-  unfold graph.leads(stops, start, file)
 }
 
 pub proof fn leads_to_itself(graph: ReExports, stops: [FileId], start: FileId) {
   claim graph.leads(stops, start, start)
-
-  leads_in(graph, stops, start, start, Hops { count: 0 })
 }
 
 pub proof fn leads_onward(graph: ReExports, stops: [FileId], start: FileId, via: FileId) {
@@ -91,8 +87,6 @@ pub proof fn dead_end(graph: ReExports, stops: [FileId], start: FileId) {
   } by {
     leads_stay_in(graph, stops, start, other => other == start)
   }
-
-  leads_to_itself(graph, stops, start)
 }
 
 proof fn leads_is_closed(graph: ReExports, stops: [FileId], start: FileId) {
@@ -104,8 +98,6 @@ proof fn leads_is_closed(graph: ReExports, stops: [FileId], start: FileId) {
   } by {
     leads_onward(graph, stops, start, via)
   }
-
-  leads_to_itself(graph, stops, start)
 }
 
 pub proof fn stops_only_hide(graph: ReExports, stops: [FileId], start: FileId) {
@@ -136,7 +128,6 @@ pub proof fn leads_alike(
   }
 
   leads_is_closed(a, a_stops, start)
-  leads_is_closed(b, b_stops, start)
   leads_stay_in(
     a,
     a_stops,
@@ -203,7 +194,6 @@ pub proof fn leads_by_first_hop(graph: ReExports, stops: [FileId], start: FileId
       }
     }
   } by {
-    leads_is_closed(graph, stops, next)
     leads_by_way_of(graph, stops, start, next)
   }
 

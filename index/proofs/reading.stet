@@ -75,9 +75,6 @@ proof fn part_splits(
     subject.outline().is_end_of(kind, scope, end)
   claim subject.has_part(part[..count], kind, scope, scope)
   claim subject.has_part(part[count..], kind, scope + 1, u32.max_value())
-
-  prove every site: Site { part[..count].has(site) == (part.has(site) and site < end) }
-  prove every site: Site { part[count..].has(site) == (part.has(site) and site >= end) }
 }
 
 // Whether it's the meaning of what this very scope gives the name.
@@ -187,25 +184,6 @@ proof fn leads_give_meaning(
   require are_scope_leads(leads, truth, asks, ask, bindings, wildcards),
     joins_leads(meaning, leads, truth, asks)
   claim is_meaning_of(meaning, truth, ask, bindings, wildcards)
-
-  outline = truth.project.contents(ask.file)
-  if bindings.size > 0 {
-    prove every at, site in bindings {
-      every fact: Fact {
-        leads[at].is_true(truth, asks, fact)
-          == truth.of_binding(BindingId { file: ask.file, site }, fact)
-      }
-    }
-  } else {
-    prove every site in wildcards.0..wildcards.1 {
-      every fact: Fact {
-        leads[site - wildcards.0].is_true(truth, asks, fact)
-          == truth.of_ask(Ask { ..ask, file: outline.link_target(site) }, fact)
-      }
-    }
-  }
-
-  unfold is_meaning_of(meaning, truth, ask, bindings, wildcards)
 }
 
 proof fn scope_is_read(
@@ -229,16 +207,8 @@ proof fn scope_is_read(
       meaning.says(fact) == truth.of_scope(ask.file, scope, use, fact)
     }
   } by {
-    prove every site: Site {
-      bindings.has(site) == binds(subject.outline(), scope, use, site)
-    }
-
-    prove truth.project.word_at(ask.file, use) == ask.name()
     truth_of_scope(truth, ask, scope, use, bindings, wildcards, fact)
-    unfold is_meaning_of(meaning, truth, ask, bindings, wildcards)
   }
-
-  unfold subject.is_meaning_in(scope, meaning)
 }
 
 proof fn scope_decides(subject: Subject, scope: Int, own: Meaning) {
@@ -246,11 +216,6 @@ proof fn scope_decides(subject: Subject, scope: Int, own: Meaning) {
   claim subject.is_meaning_from(scope, own)
 
   unfold subject.is_meaning_in(scope, own)
-  prove every use in subject.sites {
-    deciding_scope(subject.truth.project, subject.ask.file, scope, use) == scope
-  } by {
-    prove own.is_offered == subject.truth.of_scope(subject.ask.file, scope, use, :offered)
-  }
 }
 
 proof fn parent_decides(subject: Subject, scope: Int, own: Meaning, outer: Meaning) {
@@ -267,9 +232,6 @@ proof fn parent_decides(subject: Subject, scope: Int, own: Meaning, outer: Meani
   unfold subject.is_meaning_in(scope, own)
   prove every use in subject.sites {
     deciding_scope(project, file, scope, use) == deciding_scope(project, file, parent, use)
-  } by {
-    prove not subject.truth.of_scope(file, scope, use, :offered)
-    unfold subject.truth.of_scope(file, scope, use, :offered)
   }
 }
 
@@ -305,9 +267,7 @@ proof fn top_decides(subject: Subject, scope: Int, meaning: Meaning) {
 
   decreases scope
 
-  if scope == 0 {
-    scope_decides(subject, 0, meaning)
-  } else {
+  if scope == 0 {} else {
     top_decides(subject, outline.outer_scope(scope), meaning)
     empty_scope(subject, scope)
     parent_decides(subject, scope, Meaning(), meaning)
@@ -323,7 +283,6 @@ proof fn use_is_read(subject: Subject, use: Site, meaning: Meaning) {
 
   claim agrees_with_jump(meaning, subject.truth, subject.ask.file, use)
 
-  unfold subject.is_meaning_from(scope, meaning)
   truth_of_use(subject.truth, subject.ask.file, use, :target)
   truth_of_use(subject.truth, subject.ask.file, use, :other_declaration)
 }
@@ -342,19 +301,8 @@ proof fn top_is_read(subject: Subject, declarations: [Site], imports: [Site], me
       agrees_with_jump(meaning, subject.truth, subject.ask.file, use)
     }
   } by {
-    unfold outline.is_consistent()
     top_decides(subject, outline.home_scope(use), meaning)
     use_is_read(subject, use, meaning)
-  }
-
-  prove every site: Site {
-    if site >= outline.first_imported { outline.home_scope(site) == 0 }
-  } by {
-    unfold outline.home_scope(site)
-  }
-
-  prove every site in subject.sites {
-    site < outline.first_declaration or declarations.has(site) or site >= outline.first_imported
   }
 
   scope_is_read(subject, 0, declarations, imports, wildcards, meaning)
@@ -370,15 +318,10 @@ proof fn source_is_read(subject: Subject, source: Site, meaning: Meaning) {
 
   Subject { truth, ask, .. } = subject
   prove truth.project.word_at(ask.file, source) == ask.name()
-  prove every id: BindingId {
-    names(truth.project, ask.file, source, id)
-      == offers(truth.project, asked.file, asked.name(), id)
-  }
 
   prove every fact: Fact {
     fact == :offered or truth.of_jump(ask.file, source, fact) == truth.of_ask(asked, fact)
   } by {
     truth_of_site(truth, ask.file, source, fact)
-    unfold truth.of_ask(asked, fact)
   }
 }

@@ -4,15 +4,11 @@ part of rules
 
 proof fn gets_there_in(query: Query, id: BindingId, hops: Hops) {
   claim if query.gets_within(id, hops.count) { query.gets_to(id) }
-
-  unfold query.gets_to(id)
 }
 
 pub proof fn gets_to_what_it_names(query: Query) {
   claim every id: BindingId {
     if names(query.project, query.file, query.site, id) { query.gets_to(id) }
-  } by {
-    gets_there_in(query, id, Hops { count: 0 })
   }
 }
 
@@ -142,9 +138,6 @@ spec fn is_binding(project: Project, id: BindingId) -> Bool {
 pub proof fn offers_a_binding(project: Project, start: FileId, name: Word, id: BindingId) {
   about offers(project, start, name, id)
   claim if offers(project, start, name, id) { is_binding(project, id) }
-
-  unfold offers(project, start, name, id)
-  unfold project.contents(id.file).is_consistent()
 }
 
 // Whether a query from the binding gets to that binding, and to nothing that this one doesn't.
@@ -159,10 +152,7 @@ proof fn gets_by_way_of(query: Query, via: BindingId) {
   claim query.passes_through(via)
 
   gets_only_inside(query, id => is_binding(query.project, id))
-  prove every id: BindingId { names(query.project, via.file, via.site, id) == (id == via) }
-  gets_to_what_it_names(query.at(via))
   gets_is_closed(query)
-  gets_is_closed(query.at(via))
   gets_only_inside(query.at(via), id => query.gets_to(id))
 }
 
@@ -175,7 +165,6 @@ spec fn Query.gets_by_name(self, id: BindingId) -> Bool {
 pub proof fn gets_by_what_it_names(query: Query) {
   claim every id: BindingId { query.gets_to(id) == query.gets_by_name(id) }
 
-  gets_to_what_it_names(query)
   prove every first: BindingId {
     if names(query.project, query.file, query.site, first) { query.passes_through(first) }
   } by {
@@ -198,11 +187,6 @@ pub proof fn gets_from_binding(query: Query, binding: BindingId) {
     query.gets_to(id) == (id == binding or query.gets_past(binding, id))
   }
 
-  prove every id: BindingId {
-    names(query.project, query.file, query.site, id) == (id == binding)
-  }
-
-  gets_to_what_it_names(query)
   gets_onward(query, binding)
   prove every next: BindingId {
     if goes_on_to(query.project, query.depth, binding, next) { query.passes_through(next) }
@@ -224,7 +208,6 @@ proof fn that_scope_decides(query: Query, scope: u32, given: BindingId) {
     if names(query.project, query.file, query.site, id) { query.gets_to(id) }
   }
 
-  gets_to_what_it_names(query)
   decides_from(query, query.project.contents(query.file).home_scope(query.site), scope, given)
 }
 
@@ -254,7 +237,6 @@ proof fn stays_in_its_file(query: Query) {
   prove every id: BindingId {
     if names(project, file, site, id) { id.file == file and is_declaration(project, id) }
   } by {
-    unfold names(project, file, site, id)
     if outline.kind(site) == :use { use_names_own_declaration(project, file, site, id) }
   }
 
@@ -264,7 +246,6 @@ proof fn stays_in_its_file(query: Query) {
     if names(project, file, site, id) { own.get(id.site - outline.first_declaration) == id }
   }
 
-  prove every id in own { id.file == file and is_declaration(project, id) }
   gets_no_further(query, own)
 }
 
@@ -277,11 +258,7 @@ proof fn use_names_own_declaration(project: Project, file: FileId, use: Site, id
 
   claim id.file == file and is_declaration(project, id)
 
-  prove every site in outline.first_wildcard..outline.site_count {
-    outline.home_scope(site) == 0
-  } by {
-    unfold outline.home_scope(site)
-  }
+  prove every site in outline.first_wildcard..outline.site_count { outline.home_scope(site) == 0 }
 
   prove every site: Site {
     if binds(outline, outline.home_scope(site), use, site)
@@ -291,8 +268,6 @@ proof fn use_names_own_declaration(project: Project, file: FileId, use: Site, id
   } by {
     decides_no_further_out(project, file, outline.home_scope(use), use, site)
   }
-
-  unfold scope_gives(project, file, decider, use, id)
 }
 
 proof fn decides_no_further_out(project: Project, file: FileId, scope: Int, use: Site, site: Site) {

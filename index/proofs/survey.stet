@@ -69,18 +69,9 @@ proof fn offers_are_limited<V: View>(survey: Survey<V>, earlier: Survey<V>, proj
 
   names_are_limited(survey, earlier, project)
   new_ones = pairs(project.linked_files(), earlier.name_limit(project))
-  prove survey.names.size <= earlier.name_limit(project)
-  prove every pair in survey.offer_ids.keys() {
-    earlier.offer_ids.has(pair)
-      or (project.linked_files().has(pair.0) and u32(pair.1) < survey.names.size)
-  }
 
   prove every pair in survey.offer_ids.keys() {
     earlier.offer_ids.has(pair) or new_ones.has((pair.0, pair.1))
-  }
-
-  prove every pair in survey.offer_ids.keys() {
-    earlier.offer_ids.keys().has(pair) or new_ones.has(pair)
   }
 
   pigeonhole(survey.offer_ids.keys(), pair => pair, earlier.possible_offers(project))

@@ -8,13 +8,10 @@ pub proof fn truth_of_site(truth: Truth, file: FileId, site: Site, fact: Fact) {
   }
 
   gets_by_what_it_names(truth.query(file, site))
-  unfold truth.of_jump(file, site, fact)
   prove every id: BindingId {
     truth.of_jump(id.file, id.site, fact) == any end: BindingId {
       truth.query(file, site).at(id).means(end) and truth.counts(end, fact)
     }
-  } by {
-    unfold truth.of_jump(id.file, id.site, fact)
   }
 }
 
@@ -24,7 +21,6 @@ pub proof fn truth_of_declaration(truth: Truth, id: BindingId, fact: Fact) {
 
   gets_from_binding(truth.query(id.file, id.site), id)
   prove every end: BindingId { truth.query(id.file, id.site).means(end) == (end == id) }
-  prove truth.query(id.file, id.site).means(id)
 }
 
 pub proof fn truth_of_import(truth: Truth, id: BindingId, fact: Fact) {
@@ -61,16 +57,6 @@ pub proof fn truth_of_ask(truth: Truth, ask: Ask, fact: Fact) {
     }
   } by {
     dead_end(project.re_exports, project.files_exporting(ask.name()), ask.file)
-    prove every id: BindingId {
-      offers(project, ask.file, ask.name(), id)
-        == (id.file == ask.file and outline.exports_site(ask.name(), id.site))
-    }
-
-    prove every site: Site {
-      if outline.exports_site(ask.name(), site) {
-        offers(project, ask.file, ask.name(), BindingId { file: ask.file, site })
-      }
-    }
   }
 
   claim if not outline.has_export(ask.name()) {
@@ -83,17 +69,7 @@ pub proof fn truth_of_ask(truth: Truth, ask: Ask, fact: Fact) {
       offers(project, ask.file, ask.name(), id)
         == any next in project.re_exports.edges(ask.file) { offers(project, next, ask.name(), id) }
     }
-
-    prove every next in project.re_exports.edges(ask.file) {
-      truth.of_ask(Ask { ..ask, file: next }, fact) == any id: BindingId {
-        offers(project, next, ask.name(), id) and truth.of_binding(id, fact)
-      }
-    } by {
-      unfold truth.of_ask(Ask { ..ask, file: next }, fact)
-    }
   }
-
-  unfold truth.of_ask(ask, fact)
 }
 
 pub proof fn export_is_a_binding(project: Project, id: BindingId, name: Word) {
@@ -103,8 +79,6 @@ pub proof fn export_is_a_binding(project: Project, id: BindingId, name: Word) {
 
   claim outline.has_export(name) and outline.text_at(id.site) == name.text
   claim outline.first_declaration <= id.site < outline.first_wildcard
-
-  unfold outline.is_consistent()
 }
 
 pub proof fn exports_are_bindings(project: Project, file: FileId, name: Word, sites: [Site]) {
@@ -124,7 +98,6 @@ pub proof fn exports_are_bindings(project: Project, file: FileId, name: Word, si
   }
 
   if sites.first() is some(site) { export_is_a_binding(project, BindingId { file, site }, name) }
-  unfold outline.is_consistent()
 }
 
 // A file only offers a name that it exports, or that some file does if it's a hub.
@@ -140,7 +113,6 @@ pub proof fn offers_need_an_exporter(truth: Truth, ask: Ask) {
     }
   } by {
     dead_end(project.re_exports, project.files_exporting(ask.name()), file)
-    unfold truth.of_ask(Ask { ..ask, file }, :offered)
   }
 }
 
@@ -152,12 +124,7 @@ pub proof fn truth_of_use(truth: Truth, file: FileId, use: Site, fact: Fact) {
 
   claim truth.of_jump(file, use, fact) == truth.of_scope(file, decider, use, fact)
 
-  prove every id: BindingId {
-    names(truth.project, file, use, id) == scope_gives(truth.project, file, decider, use, id)
-  }
-
   truth_of_site(truth, file, use, fact)
-  unfold truth.of_scope(file, decider, use, fact)
 }
 
 // The use is in `ask.file`, and these are the scope's bindings of its name, and its wildcards.
@@ -191,10 +158,6 @@ pub proof fn truth_of_scope(
     prove every id: BindingId {
       scope_gives(project, file, scope, use, id) == (id.file == file and bindings.has(id.site))
     }
-
-    prove every site in bindings {
-      scope_gives(project, file, scope, use, BindingId { file, site })
-    }
   } else {
     prove every id: BindingId {
       scope_gives(project, file, scope, use, id) == any site in wildcards.0..wildcards.1 {
@@ -203,15 +166,5 @@ pub proof fn truth_of_scope(
     } by {
       unfold scope_gives(project, file, scope, use, id)
     }
-
-    prove every next: FileId {
-      truth.of_ask(Ask { ..ask, file: next }, fact) == any id: BindingId {
-        offers(project, next, ask.name(), id) and truth.of_binding(id, fact)
-      }
-    } by {
-      unfold truth.of_ask(Ask { ..ask, file: next }, fact)
-    }
   }
-
-  unfold truth.of_scope(file, scope, use, fact)
 }
