@@ -94,6 +94,11 @@ pub fn Lookups.suppliers(edit self, project: Project, start: FileId, name: Word)
   claim are_the_suppliers(result, project, start, name)
   claim terminates
 
+  // Only a sweep reads a file's wildcards, and none reads them twice. There's at most one sweep for
+  // the walk, and one to see which rivals are hidden.
+  claim never uses ReExports.targets_of except [Sweep.advance]
+  claim Sweep.new.calls.size <= 2
+
   proof exporters_are_listed(project, name)
   match project.exporters.candidates(name.hash) {
     :nobody => []
