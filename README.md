@@ -94,9 +94,13 @@ The ordinary export's rename is an average. Most of it comes from renames to a b
 have to check every file that uses the builtin.
 
 hosts/rust/examples/scale.rs times unusual projects. In a circle of 20,000 re-exports, a jump takes
-about 1 ms, all uses 10 ms and a rename 15 ms. Two jobs are slower than they were before tuning:
-loading one file with 200,000 nested scopes (60 ms, from 46), and making an index of two tiny files
-and asking it each question (7 µs, from 6).
+about 1 ms, all uses 10 ms and a rename 15 ms. Of the jobs that are timed, two are slower than they
+were before tuning: loading one file with 200,000 nested scopes (60 ms, from 46), and making an index
+of two tiny files and asking it each question (7 µs, from 6).
+
+Unused imports take 0.5 ms in a file of 4,000 nested scopes that each have a wildcard and an
+unresolved name (75 ms before tuning), and the gate fails if that gets far slower than loading the
+file. If unrelated files export those names, the time is still quadratic in the depth: 20 ms there.
 
 A rename is slower for names that have two or more rival meanings, since it follows each one's
 re-exports separately. A new index asks the system for 32 random bytes, so that nobody can slow it
@@ -104,18 +108,37 @@ down with names whose hashes collide. No answer depends on them.
 
 ## What's proved and what's tested
 
-Proved, for every input:
-- `set_file` refuses just the scopes whose parents are wrong, and then changes nothing.
+The index packs each file that you give it into an *outline*. The proofs are about the code that
+ships, and they start from those outlines. They hold after any edits, whatever is remembered, and
+even if hashes collide.
 
-Only tested, by examples, against a separate plain model over random edits, and against the index
-as it was before tuning, which is kept in plain/:
-- That remembered lookups are never stale, and that they end, even in a circle. That's proved of
-  the wildcard lookups in plain/, but only the tests run that code.
-- Shadowing, ambiguity, named imports and aliases, including that their circles end.
-- Uses, unused imports and renames. The tests also delete the unused imports, and carry out the
-  renames that have no conflicts, and check that no meaning changes.
-- That all four answers match an index built from scratch, and don't change when hashes collide.
+| Proved | Where it's claimed |
+|-|-|
+| A jump gives just the declarations that the rules in index/rules.stet do, and is ambiguous just if there are several. | `Index.definition_at` |
+| By those rules, the nearest enclosing declaration wins, and competing wildcards are ambiguous. | index/laws.stet |
+| A lookup through wildcards finds exactly the files that supply the name, so it's never stale. | `Lookups.suppliers` |
+| A search of the re-exports reads no file's wildcards twice. A lookup makes at most two such searches. | `Sweep`, `Lookups.suppliers` |
+| The table of exporters and the graph of re-exports agree with the outlines. | `Project` |
+| A jump, a list of uses and a rename all end, even in circles of wildcards or of named imports. | scopeindex.stet |
+| Each use that's listed is a name that jumps to the symbol, and is marked ambiguous just if that jump finds something else too. | `Index.uses_at` |
+| At each place that it reads, the walk behind uses finds the symbol just if a jump would. | `Survey.read` |
+| If a name leads to another file, the filter that uses and renames go by gives the name's file. | index/laws.stet, `Mentions.files` |
+| `set_file` refuses just the scopes whose parents are wrong, and then changes nothing. | `Index.set_file` |
 
-Checked at run time: a span that ends before it starts is refused. Many of the index's own array
-accesses are checked too, so a bug there would return an error and may close the index, which you'd
-then have to load again. So would a file whose different names add up to 4 GiB.
+The rest is only tested: by examples, against a separate plain model over random edits, against the
+index as it was before tuning, which is kept in plain/, and at the sizes where the code changes course.
+- That an outline has just the scopes, names, spans and imports that you gave, that equal names and
+  paths get equal numbers, and that a cursor picks the right name.
+- That a list of uses leaves nothing out. The filter and the walk are proved, but finding a name's
+  places in each file, following its aliases and gathering the list are only tested.
+- A rename's edits and conflicts. It uses the same walk, but no proof covers its answers. The tests
+  carry out the renames that have no conflicts, and check that no meaning changes.
+- Unused imports, including that finding them ends. The tests delete them, and check that no meaning
+  changes.
+- That all four answers match an index built from scratch, in the same order, and that adding or
+  removing a file ends.
+
+Checked at run time: a span that ends before it starts is refused. No proof says that a call never
+panics. Many of the index's own array accesses are checked as it runs, so a bug there would return an
+error and may close the index, which you'd then have to load again. So would a file whose different
+names add up to 4 GiB.
