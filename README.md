@@ -127,8 +127,8 @@ even if hashes collide.
 
 The rest is only tested: by examples, against a separate plain model over random edits, against the
 index as it was before tuning, which is kept in plain/, and at the sizes where the code changes course.
-- That an outline has just the scopes, names, spans and imports that you gave, that equal names and
-  paths get equal numbers, and that a cursor picks the right name.
+- That the outlines have just the files, scopes, names, spans and imports that you last gave, that
+  equal names and paths get equal numbers, and that a cursor picks the right name.
 - That a list of uses leaves nothing out. The filter and the walk are proved, but finding a name's
   places in each file, following its aliases and gathering the list are only tested.
 - A rename's edits and conflicts. It uses the same walk, but no proof covers its answers. The tests
