@@ -1,4 +1,4 @@
-import ./workspace { Workspace }
+import ./workspace { Workspace, parse }
 
 fn unused_in(source: Str) -> Text {
   var project = Workspace([("a", "pub def x pub def y"), ("b", "pub def x"), ("main", source)])
@@ -29,4 +29,16 @@ test "nested wildcards of one file are each judged by the uses that get to them"
   expect unused_in(`from a *#1 { from b *#2 { from b *#3 y nowhere } }`) == "main:*#2 main:*#3"
   expect unused_in(`from a *#1 { from b *#2 { from b *#3 y x } }`) == "main:*#2"
   expect unused_in(`{ from b *#1 { from b *#2 from b *#3 x } }`) == "main:*#1"
+}
+
+// A module is a file, so one wildcard of a package is given as a wildcard for each of its files.
+test "a wildcard that stands for several files is needed if any of them is" {
+  (uses, expected) = each(("x", ""), ("y", ""), ("z", "main:*#package"))
+  source = "from a *#package from b * {uses}"
+  var project = Workspace([("a", "pub def x"), ("b", "pub def y"), ("main", source)])
+
+  var scopes = parse(source.words().map(word => copy word))
+  scopes[0].wildcards[1].span = scopes[0].wildcards[0].span
+  project.index.set_file("main", scopes)
+  expect project.unused("main") == expected
 }
