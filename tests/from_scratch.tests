@@ -22,7 +22,7 @@ fn all_answers(edit index: Index) -> List<Text> {
 // The long-lived index gets each edit and nothing else. Giving it a file again could heal the stale
 // state that this looks for.
 test "after any edits, every answer matches an index built from scratch" (seed: u64) {
-  var session = Session { ..Session(seed), overlaps_spans: true }
+  var session = Session { ..Session(seed), words_per_span: each(3, 6) }
   for _ in 0..12 {
     for _ in 0..=session.rng.below(3) { session.change() }
 

@@ -75,12 +75,12 @@ pub fn references_to(declaration: Location, words: [Word]) -> List<Reference> {
 }
 
 pub fn Model.unused_imports(self, path: Str) -> List<Span> {
-  var unused = List<Span>()
+  var is_needed = Map<Span, Bool>()
   for at, scope in @files[path] {
     needed = @names_decided_by(path, at)
     for named in scope.imports {
       is_re_export = at == 0 and named.is_exported
-      if not is_re_export and not needed.has(local_name(named)) { unused.push(named.span) }
+      is_needed.get_or_insert(named.span, false) |= is_re_export or needed.has(local_name(named))
     }
 
     own = scope.declarations.map(declaration => declaration.name) + scope.imports.map(local_name)
@@ -88,11 +88,11 @@ pub fn Model.unused_imports(self, path: Str) -> List<Span> {
       is_re_export = at == 0 and wildcard.is_exported
       supplies =
         needed.any(name => not own.has(name) and @imported(wildcard.path, name, []) is not none)
-      if not is_re_export and not supplies { unused.push(wildcard.span) }
+      is_needed.get_or_insert(wildcard.span, false) |= is_re_export or supplies
     }
   }
 
-  unused.sorted_by(span => span.start)
+  is_needed.keys().filter(span => not is_needed[span]).sorted_by(span => span.start)
 }
 
 // Returns the names of the uses that get their meaning from this scope.

@@ -29,7 +29,7 @@ test "after each edit, every symbol's uses match the model" (seed: u64) {
 }
 
 test "after each edit, every file's unused imports match the model" (seed: u64) {
-  var session = Session(seed)
+  var session = Session { ..Session(seed), words_per_span: each(1, 6) }
   for _ in 0..30 {
     session.change()
     for path in session.model.files.keys() {
@@ -41,7 +41,7 @@ test "after each edit, every file's unused imports match the model" (seed: u64) 
 fn uses_in(words: [Word]) -> List<Word> { words.filter(word => word.role == :use) }
 
 test "deleting all the unused imports changes the meaning of no use" (seed: u64) {
-  var session = Session(seed)
+  var session = Session { ..Session(seed), words_per_span: each(1, 6) }
   for _ in 0..30 {
     session.change()
     var tidied = copy session.model

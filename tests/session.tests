@@ -14,7 +14,8 @@ pub data Session {
   index: Index,
   model: Model,
   rng: random.Rng,
-  overlaps_spans: Bool = false,
+  // An import takes three words, so two can only share a span if this is more than that.
+  words_per_span: u32 = 1,
   all_paths: List<Text> = paths,
 }
 
@@ -32,8 +33,8 @@ pub fn Session.change(edit self) {
     expect @index.remove_file(path) == was_there
   } else {
     var scopes = parse(@source().words().map(word => copy word))
-    if @overlaps_spans {
-      for edit scope in scopes { overlap_spans(edit scope) }
+    if @words_per_span > 1 {
+      for edit scope in scopes { @overlap_spans(edit scope) }
     }
 
     @index.set_file(path, scopes)
@@ -41,16 +42,18 @@ pub fn Session.change(edit self) {
   }
 }
 
-// Gives every three words the same span.
-fn overlapped(span: Span) -> Span { Span { start: span.start / 30, end: span.start / 30 + 1 } }
+fn Session.overlapped(self, span: Span) -> Span {
+  start = span.start / (10 * @words_per_span)
+  Span { start, end: start + 1 }
+}
 
-fn overlap_spans(edit scope: Scope) {
-  for edit declaration in scope.declarations { declaration.span = overlapped(declaration.span) }
-  for edit wildcard in scope.wildcards { wildcard.span = overlapped(wildcard.span) }
-  for edit use in scope.uses { use.span = overlapped(use.span) }
+fn Session.overlap_spans(self, edit scope: Scope) {
+  for edit declaration in scope.declarations { declaration.span = @overlapped(declaration.span) }
+  for edit wildcard in scope.wildcards { wildcard.span = @overlapped(wildcard.span) }
+  for edit use in scope.uses { use.span = @overlapped(use.span) }
   for edit named in scope.imports {
-    named.span = overlapped(named.span)
-    if edit named.alias is some(alias) { alias.span = overlapped(alias.span) }
+    named.span = @overlapped(named.span)
+    if edit named.alias is some(alias) { alias.span = @overlapped(alias.span) }
   }
 }
 
