@@ -20,6 +20,7 @@
 - Where spans overlap, a cursor picks the narrowest, and then a use before an import or a declaration.
 - A wildcard import of a file that isn't in the index supplies no names, so it's reported as unused. A broken named import is reported only if nothing uses its name.
 - If several imports supply the same use, none of them is unused.
+- If several imports share a span, it's reported once, and only if all of them are unused.
 - A rename from a name that comes through an alias renames the alias. Renaming a declaration leaves its aliases alone, even `x as x`.
 - A rename doesn't edit a name that may also mean something else, and reports a conflict there if its meaning would change. Giving a meaning to an unresolved name is a conflict too, since that may be a builtin.
 - Renaming something to the name that it has needs no edits.

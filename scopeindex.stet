@@ -111,7 +111,8 @@ export fn Index.uses_at(edit self, path: Str, offset: u32) -> List<Reference> fa
   find_references(@project, edit @paths, target)
 }
 
-// Returns the span of each import that no use in the file needs. A re-export is never unused.
+// Returns the span of each import that no use in the file needs. A re-export is never unused, and
+// a span that several imports share is only returned if none of them is needed.
 export fn Index.unused_imports(edit self, path: Str) -> List<Span> fails QueryError {
   file = @find_file(path) else fail QueryError.unknown_file
   find_unused_imports(@project, edit @lookups, file)

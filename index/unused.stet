@@ -19,12 +19,30 @@ pub fn find_unused_imports(project: Project, edit lookups: Lookups, file: FileId
     unused_at_top(project, edit lookups, outline)
   }
 
-  var spans = unused.map(site => {
-    outline.span(if site < outline.first_wildcard { outline.source_of(site) } else { site })
-  })
+  spans_to_delete(outline, unused)
+}
 
-  spans.sort_by(span => span.order())
-  spans
+// One written import can be several links, as a wildcard of a package with several files is. It can
+// only be deleted if all of them are unused.
+fn spans_to_delete(outline: Outline, unused: [Site]) -> List<Span> {
+  if unused.is_empty() { return [] }
+
+  var spans = Set<Span>()
+  var is_needed = List.filled(outline.site_count - outline.first_imported, true)
+  for site in unused {
+    spans.add(import_span(outline, site))
+    is_needed[site - outline.first_imported] = false
+  }
+
+  for site in outline.first_imported..outline.site_count {
+    if is_needed[site - outline.first_imported] { spans.swap_remove(import_span(outline, site)) }
+  }
+
+  spans.keys().sorted_by(span => span.order())
+}
+
+fn import_span(outline: Outline, site: Site) -> Span {
+  outline.span(if site < outline.first_wildcard { outline.source_of(site) } else { site })
 }
 
 // When all the imports are at the top level, the outline already says which names get that far.

@@ -17,14 +17,17 @@ pub fn find_unused_imports(edit resolver: Resolver, file: FileId) -> List<Span> 
     }
   }
 
-  var unused = List<Span>()
+  var all = Set<Span>(), needed = Set<Span>()
   for at, binding in outline.bindings {
-    if not is_binding_needed[at] and binding.source is some(source) { unused.push(source.span) }
+    source = binding.source else continue
+    all.add(source.span)
+    if is_binding_needed[at] { needed.add(source.span) }
   }
 
   for at, wildcard in outline.wildcards {
-    if not is_wildcard_needed[at] { unused.push(wildcard.span) }
+    all.add(wildcard.span)
+    if is_wildcard_needed[at] { needed.add(wildcard.span) }
   }
 
-  unused.sorted_by(span => (span.start, span.end))
+  all.difference(needed).keys().sorted_by(span => (span.start, span.end))
 }
