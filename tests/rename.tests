@@ -58,6 +58,12 @@ test conflicts {
   "def x#old", "from a * y"                        => ""
 }
 
+test "an alias whose import goes round in a circle has the conflicts that a broken one has" {
+  b = each("", "pub from b z pub from b y")
+  expect conflicts("from b z as x#old y#builtin", b) == "a:y#builtin captured: unresolved"
+  expect conflicts(`from b z as x#old { from b y x#use }`, b) == "a:x#use shadowed: unresolved"
+}
+
 test "planning a rename changes nothing, and the same name needs no edits" {
   var project = Workspace([("a", "pub def x"), ("b", "from a * x y")])
   expect project.conflicts("a:x", "y") == ["b:y captured: a:x"]
