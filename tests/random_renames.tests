@@ -1,7 +1,7 @@
 // Carries out the index's rename plans on the model, and looks at what really changed.
 
 import ../answers { Conflict, ConflictKind, Location, RenamePlan }
-import ../facts { Scope, Span }
+import ../facts { Declaration, Scope, Span }
 import ./model { Model, Word }
 import ./session { Session, names }
 
@@ -50,6 +50,38 @@ test "a rename with no conflicts changes the meaning of no word" (seed: u64) {
   for _ in 0..20 {
     for trial in next_trials(edit session) {
       if trial.plan.conflicts.is_empty() { expect meanings(trial.after) == meanings(trial.before) }
+    }
+  }
+}
+
+// Whether this word leads to no declaration, and not even to a broken import.
+fn goes_in_a_circle(model: Model, location: Location) -> Bool {
+  words = model.seen_as(:with_broken_imports).words()
+  words.any(word => word.location == location and word.meanings.is_empty())
+}
+
+// Points an alias's import at a new declaration.
+fn mended(take model: Model, alias: Location) -> Model {
+  for edit scope in model.files[alias.path] {
+    for edit named in scope.imports {
+      if named.alias?.span == alias.span { (named.path, named.name) = ("mended", "real") }
+    }
+  }
+
+  real = Declaration { name: "real", span: Span { start: 0, end: 4 }, is_exported: true }
+  model.files["mended"] = [Scope { declarations: [real] }]
+  model
+}
+
+test "a rename with no conflicts is still harmless once a circle of imports is mended" (seed: u64) {
+  var session = Session { ..Session(seed), all_paths: ["a", "b"] }
+  for _ in 0..100 {
+    for Trial { target, plan, before, after, .. } in next_trials(edit session) {
+      if target.role != :alias or not plan.conflicts.is_empty() { continue }
+      alias = target.location
+      if goes_in_a_circle(before, alias) or goes_in_a_circle(after, alias) {
+        expect meanings(mended(after, alias)) == meanings(mended(before, alias))
+      }
     }
   }
 }
