@@ -23,4 +23,5 @@
 - If several imports share a span, it's reported once, and only if all of them are unused.
 - A rename from a name that comes through an alias renames the alias. Renaming a declaration leaves its aliases alone, even `x as x`.
 - A rename doesn't edit a name that may also mean something else, and reports a conflict there if its meaning would change. Giving a meaning to an unresolved name is a conflict too, since that may be a builtin.
+- An alias whose import is broken or circular still captures other names and can be shadowed, since the import may be mended later.
 - Renaming something to the name that it has needs no edits.

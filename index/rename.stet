@@ -12,7 +12,14 @@ import ./survey { AsWritten, NameId, Reading, Survey, View }
 import ./words { Word }
 
 // The project as the edits would leave it.
-type Renamed { before: Survey<AsWritten>, target: BindingId, old_name: Word, new_name: Word }
+type Renamed {
+  before: Survey<AsWritten>,
+  target: BindingId,
+  old_name: Word,
+  new_name: Word,
+  // Whether the target is an alias that only goes round in a circle, now or after the edits.
+  is_circular: Bool = false,
+}
 
 // A name is edited if the target is its only origin. So one that merely has the same spelling, or
 // that comes through an alias, is left alone.
@@ -98,6 +105,10 @@ pub fn plan_rename(
     _ = planner.after.name_id(project, name.text)
     _ = planner.after.view.before.name_id(project, name.text)
   }
+
+  ends_before = planner.after.view.before.binding_ends(project, target, old_id)
+  ends_after = planner.after.binding_ends(project, target, new_id)
+  planner.after.view.is_circular = ends_before.is_empty() or ends_after.is_empty()
 
   // Any other name can only change its meaning through an import of one of these two.
   var files: List<FileId> = [target.file]
@@ -254,7 +265,8 @@ fn Planner.add_clash(
   @clashes.push(Clash { kind, span: project.outline(file).span(site), ends })
 }
 
-// Returns whether a site has different ends in two readings, given its position in each.
+// Returns whether a site has different ends in two readings, given its position in each. A circular
+// alias has no ends to show where it's meant, so it counts as one itself, as a broken import does.
 inline fn has_changed(
   edit survey: Survey<Renamed>,
   before: Reading,
@@ -264,6 +276,7 @@ inline fn has_changed(
 ) -> Bool {
   (was, now) = (before.meaning(in_before), after.meaning(in_after))
   if was.ends_at_target != now.ends_at_target or was.other_ends != now.other_ends { return true }
+  if survey.view.is_circular and was.has_target_origin != now.has_target_origin { return true }
   was.other_ends == :many
     and survey.view.before.ends(before, in_before) != survey.ends(after, in_after)
 }

@@ -42,7 +42,16 @@ pub fn plan_rename(
   }
 
   var before = Survey(target), after = Survey(target)
+  is_circular = resolver.resolve(target.file, :binding(target.at), :ends).is_empty()
+    or draft.resolve(target.file, :binding(target.at), :ends).is_empty()
+
   var problems = suspects.filter(suspect => {
+    if is_circular {
+      was = before.summary(resolver, suspect.file, suspect.site, :origins)
+      now = after.summary(draft, suspect.file, suspect.site, :origins)
+      if was.has_target != now.has_target { return true }
+    }
+
     ends_before = before.resolve(edit resolver, suspect.file, suspect.site, :ends)
     ends_after = after.resolve(edit draft, suspect.file, suspect.site, :ends)
     Set.of(ends_before) != Set.of(ends_after)

@@ -54,10 +54,11 @@ test "a rename with no conflicts changes the meaning of no word" (seed: u64) {
   }
 }
 
-// Whether this word leads to no declaration, and not even to a broken import.
-fn goes_in_a_circle(model: Model, location: Location) -> Bool {
-  words = model.seen_as(:with_broken_imports).words()
-  words.any(word => word.location == location and word.meanings.is_empty())
+// Whether the target leads to no declaration, and not even to a broken import, before or after.
+fn Trial.is_circular(self) -> Bool {
+  words =
+    @before.seen_as(:with_broken_imports).words() + @after.seen_as(:with_broken_imports).words()
+  words.any(word => word.location == @target.location and word.meanings.is_empty())
 }
 
 // Points an alias's import at a new declaration.
@@ -76,11 +77,10 @@ fn mended(take model: Model, alias: Location) -> Model {
 test "a rename with no conflicts is still harmless once a circle of imports is mended" (seed: u64) {
   var session = Session { ..Session(seed), all_paths: ["a", "b"] }
   for _ in 0..100 {
-    for Trial { target, plan, before, after, .. } in next_trials(edit session) {
-      if target.role != :alias or not plan.conflicts.is_empty() { continue }
-      alias = target.location
-      if goes_in_a_circle(before, alias) or goes_in_a_circle(after, alias) {
-        expect meanings(mended(after, alias)) == meanings(mended(before, alias))
+    for trial in next_trials(edit session) {
+      if trial.target.role == :alias and trial.plan.conflicts.is_empty() and trial.is_circular() {
+        alias = trial.target.location
+        expect meanings(mended(trial.after, alias)) == meanings(mended(trial.before, alias))
       }
     }
   }
@@ -116,17 +116,21 @@ fn Trial.expected_conflicts(self) -> List<Conflict> {
   before = meanings(@before.seen_as(:with_broken_imports))
   after = meanings(@after.seen_as(:with_broken_imports))
   words_after = @after.words()
+  origins_after = meanings(@after.seen_as(:origins))
+  (target, is_circular) = (@target.location, @is_circular())
 
   var conflicts = List<Conflict>()
   for at, word in @before.seen_as(:origins).words() {
     var kinds = List<ConflictKind>()
     if duplicates.has(word.location) { kinds.push(:duplicate) }
-    if word.role is :use | :import_source and before[at] != after[at] {
+    has_changed = before[at] != after[at]
+      or (is_circular and word.meanings.has(target) != origins_after[at].has(target))
+    if word.role is :use | :import_source and has_changed {
       if word.name == @new_name {
         kinds.push(:captured)
       } else if @plan.edits.has(word.location) {
         kinds.push(:shadowed)
-      } else if word.meanings.has(@target.location) {
+      } else if word.meanings.has(target) {
         kinds.push(:ambiguous)
       }
     }
