@@ -21,6 +21,7 @@ fn main() -> Result<()> {
     }
     long_circle("*", files)?;
     long_circle("x", files)?;
+    circular_package(files)?;
     many_rivals(files)?;
     rivals_behind_many_files()?;
     many_exports(5 * files)?;
@@ -147,6 +148,25 @@ fn long_circle(imported: &str, files: usize) -> Result<()> {
     assert_eq!(uses.iter().filter(|found| !found.is_import).count(), files);
     let plan = timed("a rename", || index.rename_at("m1", 0, "y"))?;
     assert!(plan.edits.len() == uses.len() + 1 && plan.conflicts.is_empty());
+    Ok(())
+}
+
+/// A package re-exports all its modules, and each of them re-exports `x` from the package.
+fn circular_package(files: usize) -> Result<()> {
+    println!("a package of {files} modules that each re-export a name from it");
+    let mut index = Index::new()?;
+    let mut package = String::from("pub from base * ");
+    for at in 0..files {
+        package += &format!("pub from m{at} * ");
+        index.set_file(&format!("m{at}"), &parse("x pub from package x"))?;
+    }
+    index.set_file("package", &parse(&package))?;
+    index.set_file("base", &parse("pub def x"))?;
+
+    let start = Instant::now();
+    let resolution = timed("a jump", || index.definition_at("m0", 0))?;
+    assert!(matches!(resolution, Resolution::Found(location) if location.path == "base"));
+    assert!(start.elapsed() < Duration::from_secs(1));
     Ok(())
 }
 
