@@ -21,7 +21,11 @@ fn main() -> Result<()> {
     }
     long_circle("*", files)?;
     long_circle("x", files)?;
-    circular_package(files)?;
+    for gathered in ["*", "x"] {
+        for imported in ["*", "x", "x as x"] {
+            circular_package(gathered, imported, files)?;
+        }
+    }
     many_rivals(files)?;
     rivals_behind_many_files()?;
     many_exports(5 * files)?;
@@ -151,22 +155,32 @@ fn long_circle(imported: &str, files: usize) -> Result<()> {
     Ok(())
 }
 
-/// A package re-exports all its modules, and each of them re-exports `x` from the package.
-fn circular_package(files: usize) -> Result<()> {
-    println!("a package of {files} modules that each re-export a name from it");
+/// A package re-exports `gathered` from each of its modules, which each re-export `imported` from it.
+fn circular_package(gathered: &str, imported: &str, files: usize) -> Result<()> {
+    println!(
+        "a package that re-exports {gathered} from {files} modules, and they {imported} from it"
+    );
+    let module = parse(&format!("x pub from package {imported}"));
+    let package: String = (0..files).map(|at| format!("pub from m{at} {gathered} ")).collect();
     let mut index = Index::new()?;
-    let mut package = String::from("pub from base * ");
-    for at in 0..files {
-        package += &format!("pub from m{at} * ");
-        index.set_file(&format!("m{at}"), &parse("x pub from package x"))?;
-    }
-    index.set_file("package", &parse(&package))?;
-    index.set_file("base", &parse("pub def x"))?;
-
     let start = Instant::now();
+    for at in 0..files {
+        index.set_file(&format!("m{at}"), &module)?;
+    }
+    index.set_file("package", &parse(&format!("{package} pub from base {gathered}")))?;
+    index.set_file("base", &parse("pub def x"))?;
+    let load = start.elapsed();
+
     let resolution = timed("a jump", || index.definition_at("m0", 0))?;
     assert!(matches!(resolution, Resolution::Found(location) if location.path == "base"));
-    assert!(start.elapsed() < Duration::from_secs(1));
+    let uses = timed("uses", || index.uses_at("m0", 0))?;
+    assert_eq!(uses.iter().filter(|found| !found.is_import).count(), files);
+    timed("a rename", || index.rename_at("base", 8, "y"))?;
+
+    // Each takes about as long as loading, unless it goes through all the modules for each of them.
+    assert!(best_time(|| index.definition_at("m0", 0)) < 20 * load);
+    assert!(best_time(|| index.uses_at("m0", 0)) < 20 * load);
+    assert!(best_time(|| index.rename_at("base", 8, "y")) < 20 * load);
     Ok(())
 }
 
