@@ -8,6 +8,7 @@ import ./rules {
   Query, binds, deciding_scope, gets_no_further, gets_onward, gets_to_what_it_names, goes_on_to,
   is_end, names, offers, scope_gives, wildcard_gives,
 }
+import ./trail { Trail }
 import ./words { Word }
 
 // How far to follow named imports.
@@ -44,7 +45,7 @@ pub fn resolve(
 
   // An import can only lead to an export, and there are only so many of those.
   spec candidates = pending + project.all_exports()
-  var seen = Set<BindingId>(), ends = List<BindingId>()
+  var seen = Set<BindingId>(), ends = List<BindingId>(), trail = Trail()
   while pending.pop() is some(id) {
     decreases (max(candidates.size - seen.size, 0), pending.size)
     invariant every met in pending { query.gets_to(met) and candidates.has(met) }
@@ -55,6 +56,10 @@ pub fn resolve(
     }
 
     invariant ends.all_distinct(end => end)
+    invariant trail.is_complete(project)
+    invariant every met: BindingId {
+      if trail.has_given(project, met) { seen.has(met) or pending.has(met) }
+    }
 
     // Most names lead straight to one declaration, and needn't pay for a set.
     outline = project.outline(id.file)
@@ -69,12 +74,19 @@ pub fn resolve(
     proof gets_onward(query, id)
     if is_declaration or (depth == :origins and outline.chooses_its_name(id.site)) {
       ends.push(id)
+      continue
+    }
+
+    source = outline.source_of(id.site)
+    (start, name) = (outline.linked_file(source), project.name_at(id.file, source))
+    prove every met: BindingId {
+      goes_on_to(project, depth, id, met) == offers(project, start, name, met)
+    }
+
+    if trail.count_import(name) {
+      add_exports(project, edit lookups, start, name, edit pending)
     } else {
-      spec waiting = pending
-      add_imported(project, edit lookups, id.file, outline.source_of(id.site), edit pending)
-      prove every met: BindingId {
-        pending.has(met) == (waiting.has(met) or goes_on_to(project, depth, id, met))
-      }
+      trail.add_exports(project, start, name, edit pending)
     }
   }
 

@@ -53,3 +53,19 @@ test "a removed file's importers don't find the next file that's added" {
   project.write("a", "pub def x#back")
   expect project.jump("b:x") == "a:x#back"
 }
+
+// The sizes are on both sides of `few_imports` in index/trail.stet.
+test "a jump through any number of a package's own re-exports finds each declaration" {
+  (modules, imported) = (each(31, 32, 33, 70), each("x", "x as x"))
+  var project = Workspace([("a", "pub def x"), ("b", "pub def x"), ("main", "from package * x")])
+  project.write("hub", "pub from b * pub from gone * pub from hub *")
+  project.write("odd", "pub from hub x")
+  var package = "pub from a * pub from odd *"
+  for at in 1..modules {
+    project.write("m{at}", "pub from package {imported}")
+    package.add(" pub from m{at} *")
+  }
+
+  project.write("package", package)
+  expect project.jump("main:x") == "a:x or b:x"
+}
