@@ -8,7 +8,7 @@ import ./index/paths { FileId, Paths }
 import ./index/project { BindingId, Project }
 import ./index/references { find_references, is_true_reference }
 import ./index/rename { plan_rename }
-import ./index/resolver { resolve }
+import ./index/resolver { Depth, resolve }
 import ./index/rules { Query }
 import ./index/truth { Truth }
 import ./index/unused { find_unused_imports }
@@ -94,6 +94,11 @@ spec fn Index.answers(self, query: Query, resolution: Resolution) -> Bool {
 
 // Returns every use and import of the symbol at this offset, including those through an alias.
 export fn Index.uses_at(edit self, path: Str, offset: u32) -> List<Reference> fails QueryError {
+  // It never picks one of an ambiguous name's declarations, or refuses a name that has just one.
+  claim if (old self).site_at(path, offset) returns (file, site) {
+    succeeds == Query { project: @project, file, site, depth: :declarations }.has_one_meaning()
+  }
+
   // Each reference leads to the symbol. That none is left out is only tested.
   claim if succeeds and (old self).site_at(path, offset) returns (file, site) {
     any target: BindingId {
@@ -104,10 +109,11 @@ export fn Index.uses_at(edit self, path: Str, offset: u32) -> List<Reference> fa
     }
   }
 
+  claim identical(@project, old @project)
   claim terminates
 
   (file, site) = @site_at(path, offset)
-  target = only_symbol(resolve(@project, edit @lookups, file, site, :declarations))
+  target = only_symbol(@project, edit @lookups, file, site, :declarations)
   find_references(@project, edit @paths, target)
 }
 
@@ -122,10 +128,16 @@ export fn Index.unused_imports(edit self, path: Str) -> List<Span> fails QueryEr
 // It changes no file: the caller makes the edits, and then passes on the files as usual.
 export fn Index.rename_at(edit self, path: Str, offset: u32, new_name: Str) -> RenamePlan
     fails QueryError {
+  // It makes a plan just if one declaration or alias gives the name its spelling.
+  claim if (old self).site_at(path, offset) returns (file, site) {
+    succeeds == Query { project: @project, file, site, depth: :origins }.has_one_meaning()
+  }
+
+  claim identical(@project, old @project)
   claim terminates
 
   (file, site) = @site_at(path, offset)
-  target = only_symbol(resolve(@project, edit @lookups, file, site, :origins))
+  target = only_symbol(@project, edit @lookups, file, site, :origins)
   plan_rename(@project, edit @paths, target, new_name)
 }
 
@@ -145,10 +157,29 @@ fn Index.site_at(self, path: Str, offset: u32) -> (FileId, Site) fails QueryErro
   (file, site)
 }
 
-fn only_symbol(candidates: [BindingId]) -> BindingId fails QueryError {
+fn only_symbol(
+  project: Project,
+  edit lookups: Lookups,
+  file: FileId,
+  site: Site,
+  depth: Depth,
+) -> BindingId fails QueryError {
+  spec query = Query { project, file, site, depth }
+
+  proved require lookups.is_for(project)
+  claim succeeds == query.has_one_meaning()
+  claim if succeeds { query.means(result) }
+
+  candidates = resolve(project, edit lookups, file, site, depth)
+  prove if candidates.size > 0 { query.means(candidates[0]) }
   match candidates {
     [] => fail QueryError.unresolved_name
     [only] => only
-    else => fail QueryError.ambiguous_name
+    else => {
+      prove query.means(candidates[0])
+        and query.means(candidates[1])
+        and candidates[0] != candidates[1]
+      fail QueryError.ambiguous_name
+    }
   }
 }

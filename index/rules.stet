@@ -125,6 +125,10 @@ pub spec fn Query.is_ambiguous(self) -> Bool {
   }
 }
 
+pub spec fn Query.has_one_meaning(self) -> Bool {
+  not @is_ambiguous() and any id: BindingId { @means(id) }
+}
+
 pub spec fn Query.gets_to(self, id: BindingId) -> Bool {
   opaque
 
