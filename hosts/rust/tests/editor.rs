@@ -112,3 +112,21 @@ fn a_watcher_and_a_typist_can_share_the_index() -> Result<()> {
     });
     Ok(())
 }
+
+#[test]
+fn a_half_typed_declaration_leaves_later_exports_alone() -> Result<()> {
+    let mut editor = Editor::new()?;
+    editor.write("shapes", "{ def }\npub def area")?;
+    editor.write("main", "from shapes * area")?;
+    assert_eq!(editor.jump("main", "area")?, "shapes:2:9");
+    Ok(())
+}
+
+#[test]
+fn a_rename_to_nothing_is_refused() -> Result<()> {
+    let mut editor = Editor::new()?;
+    editor.write("main", "def area area")?;
+    assert!(editor.rename("main", "area", "").is_err());
+    assert_eq!(editor.text("main"), Some("def area area"));
+    Ok(())
+}
