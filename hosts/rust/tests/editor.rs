@@ -1,4 +1,4 @@
-use editor::{Editor, Result};
+use editor::{parser::parse, Editor, Result};
 use std::{sync::Mutex, thread};
 use stet_scopeindex::{stet, BadParent, Index, QueryError, Scope, Span, Use};
 
@@ -128,5 +128,47 @@ fn a_rename_to_nothing_is_refused() -> Result<()> {
     editor.write("main", "def area area")?;
     assert!(editor.rename("main", "area", "").is_err());
     assert_eq!(editor.text("main"), Some("def area area"));
+    Ok(())
+}
+
+const VOCABULARY: [&str; 9] = ["{", "}", "pub", "def", "from", "as", "*", "x", ""];
+
+/// Every text of up to four words.
+fn short_texts() -> Vec<String> {
+    (0..4).fold(vec![String::new()], |texts, _| {
+        texts.iter().flat_map(|text| VOCABULARY.map(|word| format!("{text} {word}"))).collect()
+    })
+}
+
+#[test]
+fn braces_open_and_close_scopes_whatever_is_typed_before_them() {
+    for typed in short_texts().iter().filter(|text| !text.contains(['{', '}'])) {
+        let scopes = parse(&format!("{{ {typed} }} {typed} {{"));
+        let parents: Vec<_> = scopes.iter().map(|scope| scope.parent).collect();
+        assert_eq!(parents, [None, Some(0), Some(0)], "after `{typed}`");
+    }
+}
+
+/// How many items of each kind are in each scope.
+fn shape(text: &str) -> Vec<[usize; 4]> {
+    let count = |Scope { declarations, imports, wildcards, uses, .. }| {
+        [declarations.len(), imports.len(), wildcards.len(), uses.len()]
+    };
+    parse(text).into_iter().map(count).collect()
+}
+
+#[test]
+fn a_rename_never_changes_how_a_file_parses() -> Result<()> {
+    let mut editor = Editor::new()?;
+    for typed in short_texts() {
+        let text = format!("def old {typed} old x");
+        for new_name in VOCABULARY.into_iter().chain(["two words"]) {
+            editor.write("main", &text)?;
+            let outcome = editor.rename("main", "old", new_name);
+            let edited = editor.text("main").ok_or("main is gone")?;
+            assert_eq!(shape(edited), shape(&text), "`{text}` became `{edited}`");
+            assert_eq!(edited != text, outcome.is_ok_and(|warnings| warnings.is_empty()));
+        }
+    }
     Ok(())
 }
