@@ -53,6 +53,10 @@ impl Editor {
     /// Renames the last `word` in a file. If that would cause conflicts, it changes nothing, and
     /// returns a warning for each.
     pub fn rename(&mut self, path: &str, word: &str, new_name: &str) -> Result<Vec<String>> {
+        if !parser::is_name(new_name) {
+            return Err(format!("{new_name:?} isn't a name").into());
+        }
+
         let plan = self.index.rename_at(path, self.cursor(path, word)?, new_name)?;
         if !plan.conflicts.is_empty() {
             return Ok(plan.conflicts.iter().map(|conflict| self.warning(conflict)).collect());

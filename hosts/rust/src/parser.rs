@@ -10,7 +10,8 @@
 //! x                a use
 //! ```
 //!
-//! Any text parses, since a file is seldom complete while someone types in it.
+//! Any text parses, since a file is seldom complete while someone types in it. A keyword that
+//! begins no whole item is skipped.
 
 use stet_scopeindex::{Alias, Declaration, Import, Scope, Span, Use, Wildcard};
 
@@ -21,6 +22,12 @@ pub fn words(text: &str) -> impl DoubleEndedIterator<Item = (&str, Span)> {
         let start = word.as_ptr() as usize - text.as_ptr() as usize;
         (word, Span { start: offset(start), end: offset(start + word.len()) })
     })
+}
+
+/// Whether the text is one word, and not one of the language's own.
+pub fn is_name(text: &str) -> bool {
+    !matches!(text, "" | "{" | "}" | "*" | "as" | "def" | "from" | "pub")
+        && !text.contains(char::is_whitespace)
 }
 
 pub fn parse(text: &str) -> Vec<Scope> {
@@ -40,29 +47,30 @@ pub fn parse(text: &str) -> Vec<Scope> {
                 current = scopes[current].parent.unwrap_or(0);
                 after
             }
-            [("pub", _), item @ ..] => parse_item(item, true, &mut scopes[current]),
-            item => parse_item(item, false, &mut scopes[current]),
+            [("pub", _), item @ ..] => parse_item(item, true, &mut scopes[current]).unwrap_or(item),
+            [_, after @ ..] => parse_item(rest, false, &mut scopes[current]).unwrap_or(after),
         };
     }
 }
 
 type Words<'a> = &'a [(&'a str, Span)];
 
-/// Adds the item that the words begin with to the scope, and returns the words after it.
-fn parse_item<'a>(words: Words<'a>, is_exported: bool, scope: &mut Scope) -> Words<'a> {
+/// Adds any item that the words begin with to the scope, and returns the words after it.
+fn parse_item<'a>(words: Words<'a>, is_exported: bool, scope: &mut Scope) -> Option<Words<'a>> {
     match *words {
-        [] => words,
-        [("def", _), (name, span), ref after @ ..] => {
+        [("def", _), (name, span), ref after @ ..] if is_name(name) => {
             scope.declarations.push(Declaration { name: name.into(), span, is_exported });
-            after
+            Some(after)
         }
-        [("from", _), (path, _), ("*", span), ref after @ ..] => {
+        [("from", _), (path, _), ("*", span), ref after @ ..] if is_name(path) => {
             scope.wildcards.push(Wildcard { path: path.into(), span, is_exported });
-            after
+            Some(after)
         }
-        [("from", _), (path, _), (name, span), ref after @ ..] => {
+        [("from", _), (path, _), (name, span), ref after @ ..]
+            if is_name(path) && is_name(name) =>
+        {
             let (alias, after) = match *after {
-                [("as", _), (name, span), ref after @ ..] => {
+                [("as", _), (name, span), ref after @ ..] if is_name(name) => {
                     (Some(Alias { name: name.into(), span }), after)
                 }
                 _ => (None, after),
@@ -74,11 +82,12 @@ fn parse_item<'a>(words: Words<'a>, is_exported: bool, scope: &mut Scope) -> Wor
                 alias,
                 is_exported,
             });
-            after
+            Some(after)
         }
-        [(name, span), ref after @ ..] => {
+        [(name, span), ref after @ ..] if is_name(name) => {
             scope.uses.push(Use { name: name.into(), span });
-            after
+            Some(after)
         }
+        _ => None,
     }
 }
