@@ -110,6 +110,7 @@ pub simd fn Packer.add(edit self, numbers: [u32]) -> Column {
   match width {
     1 => for at, number in numbers { bytes[at] = u8.wrap(number) }
     2 => for at, number in numbers {
+      // The numbers that are stored so far read back.
       invariant 2 * at <= bytes.size
         and every done in 0..at { bytes.load_le16(2 * done) == numbers[done] }
 

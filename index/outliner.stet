@@ -233,6 +233,7 @@ fn Outliner.find_uses_from_top(edit self, counts: Outline) {
   declared = names[counts.first_declaration..counts.first_imported]
   spec around = @declared(counts)
   for position, scope in @nesting.order {
+    // A name is only hidden where a declaration of it is in scope.
     invariant hides_rightly(@hidden_until, @nesting.order, around, position)
     invariant every done in 0..position {
       has_marked(@is_used_from_top, names, @use_ends, around, @nesting.order[done])
@@ -283,6 +284,8 @@ fn Outliner.add_links(edit self, counts: Outline, scopes: [Scope], edit paths: P
     invariant import_at == scopes[..scope].sum(done => done.imports.size)
     invariant wildcard_at == imports + scopes[..scope].sum(done => done.wildcards.size)
     invariant imports_of(scopes[..scope]).size == import_at
+
+    // Each alias in the earlier scopes has its flag.
     invariant has_alias_bits(@link_flags, imports_of(scopes[..scope]))
 
     prove scopes[..scope + 1].sum(done => done.imports.size) <= imports

@@ -184,7 +184,6 @@ pub inline fn Slots.find_or_insert(edit self, hash: u32, value: u32) -> Size? {
     at = after(@slots.size, at)
   }
 
-  prove every slot in @slots { slot == 0 or hash_in(slot) != hash }
   @slots[at] = slot_of(hash, value)
   @count += 1
   none

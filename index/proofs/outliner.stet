@@ -170,7 +170,6 @@ proof fn use_is_listed(outliner: Outliner, outline: Outline, use: Site) {
 
   scope = outline.home_scope(use)
   declared = outliner.declared(outline)
-  unfold outline.home_scope(use)
   home_is(outline.use_ends, outline.block, outliner.use_ends, outline.scope_count, use)
   prove outline.parent_list() == outliner.parents
 
@@ -180,10 +179,6 @@ proof fn use_is_listed(outliner: Outliner, outline: Outline, use: Site) {
         outline.home_scope(u32(outline.first_declaration + at)) == outer
       }
     }
-  }
-
-  prove every at, number in declared.names {
-    outline.name_number(u32(outline.first_declaration + at)) == number
   }
 
   prove outline.has_inner_links()
