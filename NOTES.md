@@ -1,6 +1,9 @@
 # Notes
 
 ## Open questions
+- **Is a wildcard import of a file that isn't in the index unused?** Here it supplies no names, so it's reported as unused, though deleting `from numpy import *` would break the real program. The alternative is to keep it while an unresolved name can see it.
+- **Does a broken import compete with a real declaration?** Here the declaration is the answer, with no warning, though the import may be of something real that isn't indexed. The alternative is to report the name as ambiguous.
+- **What does a word mean if the parser reports it more than once,** as it may a macro's argument? Here each report counts separately. So a list of uses can have a place twice, a word that's declared twice in one scope is ambiguous with itself, and a jump from a word with two meanings gives only the first. A rename doesn't warn if it edits a span that's also reported under another name. The alternative is to merge the reports by span.
 - **Does a wildcard import in an inner scope hide a declaration in an outer one?** The spec says that the nearest enclosing declaration wins, and doesn't rank imports. Here an import counts as a declaration in its own scope, so it does, as in Rust.
 - **Does a private name hide the same name in a wildcard that the file re-exports?** Here it does only inside that file, as in JavaScript. In Rust it would hide it from importers too.
 - **Does each lookup need a record of its own?** The spec says to remember which lookups depended on which files, including those that failed. Here all the lookups that start from one file share one record of those files, and a name that no file exports fails without a search. So `cache_stats` counts one search for them all, and one more for each answer among rival exports.
@@ -16,12 +19,12 @@
 7. A rename with no conflicts never changes what a name means.
 
 ## Other rules that a user would notice
-- A named import that leads nowhere still hides outer declarations of its name, even when it arrives through a wildcard. If it competes with a real declaration, that one is the answer.
+- A named import that leads nowhere still hides outer declarations of its name, even when it arrives through a wildcard.
 - Where spans overlap, a cursor picks the narrowest, and then a use before an import or a declaration.
-- A wildcard import of a file that isn't in the index supplies no names, so it's reported as unused. A broken named import is reported only if nothing uses its name.
+- A broken named import is reported as unused only if nothing uses its name.
 - If several imports supply the same use, none of them is unused.
 - If several imports share a span, it's reported once, and only if all of them are unused.
-- A rename from a name that comes through an alias renames the alias. Renaming a declaration leaves its aliases alone, even `x as x`.
+- A rename from a name that comes through an alias renames the alias. Renaming a declaration leaves its aliases alone, even `x as x`. A rename can't start from a name that comes both through an alias and directly.
 - A rename doesn't edit a name that may also mean something else, and reports a conflict there if its meaning would change. Giving a meaning to an unresolved name is a conflict too, since that may be a builtin.
 - An alias whose import is broken or circular still captures other names and can be shadowed, since the import may be mended later.
 - Renaming something to the name that it has needs no edits.

@@ -48,7 +48,7 @@ fn main() -> Result<(), Box<dyn std::error::Error>> {
 | `uses_at(path, offset)` | Lists the symbol's uses and imports, through aliases too, and marks the ambiguous ones |
 | `unused_imports(path)` | Lists the imports that no use needs. A re-export is never unused |
 | `rename_at(path, offset, new_name)` | Returns the edits and conflicts of renaming a declaration or an alias. You make the edits |
-| `Index::with_cache_limit(bytes)`, `cache_stats()` | Limit and watch the memory for remembered lookups, which is up to about 256 MiB by default |
+| `Index::with_cache_limit(bytes)`, `cache_stats()` | Limit and watch the memory for remembered lookups, which is up to about 256 MiB by default. The limit can't be over 2^56 |
 
 facts.stet describes what you pass, and answers.stet what you get, as does the crate's `cargo doc`.
 A question takes `&mut self`, since it may remember a lookup, so share an index by a `Mutex`.
@@ -102,9 +102,19 @@ Unused imports take 0.5 ms in a file of 4,000 nested scopes that each have a wil
 unresolved name (75 ms before tuning), and the gate fails if that gets far slower than loading the
 file. If unrelated files export those names, the time is still quadratic in the depth: 20 ms there.
 
-A rename is slower for names that have two or more rival meanings, since it follows each one's
-re-exports separately. A new index asks the system for 32 random bytes, so that nobody can slow it
-down with names whose hashes collide. No answer depends on them.
+In a package that re-exports 20,000 modules, which each re-export a name from the package, a jump,
+all uses and a rename each take under 25 ms. The gate compares those with loading too.
+
+A few jobs take quadratic time in unusual projects:
+
+| Job | With 2,000 | With 20,000 |
+|-|-|-|
+| A rename, if the old or the new name is ambiguous in every file of a circle of re-exports | 0.1 s | 10 s |
+| Every file's unused imports, if each gets to one huge prelude by way of a different file | 45 ms | 5 s |
+| All uses of a symbol that has that many different aliases in one file's inner scopes | 0.3 s | 35 s |
+
+A new index asks the system for 32 random bytes, so that nobody can slow it down with names whose
+hashes collide. No answer depends on them.
 
 ## What's proved and what's tested
 
@@ -115,11 +125,12 @@ even if hashes collide.
 | Proved | Where it's claimed |
 |-|-|
 | A jump gives just the declarations that the rules in index/rules.stet do, and is ambiguous just if there are several. | `Index.definition_at` |
-| By those rules, the nearest enclosing declaration wins, and competing wildcards are ambiguous. | index/laws.stet |
+| By those rules, the nearest enclosing declaration wins unless a nearer import has the name, and wildcards that offer different declarations are ambiguous. | index/laws.stet |
 | A lookup through wildcards finds exactly the files that supply the name, so it's never stale. | `Lookups.suppliers` |
-| A search of the re-exports reads no file's wildcards twice. A lookup makes at most two such searches. | `Sweep`, `Lookups.suppliers` |
+| Looking up one import makes at most two searches of the re-exports, and neither reads a file's wildcards twice. The time for a whole jump, which may follow many imports, is only tested. | `Sweep`, `Lookups.suppliers` |
 | The table of exporters and the graph of re-exports agree with the outlines. | `Project` |
 | A jump, a list of uses and a rename all end, even in circles of wildcards or of named imports. | scopeindex.stet |
+| A list of uses is refused just if the name has no declaration or several. The same goes for a rename, where an alias counts as a declaration. Neither changes the outlines. | `Index.uses_at`, `Index.rename_at` |
 | Each use that's listed is a name that jumps to the symbol, and is marked ambiguous just if that jump finds something else too. | `Index.uses_at` |
 | At each place that it reads, the walk behind uses finds the symbol just if a jump would. | `Survey.read` |
 | If a name leads to another file, the filter that uses and renames go by gives the name's file. | index/laws.stet, `Mentions.files` |
