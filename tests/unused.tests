@@ -42,3 +42,51 @@ test "a wildcard that stands for several files is needed if any of them is" {
   project.index.set_file("main", scopes)
   expect project.unused("main") == expected
 }
+
+test "a wildcard of a missing file is needed until that file or another settles the name" {
+  var project = Workspace([("main", "from numpy *#numpy from scipy *#scipy array")])
+  expect project.unused("main") == ""
+  project.write("numpy", "")
+  expect project.unused("main") == "main:*#numpy"
+  project.index.set_file("numpy", [])
+  expect project.unused("main") == "main:*#numpy"
+  project.write("numpy", "pub def array")
+  expect project.unused("main") == "main:*#scipy"
+  expect project.index.remove_file("numpy")
+  expect project.unused("main") == ""
+}
+
+test "a wildcard is open while its re-exports lead to a missing file" {
+  var project = Workspace([
+    ("main", "from p * array"),
+    ("p", "pub from q *"),
+    ("q", "pub from p * pub from numpy *"),
+  ])
+
+  expect project.unused("main") == ""
+  project.write("numpy", "")
+  expect project.unused("main") == "main:*"
+  expect project.index.remove_file("numpy")
+  expect project.unused("main") == ""
+  project.write("q", "pub from p * from numpy *")
+  expect project.unused("main") == "main:*"
+}
+
+test "an open wildcard is unused if every name that can see it comes from elsewhere" {
+  source = each(
+    "from numpy *#open",
+    `{ from numpy *#open } array`,
+    `def x { from numpy *#open x }`,
+    "from numpy *#open from gone x x",
+    "from numpy *#open pub from a * x y",
+  )
+
+  expect unused_in(source) == "main:*#open"
+}
+
+test "a name that nothing supplies keeps every open wildcard around it, and no other import" {
+  expect unused_in(`from numpy * { from scipy * { array } }`) == ""
+  expect unused_in("from numpy * from gone y array") == "main:y"
+  expect unused_in(`from numpy * { from b *#b y }`) == "main:*#b"
+  expect unused_in("from numpy * from b *#b y") == "main:*#b"
+}
