@@ -78,6 +78,7 @@ pub fn Model.unused_imports(self, path: Str) -> List<Span> {
   var is_needed = Map<Span, Bool>()
   for at, scope in @files[path] {
     needed = @names_decided_by(path, at)
+    is_in_doubt = not @unsupplied_uses(path, at).is_empty()
     for named in scope.imports {
       is_re_export = at == 0 and named.is_exported
       is_needed.get_or_insert(named.span, false) |= is_re_export or needed.has(local_name(named))
@@ -88,7 +89,8 @@ pub fn Model.unused_imports(self, path: Str) -> List<Span> {
       is_re_export = at == 0 and wildcard.is_exported
       supplies =
         needed.any(name => not own.has(name) and @imported(wildcard.path, name, []) is not none)
-      is_needed.get_or_insert(wildcard.span, false) |= is_re_export or supplies
+      may_supply = is_in_doubt and @is_open(wildcard.path, [])
+      is_needed.get_or_insert(wildcard.span, false) |= is_re_export or supplies or may_supply
     }
   }
 
@@ -105,6 +107,27 @@ fn Model.names_decided_by(self, path: Str, deciding: Size) -> List<Text> {
   }
 
   names
+}
+
+// Returns the uses in this scope, or inside it, that get their name from nothing at all.
+pub fn Model.unsupplied_uses(self, path: Str, outer: Size) -> List<Location> {
+  var found = @files[path][outer].uses
+    .filter(use => @deciding_scope(path, outer, use.name) is none)
+    .map(use => Location(path, use.span))
+  for at, scope in @files[path] {
+    if scope.parent == outer { found.append(@unsupplied_uses(path, at)) }
+  }
+
+  found
+}
+
+// Whether the file is missing, or its wildcard re-exports lead to one that is.
+fn Model.is_open(self, path: Str, passed: List<Text>) -> Bool {
+  scopes = @files.get(path) else return true
+  top = scopes.first() else return false
+  step: Text = path
+  not passed.has(step)
+    and top.wildcards.any(next => next.is_exported and @is_open(next.path, passed + [step]))
 }
 
 fn local_name(named: Import) -> Text {

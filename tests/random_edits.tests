@@ -1,5 +1,7 @@
-import ./model { Word, references_to }
-import ./session { Session }
+import ../answers { Location }
+import ./model { Model, Word, references_to }
+import ./session { Session, names, paths }
+import ./workspace { parse }
 
 test "after each edit, every definition matches the model" (seed: u64) {
   var session = Session(seed)
@@ -40,20 +42,46 @@ test "after each edit, every file's unused imports match the model" (seed: u64) 
 
 fn uses_in(words: [Word]) -> List<Word> { words.filter(word => word.role == :use) }
 
+// Returns the files without the imports that the index calls unused.
+fn tidied(edit session: Session) -> Model {
+  var model = copy session.model
+  for path in session.model.files.keys() {
+    unused = session.index.unused_imports(path)
+    for edit scope in model.files[path] {
+      scope.imports.retain(named => not unused.has(named.span))
+      scope.wildcards.retain(wildcard => not unused.has(wildcard.span))
+    }
+  }
+
+  model
+}
+
 test "deleting all the unused imports changes the meaning of no use" (seed: u64) {
   var session = Session { ..Session(seed), words_per_span: each(1, 6) }
   for _ in 0..30 {
     session.change()
-    var tidied = copy session.model
-    for path in session.model.files.keys() {
-      unused = session.index.unused_imports(path)
-      for edit scope in tidied.files[path] {
-        scope.imports.retain(named => not unused.has(named.span))
-        scope.wildcards.retain(wildcard => not unused.has(wildcard.span))
-      }
-    }
+    after = tidied(edit session)
+    expect uses_in(after.words()) == uses_in(session.model.words())
+  }
+}
 
-    expect uses_in(tidied.words()) == uses_in(session.model.words())
+// Returns these uses as they'd be if each missing file turned out to export every name.
+fn in_real_program(take model: Model, uses: [Location]) -> List<Word> {
+  library = parse(names.flat_map(name => ["pub", "def", name]))
+  for path in paths {
+    if not model.files.has(path) { model.files[path] = library }
+  }
+
+  model.words().filter(word => uses.has(word.location))
+}
+
+test "deleting the unused imports cuts no unsupplied name off from a missing file" (seed: u64) {
+  var session = Session(seed)
+  for _ in 0..30 {
+    session.change()
+    after = tidied(edit session)
+    unsupplied = session.model.files.keys().flat_map(path => session.model.unsupplied_uses(path, 0))
+    expect in_real_program(after, unsupplied) == in_real_program(session.model, unsupplied)
   }
 }
 
