@@ -1,7 +1,6 @@
 # Notes
 
 ## Open questions
-- **Is a wildcard import of a file that isn't in the index unused?** Here it supplies no names, so it's reported as unused, though deleting `from numpy import *` would break the real program. The alternative is to keep it while an unresolved name can see it.
 - **Does a broken import compete with a real declaration?** Here the declaration is the answer, with no warning, though the import may be of something real that isn't indexed. The alternative is to report the name as ambiguous.
 - **What does a word mean if the parser reports it more than once,** as it may a macro's argument? Here each report counts separately. So a list of uses can have a place twice, a word that's declared twice in one scope is ambiguous with itself, and a jump from a word with two meanings gives only the first. A rename doesn't warn if it edits a span that's also reported under another name. The alternative is to merge the reports by span.
 - **Does a wildcard import in an inner scope hide a declaration in an outer one?** The spec says that the nearest enclosing declaration wins, and doesn't rank imports. Here an import counts as a declaration in its own scope, so it does, as in Rust.
@@ -17,6 +16,7 @@
 5. The uses of a symbol are exactly the names that lead to it.
 6. Deleting the imports that are called unused never changes what a name means.
 7. A rename with no conflicts never changes what a name means.
+8. An open wildcard is never called unused while a name that nothing supplies can see it.
 
 ## Other rules that a user would notice
 - A named import that leads nowhere still hides outer declarations of its name, even when it arrives through a wildcard.

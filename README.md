@@ -63,6 +63,12 @@ A question takes `&mut self`, since it may remember a lookup, so share an index 
 - Paths and names are compared byte for byte. It's up to you to turn a module's name into its path,
   and to check that a new name is an identifier.
 
+A wildcard is *open* if its file isn't in the index, or that file's wildcard re-exports lead, at any
+depth, to one that isn't. An empty file is in the index. An open wildcard isn't called unused while a
+use in its scope, or inside it, gets its name from no declaration, named import or wildcard. Such a
+use stays unresolved. The index can't know what a missing file exports, so a builtin keeps an open
+wildcard, and a name that's found elsewhere doesn't, even if the missing file really supplies it.
+
 The index remembers which files each lookup of an imported name depends on, including missing files,
 and whether or not it finds anything. Those are the files that the wildcard re-exports lead to, so
 they're remembered once for all the names that are imported from one file. They're searched again
@@ -127,6 +133,7 @@ even if hashes collide.
 | A jump gives just the declarations that the rules in index/rules.stet do, and is ambiguous just if there are several. | `Index.definition_at` |
 | By those rules, the nearest enclosing declaration wins unless a nearer import has the name, and wildcards that offer different declarations are ambiguous. | index/laws.stet |
 | A lookup through wildcards finds exactly the files that supply the name, so it's never stale. | `Lookups.suppliers` |
+| A wildcard is taken to be open just if it leads to a missing file, however files have come and gone. Which open wildcards are then kept is only tested. | `Lookups.is_open` |
 | Looking up one import makes at most two searches of the re-exports, and neither reads a file's wildcards twice. The time for a whole jump, which may follow many imports, is only tested. | `Sweep`, `Lookups.suppliers` |
 | The table of exporters and the graph of re-exports agree with the outlines. | `Project` |
 | A jump, a list of uses and a rename all end, even in circles of wildcards or of named imports. | scopeindex.stet |

@@ -118,7 +118,8 @@ export fn Index.uses_at(edit self, path: Str, offset: u32) -> List<Reference> fa
 }
 
 // Returns the span of each import that no use in the file needs. A re-export is never unused, and
-// a span that several imports share is only returned if none of them is needed.
+// a span that several imports share is only returned if none of them is needed. A wildcard that
+// leads to a file outside the index is needed while a name that nothing supplies can see it.
 export fn Index.unused_imports(edit self, path: Str) -> List<Span> fails QueryError {
   file = @find_file(path) else fail QueryError.unknown_file
   find_unused_imports(@project, edit @lookups, file)

@@ -4,7 +4,8 @@
 // Those files are the same for every name: the ones that the wildcard re-exports lead to, missing
 // ones included. So they're remembered once, as a walk, and a lookup checks the name's exporters
 // against it. A walk is redone when it's next needed after one of its files has changed its
-// wildcard re-exports. Where a name has rival exporters, the walk remembers the answer too.
+// wildcard re-exports. Where a name has rival exporters, the walk remembers the answer too. It also
+// remembers whether any of its files is missing.
 
 part proofs/lookups
 
@@ -30,6 +31,9 @@ type Walk {
   // The latest revision of the re-exports at which the walk is known to be right.
   checked_at: Int,
   answers: Map<(FileId, u32), Answer> = Map(),
+  // Whether one of its files is missing, as of this revision of the project's roster.
+  is_open: Bool = false,
+  roster_revision: Int? = none,
   bytes: Int,
 }
   claim @files.is_well_formed()
@@ -49,6 +53,7 @@ pub type Lookups {
   pub readonly project: ProofOnly<Project>,
 }
   claim every walk in @walks { walk.is_sound(@project) }
+  claim every walk in @walks { walk.is_rightly_open(@project) }
   claim every start: FileId {
     if @walk_from.get(u32(start)) is some(at) and at != no_walk {
       at < @walks.size and @walks[at].starts.has(start)
@@ -135,6 +140,30 @@ pub inline fn Lookups.is_supplier(
   }
 
   project.outline(file).exports(name)
+}
+
+// Returns whether a wildcard of `start` is open, which means that it leads to a file that isn't in
+// the index, and so may supply any name.
+pub fn Lookups.is_open(edit self, project: Project, start: FileId) -> Bool {
+  proved require @is_for(project)
+  claim result == any file: FileId {
+    project.re_exports.leads([], start, file) and project.contents(file).is_missing()
+  }
+
+  proof dead_end(project.re_exports, [], start)
+
+  if not project.re_exports.is_a_hub(start) { return project.outline(start).is_missing() }
+
+  at = @walk(project.re_exports, start)
+  edit walk = @walks[at]
+  if walk.roster_revision != project.roster_revision {
+    walk.is_open = walk.files.list().any(file => project.outline(file).is_missing())
+    walk.roster_revision = project.roster_revision
+  }
+
+  is_open = walk.is_open
+  @keep_to_limit()
+  is_open
 }
 
 fn Lookups.settle_rivals(edit self, project: Project, start: FileId, name: Word) -> List<FileId> {

@@ -25,6 +25,8 @@ pub type Project {
   pub readonly exporters: Exporters = Exporters(),
   pub readonly re_exports: ReExports = ReExports(),
   pub readonly mentions: Mentions = Mentions(),
+  // Counts the times that a file has been added or removed. Replacing one doesn't count.
+  pub readonly roster_revision: Int = 0,
 }
   // The table of exporters agrees with the outlines: it lists a file once for each of its exports.
   claim every file: FileId {
@@ -167,6 +169,7 @@ pub proof fn exporters_are_listed(project: Project, name: Word) {
 // with a later revision.
 pub spec fn Project.follows(self, earlier: Project) -> Bool {
   @re_exports.follows(earlier.re_exports)
+    and @roster_follows(earlier)
     and @exporters.revision >= earlier.exporters.revision
     and every name: Word {
       if @exporters.is_as_of(name.hash, earlier.exporters.revision) {
@@ -175,6 +178,13 @@ pub spec fn Project.follows(self, earlier: Project) -> Bool {
         }
       }
     }
+}
+
+spec fn Project.roster_follows(self, earlier: Project) -> Bool {
+  @roster_revision > earlier.roster_revision
+    or (@roster_revision == earlier.roster_revision and every file: FileId {
+      @contents(file).is_missing() == earlier.contents(file).is_missing()
+    })
 }
 
 pub fn Project.new(hasher: Hasher) -> Project { Project { hasher, outliner: Outliner(hasher) } }
@@ -305,6 +315,7 @@ fn Project.put(edit self, file: FileId, take outline: Outline, filter: Filter, e
   @re_exports.set(file, re_exported_files(outline))
   @mentions.set(file, filter)
 
+  if outline.is_missing() != @outlines[u32(file)].is_missing() { @roster_revision += 1 }
   before = replace(edit @outlines[u32(file)], outline)
   for site in before.first_imported..before.site_count { paths.release(before.linked_file(site)) }
   if not before.is_missing() { paths.release(file) }

@@ -1,5 +1,6 @@
 // Finds the imports that a file doesn't need. An import is needed if it's a re-export, or if some
-// use in the file gets its name from it.
+// use in the file gets its name from it. An open wildcard, which leads to a file that isn't in the
+// index, is also needed if a use that can see it gets its name from nothing at all.
 
 import bitset { BitSet }
 import ../facts { Span }
@@ -54,11 +55,13 @@ fn unused_at_top(project: Project, edit lookups: Lookups, outline: Outline) -> L
     if not outline.is_re_export(site) { unused.push(site) }
   }
 
+  // A name that nobody exports, as most files have, saves a search for one that nothing supplies.
+  var has_builtin = false
   for at in 0..outline.free_name_count {
     if unused.is_empty() { break }
     name = project.hasher.word(outline.free_name(at))
     match project.exporters.candidates(name.hash) {
-      :nobody => {}
+      :nobody => has_builtin = true
       :one(exporter) => {
         unused.retain(
           site => not lookups.is_supplier(project, outline.linked_file(site), exporter, name)
@@ -72,11 +75,37 @@ fn unused_at_top(project: Project, edit lookups: Lookups, outline: Outline) -> L
     }
   }
 
+  if outline.free_name_count > 0 {
+    closed = unused.filter(site => not lookups.is_open(project, outline.linked_file(site)))
+    if closed.size < unused.size
+        and (has_builtin or has_unsupplied_name(project, edit lookups, outline)) {
+      unused = closed
+    }
+  }
+
   for site in outline.first_imported..outline.first_wildcard {
     if not outline.is_re_export(site) and not outline.is_used_from_top(site) { unused.push(site) }
   }
 
   unused
+}
+
+// Returns whether some use gets its name from nothing, given that no import is in an inner scope.
+fn has_unsupplied_name(project: Project, edit lookups: Lookups, outline: Outline) -> Bool {
+  proved require lookups.is_for(project)
+
+  for at in 0..outline.free_name_count {
+    name = project.hasher.word(outline.free_name(at))
+    var site = outline.first_wildcard
+    while site < outline.site_count
+        and lookups.suppliers(project, outline.linked_file(site), name).is_empty() {
+      site += 1
+    }
+
+    if site == outline.site_count { return true }
+  }
+
+  false
 }
 
 // Stands for all the bindings of one name in one scope. `outer` is the next one out for that name.
@@ -128,8 +157,11 @@ fn unused_in_any_scope(project: Project, edit lookups: Lookups, outline: Outline
       name = outline.name_at(site)
       nearest = sight.nearest(name, position)
       bound_in = nearest.map(at => sight.binders[at].scope)
-      is_supplied = wildcards.supply(project, edit lookups, outline, name, scope, bound_in)
-      if not is_supplied and nearest is some(at) { sight.binders[at].is_used = true }
+      if wildcards.supply(project, edit lookups, outline, name, scope, bound_in) { continue }
+      match nearest {
+        some(at) => sight.binders[at].is_used = true
+        none => wildcards.keep_open_ones(project, edit lookups, outline, scope)
+      }
     }
   }
 
@@ -147,7 +179,7 @@ fn unused_in_any_scope(project: Project, edit lookups: Lookups, outline: Outline
 }
 
 // A scope that has wildcards. `outer` is the position of the next such scope around it.
-data Layer { scope: u32, first: Site, end: Site, outer: u32? }
+data Layer { scope: u32, first: Site, end: Site, outer: u32?, has_unsupplied_use: Bool = false }
 
 data Wildcards {
   layers: List<Layer>,
@@ -217,4 +249,27 @@ fn Wildcards.supply(
 
   @last_asked[name] = (first, is_supplied)
   is_supplied
+}
+
+// Marks the open wildcards around a use as used, since nothing is known to supply its name.
+fn Wildcards.keep_open_ones(
+  edit self,
+  project: Project,
+  edit lookups: Lookups,
+  outline: Outline,
+  use_scope: u32,
+) {
+  proved require lookups.is_for(project)
+
+  // Once a layer has been done, so have those around it.
+  var next = @nearest_layers[use_scope]
+  while next is some(at) and not @layers[at].has_unsupplied_use {
+    edit layer = @layers[at]
+    layer.has_unsupplied_use = true
+    for site in layer.first..layer.end {
+      if lookups.is_open(project, outline.linked_file(site)) { @used.add(site) }
+    }
+
+    next = layer.outer
+  }
 }

@@ -229,6 +229,18 @@ pub fn Outline.supplying_wildcards(self, use: Use, exports_name: fn(FileId) -> B
   supplying
 }
 
+// Returns the wildcards in the use's scope, and in those around it.
+pub fn Outline.wildcards_around(self, use: Use) -> List<u32> {
+  var around = List<u32>(), next = @wildcard_scope(use.scope)
+  while next is some(scope) {
+    run = @scopes[scope].wildcards
+    for at in run.start..run.end { around.push(at) }
+    next = @wildcard_scope(@scopes[scope].parent)
+  }
+
+  around
+}
+
 pub fn Outline.re_exported_files(self) -> List<FileId> {
   @wildcards.filter(wildcard => wildcard.is_exported).map(wildcard => wildcard.file)
 }

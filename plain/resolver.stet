@@ -105,6 +105,18 @@ pub fn Resolver.supplying_wildcards(edit self, file: FileId, use: Use) -> List<u
   )
 }
 
+// Returns whether this file is missing, or its wildcard re-exports lead to one that is.
+pub fn Resolver.leads_to_a_missing_file(self, start: FileId) -> Bool {
+  var seen = Set.of([start]), next = 0
+  while next < seen.size {
+    outline = @outlines.get(seen.key_at(next)) else return true
+    seen.extend(outline.re_exported_files())
+    next += 1
+  }
+
+  false
+}
+
 // Returns the bindings that someone gets by importing a name from a file.
 fn Resolver.importable(edit self, file: FileId, name: Name) -> List<BindingId> {
   var bindings = List<BindingId>()

@@ -4,7 +4,8 @@ import ../facts { Span }
 import ./ids { FileId }
 import ./resolver { Resolver }
 
-// An import is needed if it's a re-export, or if some use in the file gets its name from it.
+// An import is needed if it's a re-export, or if some use in the file gets its name from it. An
+// open wildcard is also needed if a use that can see it gets its name from nothing.
 pub fn find_unused_imports(edit resolver: Resolver, file: FileId) -> List<Span> {
   outline = copy resolver.outline(file)
   var is_binding_needed = outline.bindings.map(binding => binding.is_exported)
@@ -14,6 +15,14 @@ pub fn find_unused_imports(edit resolver: Resolver, file: FileId) -> List<Span> 
     for at in wildcards { is_wildcard_needed[at] = true }
     if wildcards.is_empty() {
       for at in outline.nearest_bindings(use) { is_binding_needed[at] = true }
+    }
+
+    if wildcards.is_empty() and use.nearest is none {
+      for at in outline.wildcards_around(use) {
+        if resolver.leads_to_a_missing_file(outline.wildcards[at].file) {
+          is_wildcard_needed[at] = true
+        }
+      }
     }
   }
 

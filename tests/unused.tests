@@ -14,7 +14,8 @@ test unused_in {
   `from a x#1 { from b * x }`       => "main:x#1"
   `{ from a x#1 } x`                => "main:x#1"
   `{ pub from a x#1 }`              => "main:x#1"
-  "from gone *#1 from gone y#1 x"   => "main:*#1 main:y#1"
+  "from gone *#1 from gone y#1"     => "main:*#1 main:y#1"
+  "from gone *#1 from gone y#1 x"   => "main:y#1"
   "from a * from b * x"             => ""
   "from gone x x"                   => ""
   "pub from a x pub from b * def z" => ""

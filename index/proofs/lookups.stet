@@ -46,6 +46,15 @@ spec fn Walk.is_sound(self, project: Project) -> Bool {
         and every (start, hash), answer in @answers { answer.is_sound(project, start, hash) }))
 }
 
+// What a walk says about missing files is right until a file is added or removed.
+spec fn Walk.is_rightly_open(self, project: Project) -> Bool {
+  revision = @roster_revision else return true
+  revision < project.roster_revision
+    or (revision == project.roster_revision
+      and @is_open
+        == any file: FileId { @files.holds(file) and project.contents(file).is_missing() })
+}
+
 spec fn Answer.is_sound(self, project: Project, start: FileId, hash: u32) -> Bool {
   opaque
 

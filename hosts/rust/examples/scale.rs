@@ -106,7 +106,7 @@ fn deep_nesting(depth: usize) -> Result<()> {
     let scopes = parse(&format!("def x from gone * {}", "{ def y x print ".repeat(depth)));
     timed("load it", || index.set_file("a", &scopes))?;
     assert_eq!(timed("uses", || index.uses_at("a", 4))?.len(), depth);
-    assert_eq!(timed("unused imports", || index.unused_imports("a"))?.len(), 1);
+    assert!(timed("unused imports", || index.unused_imports("a"))?.is_empty());
     assert_eq!(timed("a rename", || index.rename_at("a", 4, "y"))?.conflicts.len(), depth);
     Ok(())
 }
