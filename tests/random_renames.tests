@@ -2,8 +2,9 @@
 
 import ../answers { Conflict, ConflictKind, Location, RenamePlan }
 import ../facts { Declaration, Scope, Span }
+import ../scopeindex { Index }
 import ./model { Model, Word }
-import ./session { Session, names }
+import ./session { Session, move_spans, names }
 
 data Trial { target: Word, new_name: Text, plan: RenamePlan, before: Model, after: Model }
 
@@ -50,6 +51,25 @@ test "a rename with no conflicts changes the meaning of no word" (seed: u64) {
   for _ in 0..20 {
     for trial in next_trials(edit session) {
       if trial.plan.conflicts.is_empty() { expect meanings(trial.after) == meanings(trial.before) }
+    }
+  }
+}
+
+test "a rename with no conflicts is harmless where words share spans" (seed: u64) {
+  var session = Session { ..Session(seed), words_per_span: each(2, 4) }
+  for _ in 0..12 {
+    session.change()
+    before = meanings(session.model)
+    for Word { location, .. } in session.model.words() {
+      new_name = (names + ["fresh"])[session.rng.below(names.size + 1)]
+      plan = session.index.rename_at(location.path, location.span.start, new_name) catch e {
+        expect e is :unresolved_name | :ambiguous_name
+        continue
+      }
+
+      if plan.conflicts.is_empty() {
+        expect meanings(edited(session.model, plan.edits, new_name)) == before
+      }
     }
   }
 }
@@ -149,6 +169,42 @@ test "a rename's conflicts are exactly those that making its edits shows" (seed:
   for _ in 0..20 {
     for trial in next_trials(edit session) {
       expect trial.plan.conflicts == trial.expected_conflicts()
+    }
+  }
+}
+
+fn with_word_moved(take model: Model, word: Location, to: Span) -> Model {
+  move_spans(edit model.files[word.path], span => if span == word.span { to } else { span })
+  model
+}
+
+test "another name that's moved to an edited span is a conflict there" (seed: u64) {
+  var session = Session(seed)
+  for _ in 0..20 {
+    for Trial { target, new_name, plan, before, after } in next_trials(edit session) {
+      // The cursor is on the target, so that word has to stay alone.
+      location =
+        session.rng.choice(plan.edits.filter(other => other != target.location)) else continue
+      others = before.words()
+        .filter(word => word.location.path == location.path and word.name != target.name)
+      other = session.rng.choice(others) else continue
+
+      var index = Index()
+      for path, scopes in with_word_moved(before, other.location, location.span).files {
+        index.set_file(path, scopes)
+      }
+
+      crowded = index.rename_at(target.location.path, target.location.span.start, new_name)
+      expect crowded.edits == plan.edits
+
+      // In `after`, the other word has kept its spelling.
+      ends = after.words()
+        .filter(word => word.location == other.location)
+        .flat_map(word => word.meanings)
+        .map(end => if end == other.location { location } else { end })
+      would_mean = Word { ..other, meanings: ends.sorted_by(end => end.order()) }.resolution()
+      expect crowded.conflicts.has(Conflict { kind: :ambiguous, location, would_mean })
+      expect crowded.conflicts.size == plan.conflicts.size + 1
     }
   }
 }

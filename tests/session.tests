@@ -33,9 +33,7 @@ pub fn Session.change(edit self) {
     expect @index.remove_file(path) == was_there
   } else {
     var scopes = parse(@source().words().map(word => copy word))
-    if @words_per_span > 1 {
-      for edit scope in scopes { @overlap_spans(edit scope) }
-    }
+    if @words_per_span > 1 { move_spans(edit scopes, span => @overlapped(span)) }
 
     @index.set_file(path, scopes)
     @model.files[path] = scopes
@@ -47,13 +45,15 @@ fn Session.overlapped(self, span: Span) -> Span {
   Span { start, end: start + 1 }
 }
 
-fn Session.overlap_spans(self, edit scope: Scope) {
-  for edit declaration in scope.declarations { declaration.span = @overlapped(declaration.span) }
-  for edit wildcard in scope.wildcards { wildcard.span = @overlapped(wildcard.span) }
-  for edit use in scope.uses { use.span = @overlapped(use.span) }
-  for edit named in scope.imports {
-    named.span = @overlapped(named.span)
-    if edit named.alias is some(alias) { alias.span = @overlapped(alias.span) }
+pub fn move_spans(edit scopes: [Scope], moved: fn(Span) -> Span) {
+  for edit scope in scopes {
+    for edit declaration in scope.declarations { declaration.span = moved(declaration.span) }
+    for edit wildcard in scope.wildcards { wildcard.span = moved(wildcard.span) }
+    for edit use in scope.uses { use.span = moved(use.span) }
+    for edit named in scope.imports {
+      named.span = moved(named.span)
+      if edit named.alias is some(alias) { alias.span = moved(alias.span) }
+    }
   }
 }
 
