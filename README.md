@@ -69,6 +69,11 @@ use in its scope, or inside it, gets its name from no declaration, named import 
 use stays unresolved. The index can't know what a missing file exports, so a builtin keeps an open
 wildcard, and a name that's found elsewhere doesn't, even if the missing file really supplies it.
 
+A macro may make several names from one word. If a rename edits a span at which the file also reports
+a different name, as a declaration, an imported name, an alias or a use, it has an `Ambiguous`
+conflict there. Its `would_mean` is what that name would mean if it kept its spelling. Only equal
+spans count, so there's no warning about a name that merely overlaps an edit.
+
 The index remembers which files each lookup of an imported name depends on, including missing files,
 and whether or not it finds anything. Those are the files that the wildcard re-exports lead to, so
 they're remembered once for all the names that are imported from one file. They're searched again

@@ -55,7 +55,8 @@ pub type ConflictKind =
   | captured
   // This would be renamed, and then something else would hide the symbol or compete with it.
   | shadowed
-  // This stands for the symbol and for something else too, so no one spelling is right for it.
+  // This stands for the symbol and for something else too, so no one spelling is right for it. If
+  // that's another name with the same span, `would_mean` is its meaning if it kept its spelling.
   | ambiguous
 
 pub data CacheStats {

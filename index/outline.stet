@@ -27,6 +27,9 @@ const is_used_from_top_bit: u32 = 4
 // With more exports than this, they're sorted by hash.
 const few_exports = 64
 
+// A vector search for each of this many spans is quicker than one plain pass for them all.
+const few_spans = 64
+
 pub type Outline {
   block: List<u8> = [],
 
@@ -193,6 +196,9 @@ pub inline fn Outline.prefetch_names(self) {
   @prefetch(@site_names.start(), @starts.start())
 }
 
+// Starts to load the column that `each_site_starting` reads.
+pub inline fn Outline.prefetch_starts(self) { @prefetch(@starts.start(), @odd_lengths.start()) }
+
 // The processor notices a longer run by itself.
 inline fn Outline.prefetch(self, start: Size, end: Size) {
   for at in start..min(end, start + 1024) + 63 by 64 { @block.prefetch(at) }
@@ -250,6 +256,30 @@ pub fn Outline.find_sites_numbered(self, number: u32, edit sites: List<Site>) {
   }
 
   @site_names.find_all(@block, @first_wildcard, number, number, edit sites)
+}
+
+// Visits each name that starts where one of these spans does. The spans have to be in order.
+pub inline fn Outline.each_site_starting(
+  self,
+  spans: [Span],
+  edit scratch: List<Site>,
+  visit: fn(Site),
+) {
+  if spans.size > few_spans {
+    starts = Set.of(spans.map(span => span.start))
+    for site in 0..@first_wildcard {
+      if starts.has(@starts.get(@block, site)) { visit(site) }
+    }
+
+    return
+  }
+
+  for at, Span { start, .. } in spans {
+    if spans.get(at - 1)?.start == start { continue }
+    scratch.clear()
+    @starts.find_all(@block, @first_wildcard, start, start, edit scratch)
+    for site in scratch { visit(site) }
+  }
 }
 
 // Returns the name under a cursor, or else the one that ends there, as it does while it's typed.

@@ -35,3 +35,14 @@ test "an export is found among few or many" {
   for at in 0..count { expect outline.exports(hasher.word("x{at}")) }
   expect not outline.exports(hasher.word("no")) and not outline.exports(hasher.word("inner"))
 }
+
+test "the names that start with few or many spans are each found once" {
+  count = each(1, few_spans - 1, few_spans, 150)
+  outline = outline_of("x y ".repeat(150) + "from a z from a *", Hasher())
+  var spans = List.filled_by(count - 1, at => span_of(2 * at))
+  spans += [span_of(302), Span { ..span_of(302), end: span_of(303).end }]
+  var sites = List<Site>(), scratch = List<Site>()
+  outline.each_site_starting(spans, edit scratch, site => sites.push(site))
+  expect sites.sorted()
+    == List.filled_by(count - 1, at => u32(2 * at)) + [outline.first_source, outline.first_imported]
+}

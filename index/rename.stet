@@ -86,6 +86,7 @@ type Planner {
   new_after: Sites = Sites {},
   edited: List<Site> = [],
   edited_spans: List<Span> = [],
+  scratch: List<Site> = [],
   clashes: List<Clash> = [],
 }
 
@@ -130,6 +131,7 @@ pub fn plan_rename(
 }
 
 fn Planner.plan_file(edit self, project: Project, paths: Paths, file: FileId, old_sites: [Site]) {
+  if not old_sites.is_empty() { project.outline(file).prefetch_starts() }
   @old_before.sites.clear()
   @old_before.sites.extend(old_sites)
   project.outline(file).find_sites(@after.view.new_name, edit @new_before.sites)
@@ -141,6 +143,7 @@ fn Planner.plan_file(edit self, project: Project, paths: Paths, file: FileId, ol
   @check_new_name(project, file)
   if not @new_before.sites.is_empty() { @check_duplicates(project, file) }
   if not @old_after.sites.is_empty() { @check_old_name(project, file) }
+  if not @edited.is_empty() { @check_bystanders(project, file) }
 
   @clashes.sort_by(clash => (clash.span.start, clash.span.end, Int(clash.kind)))
   for Clash { kind, span, ends } in @clashes {
@@ -219,10 +222,8 @@ fn Planner.check_duplicates(edit self, project: Project, file: FileId) {
   }
 }
 
-// Checks the sites that keep the old name. One may stand for the target and for something else. Or
-// it may share its word with one that's edited, as a macro's argument or a shorthand field does.
+// Checks the sites that keep the old name. One may stand for the target and for something else.
 fn Planner.check_old_name(edit self, project: Project, file: FileId) {
-  outline = project.outline(file)
   @after.read(project, file, old_id, @old_after.sites, edit @old_after.reading)
   var in_old = 0
   for at in 0..@old_after.reading.group_of.size {
@@ -233,24 +234,64 @@ fn Planner.check_old_name(edit self, project: Project, file: FileId) {
       @add_clash(project, file, :ambiguous, site, @after.ends(@old_after.reading, at))
     }
   }
+}
 
-  for at in 0..@old_after.reading.group_of.size {
-    site = @old_after.sites[at]
-    if @edits_span(outline.span(site)) {
-      @add_clash(project, file, :ambiguous, site, @after.ends(@old_after.reading, at))
+// A bystander should keep its name, but shares its span with a site that's edited, as a macro's
+// argument or a shorthand field may.
+fn Planner.check_bystanders(edit self, project: Project, file: FileId) {
+  outline = project.outline(file)
+  var bystanders = List<Site>()
+  outline.each_site_starting(@edited_spans, edit @scratch, site => {
+    if not is_among(@edited, site) and has_span(@edited_spans, outline.span(site)) {
+      bystanders.push(site)
+    }
+  })
+
+  if bystanders.is_empty() { return }
+
+  bystanders.sort_by(site => (outline.name(outline.name_at(site)), site))
+  for namesakes in bystanders.chunks_by(site => outline.name_at(site)) {
+    @report_bystanders(project, file, namesakes)
+  }
+}
+
+// Adds a clash for each of these bystanders, with what it would mean if it kept its name. They all
+// have the same one, and are in order.
+fn Planner.report_bystanders(edit self, project: Project, file: FileId, bystanders: [Site]) {
+  outline = project.outline(file)
+  name = project.name_at(file, bystanders[0])
+  id = @after.name_id(project, name.text)
+  var sites = List<Site>(), reading = Reading()
+  if id == old_id {
+    sites.extend(@old_after.sites)
+  } else if id == new_id {
+    sites.extend(@new_after.sites)
+  } else {
+    outline.find_sites(name, edit sites)
+  }
+
+  @after.read(project, file, id, sites, edit reading)
+  for at, site in sites[..reading.group_of.size] {
+    if is_among(bystanders, site) {
+      @add_clash(project, file, :ambiguous, site, @after.ends(reading, at))
     }
   }
 
-  for site in outline.bindings_among(@old_after.sites) {
-    if outline.chooses_its_name(site) and @edits_span(outline.span(site)) {
-      ends = @after.binding_ends(project, BindingId { file, site }, old_id)
+  for site in outline.bindings_among(sites) {
+    if outline.chooses_its_name(site) and is_among(bystanders, site) {
+      ends = @after.binding_ends(project, BindingId { file, site }, id)
       @add_clash(project, file, :ambiguous, site, ends)
     }
   }
 }
 
-fn Planner.edits_span(self, span: Span) -> Bool {
-  @edited_spans.get(@edited_spans.partition_point(other => other.order() < span.order())) == span
+// For these two, the list has to be in order.
+inline fn is_among(sites: [Site], site: Site) -> Bool {
+  sites.get(sites.partition_point(other => other < site)) == site
+}
+
+fn has_span(spans: [Span], span: Span) -> Bool {
+  spans.get(spans.partition_point(other => other.order() < span.order())) == span
 }
 
 fn Planner.add_clash(

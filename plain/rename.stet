@@ -63,7 +63,7 @@ pub fn plan_rename(
       problems.push(Suspect { kind: :duplicate, file, site })
     }
 
-    for site in bystanders(outline, sites, old_name) {
+    for site in bystanders(outline, sites, names) {
       problems.push(Suspect { kind: :ambiguous, file, site })
     }
   }
@@ -126,13 +126,18 @@ fn duplicates(outline: Outline, edits: [Site], new_name: Name) -> List<Site> {
 }
 
 // One word can be several sites, as a macro's argument or a shorthand field is. Returns those that
-// should keep the old name, but share their word with one that's edited.
-fn bystanders(outline: Outline, edits: [Site], old_name: Name) -> List<Site> {
+// should keep their names, but share their word with one that's edited, in the order of those
+// names.
+fn bystanders(outline: Outline, edits: [Site], names: Interner) -> List<Site> {
   edited = Set.of(edits)
   spans = Set.of(edits.map(site => outline.span(site)))
-  var sites = outline.references_named(old_name)
-  for at, binding in outline.bindings {
-    if binding.name == old_name and binding.chooses_its_name() { sites.push(:binding(u32(at))) }
+  var sites = List<Site>()
+  for number in outline.mentioned_names().keys().sorted_by(number => names.word(number)) {
+    name = Name(number)
+    sites.append(outline.references_named(name))
+    for at, binding in outline.bindings {
+      if binding.name == name and binding.chooses_its_name() { sites.push(:binding(u32(at))) }
+    }
   }
 
   sites.filter(site => not edited.has(site) and spans.has(outline.span(site)))
