@@ -1,6 +1,6 @@
-// A parser may report several names at one span, as it does for a macro's argument.
+// A parser may report one span several times, by one name or more, as it does a macro's argument.
 
-import ../answers { Conflict, Location, RenamePlan, Resolution }
+import ../answers { Conflict, Location, Reference, RenamePlan, Resolution }
 import ../facts { Alias, Declaration, Import, Scope, Span, Use }
 import ../scopeindex { Index }
 
@@ -62,4 +62,56 @@ test "an imported name or an alias at an edited span is a conflict" {
 
   expect index.rename_at("a", 4, "y").conflicts
     == [ambiguity(place("a", 20, 21), :found(place("b", 0, 1)))]
+}
+
+test "a declaration and a use that are reported twice each count once" {
+  (declaration, use) = (declared("x", 4, 5), used("x", 10, 11))
+  var index = Index()
+  index.set_file("a", [
+    Scope { declarations: [declaration, declaration], uses: [use, use] },
+    Scope { parent: 0, uses: [use] },
+  ])
+
+  expect index.definition_at("a", 10) == :found(place("a", 4, 5))
+  expect index.uses_at("a", 10)
+    == [Reference { location: place("a", 10, 11), is_import: false, is_ambiguous: false }]
+  expect index.rename_at("a", 10, "y")
+    == RenamePlan { edits: [place("a", 4, 5), place("a", 10, 11)], conflicts: [] }
+}
+
+test "an import with an alias that's reported twice counts once" {
+  alias = Alias { name: "y", span: span(12, 13) }
+  named = Import { path: "a", name: "x", span: span(7, 8), alias }
+  var index = Index()
+  index.set_file("a", [Scope { declarations: [declared("x", 4, 5, is_exported: true)] }])
+  index.set_file("b", [Scope { imports: [named, named], uses: [used("y", 20, 21)] }])
+
+  expect index.uses_at("a", 4) == [
+    Reference { location: place("b", 7, 8), is_import: true, is_ambiguous: false },
+    Reference { location: place("b", 20, 21), is_import: false, is_ambiguous: false },
+  ]
+
+  expect index.rename_at("b", 20, "z")
+    == RenamePlan { edits: [place("b", 12, 13), place("b", 20, 21)], conflicts: [] }
+}
+
+test "a word in several scopes has one conflict for each meaning that it would have" {
+  use = used("y", 20, 21)
+  var index = Index()
+  index.set_file("a", [
+    Scope { declarations: [declared("x", 4, 5)], uses: [used("x", 20, 21), use] },
+    Scope { parent: 0, declarations: [declared("y", 10, 11)], uses: [use] },
+    Scope { parent: 0, uses: [use] },
+  ])
+
+  word = place("a", 20, 21)
+  expect index.rename_at("a", 4, "z").conflicts
+    == [ambiguity(word, :unresolved), ambiguity(word, :found(place("a", 10, 11)))]
+}
+
+test "declarations at different spans still compete, however often they're reported" {
+  (first, second) = (declared("x", 0, 1), declared("x", 4, 5))
+  var index = Index()
+  index.set_file("a", [Scope { declarations: [first, second, first], uses: [used("x", 10, 11)] }])
+  expect index.definition_at("a", 10) == :ambiguous([place("a", 0, 1), place("a", 4, 5)])
 }
