@@ -1,0 +1,73 @@
+// Reports words more than once, in one scope and in several.
+
+import random
+import ../facts { Scope }
+import ../scopeindex { Index }
+import ./model { Word }
+import ./session { Session, names }
+
+// Each repeat comes somewhere after its original, since a cursor picks the first of several
+// reports.
+fn repeat_some<T: Copy>(edit reports: List<T>, edit rng: random.Rng) {
+  for _ in 0..rng.below(reports.size + 1) {
+    at = rng.below(reports.size)
+    reports.insert(at + 1 + rng.below(reports.size - at), reports[at])
+  }
+}
+
+fn with_repeats(take scopes: List<Scope>, edit rng: random.Rng) -> List<Scope> {
+  for edit scope in scopes {
+    repeat_some(edit scope.declarations, edit rng)
+    repeat_some(edit scope.imports, edit rng)
+    repeat_some(edit scope.wildcards, edit rng)
+    repeat_some(edit scope.uses, edit rng)
+  }
+
+  scopes
+}
+
+fn answers_at(edit index: Index, path: Str, offset: u32, new_name: Str) -> List<Text> {
+  [
+    "{index.unused_imports(path)}",
+    "{index.definition_at(path, offset)}",
+    ("{index.uses_at(path, offset)}") catch e { "{e}" },
+    ("{index.rename_at(path, offset, new_name)}") catch e { "{e}" },
+  ]
+}
+
+test "repeating a report in its scope changes no answer" (seed: u64) {
+  var session = Session { ..Session(seed), words_per_span: each(1, 4) }
+  for _ in 0..4 {
+    for _ in 0..4 { session.change() }
+
+    var repeated = Index()
+    for path, scopes in session.model.files {
+      repeated.set_file(path, with_repeats(scopes, edit session.rng))
+    }
+
+    for Word { location, .. } in session.model.words() {
+      (path, offset) = (location.path, location.span.start)
+      name = names[session.rng.below(names.size)]
+      expect answers_at(edit repeated, path, offset, name)
+        == answers_at(edit session.index, path, offset, name)
+    }
+  }
+}
+
+fn has_no_repeats<T: Equal>(entries: [T]) -> Bool {
+  entries.all(entry => entries.count(other => other == entry) == 1)
+}
+
+test "no list of uses or of conflicts has the same entry twice" (seed: u64) {
+  var session = Session { ..Session(seed), words_per_span: each(4, 12) }
+  for _ in 0..12 {
+    session.change()
+    for Word { location, .. } in session.model.words() {
+      (path, offset) = (location.path, location.span.start)
+      name = names[session.rng.below(names.size)]
+      expect has_no_repeats(session.index.uses_at(path, offset) catch _ { [] })
+      plan = session.index.rename_at(path, offset, name) catch _ { continue }
+      expect has_no_repeats(plan.conflicts) and has_no_repeats(plan.edits)
+    }
+  }
+}
