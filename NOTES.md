@@ -2,7 +2,7 @@
 
 ## Open questions
 - **Does a broken import compete with a real declaration?** Here the declaration is the answer, with no warning, though the import may be of something real that isn't indexed. The alternative is to report the name as ambiguous.
-- **What does a word mean if the parser reports it more than once,** as it may a macro's argument? Here each report counts separately. So a list of uses can have a place twice, a word that's declared twice in one scope is ambiguous with itself, and a jump from a word with two meanings gives only the first. The alternative is to merge the reports by span.
+- **Are two declarations of one name at one span the same, if only one is marked as exported?** They aren't alike in every field, so here they compete, and the name is ambiguous with one place given twice. The alternative is to count them as one exported declaration.
 - **Does a wildcard import in an inner scope hide a declaration in an outer one?** The spec says that the nearest enclosing declaration wins, and doesn't rank imports. Here an import counts as a declaration in its own scope, so it does, as in Rust.
 - **Does a private name hide the same name in a wildcard that the file re-exports?** Here it does only inside that file, as in JavaScript. In Rust it would hide it from importers too.
 - **Does each lookup need a record of its own?** The spec says to remember which lookups depended on which files, including those that failed. Here all the lookups that start from one file share one record of those files, and a name that no file exports fails without a search. So `cache_stats` counts one search for them all, and one more for each answer among rival exports.
@@ -17,6 +17,7 @@
 6. Deleting the imports that are called unused never changes what a name means.
 7. A rename with no conflicts never changes what a name means, even a name that shares its span with another.
 8. An open wildcard is never called unused while a name that nothing supplies can see it.
+9. Repeating a report in its scope changes no answer.
 
 ## Other rules that a user would notice
 - A named import that leads nowhere still hides outer declarations of its name, even when it arrives through a wildcard.

@@ -69,6 +69,10 @@ use in its scope, or inside it, gets its name from no declaration, named import 
 use stays unresolved. The index can't know what a missing file exports, so a builtin keeps an open
 wildcard, and a name that's found elsewhere doesn't, even if the missing file really supplies it.
 
+A declaration, import or use that's repeated in one scope, alike in every field, counts once. No list
+of uses or of conflicts has the same entry twice, even from different scopes. Declarations at
+different spans still compete.
+
 A macro may make several names from one word. If a rename edits a span at which the file also reports
 a different name, as a declaration, an imported name, an alias or a use, it has an `Ambiguous`
 conflict there. Its `would_mean` is what that name would mean if it kept its spelling. Only equal
@@ -146,6 +150,7 @@ even if hashes collide.
 | Each use that's listed is a name that jumps to the symbol, and is marked ambiguous just if that jump finds something else too. | `Index.uses_at` |
 | At each place that it reads, the walk behind uses finds the symbol just if a jump would. | `Survey.read` |
 | If a name leads to another file, the filter that uses and renames go by gives the name's file. | index/laws.stet, `Mentions.files` |
+| No scope that's packed into an outline has the same declaration or named import twice. | `Project.set`, index/repeats.stet |
 | `set_file` refuses just the scopes whose parents are wrong, and then changes nothing. | `Index.set_file` |
 
 The rest is only tested: by examples, against a separate plain model over random edits, against the
@@ -158,6 +163,7 @@ index as it was before tuning, which is kept in plain/, and at the sizes where t
   carry out the renames that have no conflicts, and check that no meaning changes.
 - Unused imports, including that finding them ends. The tests delete them, and check that no meaning
   changes.
+- That repeating a report changes no answer, and that no list has the same entry twice.
 - That all four answers match an index built from scratch, in the same order, and that adding or
   removing a file ends.
 

@@ -8,6 +8,7 @@ import ./index/paths { FileId, Paths }
 import ./index/project { BindingId, Project }
 import ./index/references { find_references, is_true_reference }
 import ./index/rename { plan_rename }
+import ./index/repeats { may_repeat_a_binding, without_repeated_bindings }
 import ./index/resolver { Depth, resolve }
 import ./index/rules { Query }
 import ./index/truth { Truth }
@@ -45,7 +46,12 @@ export fn Index.set_file(edit self, path: Str, scopes: [Scope]) fails BadParent 
 
   check_nesting(scopes)
 
-  @project.set(path, scopes, edit @paths)
+  if may_repeat_a_binding(scopes) {
+    @project.set(path, without_repeated_bindings(scopes), edit @paths)
+  } else {
+    @project.set(path, scopes, edit @paths)
+  }
+
   @lookups.follow_edit(@project)
 }
 

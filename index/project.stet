@@ -7,6 +7,7 @@ import ./mentions { Filter, Mentions }
 import ./outline { Outline, Outliner, Site }
 import ./paths { FileId, Paths }
 import ./re_exports { ReExports }
+import ./repeats { binds_once }
 import ./words { Hasher, Word }
 
 // A declaration, or the `imported` site of an import.
@@ -278,7 +279,7 @@ pub inline fn Project.each_with_sites(
 
 // Adds or replaces a file.
 pub fn Project.set(edit self, path: Str, scopes: [Scope], edit paths: Paths) {
-  proved require has_parents_first(scopes)
+  proved require has_parents_first(scopes), every scope in scopes { binds_once(scope) }
   claim @follows(old self)
 
   file = paths.hold(@hasher.word(path))

@@ -171,6 +171,7 @@ fn Search.references(edit self, edit paths: Paths, _truth: ProofOnly<Truth>) -> 
     in_file.sort_by(
       found => (found.span.start, found.span.end, found.is_import, found.is_ambiguous)
     )
+    in_file.dedup()  // One word can be several sites, as in a macro's argument.
     for Match { span, is_import, is_ambiguous } in in_file {
       location = Location { path: paths.path(run.file), span }
       references.push(Reference { location, is_import, is_ambiguous })

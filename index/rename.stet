@@ -145,10 +145,19 @@ fn Planner.plan_file(edit self, project: Project, paths: Paths, file: FileId, ol
   if not @old_after.sites.is_empty() { @check_old_name(project, file) }
   if not @edited.is_empty() { @check_bystanders(project, file) }
 
+  if not @clashes.is_empty() { @add_conflicts(project, paths, file) }
+}
+
+// Turns the file's clashes into conflicts. Several sites at one span may have the same one.
+fn Planner.add_conflicts(edit self, project: Project, paths: Paths, file: FileId) {
   @clashes.sort_by(clash => (clash.span.start, clash.span.end, Int(clash.kind)))
-  for Clash { kind, span, ends } in @clashes {
-    location = Location { path: paths.path(file), span }
-    @plan.conflicts.push(Conflict { kind, location, would_mean: project.resolution(paths, ends) })
+  var seen = Set<Conflict>()
+  for at_one_span in @clashes.chunks_by(clash => clash.span) {
+    for Clash { kind, span, ends } in at_one_span {
+      location = Location { path: paths.path(file), span }
+      conflict = Conflict { kind, location, would_mean: project.resolution(paths, ends) }
+      if at_one_span.size == 1 or seen.add(conflict) { @plan.conflicts.push(conflict) }
+    }
   }
 
   @clashes.clear()

@@ -71,7 +71,7 @@ fn Outline.add_scope(edit self, given: facts.Scope, edit paths: Interner, edit n
   first_wildcard = u32(@wildcards.size)
   first_use = u32(@uses.size)
 
-  for declaration in given.declarations {
+  for declaration in each_once(given.declarations) {
     @bindings.push(Binding {
       name: Name(names.intern(declaration.name)),
       span: declaration.span,
@@ -80,7 +80,7 @@ fn Outline.add_scope(edit self, given: facts.Scope, edit paths: Interner, edit n
     })
   }
 
-  for named in given.imports {
+  for named in each_once(given.imports) {
     source = Source {
       file: FileId(paths.intern(named.path)),
       name: Name(names.intern(named.name)),
@@ -96,7 +96,7 @@ fn Outline.add_scope(edit self, given: facts.Scope, edit paths: Interner, edit n
     @bindings.push(Binding { name, span, scope, is_exported: is_top and named.is_exported, source })
   }
 
-  for wildcard in given.wildcards {
+  for wildcard in each_once(given.wildcards) {
     @wildcards.push(Wildcard {
       file: FileId(paths.intern(wildcard.path)),
       span: wildcard.span,
@@ -104,7 +104,7 @@ fn Outline.add_scope(edit self, given: facts.Scope, edit paths: Interner, edit n
     })
   }
 
-  for use in given.uses {
+  for use in each_once(given.uses) {
     @uses.push(Use { name: Name(names.intern(use.name)), span: use.span, scope })
   }
 
@@ -116,6 +116,13 @@ fn Outline.add_scope(edit self, given: facts.Scope, edit paths: Interner, edit n
     uses: Run { start: first_use, end: u32(@uses.size) },
     wildcard_scope: if given.wildcards.is_empty() { @wildcard_scope(parent) } else { scope },
   })
+}
+
+// Keeps the first of the items that are alike.
+pub fn each_once<T: Equal + Copy>(items: [T]) -> List<T> {
+  var kept = List<T>()
+  for item in items { kept.push_unique(item) }
+  kept
 }
 
 fn Outline.wildcard_scope(self, scope: u32?) -> u32? { @scopes[try scope].wildcard_scope }

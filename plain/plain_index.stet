@@ -4,7 +4,7 @@ import ../answers { CacheStats, Conflict, Location, QueryError, Reference, Renam
 import ../facts { BadParent, Scope, Span, check_nesting }
 import ./ids { FileId }
 import ./interner { Interner }
-import ./outline { Outline, Site }
+import ./outline { Outline, Site, each_once }
 import ./references { find_references }
 import ./rename { plan_rename }
 import ./resolver { BindingId, Resolver }
@@ -72,7 +72,7 @@ pub fn PlainIndex.uses_at(edit self, path: Str, offset: u32) -> List<Reference> 
   })
 
   references.sort_by(found => (found.location.order(), found.is_import, found.is_ambiguous))
-  references
+  each_once(references)
 }
 
 // Returns the span of each import that no use in the file needs. A re-export is never unused.
@@ -105,7 +105,7 @@ pub fn PlainIndex.rename_at(edit self, path: Str, offset: u32, new_name: Str) ->
   })
 
   conflicts.sort_by(conflict => (conflict.location.order(), Int(conflict.kind)))
-  RenamePlan { edits, conflicts }
+  RenamePlan { edits, conflicts: each_once(conflicts) }
 }
 
 // Shows how well lookups are being remembered.
