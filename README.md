@@ -100,7 +100,7 @@ These times are for the index's calls alone, on one thread. They vary by about a
 | Every file's unused imports | 37 ms | 87 s |
 | A keystroke: replace the file, jump, and list its unused imports | 9 µs | 700 µs |
 | All uses of an ordinary export, and of one that most files use | 40 µs, 10 ms | 2.4 ms, 54 ms |
-| Rename a local, an ordinary export, and one that most files use | 20 µs, 1.7 ms, 14 ms | 1.1 ms, 33 ms, 290 ms |
+| Rename a local, an ordinary export, and one that most files use | 20 µs, 1.7 ms, 16 ms | 1.1 ms, 33 ms, 290 ms |
 | A switch of branch, with 1,000 files | 12 ms | 43 ms |
 | The whole day, with 5,000 keystrokes | 0.54 s | 94 s |
 | The program's peak memory | 113 MB | 970 MB |
@@ -118,7 +118,9 @@ unresolved name (75 ms before tuning), and the gate fails if that gets far slowe
 file. If unrelated files export those names, the time is still quadratic in the depth: 20 ms there.
 
 In a package that re-exports 20,000 modules, which each re-export a name from the package, a jump,
-all uses and a rename each take under 25 ms. The gate compares those with loading too.
+all uses and a rename each take under 25 ms. The gate compares those with loading too. It does
+the same for unused imports behind an open prelude of 20,000 modules, and for a rename of 20,000 words
+that each have a second name.
 
 A few jobs take quadratic time in unusual projects:
 
@@ -127,6 +129,7 @@ A few jobs take quadratic time in unusual projects:
 | A rename, if the old or the new name is ambiguous in every file of a circle of re-exports | 0.1 s | 10 s |
 | Every file's unused imports, if each gets to one huge prelude by way of a different file | 45 ms | 5 s |
 | All uses of a symbol that has that many different aliases in one file's inner scopes | 0.3 s | 35 s |
+| A rename whose edits share spans with that many different names, each from its own inner scope | 80 ms | 7 s |
 
 A new index asks the system for 32 random bytes, so that nobody can slow it down with names whose
 hashes collide. No answer depends on them.

@@ -29,6 +29,9 @@ fn main() -> Result<()> {
     many_rivals(files)?;
     rivals_behind_many_files()?;
     many_exports(5 * files)?;
+    open_prelude(files)?;
+    macro_arguments(files)?;
+    generated_names(files / 10)?;
     tiny_projects(files)
 }
 
@@ -255,6 +258,70 @@ fn many_exports(count: usize) -> Result<()> {
     assert_eq!(timed("unused imports", || index.unused_imports("user"))?.len(), 1);
     assert!(matches!(timed("a jump", || index.definition_at("user", 0))?, Resolution::Found(_)));
     assert_eq!(timed("a rename", || index.rename_at("user", 0, "x1"))?.edits.len(), 2);
+    Ok(())
+}
+
+fn open_prelude(files: usize) -> Result<()> {
+    println!("a prelude that re-exports {files} modules, and then a missing file");
+    let mut index = Index::new()?;
+    let module = parse("from prelude * print");
+    let prelude: String = (0..files).map(|at| format!("pub from m{at} * ")).collect();
+    let start = Instant::now();
+    for at in 0..files {
+        index.set_file(&format!("m{at}"), &module)?;
+    }
+    index.set_file("prelude", &parse(&(prelude + "pub from numpy *")))?;
+    let load = start.elapsed();
+
+    let count_unused = |index: &mut Index| -> Result<usize> {
+        (0..files).map(|at| Ok(index.unused_imports(&format!("m{at}"))?.len())).sum()
+    };
+    assert_eq!(timed("unused imports of every file", || count_unused(&mut index))?, 0);
+    index.set_file("numpy", &[])?;
+    assert_eq!(timed("the same once it's there", || count_unused(&mut index))?, files);
+
+    // That takes about as long as loading, unless each module looks for the missing file afresh.
+    assert!(best_time(|| count_unused(&mut index)) < 20 * load);
+    Ok(())
+}
+
+fn macro_arguments(count: usize) -> Result<()> {
+    println!("one file with {count} words that are each reported twice as x, and twice as get_x");
+    let mut scopes = parse(&format!("def x {}", "{ x } ".repeat(count - 1)));
+    for scope in &mut scopes {
+        let mut getters = scope.clone();
+        getters.declarations.iter_mut().for_each(|report| report.name.insert_str(0, "get_"));
+        getters.uses.iter_mut().for_each(|report| report.name.insert_str(0, "get_"));
+        for extra in [scope.clone(), getters.clone(), getters] {
+            scope.declarations.extend(extra.declarations);
+            scope.uses.extend(extra.uses);
+        }
+    }
+
+    let mut index = Index::new()?;
+    timed("load it", || index.set_file("a", &scopes))?;
+    assert_eq!(timed("uses", || index.uses_at("a", 4))?.len(), count - 1);
+    let plan = timed("a rename", || index.rename_at("a", 4, "y"))?;
+    assert_eq!((plan.edits.len(), plan.conflicts.len()), (count, count));
+
+    // The rename takes a few times as long as loading, unless it reads the file for each edit.
+    let load = best_time(|| index.set_file("a", &scopes));
+    assert!(best_time(|| index.rename_at("a", 4, "y")) < 30 * load);
+    Ok(())
+}
+
+fn generated_names(count: usize) -> Result<()> {
+    println!("one word from which a macro makes {count} names, each used in a scope of its own");
+    let text: String = (0..count).map(|at| format!("{{ def x{at} x{at} }} ")).collect();
+    let mut scopes = parse(&format!("def x x {text}"));
+    let word = scopes[0].uses[0].span;
+    for scope in &mut scopes {
+        scope.uses[0].span = word;
+    }
+
+    let mut index = Index::new()?;
+    index.set_file("a", &scopes)?;
+    assert_eq!(timed("a rename", || index.rename_at("a", 4, "y"))?.conflicts.len(), count);
     Ok(())
 }
 
