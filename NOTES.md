@@ -1,12 +1,7 @@
 # Notes
 
 ## Open questions
-- **Does a broken import compete with a real declaration?** Here the declaration is the answer, with no warning, though the import may be of something real that isn't indexed. The alternative is to report the name as ambiguous.
 - **Are two declarations of one name at one span the same, if only one is marked as exported?** They aren't alike in every field, so here they compete, and the name is ambiguous with one place given twice. The alternative is to count them as one exported declaration.
-- **Does a wildcard import in an inner scope hide a declaration in an outer one?** The spec says that the nearest enclosing declaration wins, and doesn't rank imports. Here an import counts as a declaration in its own scope, so it does, as in Rust.
-- **Does a private name hide the same name in a wildcard that the file re-exports?** Here it does only inside that file, as in JavaScript. In Rust it would hide it from importers too.
-- **Does each lookup need a record of its own?** The spec says to remember which lookups depended on which files, including those that failed. Here all the lookups that start from one file share one record of those files, and a name that no file exports fails without a search. So `cache_stats` counts one search for them all, and one more for each answer among rival exports.
-- **Which language is indexed?** The spec doesn't say, so there's one namespace, a module is a file, and there are no qualified names.
 
 ## Rules that must always hold
 1. Jump-to-definition takes me to the nearest enclosing declaration.
@@ -20,8 +15,13 @@
 9. Repeating a report in its scope changes no answer.
 
 ## Other rules that a user would notice
+- There's one namespace, a module is a file, and there are no qualified names.
+- An import counts as a declaration in its own scope, so a wildcard in an inner scope hides a declaration in an outer one.
+- A private name hides the same name in a wildcard that its file re-exports, but only inside that file. Importers get the wildcard's.
+- A real declaration wins a jump over a broken import that competes with it, and the name isn't called ambiguous.
 - A named import that leads nowhere still hides outer declarations of its name, even when it arrives through a wildcard.
-- Where spans overlap, a cursor picks the narrowest, and then a use before an import or a declaration.
+- Where spans overlap, a cursor picks the narrowest, and then a use before an import or a declaration. Of several uses, it picks the first that was reported. A jump from a word with several meanings follows the one report that the cursor picks.
+- A word that's reported in several ways can be in a list more than once if the entries differ, as a use and an import do, or two conflicts with different meanings.
 - A broken named import is reported as unused only if nothing uses its name.
 - If several imports supply the same use, none of them is unused.
 - If several imports share a span, it's reported once, and only if all of them are unused.
@@ -29,3 +29,4 @@
 - A rename doesn't edit a name that may also mean something else, and reports a conflict there if its meaning would change. Giving a meaning to an unresolved name is a conflict too, since that may be a builtin.
 - An alias whose import is broken or circular still captures other names and can be shadowed, since the import may be mended later.
 - Renaming something to the name that it has needs no edits.
+- `cache_stats` counts one search for all the lookups that start from one file, including whether its wildcard is open, and one more for each answer among rival exports. A name that no file exports fails without a search.
