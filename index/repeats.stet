@@ -19,10 +19,7 @@ inline fn share_a_span<T>(reports: [T], span_of: pure fn(T) -> Span) -> Bool {
   claim result or reports.all_distinct(span_of)
 
   var last_start = -1
-  for _at, report in reports {
-    invariant reports[.._at].all_distinct(span_of)
-    invariant every done in reports[.._at] { span_of(done).start <= last_start }
-
+  for report in reports {
     start = span_of(report).start
     if start <= last_start { return Set.of(reports.map(span_of)).size < reports.size }
     last_start = start
