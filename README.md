@@ -153,7 +153,7 @@ even if hashes collide.
 | Each use that's listed is a name that jumps to the symbol, and is marked ambiguous just if that jump finds something else too. | `Index.uses_at` |
 | At each place that it reads, the walk behind uses finds the symbol just if a jump would. | `Survey.read` |
 | If a name leads to another file, the filter that uses and renames go by gives the name's file. | index/laws.stet, `Mentions.files` |
-| No scope that's packed into an outline has the same declaration or named import twice. | `Project.set`, index/repeats.stet |
+| No scope that's packed into an outline has the same declaration or named import twice. That nothing else is dropped is only tested. | `Project.set`, index/repeats.stet |
 | `set_file` refuses just the scopes whose parents are wrong, and then changes nothing. | `Index.set_file` |
 
 The rest is only tested: by examples, against a separate plain model over random edits, against the
