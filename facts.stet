@@ -5,7 +5,8 @@ pub data Span { start: u32, end: u32 } where start <= end
 
 // A file is a list of scopes. The first is its top level, and has no parent. Each of the others
 // gives the position of its parent in the list, which has to be earlier than its own. A report
-// that's repeated in one scope, alike in every field, counts once.
+// that's repeated in one scope counts once. So do reports that differ only in `is_exported`, and
+// that one is exported.
 pub data Scope {
   parent: Size? = none,
   declarations: List<Declaration> = [],

@@ -71,16 +71,17 @@ fn Outline.add_scope(edit self, given: facts.Scope, edit paths: Interner, edit n
   first_wildcard = u32(@wildcards.size)
   first_use = u32(@uses.size)
 
-  for declaration in each_once(given.declarations) {
+  declarations = given.declarations.map(one => facts.Declaration { ..one, is_exported: true })
+  for declaration in each_once(declarations) {
     @bindings.push(Binding {
       name: Name(names.intern(declaration.name)),
       span: declaration.span,
       scope,
-      is_exported: is_top and declaration.is_exported,
+      is_exported: is_top and given.declarations.has(declaration),
     })
   }
 
-  for named in each_once(given.imports) {
+  for named in each_once(given.imports.map(one => facts.Import { ..one, is_exported: true })) {
     source = Source {
       file: FileId(paths.intern(named.path)),
       name: Name(names.intern(named.name)),
@@ -93,7 +94,8 @@ fn Outline.add_scope(edit self, given: facts.Scope, edit paths: Interner, edit n
       none => (source.name, source.span)
     }
 
-    @bindings.push(Binding { name, span, scope, is_exported: is_top and named.is_exported, source })
+    is_exported = is_top and given.imports.has(named)
+    @bindings.push(Binding { name, span, scope, is_exported, source })
   }
 
   for wildcard in each_once(given.wildcards) {

@@ -1,26 +1,28 @@
 // Reports words more than once, in one scope and in several.
 
 import random
-import ../facts { Scope }
+import ../facts { Declaration, Import, Scope, Wildcard }
 import ../scopeindex { Index }
 import ./model { Word }
 import ./session { Session, names }
 
 // Each repeat comes somewhere after its original, since a cursor picks the first of several
-// reports.
-fn repeat_some<T: Copy>(edit reports: List<T>, edit rng: random.Rng) {
+// reports. Either of the two may then be made private.
+fn repeat_some<T: Copy + Owned>(edit reports: List<T>, edit rng: random.Rng, private: fn(T) -> T) {
   for _ in 0..rng.below(reports.size + 1) {
     at = rng.below(reports.size)
-    reports.insert(at + 1 + rng.below(reports.size - at), reports[at])
+    later = at + 1 + rng.below(reports.size - at)
+    reports.insert(later, reports[at])
+    if [at, later].get(rng.below(3)) is some(one) { reports[one] = private(reports[one]) }
   }
 }
 
 fn with_repeats(take scopes: List<Scope>, edit rng: random.Rng) -> List<Scope> {
   for edit scope in scopes {
-    repeat_some(edit scope.declarations, edit rng)
-    repeat_some(edit scope.imports, edit rng)
-    repeat_some(edit scope.wildcards, edit rng)
-    repeat_some(edit scope.uses, edit rng)
+    repeat_some(edit scope.declarations, edit rng, one => Declaration { ..one, is_exported: false })
+    repeat_some(edit scope.imports, edit rng, one => Import { ..one, is_exported: false })
+    repeat_some(edit scope.wildcards, edit rng, one => Wildcard { ..one, is_exported: false })
+    repeat_some(edit scope.uses, edit rng, use => use)
   }
 
   scopes

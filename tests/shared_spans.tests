@@ -115,3 +115,15 @@ test "declarations at different spans still compete, however often they're repor
   index.set_file("a", [Scope { declarations: [first, second, first], uses: [used("x", 10, 11)] }])
   expect index.definition_at("a", 10) == :ambiguous([place("a", 0, 1), place("a", 4, 5)])
 }
+
+test "a declaration that's reported as private and as exported is one export" {
+  is_first = each(false, true)
+  declarations = [is_first, not is_first].map(is_exported => declared("x", 4, 5, is_exported))
+  var index = Index()
+  index.set_file("a", [Scope { declarations, uses: [used("x", 10, 11)] }])
+  index.set_file("b", [Scope { imports: [Import { path: "a", name: "x", span: span(7, 8) }] }])
+
+  expect index.definition_at("a", 10) == :found(place("a", 4, 5))
+  edits: List<Location> = [place("a", 4, 5), place("a", 10, 11), place("b", 7, 8)]
+  expect index.rename_at("a", 10, "y") == RenamePlan { edits, conflicts: [] }
+}
