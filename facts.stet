@@ -10,6 +10,7 @@ pub data Span { start: u32, end: u32 } where start <= end
 pub data Scope {
   parent: Size? = none,
   declarations: List<Declaration> = [],
+  module_imports: List<ModuleImport> = [],
   imports: List<Import> = [],
   wildcards: List<Wildcard> = [],
   uses: List<Use> = [],
@@ -19,6 +20,10 @@ pub data Scope {
 // on, such as a `let`, open a new scope there. Other files can import it if it's exported and at
 // the top level.
 pub data Declaration { name: Text, span: Span, is_exported: Bool = false }
+
+// Gives a name to the whole file at `path`, as `import a as m` does. `span` is where that name is
+// written. It counts as a declaration of the name, even if the file isn't in the index.
+pub data ModuleImport { path: Text, name: Text, span: Span, is_exported: Bool = false }
 
 // Brings in a name that the file at `path` exports. `span` is where that name is written. If the
 // import is exported and at the top level, it's a re-export.

@@ -86,6 +86,15 @@ pub spec fn Outline.link_target(self, site: Int) -> FileId {
   FileId(@link_files.number(@block, @link_number(site)))
 }
 
+// The file that a declaration stands for, if it's a module import.
+pub spec fn Outline.module_target(self, declaration: Int) -> FileId? {
+  opaque
+
+  at = declaration - @first_declaration
+  if @module_flags.number(@block, at) & is_module_bit == 0 { return none }
+  FileId(@module_files.number(@block, at))
+}
+
 pub spec fn Outline.is_exported_link(self, site: Int) -> Bool {
   @link_flags.number(@block, @link_number(site)) & is_exported_bit != 0
 }

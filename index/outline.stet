@@ -3,7 +3,7 @@
 
 part contents, outliner, proofs/outliner
 
-import ../facts { Declaration, Import, Scope, Span, has_parents_first }
+import ../facts { Declaration, Import, ModuleImport, Scope, Span, has_parents_first }
 import ./columns { Column, Packer, is_rising }
 import ./mentions { Filter }
 import ./name_table { NameTable, is_listed, resize }
@@ -16,13 +16,15 @@ import ./words { Hasher, Word }
 pub type Site = u32
 
 // An import has two sites. Its `source` is the name that it asks for, and `imported` is the name
-// that it binds, which has the same span unless it's an alias.
+// that it binds, which has the same span unless it's an alias. A module import is a declaration,
+// and follows the others in its scope.
 pub type SiteKind = use | source | declaration | imported | wildcard
 
-// The bits of `link_flags`. A link is an import or a wildcard.
+// The bits of `link_flags` and `module_flags`. A link is a named import or a wildcard.
 const is_exported_bit: u32 = 1
 const has_alias_bit: u32 = 2
 const is_used_from_top_bit: u32 = 4
+const is_module_bit: u32 = 8
 
 // With more exports than this, they're sorted by hash.
 const few_exports = 64
@@ -52,6 +54,10 @@ pub type Outline {
   link_files: Column = Column(),
   link_scopes: Column = Column(),
   link_flags: Column = Column(),
+
+  // These have an entry for each declaration, and take no room in a file with no module imports.
+  module_files: Column = Column(),
+  module_flags: Column = Column(),
 
   // If the file has wildcards, these are the names of the uses that no binding encloses.
   free_names: Column = Column(),
@@ -348,6 +354,35 @@ pub fn Outline.is_used_from_top(self, site: Site) -> Bool { @link_has(site, is_u
 
 // Whether some import or wildcard isn't at the top level.
 pub fn Outline.has_inner_links(self) -> Bool { @link_scopes.width() > 0 }
+
+// Returns the file that a declaration stands for, if it's a module import.
+pub inline fn Outline.module_file(self, declaration: Site) -> FileId? {
+  claim result == @module_target(declaration)
+
+  if @module_flags.width() == 0 or not @module_has(declaration, is_module_bit) { return none }
+  FileId(@module_files.get(@block, declaration - @first_declaration))
+}
+
+// Whether a module import at the top level is re-exported, or has a use that no inner scope's
+// declaration encloses.
+pub fn Outline.is_module_needed_at_top(self, site: Site) -> Bool {
+  @module_has(site, is_exported_bit | is_used_from_top_bit)
+}
+
+pub fn Outline.is_module_re_export(self, site: Site) -> Bool { @module_has(site, is_exported_bit) }
+
+inline fn Outline.module_has(self, declaration: Site, bits: u32) -> Bool {
+  @module_flags.get(@block, declaration - @first_declaration) & bits != 0
+}
+
+// Returns the declarations that are module imports, in order.
+pub inline fn Outline.module_imports(self) -> List<Site> {
+  var sites = List<Site>()
+  count = @first_imported - @first_declaration
+  @module_flags.find_all(@block, count, is_module_bit, u32.max_value(), edit sites)
+  for edit site in sites { site += @first_declaration }
+  sites
+}
 
 pub inline fn Outline.export_hash(self, at: u32) -> u32 { @export_hashes.get(@block, at) }
 

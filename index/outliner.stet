@@ -17,6 +17,9 @@ pub type Outliner {
   link_files: List<u32> = [],
   link_scopes: List<u32> = [],
   link_flags: List<u32> = [],
+  // These are empty if the file has no module imports.
+  module_files: List<u32> = [],
+  module_flags: List<u32> = [],
   export_sites: List<Site> = [],
   // For each name, whether it has a use that no inner scope's binding encloses.
   is_used_from_top: List<Bool> = [],
@@ -28,7 +31,7 @@ pub type Outliner {
 
 pub fn Outliner.new(hasher: Hasher) -> Outliner { Outliner { hasher, names: NameTable(hasher) } }
 
-// The outline holds a path for each of its links.
+// The outline holds a path for each of its links and module imports.
 // `on_export` gets each export's hash early on, in time to prefetch what it will need.
 pub fn Outliner.outline(
   edit self,
@@ -41,14 +44,17 @@ pub fn Outliner.outline(
 
   var outline = @count_sites(scopes)
   longest_use = add_uses(scopes, edit @names, edit @starts, edit @odd_lengths)
-  longest_binding = add_bindings(outline, scopes, edit @names, edit @starts, edit @odd_lengths)
-  outline.longest_span = max(longest_use, longest_binding)
+  longest_declaration =
+    add_declarations(outline, scopes, edit @names, edit @starts, edit @odd_lengths)
+  longest_import = add_imports(outline, scopes, edit @names, edit @starts, edit @odd_lengths)
+  outline.longest_span = max(longest_use, max(longest_declaration, longest_import))
   @names.number()
 
   @list_exports(outline, scopes)
   for site in @export_sites { on_export(@names.hashes[@names.site_names[site]]) }
   @find_uses_from_top(outline)
   @add_links(outline, scopes, edit paths)
+  if not @module_flags.is_empty() { @add_modules(outline, scopes, edit paths) }
   @list_free_names(outline)
   @pack(edit outline)
   outline
@@ -64,7 +70,7 @@ fn Outliner.count_sites(edit self, scopes: [Scope]) -> Outline {
   resize(edit @parents, scopes.size)
   resize(edit @use_ends, scopes.size)
   resize(edit @declaration_ends, scopes.size)
-  var uses = 0, declarations = 0, imports = 0, wildcards = 0
+  var uses = 0, declarations = 0, modules = 0, imports = 0, wildcards = 0
   for at, scope in scopes {
     invariant every done in 1..at { @parents[done] < done }
     invariant is_in_order(@use_ends, 0, at), is_in_order(@declaration_ends, 0, at)
@@ -74,11 +80,12 @@ fn Outliner.count_sites(edit self, scopes: [Scope]) -> Outline {
 
     invariant (@use_ends.get(at - 1) else 0) == uses
     invariant uses == scopes[..at].sum(done => done.uses.size)
-    invariant declarations == scopes[..at].sum(done => done.declarations.size)
+    invariant declarations == scopes[..at].sum(done => declaration_count(done))
     invariant imports == scopes[..at].sum(done => done.imports.size)
 
     uses += scope.uses.size
-    declarations += scope.declarations.size
+    declarations += scope.declarations.size + scope.module_imports.size
+    modules += scope.module_imports.size
     imports += scope.imports.size
     wildcards += scope.wildcards.size
     @parents[at] = u32(scope.parent else 0)
@@ -93,6 +100,8 @@ fn Outliner.count_sites(edit self, scopes: [Scope]) -> Outline {
   resize(edit @link_files, imports + wildcards)
   resize(edit @link_scopes, imports + wildcards)
   resize(edit @link_flags, imports + wildcards)
+  resize(edit @module_files, if modules == 0 { 0 } else { declarations })
+  resize(edit @module_flags, @module_files.size)
 
   Outline {
     first_source: u32(uses),
@@ -146,8 +155,8 @@ simd fn add_uses(
   longest
 }
 
-// Does the same for the declarations, and for both sites of each import.
-simd fn add_bindings(
+// Does the same for the declarations and the module imports.
+simd fn add_declarations(
   counts: Outline,
   scopes: [Scope],
   edit names: NameTable,
@@ -156,14 +165,14 @@ simd fn add_bindings(
 ) -> u32 {
   require starts.size == odd_lengths.size
   proved require counts.has_counts_of(scopes), names.has_named(0, counts.first_source)
-  claim names.has_named(0, counts.first_wildcard),
-    has_import_names(names, counts, imports_of(scopes))
+  claim names.has_named(0, counts.first_source),
+    names.has_named(counts.first_declaration, counts.first_imported)
 
   var site = Int(counts.first_declaration), longest: u32 = 0
   for _at, scope in scopes {
     invariant names.has_named(0, counts.first_source),
       names.has_named(counts.first_declaration, site)
-    invariant site == counts.first_declaration + scopes[.._at].sum(done => done.declarations.size)
+    invariant site == counts.first_declaration + scopes[.._at].sum(done => declaration_count(done))
 
     spec first = site
     for _done, Declaration { name, span, .. } in scope.declarations {
@@ -174,9 +183,35 @@ simd fn add_bindings(
       longest = max(longest, add_site(site, name, span, edit names, edit starts, edit odd_lengths))
       site += 1
     }
+
+    for _done, ModuleImport { name, span, .. } in scope.module_imports {
+      invariant names.has_named(0, counts.first_source),
+        names.has_named(counts.first_declaration, site)
+      invariant site == first + scope.declarations.size + _done
+
+      longest = max(longest, add_site(site, name, span, edit names, edit starts, edit odd_lengths))
+      site += 1
+    }
   }
 
-  var source = Int(counts.first_source)
+  longest
+}
+
+// Does the same for both sites of each named import.
+simd fn add_imports(
+  counts: Outline,
+  scopes: [Scope],
+  edit names: NameTable,
+  edit starts: [u32],
+  edit odd_lengths: [u32],
+) -> u32 {
+  require starts.size == odd_lengths.size
+  proved require counts.has_counts_of(scopes), names.has_named(0, counts.first_source)
+  proved require names.has_named(counts.first_declaration, counts.first_imported)
+  claim names.has_named(0, counts.first_wildcard),
+    has_import_names(names, counts, imports_of(scopes))
+
+  var source = Int(counts.first_source), site = Int(counts.first_imported), longest: u32 = 0
   for _at, scope in scopes {
     invariant names.has_named(0, source), names.has_named(counts.first_declaration, site)
     invariant source == counts.first_source + scopes[.._at].sum(done => done.imports.size)
@@ -219,7 +254,9 @@ fn Outliner.find_uses_from_top(edit self, counts: Outline) {
   @hidden_until.grow_to(@names.hashes.size, 0)
   if counts.scope_count == 0 { return }
 
-  needs_scopes = counts.site_count > counts.first_wildcard or @may_hide_an_import(counts)
+  needs_scopes = counts.site_count > counts.first_wildcard
+    or not @module_flags.is_empty()
+    or @may_hide_an_import(counts)
   names = @names.site_names[..]
   if not needs_scopes {
     // The uses come first, so their names have the lowest numbers.
@@ -326,6 +363,21 @@ fn Outliner.add_links(edit self, counts: Outline, scopes: [Scope], edit paths: P
   }
 }
 
+fn Outliner.add_modules(edit self, counts: Outline, scopes: [Scope], edit paths: Paths) {
+  @module_files.fill(0)
+  @module_flags.fill(0)
+  for scope, given in scopes {
+    first = @declaration_ends[scope] - given.module_imports.size
+    for at, whole in given.module_imports {
+      name = @names.site_names[counts.first_declaration + first + at]
+      @module_files[first + at] = u32(paths.hold(@hasher.word(whole.path)))
+      @module_flags[first + at] = is_module_bit
+        | bit_if(scope == 0 and whole.is_exported, is_exported_bit)
+        | bit_if(@is_used_from_top[name], is_used_from_top_bit)
+    }
+  }
+}
+
 inline fn bit_if(is_set: Bool, bit: u32) -> u32 {
   if is_set { bit } else { 0 }
 }
@@ -340,6 +392,11 @@ fn Outliner.list_exports(edit self, counts: Outline, scopes: [Scope]) {
     if declaration.is_exported { @export_sites.push(counts.first_declaration + u32(at)) }
   }
 
+  for at, whole in top.module_imports {
+    site = counts.first_declaration + u32(top.declarations.size + at)
+    if whole.is_exported { @export_sites.push(site) }
+  }
+
   for at, named in top.imports {
     if named.is_exported { @export_sites.push(counts.first_imported + u32(at)) }
   }
@@ -349,7 +406,7 @@ fn Outliner.list_exports(edit self, counts: Outline, scopes: [Scope]) {
   }
 }
 
-// It uses up `is_used_from_top`, and so comes after the links.
+// It uses up `is_used_from_top`, and so comes after the links and the modules.
 fn Outliner.list_free_names(edit self, counts: Outline) {
   proved require @has_scopes_of(counts), @has_marked_uses(counts)
   claim @has_free_names_of(counts)
@@ -469,6 +526,8 @@ fn Outliner.pack(edit self, edit outline: Outline) {
   outline.link_files = @packer.add(@link_files)
   outline.link_scopes = @packer.add(@link_scopes)
   outline.link_flags = @packer.add(@link_flags)
+  outline.module_files = @packer.add(@module_files)
+  outline.module_flags = @packer.add(@module_flags)
   outline.free_names = @packer.add(@free_names)
 
   resize(edit @numbers, @names.hashes.size)

@@ -319,6 +319,10 @@ fn Project.put(edit self, file: FileId, take outline: Outline, filter: Filter, e
   if outline.is_missing() != @outlines[u32(file)].is_missing() { @roster_revision += 1 }
   before = replace(edit @outlines[u32(file)], outline)
   for site in before.first_imported..before.site_count { paths.release(before.linked_file(site)) }
+  for site in before.module_imports() {
+    paths.release(before.module_file(site) else panic("a module import has a file"))
+  }
+
   if not before.is_missing() { paths.release(file) }
 }
 

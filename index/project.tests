@@ -37,8 +37,8 @@ test "a circle of re-exports reaches each file once, even a missing one" {
 
 test "a path is forgotten with the last file that has or imports it" {
   var bench = Bench()
-  _ = bench.write("a", "from old x")
-  a = bench.write("a", "from new x from a *")
+  _ = bench.write("a", "from old x import old as m")
+  a = bench.write("a", "from new x from a * import new as m")
   expect bench.paths.find(bench.project.hasher.word("old")) is none
   bench.project.remove(a, edit bench.paths)
   expect bench.paths.find(bench.project.hasher.word(each("a", "new"))) is none

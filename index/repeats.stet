@@ -1,8 +1,8 @@
-// Drops the declarations and named imports that a parser repeats in one scope, which would
-// otherwise compete with themselves. A repeated use or wildcard changes no meaning, so those are
+// Drops the declarations, module imports and named imports that a parser repeats in one scope,
+// which would compete with themselves. A repeated use or wildcard changes no meaning, so those are
 // left in, and each list in an answer drops its own repeats.
 
-import ../facts { Declaration, Import, Scope, Span, has_parents_first }
+import ../facts { Declaration, Import, ModuleImport, Scope, Span, has_parents_first }
 
 // A quick test, which saves copying nearly every file.
 pub fn may_repeat_a_binding(scopes: [Scope]) -> Bool {
@@ -10,6 +10,7 @@ pub fn may_repeat_a_binding(scopes: [Scope]) -> Bool {
 
   scopes.any(
     scope => share_a_span(scope.declarations, declaration => declaration.span)
+      or share_a_span(scope.module_imports, whole => whole.span)
       or share_a_span(scope.imports, named => named.span)
   )
 }
@@ -35,6 +36,7 @@ pub fn without_repeated_bindings(scopes: [Scope]) -> List<Scope> {
   scopes.map(scope => Scope {
     ..scope,
     declarations: merged(scope.declarations),
+    module_imports: merged(scope.module_imports),
     imports: merged(scope.imports),
   })
 }
@@ -56,7 +58,9 @@ fn merged<T: Binding + Key + Copy + Owned>(reports: [T]) -> List<T> {
 }
 
 pub spec fn binds_once(scope: Scope) -> Bool {
-  has_no_repeats(scope.declarations) and has_no_repeats(scope.imports)
+  has_no_repeats(scope.declarations)
+    and has_no_repeats(scope.module_imports)
+    and has_no_repeats(scope.imports)
 }
 
 spec fn has_no_repeats<T: Binding + Key + Copy + Owned>(reports: [T]) -> Bool {
@@ -67,6 +71,10 @@ trait Binding { exported_if(self, is_exported: Bool) -> Self }
 
 Declaration is Binding {
   fn exported_if(self, is_exported: Bool) -> Declaration { Declaration { ..self, is_exported } }
+}
+
+ModuleImport is Binding {
+  fn exported_if(self, is_exported: Bool) -> ModuleImport { ModuleImport { ..self, is_exported } }
 }
 
 Import is Binding {

@@ -1,6 +1,7 @@
 // Finds the imports that a file doesn't need. An import is needed if it's a re-export, or if some
 // use in the file gets its name from it. An open wildcard, which leads to a file that isn't in the
-// index, is also needed if a use that can see it gets its name from nothing at all.
+// index, is also needed if a use that can see it gets its name from nothing at all. A member isn't
+// a use, and needs no import in its own file.
 
 import bitset { BitSet }
 import ../facts { Span }
@@ -14,40 +15,51 @@ pub fn find_unused_imports(project: Project, edit lookups: Lookups, file: FileId
   proved require lookups.is_for(project)
 
   outline = project.outline(file)
-  unused = if outline.has_inner_links() {
-    unused_in_any_scope(project, edit lookups, outline)
+  modules = outline.module_imports()
+  has_inner_module = modules.last() is some(last) and last >= outline.declarations_in(0).1
+  unused = if outline.has_inner_links() or has_inner_module {
+    unused_in_any_scope(project, edit lookups, outline, modules)
   } else {
-    unused_at_top(project, edit lookups, outline)
+    unused_at_top(project, edit lookups, outline, modules)
   }
 
-  spans_to_delete(outline, unused)
+  spans_to_delete(outline, modules, unused)
 }
 
-// One written import can be several links, as a wildcard of a package with several files is. It can
-// only be deleted if all of them are unused.
-fn spans_to_delete(outline: Outline, unused: [Site]) -> List<Span> {
+// One written import can be several reports, as a wildcard of a package with several files is. It
+// can only be deleted if all of them are unused.
+fn spans_to_delete(outline: Outline, modules: [Site], unused: [Site]) -> List<Span> {
   if unused.is_empty() { return [] }
 
-  var spans = Set<Span>()
-  var is_needed = List.filled(outline.site_count - outline.first_imported, true)
+  first = modules.first() else outline.first_imported
+  var spans = Set<Span>(), is_needed = List.filled(outline.site_count - first, true)
   for site in unused {
     spans.add(import_span(outline, site))
-    is_needed[site - outline.first_imported] = false
+    is_needed[site - first] = false
+  }
+
+  for site in modules {
+    if is_needed[site - first] { spans.swap_remove(import_span(outline, site)) }
   }
 
   for site in outline.first_imported..outline.site_count {
-    if is_needed[site - outline.first_imported] { spans.swap_remove(import_span(outline, site)) }
+    if is_needed[site - first] { spans.swap_remove(import_span(outline, site)) }
   }
 
   spans.keys().sorted_by(span => span.order())
 }
 
 fn import_span(outline: Outline, site: Site) -> Span {
-  outline.span(if site < outline.first_wildcard { outline.source_of(site) } else { site })
+  outline.span(if outline.kind(site) == :imported { outline.source_of(site) } else { site })
 }
 
 // When all the imports are at the top level, the outline already says which names get that far.
-fn unused_at_top(project: Project, edit lookups: Lookups, outline: Outline) -> List<Site> {
+fn unused_at_top(
+  project: Project,
+  edit lookups: Lookups,
+  outline: Outline,
+  modules: [Site],
+) -> List<Site> {
   proved require lookups.is_for(project)
 
   var unused = List<Site>()
@@ -85,6 +97,10 @@ fn unused_at_top(project: Project, edit lookups: Lookups, outline: Outline) -> L
 
   for site in outline.first_imported..outline.first_wildcard {
     if not outline.is_re_export(site) and not outline.is_used_from_top(site) { unused.push(site) }
+  }
+
+  for site in modules {
+    if not outline.is_module_needed_at_top(site) { unused.push(site) }
   }
 
   unused
@@ -134,7 +150,12 @@ fn Sight.bind(edit self, name: u32, position: Int) -> u32 {
 
 // One pass does all the uses, since searching outward from each would be slow where thousands of
 // `let`s nest.
-fn unused_in_any_scope(project: Project, edit lookups: Lookups, outline: Outline) -> List<Site> {
+fn unused_in_any_scope(
+  project: Project,
+  edit lookups: Lookups,
+  outline: Outline,
+  modules: [Site],
+) -> List<Site> {
   proved require lookups.is_for(project)
 
   var sight = Sight { nesting: Nesting(), latest: List<u32?>.filled(outline.name_count, none) }
@@ -144,7 +165,8 @@ fn unused_in_any_scope(project: Project, edit lookups: Lookups, outline: Outline
     scope = sight.nesting.order[position]
     (first_declaration, declaration_end) = outline.declarations_in(scope)
     for site in first_declaration..declaration_end {
-      _ = sight.bind(outline.name_at(site), position)
+      binder = sight.bind(outline.name_at(site), position)
+      if outline.module_file(site) is not none { binder_of[site] = binder }
     }
 
     (first_imported, imported_end) = outline.imports_in(scope)
@@ -173,6 +195,11 @@ fn unused_in_any_scope(project: Project, edit lookups: Lookups, outline: Outline
     }
 
     if not is_used and not outline.is_re_export(site) { unused.push(site) }
+  }
+
+  for site in modules {
+    is_used = sight.binders[binder_of[site]].is_used
+    if not is_used and not outline.is_module_re_export(site) { unused.push(site) }
   }
 
   unused

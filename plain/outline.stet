@@ -13,7 +13,8 @@ pub data Binding {
   span: Span,
   scope: u32,
   is_exported: Bool,
-  source: Source? = none,  // A declaration has none.
+  source: Source? = none,       // A declaration has none.
+  module_file: FileId? = none,  // A module import is a declaration that has one.
   // The previous binding of this name in the same scope, or else the nearest one in an outer scope.
   previous: u32? = none,
 }
@@ -78,6 +79,17 @@ fn Outline.add_scope(edit self, given: facts.Scope, edit paths: Interner, edit n
       span: declaration.span,
       scope,
       is_exported: is_top and given.declarations.has(declaration),
+    })
+  }
+
+  modules = given.module_imports.map(one => facts.ModuleImport { ..one, is_exported: true })
+  for whole in each_once(modules) {
+    @bindings.push(Binding {
+      name: Name(names.intern(whole.name)),
+      span: whole.span,
+      scope,
+      is_exported: is_top and given.module_imports.has(whole),
+      module_file: FileId(paths.intern(whole.path)),
     })
   }
 
@@ -326,6 +338,7 @@ pub fn Outline.imported_files(self) -> Set<u32> {
   var files = Set.of(@wildcards.map(wildcard => u32(wildcard.file)))
   for binding in @bindings {
     if binding.source is some(source) { files.add(u32(source.file)) }
+    if binding.module_file is some(file) { files.add(u32(file)) }
   }
 
   files

@@ -28,9 +28,10 @@ pub fn find_unused_imports(edit resolver: Resolver, file: FileId) -> List<Span> 
 
   var all = Set<Span>(), needed = Set<Span>()
   for at, binding in outline.bindings {
-    source = binding.source else continue
-    all.add(source.span)
-    if is_binding_needed[at] { needed.add(source.span) }
+    if binding.source is none and binding.module_file is none { continue }
+    span = binding.source?.span else binding.span
+    all.add(span)
+    if is_binding_needed[at] { needed.add(span) }
   }
 
   for at, wildcard in outline.wildcards {

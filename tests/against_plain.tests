@@ -2,7 +2,7 @@
 // overlap or are huge, scopes in any order, and names of every size.
 
 import random
-import ../facts { Alias, Declaration, Import, Scope, Span, Use, Wildcard }
+import ../facts { Alias, Declaration, Import, ModuleImport, Scope, Span, Use, Wildcard }
 import ../index/words { Hasher }
 import ../plain/plain_index { PlainIndex }
 import ../scopeindex { Index }
@@ -52,11 +52,11 @@ fn Trial.span(edit self) -> Span {
   Span { start, end: if @rng.below(8) == 0 { max(start, @offset()) } else { start + 1 } }
 }
 
-fn Trial.scope(edit self, parent: Size?, has_imports: Bool) -> Scope {
+fn Trial.scope(edit self, parent: Size?, has_imports: Bool, has_modules: Bool) -> Scope {
   var scope = Scope { parent }
   for _ in 0..@rng.below(if parent is none { 2 * @shape.items } else { @shape.items }) {
     (path, name, span, is_exported) = (@path(), @name(), @span(), @is_exported())
-    match @rng.below(10) {
+    match @rng.below(12) {
       0 | 1 => scope.declarations.push(Declaration { name, span, is_exported })
       2 | 3 if has_imports => {
         alias: Alias? = if @rng.below(3) == 0 {
@@ -68,6 +68,9 @@ fn Trial.scope(edit self, parent: Size?, has_imports: Bool) -> Scope {
         scope.imports.push(Import { path, name, span, alias, is_exported })
       }
       4 | 5 if has_imports => scope.wildcards.push(Wildcard { path, span, is_exported })
+      6 | 7 if has_modules => {
+        scope.module_imports.push(ModuleImport { path, name, span, is_exported })
+      }
       else => scope.uses.push(Use { name, span })
     }
   }
@@ -83,10 +86,11 @@ fn Trial.change(edit self) {
   }
 
   has_inner_imports = @rng.below(2) == 0
+  scopes_with_modules = [0, 1, @shape.scopes][@rng.below(3)]
   var scopes = List<Scope>()
   for at in 0..@rng.below(@shape.scopes + 1) {
     parent: Size? = if at == 0 { none } else { @rng.below(at) }
-    scopes.push(@scope(parent, at == 0 or has_inner_imports))
+    scopes.push(@scope(parent, at == 0 or has_inner_imports, at < scopes_with_modules))
   }
 
   @index.set_file(path, scopes)

@@ -29,6 +29,11 @@ pub fn Model.words(self) -> List<Word> {
         words.push(word(location, declaration.name, :declaration, [location]))
       }
 
+      for whole in scope.module_imports {
+        location = Location(path, whole.span)
+        words.push(word(location, whole.name, :declaration, [location]))
+      }
+
       for named in scope.imports {
         meanings = @imported(named.path, named.name, []) else []
         words.push(word(Location(path, named.span), named.name, :import_source, meanings))
@@ -84,7 +89,14 @@ pub fn Model.unused_imports(self, path: Str) -> List<Span> {
       is_needed.get_or_insert(named.span, false) |= is_re_export or needed.has(local_name(named))
     }
 
-    own = scope.declarations.map(declaration => declaration.name) + scope.imports.map(local_name)
+    for whole in scope.module_imports {
+      is_re_export = at == 0 and whole.is_exported
+      is_needed.get_or_insert(whole.span, false) |= is_re_export or needed.has(whole.name)
+    }
+
+    own = scope.declarations.map(declaration => declaration.name)
+      + scope.module_imports.map(whole => whole.name)
+      + scope.imports.map(local_name)
     for wildcard in scope.wildcards {
       is_re_export = at == 0 and wildcard.is_exported
       supplies =
@@ -172,6 +184,12 @@ fn Model.in_scope(
   for declaration in scope.declarations {
     if declaration.name == name and (declaration.is_exported or not is_from_outside) {
       found.push([Location(path, declaration.span)])
+    }
+  }
+
+  for whole in scope.module_imports {
+    if whole.name == name and (whole.is_exported or not is_from_outside) {
+      found.push([Location(path, whole.span)])
     }
   }
 

@@ -48,6 +48,7 @@ fn tidied(edit session: Session) -> Model {
   for path in session.model.files.keys() {
     unused = session.index.unused_imports(path)
     for edit scope in model.files[path] {
+      scope.module_imports.retain(whole => not unused.has(whole.span))
       scope.imports.retain(named => not unused.has(named.span))
       scope.wildcards.retain(wildcard => not unused.has(wildcard.span))
     }

@@ -30,6 +30,10 @@ fn edited(take model: Model, edits: [Location], new_name: Str) -> Model {
         if declaration.span == span { declaration.name = new_name }
       }
 
+      for edit whole in scope.module_imports {
+        if whole.span == span { whole.name = new_name }
+      }
+
       for edit use in scope.uses {
         if use.span == span { use.name = new_name }
       }
@@ -113,7 +117,9 @@ fn bound_names(scope: Scope) -> List<(Text, Span)> {
     none => (named.name, named.span)
   })
 
-  scope.declarations.map(declaration => (declaration.name, declaration.span)) + imported
+  scope.declarations.map(declaration => (declaration.name, declaration.span))
+    + scope.module_imports.map(whole => (whole.name, whole.span))
+    + imported
 }
 
 fn Trial.duplicates(self) -> List<Location> {

@@ -1,7 +1,7 @@
 // Reports words more than once, in one scope and in several.
 
 import random
-import ../facts { Declaration, Import, Scope, Wildcard }
+import ../facts { Declaration, Import, ModuleImport, Scope, Wildcard }
 import ../scopeindex { Index }
 import ./model { Word }
 import ./session { Session, names }
@@ -20,6 +20,11 @@ fn repeat_some<T: Copy + Owned>(edit reports: List<T>, edit rng: random.Rng, pri
 fn with_repeats(take scopes: List<Scope>, edit rng: random.Rng) -> List<Scope> {
   for edit scope in scopes {
     repeat_some(edit scope.declarations, edit rng, one => Declaration { ..one, is_exported: false })
+    repeat_some(edit scope.module_imports, edit rng, one => ModuleImport {
+      ..one,
+      is_exported: false,
+    })
+
     repeat_some(edit scope.imports, edit rng, one => Import { ..one, is_exported: false })
     repeat_some(edit scope.wildcards, edit rng, one => Wildcard { ..one, is_exported: false })
     repeat_some(edit scope.uses, edit rng, use => use)

@@ -48,6 +48,7 @@ fn Session.overlapped(self, span: Span) -> Span {
 pub fn move_spans(edit scopes: [Scope], moved: fn(Span) -> Span) {
   for edit scope in scopes {
     for edit declaration in scope.declarations { declaration.span = moved(declaration.span) }
+    for edit whole in scope.module_imports { whole.span = moved(whole.span) }
     for edit wildcard in scope.wildcards { wildcard.span = moved(wildcard.span) }
     for edit use in scope.uses { use.span = moved(use.span) }
     for edit named in scope.imports {
@@ -61,17 +62,18 @@ fn Session.pick(edit self, choices: [Text]) -> Text { choices[@rng.below(choices
 
 fn Session.source(edit self) -> Text {
   var source = "", depth = 0
-  for _ in 0..@rng.below(16) {
+  for _ in 0..@rng.below(18) {
     prefix = if @rng.below(3) == 0 { "" } else { "pub " }
     name = @pick(names)
     path = @pick(@all_paths)
-    item: Text = match @rng.below(14) {
+    item: Text = match @rng.below(16) {
       0 | 1 => "{prefix}def {name}"
       2 => "{prefix}from {path} {name}"
       3 => "{prefix}from {path} {name} as {@pick(names)}"
       4..=6 => "{prefix}from {path} *"
       7 | 8 if depth > 0 => "}"
       8 | 9 => "\{"
+      10 | 11 => "{prefix}import {path} as {name}"
       else => name
     }
 

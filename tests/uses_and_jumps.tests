@@ -50,8 +50,10 @@ test "among many files, a symbol's uses are just the names that jump to it" (see
 
   expected = references_by_jumping(edit session)
   for path, scopes in session.model.files {
-    for declaration in scopes.flat_map(scope => scope.declarations) {
-      start = declaration.span.start
+    declared = scopes.flat_map(
+      scope => scope.declarations.map(one => one.span) + scope.module_imports.map(one => one.span)
+    )
+    for Span { start, .. } in declared {
       expect session.index.uses_at(path, start) == (expected.get((path, start)) else [])
     }
   }

@@ -5,6 +5,7 @@
 //     from a x             an import from the file a
 //     from a x as y        one with an alias
 //     from a *             a wildcard import
+//     import a as m        a module import
 //     pub …                exports the declaration or import that follows
 //     x                    a use
 //
@@ -12,7 +13,7 @@
 // place as `path:word`.
 
 import ../answers { Location, Resolution }
-import ../facts { Alias, Declaration, Import, Scope, Span, Use, Wildcard }
+import ../facts { Alias, Declaration, Import, ModuleImport, Scope, Span, Use, Wildcard }
 import ../scopeindex { Index }
 
 pub type Workspace { pub index: Index, words: Map<Text, List<Text>> = Map() }
@@ -115,6 +116,11 @@ fn parse_item(words: [Text], at: Int, is_exported: Bool, edit scope: Scope) -> I
       span = span_of(at + 1)
       scope.declarations.push(Declaration { name: name_of(name), span, is_exported })
       at + 2
+    }
+    ["import", path, "as", name, ..] => {
+      span = span_of(at + 3)
+      scope.module_imports.push(ModuleImport { path, name: name_of(name), span, is_exported })
+      at + 4
     }
     ["from", path, star, ..] if name_of(star) == "*" => {
       scope.wildcards.push(Wildcard { path, span: span_of(at + 2), is_exported })

@@ -8,9 +8,13 @@ spec fn is_in_order(numbers: [u32], start: Int, end: Int) -> Bool {
   }
 }
 
+spec fn declaration_count(scope: Scope) -> Int {
+  scope.declarations.size + scope.module_imports.size
+}
+
 spec fn Outline.has_counts_of(self, scopes: [Scope]) -> Bool {
   @first_source == scopes.sum(scope => scope.uses.size)
-    and @first_imported - @first_declaration == scopes.sum(scope => scope.declarations.size)
+    and @first_imported - @first_declaration == scopes.sum(scope => declaration_count(scope))
     and @first_wildcard - @first_imported == scopes.sum(scope => scope.imports.size)
     and @site_count - @first_wildcard == scopes.sum(scope => scope.wildcards.size)
 }
