@@ -14,6 +14,7 @@ pub data Scope {
   imports: List<Import> = [],
   wildcards: List<Wildcard> = [],
   uses: List<Use> = [],
+  qualified_uses: List<QualifiedUse> = [],
 }
 
 // A declaration is visible in the whole of its scope. For one that's only visible from some point
@@ -44,6 +45,13 @@ pub data Wildcard { path: Text, span: Span, is_exported: Bool = false }
 
 // A place where a name is used.
 pub data Use { name: Text, span: Span }
+
+// A use that members follow, as in `geo.shapes.area`. The first name is an ordinary use.
+pub data QualifiedUse { name: Text, span: Span, members: List<Member> }
+
+// A member's qualifier is the name just before it. It means what importing its name would, from the
+// file of each module import that a jump from its qualifier finds.
+pub data Member { name: Text, span: Span }
 
 // The scope at this position has a parent that it can't have, or lacks one.
 pub data BadParent { scope: Size }

@@ -34,7 +34,7 @@ pub spec fn Outline.parent_list(self) -> [u32] {
   range_list(0, @scope_count).map(scope => @outer_scope(scope))
 }
 
-// The scope that a site is written in.
+// The scope that a site is written in. A member's is never needed, and isn't kept.
 pub spec fn Outline.home_scope(self, site: Site) -> Int {
   opaque
 
@@ -45,7 +45,17 @@ pub spec fn Outline.home_scope(self, site: Site) -> Int {
     :declaration =>
       first_ending_after(@declaration_ends, @block, @scope_count, site - @first_declaration)
     :source | :imported | :wildcard => Int(@link_scopes.number(@block, @link_number(site)))
+    :member => 0
   }
+}
+
+// The name just before a member. The members of one qualified name are numbered in a row.
+pub spec fn Outline.qualifier_site(self, member: Site) -> Site {
+  opaque
+
+  at = member - @first_member
+  use = @member_uses.number(@block, at)
+  if at > 0 and @member_uses.number(@block, at - 1) == use { u32(member - 1) } else { use }
 }
 
 pub spec fn Outline.is_in_scope_order(self, sites: [Site]) -> Bool {
@@ -129,7 +139,7 @@ pub spec fn Outline.declares_around(self, scope: Int, name: u32) -> Bool {
 pub spec fn Outline.may_lead_outside(self, site: Site) -> Bool {
   name = @name_number(site)
   match @kind(site) {
-    :source | :imported => true
+    :source | :member | :imported => true
     :declaration | :wildcard => false
     :use => @has_inner_links()
       or @imports_name(name)

@@ -3,7 +3,7 @@
 
 part contents, outliner, proofs/outliner
 
-import ../facts { Declaration, Import, ModuleImport, Scope, Span, has_parents_first }
+import ../facts { Declaration, Import, Member, ModuleImport, Scope, Span, has_parents_first }
 import ./columns { Column, Packer, is_rising }
 import ./mentions { Filter }
 import ./name_table { NameTable, is_listed, resize }
@@ -17,8 +17,8 @@ pub type Site = u32
 
 // An import has two sites. Its `source` is the name that it asks for, and `imported` is the name
 // that it binds, which has the same span unless it's an alias. A module import is a declaration,
-// and follows the others in its scope.
-pub type SiteKind = use | source | declaration | imported | wildcard
+// and follows the others in its scope. So does the first name of a qualified use among the uses.
+pub type SiteKind = use | source | member | declaration | imported | wildcard
 
 // The bits of `link_flags` and `module_flags`. A link is a named import or a wildcard.
 const is_exported_bit: u32 = 1
@@ -36,6 +36,7 @@ pub type Outline {
   block: List<u8> = [],
 
   pub readonly first_source: Site = 0,
+  pub readonly first_member: Site = 0,
   pub readonly first_declaration: Site = 0,
   pub readonly first_imported: Site = 0,
   pub readonly first_wildcard: Site = 0,
@@ -68,6 +69,8 @@ pub type Outline {
   text: Column = Column(),
 
   site_names: Column = Column(),
+  // For each member, the use that its qualified name begins with.
+  member_uses: Column = Column(),
   starts: Column = Column(),
   // A span's length, xor its name's size. That's usually zero throughout, and then takes no room.
   odd_lengths: Column = Column(),
@@ -77,8 +80,9 @@ pub type Outline {
   use_ends: Column = Column(),
   declaration_ends: Column = Column(),
 }
-  claim @first_source <= @first_declaration <= @first_imported <= @first_wildcard <= @site_count
-  claim @first_declaration - @first_source == @first_wildcard - @first_imported
+  claim @first_source <= @first_member <= @first_declaration
+  claim @first_declaration <= @first_imported <= @first_wildcard <= @site_count
+  claim @first_member - @first_source == @first_wildcard - @first_imported
   // Going outward from any scope gets to the top level.
   claim every scope in 1..@scope_count { @parents.number(@block, scope) < scope }
   // The columns that are searched by halves are in order.
@@ -100,7 +104,8 @@ pub fn Outline.is_missing(self) -> Bool { @block.is_empty() }
 
 pub inline fn Outline.kind(self, site: Site) -> SiteKind {
   if site < @first_source { return :use }
-  if site < @first_declaration { return :source }
+  if site < @first_member { return :source }
+  if site < @first_declaration { return :member }
   if site < @first_imported { return :declaration }
   if site < @first_wildcard { :imported } else { :wildcard }
 }
@@ -121,7 +126,23 @@ pub fn Outline.scope_of(self, site: Site) -> u32 {
       @declaration_ends.lower_bound(@block, 0, @scope_count, site - @first_declaration + 1)
     }
     :source | :imported | :wildcard => @link_scopes.get(@block, @link(site))
+    :member => panic("a member never looks in a scope")
   }
+}
+
+// Returns the use or the member that's just before a member.
+pub inline fn Outline.qualifier(self, member: Site) -> Site {
+  require @kind(member) == :member
+  claim result == @qualifier_site(member)
+  claim result < @first_source or (result == member - 1 and result >= @first_member)
+
+  use = @use_before(member)
+  if use >= @first_source { panic("a qualified name begins with a use") }
+  if member > @first_member and @use_before(member - 1) == use { member - 1 } else { use }
+}
+
+inline fn Outline.use_before(self, member: Site) -> Site {
+  @member_uses.get(@block, member - @first_member)
 }
 
 // Each of these returns where a scope's sites of one kind start and end.
@@ -302,10 +323,12 @@ pub fn Outline.site_at(self, offset: u32) -> Site? {
   })
 }
 
-// The uses come first. Then, scope by scope, come the declarations, and each import's two sites.
+// The uses come first, each with its members. Then, scope by scope, come the declarations, and each
+// import's two sites.
 fn Outline.written_order(self, site: Site) -> (Int, Site, Site) {
   match @kind(site) {
     :use => (-1, site, site)
+    :member => (-1, @use_before(site), site)
     :source => (Int(@scope_of(site)), @imported_by(site), site)
     :declaration | :imported | :wildcard => (Int(@scope_of(site)), site, site)
   }

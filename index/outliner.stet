@@ -11,6 +11,7 @@ pub type Outliner {
   packer: Packer = Packer(),
   starts: List<u32> = [],
   odd_lengths: List<u32> = [],
+  member_uses: List<Site> = [],
   parents: List<u32> = [],
   use_ends: List<u32> = [],
   declaration_ends: List<u32> = [],
@@ -44,10 +45,13 @@ pub fn Outliner.outline(
 
   var outline = @count_sites(scopes)
   longest_use = add_uses(scopes, edit @names, edit @starts, edit @odd_lengths)
+  longest_member =
+    add_members(outline, scopes, edit @names, edit @starts, edit @odd_lengths, edit @member_uses)
   longest_declaration =
     add_declarations(outline, scopes, edit @names, edit @starts, edit @odd_lengths)
   longest_import = add_imports(outline, scopes, edit @names, edit @starts, edit @odd_lengths)
-  outline.longest_span = max(longest_use, max(longest_declaration, longest_import))
+  outline.longest_span =
+    max(max(longest_use, longest_member), max(longest_declaration, longest_import))
   @names.number()
 
   @list_exports(outline, scopes)
@@ -70,7 +74,7 @@ fn Outliner.count_sites(edit self, scopes: [Scope]) -> Outline {
   resize(edit @parents, scopes.size)
   resize(edit @use_ends, scopes.size)
   resize(edit @declaration_ends, scopes.size)
-  var uses = 0, declarations = 0, modules = 0, imports = 0, wildcards = 0
+  var uses = 0, members = 0, declarations = 0, modules = 0, imports = 0, wildcards = 0
   for at, scope in scopes {
     invariant every done in 1..at { @parents[done] < done }
     invariant is_in_order(@use_ends, 0, at), is_in_order(@declaration_ends, 0, at)
@@ -79,11 +83,13 @@ fn Outliner.count_sites(edit self, scopes: [Scope]) -> Outline {
     }
 
     invariant (@use_ends.get(at - 1) else 0) == uses
-    invariant uses == scopes[..at].sum(done => done.uses.size)
+    invariant uses == scopes[..at].sum(done => use_count(done))
+    invariant members == scopes[..at].sum(done => member_count(done))
     invariant declarations == scopes[..at].sum(done => declaration_count(done))
     invariant imports == scopes[..at].sum(done => done.imports.size)
 
-    uses += scope.uses.size
+    uses += scope.uses.size + scope.qualified_uses.size
+    members += scope.qualified_uses.sum(use => use.members.size)
     declarations += scope.declarations.size + scope.module_imports.size
     modules += scope.module_imports.size
     imports += scope.imports.size
@@ -93,10 +99,11 @@ fn Outliner.count_sites(edit self, scopes: [Scope]) -> Outline {
     @declaration_ends[at] = u32(declarations)
   }
 
-  named = uses + declarations + 2 * imports
+  named = uses + members + declarations + 2 * imports
   @names.reset(named)
   resize(edit @starts, named + wildcards)
   resize(edit @odd_lengths, named + wildcards)
+  resize(edit @member_uses, members)
   resize(edit @link_files, imports + wildcards)
   resize(edit @link_scopes, imports + wildcards)
   resize(edit @link_flags, imports + wildcards)
@@ -105,8 +112,9 @@ fn Outliner.count_sites(edit self, scopes: [Scope]) -> Outline {
 
   Outline {
     first_source: u32(uses),
-    first_declaration: u32(uses + imports),
-    first_imported: u32(uses + imports + declarations),
+    first_member: u32(uses + imports),
+    first_declaration: u32(uses + imports + members),
+    first_imported: u32(uses + imports + members + declarations),
     first_wildcard: u32(named),
     site_count: u32(named + wildcards),
     scope_count: u32(scopes.size),
@@ -136,11 +144,11 @@ simd fn add_uses(
   edit odd_lengths: [u32],
 ) -> u32 {
   require starts.size == odd_lengths.size
-  claim names.has_named(0, scopes.sum(scope => scope.uses.size))
+  claim names.has_named(0, scopes.sum(scope => use_count(scope)))
 
   var site = 0, longest: u32 = 0
   for _at, scope in scopes {
-    invariant names.has_named(0, site), site == scopes[.._at].sum(done => done.uses.size)
+    invariant names.has_named(0, site), site == scopes[.._at].sum(done => use_count(done))
 
     spec first = site
     for _done, use in scope.uses {
@@ -149,6 +157,60 @@ simd fn add_uses(
       longest =
         max(longest, add_site(site, use.name, use.span, edit names, edit starts, edit odd_lengths))
       site += 1
+    }
+
+    for _done, use in scope.qualified_uses {
+      invariant names.has_named(0, site), site == first + scope.uses.size + _done
+
+      longest =
+        max(longest, add_site(site, use.name, use.span, edit names, edit starts, edit odd_lengths))
+      site += 1
+    }
+  }
+
+  longest
+}
+
+// Does the same for the members, and notes the use that each one follows.
+simd fn add_members(
+  counts: Outline,
+  scopes: [Scope],
+  edit names: NameTable,
+  edit starts: [u32],
+  edit odd_lengths: [u32],
+  edit member_uses: [Site],
+) -> u32 {
+  require starts.size == odd_lengths.size
+  proved require counts.has_counts_of(scopes), names.has_named(0, counts.first_source)
+  claim names.has_named(0, counts.first_source),
+    names.has_named(counts.first_member, counts.first_declaration)
+
+  if counts.first_member == counts.first_declaration { return 0 }
+
+  var site = Int(counts.first_member), use = 0, longest: u32 = 0
+  for _at, scope in scopes {
+    invariant names.has_named(0, counts.first_source), names.has_named(counts.first_member, site)
+    invariant site == counts.first_member + scopes[.._at].sum(done => member_count(done))
+
+    spec first = site
+    use += scope.uses.size
+    for _done, qualified in scope.qualified_uses {
+      invariant names.has_named(0, counts.first_source), names.has_named(counts.first_member, site)
+      invariant site == first + scope.qualified_uses[.._done].sum(done => done.members.size)
+
+      spec own_first = site
+      for _added, Member { name, span } in qualified.members {
+        invariant names.has_named(0, counts.first_source),
+          names.has_named(counts.first_member, site)
+        invariant site == own_first + _added
+
+        longest =
+          max(longest, add_site(site, name, span, edit names, edit starts, edit odd_lengths))
+        member_uses[site - counts.first_member] = u32(use)
+        site += 1
+      }
+
+      use += 1
     }
   }
 
@@ -165,19 +227,18 @@ simd fn add_declarations(
 ) -> u32 {
   require starts.size == odd_lengths.size
   proved require counts.has_counts_of(scopes), names.has_named(0, counts.first_source)
+  proved require names.has_named(counts.first_member, counts.first_declaration)
   claim names.has_named(0, counts.first_source),
-    names.has_named(counts.first_declaration, counts.first_imported)
+    names.has_named(counts.first_member, counts.first_imported)
 
   var site = Int(counts.first_declaration), longest: u32 = 0
   for _at, scope in scopes {
-    invariant names.has_named(0, counts.first_source),
-      names.has_named(counts.first_declaration, site)
+    invariant names.has_named(0, counts.first_source), names.has_named(counts.first_member, site)
     invariant site == counts.first_declaration + scopes[.._at].sum(done => declaration_count(done))
 
     spec first = site
     for _done, Declaration { name, span, .. } in scope.declarations {
-      invariant names.has_named(0, counts.first_source),
-        names.has_named(counts.first_declaration, site)
+      invariant names.has_named(0, counts.first_source), names.has_named(counts.first_member, site)
       invariant site == first + _done
 
       longest = max(longest, add_site(site, name, span, edit names, edit starts, edit odd_lengths))
@@ -185,8 +246,7 @@ simd fn add_declarations(
     }
 
     for _done, ModuleImport { name, span, .. } in scope.module_imports {
-      invariant names.has_named(0, counts.first_source),
-        names.has_named(counts.first_declaration, site)
+      invariant names.has_named(0, counts.first_source), names.has_named(counts.first_member, site)
       invariant site == first + scope.declarations.size + _done
 
       longest = max(longest, add_site(site, name, span, edit names, edit starts, edit odd_lengths))
@@ -207,13 +267,13 @@ simd fn add_imports(
 ) -> u32 {
   require starts.size == odd_lengths.size
   proved require counts.has_counts_of(scopes), names.has_named(0, counts.first_source)
-  proved require names.has_named(counts.first_declaration, counts.first_imported)
+  proved require names.has_named(counts.first_member, counts.first_imported)
   claim names.has_named(0, counts.first_wildcard),
     has_import_names(names, counts, imports_of(scopes))
 
   var source = Int(counts.first_source), site = Int(counts.first_imported), longest: u32 = 0
   for _at, scope in scopes {
-    invariant names.has_named(0, source), names.has_named(counts.first_declaration, site)
+    invariant names.has_named(0, source), names.has_named(counts.first_member, site)
     invariant source == counts.first_source + scopes[.._at].sum(done => done.imports.size)
     invariant site - counts.first_imported == source - counts.first_source
     invariant imports_of(scopes[.._at]).size == source - counts.first_source
@@ -221,7 +281,7 @@ simd fn add_imports(
 
     spec first = source
     for _done, named in scope.imports {
-      invariant names.has_named(0, source), names.has_named(counts.first_declaration, site)
+      invariant names.has_named(0, source), names.has_named(counts.first_member, site)
       invariant source == first + _done,
         site - counts.first_imported == source - counts.first_source
       invariant has_import_names(names, counts, imports_of(scopes[.._at]) + scope.imports[.._done])
@@ -476,7 +536,7 @@ pub fn Outliner.mentions(self, outline: Outline) -> Filter {
     filter.add(@names.hashes[number])
   }
 
-  for source in outline.first_source..outline.first_declaration {
+  for source in outline.first_source..outline.first_member {
     invariant every number in @free_names { @has_added(filter, number) }
     invariant every done in outline.first_source..source {
       @has_added(filter, outline.name_number(done))
@@ -497,6 +557,19 @@ pub fn Outliner.mentions(self, outline: Outline) -> Filter {
     }
   } by {
     use_is_listed(self, outline, use)
+  }
+
+  spec without_members = filter
+  for member in outline.first_member..outline.first_declaration {
+    invariant every hash: u32 {
+      if without_members.has(hash) { filter.has(hash) }
+    }
+
+    invariant every done in outline.first_member..member {
+      @has_added(filter, outline.name_number(done))
+    }
+
+    filter.add(@names.hashes[@names.site_names[member]])
   }
 
   filter
@@ -538,6 +611,7 @@ fn Outliner.pack(edit self, edit outline: Outline) {
   outline.text = @packer.add_bytes(text)
 
   outline.site_names = @packer.add(@names.site_names)
+  outline.member_uses = @packer.add(@member_uses)
   outline.starts = @packer.add(@starts)
   outline.odd_lengths = @packer.add(@odd_lengths)
   outline.parents = @packer.add(@parents)

@@ -206,6 +206,15 @@ pub fn Project.is_exported(self, id: BindingId) -> Bool {
   is_found
 }
 
+// Returns the file of each module import among some declarations.
+pub fn Project.module_files(self, declarations: [BindingId]) -> List<FileId> {
+  claim every file: FileId {
+    result.has(file) == any id in declarations { @contents(id.file).module_target(id.site) == file }
+  }
+
+  declarations.filter_map(id => @outline(id.file).module_file(id.site))
+}
+
 fn Project.location(self, paths: Paths, id: BindingId) -> Location {
   claim @locates(paths, id, result)
 

@@ -56,7 +56,7 @@ pub fn Survey.read(
   claim @carries_on_from(old self, project)
   claim if is_ready {
     reading.group_of.size <= sites.size and every at, site in sites {
-      if site < project.contents(file).first_declaration {
+      if site < project.contents(file).first_member {
         reading.meaning_at(at) is some(meaning)
           and agrees_with_jump(meaning, @truth(project), file, site)
       } else {
@@ -70,7 +70,7 @@ pub fn Survey.read(
   reading.leads.clear()
 
   outline = project.outline(file)
-  (first_source, first_declaration, first_imported) = split_by_kind(outline, sites)
+  (first_source, first_member, first_declaration, first_imported) = split_by_kind(outline, sites)
   (uses, declarations) = (sites[..first_source], sites[first_declaration..first_imported])
   imports = sites[first_imported..]
   prove if is_ready {
@@ -87,7 +87,7 @@ pub fn Survey.read(
     @read_uses(project, file, name, uses, declarations, imports, edit reading, proof_only(sites))
   }
 
-  for _done, source in sites[first_source..first_declaration] {
+  for _done, source in sites[first_source..first_member] {
     invariant @carries_on_from(old self, project), reading.group_of.size == first_source + _done
     invariant if is_ready { subject.has_site_groups(reading.group_of, reading.groups) }
 
@@ -101,20 +101,22 @@ pub fn Survey.read(
   }
 }
 
-// Returns where the sources, the declarations and the imported names start among some sites.
-inline fn split_by_kind(outline: Outline, sites: [Site]) -> (Int, Int, Int) {
+// Returns where the sources, members, declarations and imported names start among some sites.
+inline fn split_by_kind(outline: Outline, sites: [Site]) -> (Int, Int, Int, Int) {
   claim splits(sites, result.0, outline.first_source),
-    splits(sites, result.1, outline.first_declaration),
-    splits(sites, result.2, outline.first_imported)
+    splits(sites, result.1, outline.first_member),
+    splits(sites, result.2, outline.first_declaration),
+    splits(sites, result.3, outline.first_imported)
 
-  var first_source = 0, first_declaration = 0, first_imported = 0
+  var first_source = 0, first_member = 0, first_declaration = 0, first_imported = 0
   for site in sites {
     first_source += Int(site < outline.first_source)
+    first_member += Int(site < outline.first_member)
     first_declaration += Int(site < outline.first_declaration)
     first_imported += Int(site < outline.first_imported)
   }
 
-  (first_source, first_declaration, first_imported)
+  (first_source, first_member, first_declaration, first_imported)
 }
 
 // Whether just the first `count` sites are before `end`, if they're in order.

@@ -171,6 +171,7 @@ fn Planner.find_edits(edit self, project: Project, file: FileId) {
   @edited_spans.clear()
   @old_after.sites.clear()
   for at, site in @old_before.sites {
+    if outline.kind(site) == :member { continue }
     is_respelled = if site < outline.first_declaration {
       is_edited(@old_before.reading.meaning(at))
     } else {

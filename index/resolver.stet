@@ -6,7 +6,7 @@ import ./paths { FileId }
 import ./project { BindingId, Project }
 import ./rules {
   Query, binds, deciding_scope, gets_no_further, gets_onward, gets_to_what_it_names, goes_on_to,
-  is_end, names, offers, scope_gives, wildcard_gives,
+  is_end, means_module, names, offers, qualifier_gives, scope_gives, wildcard_gives,
 }
 import ./trail { Trail }
 import ./words { Word }
@@ -32,15 +32,34 @@ pub fn resolve(
   claim result.all_distinct(id => id)
   claim terminates
 
-  var pending = List<BindingId>()
+  var named = List<BindingId>()
   match project.outline(file).kind(site) {
-    :use => add_visible(project, edit lookups, file, site, edit pending)
-    :source => add_imported(project, edit lookups, file, site, edit pending)
-    :declaration | :imported => pending.push(BindingId { file, site })
+    :use => add_visible(project, edit lookups, file, site, edit named)
+    :source => add_imported(project, edit lookups, file, site, edit named)
+    :member => named = named_by_member(project, edit lookups, file, site)
+    :declaration | :imported => named.push(BindingId { file, site })
     :wildcard => panic("a wildcard isn't a name")
   }
 
-  prove every id: BindingId { pending.has(id) == names(project, file, site, id) }
+  follow_imports(project, edit lookups, file, site, depth, named)
+}
+
+// Does the rest of that job, given the bindings that the site names.
+fn follow_imports(
+  project: Project,
+  edit lookups: Lookups,
+  _file: FileId,
+  _site: Site,
+  depth: Depth,
+  take pending: List<BindingId>,
+) -> List<BindingId> {
+  spec query = Query { project, file: _file, site: _site, depth }
+
+  proved require lookups.is_for(project)
+  proved require every id: BindingId { pending.has(id) == names(project, _file, _site, id) }
+  claim every id: BindingId { result.has(id) == query.means(id) }
+  claim result.all_distinct(id => id)
+
   proof gets_to_what_it_names(query)
 
   // An import can only lead to an export, and there are only so many of those.
@@ -92,6 +111,82 @@ pub fn resolve(
 
   proof gets_no_further(query, seen.keys())
   ends
+}
+
+// Returns the bindings that a member names. It works forward from the first name of its qualified
+// use, which may be thousands of members back.
+fn named_by_member(
+  project: Project,
+  edit lookups: Lookups,
+  file: FileId,
+  member: Site,
+) -> List<BindingId> {
+  proved require lookups.is_for(project), project.contents(file).kind(member) == :member
+  claim every id: BindingId { result.has(id) == names(project, file, member, id) }
+
+  outline = project.outline(file)
+  var next = member, qualifier = outline.qualifier(member)
+  while outline.kind(qualifier) != :use {
+    decreases next
+    invariant outline.first_member <= next <= member, qualifier == outline.qualifier_site(next)
+    invariant qualifier < outline.first_source or outline.first_member <= qualifier == next - 1
+    invariant are_in_a_row(outline, next, member)
+
+    (next, qualifier) = (qualifier, outline.qualifier(qualifier))
+  }
+
+  var named = List<BindingId>()
+  add_visible(project, edit lookups, file, qualifier, edit named)
+  loop {
+    decreases member - next
+    invariant outline.first_member <= next <= member, qualifier == outline.qualifier_site(next)
+    invariant qualifier < next, are_in_a_row(outline, next, member)
+    invariant every id: BindingId { named.has(id) == names(project, file, qualifier, id) }
+
+    meant = follow_imports(project, edit lookups, file, qualifier, :declarations, named)
+    named = offered_by_modules(project, edit lookups, file, next, meant)
+    if next == member { return named }
+    (next, qualifier) = (next + 1, next)
+  }
+}
+
+// Whether each member after `first`, up to `last`, is qualified by the one before it.
+spec fn are_in_a_row(outline: Outline, first: Site, last: Site) -> Bool {
+  every site: Site {
+    if first < site <= last { outline.qualifier_site(site) == site - 1 }
+  }
+}
+
+// Returns the bindings that a member names, given the declarations that its qualifier means.
+fn offered_by_modules(
+  project: Project,
+  edit lookups: Lookups,
+  file: FileId,
+  member: Site,
+  meant: [BindingId],
+) -> List<BindingId> {
+  spec site = project.contents(file).qualifier_site(member)
+  spec qualifier = Query { project, file, site, depth: :declarations }
+
+  proved require lookups.is_for(project), site < member
+  proved require every id: BindingId { meant.has(id) == qualifier.means(id) }
+  claim every id: BindingId { result.has(id) == qualifier_gives(project, file, member, id) }
+
+  (modules, name) = (project.module_files(meant), project.name_at(file, member))
+  prove every start: FileId {
+    modules.has(start) == means_module(project, file, site, start)
+  }
+
+  var found = List<BindingId>()
+  for _done, start in modules {
+    invariant every id: BindingId {
+      found.has(id) == any earlier in modules[.._done] { offers(project, earlier, name, id) }
+    }
+
+    add_exports(project, edit lookups, start, name, edit found)
+  }
+
+  found
 }
 
 // The nearest scope that has the name supplies it, by its own bindings or else by its wildcards.

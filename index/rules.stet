@@ -68,9 +68,36 @@ pub spec fn deciding_scope(project: Project, file: FileId, scope: Int, use: Site
   deciding_scope(project, file, outline.outer_scope(scope), use)
 }
 
+// Whether a jump from the site finds a module import of the file `target`.
+pub spec fn means_module(project: Project, file: FileId, site: Site, target: FileId) -> Bool {
+  opaque
+
+  decreases (site, 5, 0)
+
+  any id: BindingId {
+    Query { project, file, site, depth: :declarations }.means(id)
+      and project.contents(id.file).module_target(id.site) == target
+  }
+}
+
+// A member gets all that importing its name would, from each module that its qualifier means.
+pub spec fn qualifier_gives(project: Project, file: FileId, member: Site, id: BindingId) -> Bool {
+  opaque
+
+  decreases (member, 0, 0)
+
+  qualifier = project.contents(file).qualifier_site(member)
+  qualifier < member and any start: FileId {
+    means_module(project, file, qualifier, start)
+      and offers(project, start, project.word_at(file, member), id)
+  }
+}
+
 // Whether a site names this binding, before any named import is followed.
 pub spec fn names(project: Project, file: FileId, site: Site, id: BindingId) -> Bool {
   opaque
+
+  decreases (site, 1, 0)
 
   outline = project.contents(file)
   match outline.kind(site) {
@@ -82,6 +109,7 @@ pub spec fn names(project: Project, file: FileId, site: Site, id: BindingId) -> 
       id,
     )
     :source => offers(project, outline.link_target(site), project.word_at(file, site), id)
+    :member => qualifier_gives(project, file, site, id)
     :declaration | :imported => id == BindingId { file, site }
     :wildcard => false
   }
@@ -112,6 +140,8 @@ pub spec data Query { project: Project, file: FileId, site: Site, depth: Depth }
 
 // Whether the name leads to this binding, through any number of named imports, and stops there.
 pub spec fn Query.means(self, id: BindingId) -> Bool {
+  decreases (@site, 4, 0)
+
   @gets_to(id) and is_end(@project, @depth, id)
 }
 
@@ -132,11 +162,13 @@ pub spec fn Query.has_one_meaning(self) -> Bool {
 pub spec fn Query.gets_to(self, id: BindingId) -> Bool {
   opaque
 
+  decreases (@site, 3, 0)
+
   any hops: Hops { @gets_within(id, hops.count) }
 }
 
 spec fn Query.gets_within(self, id: BindingId, hops: Int) -> Bool {
-  decreases max(hops, 0)
+  decreases (@site, 2, max(hops, 0))
 
   if names(@project, @file, @site, id) { return true }
   hops > 0 and any via: BindingId {

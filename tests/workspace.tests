@@ -8,12 +8,15 @@
 //     import a as m        a module import
 //     pub …                exports the declaration or import that follows
 //     x                    a use
+//     m.x.y                a use and its members, which count as the words `m`, `.x` and `.y`
 //
 // A name can have a tag, as in `x#outer`, which only serves to point at that word. A test writes a
 // place as `path:word`.
 
 import ../answers { Location, Resolution }
-import ../facts { Alias, Declaration, Import, ModuleImport, Scope, Span, Use, Wildcard }
+import ../facts {
+  Alias, Declaration, Import, Member, ModuleImport, QualifiedUse, Scope, Span, Use, Wildcard,
+}
 import ../scopeindex { Index }
 
 pub type Workspace { pub index: Index, words: Map<Text, List<Text>> = Map() }
@@ -25,7 +28,7 @@ pub fn Workspace.new(files: [(Str, Str)]) -> Workspace {
 }
 
 pub fn Workspace.write(edit self, path: Str, source: Str) {
-  words: List<Text> = source.words().map(word => copy word)
+  words = words_of(source)
   @index.set_file(path, parse(words))
   @words[path] = words
 }
@@ -88,6 +91,11 @@ pub fn Workspace.place(self, location: Location) -> Text {
 // Each word starts ten units after the one before it.
 pub fn span_of(word: Int) -> Span { Span { start: u32(10 * word), end: u32(10 * word + 5) } }
 
+pub fn words_of(source: Str) -> List<Text> {
+  spaced = source.replace(".", " .")
+  spaced.words().map(word => copy word)
+}
+
 fn name_of(word: Str) -> Text { word.cut('#').0 }
 
 pub fn parse(words: [Text]) -> List<Scope> {
@@ -137,8 +145,20 @@ fn parse_item(words: [Text], at: Int, is_exported: Bool, edit scope: Scope) -> I
       at + 3
     }
     else => {
-      scope.uses.push(Use { name: name_of(words[at]), span: span_of(at) })
-      at + 1
+      var members = List<Member>(), end = at + 1
+      while words.get(end) is some(word) and word.strip_prefix(".") is some(member) {
+        members.push(Member { name: name_of(member), span: span_of(end) })
+        end += 1
+      }
+
+      (name, span) = (name_of(words[at]), span_of(at))
+      if members.is_empty() {
+        scope.uses.push(Use { name, span })
+      } else {
+        scope.qualified_uses.push(QualifiedUse { name, span, members })
+      }
+
+      end
     }
   }
 }

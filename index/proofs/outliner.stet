@@ -8,12 +8,17 @@ spec fn is_in_order(numbers: [u32], start: Int, end: Int) -> Bool {
   }
 }
 
+spec fn use_count(scope: Scope) -> Int { scope.uses.size + scope.qualified_uses.size }
+
+spec fn member_count(scope: Scope) -> Int { scope.qualified_uses.sum(use => use.members.size) }
+
 spec fn declaration_count(scope: Scope) -> Int {
   scope.declarations.size + scope.module_imports.size
 }
 
 spec fn Outline.has_counts_of(self, scopes: [Scope]) -> Bool {
-  @first_source == scopes.sum(scope => scope.uses.size)
+  @first_source == scopes.sum(scope => use_count(scope))
+    and @first_declaration - @first_member == scopes.sum(scope => member_count(scope))
     and @first_imported - @first_declaration == scopes.sum(scope => declaration_count(scope))
     and @first_wildcard - @first_imported == scopes.sum(scope => scope.imports.size)
     and @site_count - @first_wildcard == scopes.sum(scope => scope.wildcards.size)
