@@ -7,7 +7,7 @@ data Group { meaning: Meaning, leads: (u32, u32) }
 
 // It's used for one file after another, so that its lists are only allocated once.
 pub type Reading {
-  // For each use and source among the sites that were read, in order, its group.
+  // For each use, source and member among the sites that were read, in order, its group.
   pub readonly group_of: List<u32> = [],
   groups: List<Group> = [],
   leads: List<Lead> = [],
@@ -19,10 +19,13 @@ pub fn Reading.new() -> Reading { Reading {} }
 pub inline fn Reading.meaning(self, at: Int) -> Meaning { @groups[@group_of[at]].meaning }
 
 // Whether the meaning says just what a jump from the site finds: the target, other declarations,
-// both or neither.
+// both or neither, and which modules.
 pub spec fn agrees_with_jump(meaning: Meaning, truth: Truth, file: FileId, site: Site) -> Bool {
   meaning.ends_at_target == truth.of_jump(file, site, :target)
     and meaning.has_other_declaration == truth.of_jump(file, site, :other_declaration)
+    and every other: FileId? {
+      meaning.says(:module_besides(other)) == truth.of_jump(file, site, :module_besides(other))
+    }
 }
 
 pub spec fn Reading.meaning_at(self, at: Int) -> Meaning? {
@@ -42,7 +45,24 @@ pub spec fn Survey.can_read(
 }
 
 // The sites are all those that have the name in the survey's view, in order.
-pub fn Survey.read(
+pub inline fn Survey.read(
+  edit self,
+  project: Project,
+  file: FileId,
+  name: NameId,
+  sites: [Site],
+  edit qualifiers: Qualifiers,
+  edit reading: Reading,
+) {
+  @read_unqualified(project, file, name, sites, edit reading)
+  if sites.get(reading.group_of.size) is some(next)
+      and project.outline(file).kind(next) == :member {
+    @read_members(project, file, name, sites, edit qualifiers, edit reading)
+  }
+}
+
+// Reads just the uses and the sources, which come before the members.
+fn Survey.read_unqualified(
   edit self,
   project: Project,
   file: FileId,
@@ -320,7 +340,7 @@ inline fn Survey.add_scope_leads(
       lead_to_bindings(leads[first..], truth, @asks, file, declarations[.._done])
     }
 
-    leads.push(:declaration(BindingId { file, site }))
+    leads.push(:declaration(BindingId { file, site }, project.outline(file).module_file(site)))
   }
 
   for _done, site in imports {
@@ -381,7 +401,7 @@ fn Survey.next_offer(self, lead: Lead, edit ends: List<BindingId>) -> OfferId? {
   match lead {
     :offer(offer) => return offer
     :imported(_, _, offer) if @offers[offer].meaning.is_offered => return offer
-    :declaration(id) | :imported(id, _, _) => ends.push(id)
+    :declaration(id, _) | :imported(id, _, _) => ends.push(id)
   }
 
   none

@@ -6,7 +6,7 @@ import ./outline { Site }
 import ./paths { FileId, Paths }
 import ./project { BindingId, Project }
 import ./rules { is_declaration }
-import ./survey { AsWritten, NameId, Reading, Survey, names_are_limited }
+import ./survey { AsWritten, NameId, Qualifiers, Reading, Survey, names_are_limited }
 import ./truth { Truth }
 
 data Match { span: Span, is_import: Bool, is_ambiguous: Bool }
@@ -21,12 +21,13 @@ type Search {
   private_names: Set<(FileId, NameId)> = Set(),
   matches: List<Match> = [],
   runs: List<Run> = [],
+  qualifiers: Qualifiers = Qualifiers(),
   reading: Reading = Reading(),
 }
   claim every name in @exported_names { u32(name) < @survey.texts().size }
 
-// Whether the reference is a use or an import from which a jump finds the target, and is marked as
-// ambiguous just if that jump finds something else too.
+// Whether the reference is a use, a member or an import from which a jump finds the target, and is
+// marked as ambiguous just if that jump finds something else too.
 pub spec fn is_true_reference(reference: Reference, truth: Truth, paths: Paths) -> Bool {
   Reference { location, is_import, is_ambiguous } = reference
   any file: FileId {
@@ -43,7 +44,7 @@ spec fn Match.is_true(self, truth: Truth, file: FileId) -> Bool {
     outline.has_span(site, @span)
       and truth.of_jump(file, site, :target)
       and @is_ambiguous == truth.of_jump(file, site, :other_declaration)
-      and @is_import == (site >= outline.first_source)
+      and @is_import == (outline.kind(site) == :source)
   }
 }
 
@@ -127,7 +128,7 @@ fn Search.add_matches(edit self, project: Project, file: FileId, name: NameId, s
   if sites.is_empty() { return }
 
   outline = project.outline(file)
-  @survey.read(project, file, name, sites, edit @reading)
+  @survey.read(project, file, name, sites, edit @qualifiers, edit @reading)
   start = @matches.size
   for at in 0..@reading.group_of.size {
     invariant @survey.carries_on_from(old @survey, project)
@@ -139,7 +140,7 @@ fn Search.add_matches(edit self, project: Project, file: FileId, name: NameId, s
     (site, meaning) = (sites[at], @reading.meaning(at))
     if not meaning.ends_at_target { continue }
 
-    is_import = site >= outline.first_source
+    is_import = outline.kind(site) == :source
     is_ambiguous = meaning.has_other_declaration
     @matches.push(Match { span: outline.span(site), is_import, is_ambiguous })
     if is_import and outline.has_alias(site) {

@@ -5,10 +5,10 @@
 import ../answers { Conflict, ConflictKind, Location, RenamePlan }
 import ../facts { Span }
 import ./meaning { Meaning }
-import ./outline { Site }
+import ./outline { Outline, Site }
 import ./paths { FileId, Paths }
 import ./project { BindingId, Project }
-import ./survey { AsWritten, NameId, Reading, Survey, View }
+import ./survey { AsWritten, NameId, Qualifiers, Reading, Survey, View }
 import ./words { Word }
 
 // The project as the edits would leave it.
@@ -19,6 +19,8 @@ type Renamed {
   new_name: Word,
   // Whether the target is an alias that only goes round in a circle, now or after the edits.
   is_circular: Bool = false,
+  // The sites that are edited in the file that's being planned, in order.
+  edited: List<Site> = [],
 }
 
 // A name is edited if the target is its only origin. So one that merely has the same spelling, or
@@ -59,12 +61,24 @@ Renamed is View {
     }
   }
 
-  fn source_name(edit self, project: Project, file: FileId, source: Site) -> List<u8> {
-    name = project.name_at(file, source)
-    if name == @old_name and @edits_source(project, file, source) {
-      copy @new_name.text
+  fn name_at(edit self, project: Project, file: FileId, site: Site) -> List<u8> {
+    name = project.name_at(file, site)
+    is_respelled = if project.outline(file).kind(site) == :source {
+      name == @old_name and @edits_source(project, file, site)
     } else {
-      copy name.text
+      is_among(@edited, site)
+    }
+
+    if is_respelled { copy @new_name.text } else { copy name.text }
+  }
+
+  fn find_sites(self, outline: Outline, name: Word, edit sites: List<Site>) {
+    outline.find_sites(name, edit sites)
+    if name == @old_name {
+      sites.retain(site => not is_among(@edited, site))
+    } else if name == @new_name {
+      sites.extend(@edited)
+      sites.sort()
     }
   }
 
@@ -84,7 +98,8 @@ type Planner {
   new_before: Sites = Sites {},
   old_after: Sites = Sites {},
   new_after: Sites = Sites {},
-  edited: List<Site> = [],
+  qualifiers_before: Qualifiers = Qualifiers(),
+  qualifiers_after: Qualifiers = Qualifiers(),
   edited_spans: List<Span> = [],
   scratch: List<Site> = [],
   clashes: List<Clash> = [],
@@ -111,7 +126,8 @@ pub fn plan_rename(
   ends_after = planner.after.binding_ends(project, target, new_id)
   planner.after.view.is_circular = ends_before.is_empty() or ends_after.is_empty()
 
-  // Any other name can only change its meaning through an import of one of these two.
+  // Any other name can only change its meaning through an import or a qualifier that has one of
+  // these two, and the conflict is reported there.
   var files: List<FileId> = [target.file]
   if project.is_exported(target) {
     files.append(project.mentions.files(old_name.hash))
@@ -143,7 +159,7 @@ fn Planner.plan_file(edit self, project: Project, paths: Paths, file: FileId, ol
   @check_new_name(project, file)
   if not @new_before.sites.is_empty() { @check_duplicates(project, file) }
   if not @old_after.sites.is_empty() { @check_old_name(project, file) }
-  if not @edited.is_empty() { @check_bystanders(project, file) }
+  if not @after.view.edited.is_empty() { @check_bystanders(project, file) }
 
   if not @clashes.is_empty() { @add_conflicts(project, paths, file) }
 }
@@ -166,12 +182,18 @@ fn Planner.add_conflicts(edit self, project: Project, paths: Paths, file: FileId
 // Splits the old name's sites into those that are edited and those that keep it.
 fn Planner.find_edits(edit self, project: Project, file: FileId) {
   outline = project.outline(file)
-  @after.view.before.read(project, file, old_id, @old_before.sites, edit @old_before.reading)
-  @edited.clear()
+  @after.view.before.read(
+    project,
+    file,
+    old_id,
+    @old_before.sites,
+    edit @qualifiers_before,
+    edit @old_before.reading,
+  )
+  @after.view.edited.clear()
   @edited_spans.clear()
   @old_after.sites.clear()
   for at, site in @old_before.sites {
-    if outline.kind(site) == :member { continue }
     is_respelled = if site < outline.first_declaration {
       is_edited(@old_before.reading.meaning(at))
     } else {
@@ -179,7 +201,7 @@ fn Planner.find_edits(edit self, project: Project, file: FileId) {
     }
 
     if is_respelled {
-      @edited.push(site)
+      @after.view.edited.push(site)
       @edited_spans.push(outline.span(site))
     } else {
       @old_after.sites.push(site)
@@ -193,14 +215,28 @@ fn Planner.find_edits(edit self, project: Project, file: FileId) {
 // Checks the sites that would have the new name, whether they're edited or have it already.
 fn Planner.check_new_name(edit self, project: Project, file: FileId) {
   @new_after.sites.clear()
-  @new_after.sites.extend(@edited)
+  @new_after.sites.extend(@after.view.edited)
   if not @new_before.sites.is_empty() {
-    @after.view.before.read(project, file, new_id, @new_before.sites, edit @new_before.reading)
+    @after.view.before.read(
+      project,
+      file,
+      new_id,
+      @new_before.sites,
+      edit @qualifiers_before,
+      edit @new_before.reading,
+    )
     @new_after.sites.extend(@new_before.sites)
     @new_after.sites.sort()
   }
 
-  @after.read(project, file, new_id, @new_after.sites, edit @new_after.reading)
+  @after.read(
+    project,
+    file,
+    new_id,
+    @new_after.sites,
+    edit @qualifiers_after,
+    edit @new_after.reading,
+  )
   var in_old = 0, in_new = 0
   for at in 0..@new_after.reading.group_of.size {
     site = @new_after.sites[at]
@@ -222,7 +258,7 @@ fn Planner.check_new_name(edit self, project: Project, file: FileId) {
 // Finds the bindings that already have the new name, in a scope where an edit gives it to another.
 fn Planner.check_duplicates(edit self, project: Project, file: FileId) {
   outline = project.outline(file)
-  scopes = outline.bindings_among(@edited).map(site => outline.scope_of(site))
+  scopes = outline.bindings_among(@after.view.edited).map(site => outline.scope_of(site))
   for site in outline.bindings_among(@new_before.sites) {
     scope = outline.scope_of(site)
     if scopes.get(scopes.partition_point(other => other < scope)) == scope {
@@ -234,7 +270,14 @@ fn Planner.check_duplicates(edit self, project: Project, file: FileId) {
 
 // Checks the sites that keep the old name. One may stand for the target and for something else.
 fn Planner.check_old_name(edit self, project: Project, file: FileId) {
-  @after.read(project, file, old_id, @old_after.sites, edit @old_after.reading)
+  @after.read(
+    project,
+    file,
+    old_id,
+    @old_after.sites,
+    edit @qualifiers_after,
+    edit @old_after.reading,
+  )
   var in_old = 0
   for at in 0..@old_after.reading.group_of.size {
     site = @old_after.sites[at]
@@ -252,7 +295,7 @@ fn Planner.check_bystanders(edit self, project: Project, file: FileId) {
   outline = project.outline(file)
   var bystanders = List<Site>()
   outline.each_site_starting(@edited_spans, edit @scratch, site => {
-    if not is_among(@edited, site) and has_span(@edited_spans, outline.span(site)) {
+    if not is_among(@after.view.edited, site) and has_span(@edited_spans, outline.span(site)) {
       bystanders.push(site)
     }
   })
@@ -272,15 +315,8 @@ fn Planner.report_bystanders(edit self, project: Project, file: FileId, bystande
   name = project.name_at(file, bystanders[0])
   id = @after.name_id(project, name.text)
   var sites = List<Site>(), reading = Reading()
-  if id == old_id {
-    sites.extend(@old_after.sites)
-  } else if id == new_id {
-    sites.extend(@new_after.sites)
-  } else {
-    outline.find_sites(name, edit sites)
-  }
-
-  @after.read(project, file, id, sites, edit reading)
+  @after.view.find_sites(outline, name, edit sites)
+  @after.read(project, file, id, sites, edit @qualifiers_after, edit reading)
   for at, site in sites[..reading.group_of.size] {
     if is_among(bystanders, site) {
       @add_clash(project, file, :ambiguous, site, @after.ends(reading, at))

@@ -4,7 +4,7 @@
 // each site walks it again. A survey follows each link once, and keeps a summary of where it leads.
 // It lasts for one question, in which no file changes, so nothing in it can go stale.
 
-part reading, proofs/leads, proofs/reading, proofs/survey
+part members, reading, proofs/leads, proofs/reading, proofs/survey
 
 import ./columns { is_rising }
 import ./meaning { Meaning }
@@ -21,14 +21,17 @@ import ./truth {
 }
 import ./words { Word }
 
-// How the files' exports are spelled: as they are, or as a rename would leave them.
+// How the files' names are spelled: as they are, or as a rename would leave them.
 pub trait View {
   // Adds at least each file that exports the name.
   add_exporters(self, project: Project, name: Word, edit files: Set<FileId>)
   add_exports(edit self, project: Project, file: FileId, name: Word, edit sites: List<Site>)
 
-  // Returns what an import with an alias asks for.
-  source_name(edit self, project: Project, file: FileId, source: Site) -> List<u8>
+  // The site is an import's source, or else a use or a member in the file that's being read.
+  name_at(edit self, project: Project, file: FileId, site: Site) -> List<u8>
+
+  // Sets `sites` to those that have the name in the file that's being read, in order.
+  find_sites(self, outline: Outline, name: Word, edit sites: List<Site>)
 
   // Returns the rename's new name, if there's a rename. Only the proofs ask for it.
   new_spelling(self) -> [u8]?
@@ -45,8 +48,12 @@ pub AsWritten is View {
     project.outline(file).add_exports(name, edit sites, site => site)
   }
 
-  fn source_name(edit self, project: Project, file: FileId, source: Site) -> List<u8> {
-    copy project.name_at(file, source).text
+  fn name_at(edit self, project: Project, file: FileId, site: Site) -> List<u8> {
+    copy project.name_at(file, site).text
+  }
+
+  fn find_sites(self, outline: Outline, name: Word, edit sites: List<Site>) {
+    outline.find_sites(name, edit sites)
   }
 
   fn new_spelling(self) -> [u8]? { none }
@@ -62,8 +69,8 @@ data Name { text: List<u8>, hash: u32, exporters: Set<FileId> = Set(), exporter_
 // What someone gets by importing a name from a file. Its leads are a range of the survey's.
 data Offer { file: FileId, name: NameId, meaning: Meaning = Meaning(), leads: (u32, u32) = (0, 0) }
 
-// One step toward what a name means.
-type Lead = declaration(BindingId) | imported(BindingId, Bool, OfferId) | offer(OfferId)
+// One step toward what a name means. A declaration has a file if it's a module import.
+type Lead = declaration(BindingId, FileId?) | imported(BindingId, Bool, OfferId) | offer(OfferId)
 
 // Every call has to pass the same project.
 pub type Survey<V: View> {
@@ -192,11 +199,11 @@ inline fn Survey.lead_of(edit self, project: Project, id: BindingId, name: NameI
   }
 
   outline = project.outline(id.file)
-  if id.site < outline.first_imported { return :declaration(id) }
+  if id.site < outline.first_imported { return :declaration(id, outline.module_file(id.site)) }
 
   has_alias = outline.has_alias(id.site)
   asked = if has_alias {
-    @name_id(project, @view.source_name(project, id.file, outline.source_of(id.site)))
+    @name_id(project, @view.name_at(project, id.file, outline.source_of(id.site)))
   } else {
     name
   }
@@ -214,7 +221,7 @@ inline fn Survey.follow(self, lead: Lead) -> Meaning {
   }
 
   match lead {
-    :declaration(id) => Meaning.of_declaration(id, @target)
+    :declaration(id, module_file) => Meaning.of_declaration(id, module_file, @target)
     :imported(id, has_alias, offer) => @offers[offer].meaning.through_import(id, has_alias, @target)
     :offer(offer) => @offers[offer].meaning
   }

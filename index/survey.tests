@@ -11,11 +11,11 @@ fn survey_x(files: [(Str, Str)]) -> (Survey<AsWritten>, Reading) {
   }
 
   file = paths.find(hasher.word("main")) else panic("there's no main")
-  var sites = List<Site>(), reading = Reading()
+  var sites = List<Site>(), qualifiers = Qualifiers(), reading = Reading()
   project.outline(FileId(0)).find_sites(hasher.word("x"), edit sites)
   var survey = Survey(AsWritten {}, BindingId { file: FileId(0), site: sites[sites.size - 1] })
   project.outline(file).find_sites(hasher.word("x"), edit sites)
-  survey.read(project, file, survey.name_id(project, "x"), sites, edit reading)
+  survey.read(project, file, survey.name_id(project, "x"), sites, edit qualifiers, edit reading)
   (survey, reading)
 }
 

@@ -13,8 +13,8 @@ import ./rules {
 import ./words { Word }
 
 // What can be true of a name: that something binds it, and that it leads to the target or to some
-// other declaration.
-pub spec type Fact = offered | target | other_declaration
+// other declaration. Or it may lead to a module import whose file isn't the one that's given.
+pub spec type Fact = offered | target | other_declaration | module_besides(FileId?)
 
 // A name that's imported from a file.
 pub data Ask { file: FileId, text: List<u8>, hash: u32 }
@@ -33,6 +33,10 @@ pub spec fn Truth.query(self, file: FileId, site: Site) -> Query {
 
 // Whether a declaration that a name leads to makes the fact true.
 pub spec fn Truth.counts(self, end: BindingId, fact: Fact) -> Bool {
+  if fact is :module_besides(other) {
+    return @project.contents(end.file).module_target(end.site) is some(file) and file != other
+  }
+
   (end == @target) == (fact == :target)
 }
 

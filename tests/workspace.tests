@@ -54,9 +54,15 @@ pub fn Workspace.unused(edit self, path: Str) -> Text {
   spans.map(span => @place(Location(path, span))).join(" ")
 }
 
-pub fn Workspace.edits(edit self, place: Str) -> Text {
+// Returns a rename's edits, and then each of its conflicts.
+pub fn Workspace.plan(edit self, place: Str, new_name: Str) -> Text {
+  edits = @edits(place, new_name)
+  ([edits] + @conflicts(place, new_name)).join("; ")
+}
+
+pub fn Workspace.edits(edit self, place: Str, new_name: Str = "fresh") -> Text {
   (path, offset) = @cursor(place)
-  plan = @index.rename_at(path, offset, "fresh")
+  plan = @index.rename_at(path, offset, new_name)
   plan.edits.map(location => @place(location)).join(" ")
 }
 

@@ -107,14 +107,15 @@ pub spec fn Survey.carries_on_from(self, earlier: Survey<V>, project: Project) -
 
 spec fn Lead.binding(self) -> BindingId? {
   match self {
-    :declaration(id) | :imported(id, _, _) => id
+    :declaration(id, _) | :imported(id, _, _) => id
     :offer(_) => none
   }
 }
 
 spec fn Lead.is_valid(self, truth: Truth, asks: [Ask]) -> Bool {
   match self {
-    :declaration(id) => is_declaration(truth.project, id)
+    :declaration(id, module_file) => is_declaration(truth.project, id)
+      and module_file == truth.project.contents(id.file).module_target(id.site)
     :imported(id, _, offer) => truth.is_import(id) and asks.get(offer) == truth.ask_of(id)
     :offer(offer) => offer < asks.size
   }
@@ -122,14 +123,14 @@ spec fn Lead.is_valid(self, truth: Truth, asks: [Ask]) -> Bool {
 
 spec fn Lead.is_true(self, truth: Truth, asks: [Ask], fact: Fact) -> Bool {
   match self {
-    :declaration(id) | :imported(id, _, _) => truth.of_binding(id, fact)
+    :declaration(id, _) | :imported(id, _, _) => truth.of_binding(id, fact)
     :offer(offer) => asks.get(offer) is some(ask) and truth.of_ask(ask, fact)
   }
 }
 
 spec fn Lead.says(self, web: Web, fact: Fact) -> Bool {
   match self {
-    :declaration(id) => fact == :offered or web.truth.counts(id, fact)
+    :declaration(id, _) => fact == :offered or web.truth.counts(id, fact)
     :imported(_, _, offer) => fact == :offered or web.says(offer, fact)
     :offer(offer) => web.says(offer, fact)
   }
@@ -257,7 +258,7 @@ proof fn lead_is_right(web: Web, count: Int, lead: Lead) {
       count < web.offers.size or not lead.is_true(web.truth, web.asks, fact)
     }
   } by {
-    if lead is :declaration(id) { truth_of_declaration(web.truth, id, fact) }
+    if lead is :declaration(id, _) { truth_of_declaration(web.truth, id, fact) }
     if lead is :imported(id, _, _) and fact != :offered { truth_of_import(web.truth, id, fact) }
   }
 }
