@@ -32,6 +32,9 @@ pub data Use {
   nearest: u32? = none,
 }
 
+// Its qualifier is a use or an earlier member, and `use` is the one that they all follow.
+pub data Member { name: Name, span: Span, qualifier: Site, use: u32 }
+
 // A scope's bindings, wildcards and uses are next to each other in the outline's lists.
 data Scope {
   parent: u32?,
@@ -46,13 +49,14 @@ data Run { start: u32, end: u32 }
 
 // A place where a name is written, by its position in one of the outline's lists. An import
 // is both a binding and a source.
-pub type Site = use(u32) | source(u32) | binding(u32)
+pub type Site = use(u32) | source(u32) | member(u32) | binding(u32)
 
 pub type Outline {
   scopes: List<Scope> = [],
   pub readonly bindings: List<Binding> = [],
   pub readonly wildcards: List<Wildcard> = [],
   pub readonly uses: List<Use> = [],
+  pub readonly members: List<Member> = [],
   pub readonly exported: Map<Name, List<u32>> = Map(),
 }
 
@@ -122,6 +126,16 @@ fn Outline.add_scope(edit self, given: facts.Scope, edit paths: Interner, edit n
     @uses.push(Use { name: Name(names.intern(use.name)), span: use.span, scope })
   }
 
+  for qualified in each_once(given.qualified_uses) {
+    use = u32(@uses.size)
+    @uses.push(Use { name: Name(names.intern(qualified.name)), span: qualified.span, scope })
+    var qualifier = Site.use(use)
+    for facts.Member { name, span } in qualified.members {
+      @members.push(Member { name: Name(names.intern(name)), span, qualifier, use })
+      qualifier = :member(u32(@members.size - 1))
+    }
+  }
+
   parent = given.parent.map(at => u32(at))
   @scopes.push(Scope {
     parent,
@@ -149,6 +163,7 @@ pub fn Outline.renamed(self, sites: [Site], name: Name) -> Outline {
     match site {
       :use(at) => outline.uses[at].name = name
       :source(at) => outline.bindings[at].source = Source { ..@source(at), name }
+      :member(at) => outline.members[at].name = name
       :binding(_) => {}
     }
   }
@@ -161,7 +176,7 @@ pub fn Outline.renamed(self, sites: [Site], name: Name) -> Outline {
 // Returns the binding whose name is written at this site, if there is one.
 pub fn Outline.binding_spelled_at(self, site: Site) -> u32? {
   match site {
-    :use(_) => none
+    :use(_) | :member(_) => none
     :source(at) => if @source(at).has_alias { none } else { at }
     :binding(at) => at
   }
@@ -281,6 +296,7 @@ pub fn Outline.span(self, site: Site) -> Span {
   match site {
     :use(at) => @uses[at].span
     :source(at) => @source(at).span
+    :member(at) => @members[at].span
     :binding(at) => @bindings[at].span
   }
 }
@@ -291,6 +307,9 @@ pub fn Outline.site_at(self, offset: u32) -> Site? {
   var touched = List<Site>()
   for at, use in @uses {
     if touches(use.span, offset) { touched.push(:use(u32(at))) }
+    for number, member in @members {
+      if member.use == at and touches(member.span, offset) { touched.push(:member(u32(number))) }
+    }
   }
 
   for at, binding in @bindings {
@@ -309,7 +328,7 @@ pub fn Outline.site_at(self, offset: u32) -> Site? {
 
 fn touches(span: Span, offset: u32) -> Bool { span.start <= offset <= span.end }
 
-// Returns the uses of a name, and the imports that ask for it.
+// Returns the uses of a name, the imports that ask for it, and the members that have it.
 pub fn Outline.references_named(self, name: Name) -> List<Site> {
   var sites = List<Site>()
   for at, use in @uses {
@@ -318,6 +337,10 @@ pub fn Outline.references_named(self, name: Name) -> List<Site> {
 
   for at, binding in @bindings {
     if binding.source?.name == name { sites.push(:source(u32(at))) }
+  }
+
+  for at, member in @members {
+    if member.name == name { sites.push(:member(u32(at))) }
   }
 
   sites
@@ -331,6 +354,7 @@ pub fn Outline.mentioned_names(self) -> Set<u32> {
   }
 
   for use in @uses { names.add(u32(use.name)) }
+  for member in @members { names.add(u32(member.name)) }
   names
 }
 

@@ -27,7 +27,7 @@ pub fn plan_rename(
   known_name = names.find(spelling).map(number => Name(number))
   if known_name == old_name { return Rename { edits: Map(), clashes: [] } }
 
-  // Any other name can only change its meaning through an import that's one of these suspects.
+  // Any other name can only change its meaning through an import or a qualifier that's a suspect.
   var (edits, suspects) = find_edits(resolver, names, target)
   if known_name is some(name) {
     for (file, site) in references_in_reach(resolver, names, target, name) {
@@ -96,7 +96,7 @@ fn find_edits(resolver: Resolver, names: Interner, target: BindingId) -> (Edits,
   (edits, suspects)
 }
 
-// Returns the uses and imports of a name, in the files that could see the target.
+// Returns the uses, imports and members of a name, in the files that could see the target.
 fn references_in_reach(
   resolver: Resolver,
   names: Interner,

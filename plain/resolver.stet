@@ -2,7 +2,7 @@
 
 import ./exports { Exports, Interface }
 import ./ids { FileId, Name }
-import ./outline { Binding, Outline, Site, Source, Use }
+import ./outline { Binding, Member, Outline, Site, Source, Use }
 
 pub data BindingId { file: FileId, at: u32 }
 
@@ -78,6 +78,15 @@ fn Resolver.first_bindings(edit self, file: FileId, site: Site) -> List<BindingI
   match site {
     :use(use) => @visible_bindings(file, outline.uses[use])
     :source(at) => @importable(outline.source(at).file, outline.source(at).name)
+    :member(at) => {
+      Member { name, qualifier, .. } = outline.members[at]
+      var bindings = List<BindingId>()
+      for id in @resolve(file, qualifier, :declarations) {
+        if @binding(id).module_file is some(from) { bindings.append(@importable(from, name)) }
+      }
+
+      bindings
+    }
     :binding(at) => [BindingId { file, at }]
   }
 }

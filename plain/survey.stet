@@ -81,6 +81,13 @@ fn Survey.first_links(edit self, resolver: Resolver, file: FileId, site: Site) -
       }
     }
     :source(at) => [:offer(outline.source(at).file, outline.source(at).name)]
+    :member(at) => {
+      // A qualifier is resolved as it is for a jump, in a copy that can remember the lookups.
+      var scratch = resolver.draft()
+      scratch.resolve(file, outline.members[at].qualifier, :declarations).filter_map(
+        id => Link.offer(try resolver.binding(id).module_file, outline.members[at].name)
+      )
+    }
     :binding(at) => [:binding(BindingId { file, at })]
   }
 }

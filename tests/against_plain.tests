@@ -2,13 +2,22 @@
 // overlap or are huge, scopes in any order, and names of every size.
 
 import random
-import ../facts { Alias, Declaration, Import, ModuleImport, Scope, Span, Use, Wildcard }
+import ../facts {
+  Alias, Declaration, Import, Member, ModuleImport, QualifiedUse, Scope, Span, Use, Wildcard,
+}
 import ../index/words { Hasher }
 import ../plain/plain_index { PlainIndex }
 import ../scopeindex { Index }
 
 // The range of each choice, which differs from one project to the next.
-data Shape { paths: List<Text>, names: List<Text>, offsets: List<u32>, scopes: Int, items: Int }
+data Shape {
+  paths: List<Text>,
+  names: List<Text>,
+  offsets: List<u32>,
+  scopes: Int,
+  items: Int,
+  has_members: Bool,
+}
 
 data Trial { index: Index, plain: PlainIndex, shape: Shape, rng: random.Rng }
 
@@ -21,6 +30,7 @@ fn Trial.new(seed: u64, paths: Int, names: Int, scopes: Int, items: Int) -> Tria
     offsets: List.filled_by(4 + rng.below(50), at => u32(at * stride)),
     scopes,
     items,
+    has_members: rng.below(4) > 0,
   }
 
   hasher = if rng.below(3) == 0 { Hasher.colliding() } else { Hasher() }
@@ -56,7 +66,7 @@ fn Trial.scope(edit self, parent: Size?, has_imports: Bool, has_modules: Bool) -
   var scope = Scope { parent }
   for _ in 0..@rng.below(if parent is none { 2 * @shape.items } else { @shape.items }) {
     (path, name, span, is_exported) = (@path(), @name(), @span(), @is_exported())
-    match @rng.below(12) {
+    match @rng.below(if @shape.has_members { 15 } else { 12 }) {
       0 | 1 => scope.declarations.push(Declaration { name, span, is_exported })
       2 | 3 if has_imports => {
         alias: Alias? = if @rng.below(3) == 0 {
@@ -70,6 +80,10 @@ fn Trial.scope(edit self, parent: Size?, has_imports: Bool, has_modules: Bool) -
       4 | 5 if has_imports => scope.wildcards.push(Wildcard { path, span, is_exported })
       6 | 7 if has_modules => {
         scope.module_imports.push(ModuleImport { path, name, span, is_exported })
+      }
+      12..=14 => {
+        members = List.filled_by(@rng.below(4), _ => Member { name: @name(), span: @span() })
+        scope.qualified_uses.push(QualifiedUse { name, span, members })
       }
       else => scope.uses.push(Use { name, span })
     }
@@ -122,6 +136,11 @@ fn Trial.run(edit self, changes: Int, questions: Int) {
 test "a few crowded files get the plain index's answers" (seed: u64) {
   var trial = Trial(seed, paths: 4, names: 4, scopes: 5, items: 5)
   trial.run(changes: 25, questions: 8)
+}
+
+test "files with so few names that most members resolve get the plain index's answers" (seed: u64) {
+  var trial = Trial(seed, paths: 3, names: 2, scopes: 3, items: 8)
+  trial.run(changes: 15, questions: 8)
 }
 
 test "many small files get the plain index's answers" (seed: u64) {

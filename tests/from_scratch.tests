@@ -8,7 +8,7 @@ fn all_answers(edit index: Index) -> List<Text> {
   var answers = List<Text>()
   for path in paths {
     answers.push(("{index.unused_imports(path)}") catch e { "{e}" })
-    for at in 0..12 {
+    for at in 0..20 {
       offset = u32(at)
       answers.push(("{index.definition_at(path, offset)}") catch e { "{e}" })
       answers.push(("{index.uses_at(path, offset)}") catch e { "{e}" })

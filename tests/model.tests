@@ -2,17 +2,17 @@
 // It shares none of the index's code.
 
 import ../answers { Location, Reference, Resolution }
-import ../facts { Import, Scope, Span }
+import ../facts { Import, Member, Scope, Span, Use }
 
 pub data Model { files: Map<Text, List<Scope>> = Map(), view: View = :declarations }
 
 // What counts as a meaning. Each view has those of the view before it, but in `origins` an alias
-// stands for itself.
-pub type View = declarations | with_broken_imports | origins
+// stands for itself. In `modules` only a module import counts, and has the path that it imports.
+pub type View = modules | declarations | with_broken_imports | origins
 
 pub fn Model.seen_as(self, view: View) -> Model { Model { ..self, view } }
 
-pub type Role = declaration | use | import_source | alias
+pub type Role = declaration | use | member | import_source | alias
 
 // A name as it's written in a file, with the declarations that it leads to.
 pub data Word { location: Location, name: Text, role: Role, meanings: List<Location> }
@@ -22,6 +22,7 @@ type Trail = List<(Text, Text)>
 
 pub fn Model.words(self) -> List<Word> {
   var words = List<Word>()
+  as_modules = @seen_as(:modules)
   for path, scopes in @files {
     for at, scope in scopes {
       for declaration in scope.declarations {
@@ -43,19 +44,36 @@ pub fn Model.words(self) -> List<Word> {
         }
       }
 
-      for use in scope.uses {
-        meanings = if @deciding_scope(path, at, use.name) is some(deciding) {
-          @in_scope(path, scopes[deciding], use.name, false, []) else []
-        } else {
-          []
-        }
+      for use in first_names(scope) {
+        words.push(word(Location(path, use.span), use.name, :use, @visible(path, at, use.name)))
+      }
 
-        words.push(word(Location(path, use.span), use.name, :use, meanings))
+      for use in scope.qualified_uses {
+        var modules = as_modules.visible(path, at, use.name)
+        for Member { name, span } in use.members {
+          words.push(word(Location(path, span), name, :member, @member_of(modules, name)))
+          modules = as_modules.member_of(modules, name)
+        }
       }
     }
   }
 
   words.sorted_by(each_word => (each_word.location.path[..], each_word.location.span.start))
+}
+
+// Returns the plain uses, and the first name of each qualified one.
+pub fn first_names(scope: Scope) -> List<Use> {
+  scope.uses + scope.qualified_uses.map(use => Use { name: use.name, span: use.span })
+}
+
+fn Model.visible(self, path: Str, at: Size, name: Str) -> List<Location> {
+  deciding = @deciding_scope(path, at, name) else return []
+  @in_scope(path, @files[path][deciding], name, false, []) else []
+}
+
+// Returns all that importing the name from these modules gets.
+fn Model.member_of(self, modules: [Location], name: Str) -> List<Location> {
+  modules.flat_map(from => @imported(from.path, name, []) else [])
 }
 
 fn word(location: Location, name: Str, role: Role, found: [Location]) -> Word {
@@ -71,7 +89,9 @@ pub fn Word.resolution(self) -> Resolution {
 
 pub fn references_to(declaration: Location, words: [Word]) -> List<Reference> {
   words
-    .filter(found => found.role is :use | :import_source and found.meanings.has(declaration))
+    .filter(
+      found => found.role is :use | :member | :import_source and found.meanings.has(declaration)
+    )
     .map(found => Reference {
       location: found.location,
       is_import: found.role == :import_source,
@@ -113,7 +133,7 @@ pub fn Model.unused_imports(self, path: Str) -> List<Span> {
 fn Model.names_decided_by(self, path: Str, deciding: Size) -> List<Text> {
   var names = List<Text>()
   for at, scope in @files[path] {
-    for use in scope.uses {
+    for use in first_names(scope) {
       if @deciding_scope(path, at, use.name) == deciding { names.push(use.name) }
     }
   }
@@ -123,7 +143,7 @@ fn Model.names_decided_by(self, path: Str, deciding: Size) -> List<Text> {
 
 // Returns the uses in this scope, or inside it, that get their name from nothing at all.
 pub fn Model.unsupplied_uses(self, path: Str, outer: Size) -> List<Location> {
-  var found = @files[path][outer].uses
+  var found = first_names(@files[path][outer])
     .filter(use => @deciding_scope(path, outer, use.name) is none)
     .map(use => Location(path, use.span))
   for at, scope in @files[path] {
@@ -164,7 +184,7 @@ fn Model.imported(self, path: Str, name: Str, trail: Trail) -> List<Location>? {
 fn Model.through_import(self, path: Str, named: Import, trail: Trail) -> List<Location> {
   if @view == :origins and named.alias is some(alias) { return [Location(path, alias.span)] }
 
-  if @view != :declarations
+  if @view is :with_broken_imports | :origins
       and @seen_as(:declarations).imported(named.path, named.name, []) is none {
     return [Location(path, named.span)]
   }
@@ -183,13 +203,13 @@ fn Model.in_scope(
   var found = List<List<Location>>()
   for declaration in scope.declarations {
     if declaration.name == name and (declaration.is_exported or not is_from_outside) {
-      found.push([Location(path, declaration.span)])
+      found.push(if @view == :modules { [] } else { [Location(path, declaration.span)] })
     }
   }
 
   for whole in scope.module_imports {
     if whole.name == name and (whole.is_exported or not is_from_outside) {
-      found.push([Location(path, whole.span)])
+      found.push([Location(if @view == :modules { whole.path } else { path }, whole.span)])
     }
   }
 

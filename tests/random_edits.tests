@@ -40,7 +40,7 @@ test "after each edit, every file's unused imports match the model" (seed: u64) 
   }
 }
 
-fn uses_in(words: [Word]) -> List<Word> { words.filter(word => word.role == :use) }
+fn uses_in(words: [Word]) -> List<Word> { words.filter(word => word.role is :use | :member) }
 
 // Returns the files without the imports that the index calls unused.
 fn tidied(edit session: Session) -> Model {

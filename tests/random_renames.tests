@@ -38,6 +38,13 @@ fn edited(take model: Model, edits: [Location], new_name: Str) -> Model {
         if use.span == span { use.name = new_name }
       }
 
+      for edit use in scope.qualified_uses {
+        if use.span == span { use.name = new_name }
+        for edit member in use.members {
+          if member.span == span { member.name = new_name }
+        }
+      }
+
       for edit named in scope.imports {
         if named.span == span { named.name = new_name }
         if edit named.alias is some(alias) and alias.span == span { alias.name = new_name }
@@ -151,7 +158,7 @@ fn Trial.expected_conflicts(self) -> List<Conflict> {
     if duplicates.has(word.location) { kinds.push(:duplicate) }
     has_changed = before[at] != after[at]
       or (is_circular and word.meanings.has(target) != origins_after[at].has(target))
-    if word.role is :use | :import_source and has_changed {
+    if word.role is :use | :member | :import_source and has_changed {
       if word.name == @new_name {
         kinds.push(:captured)
       } else if @plan.edits.has(word.location) {

@@ -28,6 +28,7 @@ fn with_repeats(take scopes: List<Scope>, edit rng: random.Rng) -> List<Scope> {
     repeat_some(edit scope.imports, edit rng, one => Import { ..one, is_exported: false })
     repeat_some(edit scope.wildcards, edit rng, one => Wildcard { ..one, is_exported: false })
     repeat_some(edit scope.uses, edit rng, use => use)
+    repeat_some(edit scope.qualified_uses, edit rng, use => use)
   }
 
   scopes

@@ -5,7 +5,7 @@ import random
 import ../facts { Scope, Span }
 import ../scopeindex { Index }
 import ./model { Model }
-import ./workspace { parse }
+import ./workspace { parse, words_of }
 
 pub const paths: List<Text> = ["a", "b", "c", "d"]
 pub const names: List<Text> = ["x", "y", "z"]
@@ -32,7 +32,7 @@ pub fn Session.change(edit self) {
     was_there = @model.files.swap_remove(path) is not none
     expect @index.remove_file(path) == was_there
   } else {
-    var scopes = parse(@source().words().map(word => copy word))
+    var scopes = parse(words_of(@source()))
     if @words_per_span > 1 { move_spans(edit scopes, span => @overlapped(span)) }
 
     @index.set_file(path, scopes)
@@ -51,6 +51,11 @@ pub fn move_spans(edit scopes: [Scope], moved: fn(Span) -> Span) {
     for edit whole in scope.module_imports { whole.span = moved(whole.span) }
     for edit wildcard in scope.wildcards { wildcard.span = moved(wildcard.span) }
     for edit use in scope.uses { use.span = moved(use.span) }
+    for edit use in scope.qualified_uses {
+      use.span = moved(use.span)
+      for edit member in use.members { member.span = moved(member.span) }
+    }
+
     for edit named in scope.imports {
       named.span = moved(named.span)
       if edit named.alias is some(alias) { alias.span = moved(alias.span) }
@@ -62,18 +67,19 @@ fn Session.pick(edit self, choices: [Text]) -> Text { choices[@rng.below(choices
 
 fn Session.source(edit self) -> Text {
   var source = "", depth = 0
-  for _ in 0..@rng.below(18) {
+  for _ in 0..@rng.below(23) {
     prefix = if @rng.below(3) == 0 { "" } else { "pub " }
     name = @pick(names)
     path = @pick(@all_paths)
-    item: Text = match @rng.below(16) {
+    item: Text = match @rng.below(20) {
       0 | 1 => "{prefix}def {name}"
       2 => "{prefix}from {path} {name}"
       3 => "{prefix}from {path} {name} as {@pick(names)}"
       4..=6 => "{prefix}from {path} *"
       7 | 8 if depth > 0 => "}"
       8 | 9 => "\{"
-      10 | 11 => "{prefix}import {path} as {name}"
+      10..=12 => "{prefix}import {path} as {name}"
+      13..=15 => List.filled_by(2 + @rng.below(3), _ => @pick(names)).join(".")
       else => name
     }
 

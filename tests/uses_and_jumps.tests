@@ -14,6 +14,11 @@ fn references_by_jumping(edit session: Session) -> Map<(Text, u32), List<Referen
     var places = List<(Span, Bool)>()
     for scope in session.model.files[path] {
       for use in scope.uses { places.push((use.span, false)) }
+      for use in scope.qualified_uses {
+        places.push((use.span, false))
+        for member in use.members { places.push((member.span, false)) }
+      }
+
       for named in scope.imports { places.push((named.span, true)) }
     }
 
