@@ -88,11 +88,13 @@ impl Editor {
         }
     }
 
-    /// Returns the offset of the last `word` in a file.
+    /// Returns the offset of the last `word` in a file, which may be part of a dotted one.
     fn cursor(&self, path: &str, word: &str) -> Result<u32> {
         let text = self.texts.get(path).ok_or("no such file")?;
-        let (_, span) =
-            parser::words(text).rfind(|(other, _)| *other == word).ok_or("no such word")?;
+        let (_, span) = parser::words(text)
+            .flat_map(parser::parts)
+            .rfind(|(other, _)| *other == word)
+            .ok_or("no such word")?;
         Ok(span.start)
     }
 

@@ -17,6 +17,8 @@ fn main() -> Result<()> {
     println!("draw is declared at {}", editor.jump("main", "draw")?);
     println!("deal is declared at {}", editor.jump("main", "deal")?);
 
+    editor.write("report", "import prelude as all\nall.area")?;
+    println!("all.area is declared at {}", editor.jump("report", "area")?);
     println!("area is used at {}", editor.uses("shapes", "area")?.join(", "));
     println!("unused imports: {}", editor.unused_imports("main")?.join(", "));
 
@@ -27,5 +29,6 @@ fn main() -> Result<()> {
     }
 
     println!("main is now:\n{}", editor.text("main").ok_or("main is gone")?);
+    println!("report is now:\n{}", editor.text("report").ok_or("report is gone")?);
     Ok(())
 }

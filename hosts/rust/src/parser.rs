@@ -6,14 +6,18 @@
 //! from a x         an import from the file a
 //! from a x as y    one with an alias
 //! from a *         a wildcard import
+//! import a as m    an import of the whole file a
 //! pub …            exports the declaration or import that follows
 //! x                a use
+//! m.x.y            a use and its members
 //! ```
 //!
 //! Any text parses, since a file is seldom complete while someone types in it. A keyword that
-//! begins no whole item is skipped.
+//! begins no whole item is skipped, and so is a dotted word from its first part that isn't a name.
 
-use stet_scopeindex::{Alias, Declaration, Import, Scope, Span, Use, Wildcard};
+use stet_scopeindex::{
+    Alias, Declaration, Import, Member, ModuleImport, QualifiedUse, Scope, Span, Use, Wildcard,
+};
 
 /// Returns each word, with its span in bytes.
 pub fn words(text: &str) -> impl DoubleEndedIterator<Item = (&str, Span)> {
@@ -24,9 +28,21 @@ pub fn words(text: &str) -> impl DoubleEndedIterator<Item = (&str, Span)> {
     })
 }
 
-/// Whether the text is one word, and not one of the language's own.
+/// Splits a word at its dots.
+pub fn parts((word, span): (&str, Span)) -> impl DoubleEndedIterator<Item = (&str, Span)> {
+    word.split('.').map(move |part| {
+        let start = span.start + (part.as_ptr() as usize - word.as_ptr() as usize) as u32;
+        (part, Span { start, end: start + part.len() as u32 })
+    })
+}
+
 pub fn is_name(text: &str) -> bool {
-    !matches!(text, "" | "{" | "}" | "*" | "as" | "def" | "from" | "pub")
+    is_path(text) && !text.contains('.')
+}
+
+/// Whether the text is one word, and not one of the language's own.
+fn is_path(text: &str) -> bool {
+    !matches!(text, "" | "{" | "}" | "*" | "as" | "def" | "from" | "import" | "pub")
         && !text.contains(char::is_whitespace)
 }
 
@@ -62,12 +78,12 @@ fn parse_item<'a>(words: Words<'a>, is_exported: bool, scope: &mut Scope) -> Opt
             scope.declarations.push(Declaration { name: name.into(), span, is_exported });
             Some(after)
         }
-        [("from", _), (path, _), ("*", span), ref after @ ..] if is_name(path) => {
+        [("from", _), (path, _), ("*", span), ref after @ ..] if is_path(path) => {
             scope.wildcards.push(Wildcard { path: path.into(), span, is_exported });
             Some(after)
         }
         [("from", _), (path, _), (name, span), ref after @ ..]
-            if is_name(path) && is_name(name) =>
+            if is_path(path) && is_name(name) =>
         {
             let (alias, after) = match *after {
                 [("as", _), (name, span), ref after @ ..] if is_name(name) => {
@@ -84,10 +100,25 @@ fn parse_item<'a>(words: Words<'a>, is_exported: bool, scope: &mut Scope) -> Opt
             });
             Some(after)
         }
-        [(name, span), ref after @ ..] if is_name(name) => {
-            scope.uses.push(Use { name: name.into(), span });
+        [("import", _), (path, _), ("as", _), (name, span), ref after @ ..]
+            if is_path(path) && is_name(name) =>
+        {
+            let (path, name) = (path.into(), name.into());
+            scope.module_imports.push(ModuleImport { path, name, span, is_exported });
             Some(after)
         }
-        _ => None,
+        [word, ref after @ ..] => {
+            let mut names = parts(word).take_while(|(name, _)| is_name(name));
+            let (name, span) = names.next()?;
+            let members: Vec<_> =
+                names.map(|(name, span)| Member { name: name.into(), span }).collect();
+            if members.is_empty() {
+                scope.uses.push(Use { name: name.into(), span });
+            } else {
+                scope.qualified_uses.push(QualifiedUse { name: name.into(), span, members });
+            }
+            Some(after)
+        }
+        [] => None,
     }
 }

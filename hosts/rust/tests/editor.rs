@@ -131,7 +131,34 @@ fn a_rename_to_nothing_is_refused() -> Result<()> {
     Ok(())
 }
 
-const VOCABULARY: [&str; 9] = ["{", "}", "pub", "def", "from", "as", "*", "x", ""];
+#[test]
+fn a_dotted_word_is_followed_and_renamed_part_by_part() -> Result<()> {
+    let mut editor = Editor::new()?;
+    editor.write("shapes.toy", "pub def größe")?;
+    editor.write("geo", "pub import shapes.toy as shapes")?;
+    editor.write("main", "import geo as geo\ngeo.shapes.größe")?;
+    assert_eq!(editor.jump("main", "größe")?, "shapes.toy:1:9");
+    assert_eq!(editor.uses("shapes.toy", "größe")?, ["main:2:12"]);
+
+    for (old, new) in [("größe", "area"), ("shapes", "flat"), ("geo", "g")] {
+        assert!(editor.rename("main", old, new)?.is_empty());
+    }
+    assert_eq!(editor.text("main"), Some("import geo as g\ng.flat.area"));
+    assert_eq!(editor.text("geo"), Some("pub import shapes.toy as flat"));
+    assert_eq!(editor.jump("main", "area")?, "shapes.toy:1:9");
+    Ok(())
+}
+
+#[test]
+fn a_half_typed_member_keeps_its_module_in_use() -> Result<()> {
+    let mut editor = Editor::new()?;
+    editor.write("main", "import a as m import a as k\nm. .k")?;
+    assert_eq!(editor.unused_imports("main")?, ["main:1:27"]);
+    Ok(())
+}
+
+const VOCABULARY: [&str; 11] =
+    ["{", "}", "pub", "def", "from", "import", "as", "*", "x", "x.x", ""];
 
 /// Every text of up to four words.
 fn short_texts() -> Vec<String> {
@@ -150,9 +177,16 @@ fn braces_open_and_close_scopes_whatever_is_typed_before_them() {
 }
 
 /// How many items of each kind are in each scope.
-fn shape(text: &str) -> Vec<[usize; 4]> {
-    let count = |Scope { declarations, imports, wildcards, uses, .. }| {
-        [declarations.len(), imports.len(), wildcards.len(), uses.len()]
+fn shape(text: &str) -> Vec<[usize; 6]> {
+    let count = |scope: Scope| {
+        [
+            scope.declarations.len(),
+            scope.module_imports.len(),
+            scope.imports.len(),
+            scope.wildcards.len(),
+            scope.uses.len(),
+            scope.qualified_uses.len(),
+        ]
     };
     parse(text).into_iter().map(count).collect()
 }
