@@ -1,7 +1,9 @@
 //! Makes up a large project. Each file is worked out from its number whenever it's needed, so
 //! nearly all of the program's memory is the index's.
 
-use stet_scopeindex::{Alias, Declaration, Import, Scope, Span, Use, Wildcard};
+use stet_scopeindex::{
+    Alias, Declaration, Import, Member, ModuleImport, QualifiedUse, Scope, Span, Use, Wildcard,
+};
 
 pub const PACKAGES: usize = 10;
 
@@ -48,7 +50,11 @@ struct History {
     is_removed: bool,
 }
 
-pub struct Project(Vec<History>);
+pub struct Project {
+    histories: Vec<History>,
+    /// Whether five imports in six are of whole modules, and one use of a local in four has a field.
+    has_members: bool,
+}
 
 /// A file's scopes, and the offsets of some of its names.
 #[derive(Default)]
@@ -78,40 +84,40 @@ fn export_name(file: usize, at: usize) -> String {
 }
 
 impl Project {
-    pub fn new(files: usize) -> Self {
-        Project(vec![History::default(); files])
+    pub fn new(files: usize, has_members: bool) -> Self {
+        Project { histories: vec![History::default(); files], has_members }
     }
 
     pub fn files(&self) -> impl Iterator<Item = usize> + '_ {
-        (0..self.0.len()).filter(|&file| !self.0[file].is_removed)
+        (0..self.histories.len()).filter(|&file| !self.histories[file].is_removed)
     }
 
     /// Returns any file but the one that declares the popular export.
     pub fn any_file(&self, rng: &mut Rng) -> usize {
         loop {
-            let file = 1 + rng.below(self.0.len() - 1);
-            if !self.0[file].is_removed {
+            let file = 1 + rng.below(self.histories.len() - 1);
+            if !self.histories[file].is_removed {
                 return file;
             }
         }
     }
 
     pub fn add(&mut self) -> usize {
-        self.0.push(History::default());
-        self.0.len() - 1
+        self.histories.push(History::default());
+        self.histories.len() - 1
     }
 
     pub fn remove(&mut self, file: usize) {
-        self.0[file].is_removed = true;
+        self.histories[file].is_removed = true;
     }
 
     pub fn rewrite(&mut self, file: usize) {
-        self.0[file].rewrites += 1;
+        self.histories[file].rewrites += 1;
     }
 
     pub fn type_in(&mut self, file: usize, changes_an_export: bool) {
-        self.0[file].keystrokes += 1;
-        self.0[file].export_changes += usize::from(changes_an_export);
+        self.histories[file].keystrokes += 1;
+        self.histories[file].export_changes += usize::from(changes_an_export);
     }
 
     pub fn indexes(&self) -> impl Iterator<Item = (String, Vec<Scope>)> + '_ {
@@ -127,7 +133,7 @@ impl Project {
     }
 
     pub fn source(&self, file: usize) -> Source {
-        let history = &self.0[file];
+        let history = &self.histories[file];
         let mut rng = Rng((file + (history.rewrites << 32)) as u64);
         let mut source = Source { scopes: vec![Scope::default()], ..Source::default() };
         let mut outer = self.add_imports(file, &mut rng, &mut source);
@@ -151,7 +157,7 @@ impl Project {
         let uses = if is_generated { 50_000 } else { 100 + rng.below(401) };
         let scopes = if is_generated { 2000 } else { 24 + rng.below(25) };
         source.add_use(0, "typing"[..1 + history.keystrokes % 6].into());
-        source.add_bodies(scopes, uses, &outer, &mut rng);
+        source.add_bodies(scopes, uses, &outer, self.has_members, &mut rng);
         source
     }
 
@@ -162,15 +168,23 @@ impl Project {
         for turn in 0..if has_wildcards { 3 + rng.below(2) } else { 12 } {
             let is_popular = turn == 0 && file % 8 != 0;
             let is_direct = !is_popular && rng.below(8) == 0;
-            let mut from = if is_popular { 0 } else { rng.below(self.0.len()) };
+            let mut from = if is_popular { 0 } else { rng.below(self.histories.len()) };
             let path = if is_direct { path_of(from) } else { index_of(from % PACKAGES) };
             let mut wanted = vec![export_name(from, if is_popular { 0 } else { rng.below(10) })];
             if has_wildcards {
-                source.add_wildcard(path, false);
                 for _ in 0..4 {
                     from += if is_direct { 0 } else { PACKAGES * rng.below(3) };
                     wanted.push(export_name(from, rng.below(10)));
                 }
+            }
+            if self.has_members && rng.below(6) != 0 {
+                let name = format!("{}_lib{turn}", rng.pick(&WORDS));
+                wanted = wanted.iter().map(|member| format!("{name}.{member}")).collect();
+                let whole =
+                    ModuleImport { path, span: source.span(&name), name, is_exported: false };
+                source.scopes[0].module_imports.push(whole);
+            } else if has_wildcards {
+                source.add_wildcard(path, false);
             } else {
                 let (name, span) = (wanted[0].clone(), source.span(&wanted[0]));
                 let alias = (rng.below(20) == 0).then(|| {
@@ -212,13 +226,32 @@ impl Source {
     }
 
     fn add_use(&mut self, scope: usize, name: String) {
+        if let Some((first, member)) = name.split_once('.') {
+            let span = self.span(first);
+            let members = vec![Member { name: member.into(), span: self.span(member) }];
+            self.uses.push(members[0].span.start);
+            self.scopes[scope].qualified_uses.push(QualifiedUse {
+                name: first.into(),
+                span,
+                members,
+            });
+            return;
+        }
+
         let span = self.span(&name);
         self.uses.push(span.start);
         self.scopes[scope].uses.push(Use { name, span });
     }
 
     /// A fifth of the uses are builtins, two fifths are locals, and the rest are from the top level.
-    fn add_bodies(&mut self, scopes: usize, uses: usize, outer: &[String], rng: &mut Rng) {
+    fn add_bodies(
+        &mut self,
+        scopes: usize,
+        uses: usize,
+        outer: &[String],
+        has_fields: bool,
+        rng: &mut Rng,
+    ) {
         let (mut open, mut locals) = (vec![(0, 0)], vec![]);
         for scope in 1..=scopes {
             while open.len() > 1 && (open.len() > 5 || rng.below(2) == 0) {
@@ -238,6 +271,9 @@ impl Source {
             for _ in 0..if scope == scopes { share } else { rng.below(2 * share + 1) } {
                 let name = match rng.below(5) {
                     0 => rng.pick(&BUILTINS),
+                    1 if has_fields && rng.below(2) == 0 => {
+                        rng.pick(&locals) + "." + &rng.pick(&WORDS)
+                    }
                     1 | 2 => rng.pick(&locals),
                     _ => rng.pick(outer),
                 };

@@ -1,8 +1,9 @@
-//! Times an editor server's working day, as TICKET.md describes it.
+//! Times an editor server's working day.
 //!
-//! Its arguments are the number of files (20,000), of keystrokes (5,000) and of days (1). Only the
-//! index's calls are timed, and not the making of their input. Standard output gets a digest of all
-//! the answers, so that two builds can be compared, and standard error gets the times.
+//! Its arguments are the number of files (20,000), of keystrokes (5,000) and of days (1). With the
+//! word `members`, most imported names are written as members. Only the index's calls are timed, and
+//! not the making of their input. Standard output gets a digest of all the answers, so that two
+//! builds can be compared, and standard error gets the times.
 
 mod made_up;
 
@@ -16,7 +17,9 @@ use stet_scopeindex::{stet, Index, QueryError};
 const KEYSTROKES_IN_ONE_FILE: usize = 20;
 
 fn main() -> Result<()> {
-    let argument = |at, default| std::env::args().nth(at).map_or(Ok(default), |word| word.parse());
+    let has_members = std::env::args().any(|word| word == "members");
+    let numbers = || std::env::args().filter(|word| word != "members");
+    let argument = |at, default| numbers().nth(at).map_or(Ok(default), |word| word.parse());
     let (files, keystrokes, days) = (argument(1, 20_000)?, argument(2, 5_000)?, argument(3, 1)?);
     if files < 20 * PACKAGES {
         return Err(format!("the project needs {} files", 20 * PACKAGES).into());
@@ -24,7 +27,8 @@ fn main() -> Result<()> {
 
     let mut log = Log::default();
     for _ in 0..days {
-        let mut day = Day { index: Index::new()?, project: Project::new(files), log: &mut log };
+        let mut day =
+            Day { index: Index::new()?, project: Project::new(files, has_members), log: &mut log };
         day.open()?;
         day.work(keystrokes)?;
     }
