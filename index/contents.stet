@@ -227,9 +227,9 @@ pub spec fn Outline.are_wildcards_of(self, scope: Int, wildcards: (Site, Site)) 
   }
 }
 
-// Whether the sites of this kind that come before `end` are those of the scopes up to this one.
-pub spec fn Outline.is_end_of(self, kind: SiteKind, scope: Int, end: Site) -> Bool {
+// Whether the sites of this kind that are in the range are just those of this scope.
+pub spec fn Outline.is_run_of(self, kind: SiteKind, scope: Int, range: (Site, Site)) -> Bool {
   every site: Site {
-    if @kind(site) == kind { (site < end) == (@home_scope(site) <= scope) }
+    if @kind(site) == kind { (range.0 <= site < range.1) == (@home_scope(site) == scope) }
   }
 }

@@ -42,19 +42,19 @@ fn Survey.read_members(
 ) {
   outline = project.outline(file)
   qualifiers.turn_to(project, file)
-  var last_position: u32? = none
+  var group_by_position = Map<u32, u32>()
   for at in reading.group_of.size..count_before(sites, outline.first_declaration) {
     @work_out_qualifiers(project, file, sites[at], edit qualifiers)
 
-    // Most members have the same modules as the last one, and can share its group.
+    // Members whose qualifiers share a list of modules can share a group.
     position = qualifiers.position(outline.qualifier(sites[at]))
-    if position != last_position {
+    if not group_by_position.has(position) {
       group = @read_offers(project, qualifiers.modules[position], name, edit reading.leads)
+      group_by_position[position] = u32(reading.groups.size)
       reading.groups.push(group)
-      last_position = position
     }
 
-    reading.group_of.push(u32(reading.groups.size - 1))
+    reading.group_of.push(group_by_position[position])
   }
 }
 

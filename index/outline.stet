@@ -149,13 +149,13 @@ inline fn Outline.use_before(self, member: Site) -> Site {
 pub fn Outline.uses_in(self, scope: u32) -> (Site, Site) { @run(@use_ends, 0, scope) }
 
 pub fn Outline.declarations_in(self, scope: u32) -> (Site, Site) {
-  claim if scope < @scope_count { @is_end_of(:declaration, scope, result.1) }
+  claim if scope < @scope_count { @is_run_of(:declaration, scope, result) }
 
   @run(@declaration_ends, @first_declaration, scope)
 }
 
 pub fn Outline.imports_in(self, scope: u32) -> (Site, Site) {
-  claim @is_end_of(:imported, scope, result.1)
+  claim @is_run_of(:imported, scope, result)
 
   @links_in(@first_imported, @first_wildcard, scope)
 }

@@ -11,7 +11,9 @@ pub type Reading {
   pub readonly group_of: List<u32> = [],
   groups: List<Group> = [],
   leads: List<Lead> = [],
-  group_by_scope: List<u32> = [],
+  // The group of a use in each scope that's been passed through.
+  group_by_scope: List<u32?> = [],
+  passed: List<u32> = [],  // This is scratch space.
 }
 
 pub fn Reading.new() -> Reading { Reading {} }
@@ -169,12 +171,18 @@ inline fn Survey.read_uses(
   outline = project.outline(file)
   has_inner_declaration = declarations.last() is some(last) and last >= outline.declarations_in(0).1
   if has_inner_declaration or outline.has_inner_links() {
-    @read_scopes(project, file, name, declarations, imports, edit reading, sites)
+    reading.group_by_scope.clear()
+    reading.group_by_scope.grow_to(outline.scope_count, none)
     for _done, use in uses {
-      invariant reading.group_of.size == _done
+      invariant @carries_on_from(old self, project), reading.group_of.size == _done
+      invariant if is_ready {
+        subject.has_scope_groups(reading.group_by_scope, reading.groups)
+      }
+
       invariant if is_ready { subject.has_site_groups(reading.group_of, reading.groups) }
 
-      group = reading.group_by_scope[outline.scope_of(use)]
+      scope = outline.scope_of(use)
+      group = @read_outward(project, file, name, declarations, imports, scope, edit reading, sites)
       proof if is_ready { use_is_read(subject, use, reading.groups[group].meaning) }
       reading.group_of.push(group)
     }
@@ -188,48 +196,44 @@ inline fn Survey.read_uses(
   }
 }
 
-// Gives each scope a group. One that doesn't have the name gets its parent's.
-fn Survey.read_scopes(
+// Returns the group of a use in the scope `start`, which is that of the nearest scope to have the
+// name. It reads no others, since a file may have as many qualifiers to read as it has scopes.
+inline fn Survey.read_outward(
   edit self,
   project: Project,
   file: FileId,
   name: NameId,
-  all_declarations: [Site],
-  all_imports: [Site],
+  declarations: [Site],
+  imports: [Site],
+  start: u32,
   edit reading: Reading,
   _sites: ProofOnly<List<Site>>,
-) {
+) -> u32 {
   spec subject = (old self).subject(project, file, name, _sites)
-  spec is_ready =
-    (old self).is_ready_for(subject, name) and subject.has_rest(all_declarations, all_imports, 0)
+  spec is_ready = (old self).is_ready_for(subject, name)
+    and subject.has_rest(declarations, imports, 0)
+    and subject.has_scope_groups(old reading.group_by_scope, old reading.groups)
 
-  claim @carries_on_from(old self, project)
+  claim @carries_on_from(old self, project), (old reading.groups).is_prefix_of(reading.groups)
   claim if is_ready {
     subject.has_scope_groups(reading.group_by_scope, reading.groups)
+      and result < reading.groups.size
+      and subject.is_meaning_from(start, reading.groups[result].meaning)
   }
 
   outline = project.outline(file)
-  var declarations = all_declarations, imports = all_imports
-  reading.group_by_scope.clear()
-  for scope in 0..outline.scope_count {
-    invariant @carries_on_from(old self, project), reading.group_by_scope.size == scope
-    invariant if is_ready { subject.has_rest(declarations, imports, scope) }
+  var scope = start
+  reading.passed.clear()
+  while reading.group_by_scope[scope] is none {
+    decreases scope
+    invariant @carries_on_from(old self, project)
     invariant if is_ready {
-      subject.has_scope_groups(reading.group_by_scope, reading.groups)
+      subject.defers_to(start, scope)
+        and every inner in reading.passed { subject.defers_to(inner, scope) }
     }
 
-    (declaration_end, import_end) = (outline.declarations_in(scope).1, outline.imports_in(scope).1)
-    own_declarations = declarations[..count_before(declarations, declaration_end)]
-    own_imports = imports[..count_before(imports, import_end)]
-    proof if is_ready {
-      part_splits(
-        subject, declarations, :declaration, scope, declaration_end, own_declarations.size,
-      )
-      part_splits(subject, imports, :imported, scope, import_end, own_imports.size)
-    }
-
-    (declarations, imports) = (declarations[own_declarations.size..], imports[own_imports.size..])
-
+    own_declarations = those_in(declarations, outline.declarations_in(scope))
+    own_imports = those_in(imports, outline.imports_in(scope))
     wildcards = outline.wildcards_in(scope)
     group =
       @read_scope(project, file, name, own_declarations, own_imports, wildcards, edit reading.leads)
@@ -239,17 +243,40 @@ fn Survey.read_scopes(
 
     if group.meaning.is_offered or scope == 0 {
       proof if is_ready { scope_decides(subject, scope, group.meaning) }
-      reading.group_by_scope.push(u32(reading.groups.size))
+      reading.group_by_scope[scope] = u32(reading.groups.size)
       reading.groups.push(group)
-    } else {
-      outer = reading.group_by_scope[outline.parent(scope)]
-      proof if is_ready {
-        parent_decides(subject, scope, group.meaning, reading.groups[outer].meaning)
-      }
+      break
+    }
 
-      reading.group_by_scope.push(outer)
+    outer = outline.parent(scope)
+    proof if is_ready { scope_defers(subject, scope, group.meaning) }
+    reading.passed.push(scope)
+    scope = outer
+  }
+
+  found = reading.group_by_scope[scope] else panic("the search stops at a scope that has a group")
+  for inner in reading.passed {
+    invariant if is_ready {
+      subject.has_scope_groups(reading.group_by_scope, reading.groups)
+    }
+
+    reading.group_by_scope[inner] = found
+  }
+
+  found
+}
+
+// Returns those of some sites that are in a range, if they're in order.
+inline fn those_in(sites: [Site], range: (Site, Site)) -> [Site] {
+  from sites
+  claim if is_rising(sites) {
+    is_rising(result) and every site: Site {
+      result.has(site) == (sites.has(site) and range.0 <= site < range.1)
     }
   }
+
+  rest = sites[sites.partition_point(site => site < range.0)..]
+  rest[..count_before(rest, range.1)]
 }
 
 inline fn count_before(sites: [Site], end: Site) -> Size {

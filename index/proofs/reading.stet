@@ -62,21 +62,6 @@ spec fn Subject.has_rest(self, declarations: [Site], imports: [Site], first: Int
     and @has_part(imports, :imported, first, u32.max_value())
 }
 
-proof fn part_splits(
-  subject: Subject,
-  part: [Site],
-  kind: SiteKind,
-  scope: u32,
-  end: Site,
-  count: Int,
-) {
-  require subject.has_part(part, kind, scope, u32.max_value()),
-    splits(part, count, end),
-    subject.outline().is_end_of(kind, scope, end)
-  claim subject.has_part(part[..count], kind, scope, scope)
-  claim subject.has_part(part[count..], kind, scope + 1, u32.max_value())
-}
-
 // Whether it's the meaning of what this very scope gives the name.
 spec fn Subject.is_meaning_in(self, scope: Int, meaning: Meaning) -> Bool {
   opaque
@@ -100,9 +85,18 @@ spec fn Subject.is_meaning_from(self, scope: Int, meaning: Meaning) -> Bool {
   }
 }
 
-spec fn Subject.has_scope_groups(self, group_by_scope: [u32], groups: [Group]) -> Bool {
-  every scope, group in group_by_scope {
-    group < groups.size and @is_meaning_from(scope, groups[group].meaning)
+spec fn Subject.has_scope_groups(self, group_by_scope: [u32?], groups: [Group]) -> Bool {
+  every scope, known in group_by_scope {
+    if known is some(group) {
+      group < groups.size and @is_meaning_from(scope, groups[group].meaning)
+    }
+  }
+}
+
+// Whether a use in the inner scope means whatever one in the outer scope does.
+spec fn Subject.defers_to(self, inner: Int, outer: Int) -> Bool {
+  every meaning: Meaning {
+    if @is_meaning_from(outer, meaning) { @is_meaning_from(inner, meaning) }
   }
 }
 
@@ -232,6 +226,20 @@ proof fn parent_decides(subject: Subject, scope: Int, own: Meaning, outer: Meani
   unfold subject.is_meaning_in(scope, own)
   prove every use in subject.sites {
     deciding_scope(project, file, scope, use) == deciding_scope(project, file, parent, use)
+  }
+}
+
+proof fn scope_defers(subject: Subject, scope: Int, own: Meaning) {
+  spec parent = subject.outline().outer_scope(scope)
+
+  require subject.is_meaning_in(scope, own),
+    not own.is_offered,
+    0 < scope < subject.outline().scope_count
+
+  claim every outer: Meaning {
+    if subject.is_meaning_from(parent, outer) { subject.is_meaning_from(scope, outer) }
+  } by {
+    parent_decides(subject, scope, own, outer)
   }
 }
 
