@@ -32,6 +32,13 @@ fn main() -> Result<()> {
     open_prelude(files)?;
     macro_arguments(files)?;
     generated_names(files / 10)?;
+    qualified_names(".n.n", 20_000, ".x", 1)?;
+    qualified_names(" { def m# m.n.n.x", 20_000, "", 20_000)?;
+    qualified_names(" import gone# as m m.x", 20_000, "", 20_000)?;
+    qualified_names(" } { import a as m# m#.x", 10_000, "", 10_000)?;
+    qualified_names(" { def v# v#.x", 10_000, " m.x", 1)?;
+    qualified_names(" import gone# as m m.n.n.x", 2_000, "", 2_000)?;
+    re_exported_module(files)?;
     tiny_projects(files)
 }
 
@@ -322,6 +329,51 @@ fn generated_names(count: usize) -> Result<()> {
     let mut index = Index::new()?;
     index.set_file("a", &scopes)?;
     assert_eq!(timed("a rename", || index.rename_at("a", 4, "y"))?.conflicts.len(), count);
+    Ok(())
+}
+
+/// The file has `count` copies of `item`, each with its own number for `#`, and then `last`. That
+/// ends with a member which means the `x` in a.
+fn qualified_names(item: &str, count: usize, last: &str, uses: usize) -> Result<()> {
+    println!("one file with `{item}` {count} times");
+    let mut index = Index::new()?;
+    index.set_file("a", &parse("pub import b as n pub def x"))?;
+    index.set_file("b", &parse("pub import a as n"))?;
+    let items: String = (0..count).map(|at| item.replace('#', &at.to_string())).collect();
+    let text = format!("import a as m m{items}{last}");
+    let (scopes, cursor) = (parse(&text), u32::try_from(text.len() - 1)?);
+    timed("load it", || index.set_file("main", &scopes))?;
+
+    let resolution = timed("a jump", || index.definition_at("main", cursor))?;
+    assert!(matches!(resolution, Resolution::Found(location) if location.path == "a"));
+    assert_eq!(timed("uses", || index.uses_at("main", cursor))?.len(), uses);
+    assert!(timed("unused imports", || index.unused_imports("main"))?.is_empty());
+    let plan = timed("a rename", || index.rename_at("main", cursor, "z"))?;
+    assert!(plan.edits.len() == uses + 1 && plan.conflicts.is_empty());
+
+    // These take seconds if each member goes over the names before it, or reads every scope.
+    assert!(best_time(|| index.definition_at("main", cursor)) < Duration::from_secs(1));
+    assert!(best_time(|| index.rename_at("main", cursor, "z")) < Duration::from_secs(1));
+    assert!(best_time(|| index.rename_at("a", 16, "k").unwrap()) < Duration::from_secs(1));
+    Ok(())
+}
+
+fn re_exported_module(files: usize) -> Result<()> {
+    println!("a chain of {files} files that each re-export a module, and use its member");
+    let mut index = Index::new()?;
+    let start = Instant::now();
+    for at in 0..files {
+        index.set_file(&format!("m{at}"), &parse(&format!("m.x pub from m{} m", at + 1)))?;
+    }
+    index.set_file(&format!("m{files}"), &parse("pub import a as m"))?;
+    index.set_file("a", &parse("pub def x"))?;
+    let load = start.elapsed();
+
+    assert_eq!(timed("uses", || index.uses_at("m0", 2))?.len(), files);
+    assert_eq!(timed("a rename", || index.rename_at("m0", 2, "y"))?.edits.len(), files + 1);
+
+    // That takes about as long as loading, unless it follows the chain again for each qualifier.
+    assert!(best_time(|| index.rename_at("m0", 2, "y")) < 20 * load);
     Ok(())
 }
 
