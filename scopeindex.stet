@@ -98,14 +98,15 @@ spec fn Index.answers(self, query: Query, resolution: Resolution) -> Bool {
     and (resolution is :ambiguous(_)) == query.is_ambiguous()
 }
 
-// Returns every use and import of the symbol at this offset, including those through an alias.
+// Returns every use, member and import that leads to the symbol at this offset, even by an alias.
 export fn Index.uses_at(edit self, path: Str, offset: u32) -> List<Reference> fails QueryError {
   // It never picks one of an ambiguous name's declarations, or refuses a name that has just one.
   claim if (old self).site_at(path, offset) returns (file, site) {
     succeeds == Query { project: @project, file, site, depth: :declarations }.has_one_meaning()
   }
 
-  // Each reference leads to the symbol. That none is left out is only tested.
+  // Each reference leads to the symbol. That's only tested for a member that comes after rival
+  // modules, and so is that none is left out.
   claim if succeeds and (old self).site_at(path, offset) returns (file, site) {
     any target: BindingId {
       Query { project: @project, file, site, depth: :declarations }.means(target)
@@ -123,9 +124,10 @@ export fn Index.uses_at(edit self, path: Str, offset: u32) -> List<Reference> fa
   find_references(@project, edit @paths, target)
 }
 
-// Returns the span of each import that no use in the file needs. A re-export is never unused, and
-// a span that several imports share is only returned if none of them is needed. A wildcard that
-// leads to a file outside the index is needed while a name that nothing supplies can see it.
+// Returns the span of each import that no use in the file needs. A member needs none, a re-export
+// is never unused, and a span that several imports share is only returned if none of them is
+// needed. A wildcard that leads to a file outside the index is needed while a name that nothing
+// supplies can see it.
 export fn Index.unused_imports(edit self, path: Str) -> List<Span> fails QueryError {
   file = @find_file(path) else fail QueryError.unknown_file
   find_unused_imports(@project, edit @lookups, file)

@@ -71,6 +71,41 @@ pub proof fn competing_wildcards_are_ambiguous(
   that_scope_decides(query, scope, one.1)
 }
 
+// If a member's qualifier means one module, the member means just what an import of its name from
+// that file does, wherever that import is written. No scope around either has any say.
+pub proof fn a_member_means_what_an_import_does(member: Query, whole: BindingId, named: Query) {
+  spec project = member.project
+  spec site = project.contents(member.file).qualifier_site(member.site)
+  spec qualifier = Query { ..member, site, depth: :declarations }
+  spec start = project.contents(named.file).link_target(named.site)
+
+  require identical(named.project, project), named.depth == member.depth
+  require project.contents(member.file).kind(member.site) == :member, site < member.site
+  require every id: BindingId { qualifier.means(id) == (id == whole) }
+  require project.contents(whole.file).module_target(whole.site) == start
+  require project.contents(named.file).kind(named.site) == :source
+  require project.word_at(named.file, named.site) == project.word_at(member.file, member.site)
+
+  claim every id: BindingId { member.means(id) == named.means(id) }
+
+  prove every other: FileId {
+    means_module(project, member.file, site, other) == (other == start)
+  } by {
+    unfold means_module(project, member.file, site, other)
+  }
+
+  prove every id: BindingId {
+    names(project, member.file, member.site, id) == names(project, named.file, named.site, id)
+  } by {
+    unfold names(project, member.file, member.site, id)
+    unfold names(project, named.file, named.site, id)
+    unfold qualifier_gives(project, member.file, member.site, id)
+  }
+
+  gets_by_what_it_names(member)
+  gets_by_what_it_names(named)
+}
+
 // If a name leads to anything in another file, the filter that uses and renames go by has its file.
 pub proof fn the_filter_skips_no_file(query: Query, id: BindingId) {
   spec project = query.project

@@ -18,6 +18,9 @@ pub type Qualifiers {
 pub fn Qualifiers.new() -> Qualifiers { Qualifiers {} }
 
 fn Qualifiers.turn_to(edit self, project: Project, file: FileId) {
+  claim @file == file
+  claim if (old self).are_right(project) { @are_right_for(project, file) }
+
   if @file == file { return }
 
   @file = file
@@ -40,21 +43,49 @@ fn Survey.read_members(
   edit qualifiers: Qualifiers,
   edit reading: Reading,
 ) {
+  spec subject = (old self).subject(project, file, name, sites)
+  spec is_ready = (old self).is_ready_for(subject, name)
+    and (old qualifiers).are_right(project)
+    and splits(sites, old reading.group_of.size, project.contents(file).first_member)
+    and subject.has_read_groups(old reading.group_of, old reading.groups)
+
+  claim @carries_on_from(old self, project)
+  claim if is_ready {
+    qualifiers.are_right(project)
+      and splits(sites, reading.group_of.size, project.contents(file).first_declaration)
+      and subject.has_read_groups(reading.group_of, reading.groups)
+  }
+
   outline = project.outline(file)
   qualifiers.turn_to(project, file)
   var group_by_position = Map<u32, u32>()
   for at in reading.group_of.size..count_before(sites, outline.first_declaration) {
+    invariant @carries_on_from(old self, project),
+      reading.group_of.size == at,
+      qualifiers.file == file
+    invariant if is_ready { qualifiers.are_right_for(project, file) }
+    invariant if is_ready { subject.has_read_groups(reading.group_of, reading.groups) }
+    invariant if is_ready {
+      subject.has_module_groups(group_by_position, qualifiers.modules, reading.groups)
+    }
+
     @work_out_qualifiers(project, file, sites[at], edit qualifiers)
 
     // Members whose qualifiers share a list of modules can share a group.
     position = qualifiers.position(outline.qualifier(sites[at]))
     if not group_by_position.has(position) {
-      group = @read_offers(project, qualifiers.modules[position], name, edit reading.leads)
+      group = @read_offers(project, file, qualifiers.modules[position], name, edit reading.leads)
       group_by_position[position] = u32(reading.groups.size)
       reading.groups.push(group)
     }
 
-    reading.group_of.push(group_by_position[position])
+    group = group_by_position[position]
+    proof if is_ready {
+      (modules, meaning) = (qualifiers.modules[position], reading.groups[group].meaning)
+      member_is_read(subject.truth, subject.ask, sites[at], modules, meaning)
+    }
+
+    reading.group_of.push(group)
   }
 }
 
@@ -66,20 +97,31 @@ fn Survey.work_out_qualifiers(
   member: Site,
   edit qualifiers: Qualifiers,
 ) {
+  spec is_ready = (old self).is_right(project) and (old qualifiers).are_right_for(project, file)
+
+  claim @carries_on_from(old self, project),
+    (old qualifiers.modules).is_prefix_of(qualifiers.modules)
+  claim if is_ready { qualifiers.are_right_for(project, file) }
+
   outline = project.outline(file)
   var first = member, qualifier = outline.qualifier(member)
-  while qualifiers.modules_at[qualifier] is none {
+  while qualifiers.modules_at[qualifier] is none and outline.kind(qualifier) == :member {
     decreases qualifier
-
-    if outline.kind(qualifier) == :use {
-      @work_out_use(project, file, qualifier, edit qualifiers)
-      break
-    }
 
     (first, qualifier) = (qualifier, outline.qualifier(qualifier))
   }
 
-  for earlier in first..member { @work_out_member(project, file, earlier, edit qualifiers) }
+  if qualifiers.modules_at[qualifier] is none {
+    @work_out_use(project, file, qualifier, edit qualifiers)
+  }
+
+  for earlier in first..member {
+    invariant @carries_on_from(old self, project),
+      (old qualifiers.modules).is_prefix_of(qualifiers.modules)
+    invariant if is_ready { qualifiers.are_right_for(project, file) }
+
+    @work_out_member(project, file, earlier, edit qualifiers)
+  }
 }
 
 // It does all the file's uses of that name at once.
@@ -90,17 +132,39 @@ fn Survey.work_out_use(
   use: Site,
   edit qualifiers: Qualifiers,
 ) {
+  spec is_ready = (old self).is_right(project) and (old qualifiers).are_right_for(project, file)
+
+  claim @carries_on_from(old self, project),
+    (old qualifiers.modules).is_prefix_of(qualifiers.modules)
+  claim if is_ready { qualifiers.are_right_for(project, file) }
+
   name = @name_id(project, @view.name_at(project, file, use))
   @view.find_sites(project.outline(file), @word(name), edit qualifiers.sites)
   @read_unqualified(project, file, name, qualifiers.sites, edit qualifiers.reading)
 
   first = qualifiers.modules.size
-  for group in qualifiers.reading.groups {
+  for _done, group in qualifiers.reading.groups {
+    invariant @carries_on_from(old self, project),
+      (old qualifiers.modules).is_prefix_of(qualifiers.modules)
+    invariant if is_ready { qualifiers.are_right_for(project, file) }
+    invariant qualifiers.modules.size == first + _done
+    invariant every at in 0.._done {
+      summarizes(qualifiers.reading.groups[at].meaning, qualifiers.modules[first + at])
+    }
+
     qualifiers.modules.push(@modules_of(project, group, qualifiers.reading.leads))
   }
 
   for at, group in qualifiers.reading.group_of {
-    qualifiers.modules_at[qualifiers.sites[at]] = u32(first + group)
+    invariant if is_ready { qualifiers.are_right_for(project, file) }
+
+    site = qualifiers.sites[at]
+    proof if is_ready {
+      meaning = qualifiers.reading.groups[group].meaning
+      summary_gives_modules(@truth(project), file, site, meaning, qualifiers.modules[first + group])
+    }
+
+    qualifiers.modules_at[site] = u32(first + group)
   }
 }
 
@@ -111,11 +175,25 @@ fn Survey.work_out_member(
   member: Site,
   edit qualifiers: Qualifiers,
 ) {
+  spec is_ready = (old self).is_right(project) and (old qualifiers).are_right_for(project, file)
+
+  claim @carries_on_from(old self, project),
+    (old qualifiers.modules).is_prefix_of(qualifiers.modules)
+  claim if is_ready { qualifiers.are_right_for(project, file) }
+
   name = @name_id(project, @view.name_at(project, file, member))
+  spec subject = @subject(project, file, name, [])
+  prove if is_ready { project.word_at(file, member) == subject.ask.name() }
   position = qualifiers.position(project.outline(file).qualifier(member))
   qualifiers.reading.leads.clear()
-  group = @read_offers(project, qualifiers.modules[position], name, edit qualifiers.reading.leads)
+  group =
+    @read_offers(project, file, qualifiers.modules[position], name, edit qualifiers.reading.leads)
   modules = @modules_of(project, group, qualifiers.reading.leads)
+  proof if is_ready {
+    member_is_read(subject.truth, subject.ask, member, qualifiers.modules[position], group.meaning)
+    summary_gives_modules(subject.truth, file, member, group.meaning, modules)
+  }
+
   qualifiers.modules_at[member] = u32(qualifiers.modules.size)
   qualifiers.modules.push(modules)
 }
@@ -124,13 +202,27 @@ fn Survey.work_out_member(
 fn Survey.read_offers(
   edit self,
   project: Project,
+  _file: FileId,
   modules: [FileId],
   name: NameId,
   edit leads: List<Lead>,
 ) -> Group {
+  spec subject = (old self).subject(project, _file, name, [])
+  spec is_ready = (old self).is_right(project) and u32(name) < old @names.size
+
+  claim @carries_on_from(old self, project)
+  claim if is_ready {
+    joins_offers(result.meaning, subject.truth, subject.ask, modules)
+  }
+
   first = leads.size
   var meaning = Meaning()
-  for start in modules {
+  for _done, start in modules {
+    invariant @carries_on_from(old self, project)
+    invariant if is_ready {
+      joins_offers(meaning, subject.truth, subject.ask, modules[.._done])
+    }
+
     lead = Lead.offer(@offer_id(start, name))
     meaning = meaning.joined(@meaning_of(project, lead))
     leads.push(lead)
@@ -141,6 +233,8 @@ fn Survey.read_offers(
 
 // Returns the files of the module imports that a group leads to.
 fn Survey.modules_of(edit self, project: Project, group: Group, leads: [Lead]) -> List<FileId> {
+  claim @carries_on_from(old self, project), summarizes(group.meaning, result)
+
   match group.meaning.modules {
     :nothing => []
     :one(file) => [file]

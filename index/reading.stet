@@ -23,11 +23,21 @@ pub inline fn Reading.meaning(self, at: Int) -> Meaning { @groups[@group_of[at]]
 // Whether the meaning says just what a jump from the site finds: the target, other declarations,
 // both or neither, and which modules.
 pub spec fn agrees_with_jump(meaning: Meaning, truth: Truth, file: FileId, site: Site) -> Bool {
+  opaque
+
   meaning.ends_at_target == truth.of_jump(file, site, :target)
     and meaning.has_other_declaration == truth.of_jump(file, site, :other_declaration)
     and every other: FileId? {
       meaning.says(:module_besides(other)) == truth.of_jump(file, site, :module_besides(other))
     }
+}
+
+// The same, unless the site is a member that comes after rival modules.
+pub spec fn is_read_rightly(meaning: Meaning, truth: Truth, file: FileId, site: Site) -> Bool {
+  opaque
+
+  not has_clear_qualifiers(truth.project, file, site)
+    or agrees_with_jump(meaning, truth, file, site)
 }
 
 pub spec fn Reading.meaning_at(self, at: Int) -> Meaning? {
@@ -56,7 +66,25 @@ pub inline fn Survey.read(
   edit qualifiers: Qualifiers,
   edit reading: Reading,
 ) {
+  spec is_ready =
+    (old self).can_read(project, file, name, sites) and (old qualifiers).are_right(project)
+  spec subject = (old self).subject(project, file, name, sites)
+
+  claim @carries_on_from(old self, project)
+  claim if is_ready { qualifiers.are_right(project) }
+  claim if is_ready {
+    reading.group_of.size <= sites.size and every at, site in sites {
+      if site < project.contents(file).first_declaration {
+        reading.meaning_at(at) is some(meaning)
+          and is_read_rightly(meaning, @truth(project), file, site)
+      } else {
+        at >= reading.group_of.size
+      }
+    }
+  }
+
   @read_unqualified(project, file, name, sites, edit reading)
+  prove if is_ready { subject.has_read_groups(reading.group_of, reading.groups) }
   if sites.get(reading.group_of.size) is some(next)
       and project.outline(file).kind(next) == :member {
     @read_members(project, file, name, sites, edit qualifiers, edit reading)
@@ -77,14 +105,8 @@ fn Survey.read_unqualified(
 
   claim @carries_on_from(old self, project)
   claim if is_ready {
-    reading.group_of.size <= sites.size and every at, site in sites {
-      if site < project.contents(file).first_member {
-        reading.meaning_at(at) is some(meaning)
-          and agrees_with_jump(meaning, @truth(project), file, site)
-      } else {
-        at >= reading.group_of.size
-      }
-    }
+    splits(sites, reading.group_of.size, project.contents(file).first_member)
+      and subject.has_site_groups(reading.group_of, reading.groups)
   }
 
   reading.group_of.clear()
@@ -212,6 +234,7 @@ inline fn Survey.read_outward(
   spec subject = (old self).subject(project, file, name, _sites)
   spec is_ready = (old self).is_ready_for(subject, name)
     and subject.has_rest(declarations, imports, 0)
+    and start < project.contents(file).scope_count
     and subject.has_scope_groups(old reading.group_by_scope, old reading.groups)
 
   claim @carries_on_from(old self, project), (old reading.groups).is_prefix_of(reading.groups)
@@ -226,14 +249,25 @@ inline fn Survey.read_outward(
   reading.passed.clear()
   while reading.group_by_scope[scope] is none {
     decreases scope
+    invariant scope <= start
     invariant @carries_on_from(old self, project)
     invariant if is_ready {
       subject.defers_to(start, scope)
         and every inner in reading.passed { subject.defers_to(inner, scope) }
     }
 
-    own_declarations = those_in(declarations, outline.declarations_in(scope))
-    own_imports = those_in(imports, outline.imports_in(scope))
+    (declared, imported) = (outline.declarations_in(scope), outline.imports_in(scope))
+    own_declarations = those_in(declarations, declared)
+    own_imports = those_in(imports, imported)
+    proof if is_ready {
+      run_is_part(subject, declarations, :declaration, scope, declared, own_declarations)
+      run_is_part(subject, imports, :imported, scope, imported, own_imports)
+    }
+
+    prove if is_ready {
+      @can_read_scope(project, file, name, own_declarations, own_imports)
+    }
+
     wildcards = outline.wildcards_in(scope)
     group =
       @read_scope(project, file, name, own_declarations, own_imports, wildcards, edit reading.leads)
@@ -269,11 +303,7 @@ inline fn Survey.read_outward(
 // Returns those of some sites that are in a range, if they're in order.
 inline fn those_in(sites: [Site], range: (Site, Site)) -> [Site] {
   from sites
-  claim if is_rising(sites) {
-    is_rising(result) and every site: Site {
-      result.has(site) == (sites.has(site) and range.0 <= site < range.1)
-    }
-  }
+  claim are_those_in(result, sites, range)
 
   rest = sites[sites.partition_point(site => site < range.0)..]
   rest[..count_before(rest, range.1)]

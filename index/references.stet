@@ -5,7 +5,7 @@ import ../facts { Span }
 import ./outline { Site }
 import ./paths { FileId, Paths }
 import ./project { BindingId, Project }
-import ./rules { is_declaration }
+import ./rules { has_clear_qualifiers, is_declaration }
 import ./survey { AsWritten, NameId, Qualifiers, Reading, Survey, names_are_limited }
 import ./truth { Truth }
 
@@ -27,7 +27,8 @@ type Search {
   claim every name in @exported_names { u32(name) < @survey.texts().size }
 
 // Whether the reference is a use, a member or an import from which a jump finds the target, and is
-// marked as ambiguous just if that jump finds something else too.
+// marked as ambiguous just if that jump finds something else too. It passes any member that
+// comes after rival modules, since finding those is only tested.
 pub spec fn is_true_reference(reference: Reference, truth: Truth, paths: Paths) -> Bool {
   Reference { location, is_import, is_ambiguous } = reference
   any file: FileId {
@@ -42,9 +43,10 @@ spec fn Match.is_true(self, truth: Truth, file: FileId) -> Bool {
   outline = truth.project.contents(file)
   any site in 0..outline.first_declaration {
     outline.has_span(site, @span)
-      and truth.of_jump(file, site, :target)
-      and @is_ambiguous == truth.of_jump(file, site, :other_declaration)
       and @is_import == (outline.kind(site) == :source)
+      and (not has_clear_qualifiers(truth.project, file, site)
+        or (truth.of_jump(file, site, :target)
+          and @is_ambiguous == truth.of_jump(file, site, :other_declaration)))
   }
 }
 
@@ -72,7 +74,7 @@ pub fn find_references(project: Project, edit paths: Paths, target: BindingId) -
   while next < search.exported_names.size {
     decreases max(at_first.name_limit(project) - next, 0)
     invariant search.survey.carries_on_from(at_first, project)
-    invariant are_true(search.runs, search.matches, truth)
+    invariant are_true(search.runs, search.matches, truth), search.qualifiers.are_right(project)
 
     proof names_are_limited(search.survey, at_first, project)
     proof pigeonhole_in_range(
@@ -89,7 +91,7 @@ pub fn find_references(project: Project, edit paths: Paths, target: BindingId) -
     project.each_with_sites(files, word, (file, sites) => {
       invariant search.survey.carries_on_from(at_first, project),
         search.survey.text_of(name) == text
-      invariant are_true(search.runs, search.matches, truth)
+      invariant are_true(search.runs, search.matches, truth), search.qualifiers.are_right(project)
 
       search.add_matches(project, file, name, sites)
     })
@@ -100,7 +102,7 @@ pub fn find_references(project: Project, edit paths: Paths, target: BindingId) -
   var sites = List<Site>()
   for (file, name) in search.private_names.keys() {
     invariant search.survey.carries_on_from(at_first, project)
-    invariant are_true(search.runs, search.matches, truth)
+    invariant are_true(search.runs, search.matches, truth), search.qualifiers.are_right(project)
 
     if search.exported_names.has(name) { continue }
     project.outline(file).find_sites(search.survey.word(name), edit sites)
@@ -119,11 +121,14 @@ fn Search.add_name(edit self, project: Project, id: BindingId, is_exported: Bool
 
 fn Search.add_matches(edit self, project: Project, file: FileId, name: NameId, sites: [Site]) {
   spec truth = (old @survey).truth(project)
-  spec was_right =
-    (old @survey).can_read(project, file, name, sites) and are_true(old @runs, old @matches, truth)
+  spec was_right = (old @survey).can_read(project, file, name, sites)
+    and (old @qualifiers).are_right(project)
+    and are_true(old @runs, old @matches, truth)
 
   claim @survey.carries_on_from(old @survey, project)
-  claim if was_right { are_true(@runs, @matches, truth) }
+  claim if was_right {
+    are_true(@runs, @matches, truth) and @qualifiers.are_right(project)
+  }
 
   if sites.is_empty() { return }
 

@@ -72,7 +72,7 @@ pub spec fn deciding_scope(project: Project, file: FileId, scope: Int, use: Site
 pub spec fn means_module(project: Project, file: FileId, site: Site, target: FileId) -> Bool {
   opaque
 
-  decreases (site, 5, 0)
+  decreases (site, 4)
 
   any id: BindingId {
     Query { project, file, site, depth: :declarations }.means(id)
@@ -84,7 +84,7 @@ pub spec fn means_module(project: Project, file: FileId, site: Site, target: Fil
 pub spec fn qualifier_gives(project: Project, file: FileId, member: Site, id: BindingId) -> Bool {
   opaque
 
-  decreases (member, 0, 0)
+  decreases (member, 0)
 
   qualifier = project.contents(file).qualifier_site(member)
   qualifier < member and any start: FileId {
@@ -97,7 +97,7 @@ pub spec fn qualifier_gives(project: Project, file: FileId, member: Site, id: Bi
 pub spec fn names(project: Project, file: FileId, site: Site, id: BindingId) -> Bool {
   opaque
 
-  decreases (site, 1, 0)
+  decreases (site, 1)
 
   outline = project.contents(file)
   match outline.kind(site) {
@@ -140,7 +140,7 @@ pub spec data Query { project: Project, file: FileId, site: Site, depth: Depth }
 
 // Whether the name leads to this binding, through any number of named imports, and stops there.
 pub spec fn Query.means(self, id: BindingId) -> Bool {
-  decreases (@site, 4, 0)
+  decreases (@site, 3)
 
   @gets_to(id) and is_end(@project, @depth, id)
 }
@@ -159,18 +159,52 @@ pub spec fn Query.has_one_meaning(self) -> Bool {
   not @is_ambiguous() and any id: BindingId { @means(id) }
 }
 
+pub spec fn has_rival_modules(project: Project, file: FileId, site: Site) -> Bool {
+  opaque
+
+  any one: FileId {
+    any other: FileId {
+      one != other
+        and means_module(project, file, site, one)
+        and means_module(project, file, site, other)
+    }
+  }
+}
+
+// This is only false of a member that comes after a name which means modules of different files.
+pub spec fn has_clear_qualifiers(project: Project, file: FileId, site: Site) -> Bool {
+  decreases site
+
+  if project.contents(file).kind(site) != :member { return true }
+  qualifier = project.contents(file).qualifier_site(site)
+  not has_rival_modules(project, file, qualifier)
+    and (qualifier >= site or has_clear_qualifiers(project, file, qualifier))
+}
+
 pub spec fn Query.gets_to(self, id: BindingId) -> Bool {
   opaque
 
-  decreases (@site, 3, 0)
+  decreases (@site, 2)
+
+  any first: BindingId {
+    names(@project, @file, @site, first)
+      and Way { project: @project, depth: @depth, first }.gets_to(id)
+  }
+}
+
+// The named imports that go on from one binding.
+spec data Way { project: Project, depth: Depth, first: BindingId }
+
+spec fn Way.gets_to(self, id: BindingId) -> Bool {
+  opaque
 
   any hops: Hops { @gets_within(id, hops.count) }
 }
 
-spec fn Query.gets_within(self, id: BindingId, hops: Int) -> Bool {
-  decreases (@site, 2, max(hops, 0))
+spec fn Way.gets_within(self, id: BindingId, hops: Int) -> Bool {
+  decreases max(hops, 0)
 
-  if names(@project, @file, @site, id) { return true }
+  if id == @first { return true }
   hops > 0 and any via: BindingId {
     @gets_within(via, hops - 1) and goes_on_to(@project, @depth, via, id)
   }

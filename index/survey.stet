@@ -4,7 +4,7 @@
 // each site walks it again. A survey follows each link once, and keeps a summary of where it leads.
 // It lasts for one question, in which no file changes, so nothing in it can go stale.
 
-part members, reading, proofs/leads, proofs/reading, proofs/survey
+part members, reading, proofs/leads, proofs/members, proofs/reading, proofs/survey
 
 import ./columns { is_rising }
 import ./meaning { Meaning }
@@ -13,11 +13,13 @@ import ./paths { FileId }
 import ./project { BindingId, Project, exporters_are_listed }
 import ./re_exports { leads_stay_in }
 import ./rules {
-  binds, deciding_scope, gets_only_inside, goes_on_to, is_declaration, names, offers,
+  binds, deciding_scope, gets_only_inside, goes_on_to, has_clear_qualifiers, has_rival_modules,
+  is_declaration, means_module, names, offers,
 }
 import ./truth {
   Ask, Fact, Truth, export_is_a_binding, exports_are_bindings, offers_need_an_exporter,
-  truth_of_ask, truth_of_declaration, truth_of_import, truth_of_scope, truth_of_site, truth_of_use,
+  truth_of_ask, truth_of_declaration, truth_of_import, truth_of_member, truth_of_modules,
+  truth_of_scope, truth_of_site, truth_of_use,
 }
 import ./words { Word }
 

@@ -8,7 +8,7 @@ import ./project { BindingId, Project }
 import ./re_exports { dead_end, leads_by_first_hop }
 import ./rules {
   Query, binds, deciding_scope, scope_gives, wildcard_gives, gets_by_what_it_names,
-  gets_from_binding, goes_on_to, is_declaration, names, offers,
+  gets_from_binding, goes_on_to, is_declaration, means_module, names, offers, qualifier_gives,
 }
 import ./words { Word }
 

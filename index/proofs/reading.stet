@@ -62,6 +62,29 @@ spec fn Subject.has_rest(self, declarations: [Site], imports: [Site], first: Int
     and @has_part(imports, :imported, first, u32.max_value())
 }
 
+proof fn run_is_part(
+  subject: Subject,
+  all: [Site],
+  kind: SiteKind,
+  scope: u32,
+  run: (Site, Site),
+  own: [Site],
+) {
+  require subject.has_part(all, kind, 0, u32.max_value()),
+    subject.outline().is_run_of(kind, scope, run)
+  require are_those_in(own, all, run)
+  claim subject.has_part(own, kind, scope, scope)
+}
+
+spec fn are_those_in(own: [Site], sites: [Site], range: (Site, Site)) -> Bool {
+  opaque
+
+  not is_rising(sites)
+    or (is_rising(own) and every site: Site {
+      own.has(site) == (sites.has(site) and range.0 <= site < range.1)
+    })
+}
+
 // Whether it's the meaning of what this very scope gives the name.
 spec fn Subject.is_meaning_in(self, scope: Int, meaning: Meaning) -> Bool {
   opaque
@@ -226,6 +249,9 @@ proof fn parent_decides(subject: Subject, scope: Int, own: Meaning, outer: Meani
   unfold subject.is_meaning_in(scope, own)
   prove every use in subject.sites {
     deciding_scope(project, file, scope, use) == deciding_scope(project, file, parent, use)
+  } by {
+    prove own.says(:offered) == subject.truth.of_scope(file, scope, use, :offered)
+    unfold subject.truth.of_scope(file, scope, use, :offered)
   }
 }
 
@@ -291,8 +317,26 @@ proof fn use_is_read(subject: Subject, use: Site, meaning: Meaning) {
 
   claim agrees_with_jump(meaning, subject.truth, subject.ask.file, use)
 
-  truth_of_use(subject.truth, subject.ask.file, use, :target)
-  truth_of_use(subject.truth, subject.ask.file, use, :other_declaration)
+  prove every fact: Fact {
+    fact == :offered or meaning.says(fact) == subject.truth.of_jump(subject.ask.file, use, fact)
+  } by {
+    truth_of_use(subject.truth, subject.ask.file, use, fact)
+  }
+
+  facts_agree(meaning, subject.truth, subject.ask.file, use)
+}
+
+proof fn facts_agree(meaning: Meaning, truth: Truth, file: FileId, site: Site) {
+  require every fact: Fact {
+    fact == :offered or meaning.says(fact) == truth.of_jump(file, site, fact)
+  }
+
+  claim agrees_with_jump(meaning, truth, file, site)
+
+  prove meaning.says(:target) == truth.of_jump(file, site, :target)
+  prove meaning.says(:other_declaration) == truth.of_jump(file, site, :other_declaration)
+
+  unfold agrees_with_jump(meaning, truth, file, site)
 }
 
 proof fn top_is_read(subject: Subject, declarations: [Site], imports: [Site], meaning: Meaning) {

@@ -2,13 +2,20 @@
 
 part of rules
 
-proof fn gets_there_in(query: Query, id: BindingId, hops: Hops) {
-  claim if query.gets_within(id, hops.count) { query.gets_to(id) }
+spec fn Query.way_from(self, first: BindingId) -> Way {
+  Way { project: @project, depth: @depth, first }
+}
+
+proof fn gets_there_in(way: Way, id: BindingId, hops: Hops) {
+  claim if way.gets_within(id, hops.count) { way.gets_to(id) }
 }
 
 pub proof fn gets_to_what_it_names(query: Query) {
   claim every id: BindingId {
     if names(query.project, query.file, query.site, id) { query.gets_to(id) }
+  } by {
+    gets_there_in(query.way_from(id), id, Hops { count: 0 })
+    unfold query.gets_to(id)
   }
 }
 
@@ -16,25 +23,26 @@ pub proof fn gets_onward(query: Query, via: BindingId) {
   require query.gets_to(via)
   claim every id: BindingId {
     if goes_on_to(query.project, query.depth, via, id) { query.gets_to(id) }
-  }
-
-  prove every hops: Hops {
-    if query.gets_within(via, hops.count) {
-      every id: BindingId {
-        if goes_on_to(query.project, query.depth, via, id) { query.gets_to(id) }
-      }
-    }
   } by {
-    one_more_import(query, via, hops.count)
+    prove every first: BindingId {
+      if query.way_from(first).gets_to(via) { query.way_from(first).gets_to(id) }
+    } by {
+      one_more_import(query.way_from(first), via, id)
+    }
+
+    unfold query.gets_to(via)
+    unfold query.gets_to(id)
   }
 }
 
-proof fn one_more_import(query: Query, via: BindingId, hops: Int) {
-  require query.gets_within(via, hops)
-  claim every id: BindingId {
-    if goes_on_to(query.project, query.depth, via, id) { query.gets_to(id) }
+proof fn one_more_import(way: Way, via: BindingId, id: BindingId) {
+  require way.gets_to(via), goes_on_to(way.project, way.depth, via, id)
+  claim way.gets_to(id)
+
+  prove every hops: Hops {
+    if way.gets_within(via, hops.count) { way.gets_to(id) }
   } by {
-    gets_there_in(query, id, Hops { count: max(hops, 0) + 1 })
+    gets_there_in(way, id, Hops { count: max(hops.count, 0) + 1 })
   }
 }
 
@@ -77,33 +85,32 @@ pub proof fn gets_only_inside(query: Query, is_inside: fn(BindingId) -> Bool) {
     if query.gets_to(id) { is_inside(id) }
   }
 
-  prove every hops: Hops {
-    every id: BindingId {
-      if query.gets_within(id, hops.count) { is_inside(id) }
+  prove every first: BindingId {
+    every hops: Hops {
+      every id: BindingId {
+        if is_inside(first) and query.way_from(first).gets_within(id, hops.count) { is_inside(id) }
+      }
     }
   } by {
-    hops_get_only_inside(query, is_inside, hops.count)
+    hops_get_only_inside(query.way_from(first), is_inside, hops.count)
   }
 }
 
-proof fn hops_get_only_inside(query: Query, is_inside: fn(BindingId) -> Bool, hops: Int) {
-  require every id: BindingId {
-    if names(query.project, query.file, query.site, id) { is_inside(id) }
-  }
-
+proof fn hops_get_only_inside(way: Way, is_inside: fn(BindingId) -> Bool, hops: Int) {
+  require is_inside(way.first)
   require every via: BindingId {
     every id: BindingId {
-      if is_inside(via) and goes_on_to(query.project, query.depth, via, id) { is_inside(id) }
+      if is_inside(via) and goes_on_to(way.project, way.depth, via, id) { is_inside(id) }
     }
   }
 
   claim every id: BindingId {
-    if query.gets_within(id, hops) { is_inside(id) }
+    if way.gets_within(id, hops) { is_inside(id) }
   }
 
   decreases max(hops, 0)
 
-  if hops > 0 { hops_get_only_inside(query, is_inside, hops - 1) }
+  if hops > 0 { hops_get_only_inside(way, is_inside, hops - 1) }
 }
 
 // Whether the query gets to all that any binding which it gets to goes on to.

@@ -168,3 +168,55 @@ pub proof fn truth_of_scope(
     }
   }
 }
+
+pub proof fn truth_of_modules(truth: Truth, file: FileId, site: Site, other: FileId?) {
+  spec has_another = any start: FileId {
+    start != other and means_module(truth.project, file, site, start)
+  }
+
+  claim truth.of_jump(file, site, :module_besides(other)) == has_another
+
+  prove every end: BindingId {
+    if truth.query(file, site).means(end) and truth.counts(end, :module_besides(other)) {
+      has_another
+    }
+  } by {
+    if truth.project.contents(end.file).module_target(end.site) is some(found) {
+      unfold means_module(truth.project, file, site, found)
+    }
+  }
+
+  prove every found: FileId {
+    if found != other and means_module(truth.project, file, site, found) {
+      truth.of_jump(file, site, :module_besides(other))
+    }
+  } by {
+    unfold means_module(truth.project, file, site, found)
+  }
+
+  unfold truth.of_jump(file, site, :module_besides(other))
+}
+
+// The member is in `ask.file`, and these are the modules that its qualifier means.
+pub proof fn truth_of_member(truth: Truth, ask: Ask, member: Site, modules: [FileId], fact: Fact) {
+  spec project = truth.project
+  spec qualifier = project.contents(ask.file).qualifier_site(member)
+
+  require project.contents(ask.file).kind(member) == :member, qualifier < member
+  require project.word_at(ask.file, member) == ask.name(), fact != :offered
+  require every start: FileId {
+    modules.has(start) == means_module(project, ask.file, qualifier, start)
+  }
+
+  claim truth.of_jump(ask.file, member, fact)
+    == any file in modules { truth.of_ask(Ask { ..ask, file }, fact) }
+
+  truth_of_site(truth, ask.file, member, fact)
+  prove every id: BindingId {
+    names(project, ask.file, member, id)
+      == any start in modules { offers(project, start, ask.name(), id) }
+  } by {
+    unfold names(project, ask.file, member, id)
+    unfold qualifier_gives(project, ask.file, member, id)
+  }
+}
