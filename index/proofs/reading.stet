@@ -232,7 +232,14 @@ proof fn scope_decides(subject: Subject, scope: Int, own: Meaning) {
   require subject.is_meaning_in(scope, own), own.is_offered or scope == 0
   claim subject.is_meaning_from(scope, own)
 
+  (project, file) = (subject.truth.project, subject.ask.file)
   unfold subject.is_meaning_in(scope, own)
+
+  // The search outward stops here.
+  prove every use in subject.sites { deciding_scope(project, file, scope, use) == scope } by {
+    prove own.says(:offered) == subject.truth.of_scope(file, scope, use, :offered)
+    unfold subject.truth.of_scope(file, scope, use, :offered)
+  }
 }
 
 proof fn parent_decides(subject: Subject, scope: Int, own: Meaning, outer: Meaning) {
