@@ -98,11 +98,8 @@ pub proof fn a_member_means_what_an_import_does(member: Query, whole: BindingId,
     names(project, member.file, member.site, id) == names(project, named.file, named.site, id)
   } by {
     unfold names(project, member.file, member.site, id)
-    unfold names(project, named.file, named.site, id)
-    unfold qualifier_gives(project, member.file, member.site, id)
   }
 
-  gets_by_what_it_names(member)
   gets_by_what_it_names(named)
 }
 

@@ -7,7 +7,7 @@ part of survey
 // for one file after another.
 pub type Qualifiers {
   file: FileId? = none,
-  // For each use or member that's been worked out, which of `modules` lists the files of its own.
+  // For each site that's been worked out, the position in `modules` of the files that it means.
   modules_at: List<u32?> = [],
   modules: List<List<FileId>> = [],
   // These are scratch space.
@@ -115,13 +115,7 @@ fn Survey.work_out_qualifiers(
     @work_out_use(project, file, qualifier, edit qualifiers)
   }
 
-  for earlier in first..member {
-    invariant @carries_on_from(old self, project),
-      (old qualifiers.modules).is_prefix_of(qualifiers.modules)
-    invariant if is_ready { qualifiers.are_right_for(project, file) }
-
-    @work_out_member(project, file, earlier, edit qualifiers)
-  }
+  for earlier in first..member { @work_out_member(project, file, earlier, edit qualifiers) }
 }
 
 // It does all the file's uses of that name at once.
@@ -144,20 +138,12 @@ fn Survey.work_out_use(
 
   first = qualifiers.modules.size
   for _done, group in qualifiers.reading.groups {
-    invariant @carries_on_from(old self, project),
-      (old qualifiers.modules).is_prefix_of(qualifiers.modules)
-    invariant if is_ready { qualifiers.are_right_for(project, file) }
     invariant qualifiers.modules.size == first + _done
-    invariant every at in 0.._done {
-      summarizes(qualifiers.reading.groups[at].meaning, qualifiers.modules[first + at])
-    }
 
     qualifiers.modules.push(@modules_of(project, group, qualifiers.reading.leads))
   }
 
   for at, group in qualifiers.reading.group_of {
-    invariant if is_ready { qualifiers.are_right_for(project, file) }
-
     site = qualifiers.sites[at]
     proof if is_ready {
       meaning = qualifiers.reading.groups[group].meaning

@@ -76,16 +76,12 @@ fn Outliner.count_sites(edit self, scopes: [Scope]) -> Outline {
   resize(edit @declaration_ends, scopes.size)
   var uses = 0, members = 0, declarations = 0, modules = 0, imports = 0, wildcards = 0
   for at, scope in scopes {
-    invariant every done in 1..at { @parents[done] < done }
     invariant is_in_order(@use_ends, 0, at), is_in_order(@declaration_ends, 0, at)
     invariant every done in 0..at {
       @use_ends[done] <= uses and @declaration_ends[done] <= declarations
     }
 
     invariant (@use_ends.get(at - 1) else 0) == uses
-    invariant uses == scopes[..at].sum(done => use_count(done))
-    invariant members == scopes[..at].sum(done => member_count(done))
-    invariant declarations == scopes[..at].sum(done => declaration_count(done))
     invariant imports == scopes[..at].sum(done => done.imports.size)
 
     uses += scope.uses.size + scope.qualified_uses.size
@@ -151,9 +147,7 @@ simd fn add_uses(
     invariant names.has_named(0, site), site == scopes[.._at].sum(done => use_count(done))
 
     spec first = site
-    for _done, use in scope.uses {
-      invariant names.has_named(0, site), site == first + _done
-
+    for use in scope.uses {
       longest =
         max(longest, add_site(site, use.name, use.span, edit names, edit starts, edit odd_lengths))
       site += 1
@@ -195,13 +189,10 @@ simd fn add_members(
     spec first = site
     use += scope.uses.size
     for _done, qualified in scope.qualified_uses {
-      invariant names.has_named(0, counts.first_source), names.has_named(counts.first_member, site)
       invariant site == first + scope.qualified_uses[.._done].sum(done => done.members.size)
 
       spec own_first = site
       for _added, Member { name, span } in qualified.members {
-        invariant names.has_named(0, counts.first_source),
-          names.has_named(counts.first_member, site)
         invariant site == own_first + _added
 
         longest =
@@ -237,16 +228,12 @@ simd fn add_declarations(
     invariant site == counts.first_declaration + scopes[.._at].sum(done => declaration_count(done))
 
     spec first = site
-    for _done, Declaration { name, span, .. } in scope.declarations {
-      invariant names.has_named(0, counts.first_source), names.has_named(counts.first_member, site)
-      invariant site == first + _done
-
+    for Declaration { name, span, .. } in scope.declarations {
       longest = max(longest, add_site(site, name, span, edit names, edit starts, edit odd_lengths))
       site += 1
     }
 
     for _done, ModuleImport { name, span, .. } in scope.module_imports {
-      invariant names.has_named(0, counts.first_source), names.has_named(counts.first_member, site)
       invariant site == first + scope.declarations.size + _done
 
       longest = max(longest, add_site(site, name, span, edit names, edit starts, edit odd_lengths))
@@ -273,11 +260,8 @@ simd fn add_imports(
 
   var source = Int(counts.first_source), site = Int(counts.first_imported), longest: u32 = 0
   for _at, scope in scopes {
-    invariant names.has_named(0, source), names.has_named(counts.first_member, site)
     invariant source == counts.first_source + scopes[.._at].sum(done => done.imports.size)
-    invariant site - counts.first_imported == source - counts.first_source
     invariant imports_of(scopes[.._at]).size == source - counts.first_source
-    invariant has_import_names(names, counts, imports_of(scopes[.._at]))
 
     spec first = source
     for _done, named in scope.imports {

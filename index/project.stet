@@ -318,7 +318,6 @@ fn Project.put(edit self, file: FileId, take outline: Outline, filter: Filter, e
   }
 
   @outlines.grow_to(paths.number_limit(), Outline.missing())
-  prove every other: FileId { identical(@contents(other), (old self).contents(other)) }
   @re_exports.grow_to(@outlines.size)
 
   @exporters.update(file, @outlines[u32(file)], outline)

@@ -141,6 +141,8 @@ fn named_by_member(
     decreases member - next
     invariant outline.first_member <= next <= member, qualifier == outline.qualifier_site(next)
     invariant qualifier < next, are_in_a_row(outline, next, member)
+
+    // Each turn starts from what the next member's qualifier names.
     invariant every id: BindingId { named.has(id) == names(project, file, qualifier, id) }
 
     meant = follow_imports(project, edit lookups, file, qualifier, :declarations, named)

@@ -211,7 +211,6 @@ proof fn are_still_its_leads(
   require every lead: Lead { leads.has(lead) == same.has(lead) }
   claim are_leads_of(same, truth, more, ask)
 
-  unfold are_leads_of(leads, truth, asks, ask)
   prove every lead in leads { same.has(lead) and lead.serves(truth, more, ask) }
   prove every lead in same { leads.has(lead) and lead.serves(truth, more, ask) }
 }

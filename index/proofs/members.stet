@@ -88,10 +88,6 @@ proof fn member_is_read(truth: Truth, ask: Ask, member: Site, modules: [FileId],
 
   if not has_clear_qualifiers(project, file, member) { return }
 
-  prove every start: FileId {
-    modules.has(start) == means_module(project, file, qualifier, start)
-  }
-
   prove every fact: Fact {
     fact == :offered or meaning.says(fact) == truth.of_jump(file, member, fact)
   } by {

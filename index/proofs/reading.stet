@@ -233,12 +233,10 @@ proof fn scope_decides(subject: Subject, scope: Int, own: Meaning) {
   claim subject.is_meaning_from(scope, own)
 
   (project, file) = (subject.truth.project, subject.ask.file)
-  unfold subject.is_meaning_in(scope, own)
 
   // The search outward stops here.
   prove every use in subject.sites { deciding_scope(project, file, scope, use) == scope } by {
     prove own.says(:offered) == subject.truth.of_scope(file, scope, use, :offered)
-    unfold subject.truth.of_scope(file, scope, use, :offered)
   }
 }
 
@@ -253,12 +251,10 @@ proof fn parent_decides(subject: Subject, scope: Int, own: Meaning, outer: Meani
   claim subject.is_meaning_from(scope, outer)
 
   (project, file) = (subject.truth.project, subject.ask.file)
-  unfold subject.is_meaning_in(scope, own)
   prove every use in subject.sites {
     deciding_scope(project, file, scope, use) == deciding_scope(project, file, parent, use)
   } by {
     prove own.says(:offered) == subject.truth.of_scope(file, scope, use, :offered)
-    unfold subject.truth.of_scope(file, scope, use, :offered)
   }
 }
 
@@ -329,21 +325,6 @@ proof fn use_is_read(subject: Subject, use: Site, meaning: Meaning) {
   } by {
     truth_of_use(subject.truth, subject.ask.file, use, fact)
   }
-
-  facts_agree(meaning, subject.truth, subject.ask.file, use)
-}
-
-proof fn facts_agree(meaning: Meaning, truth: Truth, file: FileId, site: Site) {
-  require every fact: Fact {
-    fact == :offered or meaning.says(fact) == truth.of_jump(file, site, fact)
-  }
-
-  claim agrees_with_jump(meaning, truth, file, site)
-
-  prove meaning.says(:target) == truth.of_jump(file, site, :target)
-  prove meaning.says(:other_declaration) == truth.of_jump(file, site, :other_declaration)
-
-  unfold agrees_with_jump(meaning, truth, file, site)
 }
 
 proof fn top_is_read(subject: Subject, declarations: [Site], imports: [Site], meaning: Meaning) {

@@ -15,7 +15,6 @@ pub proof fn gets_to_what_it_names(query: Query) {
     if names(query.project, query.file, query.site, id) { query.gets_to(id) }
   } by {
     gets_there_in(query.way_from(id), id, Hops { count: 0 })
-    unfold query.gets_to(id)
   }
 }
 
@@ -29,9 +28,6 @@ pub proof fn gets_onward(query: Query, via: BindingId) {
     } by {
       one_more_import(query.way_from(first), via, id)
     }
-
-    unfold query.gets_to(via)
-    unfold query.gets_to(id)
   }
 }
 

@@ -185,16 +185,6 @@ pub proof fn truth_of_modules(truth: Truth, file: FileId, site: Site, other: Fil
       unfold means_module(truth.project, file, site, found)
     }
   }
-
-  prove every found: FileId {
-    if found != other and means_module(truth.project, file, site, found) {
-      truth.of_jump(file, site, :module_besides(other))
-    }
-  } by {
-    unfold means_module(truth.project, file, site, found)
-  }
-
-  unfold truth.of_jump(file, site, :module_besides(other))
 }
 
 // The member is in `ask.file`, and these are the modules that its qualifier means.
@@ -217,6 +207,5 @@ pub proof fn truth_of_member(truth: Truth, ask: Ask, member: Site, modules: [Fil
       == any start in modules { offers(project, start, ask.name(), id) }
   } by {
     unfold names(project, ask.file, member, id)
-    unfold qualifier_gives(project, ask.file, member, id)
   }
 }
