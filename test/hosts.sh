@@ -12,3 +12,7 @@ cargo run --offline --quiet --manifest-path hosts/rust/Cargo.toml --release --ex
 # The digest covers every answer of a working day, as the first version of the index gave them.
 digest=$(cargo run --offline --quiet --manifest-path hosts/rust/Cargo.toml --release --example day 1000 2000)
 test "$digest" = 358ce4e1b885aa7a
+
+# This one is for a day of members, as the index in plain/ gave them.
+digest=$(cargo run --offline --quiet --manifest-path hosts/rust/Cargo.toml --release --example day members 1000 2000)
+test "$digest" = 6f1b394802f13355
