@@ -1,8 +1,9 @@
 # Live Symbol Scope Index
 
 A library for an editor server in Rust. You parse files and report their scopes, declarations,
-imports and uses. It answers jump-to-definition, all uses, unused imports and rename conflicts, and
-keeps those answers current as files are replaced and removed.
+imports and uses, including qualified names such as `shapes.area`. It answers jump-to-definition, all
+uses, unused imports and rename conflicts, and keeps those answers current as files are replaced and
+removed.
 
 ## Build and run
 
@@ -45,7 +46,7 @@ fn main() -> Result<(), Box<dyn std::error::Error>> {
 | `set_file(path, scopes)` | Adds or replaces a file. Scope 0 is its top level, and each other scope names an earlier one as its parent |
 | `remove_file(path)` | Removes a file |
 | `definition_at(path, offset)` | Returns `Found`, `Ambiguous` with all the candidates, or `Unresolved` |
-| `uses_at(path, offset)` | Lists the symbol's uses and imports, through aliases too, and marks the ambiguous ones |
+| `uses_at(path, offset)` | Lists the symbol's uses, members and imports, through aliases too, and marks the ambiguous ones |
 | `unused_imports(path)` | Lists the imports that no use needs. A re-export is never unused |
 | `rename_at(path, offset, new_name)` | Returns the edits and conflicts of renaming a declaration or an alias. You make the edits |
 | `Index::with_cache_limit(bytes)`, `cache_stats()` | Limit and watch the memory for remembered lookups, which is up to about 256 MiB by default. The limit can't be over 2^56 |
@@ -69,14 +70,14 @@ use in its scope, or inside it, gets its name from no declaration, named import 
 use stays unresolved. The index can't know what a missing file exports, so a builtin keeps an open
 wildcard, and a name that's found elsewhere doesn't, even if the missing file really supplies it.
 
-A declaration, import or use that's repeated in one scope, alike in every field, counts once. No list
-of uses or of conflicts has the same entry twice, even from different scopes. Declarations at
-different spans still compete.
+A report of any kind that's repeated in one scope counts once. So do reports that differ only in being
+exported, and that one is exported. No list of uses or of conflicts has the same entry twice, even from
+different scopes. Declarations at different spans still compete.
 
 A macro may make several names from one word. If a rename edits a span at which the file also reports
-a different name, as a declaration, an imported name, an alias or a use, it has an `Ambiguous`
-conflict there. Its `would_mean` is what that name would mean if it kept its spelling. Only equal
-spans count, so there's no warning about a name that merely overlaps an edit.
+a different name, as a declaration, an imported name, an alias, a use or a member, it has an
+`Ambiguous` conflict there. Its `would_mean` is what that name would mean if it kept its spelling. Only
+equal spans count, so there's no warning about a name that merely overlaps an edit.
 
 The index remembers which files each lookup of an imported name depends on, including missing files,
 and whether or not it finds anything. Those are the files that the wildcard re-exports lead to, so
@@ -86,6 +87,41 @@ exports each name settles the rest, so a failed lookup succeeds as soon as its n
 Where rivals export one name, the answer is remembered too, until they change. Typing in a
 function's body disturbs none of this.
 
+## Qualified names
+
+Report `import shapes as s` in a scope's `module_imports`, and `s.area` in its `qualified_uses`. This
+goes on from the example above:
+
+```rust
+// report is `import shapes as s; s.area()`.
+let mut top = Scope::with_defaults();
+top.module_imports.push(ModuleImport {
+    path: "shapes".into(),
+    name: "s".into(),
+    span: span(17, 18),
+    is_exported: false,
+});
+let members = vec![Member { name: "area".into(), span: span(22, 26) }];
+top.qualified_uses.push(QualifiedUse { name: "s".into(), span: span(20, 21), members });
+index.set_file("report", &[top])?;
+
+assert_eq!(index.definition_at("report", 22)?, index.definition_at("main", 16)?);
+assert_eq!(index.rename_at("report", 22, "size")?.edits.len(), 3);
+```
+
+- A module import is a declaration of its name, even if its file isn't in the index, so a jump stops
+  there. It's judged unused as a named import is, and is reported at its name's span.
+- The first name of a qualified use is an ordinary use, and is the only one that can keep an import.
+  Any number of members can follow it, and each one's *qualifier* is the name just before it.
+- A member means all that importing its name would, from the file of each module import that a jump
+  from its qualifier finds. It never looks in the scopes around it, so a field is unresolved.
+- Members are listed and renamed as uses are. If a rename would change what a qualifier means, the
+  conflict is at the qualifier, or at the import that it comes through. A member after it has one too
+  only if it has the new name or stands for the renamed symbol, and its meaning would change.
+- **A rename never changes a path.** Where one word is both the path and the name, as in
+  `import shapes`, the plan has an edit at that word. It's for your editor to write an alias there,
+  such as `import shapes as figures`.
+
 ## Speed
 
 hosts/rust/examples/day plays an editor's working day, on 20,000 files with 6 million uses:
@@ -94,19 +130,24 @@ hosts/rust/examples/day plays an editor's working day, on 20,000 files with 6 mi
 
 These times are for the index's calls alone, on one thread. They vary by about a fifth from run to run.
 
-| Job | Time | Before tuning |
-|-|-|-|
-| Load everything | 0.26 s | 1.0 s |
-| Every file's unused imports | 37 ms | 87 s |
-| A keystroke: replace the file, jump, and list its unused imports | 9 µs | 700 µs |
-| All uses of an ordinary export, and of one that most files use | 40 µs, 10 ms | 2.4 ms, 54 ms |
-| Rename a local, an ordinary export, and one that most files use | 20 µs, 1.7 ms, 16 ms | 1.1 ms, 33 ms, 290 ms |
-| A switch of branch, with 1,000 files | 12 ms | 43 ms |
-| The whole day, with 5,000 keystrokes | 0.54 s | 94 s |
-| The program's peak memory | 113 MB | 970 MB |
+| Job | Time | Before tuning | With members |
+|-|-|-|-|
+| Load everything | 0.26 s | 1.0 s | 0.33 s |
+| Every file's unused imports | 37 ms | 87 s | 26 ms |
+| A keystroke: replace the file, jump, and list its unused imports | 9 µs | 700 µs | 11 µs |
+| All uses of an ordinary export, and of one that most files use | 40 µs, 10 ms | 2.4 ms, 54 ms | 35 µs, 12 ms |
+| Rename a local, an ordinary export, and one that most files use | 20 µs, 1.7 ms, 16 ms | 1.1 ms, 33 ms, 290 ms | 26 µs, 12 ms, 30 ms |
+| A switch of branch, with 1,000 files | 12 ms | 43 ms | 15 ms |
+| The whole day, with 5,000 keystrokes | 0.54 s | 94 s | 0.82 s |
+| The program's peak memory | 114 MB | 970 MB | 116 MB |
 
 The ordinary export's rename is an average. Most of it comes from renames to a builtin's name, which
 have to check every file that uses the builtin.
+
+The last column is for `--example day members`. There five imports in six are of whole modules, whose
+names are written as members, and one use of a local in four has a field. A rename to a name that
+fields have has to check what each of their qualifiers means. In a name with 10,000 members, a jump,
+all uses and a rename each take 1 to 4 ms.
 
 hosts/rust/examples/scale.rs times unusual projects. In a circle of 20,000 re-exports, a jump takes
 about 1 ms, all uses 10 ms and a rename 15 ms. Of the jobs that are timed, two are slower than they
@@ -128,8 +169,11 @@ A few jobs take quadratic time in unusual projects:
 |-|-|-|
 | A rename, if the old or the new name is ambiguous in every file of a circle of re-exports | 0.1 s | 10 s |
 | Every file's unused imports, if each gets to one huge prelude by way of a different file | 45 ms | 5 s |
-| All uses of a symbol that has that many different aliases in one file's inner scopes | 0.3 s | 35 s |
-| A rename whose edits share spans with that many different names, each from its own inner scope | 80 ms | 7 s |
+| All uses of a symbol that has that many different aliases in one file's inner scopes | 2 ms | 0.1 s |
+| A rename whose edits share spans with that many different names, each from its own inner scope | 2 ms | 0.1 s |
+| All uses or a rename, if one file has the name as a member of that many different qualifiers | 3 ms | 0.2 s |
+| The same for that many names like `m.n.x`, if `m` is ambiguous among as many module imports | 70 ms | 7 s |
+| A jump from a name with that many members, if each comes through as many named re-exports | 0.2 s | 24 s |
 
 A new index asks the system for 32 random bytes, so that nobody can slow it down with names whose
 hashes collide. No answer depends on them.
@@ -138,32 +182,36 @@ hashes collide. No answer depends on them.
 
 The index packs each file that you give it into an *outline*. The proofs are about the code that
 ships, and they start from those outlines. They hold after any edits, whatever is remembered, and
-even if hashes collide.
+even if hashes collide. They cover members as they do other names, apart from two that need a member
+to be *clear*, which means that no name before it in its qualified use means modules of different
+files. So `open` in `sys.open` isn't clear, if `sys` may be either unix or win.
 
 | Proved | Where it's claimed |
 |-|-|
-| A jump gives just the declarations that the rules in index/rules.stet do, and is ambiguous just if there are several. | `Index.definition_at` |
+| A jump gives just the declarations that the rules in index/rules.stet do, and is ambiguous just if there are several. That covers every member. | `Index.definition_at` |
 | By those rules, the nearest enclosing declaration wins unless a nearer import has the name, and wildcards that offer different declarations are ambiguous. | index/laws.stet |
+| By those rules, a member whose qualifier means one module means just what an import of its name from that file does. | index/laws.stet |
 | A lookup through wildcards finds exactly the files that supply the name, so it's never stale. | `Lookups.suppliers` |
 | A wildcard is taken to be open just if it leads to a missing file, however files have come and gone. Which open wildcards are then kept is only tested. | `Lookups.is_open` |
 | Looking up one import makes at most two searches of the re-exports, and neither reads a file's wildcards twice. The time for a whole jump, which may follow many imports, is only tested. | `Sweep`, `Lookups.suppliers` |
 | The table of exporters and the graph of re-exports agree with the outlines. | `Project` |
-| A jump, a list of uses and a rename all end, even in circles of wildcards or of named imports. | scopeindex.stet |
+| A jump, a list of uses and a rename all end, even in circles of wildcards, named imports or modules. | scopeindex.stet |
 | A list of uses is refused just if the name has no declaration or several. The same goes for a rename, where an alias counts as a declaration. Neither changes the outlines. | `Index.uses_at`, `Index.rename_at` |
-| Each use that's listed is a name that jumps to the symbol, and is marked ambiguous just if that jump finds something else too. | `Index.uses_at` |
-| At each place that it reads, the walk behind uses finds the symbol just if a jump would. | `Survey.read` |
-| If a name leads to another file, the filter that uses and renames go by gives the name's file. | index/laws.stet, `Mentions.files` |
-| No scope that's packed into an outline has the same declaration or named import twice. That nothing else is dropped is only tested. | `Project.set`, index/repeats.stet |
+| Each use, import or clear member that's listed is a name that jumps to the symbol, and is marked ambiguous just if that jump finds something else too. | `Index.uses_at` |
+| At each use, import or clear member that it reads, the walk behind uses finds the symbol just if a jump would. | `Survey.read` |
+| If a name or any member leads to another file, the filter that uses and renames go by gives the name's file. | index/laws.stet, `Mentions.files` |
+| No scope that's packed into an outline has the same declaration, module import or named import twice, exported or not. That nothing else is dropped is only tested. | `Project.set`, index/repeats.stet |
 | `set_file` refuses just the scopes whose parents are wrong, and then changes nothing. | `Index.set_file` |
 
 The rest is only tested: by examples, against a separate plain model over random edits, against the
 index as it was before tuning, which is kept in plain/, and at the sizes where the code changes course.
-- That the outlines have just the files, scopes, names, spans and imports that you last gave, that
-  equal names and paths get equal numbers, and that a cursor picks the right name.
+- That the outlines have just the files, scopes, names, spans, imports and qualifiers that you last
+  gave, that equal names and paths get equal numbers, and that a cursor picks the right name.
 - That a list of uses leaves nothing out. The filter and the walk are proved, but finding a name's
   places in each file, following its aliases and gathering the list are only tested.
-- A rename's edits and conflicts. It uses the same walk, but no proof covers its answers. The tests
-  carry out the renames that have no conflicts, and check that no meaning changes.
+- That a member which isn't clear is listed and marked rightly.
+- A rename's edits and conflicts, for members too. It uses the same walk, but no proof covers its
+  answers. The tests carry out the renames that have no conflicts, and check that no meaning changes.
 - Unused imports, including that finding them ends. The tests delete them, and check that no meaning
   changes.
 - That repeating a report changes no answer, and that no list has the same entry twice.

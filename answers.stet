@@ -27,7 +27,7 @@ pub spec fn Resolution.locations(self) -> [Location] {
 // A place where a symbol is named, apart from its declaration.
 pub data Reference {
   location: Location,
-  // It's the name that an import asks for, and not a use.
+  // It's the name that an import asks for, and not a use or a member.
   is_import: Bool,
   // The symbol is only one of the declarations that it may mean.
   is_ambiguous: Bool,
