@@ -197,7 +197,7 @@ files. So `open` in `sys.open` isn't clear, if `sys` may be either unix or win.
 | The table of exporters and the graph of re-exports agree with the outlines. | `Project` |
 | A jump, a list of uses and a rename all end, even in circles of wildcards, named imports or modules. | scopeindex.stet |
 | A list of uses is refused just if the name has no declaration or several. The same goes for a rename, where an alias counts as a declaration. Neither changes the outlines. | `Index.uses_at`, `Index.rename_at` |
-| Each use, import or clear member that's listed is a name that jumps to the symbol, and is marked ambiguous just if that jump finds something else too. | `Index.uses_at` |
+| Each use, import or clear member that's listed is a name that jumps to the symbol, and is marked ambiguous just if that jump finds something else too. That leaves out a use which shares its span with a member that isn't clear. | `Index.uses_at` |
 | At each use, import or clear member that it reads, the walk behind uses finds the symbol just if a jump would. | `Survey.read` |
 | If a name or any member leads to another file, the filter that uses and renames go by gives the name's file. | index/laws.stet, `Mentions.files` |
 | No scope that's packed into an outline has the same declaration, module import or named import twice, exported or not. That nothing else is dropped is only tested. | `Project.set`, index/repeats.stet |
@@ -211,7 +211,8 @@ index as it was before tuning, which is kept in plain/, and at the sizes where t
   places in each file, following its aliases and gathering the list are only tested.
 - That a member which isn't clear is listed and marked rightly.
 - A rename's edits and conflicts, for members too. It uses the same walk, but no proof covers its
-  answers. The tests carry out the renames that have no conflicts, and check that no meaning changes.
+  answers. The tests carry out the renames that have no conflicts, and check that no meaning
+  changes.
 - Unused imports, including that finding them ends. The tests delete them, and check that no meaning
   changes.
 - That repeating a report changes no answer, and that no list has the same entry twice.
