@@ -5,8 +5,9 @@ import ./outline { Outline, Site, scopes_rise, sites_are_in_scope_order }
 import ./paths { FileId }
 import ./project { BindingId, Project }
 import ./rules {
-  Query, binds, deciding_scope, gets_no_further, gets_onward, gets_to_what_it_names, goes_on_to,
-  is_end, means_module, names, offers, qualifier_gives, scope_gives, wildcard_gives,
+  Jump, Query, binds, deciding_scope, goes_on_to, is_end, jump_gets_no_further, jump_gets_onward,
+  jump_gets_to_its_firsts, means_module, names, offers, qualifier_gives, scope_gives,
+  starts_from_what_it_names, wildcard_gives,
 }
 import ./trail { Trail }
 import ./words { Word }
@@ -41,35 +42,33 @@ pub fn resolve(
     :wildcard => panic("a wildcard isn't a name")
   }
 
-  follow_imports(project, edit lookups, file, site, depth, named)
+  proof starts_from_what_it_names(query, named)
+  follow_imports(project, edit lookups, depth, named)
 }
 
-// Does the rest of that job, given the bindings that the site names.
-fn follow_imports(
+// Does the rest of that job, given the bindings to start from.
+pub fn follow_imports(
   project: Project,
   edit lookups: Lookups,
-  _file: FileId,
-  _site: Site,
   depth: Depth,
   take pending: List<BindingId>,
 ) -> List<BindingId> {
-  spec query = Query { project, file: _file, site: _site, depth }
+  spec jump = Jump { project, depth, firsts: old pending }
 
   proved require lookups.is_for(project)
-  proved require every id: BindingId { pending.has(id) == names(project, _file, _site, id) }
-  claim every id: BindingId { result.has(id) == query.means(id) }
+  claim every id: BindingId { result.has(id) == jump.means(id) }
   claim result.all_distinct(id => id)
 
-  proof gets_to_what_it_names(query)
+  proof jump_gets_to_its_firsts(jump)
 
   // An import can only lead to an export, and there are only so many of those.
   spec candidates = pending + project.all_exports()
   var seen = Set<BindingId>(), ends = List<BindingId>(), trail = Trail()
   while pending.pop() is some(id) {
     decreases (max(candidates.size - seen.size, 0), pending.size)
-    invariant every met in pending { query.gets_to(met) and candidates.has(met) }
-    invariant every met in seen { query.gets_to(met) and candidates.has(met) }
-    invariant query.misses_nothing(seen.keys(), pending)
+    invariant every met in pending { jump.gets_to(met) and candidates.has(met) }
+    invariant every met in seen { jump.gets_to(met) and candidates.has(met) }
+    invariant jump.misses_nothing(seen.keys(), pending)
     invariant every met: BindingId {
       ends.has(met) == (seen.has(met) and is_end(project, depth, met))
     }
@@ -84,13 +83,13 @@ fn follow_imports(
     outline = project.outline(id.file)
     is_declaration = outline.kind(id.site) == :declaration
     if is_declaration and pending.is_empty() and ends.is_empty() {
-      proof gets_no_further(query, seen.keys() + [id])
+      proof jump_gets_no_further(jump, seen.keys() + [id])
       return [id]
     }
 
     if not seen.add(id) { continue }
     proof pigeonhole(seen.keys(), met => met, candidates)
-    proof gets_onward(query, id)
+    proof jump_gets_onward(jump, id)
     if is_declaration or (depth == :origins and outline.chooses_its_name(id.site)) {
       ends.push(id)
       continue
@@ -109,7 +108,7 @@ fn follow_imports(
     }
   }
 
-  proof gets_no_further(query, seen.keys())
+  proof jump_gets_no_further(jump, seen.keys())
   ends
 }
 
@@ -145,7 +144,11 @@ fn named_by_member(
     // Each turn starts from what the next member's qualifier names.
     invariant every id: BindingId { named.has(id) == names(project, file, qualifier, id) }
 
-    meant = follow_imports(project, edit lookups, file, qualifier, :declarations, named)
+    proof starts_from_what_it_names(
+      Query { project, file, site: qualifier, depth: :declarations },
+      named,
+    )
+    meant = follow_imports(project, edit lookups, :declarations, named)
     named = offered_by_modules(project, edit lookups, file, next, meant)
     if next == member { return named }
     (next, qualifier) = (next + 1, next)

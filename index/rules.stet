@@ -192,6 +192,21 @@ pub spec fn Query.gets_to(self, id: BindingId) -> Bool {
   }
 }
 
+// A jump that starts from these bindings, whether or not some site names just them.
+pub spec data Jump { project: Project, depth: Depth, firsts: List<BindingId> }
+
+pub spec fn Jump.means(self, id: BindingId) -> Bool {
+  @gets_to(id) and is_end(@project, @depth, id)
+}
+
+pub spec fn Jump.gets_to(self, id: BindingId) -> Bool {
+  opaque
+
+  any first: BindingId {
+    @firsts.has(first) and Way { project: @project, depth: @depth, first }.gets_to(id)
+  }
+}
+
 // The named imports that go on from one binding.
 spec data Way { project: Project, depth: Depth, first: BindingId }
 

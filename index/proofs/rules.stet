@@ -10,15 +10,7 @@ proof fn gets_there_in(way: Way, id: BindingId, hops: Hops) {
   claim if way.gets_within(id, hops.count) { way.gets_to(id) }
 }
 
-pub proof fn gets_to_what_it_names(query: Query) {
-  claim every id: BindingId {
-    if names(query.project, query.file, query.site, id) { query.gets_to(id) }
-  } by {
-    gets_there_in(query.way_from(id), id, Hops { count: 0 })
-  }
-}
-
-pub proof fn gets_onward(query: Query, via: BindingId) {
+proof fn gets_onward(query: Query, via: BindingId) {
   require query.gets_to(via)
   claim every id: BindingId {
     if goes_on_to(query.project, query.depth, via, id) { query.gets_to(id) }
@@ -44,7 +36,7 @@ proof fn one_more_import(way: Way, via: BindingId, id: BindingId) {
 
 // Whether all that the site names, and all that the bindings in `done` go on to, is in one of the
 // two lists.
-pub spec fn Query.misses_nothing(self, done: [BindingId], pending: [BindingId]) -> Bool {
+spec fn Query.misses_nothing(self, done: [BindingId], pending: [BindingId]) -> Bool {
   (every id: BindingId {
     if names(@project, @file, @site, id) { done.has(id) or pending.has(id) }
   })
@@ -55,7 +47,7 @@ pub spec fn Query.misses_nothing(self, done: [BindingId], pending: [BindingId]) 
     }
 }
 
-pub proof fn gets_no_further(query: Query, done: [BindingId]) {
+proof fn gets_no_further(query: Query, done: [BindingId]) {
   require query.misses_nothing(done, [])
   claim every id: BindingId {
     if query.gets_to(id) { done.has(id) }
@@ -107,6 +99,70 @@ proof fn hops_get_only_inside(way: Way, is_inside: fn(BindingId) -> Bool, hops: 
   decreases max(hops, 0)
 
   if hops > 0 { hops_get_only_inside(way, is_inside, hops - 1) }
+}
+
+spec fn Jump.way_from(self, first: BindingId) -> Way {
+  Way { project: @project, depth: @depth, first }
+}
+
+pub proof fn starts_from_what_it_names(query: Query, firsts: List<BindingId>) {
+  spec jump = Jump { project: query.project, depth: query.depth, firsts }
+
+  require every id: BindingId {
+    firsts.has(id) == names(query.project, query.file, query.site, id)
+  }
+
+  claim every id: BindingId { jump.gets_to(id) == query.gets_to(id) }
+}
+
+pub proof fn jump_gets_to_its_firsts(jump: Jump) {
+  claim every id: BindingId {
+    if jump.firsts.has(id) { jump.gets_to(id) }
+  } by {
+    gets_there_in(jump.way_from(id), id, Hops { count: 0 })
+  }
+}
+
+pub proof fn jump_gets_onward(jump: Jump, via: BindingId) {
+  require jump.gets_to(via)
+  claim every id: BindingId {
+    if goes_on_to(jump.project, jump.depth, via, id) { jump.gets_to(id) }
+  } by {
+    prove every first: BindingId {
+      if jump.way_from(first).gets_to(via) { jump.way_from(first).gets_to(id) }
+    } by {
+      one_more_import(jump.way_from(first), via, id)
+    }
+  }
+}
+
+// Whether its first bindings, and all that those in `done` go on to, are in one of the two lists.
+pub spec fn Jump.misses_nothing(self, done: [BindingId], pending: [BindingId]) -> Bool {
+  (every id: BindingId {
+    if @firsts.has(id) { done.has(id) or pending.has(id) }
+  })
+    and every via in done {
+      every id: BindingId {
+        if goes_on_to(@project, @depth, via, id) { done.has(id) or pending.has(id) }
+      }
+    }
+}
+
+pub proof fn jump_gets_no_further(jump: Jump, done: [BindingId]) {
+  require jump.misses_nothing(done, [])
+  claim every id: BindingId {
+    if jump.gets_to(id) { done.has(id) }
+  }
+
+  prove every first: BindingId {
+    every hops: Hops {
+      every id: BindingId {
+        if done.has(first) and jump.way_from(first).gets_within(id, hops.count) { done.has(id) }
+      }
+    }
+  } by {
+    hops_get_only_inside(jump.way_from(first), met => done.has(met), hops.count)
+  }
 }
 
 // Whether the query gets to all that any binding which it gets to goes on to.
