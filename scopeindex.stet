@@ -127,7 +127,8 @@ export fn Index.uses_at(edit self, path: Str, offset: u32) -> List<Reference> fa
 // Returns the span of each import that no use in the file needs. A member needs none, a re-export
 // is never unused, and a span that several imports share is only returned if none of them is
 // needed. A wildcard that leads to a file outside the index is needed while a name that nothing
-// supplies can see it.
+// supplies can see it. A named import isn't needed if a wildcard in its scope finds the same one
+// declaration, so long as deleting all of these spans together changes no name's meaning.
 export fn Index.unused_imports(edit self, path: Str) -> List<Span> fails QueryError {
   file = @find_file(path) else fail QueryError.unknown_file
   find_unused_imports(@project, edit @lookups, file)

@@ -1,10 +1,12 @@
 // Finds the imports that a file doesn't need. An import is needed if it's a re-export, or if some
 // use in the file gets its name from it. An open wildcard, which leads to a file that isn't in the
 // index, is also needed if a use that can see it gets its name from nothing at all. A member isn't
-// a use, and needs no import in its own file.
+// a use, and needs no import in its own file. A named import that a wildcard covers isn't needed
+// either, unless deleting it with the rest would change what its name means.
 
 import bitset { BitSet }
 import ../facts { Span }
+import ./covered { find_covered, safe_to_delete }
 import ./lookups { Lookups }
 import ./nesting { Nesting }
 import ./outline { Outline, Site }
@@ -21,6 +23,22 @@ pub fn find_unused_imports(project: Project, edit lookups: Lookups, file: FileId
     unused_in_any_scope(project, edit lookups, outline, modules)
   } else {
     unused_at_top(project, edit lookups, outline, modules)
+  }
+
+  // Keeping one covered import keeps its span, which may make another unsafe to delete.
+  var covered = find_covered(project, edit lookups, file, unused)
+  while not covered.is_empty() {
+    spans = spans_to_delete(outline, modules, copy unused + covered.map(one => one.site))
+    deleted = Set.of(spans)
+    safe = safe_to_delete(
+      project,
+      edit lookups,
+      file,
+      covered,
+      site => deleted.has(import_span(outline, site)),
+    )
+    if safe.size == covered.size { return spans }
+    covered = safe
   }
 
   spans_to_delete(outline, modules, unused)

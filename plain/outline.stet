@@ -22,7 +22,7 @@ pub data Binding {
 // What an import asks for. Without an alias, its name and span are also the binding's.
 pub data Source { file: FileId, name: Name, span: Span, has_alias: Bool }
 
-pub data Wildcard { file: FileId, span: Span, is_exported: Bool }
+pub data Wildcard { file: FileId, span: Span, scope: u32, is_exported: Bool }
 
 pub data Use {
   name: Name,
@@ -118,6 +118,7 @@ fn Outline.add_scope(edit self, given: facts.Scope, edit paths: Interner, edit n
     @wildcards.push(Wildcard {
       file: FileId(paths.intern(wildcard.path)),
       span: wildcard.span,
+      scope,
       is_exported: is_top and wildcard.is_exported,
     })
   }
@@ -154,6 +155,8 @@ pub fn each_once<T: Equal + Copy>(items: [T]) -> List<T> {
 }
 
 fn Outline.wildcard_scope(self, scope: u32?) -> u32? { @scopes[try scope].wildcard_scope }
+
+pub fn Outline.parent(self, scope: u32) -> u32? { @scopes[scope].parent }
 
 // Returns a copy with another name at these sites. Everything keeps its position.
 pub fn Outline.renamed(self, sites: [Site], name: Name) -> Outline {
@@ -287,6 +290,11 @@ pub fn Outline.interface(self) -> Interface {
 
 // A plain import only passes on a name that was chosen somewhere else.
 pub fn Binding.chooses_its_name(self) -> Bool { @source?.has_alias else true }
+
+// Returns where an import is reported if it's unused. Any other declaration has no such span.
+pub fn Binding.import_span(self) -> Span? {
+  if @module_file is none { @source?.span } else { @span }
+}
 
 pub fn Outline.source(self, at: u32) -> Source {
   @bindings[at].source else panic("only an import is a source site")

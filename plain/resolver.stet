@@ -54,9 +54,14 @@ pub fn Resolver.outline(self, file: FileId) -> read Frozen<Outline> { @outlines[
 
 pub fn Resolver.binding(self, id: BindingId) -> Binding { @outlines[id.file].bindings[id.at] }
 
-// Returns the bindings that a site leads to. Each is visited once, so a circle of imports ends.
+// Returns the bindings that a site leads to.
 pub fn Resolver.resolve(edit self, file: FileId, site: Site, depth: Depth) -> List<BindingId> {
-  var seen = Set.of(@first_bindings(file, site)), ends = List<BindingId>(), next = 0
+  @follow(@first_bindings(file, site), depth)
+}
+
+// Each binding is visited once, so a circle of imports ends.
+pub fn Resolver.follow(edit self, firsts: List<BindingId>, depth: Depth) -> List<BindingId> {
+  var seen = Set.of(firsts), ends = List<BindingId>(), next = 0
   while next < seen.size {
     id = seen.key_at(next)
     next += 1
@@ -127,7 +132,7 @@ pub fn Resolver.leads_to_a_missing_file(self, start: FileId) -> Bool {
 }
 
 // Returns the bindings that someone gets by importing a name from a file.
-fn Resolver.importable(edit self, file: FileId, name: Name) -> List<BindingId> {
+pub fn Resolver.importable(edit self, file: FileId, name: Name) -> List<BindingId> {
   var bindings = List<BindingId>()
   for supplier in @exports.suppliers(file, name) {
     for at in @outlines[supplier].exported[name] { bindings.push(BindingId { file: supplier, at }) }

@@ -9,10 +9,10 @@ cargo test --offline --quiet --manifest-path hosts/rust/Cargo.toml
 cargo run --offline --quiet --manifest-path hosts/rust/Cargo.toml | diff - hosts/rust/demo.txt
 cargo run --offline --quiet --manifest-path hosts/rust/Cargo.toml --release --example scale
 
-# The digest covers every answer of a working day, as the first version of the index gave them.
+# The digest covers every answer of a working day, as the index in plain/ gave them.
 digest=$(cargo run --offline --quiet --manifest-path hosts/rust/Cargo.toml --release --example day 1000 2000)
-test "$digest" = 358ce4e1b885aa7a
+test "$digest" = c905744069191937
 
-# This one is for a day of members, as the index in plain/ gave them.
+# This one is for a day of members.
 digest=$(cargo run --offline --quiet --manifest-path hosts/rust/Cargo.toml --release --example day members 1000 2000)
-test "$digest" = 6f1b394802f13355
+test "$digest" = d061d54c15bb0dc5

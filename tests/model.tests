@@ -99,14 +99,63 @@ pub fn references_to(declaration: Location, words: [Word]) -> List<Reference> {
     })
 }
 
+// A named import, with the position of its scope.
+pub type ScopedImport = (Size, Import)
+
 pub fn Model.unused_imports(self, path: Str) -> List<Span> {
+  var covered = @covered_imports(path)
+  loop {
+    spans = @unused_along_with(path, covered)
+    tidied = @without_imports(path, spans)
+    harmless = covered.filter(((at, named)) => {
+      (before, after) = (@visible(path, at, named.name), tidied.visible(path, at, named.name))
+      after.has(@through_import(path, named, [])[0]) and after.all(found => before.has(found))
+    })
+
+    if harmless == covered { return spans }
+    covered = harmless
+  }
+}
+
+pub fn Model.covered_imports(self, path: Str) -> List<ScopedImport> {
+  var covered = List<ScopedImport>()
+  for at, scope in @files[path] {
+    for named in scope.imports {
+      found = Set.of(@through_import(path, named, []))
+      if named.alias is none
+          and found.size == 1
+          and scope.wildcards.any(
+            wildcard => Set.of(@imported(wildcard.path, named.name, []) else []) == found
+          ) {
+        covered.push((at, named))
+      }
+    }
+  }
+
+  covered
+}
+
+pub fn Model.without_imports(self, path: Str, spans: [Span]) -> Model {
+  var model = copy self
+  for edit scope in model.files[path] {
+    scope.module_imports.retain(whole => not spans.has(whole.span))
+    scope.imports.retain(named => not spans.has(named.span))
+    scope.wildcards.retain(wildcard => not spans.has(wildcard.span))
+  }
+
+  model
+}
+
+// Returns the unused imports, if a use is no reason to keep one of these.
+pub fn Model.unused_along_with(self, path: Str, covered: [ScopedImport]) -> List<Span> {
   var is_needed = Map<Span, Bool>()
   for at, scope in @files[path] {
     needed = @names_decided_by(path, at)
     is_in_doubt = not @unsupplied_uses(path, at).is_empty()
     for named in scope.imports {
       is_re_export = at == 0 and named.is_exported
-      is_needed.get_or_insert(named.span, false) |= is_re_export or needed.has(local_name(named))
+      is_used = needed.has(local_name(named)) and not covered.has((at, named))
+      is_needed.get_or_insert(named.span, false) |= is_re_export or is_used
     }
 
     for whole in scope.module_imports {

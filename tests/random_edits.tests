@@ -46,12 +46,7 @@ fn uses_in(words: [Word]) -> List<Word> { words.filter(word => word.role is :use
 fn tidied(edit session: Session) -> Model {
   var model = copy session.model
   for path in session.model.files.keys() {
-    unused = session.index.unused_imports(path)
-    for edit scope in model.files[path] {
-      scope.module_imports.retain(whole => not unused.has(whole.span))
-      scope.imports.retain(named => not unused.has(named.span))
-      scope.wildcards.retain(wildcard => not unused.has(wildcard.span))
-    }
+    model = model.without_imports(path, session.index.unused_imports(path))
   }
 
   model
