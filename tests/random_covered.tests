@@ -1,0 +1,110 @@
+// The random sessions seldom have a covered import whose name is used. Here most files do, along
+// with the rivals, nested scopes and shared spans that can make it harmful to delete.
+
+import ../facts { Span }
+import ./model { Model, Word }
+import ./session { Session, move_spans, names, paths }
+import ./workspace { parse, words_of }
+
+fn pick(edit session: Session, choices: [Text]) -> Text { choices[session.rng.below(choices.size)] }
+
+fn write(edit session: Session, path: Str, source: Str, words_per_span: u32) {
+  var scopes = parse(words_of(source))
+  move_spans(edit scopes, span => {
+    start = span.start / (10 * words_per_span)
+    Span { start, end: start + 1 }
+  })
+
+  session.index.set_file(path, scopes)
+  session.model.files[path] = scopes
+}
+
+fn change_a_library(edit session: Session) {
+  var source = ""
+  for name in names {
+    path = pick(edit session, paths)
+    source.add(match session.rng.below(8) {
+      0..=2 => "pub def {name} "
+      3 => "pub from {path} {name} "
+      4 => "pub from {path} * "
+      else => ""
+    })
+  }
+
+  path = pick(edit session, paths)
+  write(edit session, path, source, 1)
+}
+
+fn change_main(edit session: Session, words_per_span: u32) {
+  var source = "", depth = 0
+  for _ in 0..session.rng.below(20) {
+    prefix = if session.rng.below(8) == 0 { "pub " } else { "" }
+    (name, path) = (pick(edit session, names), pick(edit session, paths))
+    item: Text = match session.rng.below(20) {
+      0 => "{prefix}def {name}"
+      1 => "{prefix}import {path} as {name}"
+      2 => "{prefix}from {path} {name} as {pick(edit session, names)}"
+      3..=5 => "{prefix}from {path} {name}"
+      6..=8 => "from {path} * {prefix}from {path} {name} {name}"
+      9 | 10 => "{prefix}from {path} *"
+      11 if depth > 0 => "}"
+      12 | 13 => "\{"
+      else => name
+    }
+
+    depth += Int(item == "\{") - Int(item == "}")
+    source.add("{item} ")
+  }
+
+  write(edit session, "main", source, words_per_span)
+}
+
+// Gives `check` the files and main's unused imports, after each of many edits.
+fn after_each_edit(seed: u64, check: fn(Model, [Span])) {
+  var session = Session(seed)
+  words_per_span: u32 = if session.rng.below(2) == 0 { 1 } else { 5 }
+  for _ in 0..6 { change_a_library(edit session) }
+  for turn in 0..30 {
+    if turn % 3 == 2 {
+      change_a_library(edit session)
+    } else {
+      change_main(edit session, words_per_span)
+    }
+
+    check(session.model, session.index.unused_imports("main"))
+  }
+}
+
+fn uses_in(model: Model) -> List<Word> { model.words().filter(word => word.role == :use) }
+
+fn is_harmless(model: Model, spans: [Span]) -> Bool {
+  uses_in(model.without_imports("main", spans)) == uses_in(model)
+}
+
+test "a file with many covered imports gets the model's answer" (seed: u64) {
+  after_each_edit(seed, (model, unused) => { expect unused == model.unused_imports("main") })
+}
+
+test "deleting the covered imports with the other unused ones changes no meaning" (seed: u64) {
+  after_each_edit(seed, (model, unused) => { expect is_harmless(model, unused) })
+}
+
+test "no covered import is held back unless deleting them all would change a meaning" (seed: u64) {
+  after_each_edit(seed, (model, unused) => {
+    all = model.unused_along_with("main", model.covered_imports("main"))
+    expect unused == all or not is_harmless(model, all)
+  })
+}
+
+test "covered imports only add to the unused ones, and never add a re-export" (seed: u64) {
+  after_each_edit(seed, (model, unused) => {
+    expect model.unused_along_with("main", []).all(span => unused.has(span))
+
+    (top, tidied) = (model.files["main"][0], model.without_imports("main", unused).files["main"][0])
+    expect top.imports.all(named => not named.is_exported or tidied.imports.has(named))
+    expect top.wildcards.all(wildcard => not wildcard.is_exported or tidied.wildcards.has(wildcard))
+    expect top.module_imports.all(
+      whole => not whole.is_exported or tidied.module_imports.has(whole)
+    )
+  })
+}
