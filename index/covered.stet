@@ -5,7 +5,7 @@ import ./lookups { Lookups }
 import ./outline { Outline, Site }
 import ./paths { FileId }
 import ./project { BindingId, Project }
-import ./resolver { add_exports, follow_imports, resolve }
+import ./resolver { follow_imports, resolve }
 import ./words { Word }
 
 // An import's `imported` site, and the one declaration that both it and a wildcard find.
@@ -115,18 +115,19 @@ fn WildcardFiles.worth_asking(self, project: Project, name: Word) -> List<FileId
   }
 }
 
-// Returns the bindings that these wildcards give the name.
-fn WildcardFiles.offers(
-  self,
+// Returns the bindings that wildcards of these files give the name. Many may lead to one supplier.
+fn offered_by(
   project: Project,
   edit lookups: Lookups,
+  starts: [FileId],
   name: Word,
 ) -> List<BindingId> {
   proved require lookups.is_for(project)
 
-  var offered = List<BindingId>()
-  for start in @worth_asking(project, name) {
-    add_exports(project, edit lookups, start, name, edit offered)
+  var suppliers = Set<FileId>(), offered = List<BindingId>()
+  for start in starts { suppliers.extend(lookups.suppliers(project, start, name)) }
+  for file in suppliers {
+    project.outline(file).add_exports(name, edit offered, site => BindingId { file, site })
   }
 
   offered
@@ -141,15 +142,17 @@ fn WildcardFiles.sole_declarations(
 ) -> Set<BindingId> {
   proved require lookups.is_for(project)
 
+  starts = @worth_asking(project, name)
+  offered = offered_by(project, edit lookups, starts, name)
+  if offered.is_empty() { return Set() }
+
   // Unless they disagree, one jump does for them all.
-  offered = @offers(project, edit lookups, name)
   together = follow_imports(project, edit lookups, :declarations, offered)
   if together.size <= 1 { return Set.of(together) }
 
   var sole = Set<BindingId>()
-  for start in @worth_asking(project, name) {
-    var named = List<BindingId>()
-    add_exports(project, edit lookups, start, name, edit named)
+  for start in starts {
+    named = offered_by(project, edit lookups, [start], name)
     if follow_imports(project, edit lookups, :declarations, named) is [only] { sole.add(only) }
   }
 
@@ -209,7 +212,7 @@ fn Remains.named(
   while next is some(scope) {
     if @bindings.get((scope, number)) is some(bindings) { return bindings }
     if @wildcards.get(scope) is some(files) {
-      offered = files.offers(project, edit lookups, name)
+      offered = offered_by(project, edit lookups, files.worth_asking(project, name), name)
       if not offered.is_empty() { return offered }
     }
 

@@ -371,7 +371,7 @@ fn add_imported(
 }
 
 // Adds the bindings that someone gets by importing a name from `start`.
-pub fn add_exports(
+fn add_exports(
   project: Project,
   edit lookups: Lookups,
   start: FileId,

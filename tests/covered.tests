@@ -61,6 +61,7 @@ test unused_in {
   "from b * from b f f g"                         => ""
   "from numpy * from numpy array array zeros"     => ""
   "from both * from a x x y"                      => ""
+  "from both * from a x pub from a x x y"         => ""
   "from a * from both x x y"                      => ""
   "from a * from same x#1 x y"                    => "main:x#1"
 

@@ -39,6 +39,8 @@ fn main() -> Result<()> {
     qualified_names(" { def v# v#.x", 10_000, " m.x", 1)?;
     qualified_names(" import gone# as m m.n.n.x", 2_000, "", 2_000)?;
     re_exported_module(files)?;
+    covered_imports(20_000)?;
+    covered_shapes(files)?;
     tiny_projects(files)
 }
 
@@ -84,7 +86,9 @@ fn large_project(files: usize) -> Result<()> {
 
     timed("unused imports of every file", || -> Result<()> {
         for module in 0..files {
-            assert_eq!(index.unused_imports(&format!("m{module}"))?.len(), 1);
+            // One named import is never used, and the prelude may cover the other.
+            let covered = usize::from((module + 1) % files < MODULES_IN_PRELUDE);
+            assert_eq!(index.unused_imports(&format!("m{module}"))?.len(), 1 + covered);
         }
         Ok(())
     })?;
@@ -191,6 +195,11 @@ fn circular_package(gathered: &str, imported: &str, files: usize) -> Result<()> 
     assert!(best_time(|| index.definition_at("m0", 0)) < 20 * load);
     assert!(best_time(|| index.uses_at("m0", 0)) < 20 * load);
     assert!(best_time(|| index.rename_at("base", 8, "y")) < 20 * load);
+
+    let wildcards = numbered("pub from m# * ", files);
+    index.set_file("user", &parse(&format!("{wildcards} from base x x")))?;
+    assert_eq!(timed("an import that they all cover", || index.unused_imports("user"))?.len(), 1);
+    assert!(best_time(|| index.unused_imports("user")) < 20 * load);
     Ok(())
 }
 
@@ -339,8 +348,7 @@ fn qualified_names(item: &str, count: usize, last: &str, uses: usize) -> Result<
     let mut index = Index::new()?;
     index.set_file("a", &parse("pub import b as n pub def x"))?;
     index.set_file("b", &parse("pub import a as n"))?;
-    let items: String = (0..count).map(|at| item.replace('#', &at.to_string())).collect();
-    let text = format!("import a as m m{items}{last}");
+    let text = format!("import a as m m{}{last}", numbered(item, count));
     let (scopes, cursor) = (parse(&text), u32::try_from(text.len() - 1)?);
     timed("load it", || index.set_file("main", &scopes))?;
 
@@ -374,6 +382,51 @@ fn re_exported_module(files: usize) -> Result<()> {
 
     // That takes about as long as loading, unless it follows the chain again for each qualifier.
     assert!(best_time(|| index.rename_at("m0", 2, "y")) < 20 * load);
+    Ok(())
+}
+
+/// Returns `count` copies of `item`, each with its own number for `#`.
+fn numbered(item: &str, count: usize) -> String {
+    (0..count).map(|at| item.replace('#', &at.to_string())).collect()
+}
+
+fn covered_imports(count: usize) -> Result<()> {
+    println!("a wildcard that covers {count} named imports");
+    let mut index = Index::new()?;
+    index.set_file("a", &parse(&format!("pub def y {}", numbered("pub def x# ", count))))?;
+    let scopes = parse(&format!("from a * y {}", numbered("from a x# x# ", count)));
+    index.set_file("main", &scopes)?;
+
+    let spans: Vec<_> = scopes[0].imports.iter().map(|named| named.span).collect();
+    assert_eq!(timed("unused imports", || index.unused_imports("main"))?, spans);
+    assert!(best_time(|| index.unused_imports("main")) < Duration::from_millis(250));
+    Ok(())
+}
+
+fn covered_shapes(count: usize) -> Result<()> {
+    println!("{count} covered imports, among as many wildcards or nested scopes");
+    let mut index = Index::new()?;
+    index.set_file("a", &parse(&format!("pub def y {}", numbered("pub def x# ", count))))?;
+    for at in 0..count {
+        index.set_file(&format!("m{at}"), &parse(&format!("pub def z{at} pub def rival")))?;
+    }
+
+    for (first, item, unused) in [
+        ("", "pub from m# * from m# z# z# ", count),
+        ("", "pub from m# * from m# rival rival ", count),
+        ("from a * y ", "from a x0 x0 ", count),
+        ("", "{ from a * from a x# x# ", count),
+        ("from a * y ", "{ from a * from a x# x# ", 2 * count),
+    ] {
+        index.set_file("main", &parse(&(first.to_owned() + &numbered(item, count))))?;
+        assert_eq!(
+            timed(&format!("{first}{item}"), || index.unused_imports("main"))?.len(),
+            unused
+        );
+
+        // This takes seconds if each import asks every wildcard, or every scope around it.
+        assert!(best_time(|| index.unused_imports("main")) < Duration::from_millis(500));
+    }
     Ok(())
 }
 
