@@ -47,7 +47,7 @@ fn main() -> Result<(), Box<dyn std::error::Error>> {
 | `remove_file(path)` | Removes a file |
 | `definition_at(path, offset)` | Returns `Found`, `Ambiguous` with all the candidates, or `Unresolved` |
 | `uses_at(path, offset)` | Lists the symbol's uses, members and imports, through aliases too, and marks the ambiguous ones |
-| `unused_imports(path)` | Lists the imports that no use needs. A re-export is never unused |
+| `unused_imports(path)` | Lists the imports that no use needs, and those that a wildcard covers. A re-export is never unused |
 | `rename_at(path, offset, new_name)` | Returns the edits and conflicts of renaming a declaration or an alias. You make the edits |
 | `Index::with_cache_limit(bytes)`, `cache_stats()` | Limit and watch the memory for remembered lookups, which is up to about 256 MiB by default. The limit can't be over 2^56 |
 
@@ -86,6 +86,27 @@ only when they're next needed and one of them has changed its wildcard re-export
 exports each name settles the rest, so a failed lookup succeeds as soon as its name is exported.
 Where rivals export one name, the answer is remembered too, until they change. Typing in a
 function's body disturbs none of this.
+
+## Covered imports
+
+A named import is *covered* if it has no alias, a jump from it finds exactly one declaration, and its
+own scope has a wildcard from whose file the same name would find that declaration and no other. The
+two needn't name the same file. A covered import is reported as unused even if its name is used,
+unless it's a re-export or shares its span with an import that's needed. A module import is never
+covered. Jumps, uses and renames treat a covered import as they do any other.
+
+Deleting a file's unused imports never changes what a name means, so a covered import is held back
+where it would. Say that a exports `x` and `y`, and b exports `z` and an `x` of its own:
+
+| The file, in the toy language | What's unused |
+|-|-|
+| `from a * from a x x y` | The imported `x` |
+| `from a * from a x x` | Just the wildcard, since `x` needs one of the two |
+| `from a * from b * from a x x y z` | Nothing, since `x` would become ambiguous |
+| `from a * from a x def x x y` | Nothing, since `x` would mean the declaration alone |
+| `from a * from b * from a x x y` | b's wildcard and the imported `x` |
+
+**Delete them together.** In the last row, deleting just the `x` would make it ambiguous.
 
 ## Qualified names
 
@@ -163,6 +184,9 @@ all uses and a rename each take under 25 ms. The gate compares those with loadin
 the same for unused imports behind an open prelude of 20,000 modules, and for a rename of 20,000 words
 that each have a second name.
 
+Looking for covered imports leaves the working day's time as it was. It adds about 1 µs in a file that
+has a wildcard beside a named import, and a file with 20,000 covered imports takes 25 ms.
+
 A few jobs take quadratic time in unusual projects:
 
 | Job | With 2,000 | With 20,000 |
@@ -174,6 +198,10 @@ A few jobs take quadratic time in unusual projects:
 | All uses or a rename, if one file has the name as a member of that many different qualifiers | 3 ms | 0.2 s |
 | The same for that many names like `m.n.x`, if `m` is ambiguous among as many module imports | 70 ms | 7 s |
 | A jump from a name with that many members, if each comes through as many named re-exports | 0.2 s | 24 s |
+| Unused imports, if that many named imports are beside as many wildcards of files with wildcard re-exports | 70 ms | 7 s |
+| The same if that many covered imports, or wildcards with an ambiguous name, each lead through as many named re-exports | 0.15 s | 15 s |
+| The same for that many nested scopes, each with a covered import whose wildcard is unused and another wildcard that isn't | 0.1 s | 9 s |
+| The same for that many rival pairs of covered imports, if each shares a span with the next and the first is held back | 2.4 s | 320 s |
 
 A new index asks the system for 32 random bytes, so that nobody can slow it down with names whose
 hashes collide. No answer depends on them.
@@ -213,8 +241,8 @@ index as it was before tuning, which is kept in plain/, and at the sizes where t
 - A rename's edits and conflicts, for members too. It uses the same walk, but no proof covers its
   answers. The tests carry out the renames that have no conflicts, and check that no meaning
   changes.
-- Unused imports, including that finding them ends. The tests delete them, and check that no meaning
-  changes.
+- Unused imports, including which are covered or held back, and that finding them ends. The tests
+  delete them, and check that no meaning changes.
 - That repeating a report changes no answer, and that no list has the same entry twice.
 - That all four answers match an index built from scratch, in the same order, and that adding or
   removing a file ends.
