@@ -108,6 +108,14 @@ test "a covered import is reported if what's left gives its name the same meanin
   expect unused_in(main) == expected
 }
 
+test "an import that finds two declarations isn't covered, even if they share a span" {
+  var project = project_with("from a * from a x x y")
+  var scopes = parse(words_of("pub def x pub def z pub def y pub from a z as x"))
+  scopes[0].declarations[1].span = scopes[0].declarations[0].span
+  project.index.set_file("a", scopes)
+  expect project.unused("main") == ""
+}
+
 // Each import and wildcard in main gets a span one unit long, which starts where it's told to.
 fn unused_starts(main: Str, wildcards: [u32], imports: [u32]) -> List<u32> {
   var project = project_with(""), scopes = parse(words_of(main))

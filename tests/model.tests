@@ -8,7 +8,8 @@ pub data Model { files: Map<Text, List<Scope>> = Map(), view: View = :declaratio
 
 // What counts as a meaning. Each view has those of the view before it, but in `origins` an alias
 // stands for itself. In `modules` only a module import counts, and has the path that it imports.
-pub type View = modules | declarations | with_broken_imports | origins
+// `told_apart` is like `declarations`, but adds to each path what tells those at one span apart.
+pub type View = modules | declarations | told_apart | with_broken_imports | origins
 
 pub fn Model.seen_as(self, view: View) -> Model { Model { ..self, view } }
 
@@ -103,13 +104,14 @@ pub fn references_to(declaration: Location, words: [Word]) -> List<Reference> {
 pub type ScopedImport = (Size, Import)
 
 pub fn Model.unused_imports(self, path: Str) -> List<Span> {
+  exact = @seen_as(:told_apart)
   var covered = @covered_imports(path)
   loop {
     spans = @unused_along_with(path, covered)
-    tidied = @without_imports(path, spans)
+    tidied = exact.without_imports(path, spans)
     harmless = covered.filter(((at, named)) => {
-      (before, after) = (@visible(path, at, named.name), tidied.visible(path, at, named.name))
-      after.has(@through_import(path, named, [])[0]) and after.all(found => before.has(found))
+      (before, after) = (exact.visible(path, at, named.name), tidied.visible(path, at, named.name))
+      after.has(exact.through_import(path, named, [])[0]) and after.all(found => before.has(found))
     })
 
     if harmless == covered { return spans }
@@ -118,14 +120,15 @@ pub fn Model.unused_imports(self, path: Str) -> List<Span> {
 }
 
 pub fn Model.covered_imports(self, path: Str) -> List<ScopedImport> {
+  exact = @seen_as(:told_apart)
   var covered = List<ScopedImport>()
   for at, scope in @files[path] {
     for named in scope.imports {
-      found = Set.of(@through_import(path, named, []))
+      found = Set.of(exact.through_import(path, named, []))
       if named.alias is none
           and found.size == 1
           and scope.wildcards.any(
-            wildcard => Set.of(@imported(wildcard.path, named.name, []) else []) == found
+            wildcard => Set.of(exact.imported(wildcard.path, named.name, []) else []) == found
           ) {
         covered.push((at, named))
       }
@@ -241,6 +244,12 @@ fn Model.through_import(self, path: Str, named: Import, trail: Trail) -> List<Lo
   @imported(named.path, named.name, trail) else []
 }
 
+// Returns the path that a declaration has in this view.
+fn Model.home(self, path: Str, scope: Scope, written: Str) -> Text {
+  if @view != :told_apart { return path }
+  if scope.parent is none { "{path}: {written}" } else { "{path}, further in: {written}" }
+}
+
 fn Model.in_scope(
   self,
   path: Str,
@@ -252,13 +261,15 @@ fn Model.in_scope(
   var found = List<List<Location>>()
   for declaration in scope.declarations {
     if declaration.name == name and (declaration.is_exported or not is_from_outside) {
-      found.push(if @view == :modules { [] } else { [Location(path, declaration.span)] })
+      home = @home(path, scope, "def {name}")
+      found.push(if @view == :modules { [] } else { [Location(home, declaration.span)] })
     }
   }
 
   for whole in scope.module_imports {
     if whole.name == name and (whole.is_exported or not is_from_outside) {
-      found.push([Location(if @view == :modules { whole.path } else { path }, whole.span)])
+      home = @home(path, scope, "import {whole.path} as {name}")
+      found.push([Location(if @view == :modules { whole.path } else { home }, whole.span)])
     }
   }
 
