@@ -209,38 +209,40 @@ hashes collide. No answer depends on them.
 ## What's proved and what's tested
 
 The index packs each file that you give it into an *outline*. The proofs are about the code that
-ships, and they start from those outlines. They hold after any edits, whatever is remembered, and
-even if hashes collide. They cover members as they do other names, apart from two that need a member
-to be *clear*, which means that no name before it in its qualified use means modules of different
-files. So `open` in `sys.open` isn't clear, if `sys` may be either unix or win.
+ships, but they start from those outlines, and from the name that the cursor has picked. They hold
+after any edits, whatever is remembered, and even if hashes collide.
 
 | Proved | Where it's claimed |
 |-|-|
-| A jump gives just the declarations that the rules in index/rules.stet do, and is ambiguous just if there are several. That covers every member. | `Index.definition_at` |
-| By those rules, the nearest enclosing declaration wins unless a nearer import has the name, and wildcards that offer different declarations are ambiguous. | index/laws.stet |
-| By those rules, a member whose qualifier means one module means just what an import of its name from that file does. | index/laws.stet |
+| A jump from any name or member gives just the declarations that the rules in index/rules.stet do, and is ambiguous just if there are several. | `Index.definition_at` |
+| The nearest enclosing declaration wins, unless a nearer import has the name, or its own scope has another declaration or named import of it. | index/laws.stet |
+| If a use gets its name from one scope's wildcards, and they offer different declarations, it's ambiguous. This law leaves out declarations that come by a named re-export, though the first row covers them. | index/laws.stet |
+| A member whose qualifier means one module means just what an import of its name from that file does. | index/laws.stet |
 | A lookup through wildcards finds exactly the files that supply the name, so it's never stale. | `Lookups.suppliers` |
 | A wildcard is taken to be open just if it leads to a missing file, however files have come and gone. Which open wildcards are then kept is only tested. | `Lookups.is_open` |
-| Looking up one import makes at most two searches of the re-exports, and neither reads a file's wildcards twice. The time for a whole jump, which may follow many imports, is only tested. | `Sweep`, `Lookups.suppliers` |
-| The table of exporters and the graph of re-exports agree with the outlines. | `Project` |
+| Looking up one import makes at most two searches of the re-exports, and neither reads a file's wildcards twice. The time for a whole question, which may look up many imports, is only tested. | `Sweep`, `Lookups.suppliers` |
+| The index's records of who exports each name, and who re-exports each file, agree with the outlines. | `Project` |
 | A jump, a list of uses and a rename all end, even in circles of wildcards, named imports or modules. | scopeindex.stet |
-| A list of uses is refused just if the name has no declaration or several. The same goes for a rename, where an alias counts as a declaration. Neither changes the outlines. | `Index.uses_at`, `Index.rename_at` |
-| Each use, import or clear member that's listed is a name that jumps to the symbol, and is marked ambiguous just if that jump finds something else too. That leaves out a use which shares its span with a member that isn't clear. | `Index.uses_at` |
-| At each use, import or clear member that it reads, the walk behind uses finds the symbol just if a jump would. | `Survey.read` |
-| If a name or any member leads to another file, the filter that uses and renames go by gives the name's file. | index/laws.stet, `Mentions.files` |
-| No scope that's packed into an outline has the same declaration, module import or named import twice, exported or not. That nothing else is dropped is only tested. | `Project.set`, index/repeats.stet |
-| `set_file` refuses just the scopes whose parents are wrong, and then changes nothing. | `Index.set_file` |
+| A name's list of uses is refused just if it has no declaration or several. The same goes for a rename, where an alias counts as a declaration. Neither changes the outlines. | `Index.uses_at`, `Index.rename_at` |
+| Each entry in a list of uses jumps to the symbol, and is marked ambiguous just if that jump finds something else too. † | `Index.uses_at` |
+| At each name that it looks at, the search for uses finds the symbol just if a jump would. † | `Survey.read` |
+| The filter by which uses and renames skip files never skips one in which the name leads to another file. | index/laws.stet, `Mentions.files` |
+| Repeats of a declaration, module import or named import in one scope are dropped, exported or not. That nothing else is dropped is only tested. | `Project.set`, index/repeats.stet |
+| `set_file` fails with `BadParent` just if some scope's parent is wrong, and then changes nothing. | `Index.set_file` |
+
+† These two are only tested for a member that comes after a name which may mean modules of different
+files, as `open` does in `sys.open` if `sys` may be unix or win. The same goes for a listed use that
+shares its span with such a member.
 
 The rest is only tested: by examples, against a separate plain model over random edits, against the
 index as it was before tuning, which is kept in plain/, and at the sizes where the code changes course.
-- That the outlines have just the files, scopes, names, spans, imports and qualifiers that you last
-  gave, that equal names and paths get equal numbers, and that a cursor picks the right name.
-- That a list of uses leaves nothing out. The filter and the walk are proved, but finding a name's
-  places in each file, following its aliases and gathering the list are only tested.
-- That a member which isn't clear is listed and marked rightly.
-- A rename's edits and conflicts, for members too. It uses the same walk, but no proof covers its
-  answers. The tests carry out the renames that have no conflicts, and check that no meaning
-  changes.
+- That the outlines have just the files, scopes, names, spans, imports, exports and qualifiers that
+  you last gave, that names and paths are matched by their spelling, and that a cursor picks the right
+  name.
+- That a list of uses leaves nothing out. Finding a name's places in each file, following its aliases
+  and gathering the list have no such proof.
+- A rename's edits and conflicts, for members too. The tests carry out the renames that have no
+  conflicts, and check that no meaning changes.
 - Unused imports, including which are covered or held back, and that finding them ends. The tests
   delete them, and check that no meaning changes.
 - That repeating a report changes no answer, and that no list has the same entry twice.
