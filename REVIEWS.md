@@ -70,3 +70,81 @@ README.md said that the nearest declaration wins unless a *nearer* import has th
 needs its own scope to have no other declaration or named import of it. The law about rival wildcards
 is only for those of one scope, and for declarations that no named re-export passes on. Which names an
 outline exports was missing from what's only tested. I corrected those, and made that section plainer.
+
+## 2027-01-08, a second review, at 66a848d
+Two more bugs, in memory and speed. I found no wrong answer. The code hasn't changed since the review
+above, so its bug is still open, and the numbers go on from it.
+
+### What I tried
+All of it went through the released Rust crate.
+- Real code: 4,088 Python modules, put into the toy language, with 1.8 million names. For each of the
+  388,216 declarations, the list of uses was just the names that jump to it, in order and with the
+  right marks. That still held after files had been replaced, removed and put back.
+- 2,284 renames in that code, each carried out. The 943 with no conflicts changed none of the jumps
+  that I checked, which were all those in the edited files and up to 3,000 of each of the two names.
+  Renaming back gave the same edits. In the rest, each `would_mean` matched a jump after the edits.
+- Two million rounds of new paths and names in one index, with refused calls among them. Then four
+  threads at a time on one `Mutex`, 40,000 in all with 64 KiB stacks, and four indexes at once that
+  another thread dropped. The answers that I checked were right, and memory didn't keep growing.
+- README.md's two examples and the demo, which work. A million nested scopes, and a dozen more shapes
+  of large project, mostly for members, renames and removal.
+
+### Bug 2: listing one use of a function takes gigabytes, if many types have a method of its name
+The file util is `pub def parse parse`, and nothing imports it. For each i under n, the module m*i* is
+`pub def T7 from lib T8 T8.parse`, with i for 7 and (i + 1) mod n for 8. There are two layouts, and
+neither has a circle of re-exports:
+- **Folders.** Each of d0, d1 and so on re-exports the next few modules, as in
+  `pub from m0 * pub from m1 *`. The file lib re-exports every d*j* in the same way.
+- **Flat.** lib re-exports every module itself. Each module also has `pub from common *`, and common is
+  `pub def log`.
+
+Call `uses_at("util", 8)`, and then `rename_at("util", 8, "fresh")`. The memory is the program's peak.
+
+| Layout | n | All uses | The rename |
+|-|-|-|-|
+| Folders of 100 | 20,000 | 0.9 s, 350 MiB | 2 s, 700 MiB |
+| Folders of 10 | 20,000 | 13 s, 3.4 GiB | 24 s, 6.8 GiB |
+| The same, with three such types in each module, used through `from lib *` | 20,000 | 39 s, 9.5 GiB | I stopped it at 12 GiB |
+| Flat | 5,000 | 6 s, 2.0 GiB | 16 s, 4.1 GiB |
+| Flat | 20,000 | I stopped it at 12 GiB, after 59 s | Not reached |
+
+**What's right:** one use, and two edits with no conflicts, in about a second at most and in memory
+near the project's size. These projects load in under 20 MiB. In the second and last rows, jumping from
+all 20,000 members, one by one, takes 25 ms in all. The input is ordinary: an index file in each folder,
+and calls such as `Type.parse` or `Type.new`. README.md gives 12 ms for the slowest list of uses on
+20,000 files with members, and a peak of 116 MB. Its quadratic jobs about members need thousands of
+them in one file or one name, or an ambiguous qualifier, and none warns of memory.
+
+**What it did:** the calls that finished were right, but took the time and memory above, which could
+get an editor's server killed. Renaming an unrelated export *to* `parse` costs as much: 29 s and 6.8 GiB
+in folders of 10. The uses of an export whose name no member has take 60 µs.
+
+### Bug 3: a rename with two edits takes a minute, if many modules pass on the new name from outside
+For each i under 20,000, m*i* is `pub from typing List`, as any Python import is, and typing isn't
+indexed. lib re-exports every m*i* by a wildcard. Each u*i* is `from lib *` and then 50 uses of `List`.
+The file b is `pub def q q`, and nothing imports it. Call `rename_at("b", 8, "List")`.
+
+**What's right:** two edits and no conflicts, in about a second at most. README.md's nearest quadratic
+job needs a name that's ambiguous in a circle of re-exports. Here there's no circle, and `List` has no
+declaration at all.
+
+**What it did:** it gave that plan after 61 s, or 15 s with 10 uses in each file. Renaming to `fresh`
+takes 0.1 ms. It's as slow for each use if the modules declare the name themselves.
+
+### For the owner to decide
+I saw each of these. They follow the rules as written, but could hurt a user.
+1. **A rename can break a package's exports with no conflict.** a is `pub def x`, b is `pub def y`, and
+   pkg is `pub from a * pub from b *`. Renaming `x` to `y` has no conflict while no indexed file asks
+   pkg for either. Afterward, `from pkg y` is ambiguous for the package's outside users. If pkg declares
+   its own `y` instead, a's symbol just drops out of the package.
+2. **A `pub` import in an inner scope is called unused.** In `def inner { pub from a x } inner.x`, which
+   is how an inline module of Rust's would be reported, the imported `x` is listed. Only facts.stet says
+   that a re-export has to be at the top level.
+3. **Renaming a method leaves its callers behind, with no conflict.** In `C.f def C { pub def f }`,
+   renaming the declared `f` edits just that word. The plan doesn't mention unresolved members that have
+   the old name.
+4. **README.md's list of quadratic jobs lacks three more.** At 20,000:
+   - Removing that many files takes 3 s, if they all export the same 100 names. Loading them takes 0.2 s.
+   - Asking for each module's unused imports as it's loaded takes 7 s in all, if each has a wildcard of
+     its package and a wildcard re-export of its own.
+   - Renaming a local to `x` takes 3 s, if its file declares and uses `x` that many times at the top.
