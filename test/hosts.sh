@@ -8,6 +8,7 @@ export CARGO_TARGET_DIR=tmp/cargo
 cargo test --offline --quiet --manifest-path hosts/rust/Cargo.toml
 cargo run --offline --quiet --manifest-path hosts/rust/Cargo.toml | diff - hosts/rust/demo.txt
 cargo run --offline --quiet --manifest-path hosts/rust/Cargo.toml --release --example scale
+cargo run --offline --quiet --manifest-path hosts/rust/Cargo.toml --release --example packages
 
 # The digest covers every answer of a working day, as the index in plain/ gave them.
 digest=$(cargo run --offline --quiet --manifest-path hosts/rust/Cargo.toml --release --example day 1000 2000)

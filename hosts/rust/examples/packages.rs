@@ -1,0 +1,119 @@
+//! Checks that questions about a large package take time in step with its size, and not its square.
+//! Its argument is the number of modules, which is 20,000 if it's left out.
+
+use editor::{parser::parse, Result};
+use std::time::{Duration, Instant};
+use stet_scopeindex::Index;
+
+fn main() -> Result<()> {
+    let modules = std::env::args().nth(1).map_or(Ok(20_000), |count| count.parse())?;
+    for layout in [Layout::Folders(10), Layout::Flat] {
+        methods_of_one_name(layout, modules)?;
+    }
+    Ok(())
+}
+
+/// How lib re-exports the modules m0, m1 and so on.
+#[derive(Clone, Copy, Debug, PartialEq)]
+enum Layout {
+    /// By a wildcard each. Each module re-exports common.
+    Flat,
+    /// By way of folders of this size.
+    Folders(usize),
+}
+
+struct Project {
+    index: Index,
+    /// The time to write, parse and load its files.
+    load: Duration,
+}
+
+impl Project {
+    fn new(layout: Layout, modules: usize, module: &str) -> Result<Self> {
+        println!("{modules} modules like `{module}`, laid out as {layout:?}");
+        let mut project = Project { index: Index::new()?, load: Duration::ZERO };
+        project.write("util", "pub def parse parse")?;
+        project.write("other", "pub def q q")?;
+        project.write("common", "pub def log")?;
+
+        let all = |first, end| numbered("pub from m# * ", first..end);
+        let (lib, in_module) = match layout {
+            Layout::Flat => (all(0, modules), "pub from common *"),
+            Layout::Folders(size) => {
+                let folders = modules.div_ceil(size);
+                for at in 0..folders {
+                    let text = all(at * size, modules.min((at + 1) * size));
+                    project.write(&format!("d{at}"), &text)?;
+                }
+                (numbered("pub from d# * ", 0..folders), "")
+            }
+        };
+        project.write("lib", &lib)?;
+        project.write_each("m#", modules, &format!("{module} {in_module}"))?;
+        Ok(project)
+    }
+
+    fn write(&mut self, path: &str, text: &str) -> Result<()> {
+        let start = Instant::now();
+        self.index.set_file(path, &parse(text))?;
+        self.load += start.elapsed();
+        Ok(())
+    }
+
+    /// Writes `count` files. Each has its own number for `#`, and the next one's for `+`.
+    fn write_each(&mut self, path: &str, count: usize, text: &str) -> Result<()> {
+        for at in 0..count {
+            let text = text.replace('+', &((at + 1) % count).to_string());
+            self.write(&numbered(path, at..at + 1), &numbered(&text, at..at + 1))?;
+        }
+        Ok(())
+    }
+
+    /// Fails if the job takes far longer than loading did. It gets three tries, since the machine
+    /// may be busy.
+    fn quickly<T>(&mut self, label: &str, job: impl Fn(&mut Index) -> Result<T>) -> Result<T> {
+        for _ in 0..3 {
+            let start = Instant::now();
+            let answer = job(&mut self.index)?;
+            let time = start.elapsed();
+            println!("  {time:>10.1?}  {label}");
+            if time < 20 * self.load {
+                return Ok(answer);
+            }
+        }
+        Err(format!("that's too slow for a project that loads in {:.1?}", self.load).into())
+    }
+
+    fn count_uses(&mut self, path: &str) -> Result<usize> {
+        self.quickly(&format!("uses in {path}"), |index| Ok(index.uses_at(path, 8)?.len()))
+    }
+
+    /// Renames the file's first export, and returns how many edits and conflicts that has.
+    fn rename(&mut self, path: &str, name: &str) -> Result<(usize, usize)> {
+        self.quickly(&format!("a rename in {path} to {name}"), |index| {
+            let plan = index.rename_at(path, 8, name)?;
+            Ok((plan.edits.len(), plan.conflicts.len()))
+        })
+    }
+}
+
+/// Returns a copy of `item` for each number, with that number for `#`.
+fn numbered(item: &str, numbers: std::ops::Range<usize>) -> String {
+    numbers.map(|at| item.replace('#', &at.to_string())).collect()
+}
+
+fn methods_of_one_name(layout: Layout, modules: usize) -> Result<()> {
+    let mut project = Project::new(layout, modules, "pub def T# from lib T+ T+.parse")?;
+    assert_eq!(project.count_uses("util")?, 1);
+    assert_eq!(project.rename("util", "fresh")?, (2, 0));
+    assert_eq!(project.rename("other", "parse")?, (2, 0));
+
+    let common = if layout == Layout::Flat { "pub from common *" } else { "" };
+    project
+        .write("m5", &format!("pub def T5 from lib T6 T6.parse {common} pub from util parse"))?;
+    project.write("main", "import lib as l l.parse")?;
+    let uses = project.quickly("uses by way of lib", |index| Ok(index.uses_at("util", 8)?))?;
+    let found: Vec<_> = uses.iter().map(|one| (&*one.location.path, one.is_import)).collect();
+    assert_eq!(found, [("m5", true), ("main", false), ("util", false)]);
+    Ok(())
+}
