@@ -10,6 +10,10 @@ fn main() -> Result<()> {
     for layout in [Layout::Folders(10), Layout::Flat] {
         methods_of_one_name(layout, modules)?;
     }
+
+    for layout in LAYOUTS {
+        many_qualifiers(layout, modules / 2)?;
+    }
     Ok(())
 }
 
@@ -20,7 +24,14 @@ enum Layout {
     Flat,
     /// By way of folders of this size.
     Folders(usize),
+    /// By way of folders in folders, which each hold two.
+    Tree,
+    /// By a wildcard each. Each module re-exports lib.
+    Circle,
 }
+
+const LAYOUTS: [Layout; 5] =
+    [Layout::Flat, Layout::Folders(10), Layout::Folders(200), Layout::Tree, Layout::Circle];
 
 struct Project {
     index: Index,
@@ -39,6 +50,17 @@ impl Project {
         let all = |first, end| numbered("pub from m# * ", first..end);
         let (lib, in_module) = match layout {
             Layout::Flat => (all(0, modules), "pub from common *"),
+            Layout::Circle => (all(0, modules), "pub from lib *"),
+            Layout::Tree => {
+                for at in 1..2 * modules {
+                    let text = match at.checked_sub(modules) {
+                        Some(module) => all(module, module + 1),
+                        None => numbered("pub from d# * ", 2 * at..2 * at + 2),
+                    };
+                    project.write(&format!("d{at}"), &text)?;
+                }
+                ("pub from d1 *".into(), "")
+            }
             Layout::Folders(size) => {
                 let folders = modules.div_ceil(size);
                 for at in 0..folders {
@@ -115,5 +137,26 @@ fn methods_of_one_name(layout: Layout, modules: usize) -> Result<()> {
     let uses = project.quickly("uses by way of lib", |index| Ok(index.uses_at("util", 8)?))?;
     let found: Vec<_> = uses.iter().map(|one| (&*one.location.path, one.is_import)).collect();
     assert_eq!(found, [("m5", true), ("main", false), ("util", false)]);
+    Ok(())
+}
+
+/// However a module comes by the qualifier of its `parse`, only the ones that mean util are uses.
+fn many_qualifiers(layout: Layout, modules: usize) -> Result<()> {
+    for (module, uses) in [
+        ("pub def T# pub def U# pub def V# from lib * T+.parse U+.parse V+.parse", 0),
+        ("pub import util as T# from lib T+ T+.parse", modules),
+        ("pub import util as T# import lib as l l.T+.parse", modules),
+        // Two modules export each name.
+        ("pub def T# pub import util as T+ { from lib * T#.parse }", modules),
+        ("pub import util as T# pub from m+ T+ { from lib T# T#.parse }", modules),
+        // Each module gets to lib through a file of its own.
+        ("pub import util as T# from via# T+ T+.parse", modules),
+    ] {
+        let mut project = Project::new(layout, modules, module)?;
+        project.write_each("via#", modules, "pub from lib *")?;
+        assert_eq!(project.count_uses("util")?, uses + 1);
+        assert_eq!(project.rename("util", "fresh")?, (uses + 2, 0));
+        assert_eq!(project.rename("other", "parse")?, (2, 0));
+    }
     Ok(())
 }
