@@ -109,6 +109,58 @@ pub fn ReExports.set(edit self, file: FileId, take targets: List<FileId>) {
   if targets.is_empty() { @targets.swap_remove(file) } else { @targets[file] = targets }
 }
 
+// For each file that's re-exported, the hubs that re-export it.
+pub type Sources = Map<FileId, Set<FileId>>
+
+pub spec fn is_source(sources: Sources, hub: FileId, file: FileId) -> Bool {
+  sources.get(file) is some(hubs) and hubs.has(hub)
+}
+
+pub spec fn ReExports.has_sources(self, sources: Sources) -> Bool {
+  every file: FileId {
+    every hub: FileId { is_source(sources, hub, file) == @edges(hub).has(file) }
+  }
+}
+
+pub fn ReExports.sources(self) -> Sources {
+  claim @has_sources(result)
+
+  var sources = Sources()
+  for hub, files in @targets {
+    invariant every file: FileId {
+      every other: FileId {
+        is_source(sources, other, file) == (not _rest.has(other) and @edges(other).has(file))
+      }
+    }
+
+    add_source(edit sources, hub, files)
+  }
+
+  sources
+}
+
+fn add_source(edit sources: Sources, hub: FileId, files: [FileId]) {
+  spec before = old sources
+
+  claim every file: FileId {
+    every other: FileId {
+      is_source(sources, other, file)
+        == (is_source(before, other, file) or (other == hub and files.has(file)))
+    }
+  }
+
+  for _done, target in files {
+    invariant every file: FileId {
+      every other: FileId {
+        is_source(sources, other, file)
+          == (is_source(before, other, file) or (other == hub and files[.._done].has(file)))
+      }
+    }
+
+    sources.get_or_insert(target, Set()).add(hub)
+  }
+}
+
 // Returns `start` and the files that it leads to, without going on from any of the `stops`.
 pub fn ReExports.reach(self, start: FileId, stops: Set<FileId>) -> BitSet {
   claim every file: FileId { result.has(u32(file)) == @leads(stops.keys(), start, file) }

@@ -7,19 +7,21 @@
 part members, reading, proofs/leads, proofs/members, proofs/reading, proofs/survey
 
 import ./columns { is_rising }
+import ./lookups { are_the_suppliers }
 import ./meaning { Meaning }
 import ./outline { Outline, Site, SiteKind }
 import ./paths { FileId }
 import ./project { BindingId, Project, exporters_are_listed }
-import ./re_exports { leads_stay_in }
+import ./re_exports { dead_end, leads_alike, leads_by_first_hop, leads_stay_in, stops_only_hide }
 import ./rules {
   binds, deciding_scope, gets_only_inside, goes_on_to, has_clear_qualifiers, has_rival_modules,
   is_declaration, means_module, names, offers,
 }
+import ./shortcuts { Shortcuts }
 import ./truth {
   Ask, Fact, Truth, export_is_a_binding, exports_are_bindings, offers_need_an_exporter,
   truth_of_ask, truth_of_declaration, truth_of_import, truth_of_member, truth_of_modules,
-  truth_of_scope, truth_of_site, truth_of_use,
+  truth_of_scope, truth_of_site, truth_of_supplier, truth_of_use,
 }
 import ./words { Word }
 
@@ -87,6 +89,7 @@ pub type Survey<V: View> {
   settled: Size = 0,
   kept_ends: Map<OfferId, List<BindingId>> = Map(),
   kept_count: Size = 0,
+  shortcuts: Shortcuts = Shortcuts(),
   // Each offer's file and name.
   asks: ProofOnly<List<Ask>> = proof_only([]),
 }
@@ -384,6 +387,11 @@ fn Survey.add_leads(
     proof if (old self).has_right_names(project) {
       own_leads_suffice(@leads[old @leads.size..], @truth(project), @asks, ask, sites)
     }
+  } else if @suppliers_by_shortcut(project, file, name) is some(suppliers) {
+    @add_supplier_leads(project, file, name, suppliers)
+    proof if (old self).has_right_names(project) {
+      supplier_leads_suffice(@leads[old @leads.size..], @truth(project), @asks, ask, suppliers)
+    }
   } else {
     @add_onward_leads(project, file, name)
     proof if (old self).has_right_names(project) {
@@ -416,6 +424,91 @@ inline fn Survey.add_own_leads(
 
     lead = @lead_of(project, BindingId { file, site }, name)
     @leads.push(lead)
+  }
+}
+
+// Returns the files that supply a name which the hub doesn't export itself, if it has a shortcut.
+fn Survey.suppliers_by_shortcut(
+  edit self,
+  project: Project,
+  hub: FileId,
+  name: NameId,
+) -> List<FileId>? {
+  spec word = (old @names)[u32(name)].asked_of(hub).name()
+  spec is_ready = (old self).has_right_names(project) and not project.contents(hub).has_export(word)
+
+  require u32(name) < @names.size
+  claim @adds_leads_to(old self, project), @leads == old @leads
+  claim if result is some(files) {
+    every file in files { project.files().has(file) }
+  }
+
+  claim if is_ready and result is some(files) { are_the_suppliers(files, project, hub, word) }
+
+  if @names[u32(name)].exporters.is_empty() { return none }
+
+  candidates = try @shortcuts.in_reach(project.re_exports, hub, @names[u32(name)].exporters)
+  near = @those_exporting(project, candidates, name)
+  proof if is_ready { only_those_in_reach_hide(project, hub, word, near.keys()) }
+  @shortcuts.unhidden(project.re_exports, hub, near)
+}
+
+fn Survey.those_exporting(
+  edit self,
+  project: Project,
+  files: [FileId],
+  name: NameId,
+) -> Set<FileId> {
+  spec is_ready = (old self).has_right_names(project)
+  spec asked = Word { text: (old @names)[u32(name)].text, hash: (old @names)[u32(name)].hash }
+
+  require u32(name) < @names.size
+  claim @view.new_spelling() == (old @view).new_spelling()
+  claim every file in result { project.files().has(file) }
+  claim if is_ready {
+    every file: FileId {
+      result.has(file) == (files.has(file) and project.contents(file).has_export(asked))
+    }
+  }
+
+  word = Word { text: @names[u32(name)].text, hash: @names[u32(name)].hash }
+  var found = Set<FileId>(), sites = List<Site>()
+  for file in files {
+    sites.clear()
+    @view.add_exports(project, file, word, edit sites)
+    proof if is_ready { exports_are_bindings(project, file, asked, sites) }
+    if not sites.is_empty() { found.add(file) }
+  }
+
+  found
+}
+
+inline fn Survey.add_supplier_leads(
+  edit self,
+  _project: Project,
+  _hub: FileId,
+  name: NameId,
+  suppliers: [FileId],
+) {
+  spec ask = (old @names)[u32(name)].asked_of(_hub)
+
+  require u32(name) < @names.size
+  proved require every file in suppliers { _project.files().has(file) }
+  claim @adds_leads_to(old self, _project)
+  claim lead_to_files(@leads[old @leads.size..], @truth(_project), @asks, ask, suppliers)
+
+  for _done, supplier in suppliers {
+    invariant @adds_leads_to(old self, _project)
+    invariant lead_to_files(
+      @leads[old @leads.size..],
+      @truth(_project),
+      @asks,
+      ask,
+      suppliers[.._done],
+    )
+
+    offer = @offer_id(supplier, name)
+    @leads.push(:offer(offer))
   }
 }
 

@@ -50,6 +50,7 @@ spec fn Name.is_right(self, project: Project) -> Bool {
 spec fn Survey.has_right_names(self, project: Project) -> Bool {
   @view.new_spelling() is none
     and is_declaration(project, @target)
+    and @shortcuts.are_for(project.re_exports)
     and every name in @names { name.is_right(project) }
 }
 
@@ -151,7 +152,8 @@ spec fn Lead.serves(self, truth: Truth, asks: [Ask], ask: Ask) -> Bool {
   }
 }
 
-// Whether these are the first steps from what's asked for, less any that can offer nothing.
+// Whether these are the first steps from what's asked for, less any that can offer nothing. A
+// shortcut goes to all of its suppliers instead.
 spec fn are_leads_of(leads: [Lead], truth: Truth, asks: [Ask], ask: Ask) -> Bool {
   opaque
 
@@ -164,9 +166,14 @@ spec fn are_leads_of(leads: [Lead], truth: Truth, asks: [Ask], ask: Ask) -> Bool
         }
       }
     } else {
-      every file in truth.project.re_exports.edges(ask.file) {
+      (every file in truth.project.re_exports.edges(ask.file) {
         if truth.of_ask(Ask { ..ask, file }, :offered) { has_ask(leads, asks, Ask { ..ask, file }) }
-      }
+      })
+        or every file: FileId {
+          if truth.project.supplies(ask.file, ask.name(), file) {
+            has_ask(leads, asks, Ask { ..ask, file })
+          }
+        }
     }
 }
 
@@ -292,6 +299,12 @@ spec fn Web.binding_lacks(self, id: BindingId, fact: Fact) -> Bool {
     }
 }
 
+spec fn Web.suppliers_lack(self, ask: Ask, fact: Fact) -> Bool {
+  every file: FileId {
+    if @truth.project.supplies(ask.file, ask.name(), file) { @lacks(Ask { ..ask, file }, fact) }
+  }
+}
+
 // What an offer lacks, all of its first steps lack too.
 spec fn Web.first_steps_lack(self, ask: Ask, fact: Fact) -> Bool {
   outline = @truth.project.contents(ask.file)
@@ -302,7 +315,9 @@ spec fn Web.first_steps_lack(self, ask: Ask, fact: Fact) -> Bool {
       }
     }
   } else {
-    every file in @truth.project.re_exports.edges(ask.file) { @lacks(Ask { ..ask, file }, fact) }
+    @suppliers_lack(ask, fact) or every file in @truth.project.re_exports.edges(ask.file) {
+      @lacks(Ask { ..ask, file }, fact)
+    }
   }
 }
 
@@ -367,11 +382,24 @@ proof fn lack_goes_through_wildcards(
     lack_goes_one_step(web, all, first, Ask { ..ask, file }, fact)
   }
 
+  (graph, stops) = (project.re_exports, project.files_exporting(ask.name()))
+  prove every via: FileId {
+    if web.suppliers_lack(Ask { ..ask, file: via }, fact) and not stops.has(via) {
+      every file in graph.edges(via) { web.suppliers_lack(Ask { ..ask, file }, fact) }
+    }
+  } by {
+    leads_by_first_hop(graph, stops, via)
+  }
+
+  prove every file in stops { project.supplies(file, ask.name(), file) } by {
+    dead_end(graph, stops, file)
+  }
+
   leads_stay_in(
-    project.re_exports,
-    project.files_exporting(ask.name()),
+    graph,
+    stops,
     ask.file,
-    file => web.lacks(Ask { ..ask, file }, fact),
+    file => web.lacks(Ask { ..ask, file }, fact) or web.suppliers_lack(Ask { ..ask, file }, fact),
   )
 }
 
@@ -505,4 +533,44 @@ proof fn onward_leads_suffice(leads: [Lead], truth: Truth, asks: [Ask], ask: Ask
   } by {
     truth_of_ask(truth, ask, fact)
   }
+}
+
+proof fn supplier_leads_suffice(
+  leads: [Lead],
+  truth: Truth,
+  asks: [Ask],
+  ask: Ask,
+  suppliers: [FileId],
+) {
+  spec project = truth.project
+
+  require lead_to_files(leads, truth, asks, ask, suppliers)
+  require are_the_suppliers(suppliers, project, ask.file, ask.name())
+  require not project.contents(ask.file).has_export(ask.name())
+
+  claim are_leads_of(leads, truth, asks, ask)
+
+  prove every file in suppliers {
+    truth.of_ask(Ask { ..ask, file }, :offered) and every fact: Fact {
+      if truth.of_ask(Ask { ..ask, file }, fact) { truth.of_ask(ask, fact) }
+    }
+  } by {
+    truth_of_supplier(truth, ask, file)
+  }
+}
+
+// The exporters that a hub can't get to hide nothing from it.
+proof fn only_those_in_reach_hide(project: Project, hub: FileId, name: Word, near: [FileId]) {
+  spec graph = project.re_exports
+
+  require every file: FileId {
+    near.has(file) == (project.contents(file).has_export(name) and graph.leads([], hub, file))
+  }
+
+  claim every file: FileId {
+    project.supplies(hub, name, file) == (near.has(file) and graph.leads(near, hub, file))
+  }
+
+  stops_only_hide(graph, project.files_exporting(name), hub)
+  leads_alike(graph, project.files_exporting(name), graph, near, hub)
 }

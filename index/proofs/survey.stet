@@ -10,13 +10,15 @@ pub spec fn Survey.adds_written_names(self, earlier: Survey<V>, project: Project
     and every text in @texts() { earlier.texts().has(text) or @can_spell(project, text) }
 }
 
-// Whether every new offer is of a file that the project imports, and of one of the survey's names.
+// Whether every new offer is of a file that the project knows, and of one of the survey's names.
 spec fn Survey.adds_written_offers(self, earlier: Survey<V>, project: Project) -> Bool {
   @offers.size >= earlier.offers.size and every (file, name), _ in @offer_ids {
     earlier.offer_ids.has((file, name))
-      or (project.linked_files().has(file) and u32(name) < @names.size)
+      or (known_files(project).has(file) and u32(name) < @names.size)
   }
 }
+
+spec fn known_files(project: Project) -> [FileId] { project.linked_files() + project.files() }
 
 pub spec fn Survey.texts(self) -> [List<u8>] { @name_ids.keys() }
 
@@ -45,7 +47,7 @@ pub proof fn names_are_limited<V: View>(survey: Survey<V>, earlier: Survey<V>, p
 
 // The offers that it can come to have.
 spec fn Survey.possible_offers(self, project: Project) -> [(FileId, NameId)] {
-  @offer_ids.keys() + pairs(project.linked_files(), @name_limit(project))
+  @offer_ids.keys() + pairs(known_files(project), @name_limit(project))
 }
 
 // Each of the files with each of the first `count` names.
@@ -68,7 +70,7 @@ proof fn offers_are_limited<V: View>(survey: Survey<V>, earlier: Survey<V>, proj
   claim survey.offers.size <= earlier.possible_offers(project).size
 
   names_are_limited(survey, earlier, project)
-  new_ones = pairs(project.linked_files(), earlier.name_limit(project))
+  new_ones = pairs(known_files(project), earlier.name_limit(project))
 
   prove every pair in survey.offer_ids.keys() {
     earlier.offer_ids.has(pair) or new_ones.has((pair.0, pair.1))

@@ -72,6 +72,30 @@ pub proof fn truth_of_ask(truth: Truth, ask: Ask, fact: Fact) {
   }
 }
 
+// A file offers all that each of its suppliers does.
+pub proof fn truth_of_supplier(truth: Truth, ask: Ask, file: FileId) {
+  spec project = truth.project
+
+  require project.supplies(ask.file, ask.name(), file)
+
+  claim truth.of_ask(Ask { ..ask, file }, :offered)
+  claim every fact: Fact {
+    if truth.of_ask(Ask { ..ask, file }, fact) { truth.of_ask(ask, fact) }
+  }
+
+  dead_end(project.re_exports, project.files_exporting(ask.name()), file)
+  outline = project.contents(file)
+  prove every at in 0..outline.export_count {
+    if outline.export_at(at).is_named(ask.name()) {
+      offers(project, file, ask.name(), BindingId { file, site: outline.export_at(at).site })
+    }
+  }
+
+  prove every id: BindingId {
+    if offers(project, file, ask.name(), id) { offers(project, ask.file, ask.name(), id) }
+  }
+}
+
 pub proof fn export_is_a_binding(project: Project, id: BindingId, name: Word) {
   spec outline = project.contents(id.file)
 
