@@ -10,6 +10,9 @@ fn main() -> Result<()> {
     for layout in [Layout::Folders(10), Layout::Flat] {
         methods_of_one_name(layout, modules)?;
     }
+    for module in ["pub from ext List", "pub def List"] {
+        new_name_in_every_module(module, modules)?;
+    }
 
     for layout in LAYOUTS {
         many_qualifiers(layout, modules / 2)?;
@@ -20,14 +23,16 @@ fn main() -> Result<()> {
 /// How lib re-exports the modules m0, m1 and so on.
 #[derive(Clone, Copy, Debug, PartialEq)]
 enum Layout {
-    /// By a wildcard each. Each module re-exports common.
+    /// By a wildcard each.
+    Plain,
+    /// The same, and each module re-exports common.
     Flat,
+    /// The same, and each module re-exports lib.
+    Circle,
     /// By way of folders of this size.
     Folders(usize),
     /// By way of folders in folders, which each hold two.
     Tree,
-    /// By a wildcard each. Each module re-exports lib.
-    Circle,
 }
 
 const LAYOUTS: [Layout; 5] =
@@ -49,6 +54,7 @@ impl Project {
 
         let all = |first, end| numbered("pub from m# * ", first..end);
         let (lib, in_module) = match layout {
+            Layout::Plain => (all(0, modules), ""),
             Layout::Flat => (all(0, modules), "pub from common *"),
             Layout::Circle => (all(0, modules), "pub from lib *"),
             Layout::Tree => {
@@ -158,5 +164,13 @@ fn many_qualifiers(layout: Layout, modules: usize) -> Result<()> {
         assert_eq!(project.rename("util", "fresh")?, (uses + 2, 0));
         assert_eq!(project.rename("other", "parse")?, (2, 0));
     }
+    Ok(())
+}
+
+fn new_name_in_every_module(module: &str, modules: usize) -> Result<()> {
+    let mut project = Project::new(Layout::Plain, modules, module)?;
+    project.write_each("u#", modules, &format!("from lib * {}", "List ".repeat(50)))?;
+    assert_eq!(project.rename("other", "fresh")?, (2, 0));
+    assert_eq!(project.rename("other", "List")?, (2, 0));
     Ok(())
 }
