@@ -2,6 +2,7 @@
 //! Its argument is the number of modules, which is 20,000 if it's left out.
 
 use editor::{parser::parse, Result};
+use std::collections::HashSet;
 use std::time::{Duration, Instant};
 use stet_scopeindex::Index;
 
@@ -16,6 +17,7 @@ fn main() -> Result<()> {
 
     for layout in LAYOUTS {
         many_qualifiers(layout, modules / 2)?;
+        renames_among_rivals(layout, modules)?;
     }
     Ok(())
 }
@@ -40,14 +42,16 @@ const LAYOUTS: [Layout; 5] =
 
 struct Project {
     index: Index,
-    /// The time to write, parse and load its files.
+    paths: HashSet<String>,
+    /// The time to parse and load its files, the first time that each was written.
     load: Duration,
 }
 
 impl Project {
     fn new(layout: Layout, modules: usize, module: &str) -> Result<Self> {
         println!("{modules} modules like `{module}`, laid out as {layout:?}");
-        let mut project = Project { index: Index::new()?, load: Duration::ZERO };
+        let mut project =
+            Project { index: Index::new()?, paths: HashSet::new(), load: Duration::ZERO };
         project.write("util", "pub def parse parse")?;
         project.write("other", "pub def q q")?;
         project.write("common", "pub def log")?;
@@ -84,7 +88,10 @@ impl Project {
     fn write(&mut self, path: &str, text: &str) -> Result<()> {
         let start = Instant::now();
         self.index.set_file(path, &parse(text))?;
-        self.load += start.elapsed();
+        let time = start.elapsed();
+        if self.paths.insert(path.into()) {
+            self.load += time;
+        }
         Ok(())
     }
 
@@ -105,7 +112,7 @@ impl Project {
             let answer = job(&mut self.index)?;
             let time = start.elapsed();
             println!("  {time:>10.1?}  {label}");
-            if time < 20 * self.load {
+            if time < 10 * self.load {
                 return Ok(answer);
             }
         }
@@ -172,5 +179,37 @@ fn new_name_in_every_module(module: &str, modules: usize) -> Result<()> {
     project.write_each("u#", modules, &format!("from lib * {}", "List ".repeat(50)))?;
     assert_eq!(project.rename("other", "fresh")?, (2, 0));
     assert_eq!(project.rename("other", "List")?, (2, 0));
+    Ok(())
+}
+
+/// However the files get `List` from the package, a rename needn't go through its modules for each.
+fn renames_among_rivals(layout: Layout, modules: usize) -> Result<()> {
+    for module in ["pub from ext List", "pub def List"] {
+        let mut project = Project::new(layout, modules, module)?;
+        project.write_each("via#", modules, "pub from lib * pub from m# *")?;
+        project.write_each("named#", modules, "pub from lib List")?;
+        for user in [
+            "from lib * List",
+            "from lib * from m# * List",
+            "from via# * List",
+            "from named# List List",
+            "import lib as l l.List",
+        ] {
+            println!("  files like `{user}`");
+            project.write_each("u#", modules, user)?;
+            assert_eq!(project.rename("other", "List")?, (2, 0));
+        }
+
+        println!("  files that use an alias of it");
+        project.write("alias", "pub from lib List as L")?;
+        project.write_each("u#", modules, "from alias * L")?;
+        let plan = project.quickly("its rename", |index| Ok(index.rename_at("alias", 21, "M")?))?;
+        assert_eq!((plan.edits.len(), plan.conflicts.len()), (modules + 1, 0));
+    }
+
+    println!("  files whose `List` would be captured");
+    let mut project = Project::new(layout, modules, "pub from ext List")?;
+    project.write_each("u#", modules, "from lib * from other * List")?;
+    assert_eq!(project.rename("other", "List")?, (2, modules));
     Ok(())
 }
