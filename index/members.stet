@@ -225,9 +225,8 @@ fn Survey.modules_of(edit self, project: Project, group: Group, leads: [Lead]) -
     :nothing => []
     :one(file) => [file]
     :many => {
-      var ends = @ends_of(group.meaning, leads[group.leads.0..group.leads.1])
-      ends.retain(id => project.outline(id.file).kind(id.site) == :declaration)
-      project.module_files(ends)
+      sketch = @sketch_of(group.meaning, leads[group.leads.0..group.leads.1])
+      project.module_files(@declarations(project, sketch))
     }
   }
 }

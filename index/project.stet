@@ -206,6 +206,10 @@ pub fn Project.is_exported(self, id: BindingId) -> Bool {
   is_found
 }
 
+pub fn Project.declares(self, id: BindingId) -> Bool {
+  @outline(id.file).kind(id.site) == :declaration
+}
+
 // Returns the file of each module import among some declarations.
 pub fn Project.module_files(self, declarations: [BindingId]) -> List<FileId> {
   claim every file: FileId {

@@ -409,90 +409,3 @@ inline fn Survey.add_scope_leads(
     leads.push(@lead_of(project, BindingId { file, site }, name))
   }
 }
-
-// Returns the declarations and broken imports that a site leads to, in order.
-pub fn Survey.ends(edit self, reading: Reading, at: Int) -> List<BindingId> {
-  group = reading.groups[reading.group_of[at]]
-  @ends_of(group.meaning, reading.leads[group.leads.0..group.leads.1])
-}
-
-// Does the same for a declaration or an import that has this name.
-pub fn Survey.binding_ends(
-  edit self,
-  project: Project,
-  id: BindingId,
-  name: NameId,
-) -> List<BindingId> {
-  lead = @lead_of(project, id, name)
-  meaning = @meaning_of(project, lead)
-  @ends_of(meaning, [lead])
-}
-
-// It only follows the leads if the summary won't do.
-fn Survey.ends_of(edit self, meaning: Meaning, leads: [Lead]) -> List<BindingId> {
-  var ends = List<BindingId>()
-  if not @add_summarized(meaning, edit ends) {
-    for lead in leads {
-      if @next_offer(lead, edit ends) is some(offer) { ends.append(@offer_ends(offer)) }
-    }
-  }
-
-  if ends.size > 1 {
-    ends.sort()
-    ends.dedup()
-  }
-
-  ends
-}
-
-// Returns false, and adds nothing, if there are too many ends for the summary to name.
-fn Survey.add_summarized(self, meaning: Meaning, edit ends: List<BindingId>) -> Bool {
-  if meaning.other_ends == :many { return false }
-  if meaning.ends_at_target { ends.push(@target) }
-  if meaning.other_ends is :one(id) { ends.push(id) }
-  true
-}
-
-// Returns the offer that a lead goes on to, or else adds the end that it stops at.
-fn Survey.next_offer(self, lead: Lead, edit ends: List<BindingId>) -> OfferId? {
-  match lead {
-    :offer(offer) => return offer
-    :imported(_, _, offer) if @offers[offer].meaning.is_offered => return offer
-    :declaration(id, _) | :imported(id, _, _) => ends.push(id)
-  }
-
-  none
-}
-
-// Thousands of files may import the same rivals, so their ends are kept, up to this many in all.
-const max_kept_ends = 1 << 20
-
-fn Survey.offer_ends(edit self, start: OfferId) -> List<BindingId> {
-  if @kept_ends.get(start) is some(known) { return known }
-
-  var seen = Set.of([start]), ends = List<BindingId>(), next = 0
-  while next < seen.size {
-    decreases max(@offers.size - next, 0)
-    invariant 0 <= next <= seen.size and every done in seen.keys()[..next] { done < @offers.size }
-
-    offer = @offers[seen.key_at(next)]
-    next += 1
-    spec met = seen.keys()
-    proof pigeonhole_in_range(met[..next], done => Int(done), 0, @offers.size)
-    if @add_summarized(offer.meaning, edit ends) { continue }
-    for lead in @leads[offer.leads.0..offer.leads.1] {
-      invariant met.is_prefix_of(seen.keys())
-
-      if @next_offer(lead, edit ends) is some(onward) { seen.add(onward) }
-    }
-  }
-
-  ends.sort()
-  ends.dedup()
-  if @kept_count + ends.size <= max_kept_ends {
-    @kept_count += ends.size
-    @kept_ends[start] = ends
-  }
-
-  ends
-}

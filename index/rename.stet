@@ -8,7 +8,7 @@ import ./meaning { Meaning }
 import ./outline { Outline, Site }
 import ./paths { FileId, Paths }
 import ./project { BindingId, Project }
-import ./survey { AsWritten, NameId, Qualifiers, Reading, Survey, View }
+import ./survey { AsWritten, NameId, OfferId, Qualifiers, Reading, Sketch, Survey, View }
 import ./words { Word }
 
 // The project as the edits would leave it.
@@ -21,6 +21,8 @@ type Renamed {
   is_circular: Bool = false,
   // The sites that are edited in the file that's being planned, in order.
   edited: List<Site> = [],
+  // Whether an offer has the same ends before the edits as another has after them.
+  same_offers: Map<(OfferId, OfferId), Bool> = Map(),
 }
 
 // A name is edited if the target is its only origin. So one that merely has the same spelling, or
@@ -88,6 +90,9 @@ Renamed is View {
 // The sites that have one name in one file, and what they mean.
 data Sites { sites: List<Site> = [], reading: Reading = Reading() }
 
+// For one reading before the edits and one after, whether each pair of groups has different ends.
+type Changes = Map<(u32, u32), Bool>
+
 data Clash { kind: ConflictKind, span: Span, ends: List<BindingId> }
 
 // Apart from the surveys and the plan, this describes one file at a time.
@@ -122,9 +127,9 @@ pub fn plan_rename(
     _ = planner.after.view.before.name_id(project, name.text)
   }
 
-  ends_before = planner.after.view.before.binding_ends(project, target, old_id)
-  ends_after = planner.after.binding_ends(project, target, new_id)
-  planner.after.view.is_circular = ends_before.is_empty() or ends_after.is_empty()
+  was = planner.after.view.before.binding_sketch(project, target, old_id)
+  now = planner.after.binding_sketch(project, target, new_id)
+  planner.after.view.is_circular = was.is_empty() or now.is_empty()
 
   // Any other name can only change its meaning through an import or a qualifier that has one of
   // these two, and the conflict is reported there.
@@ -237,19 +242,33 @@ fn Planner.check_new_name(edit self, project: Project, file: FileId) {
     edit @qualifiers_after,
     edit @new_after.reading,
   )
-  var in_old = 0, in_new = 0
+  var in_old = 0, in_new = 0, of_old = Changes(), of_new = Changes()
   for at in 0..@new_after.reading.group_of.size {
     site = @new_after.sites[at]
     if @new_before.sites.get(in_new) == site {
-      if has_changed(edit @after, @new_before.reading, in_new, @new_after.reading, at) {
-        @add_clash(project, file, :captured, site, @after.ends(@new_after.reading, at))
+      if has_changed(
+        edit @after,
+        @new_before.reading,
+        in_new,
+        @new_after.reading,
+        at,
+        edit of_new,
+      ) {
+        @add_clash(project, file, :captured, site, @after.sketch(@new_after.reading, at))
       }
 
       in_new += 1
     } else {
       while @old_before.sites[in_old] != site { in_old += 1 }
-      if has_changed(edit @after, @old_before.reading, in_old, @new_after.reading, at) {
-        @add_clash(project, file, :shadowed, site, @after.ends(@new_after.reading, at))
+      if has_changed(
+        edit @after,
+        @old_before.reading,
+        in_old,
+        @new_after.reading,
+        at,
+        edit of_old,
+      ) {
+        @add_clash(project, file, :shadowed, site, @after.sketch(@new_after.reading, at))
       }
     }
   }
@@ -262,8 +281,8 @@ fn Planner.check_duplicates(edit self, project: Project, file: FileId) {
   for site in outline.bindings_among(@new_before.sites) {
     scope = outline.scope_of(site)
     if scopes.get(scopes.partition_point(other => other < scope)) == scope {
-      ends = @after.binding_ends(project, BindingId { file, site }, new_id)
-      @add_clash(project, file, :duplicate, site, ends)
+      sketch = @after.binding_sketch(project, BindingId { file, site }, new_id)
+      @add_clash(project, file, :duplicate, site, sketch)
     }
   }
 }
@@ -278,13 +297,13 @@ fn Planner.check_old_name(edit self, project: Project, file: FileId) {
     edit @qualifiers_after,
     edit @old_after.reading,
   )
-  var in_old = 0
+  var in_old = 0, changes = Changes()
   for at in 0..@old_after.reading.group_of.size {
     site = @old_after.sites[at]
     while @old_before.sites[in_old] != site { in_old += 1 }
     if not @old_before.reading.meaning(in_old).has_target_origin { continue }
-    if has_changed(edit @after, @old_before.reading, in_old, @old_after.reading, at) {
-      @add_clash(project, file, :ambiguous, site, @after.ends(@old_after.reading, at))
+    if has_changed(edit @after, @old_before.reading, in_old, @old_after.reading, at, edit changes) {
+      @add_clash(project, file, :ambiguous, site, @after.sketch(@old_after.reading, at))
     }
   }
 }
@@ -319,14 +338,14 @@ fn Planner.report_bystanders(edit self, project: Project, file: FileId, bystande
   @after.read(project, file, id, sites, edit @qualifiers_after, edit reading)
   for at, site in sites[..reading.group_of.size] {
     if is_among(bystanders, site) {
-      @add_clash(project, file, :ambiguous, site, @after.ends(reading, at))
+      @add_clash(project, file, :ambiguous, site, @after.sketch(reading, at))
     }
   }
 
   for site in outline.bindings_among(sites) {
     if outline.chooses_its_name(site) and is_among(bystanders, site) {
-      ends = @after.binding_ends(project, BindingId { file, site }, id)
-      @add_clash(project, file, :ambiguous, site, ends)
+      sketch = @after.binding_sketch(project, BindingId { file, site }, id)
+      @add_clash(project, file, :ambiguous, site, sketch)
     }
   }
 }
@@ -346,9 +365,9 @@ fn Planner.add_clash(
   file: FileId,
   kind: ConflictKind,
   site: Site,
-  take ends: List<BindingId>,
+  take sketch: Sketch,
 ) {
-  ends.retain(id => project.outline(id.file).kind(id.site) == :declaration)
+  ends = @after.declarations(project, sketch)
   @clashes.push(Clash { kind, span: project.outline(file).span(site), ends })
 }
 
@@ -360,10 +379,36 @@ inline fn has_changed(
   in_before: Int,
   after: Reading,
   in_after: Int,
+  edit known: Changes,
 ) -> Bool {
   (was, now) = (before.meaning(in_before), after.meaning(in_after))
   if was.ends_at_target != now.ends_at_target or was.other_ends != now.other_ends { return true }
   if survey.view.is_circular and was.has_target_origin != now.has_target_origin { return true }
-  was.other_ends == :many
-    and survey.view.before.ends(before, in_before) != survey.ends(after, in_after)
+  if was.other_ends != :many { return false }
+  if was.has_other_declaration != now.has_other_declaration { return true }
+
+  known.get_or_insert_by((before.group_of[in_before], after.group_of[in_after]), () => {
+    (old_sketch, new_sketch) =
+      (survey.view.before.sketch(before, in_before), survey.sketch(after, in_after))
+    not are_alike(edit survey, old_sketch, new_sketch)
+      and survey.view.before.ends(old_sketch) != survey.ends(new_sketch)
+  })
+}
+
+// Returns whether the sketches match part for part, as they do unless an edit is close by. Each
+// pair of offers is compared once, however many files lead to it.
+fn are_alike(edit survey: Survey<Renamed>, before: Sketch, after: Sketch) -> Bool {
+  if before.ends != after.ends or before.offers.size != after.offers.size { return false }
+
+  for at, offer in before.offers {
+    pair = (offer, after.offers[at])
+    if not survey.view.same_offers.has(pair) {
+      is_same = survey.view.before.offer_ends(pair.0) == survey.offer_ends(pair.1)
+      survey.view.same_offers[pair] = is_same
+    }
+
+    if not survey.view.same_offers[pair] { return false }
+  }
+
+  true
 }

@@ -4,7 +4,7 @@
 // each site walks it again. A survey follows each link once, and keeps a summary of where it leads.
 // It lasts for one question, in which no file changes, so nothing in it can go stale.
 
-part members, reading, proofs/leads, proofs/members, proofs/reading, proofs/survey
+part members, reading, sketch, proofs/leads, proofs/members, proofs/reading, proofs/survey
 
 import ./columns { is_rising }
 import ./lookups { are_the_suppliers }
@@ -65,7 +65,7 @@ pub AsWritten is View {
 
 // A position in the survey's `names`, and one in its `offers`.
 pub type NameId = distinct u32
-type OfferId = u32
+pub type OfferId = u32
 
 // `exporter_bits` has bit `file % 64` for each exporter, which rules out most files quickly.
 data Name { text: List<u8>, hash: u32, exporters: Set<FileId> = Set(), exporter_bits: u64 = 0 }
@@ -89,6 +89,7 @@ pub type Survey<V: View> {
   settled: Size = 0,
   kept_ends: Map<OfferId, List<BindingId>> = Map(),
   kept_count: Size = 0,
+  kept_declarations: Map<OfferId, List<BindingId>> = Map(),
   shortcuts: Shortcuts = Shortcuts(),
   // Each offer's file and name.
   asks: ProofOnly<List<Ask>> = proof_only([]),

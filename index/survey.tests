@@ -59,10 +59,11 @@ test "a name's ends are the same whether or not there's room to keep them" {
 
   (room, kept) = each((0, 0), (1, 0), (2, 2), (3, 3), (4, 3), (5, 5), (9, 5))
   var survey = fresh
+  [:offer(three), :offer(two)] = reading.leads else panic("main has two imports")
   survey.kept_count = max_kept_ends - room
   for _ in 0..2 {
-    expect survey.ends(reading, 0).map(id => u32(id.file)) == [0, 1, 2]
-    expect survey.ends(reading, 1).map(id => u32(id.file)) == [1, 2]
+    expect survey.offer_ends(three).map(id => u32(id.file)) == [0, 1, 2]
+    expect survey.offer_ends(two).map(id => u32(id.file)) == [1, 2]
   }
 
   expect survey.kept_ends.values().sum(ends => ends.size) == kept

@@ -50,3 +50,51 @@ test "members of many qualifiers get the plain index's uses and renames" (seed: 
     }
   }
 }
+
+// Most of the modules have an x, and some of the folders are too wide for a sketch.
+fn Pair.change_a_module(edit self, at: Int) {
+  (other, folder) = ("m{@rng.below(100)}", "d{@rng.below(4)}")
+  @write("m{at}", match @rng.below(40) {
+    0 => "pub def x"
+    1 => "pub def y"
+    2 => "pub from {folder} x"
+    3 => "pub from {folder} x as y"
+    4 => "pub from {other} y as x"
+    5 => "pub from {folder} *"
+    6..=19 => "pub from a x"
+    else => "pub from gone x"
+  })
+}
+
+fn Pair.any_import(edit self) -> Text {
+  path: Text = if @rng.below(4) == 0 { "a" } else { "d{@rng.below(4)}" }
+  "from {path} {["*", "*", "x", "y"][@rng.below(4)]} "
+}
+
+fn Pair.with_many_rivals(seed: u64) -> Pair {
+  var pair = Pair(seed)
+  pair.write("a", "pub def x pub def y pub from d0 x as z")
+  for at in 0..100 { pair.change_a_module(at) }
+  for at in 0..4 {
+    count = [2, 10, 70, 90][pair.rng.below(4)]
+    first = pair.rng.below(100 - count)
+    var source = List.filled_by(count, k => "pub from m{first + k} * ").join("")
+    for _ in 0..pair.rng.below(3) { source.add("pub {pair.any_import()}") }
+    pair.write("d{at}", source)
+  }
+
+  for at in 0..4 {
+    imports = List.filled_by(1 + pair.rng.below(4), _ => pair.any_import()).join("")
+    pair.write("u{at}", "{imports} x y z \{ {pair.any_import()} x x y }")
+  }
+
+  pair
+}
+
+test "renames among many rivals get the plain index's plans" (seed: u64) {
+  var pair = Pair.with_many_rivals(seed)
+  for (word, name) in [(2, "y"), (5, "x"), (11, "x"), (11, "fresh")] {
+    at = span_of(word).start
+    expect pair.index.rename_at("a", at, name) == pair.plain.rename_at("a", at, name)
+  }
+}

@@ -241,7 +241,8 @@ fn many_rivals(files: usize) -> Result<()> {
     })
 }
 
-/// The rename meets more ends than a survey keeps, which is `max_kept_ends` in index/reading.stet.
+/// The rename meets more ends than a survey keeps, which is `max_kept_ends` in index/sketch.stet.
+/// Each hub has too many re-exports of its own to share a sketch with the others.
 fn rivals_behind_many_files() -> Result<()> {
     let (rivals, hubs) = (1_000, 1_100);
     println!("{rivals} rival exports, which are imported by way of {hubs} different files");
@@ -251,8 +252,9 @@ fn rivals_behind_many_files() -> Result<()> {
     }
     let all: String = (0..rivals).map(|at| format!("pub from m{at} * ")).collect();
     index.set_file("all", &parse(&all))?;
+    let hub = parse(&format!("pub from all * {}", numbered("pub from m# * ", 100)));
     for at in 0..hubs {
-        index.set_file(&format!("hub{at}"), &parse("pub from all *"))?;
+        index.set_file(&format!("hub{at}"), &hub)?;
         index.set_file(&format!("user{at}"), &parse(&format!("from hub{at} * x")))?;
     }
 
