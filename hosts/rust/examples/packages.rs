@@ -11,6 +11,7 @@ fn main() -> Result<()> {
     for layout in [Layout::Folders(10), Layout::Flat] {
         methods_of_one_name(layout, modules)?;
     }
+    imports_beside_a_package(modules)?;
     for module in ["pub from ext List", "pub def List"] {
         new_name_in_every_module(module, modules)?;
     }
@@ -123,6 +124,13 @@ impl Project {
         self.quickly(&format!("uses in {path}"), |index| Ok(index.uses_at(path, 8)?.len()))
     }
 
+    /// Asks for the unused imports of u0, u1 and so on, and returns how many they have in all.
+    fn count_unused(&mut self, files: usize) -> Result<usize> {
+        self.quickly("unused imports of every file", |index| {
+            (0..files).map(|at| Ok(index.unused_imports(&format!("u{at}"))?.len())).sum()
+        })
+    }
+
     /// Renames the file's first export, and returns how many edits and conflicts that has.
     fn rename(&mut self, path: &str, name: &str) -> Result<(usize, usize)> {
         self.quickly(&format!("a rename in {path} to {name}"), |index| {
@@ -170,6 +178,35 @@ fn many_qualifiers(layout: Layout, modules: usize) -> Result<()> {
         assert_eq!(project.count_uses("util")?, uses + 1);
         assert_eq!(project.rename("util", "fresh")?, (uses + 2, 0));
         assert_eq!(project.rename("other", "parse")?, (2, 0));
+    }
+    Ok(())
+}
+
+fn imports_beside_a_package(modules: usize) -> Result<()> {
+    for (module, user, unused) in [
+        ("pub def Error", "from pkg * from m# Error Error y", 0),
+        ("pub from a x", "from pkg * from a x x y", 1),
+        ("pub from pkg x", "from pkg * from pkg x x y", 1),
+    ] {
+        let mut project = Project::new(Layout::Plain, modules, module)?;
+        project.write("a", "pub def x pub def y")?;
+        project
+            .write("pkg", &format!("pub from a * {}", numbered("pub from m# * ", 0..modules)))?;
+        project.write_each("u#", modules, user)?;
+        assert_eq!(project.count_unused(modules)?, unused * modules);
+
+        let again = (0..9).map(|_| {
+            let start = Instant::now();
+            project.index.unused_imports("u0").map(|_| start.elapsed())
+        });
+        assert!(again.flatten().min() < Some(Duration::from_micros(100)));
+
+        if module == "pub from a x" {
+            project.write("m5", "pub def x")?;
+            assert_eq!(project.index.unused_imports("u0")?.len(), 0);
+            project.index.remove_file("m5")?;
+            assert_eq!(project.index.unused_imports("u0")?.len(), 1);
+        }
     }
     Ok(())
 }
