@@ -19,12 +19,13 @@ fn main() -> Result<()> {
     for layout in LAYOUTS {
         many_qualifiers(layout, modules / 2)?;
         renames_among_rivals(layout, modules)?;
+        covering_by_a_package(layout, modules / 2)?;
     }
     Ok(())
 }
 
 /// How lib re-exports the modules m0, m1 and so on.
-#[derive(Clone, Copy, Debug, PartialEq)]
+#[derive(Clone, Copy, Debug)]
 enum Layout {
     /// By a wildcard each.
     Plain,
@@ -40,6 +41,17 @@ enum Layout {
 
 const LAYOUTS: [Layout; 5] =
     [Layout::Flat, Layout::Folders(10), Layout::Folders(200), Layout::Tree, Layout::Circle];
+
+impl Layout {
+    /// What each module has besides its own text.
+    fn in_module(self) -> &'static str {
+        match self {
+            Layout::Flat => "pub from common *",
+            Layout::Circle => "pub from lib *",
+            Layout::Plain | Layout::Folders(_) | Layout::Tree => "",
+        }
+    }
+}
 
 struct Project {
     index: Index,
@@ -58,10 +70,8 @@ impl Project {
         project.write("common", "pub def log")?;
 
         let all = |first, end| numbered("pub from m# * ", first..end);
-        let (lib, in_module) = match layout {
-            Layout::Plain => (all(0, modules), ""),
-            Layout::Flat => (all(0, modules), "pub from common *"),
-            Layout::Circle => (all(0, modules), "pub from lib *"),
+        let lib = match layout {
+            Layout::Plain | Layout::Flat | Layout::Circle => all(0, modules),
             Layout::Tree => {
                 for at in 1..2 * modules {
                     let text = match at.checked_sub(modules) {
@@ -70,7 +80,7 @@ impl Project {
                     };
                     project.write(&format!("d{at}"), &text)?;
                 }
-                ("pub from d1 *".into(), "")
+                "pub from d1 *".into()
             }
             Layout::Folders(size) => {
                 let folders = modules.div_ceil(size);
@@ -78,11 +88,11 @@ impl Project {
                     let text = all(at * size, modules.min((at + 1) * size));
                     project.write(&format!("d{at}"), &text)?;
                 }
-                (numbered("pub from d# * ", 0..folders), "")
+                numbered("pub from d# * ", 0..folders)
             }
         };
         project.write("lib", &lib)?;
-        project.write_each("m#", modules, &format!("{module} {in_module}"))?;
+        project.write_each("m#", modules, &format!("{module} {}", layout.in_module()))?;
         Ok(project)
     }
 
@@ -151,7 +161,7 @@ fn methods_of_one_name(layout: Layout, modules: usize) -> Result<()> {
     assert_eq!(project.rename("util", "fresh")?, (2, 0));
     assert_eq!(project.rename("other", "parse")?, (2, 0));
 
-    let common = if layout == Layout::Flat { "pub from common *" } else { "" };
+    let common = layout.in_module();
     project
         .write("m5", &format!("pub def T5 from lib T6 T6.parse {common} pub from util parse"))?;
     project.write("main", "import lib as l l.parse")?;
@@ -248,5 +258,40 @@ fn renames_among_rivals(layout: Layout, modules: usize) -> Result<()> {
     let mut project = Project::new(layout, modules, "pub from ext List")?;
     project.write_each("u#", modules, "from lib * from other * List")?;
     assert_eq!(project.rename("other", "List")?, (2, modules));
+    Ok(())
+}
+
+/// However the modules and the files get `x`, the package is read once for all of the files.
+fn covering_by_a_package(layout: Layout, modules: usize) -> Result<()> {
+    for (module, is_covered) in [
+        ("pub def x", false),
+        ("pub from a x", true),
+        ("pub from pkg x", true),
+        ("pub from m+ x", true),
+        ("pub from named# x", true),
+    ] {
+        let mut project = Project::new(layout, modules, module)?;
+        project.write("a", "pub def x pub def y")?;
+        project.write("pkg", "pub from a * pub from lib *")?;
+        project.write_each("named#", modules, "pub from pkg x")?;
+        let users = ["from a x", "from pkg x", "from named# x", "from a * from a x"];
+        for user in users.map(|imports| format!("from pkg * {imports} x y")) {
+            println!("  files like `{user}`");
+            project.write_each("u#", modules, &user)?;
+            assert_eq!(project.count_unused(modules)?, if is_covered { modules } else { 0 });
+        }
+
+        // Neither typing in a module's body nor adding an unrelated export is a reason to read it again.
+        let text = format!("{module} {}", layout.in_module()).replace(['#', '+'], "1");
+        let typed = [parse(&text), parse(&format!("{text} {{ def local local }}"))];
+        project.quickly("the same after each keystroke", |index| {
+            for at in 0..modules {
+                index.set_file("m1", &typed[at % 2])?;
+                index.set_file("other", &parse(&format!("pub def q{at}")))?;
+                index.unused_imports(&format!("u{at}"))?;
+            }
+            Ok(())
+        })?;
+    }
     Ok(())
 }
