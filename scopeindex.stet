@@ -46,20 +46,20 @@ export fn Index.set_file(edit self, path: Str, scopes: [Scope]) fails BadParent 
 
   check_nesting(scopes)
 
-  if may_repeat_a_binding(scopes) {
+  change = if may_repeat_a_binding(scopes) {
     @project.set(path, without_repeated_bindings(scopes), edit @paths)
   } else {
     @project.set(path, scopes, edit @paths)
   }
 
-  @lookups.follow_edit(@project)
+  @lookups.follow_edit(@project, change)
 }
 
 // Removes a file, and returns whether it was there.
 export fn Index.remove_file(edit self, path: Str) -> Bool {
   file = @find_file(path) else return false
-  @project.remove(file, edit @paths)
-  @lookups.follow_edit(@project)
+  change = @project.remove(file, edit @paths)
+  @lookups.follow_edit(@project, change)
   true
 }
 
@@ -153,7 +153,7 @@ export fn Index.rename_at(edit self, path: Str, offset: u32, new_name: Str) -> R
 
 // Shows how well lookups are being remembered.
 export fn Index.cache_stats(self) -> CacheStats {
-  CacheStats { searches: @lookups.searches, bytes: @lookups.bytes }
+  CacheStats { searches: @lookups.searches, bytes: @lookups.bytes() }
 }
 
 fn Index.find_file(self, path: Str) -> FileId? {

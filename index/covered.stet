@@ -1,15 +1,15 @@
 // Finds the named imports that a wildcard in their scope covers, and which of those can be deleted
 // without changing what a name means.
 
+import ./ends { End, Ends, ends_of_binding, ends_of_import }
 import ./lookups { Lookups }
 import ./outline { Outline, Site }
 import ./paths { FileId }
 import ./project { BindingId, Project }
-import ./resolver { follow_imports, resolve }
 import ./words { Word }
 
 // An import's `imported` site, and the one declaration that both it and a wildcard find.
-pub data Covered { site: Site, declaration: BindingId }
+pub data Covered { site: Site, declaration: End }
 
 // Returns the covered imports, apart from re-exports and those that are unused anyway.
 pub fn find_covered(
@@ -27,7 +27,7 @@ pub fn find_covered(
   }
 
   (wildcards, is_unused) = (wildcards_by_scope(project, outline, _ => true), Set.of(unused))
-  var covered = List<Covered>(), coverable = Map<(u32, u32), Set<BindingId>>()
+  var covered = List<Covered>(), coverable = Map<(u32, u32), Set<End>>()
   for site in outline.first_imported..outline.first_wildcard {
     if outline.has_alias(site) or outline.is_re_export(site) or is_unused.has(site) { continue }
     beside = wildcards.get(outline.scope_of(site)) else continue
@@ -37,7 +37,8 @@ pub fn find_covered(
     }
 
     if coverable[key].is_empty() { continue }
-    [declaration] = resolve(project, edit lookups, file, site, :declarations) else continue
+    ends = ends_of_binding(project, edit lookups, BindingId { file, site })
+    declaration = ends.sole_declaration() else continue
     if coverable[key].has(declaration) { covered.push(Covered { site, declaration }) }
   }
 
@@ -65,12 +66,12 @@ pub fn safe_to_delete(
   remains = Remains(project, file, names, is_deleted)
   var safe = List<Covered>()
   for (scope, number), imports in by_name {
-    named = remains.named(project, edit lookups, outline, scope, number)
-    meant = Set.of(follow_imports(project, edit lookups, :declarations, named))
+    meant = remains.meant(project, edit lookups, outline, scope, number)
+    own = Set.of(imports.map(one => one.declaration))
 
     // If none of the scope's bindings is left, they were all among these imports.
-    has_gained = not remains.bindings.has((scope, number))
-      and not Set.of(imports.map(one => one.declaration)).has_all(meant)
+    has_gained =
+      not remains.bindings.has((scope, number)) and not meant.all_declarations(end => own.has(end))
     if not has_gained {
       safe.append(imports.filter(one => meant.has(one.declaration)))
     }
@@ -115,45 +116,19 @@ fn WildcardFiles.worth_asking(self, project: Project, name: Word) -> List<FileId
   }
 }
 
-// Returns the bindings that wildcards of these files give the name. Many may lead to one supplier.
-fn offered_by(
-  project: Project,
-  edit lookups: Lookups,
-  starts: [FileId],
-  name: Word,
-) -> List<BindingId> {
-  proved require lookups.is_for(project)
-
-  var suppliers = Set<FileId>(), offered = List<BindingId>()
-  for start in starts { suppliers.extend(lookups.suppliers(project, start, name)) }
-  for file in suppliers {
-    project.outline(file).add_exports(name, edit offered, site => BindingId { file, site })
-  }
-
-  offered
-}
-
 // Returns each declaration that's the only one found by importing the name from one of the files.
 fn WildcardFiles.sole_declarations(
   self,
   project: Project,
   edit lookups: Lookups,
   name: Word,
-) -> Set<BindingId> {
+) -> Set<End> {
   proved require lookups.is_for(project)
 
-  starts = @worth_asking(project, name)
-  offered = offered_by(project, edit lookups, starts, name)
-  if offered.is_empty() { return Set() }
-
-  // Unless they disagree, one jump does for them all.
-  together = follow_imports(project, edit lookups, :declarations, offered)
-  if together.size <= 1 { return Set.of(together) }
-
-  var sole = Set<BindingId>()
-  for start in starts {
-    named = offered_by(project, edit lookups, [start], name)
-    if follow_imports(project, edit lookups, :declarations, named) is [only] { sole.add(only) }
+  var sole = Set<End>()
+  for start in @worth_asking(project, name) {
+    ends = ends_of_import(project, edit lookups, start, name)
+    if ends.sole_declaration() is some(only) { sole.add(only) }
   }
 
   sole
@@ -196,28 +171,30 @@ fn Remains.new(
   Remains { bindings, wildcards, outer }
 }
 
-// Returns the bindings that a use of the name in this scope would get.
-fn Remains.named(
+// Returns what a use of the name in this scope would lead to.
+fn Remains.meant(
   self,
   project: Project,
   edit lookups: Lookups,
   outline: Outline,
   use_scope: u32,
   number: u32,
-) -> List<BindingId> {
+) -> Ends {
   proved require lookups.is_for(project)
 
   name = project.hasher.word(outline.name(number))
-  var next: u32? = use_scope
-  while next is some(scope) {
-    if @bindings.get((scope, number)) is some(bindings) { return bindings }
-    if @wildcards.get(scope) is some(files) {
-      offered = offered_by(project, edit lookups, files.worth_asking(project, name), name)
-      if not offered.is_empty() { return offered }
+  var next: u32? = use_scope, ends = Ends()
+  while not ends.is_offered and next is some(scope) {
+    if @bindings.get((scope, number)) is some(bindings) {
+      for id in bindings { ends.add(ends_of_binding(project, edit lookups, id)) }
+    } else if @wildcards.get(scope) is some(files) {
+      for start in files.worth_asking(project, name) {
+        ends.add(ends_of_import(project, edit lookups, start, name))
+      }
     }
 
     next = @outer[scope]
   }
 
-  []
+  ends
 }

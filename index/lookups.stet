@@ -10,8 +10,9 @@
 part proofs/lookups
 
 import bitset { BitSet }
+import ./ends { FarEnds }
 import ./paths { FileId }
-import ./project { Project, exporters_are_listed }
+import ./project { Edit, Project, exporters_are_listed }
 import ./re_exports {
   ReExports, Sweep, circle_leads_alike, dead_end, leads_alike, some_stop_hides, stops_only_hide,
 }
@@ -47,7 +48,8 @@ pub type Lookups {
   walks: List<Walk> = [],
   walk_from: List<u32> = [],
   max_bytes: Size,
-  pub readonly bytes: Int = 0,
+  walk_bytes: Int = 0,
+  pub readonly far_ends: FarEnds = FarEnds(),
   pub readonly searches: Int = 0,
   // The project as of its last edit.
   pub readonly project: ProofOnly<Project>,
@@ -69,9 +71,11 @@ pub fn Lookups.new(project: Project, max_bytes: Size) -> Lookups {
   Lookups { max_bytes, project: proof_only(project) }
 }
 
-// This does nothing as it runs. It's where the proof shows that an edit has marked all that it made
-// stale.
-pub inline fn Lookups.follow_edit(edit self, project: Project) {
+pub fn Lookups.bytes(self) -> Int { @walk_bytes + @far_ends.bytes() }
+
+// The walks need nothing done. This is where the proof shows that an edit has marked all of them
+// that it made stale.
+pub inline fn Lookups.follow_edit(edit self, project: Project, change: Edit) {
   proved require project.follows(@project)
   claim @is_for(project)
 
@@ -80,6 +84,14 @@ pub inline fn Lookups.follow_edit(edit self, project: Project) {
   }
 
   @project = proof_only(project)
+  @far_ends.follow_edit(project, change)
+}
+
+// Lets `work` remember some ends, which count toward the limit.
+pub inline fn Lookups.with_far_ends<T>(edit self, work: fn(edit FarEnds) -> T) -> T {
+  found = work(edit @far_ends)
+  @keep_to_limit()
+  found
 }
 
 pub spec fn are_the_suppliers(
@@ -213,7 +225,7 @@ fn Lookups.answer(edit self, project: Project, at: u32, start: FileId, name: Wor
   if walk.answers.put((start, name.hash), answer) is some(stale) { added -= stale.bytes() }
   walk.bytes += added
   prove walk.is_sound(project) by { unfold walk.is_sound(project) }
-  @bytes += added
+  @walk_bytes += added
   suppliers
 }
 
@@ -345,7 +357,7 @@ fn Lookups.add_walk(edit self, take reached: BitSet, revision: Int) -> u32 {
   files: FileSet = if file_count < word_count { :listed(reached.list()) } else { :bits(reached) }
   bytes = overhead + 8 * min(file_count, word_count)
   @walks.push(Walk { files, file_count, starts: [], checked_at: revision, bytes })
-  @bytes += bytes
+  @walk_bytes += bytes
   u32(@walks.size - 1)
 }
 
@@ -353,7 +365,7 @@ fn Lookups.forget(edit self, at: u32) {
   claim @walks.size < old @walks.size
 
   stale = @walks.swap_remove(at)
-  @bytes -= stale.bytes
+  @walk_bytes -= stale.bytes
   point_to(edit @walk_from, stale.starts, no_walk)
   if @walks.get(at) is some(moved) { point_to(edit @walk_from, moved.starts, at) }
 }
@@ -370,7 +382,8 @@ inline fn point_to(edit walk_from: [u32], starts: [FileId], at: u32) {
 // Along a chain of thousands of re-exports, each has a long walk of its own, and keeping them all
 // could take gigabytes. So a full cache starts over.
 inline fn Lookups.keep_to_limit(edit self) {
-  if @bytes <= @max_bytes { return }
+  if @bytes() <= @max_bytes { return }
+  @far_ends.forget()
   while not @walks.is_empty() { @forget(u32(@walks.size - 1)) }
 }
 

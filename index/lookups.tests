@@ -37,13 +37,14 @@ test "a lookup finds just the files that supply a name, whatever was asked befor
   files = 2 + rng.below(30)
   for _ in 0..80 {
     path = "{rng.below(files)}"
-    if rng.below(8) > 0 {
+    change = if rng.below(8) > 0 {
       project.set(path, parse(any_source(files, edit rng)), edit paths)
-    } else if paths.find(hasher.word(path)) is some(file) {
+    } else {
+      file = paths.find(hasher.word(path)) else continue
       project.remove(file, edit paths)
     }
 
-    lookups.follow_edit(project)
+    lookups.follow_edit(project, change)
     for _ in 0..4 {
       start = paths.find(hasher.word("{rng.below(files)}")) else continue
       text = "x{rng.below(1 + rng.below(8))}"

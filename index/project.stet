@@ -15,6 +15,9 @@ pub data BindingId { file: FileId, site: Site }
 
 BindingId is Ordered
 
+// The file that was just set or removed, and the outline that it had.
+pub data Edit { file: FileId, before: Outline }
+
 // The outliner's lists aren't kept after a file with more sites and scopes than this.
 const huge_file = 1 << 17
 
@@ -291,7 +294,7 @@ pub inline fn Project.each_with_sites(
 }
 
 // Adds or replaces a file.
-pub fn Project.set(edit self, path: Str, scopes: [Scope], edit paths: Paths) {
+pub fn Project.set(edit self, path: Str, scopes: [Scope], edit paths: Paths) -> ignorable Edit {
   proved require has_parents_first(scopes), every scope in scopes { binds_once(scope) }
   claim @follows(old self)
 
@@ -302,14 +305,20 @@ pub fn Project.set(edit self, path: Str, scopes: [Scope], edit paths: Paths) {
   @put(file, outline, filter, edit paths)
 }
 
-pub fn Project.remove(edit self, file: FileId, edit paths: Paths) {
+pub fn Project.remove(edit self, file: FileId, edit paths: Paths) -> ignorable Edit {
   claim @follows(old self)
 
   @put(file, Outline.missing(), Filter(), edit paths)
 }
 
 // Releases the paths that the old outline held, and its own.
-fn Project.put(edit self, file: FileId, take outline: Outline, filter: Filter, edit paths: Paths) {
+fn Project.put(
+  edit self,
+  file: FileId,
+  take outline: Outline,
+  filter: Filter,
+  edit paths: Paths,
+) -> Edit {
   proved require outline.is_consistent()
   proved require every site: Site {
     if outline.may_lead_outside(site) { filter.has(hash_at(@hasher, outline, site)) }
@@ -336,6 +345,7 @@ fn Project.put(edit self, file: FileId, take outline: Outline, filter: Filter, e
   }
 
   if not before.is_missing() { paths.release(file) }
+  Edit { file, before }
 }
 
 fn re_exported_files(outline: Outline) -> List<FileId> {

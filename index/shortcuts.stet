@@ -35,6 +35,8 @@ pub type Shortcuts {
   // Searches are paid for by the steps that the survey has taken, or else each hub in a chain could
   // have a long one of its own.
   credit: Int = 0,
+  // About how much memory the searches and the sources take.
+  pub readonly bytes: Int = 0,
 }
 
 pub fn Shortcuts.new() -> Shortcuts { Shortcuts {} }
@@ -61,6 +63,7 @@ pub fn Shortcuts.in_reach(
   if @names_asked[hub] > few_names and @credit > 0 and not @reaches.has(hub) {
     reach = Reach(graph, hub)
     @credit -= reach.cost
+    @bytes += 8 * reach.files.key().size
     @reaches[hub] = reach
   }
 
@@ -101,7 +104,12 @@ pub fn Shortcuts.unhidden(
   proof if is_ready { a_hub_does_the_hiding(graph, near.keys(), hub) }
   if near.size <= 1 or not near.any(file => graph.is_a_hub(file)) { return near.keys() }
 
-  if @sources is none { @sources = graph.sources() }
+  if @sources is none {
+    listed = graph.sources()
+    for _, hubs in listed { @bytes += 160 + 16 * hubs.size }
+    @sources = listed
+  }
+
   sources = @sources else panic("they've just been listed")
 
   // Few files re-export any one module, so going backward is usually far quicker than a search.

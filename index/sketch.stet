@@ -24,6 +24,13 @@ pub fn Survey.binding_sketch(edit self, project: Project, id: BindingId, name: N
   @sketch_of(meaning, [lead])
 }
 
+// And for all that someone gets by importing a name from a file.
+pub fn Survey.import_sketch(edit self, project: Project, file: FileId, name: NameId) -> Sketch {
+  lead = Lead.offer(@offer_id(file, name))
+  meaning = @meaning_of(project, lead)
+  @sketch_of(meaning, [lead])
+}
+
 fn Survey.sketch_of(self, meaning: Meaning, leads: [Lead]) -> Sketch {
   var sketch = Sketch {}
   if not @add_summarized(meaning, edit sketch.ends) {

@@ -2,7 +2,8 @@
 //
 // Resolving them one by one takes quadratic time on a long chain or circle of re-exports, since
 // each site walks it again. A survey follows each link once, and keeps a summary of where it leads.
-// It lasts for one question, in which no file changes, so nothing in it can go stale.
+// It lasts for one question, in which no file changes, so nothing in it can go stale. The exception
+// is the one that ends.stet keeps, and drops when it has to.
 
 part members, reading, sketch, proofs/leads, proofs/members, proofs/reading, proofs/survey
 
@@ -82,6 +83,7 @@ pub type Survey<V: View> {
   pub readonly target: BindingId,
   names: List<Name> = [],
   name_ids: Map<List<u8>, NameId> = Map(),
+  exporter_count: Int = 0,  // This is the total for all the names.
   offers: List<Offer> = [],
   offer_ids: Map<(FileId, NameId), OfferId> = Map(),
   leads: List<Lead> = [],
@@ -119,6 +121,15 @@ pub fn Survey.new(take view: V, target: BindingId) -> Survey<V> {
   Survey { view, target }
 }
 
+// About how much memory it takes.
+pub fn Survey.bytes(self) -> Int {
+  160 * (@names.size + @offers.size)
+    + 24 * (@leads.size + @exporter_count + @kept_count)
+    + @shortcuts.bytes
+}
+
+pub fn Survey.name_count(self) -> Size { @names.size }
+
 pub fn Survey.name_id(edit self, project: Project, text: [u8]) -> NameId {
   claim u32(result) < @texts().size, @only_adds_to(old self, project)
   claim @text_of(result) is some(own) and own == text
@@ -134,6 +145,7 @@ pub fn Survey.name_id(edit self, project: Project, text: [u8]) -> NameId {
   prove @view.new_spelling() is not none or name.is_right(project)
 
   id = NameId(u32(@names.size))
+  @exporter_count += name.exporters.size
   @names.push(name)
   @name_ids[text] = id
   id

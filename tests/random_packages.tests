@@ -8,10 +8,10 @@ import ./workspace { parse, span_of, words_of }
 
 data Pair { index: Index, plain: PlainIndex, rng: random.Rng }
 
-fn Pair.new(seed: u64) -> Pair {
+fn Pair.new(seed: u64, max_cache_bytes: Size = 1 << 30) -> Pair {
   var rng = random.new(seed)
   hasher = if rng.below(4) == 0 { Hasher.colliding() } else { Hasher() }
-  Pair { index: Index.with_hasher(hasher, 1 << 30), plain: PlainIndex(), rng }
+  Pair { index: Index.with_hasher(hasher, max_cache_bytes), plain: PlainIndex(), rng }
 }
 
 fn Pair.write(edit self, path: Str, source: Str) {
@@ -96,5 +96,48 @@ test "renames among many rivals get the plain index's plans" (seed: u64) {
   for (word, name) in [(2, "y"), (5, "x"), (11, "x"), (11, "fresh")] {
     at = span_of(word).start
     expect pair.index.rename_at("a", at, name) == pair.plain.rename_at("a", at, name)
+  }
+}
+
+// Most edits leave the package's x as a's, and only move the file's sites or its declarations.
+fn Pair.change_the_package(edit self, modules: Int) {
+  typed = ["", "typed ", `{ def local local } `, "def private "][@rng.below(4)]
+  (path, other) = ("m{@rng.below(4)}", "m{@rng.below(modules)}")
+  match @rng.below(16) {
+    0 => expect @index.remove_file(path) == @plain.remove_file(path)
+    1 => @write(path, "{typed} pub def x")
+    2 => @write(path, "{typed} pub from far w as x")
+    3 => @write(path, "{typed} pub from {other} x")
+    4 => @write(path, "{typed} pub from far *")
+    5 | 6 =>
+      @write("far", typed + ["", "pub def w", "pub from a x as w", "pub def x"][@rng.below(4)])
+    7 | 8 => @write("a", "{typed} pub def x pub def y")
+    9 => @write("rival", "{typed} pub def x")
+    10 | 11 => @write("via", "pub from pkg * pub from {["m0", "rival"][@rng.below(2)]} *")
+    else => @write(path, "{typed} pub from a x")
+  }
+}
+
+test "what's remembered about a large package keeps up with edits and the limit" (seed: u64) {
+  limit = [0, 12_000, 1 << 30, 1 << 30][seed % 4]
+  var pair = Pair(seed, limit)
+  modules = [40, 70][pair.rng.below(2)]
+  pair.write("a", "pub def x pub def y")
+  pair.write("pkg", "pub from a * " + List.filled_by(modules, at => "pub from m{at} *").join(" "))
+  pair.write("via", "pub from pkg * pub from m0 *")
+  for at in 0..modules {
+    pair.write("m{at}", "pub from {["a", "pkg"][pair.rng.below(2)]} x")
+  }
+
+  for _ in 0..20 {
+    pair.change_the_package(modules)
+    var source = "x y "
+    for name in ["*", "x", ["*", "x"][pair.rng.below(2)]] {
+      source.add("from {["a", "pkg", "via", "m0"][pair.rng.below(4)]} {name} ")
+    }
+
+    pair.write("main", source)
+    expect pair.index.unused_imports("main") == pair.plain.unused_imports("main")
+    expect pair.index.cache_stats().bytes <= limit
   }
 }

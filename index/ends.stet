@@ -1,0 +1,238 @@
+// Finds all that an import leads to, for the questions about covered imports.
+//
+// Most imports lead to a few bindings, and are followed afresh. But each of a package's thousands
+// of modules may export a name, and as many files may ask for it. So what's further off is
+// surveyed, and remembered until a file changes what it exports under one of the names on the way.
+
+import ./lookups { Lookups }
+import ./outline { Outline, Site }
+import ./paths { FileId }
+import ./project { BindingId, Edit, Project }
+import ./survey { AsWritten, NameId, OfferId, Survey }
+import ./words { Word }
+
+// An import that leads to more bindings than this is remembered.
+const few_bindings = 32
+
+// A declaration. Unlike its site, its position among the file's declarations stays the same while
+// someone types in a function's body.
+pub data End { file: FileId, position: u32 }
+
+fn End.new(outline: Outline, id: BindingId) -> End {
+  End { file: id.file, position: id.site - outline.first_declaration }
+}
+
+// Ends that many imports may share.
+data Bundle { declarations: Set<End> = Set() }
+
+fn Bundle.add(edit self, project: Project, id: BindingId) {
+  if project.declares(id) { @declarations.add(End(project.outline(id.file), id)) }
+}
+
+// The ends of some bindings.
+pub type Ends {
+  // Whether there's any binding, even one that leads nowhere.
+  pub readonly is_offered: Bool = false,
+  own: Bundle = Bundle {},
+  // No two bundles ever get the same number.
+  shared: Map<Int, Frozen<Bundle>> = Map(),
+}
+
+pub fn Ends.new() -> Ends { Ends {} }
+
+pub fn Ends.add(edit self, other: Ends) {
+  @is_offered |= other.is_offered
+  @own.declarations.add_all(other.own.declarations)
+  for number, bundle in other.shared { @shared[number] = bundle }
+}
+
+pub fn Ends.has(self, declaration: End) -> Bool {
+  @own.declarations.has(declaration)
+    or @shared.any((_, bundle) => bundle.declarations.has(declaration))
+}
+
+pub fn Ends.all_declarations(self, test: fn(End) -> Bool) -> Bool {
+  @own.declarations.all(test) and @shared.all((_, bundle) => bundle.declarations.all(test))
+}
+
+// Returns the declaration, if there's just one.
+pub fn Ends.sole_declaration(self) -> End? {
+  var sole: End? = none
+  is_alone = @all_declarations(end => {
+    sole = sole else end
+    sole == end
+  })
+
+  if is_alone { sole } else { none }
+}
+
+// Returns the ends of a declaration, or of an import's `imported` site.
+pub fn ends_of_binding(project: Project, edit lookups: Lookups, id: BindingId) -> Ends {
+  proved require lookups.is_for(project)
+
+  outline = project.outline(id.file)
+  if not project.declares(id) {
+    name = project.name_at(id.file, outline.source_of(id.site))
+    ends = ends_of_import(project, edit lookups, outline.linked_file(id.site), name)
+    if ends.is_offered { return ends }
+  }
+
+  var ends = Ends { is_offered: true }
+  ends.own.add(project, id)
+  ends
+}
+
+// Returns the ends of all that someone gets by importing a name from `start`.
+pub fn ends_of_import(project: Project, edit lookups: Lookups, start: FileId, name: Word) -> Ends {
+  proved require lookups.is_for(project)
+
+  if lookups.far_ends.get(start, name) is some(known) { return known }
+  near_ends(project, edit lookups, start, name)
+    else lookups.with_far_ends(far_ends => far_ends.find(project, start, name))
+}
+
+// Returns none if the import leads to more than a few bindings.
+fn near_ends(project: Project, edit lookups: Lookups, start: FileId, name: Word) -> Ends? {
+  proved require lookups.is_for(project)
+
+  var seen = Set<BindingId>(), next = 0
+  var ends = Ends { is_offered: try add_offered(project, edit lookups, start, name, edit seen) }
+  while next < seen.size {
+    id = seen.key_at(next)
+    next += 1
+    if project.declares(id) {
+      ends.own.add(project, id)
+      continue
+    }
+
+    outline = project.outline(id.file)
+    asked = project.name_at(id.file, outline.source_of(id.site))
+    _ = try add_offered(project, edit lookups, outline.linked_file(id.site), asked, edit seen)
+  }
+
+  ends
+}
+
+// Adds the bindings that an import gets, and returns whether it gets any. Returns none, without
+// reading the rest, once there are more than a few.
+fn add_offered(
+  project: Project,
+  edit lookups: Lookups,
+  start: FileId,
+  name: Word,
+  edit seen: Set<BindingId>,
+) -> Bool? {
+  proved require lookups.is_for(project)
+
+  suppliers = lookups.suppliers(project, start, name)
+  for file in suppliers {
+    outline = project.outline(file)
+    var next = outline.first_export(name)
+    while next is some(at) {
+      seen.add(BindingId { file, site: outline.export_site(at) })
+      if seen.size > few_bindings { return none }
+      next = outline.next_export(name, at + 1)
+    }
+  }
+
+  not suppliers.is_empty()
+}
+
+// No binding has this site, so the survey treats all ends alike.
+const no_target = BindingId { file: FileId(0), site: u32.max_value() }
+
+data Answer { name: List<u8>, ends: Ends }
+
+// The ends of the imports that lead to many bindings.
+pub type FarEnds {
+  answers: Map<(FileId, u32), Answer> = Map(),
+  // The answers depend on the wildcard re-exports, and on the exports that have these hashes.
+  graph_revision: Int = 0,
+  hashes: Set<u32> = Set(),
+  answer_bytes: Int = 0,
+  bundle_count: Int = 0,
+  // These two go by sites, so they last only until one of those exports' files is edited.
+  survey: Survey<AsWritten> = Survey(AsWritten {}, no_target),
+  bundles: Map<OfferId, (Int, Frozen<Bundle>)> = Map(),
+}
+
+pub fn FarEnds.new() -> FarEnds { FarEnds {} }
+
+pub fn FarEnds.bytes(self) -> Int { @answer_bytes + @survey.bytes() }
+
+pub fn FarEnds.forget(edit self) { self = FarEnds { bundle_count: @bundle_count } }
+
+inline fn FarEnds.get(self, start: FileId, name: Word) -> read Ends? {
+  answer = try @answers.get((start, name.hash))
+  if answer.name == name.text { answer.ends } else { none }
+}
+
+// Allowances for a record and its lists' headers, and for an entry in a set.
+const overhead = 160
+const entry_bytes = 24
+
+fn FarEnds.find(edit self, project: Project, start: FileId, name: Word) -> Ends {
+  known_names = @survey.name_count()
+  sketch = @survey.import_sketch(project, start, @survey.name_id(project, name.text))
+  for at in known_names..@survey.name_count() { @hashes.add(@survey.word(NameId(u32(at))).hash) }
+  @graph_revision = project.re_exports.revision
+
+  // Something is offered, or it wouldn't have taken a survey.
+  var ends = Ends { is_offered: true }
+  for id in sketch.ends { ends.own.add(project, id) }
+  for offer in sketch.offers {
+    if not @bundles.has(offer) { @add_bundle(project, offer) }
+    (number, bundle) = @bundles[offer]
+    ends.shared[number] = bundle
+  }
+
+  @answer_bytes += overhead + name.text.size + entry_bytes * (sketch.ends.size + sketch.offers.size)
+  @answers[(start, name.hash)] = Answer { name: copy name.text, ends }
+  ends
+}
+
+fn FarEnds.add_bundle(edit self, project: Project, offer: OfferId) {
+  var bundle = Bundle {}
+  ids = @survey.offer_ends(offer)
+  for id in ids { bundle.add(project, id) }
+  @answer_bytes += overhead + entry_bytes * ids.size
+  @bundle_count += 1
+  @bundles[offer] = (@bundle_count, Frozen.of(bundle))
+}
+
+// Forgets whatever the edit may have made stale.
+pub fn FarEnds.follow_edit(edit self, project: Project, change: Edit) {
+  if @hashes.is_empty() { return }
+
+  exports = @exports_read(change.file, change.before)
+  if @graph_revision != project.re_exports.revision
+      or exports != @exports_read(change.file, project.outline(change.file)) {
+    @forget()
+  } else if not exports.is_empty() {
+    @survey = Survey(AsWritten {}, no_target)
+    @bundles.clear()
+  }
+}
+
+// All that an answer may depend on in an export. An import has the file and the name that it asks.
+data Export { name: [u8], end: End?, source: (FileId, [u8])? }
+
+fn FarEnds.exports_read(self, file: FileId, outline: Outline) -> List<Export> {
+  from outline
+
+  var exports = List<Export>()
+  for at in 0..outline.export_count {
+    if not @hashes.has(outline.export_hash(at)) { continue }
+    (name, site) = (outline.export_name(at), outline.export_site(at))
+    exports.push(
+      if outline.kind(site) == :imported {
+        asked = outline.name(outline.name_at(outline.source_of(site)))
+        Export { name, end: none, source: (outline.linked_file(site), asked) }
+      } else {
+        Export { name, end: End(outline, BindingId { file, site }), source: none }
+      }
+    )
+  }
+
+  exports
+}
