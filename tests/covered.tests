@@ -108,6 +108,16 @@ test "a covered import is reported if what's left gives its name the same meanin
   expect unused_in(main) == expected
 }
 
+test "a covered import is held back while an unused wildcard has a rival for it" {
+  expect unused_in("from a * from rival *#rival from a x x y") == "main:*#rival"
+  expect unused_in("from a * from a x#1 x y") == "main:x#1"
+}
+
+test "covered imports are held back if just some of them can't be deleted" {
+  expect unused_in("from a * from rival * from a x from rival x x y r") == ""
+  expect unused_in("from a * from a x#1 from a x#2 x y") == "main:x#1 main:x#2"
+}
+
 test "an import that finds two declarations isn't covered, even if they share a span" {
   var project = project_with("from a * from a x x y")
   var scopes = parse(words_of("pub def x pub def z pub def y pub from a z as x"))
