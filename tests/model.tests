@@ -67,7 +67,7 @@ pub fn first_names(scope: Scope) -> List<Use> {
   scope.uses + scope.qualified_uses.map(use => Use { name: use.name, span: use.span })
 }
 
-fn Model.visible(self, path: Str, at: Size, name: Str) -> List<Location> {
+pub fn Model.visible(self, path: Str, at: Size, name: Str) -> List<Location> {
   deciding = @deciding_scope(path, at, name) else return []
   @in_scope(path, @files[path][deciding], name, false, []) else []
 }
@@ -117,6 +117,12 @@ pub fn Model.unused_imports(self, path: Str) -> List<Span> {
     if harmless == covered { return spans }
     covered = harmless
   }
+}
+
+pub fn subsets(spans: [Span]) -> List<List<Span>> {
+  var all: List<List<Span>> = [[]]
+  for span in spans { all += all.map(others => others + [span]) }
+  all
 }
 
 pub fn Model.covered_imports(self, path: Str) -> List<ScopedImport> {

@@ -1,8 +1,10 @@
 // The random sessions seldom have a covered import whose name is used. Here most files do, along
 // with the rivals, nested scopes and shared spans that can make it harmful to delete.
 
+import random
+import ../answers { Location }
 import ../facts { Span }
-import ./model { Model, Word }
+import ./model { Model, Word, first_names, subsets }
 import ./session { Session, move_spans, names, paths }
 import ./workspace { parse, words_of }
 
@@ -87,6 +89,38 @@ test "a file with many covered imports gets the model's answer" (seed: u64) {
 
 test "deleting the covered imports with the other unused ones changes no meaning" (seed: u64) {
   after_each_edit(seed, (model, unused) => { expect is_harmless(model, unused) })
+}
+
+// What each use in main means.
+fn meanings(model: Model) -> List<Set<Location>> {
+  var found = List<Set<Location>>()
+  for at, scope in model.files["main"] {
+    for use in first_names(scope) { found.push(Set.of(model.visible("main", at, use.name))) }
+  }
+
+  found
+}
+
+// Returns every choice of the spans, or if there are many, each alone, all but each, and a few
+// more.
+fn choices_of(spans: [Span]) -> List<List<Span>> {
+  if spans.size <= 4 { return subsets(spans) }
+
+  var rng = random.new(u64(spans.sum(span => Int(span.start))))
+  spans.map(span => copy [span][..])
+    + spans.map(span => spans.filter(other => other != span))
+    + List.filled_by(4, _ => spans.filter(_ => rng.below(2) == 0))
+    + [copy spans]
+}
+
+fn is_any_choice_harmful(model: Model, spans: [Span]) -> Bool {
+  exact = model.seen_as(:told_apart)
+  before = meanings(exact)
+  choices_of(spans).any(chosen => meanings(exact.without_imports("main", chosen)) != before)
+}
+
+test "deleting any of the unused imports, one or some or all, changes no meaning" (seed: u64) {
+  after_each_edit(seed, (model, unused) => { expect not is_any_choice_harmful(model, unused) })
 }
 
 test "no covered import is held back unless deleting them all would change a meaning" (seed: u64) {
