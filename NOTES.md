@@ -1,8 +1,7 @@
 # Notes
 
 ## Open questions
-- **Should a covered import be reported when deleting it would change a meaning?** The ticket that added them says to report every one, but that breaks rule 6, so those are held back. In `from a * from a x x`, the wildcard is unused already, and deleting both would leave `x` unresolved, so only the wildcard is reported. The alternative there is to report `x` and keep the wildcard, but the ticket says that what was reported still is. The same goes for an import that settles a rivalry between wildcards, or competes with another binding.
-- **Does rule 6 mean deleting all of a file's unused imports, or any few of them?** Here it means all of them. Say that a and b each export their own `x`. In `from a * from b * from a x x y`, both b's wildcard and the imported `x` are reported, and deleting just the `x` makes it ambiguous. The alternative is to hold it back until that wildcard has gone.
+None.
 
 ## Rules that must always hold
 1. Jump-to-definition takes me to the nearest enclosing declaration.
@@ -10,7 +9,7 @@
 3. Circular imports never hang a lookup.
 4. After any file is replaced or removed, every answer matches an index built from scratch, even for a lookup that failed before, a qualified name whose modules import each other, or whether an import is covered.
 5. The uses of a symbol are exactly the names that lead to it, members included.
-6. Deleting the imports that are called unused never changes what a name means.
+6. Deleting any of the imports that are called unused, one, some or all, never changes what a name means.
 7. A rename with no conflicts never changes what a name means, even a member, or a name that shares its span with another.
 8. An open wildcard is never called unused while a name that nothing supplies can see it.
 9. Repeating a report in its scope changes no answer. Reports that differ only in being exported count as one, which is exported.
@@ -29,7 +28,6 @@
 - A word that's reported in several ways can be in a list more than once if the entries differ, as a use and an import do, or two conflicts with different meanings.
 - A broken named import is reported as unused only if nothing uses its name.
 - If several imports supply the same use, none of them is unused unless it's covered.
-- A covered import is held back if, with all that would be reported deleted, its name would lose that declaration or gain another in its scope. All those are held back at once, and then the rest are judged again.
 - An open wildcard doesn't hold back a covered import beside it, though the missing file might export that name too.
 - If several imports share a span, it's reported once, and only if all of them are unused.
 - A rename from a name that comes through an alias renames the alias. Renaming a declaration leaves its aliases alone, even `x as x`. A rename can't start from a name that comes both through an alias and directly.

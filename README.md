@@ -95,8 +95,10 @@ two needn't name the same file. A covered import is reported as unused even if i
 unless it's a re-export or shares its span with an import that's needed. A module import is never
 covered. Jumps, uses and renames treat a covered import as they do any other.
 
-Deleting a file's unused imports never changes what a name means, so a covered import is held back
-where it would. Say that a exports `x` and `y`, and b exports `z` and an `x` of its own:
+You can delete any one of a file's unused imports, any few, or all, and no name changes its meaning.
+So a covered import is held back if deleting it, alone or with any others that would be reported,
+would make its name, looked up from its scope, lose that declaration or gain another. All such are
+held back at once. Say that a exports `x` and `y`, and b exports `z` and an `x` of its own:
 
 | The file, in the toy language | What's unused |
 |-|-|
@@ -104,9 +106,7 @@ where it would. Say that a exports `x` and `y`, and b exports `z` and an `x` of 
 | `from a * from a x x` | Just the wildcard, since `x` needs one of the two |
 | `from a * from b * from a x x y z` | Nothing, since `x` would become ambiguous |
 | `from a * from a x def x x y` | Nothing, since `x` would mean the declaration alone |
-| `from a * from b * from a x x y` | b's wildcard and the imported `x` |
-
-**Delete them together.** In the last row, deleting just the `x` would make it ambiguous.
+| `from a * from b * from a x x y` | Just b's wildcard. Once that's gone, the imported `x` is |
 
 ## Qualified names
 

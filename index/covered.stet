@@ -1,6 +1,9 @@
 // Finds the named imports that a wildcard in their scope covers, and which of those can be deleted
 // without changing what a name means.
 
+part deleting
+
+import ../facts { Span }
 import ./ends { End, Ends, ends_of_binding, ends_of_import }
 import ./lookups { Lookups }
 import ./outline { Outline, Site }
@@ -26,7 +29,7 @@ pub fn find_covered(
     return []
   }
 
-  (wildcards, is_unused) = (wildcards_by_scope(project, outline, _ => true), Set.of(unused))
+  (wildcards, is_unused) = (wildcards_by_scope(project, outline), Set.of(unused))
   var covered = List<Covered>(), coverable = Map<(u32, u32), Set<End>>()
   for site in outline.first_imported..outline.first_wildcard {
     if outline.has_alias(site) or outline.is_re_export(site) or is_unused.has(site) { continue }
@@ -45,41 +48,6 @@ pub fn find_covered(
   covered
 }
 
-// Returns the covered imports whose names would neither lose their declaration nor gain another,
-// if the file lost each import that `is_deleted`.
-pub fn safe_to_delete(
-  project: Project,
-  edit lookups: Lookups,
-  file: FileId,
-  covered: [Covered],
-  is_deleted: fn(Site) -> Bool,
-) -> List<Covered> {
-  proved require lookups.is_for(project)
-
-  outline = project.outline(file)
-  var by_name = Map<(u32, u32), List<Covered>>()
-  for one in covered {
-    by_name.get_or_insert(scope_and_name(outline, one.site), []).push(one)
-  }
-
-  names = Set.of(covered.map(one => outline.name_at(one.site)))
-  remains = Remains(project, file, names, is_deleted)
-  var safe = List<Covered>()
-  for (scope, number), imports in by_name {
-    meant = remains.meant(project, edit lookups, outline, scope, number)
-    own = Set.of(imports.map(one => one.declaration))
-
-    // If none of the scope's bindings is left, they were all among these imports.
-    has_gained =
-      not remains.bindings.has((scope, number)) and not meant.all_declarations(end => own.has(end))
-    if not has_gained {
-      safe.append(imports.filter(one => meant.has(one.declaration)))
-    }
-  }
-
-  safe
-}
-
 fn scope_and_name(outline: Outline, site: Site) -> (u32, u32) {
   (outline.scope_of(site), outline.name_at(site))
 }
@@ -87,17 +55,15 @@ fn scope_and_name(outline: Outline, site: Site) -> (u32, u32) {
 // The files of one scope's wildcards. One that isn't a hub can only supply what it exports itself.
 data WildcardFiles { hubs: Set<FileId> = Set(), others: Set<FileId> = Set() }
 
-fn wildcards_by_scope(
-  project: Project,
-  outline: Outline,
-  is_kept: fn(Site) -> Bool,
-) -> Map<u32, WildcardFiles> {
+fn WildcardFiles.add(edit self, project: Project, file: FileId) {
+  if project.re_exports.is_a_hub(file) { @hubs.add(file) } else { @others.add(file) }
+}
+
+fn wildcards_by_scope(project: Project, outline: Outline) -> Map<u32, WildcardFiles> {
   var by_scope = Map<u32, WildcardFiles>()
   for site in outline.first_wildcard..outline.site_count {
-    if not is_kept(site) { continue }
-    start = outline.linked_file(site)
     edit files = by_scope.get_or_insert(outline.scope_of(site), WildcardFiles {})
-    if project.re_exports.is_a_hub(start) { files.hubs.add(start) } else { files.others.add(start) }
+    files.add(project, outline.linked_file(site))
   }
 
   by_scope
@@ -132,69 +98,4 @@ fn WildcardFiles.sole_declarations(
   }
 
   sole
-}
-
-// What would be left to give some names their meanings, once the unused imports were deleted.
-data Remains {
-  // By scope and name.
-  bindings: Map<(u32, u32), List<BindingId>>,
-  wildcards: Map<u32, WildcardFiles>,
-  // For each scope, the nearest one around it that has any of those.
-  outer: List<u32?>,
-}
-
-fn Remains.new(
-  project: Project,
-  file: FileId,
-  names: Set<u32>,
-  is_deleted: fn(Site) -> Bool,
-) -> Remains {
-  outline = project.outline(file)
-  var bindings = Map<(u32, u32), List<BindingId>>(), binding_scopes = Set<u32>()
-  for site in outline.first_declaration..outline.first_wildcard {
-    if not names.has(outline.name_at(site)) { continue }
-    is_import = outline.kind(site) == :imported or outline.module_file(site) is not none
-    if is_import and is_deleted(site) { continue }
-    bindings.get_or_insert(scope_and_name(outline, site), []).push(BindingId { file, site })
-    binding_scopes.add(outline.scope_of(site))
-  }
-
-  wildcards = wildcards_by_scope(project, outline, site => not is_deleted(site))
-  var outer: List<u32?> = [none]
-  for scope in 1..outline.scope_count {
-    parent = outline.parent(scope)
-    outer.push(
-      if binding_scopes.has(parent) or wildcards.has(parent) { parent } else { outer[parent] }
-    )
-  }
-
-  Remains { bindings, wildcards, outer }
-}
-
-// Returns what a use of the name in this scope would lead to.
-fn Remains.meant(
-  self,
-  project: Project,
-  edit lookups: Lookups,
-  outline: Outline,
-  use_scope: u32,
-  number: u32,
-) -> Ends {
-  proved require lookups.is_for(project)
-
-  name = project.hasher.word(outline.name(number))
-  var next: u32? = use_scope, ends = Ends()
-  while not ends.is_offered and next is some(scope) {
-    if @bindings.get((scope, number)) is some(bindings) {
-      for id in bindings { ends.add(ends_of_binding(project, edit lookups, id)) }
-    } else if @wildcards.get(scope) is some(files) {
-      for start in files.worth_asking(project, name) {
-        ends.add(ends_of_import(project, edit lookups, start, name))
-      }
-    }
-
-    next = @outer[scope]
-  }
-
-  ends
 }

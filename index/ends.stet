@@ -51,8 +51,16 @@ pub fn Ends.has(self, declaration: End) -> Bool {
     or @shared.any((_, bundle) => bundle.declarations.has(declaration))
 }
 
-pub fn Ends.all_declarations(self, test: fn(End) -> Bool) -> Bool {
+fn Ends.all_declarations(self, test: fn(End) -> Bool) -> Bool {
   @own.declarations.all(test) and @shared.all((_, bundle) => bundle.declarations.all(test))
+}
+
+// Returns whether the other has all of its ends.
+pub fn Ends.is_within(self, other: Ends) -> Bool {
+  @own.declarations.all(end => other.has(end))
+    and @shared.all(
+      (number, bundle) => other.shared.has(number) or bundle.declarations.all(end => other.has(end))
+    )
 }
 
 // Returns the declaration, if there's just one.

@@ -2,11 +2,11 @@
 // use in the file gets its name from it. An open wildcard, which leads to a file that isn't in the
 // index, is also needed if a use that can see it gets its name from nothing at all. A member isn't
 // a use, and needs no import in its own file. A named import that a wildcard covers isn't needed
-// either, unless deleting it with the rest would change what its name means.
+// either, unless deleting it, alone or with others, would change what its name means.
 
 import bitset { BitSet }
 import ../facts { Span }
-import ./covered { find_covered, safe_to_delete }
+import ./covered { Fate, find_covered, safe_to_delete }
 import ./lookups { Lookups }
 import ./nesting { Nesting }
 import ./outline { Outline, Site }
@@ -25,23 +25,35 @@ pub fn find_unused_imports(project: Project, edit lookups: Lookups, file: FileId
     unused_at_top(project, edit lookups, outline, modules)
   }
 
-  // Keeping one covered import keeps its span, which may make another unsafe to delete.
-  var covered = find_covered(project, edit lookups, file, unused)
-  while not covered.is_empty() {
-    spans = spans_to_delete(outline, modules, copy unused + covered.map(one => one.site))
-    deleted = Set.of(spans)
-    safe = safe_to_delete(
-      project,
-      edit lookups,
-      file,
-      covered,
-      site => deleted.has(import_span(outline, site)),
-    )
-    if safe.size == covered.size { return spans }
-    covered = safe
+  covered = find_covered(project, edit lookups, file, unused)
+  if covered.is_empty() { return spans_to_delete(outline, modules, unused) }
+
+  // Holding some back only leaves fewer ways to delete the rest, so one round settles it.
+  fates = fates_of(outline, modules, copy unused + covered.map(one => one.site))
+  safe = safe_to_delete(project, edit lookups, file, covered, fates)
+  spans_to_delete(outline, modules, unused + safe.map(one => one.site))
+}
+
+// Returns what would become of each of the file's bindings and wildcards, if these were unused. The
+// list starts at its first declaration.
+fn fates_of(outline: Outline, modules: [Site], unused: [Site]) -> List<Fate> {
+  var counts = Map.of(spans_to_delete(outline, modules, unused), span => (span, 0))
+  for site in unused {
+    if edit counts.get(import_span(outline, site)) is some(count) { count += 1 }
   }
 
-  spans_to_delete(outline, modules, unused)
+  var fates = List<Fate>.filled(outline.site_count - outline.first_declaration, :stays)
+  for site in unused {
+    span = import_span(outline, site)
+    count = counts.get(span) else continue
+    fates[site - outline.first_declaration] = if count == 1 {
+      :goes_alone
+    } else {
+      :goes_with(span)
+    }
+  }
+
+  fates
 }
 
 // One written import can be several reports, as a wildcard of a package with several files is. It

@@ -7,7 +7,7 @@ import ./resolver { BindingId, Resolver }
 
 // An import is needed if it's a re-export, or if some use in the file gets its name from it. An
 // open wildcard is also needed if a use that can see it gets its name from nothing. A covered
-// import is only needed if deleting it with the rest would do harm.
+// import is only needed if deleting it, alone or with others, would do harm.
 pub fn find_unused_imports(edit resolver: Resolver, file: FileId) -> List<Span> {
   outline = copy resolver.outline(file)
   var is_binding_needed = outline.bindings.map(binding => binding.is_exported)
@@ -80,13 +80,21 @@ fn is_covered(edit resolver: Resolver, file: FileId, at: u32) -> Bool {
     )
 }
 
-// Whether the import's name would lose its declaration or gain another, with these spans deleted.
-fn is_harmful_to_delete(edit resolver: Resolver, file: FileId, at: u32, deleted: [Span]) -> Bool {
-  Binding { scope, name, .. } = resolver.outline(file).bindings[at]
+// Whether the import's name would lose its declaration or gain another, with it and any of these
+// spans deleted. If some choice does harm, it does the same with all but one of them deleted, which
+// is the one that gives the name its new meaning, or else with all of them.
+fn is_harmful_to_delete(edit resolver: Resolver, file: FileId, at: u32, spans: [Span]) -> Bool {
+  binding = resolver.outline(file).bindings[at]
+  own_span = binding.import_span() else panic("a covered import has a span")
+  if not spans.has(own_span) { return false }
+
   own = resolver.resolve(file, :binding(at), :declarations)
-  before = meaning_without(edit resolver, file, scope, name, [])
-  after = meaning_without(edit resolver, file, scope, name, deleted)
-  not after.has(own[0]) or after.any(id => not before.has(id))
+  before = meaning_without(edit resolver, file, binding.scope, binding.name, [])
+  spans.any(kept => {
+    deleted = spans.filter(span => span != kept or span == own_span)
+    after = meaning_without(edit resolver, file, binding.scope, binding.name, deleted)
+    not after.has(own[0]) or after.any(id => not before.has(id))
+  })
 }
 
 fn meaning_without(

@@ -84,7 +84,7 @@ test "a covered import is held back if its name would then mean something else" 
     ("from a * from a x import c as x x y", ""),
     ("from a * from a x from rival x x y", ""),
     ("from a * from a x from gone x x y", ""),
-    // Once the rival's import is held back, it hides the wildcard's name too.
+    // Either import would hide the wildcards' name if just the other were deleted.
     ("from a * from rival *#rival from a x from rival x x y", "main:*#rival"),
   )
 
@@ -96,10 +96,8 @@ test "a covered import is reported if what's left gives its name the same meanin
     ("from a * from same * from a x#1 x y s", "main:x#1"),
     ("from a * from broken * from a x#1 x y k", "main:x#1"),
     ("from a * from numpy * from a x#1 x y zeros", "main:x#1"),
-    ("from a * from rival *#rival from a x#1 x y", "main:*#rival main:x#1"),
     ("from a * from a x#1 from same x#2 x y", "main:x#1 main:x#2"),
     ("from a * from a x#1 pub from a x x y", "main:x#1"),
-    ("from a * from rival * from a x#1 from rival x#2 x y r", "main:x#1 main:x#2"),
     ("from a * from rival * from a x#1 pub from a x from rival x x y r", "main:x#1"),
     (`from a * y { { from a *#a from a x#1 x } }`, "main:*#a main:x#1"),
     (`from a x x { from a *#a from a x#1 x }`, "main:*#a main:x#1"),

@@ -108,15 +108,31 @@ pub fn Model.unused_imports(self, path: Str) -> List<Span> {
   var covered = @covered_imports(path)
   loop {
     spans = @unused_along_with(path, covered)
-    tidied = exact.without_imports(path, spans)
     harmless = covered.filter(((at, named)) => {
-      (before, after) = (exact.visible(path, at, named.name), tidied.visible(path, at, named.name))
-      after.has(exact.through_import(path, named, [])[0]) and after.all(found => before.has(found))
+      (own, before) =
+        (exact.through_import(path, named, [])[0], exact.visible(path, at, named.name))
+      others = spans.filter(span => span != named.span and @may_give(path, span, at, named.name))
+      not spans.has(named.span) or subsets(others).all(chosen => {
+        after = exact.without_imports(path, chosen + [named.span]).visible(path, at, named.name)
+        after.has(own) and after.all(found => before.has(found))
+      })
     })
 
     if harmless == covered { return spans }
     covered = harmless
   }
+}
+
+// Whether an import at this span has the name, in this scope or one around it. There would be too
+// many choices if the other spans were tried too.
+fn Model.may_give(self, path: Str, span: Span, at: Size, name: Str) -> Bool {
+  scope = @files[path][at]
+  scope.imports.any(named => named.span == span and local_name(named) == name)
+    or scope.module_imports.any(whole => whole.span == span and whole.name == name)
+    or scope.wildcards.any(
+      wildcard => wildcard.span == span and @imported(wildcard.path, name, []) is not none
+    )
+    or (scope.parent is some(parent) and @may_give(path, span, parent, name))
 }
 
 pub fn subsets(spans: [Span]) -> List<List<Span>> {

@@ -123,10 +123,12 @@ test "deleting any of the unused imports, one or some or all, changes no meaning
   after_each_edit(seed, (model, unused) => { expect not is_any_choice_harmful(model, unused) })
 }
 
-test "no covered import is held back unless deleting them all would change a meaning" (seed: u64) {
+test "no covered import is held back unless deleting some of them would change a meaning" (
+  seed: u64,
+) {
   after_each_edit(seed, (model, unused) => {
     all = model.unused_along_with("main", model.covered_imports("main"))
-    expect unused == all or not is_harmless(model, all)
+    expect unused == all or is_any_choice_harmful(model, all)
   })
 }
 

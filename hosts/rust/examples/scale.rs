@@ -415,10 +415,13 @@ fn covered_shapes(count: usize) -> Result<()> {
 
     for (first, item, unused) in [
         ("", "pub from m# * from m# z# z# ", count),
-        ("", "pub from m# * from m# rival rival ", count),
+        ("", "pub from m# * from m# rival rival ", 0),
         ("from a * y ", "from a x0 x0 ", count),
         ("", "{ from a * from a x# x# ", count),
         ("from a * y ", "{ from a * from a x# x# ", 2 * count),
+        ("from a * y ", "{ from a * from a x0 x0 ", 2 * count),
+        ("from a * y ", "{ from m# * from m# z# z# ", count),
+        ("", "{ from m# * from m# rival rival ", count),
     ] {
         index.set_file("main", &parse(&(first.to_owned() + &numbered(item, count))))?;
         assert_eq!(
