@@ -116,6 +116,26 @@ test "covered imports are held back if just some of them can't be deleted" {
   expect unused_in("from a * from a x#1 from a x#2 x y") == "main:x#1 main:x#2"
 }
 
+test "a covered import is held back if its name would come to a broken import" {
+  var project = project_with("from a * from broken *#broken from a x#1 x y k")
+  expect project.unused("main") == ""
+  project.write("gone", "pub from a x")
+  expect project.unused("main") == "main:x#1"
+  project.write("gone", "")
+  expect project.unused("main") == ""
+  expect project.index.remove_file("gone")
+  project.write("main", "from a * from broken *#broken from a x#1 x y")
+  expect project.unused("main") == "main:*#broken"
+}
+
+test "a broken import that its name comes to already holds nothing back" {
+  var project = project_with("from mixed * from mixed x#1 x y")
+  project.write("mixed", "pub from a * pub from broken *")
+  expect project.unused("main") == "main:x#1"
+  project.write("main", "from mixed * from a x x y")
+  expect project.unused("main") == ""
+}
+
 test "an import that finds two declarations isn't covered, even if they share a span" {
   var project = project_with("from a * from a x x y")
   var scopes = parse(words_of("pub def x pub def z pub def y pub from a z as x"))

@@ -212,8 +212,10 @@ fn imports_beside_a_package(modules: usize) -> Result<()> {
         assert!(again.flatten().min() < Some(Duration::from_micros(100)));
 
         if module == "pub from a x" {
-            project.write("m5", "pub def x")?;
-            assert_eq!(project.index.unused_imports("u0")?.len(), 0);
+            for rival in ["pub def x", "pub from ext x"] {
+                project.write("m5", rival)?;
+                assert_eq!(project.index.unused_imports("u0")?.len(), 0);
+            }
             project.index.remove_file("m5")?;
             assert_eq!(project.index.unused_imports("u0")?.len(), 1);
         }
