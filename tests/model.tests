@@ -9,7 +9,14 @@ pub data Model { files: Map<Text, List<Scope>> = Map(), view: View = :declaratio
 // What counts as a meaning. Each view has those of the view before it, but in `origins` an alias
 // stands for itself. In `modules` only a module import counts, and has the path that it imports.
 // `told_apart` is like `declarations`, but adds to each path what tells those at one span apart.
-pub type View = modules | declarations | told_apart | with_broken_imports | origins
+// `ends_told_apart` does that for `with_broken_imports`.
+pub type View =
+  | modules
+  | declarations
+  | told_apart
+  | with_broken_imports
+  | ends_told_apart
+  | origins
 
 pub fn Model.seen_as(self, view: View) -> Model { Model { ..self, view } }
 
@@ -41,7 +48,7 @@ pub fn Model.words(self) -> List<Word> {
         words.push(word(Location(path, named.span), named.name, :import_source, meanings))
         if named.alias is some(alias) {
           location = Location(path, alias.span)
-          words.push(word(location, alias.name, :alias, @through_import(path, named, [])))
+          words.push(word(location, alias.name, :alias, @through_import(path, scope, named, [])))
         }
       }
 
@@ -109,8 +116,10 @@ pub fn Model.unused_imports(self, path: Str) -> List<Span> {
   loop {
     spans = @unused_along_with(path, covered)
     harmless = covered.filter(((at, named)) => {
-      (own, before) =
-        (exact.through_import(path, named, [])[0], exact.visible(path, at, named.name))
+      (own, before) = (
+        exact.through_import(path, @files[path][at], named, [])[0],
+        exact.visible(path, at, named.name),
+      )
       others = spans.filter(span => span != named.span and @may_give(path, span, at, named.name))
       not spans.has(named.span) or subsets(others).all(chosen => {
         after = exact.without_imports(path, chosen + [named.span]).visible(path, at, named.name)
@@ -146,7 +155,7 @@ pub fn Model.covered_imports(self, path: Str) -> List<ScopedImport> {
   var covered = List<ScopedImport>()
   for at, scope in @files[path] {
     for named in scope.imports {
-      found = Set.of(exact.through_import(path, named, []))
+      found = Set.of(exact.through_import(path, scope, named, []))
       if named.alias is none
           and found.size == 1
           and scope.wildcards.any(
@@ -255,12 +264,19 @@ fn Model.imported(self, path: Str, name: Str, trail: Trail) -> List<Location>? {
   @in_scope(path, top, name, true, trail + [step])
 }
 
-fn Model.through_import(self, path: Str, named: Import, trail: Trail) -> List<Location> {
+fn Model.through_import(
+  self,
+  path: Str,
+  scope: Scope,
+  named: Import,
+  trail: Trail,
+) -> List<Location> {
   if @view == :origins and named.alias is some(alias) { return [Location(path, alias.span)] }
 
-  if @view is :with_broken_imports | :origins
+  if @view is :with_broken_imports | :ends_told_apart | :origins
       and @seen_as(:declarations).imported(named.path, named.name, []) is none {
-    return [Location(path, named.span)]
+    alias: Text = if named.alias is some(it) { "{it.name} at {it.span}" } else { "" }
+    return [Location(@home(path, scope, "from {named.path} {named.name} {alias}"), named.span)]
   }
 
   @imported(named.path, named.name, trail) else []
@@ -268,7 +284,7 @@ fn Model.through_import(self, path: Str, named: Import, trail: Trail) -> List<Lo
 
 // Returns the path that a declaration has in this view.
 fn Model.home(self, path: Str, scope: Scope, written: Str) -> Text {
-  if @view != :told_apart { return path }
+  if @view is not :told_apart | :ends_told_apart { return path }
   if scope.parent is none { "{path}: {written}" } else { "{path}, further in: {written}" }
 }
 
@@ -297,7 +313,7 @@ fn Model.in_scope(
 
   for named in scope.imports {
     if local_name(named) == name and (named.is_exported or not is_from_outside) {
-      found.push(@through_import(path, named, trail))
+      found.push(@through_import(path, scope, named, trail))
     }
   }
 

@@ -113,10 +113,19 @@ fn choices_of(spans: [Span]) -> List<List<Span>> {
     + [copy spans]
 }
 
+// Whether some choice changes a use's declarations, or lets it come to another broken import, which
+// may be a rival in the real program.
 fn is_any_choice_harmful(model: Model, spans: [Span]) -> Bool {
-  exact = model.seen_as(:told_apart)
-  before = meanings(exact)
-  choices_of(spans).any(chosen => meanings(exact.without_imports("main", chosen)) != before)
+  (exact, real) = (model.seen_as(:told_apart), model.seen_as(:ends_told_apart))
+  (declarations, ends) = (meanings(exact), meanings(real))
+  choices_of(spans).any(chosen => {
+    if meanings(exact.without_imports("main", chosen)) != declarations { return true }
+    for at, after in meanings(real.without_imports("main", chosen)) {
+      if not ends[at].has_all(after) { return true }
+    }
+
+    false
+  })
 }
 
 test "deleting any of the unused imports, one or some or all, changes no meaning" (seed: u64) {
