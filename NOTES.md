@@ -28,7 +28,7 @@ None.
 - A word that's reported in several ways can be in a list more than once if the entries differ, as a use and an import do, or two conflicts with different meanings.
 - A broken named import is reported as unused only if nothing uses its name.
 - If several imports supply the same use, none of them is unused unless it's covered.
-- An open wildcard doesn't hold back a covered import beside it, though the missing file might export that name too.
+- A covered import isn't held back merely because its name would stop reaching a broken import, or would reach one that only goes round in a circle.
 - If several imports share a span, it's reported once, and only if all of them are unused.
 - A rename from a name that comes through an alias renames the alias. Renaming a declaration leaves its aliases alone, even `x as x`. A rename can't start from a name that comes both through an alias and directly.
 - A rename doesn't edit a name that may also mean something else, and reports a conflict there if its meaning would change. Giving a meaning to an unresolved name is a conflict too, since that may be a builtin.

@@ -97,8 +97,14 @@ covered. Jumps, uses and renames treat a covered import as they do any other.
 
 You can delete any one of a file's unused imports, any few, or all, and no name changes its meaning.
 So a covered import is held back if deleting it, alone or with any others that would be reported,
-would make its name, looked up from its scope, lose that declaration or gain another. All such are
-held back at once. Say that a exports `x` and `y`, and b exports `z` and an `x` of its own:
+would make its name, looked up from its scope, lose that declaration, gain another, or reach a
+*broken* named import that it doesn't reach now. That's one whose file isn't in the index, or doesn't
+offer the name. All such are held back at once. **An open wildcard holds nothing back,** since nobody
+can know what it offers. So if its missing file really has the name too, deleting the import gives
+the real program a rival.
+
+Say that a exports `x` and `y`, b exports `z` and an `x` of its own, c is `pub from ext x pub def z`,
+and ext isn't in the index:
 
 | The file, in the toy language | What's unused |
 |-|-|
@@ -107,6 +113,8 @@ held back at once. Say that a exports `x` and `y`, and b exports `z` and an `x` 
 | `from a * from b * from a x x y z` | Nothing, since `x` would become ambiguous |
 | `from a * from a x def x x y` | Nothing, since `x` would mean the declaration alone |
 | `from a * from b * from a x x y` | Just b's wildcard. Once that's gone, the imported `x` is |
+| `from a * from c * from a x x y z` | Nothing, since `x` would reach c's broken import |
+| `from a * from ext * from a x x y zeros` | The imported `x`, whatever ext really exports |
 
 ## Qualified names
 

@@ -128,7 +128,8 @@ export fn Index.uses_at(edit self, path: Str, offset: u32) -> List<Reference> fa
 // is never unused, and a span that several imports share is only returned if none of them is
 // needed. A wildcard that leads to a file outside the index is needed while a name that nothing
 // supplies can see it. A named import isn't needed if a wildcard in its scope finds the same one
-// declaration, so long as deleting it, alone or with any of these spans, changes no name's meaning.
+// declaration, so long as deleting it, alone or with any of these spans, changes no name's meaning
+// and leads no name to a broken import that it doesn't reach now.
 export fn Index.unused_imports(edit self, path: Str) -> List<Span> fails QueryError {
   file = @find_file(path) else fail QueryError.unknown_file
   find_unused_imports(@project, edit @lookups, file)

@@ -10,8 +10,8 @@ part of covered
 // Whether an import would be reported. Those that share a span can only be deleted together.
 pub type Fate = stays | goes_alone | goes_with(Span)
 
-// Returns the covered imports whose names can neither lose their declaration nor gain another. The
-// fates are those of the file's sites, from its first declaration on.
+// Returns the covered imports whose names can't lose their declaration, gain another, or come to a
+// new broken import. The fates are those of the file's sites, from its first declaration on.
 pub fn safe_to_delete(
   project: Project,
   edit lookups: Lookups,
@@ -52,15 +52,17 @@ data Trial {
 }
 
 // Takes the next step, and returns whether that settles it.
-fn Trial.meet(edit self, take sources: List<Source>) -> Bool {
-  sources.retain(source => not (source.fate is :goes_with(span) and @gone.has(span)))
-  if not sources.all(source => source.ends.is_within(@before)) {
-    @safe.clear()
-    return true
-  }
+fn Trial.meet(edit self, edit lookups: Lookups, take sources: List<Source>) -> Bool {
+  claim identical(lookups.project, old lookups.project)
 
+  sources.retain(source => not (source.fate is :goes_with(span) and @gone.has(span)))
   var staying = Ends()
   for source in sources {
+    if not source.ends.is_within(@before, edit lookups) {
+      @safe.clear()
+      return true
+    }
+
     if source.fate == :stays { staying.add(source.ends) }
   }
 
@@ -165,9 +167,9 @@ fn Scopes.safe_among(
       for source in bindings { trial.before.add(source.ends) }
     }
 
-    if trial.meet(bindings) or trial.meet(@wildcards_in(project, edit lookups, scope, name)) {
-      return take trial.safe
-    }
+    if trial.meet(edit lookups, bindings) { return take trial.safe }
+    wildcards = @wildcards_in(project, edit lookups, scope, name)
+    if trial.meet(edit lookups, wildcards) { return take trial.safe }
 
     passed += 1
     if passed == min(@loose_wildcards.hubs.size + 1, few_scopes) {
@@ -237,7 +239,8 @@ fn Scopes.are_loose_harmless(
 
   ends = @loose_ends[number] else return false
   not ends.is_offered
-    or (ends.is_within(trial.before) and trial.safe.all(declaration => ends.has(declaration)))
+    or (ends.is_within(trial.before, edit lookups)
+      and trial.safe.all(declaration => ends.has(declaration)))
 }
 
 // Returns where the loose scopes lead, if all that offers the name there finds one declaration.

@@ -14,19 +14,22 @@ import ./words { Word }
 // An import that leads to more bindings than this is remembered.
 const few_bindings = 32
 
-// A declaration. Unlike its site, its position among the file's declarations stays the same while
-// someone types in a function's body.
+// A declaration, or a named import that's broken. Unlike its site, its position among those of its
+// kind stays the same while someone types in a function's body.
 pub data End { file: FileId, position: u32 }
 
 fn End.new(outline: Outline, id: BindingId) -> End {
-  End { file: id.file, position: id.site - outline.first_declaration }
+  is_import = id.site >= outline.first_imported
+  first = if is_import { outline.first_imported } else { outline.first_declaration }
+  End { file: id.file, position: id.site - first }
 }
 
 // Ends that many imports may share.
-data Bundle { declarations: Set<End> = Set() }
+data Bundle { declarations: Set<End> = Set(), broken: Set<End> = Set() }
 
 fn Bundle.add(edit self, project: Project, id: BindingId) {
-  if project.declares(id) { @declarations.add(End(project.outline(id.file), id)) }
+  end = End(project.outline(id.file), id)
+  if project.declares(id) { @declarations.add(end) } else { @broken.add(end) }
 }
 
 // The ends of some bindings.
@@ -43,6 +46,7 @@ pub fn Ends.new() -> Ends { Ends {} }
 pub fn Ends.add(edit self, other: Ends) {
   @is_offered |= other.is_offered
   @own.declarations.add_all(other.own.declarations)
+  @own.broken.add_all(other.own.broken)
   for number, bundle in other.shared { @shared[number] = bundle }
 }
 
@@ -56,12 +60,26 @@ fn Ends.all_declarations(self, test: fn(End) -> Bool) -> Bool {
 }
 
 // Returns whether the other has all of its ends.
-pub fn Ends.is_within(self, other: Ends) -> Bool {
-  @own.declarations.all(end => other.has(end))
-    and @shared.all(
-      (number, bundle) => other.shared.has(number) or bundle.declarations.all(end => other.has(end))
-    )
+pub fn Ends.is_within(self, other: Ends, edit lookups: Lookups) -> Bool {
+  claim identical(lookups.project, old lookups.project)
+
+  if not @own.declarations.all(end => other.has(end)) { return false }
+  if not @own.broken.all(end => other.own.broken.has(end) or other.shares_broken(end)) {
+    return false
+  }
+
+  for number, bundle in @shared {
+    if other.shared.has(number) { continue }
+    if not bundle.declarations.all(end => other.has(end)) { return false }
+    if bundle.broken.is_empty() { continue }
+    left = lookups.with_far_ends(far_ends => far_ends.left_over(number, bundle, other))
+    if not left.value.all(end => other.own.broken.has(end)) { return false }
+  }
+
+  true
 }
+
+fn Ends.shares_broken(self, end: End) -> Bool { @shared.any((_, bundle) => bundle.broken.has(end)) }
 
 // Returns the declaration, if there's just one.
 pub fn Ends.sole_declaration(self) -> End? {
@@ -108,14 +126,15 @@ fn near_ends(project: Project, edit lookups: Lookups, start: FileId, name: Word)
   while next < seen.size {
     id = seen.key_at(next)
     next += 1
-    if project.declares(id) {
-      ends.own.add(project, id)
-      continue
+    if not project.declares(id) {
+      outline = project.outline(id.file)
+      asked = project.name_at(id.file, outline.source_of(id.site))
+      if try add_offered(project, edit lookups, outline.linked_file(id.site), asked, edit seen) {
+        continue
+      }
     }
 
-    outline = project.outline(id.file)
-    asked = project.name_at(id.file, outline.source_of(id.site))
-    _ = try add_offered(project, edit lookups, outline.linked_file(id.site), asked, edit seen)
+    ends.own.add(project, id)
   }
 
   ends
@@ -154,6 +173,8 @@ data Answer { name: List<u8>, ends: Ends }
 // The ends of the imports that lead to many bindings.
 pub type FarEnds {
   answers: Map<(FileId, u32), Answer> = Map(),
+  // A bundle's broken imports that some others lack, by the numbers of it and of them.
+  leftovers: Map<(Int, List<Int>), Frozen<List<End>>> = Map(),
   // The answers depend on the wildcard re-exports, and on the exports that have these hashes.
   graph_revision: Int = 0,
   hashes: Set<u32> = Set(),
@@ -208,6 +229,18 @@ fn FarEnds.add_bundle(edit self, project: Project, offer: OfferId) {
   @bundles[offer] = (@bundle_count, Frozen.of(bundle))
 }
 
+// Returns those of the bundle's broken imports that aren't in any of the other's bundles.
+fn FarEnds.left_over(edit self, number: Int, bundle: Bundle, other: Ends) -> Frozen<List<End>> {
+  key = (number, other.shared.keys())
+  if not @leftovers.has(key) {
+    left = bundle.broken.keys().filter(end => not other.shares_broken(end))
+    @answer_bytes += overhead + 8 * (other.shared.size + left.size)
+    @leftovers[key] = Frozen.of(left)
+  }
+
+  @leftovers[key]
+}
+
 // Forgets whatever the edit may have made stale.
 pub fn FarEnds.follow_edit(edit self, project: Project, change: Edit) {
   if @hashes.is_empty() { return }
@@ -223,7 +256,7 @@ pub fn FarEnds.follow_edit(edit self, project: Project, change: Edit) {
 }
 
 // All that an answer may depend on in an export. An import has the file and the name that it asks.
-data Export { name: [u8], end: End?, source: (FileId, [u8])? }
+data Export { name: [u8], end: End, source: (FileId, [u8])? = none }
 
 fn FarEnds.exports_read(self, file: FileId, outline: Outline) -> List<Export> {
   from outline
@@ -231,15 +264,14 @@ fn FarEnds.exports_read(self, file: FileId, outline: Outline) -> List<Export> {
   var exports = List<Export>()
   for at in 0..outline.export_count {
     if not @hashes.has(outline.export_hash(at)) { continue }
-    (name, site) = (outline.export_name(at), outline.export_site(at))
-    exports.push(
-      if outline.kind(site) == :imported {
-        asked = outline.name(outline.name_at(outline.source_of(site)))
-        Export { name, end: none, source: (outline.linked_file(site), asked) }
-      } else {
-        Export { name, end: End(outline, BindingId { file, site }), source: none }
-      }
-    )
+    site = outline.export_site(at)
+    var one = Export { name: outline.export_name(at), end: End(outline, BindingId { file, site }) }
+    if outline.kind(site) == :imported {
+      one.source =
+        (outline.linked_file(site), outline.name(outline.name_at(outline.source_of(site))))
+    }
+
+    exports.push(one)
   }
 
   exports

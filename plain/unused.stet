@@ -80,9 +80,9 @@ fn is_covered(edit resolver: Resolver, file: FileId, at: u32) -> Bool {
     )
 }
 
-// Whether the import's name would lose its declaration or gain another, with it and any of these
-// spans deleted. If some choice does harm, it does the same with all but one of them deleted, which
-// is the one that gives the name its new meaning, or else with all of them.
+// Whether the import's name would lose its declaration, or gain another or a broken import, with it
+// and any of these spans deleted. If some choice does harm, so does deleting all of them, or all
+// but the one that gives the name its new meaning.
 fn is_harmful_to_delete(edit resolver: Resolver, file: FileId, at: u32, spans: [Span]) -> Bool {
   binding = resolver.outline(file).bindings[at]
   own_span = binding.import_span() else panic("a covered import has a span")
@@ -125,5 +125,5 @@ fn meaning_without(
     return meaning_without(edit resolver, file, parent, name, deleted)
   }
 
-  resolver.follow(named, :declarations)
+  resolver.follow(named, :ends)
 }

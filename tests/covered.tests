@@ -94,7 +94,6 @@ test "a covered import is held back if its name would then mean something else" 
 test "a covered import is reported if what's left gives its name the same meaning" {
   (main, expected) = each(
     ("from a * from same * from a x#1 x y s", "main:x#1"),
-    ("from a * from broken * from a x#1 x y k", "main:x#1"),
     ("from a * from numpy * from a x#1 x y zeros", "main:x#1"),
     ("from a * from a x#1 from same x#2 x y", "main:x#1 main:x#2"),
     ("from a * from a x#1 pub from a x x y", "main:x#1"),
@@ -165,4 +164,14 @@ test "a wildcard that shares its span still covers an import, unless that span i
   expect unused_starts("from a * from a x x", [0], [0]) == []
   expect unused_starts("from a * from c * from a x x w", [0, 0], [5]) == [5]
   expect unused_starts("from a * from c * from a x from c w x y w", [0, 1], [5, 5]) == [1]
+}
+
+test "a rival holds nothing back if it would have to go with a nearer wildcard" {
+  main = `from a * from rival * y { from same * { from a * from a x x } }`
+  var project = project_with(""), scopes = parse(words_of(main))
+  (rival, own, import_of_x) = (scopes[0].wildcards[1], scopes[2].wildcards[0], scopes[2].imports[0])
+  scopes[1].wildcards[0].span = rival.span
+  project.index.set_file("main", scopes)
+  expect project.index.unused_imports("main") == [rival.span, own.span, import_of_x.span]
+  expect unused_in(main) == "main:* main:* main:*"
 }

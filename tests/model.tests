@@ -111,18 +111,18 @@ pub fn references_to(declaration: Location, words: [Word]) -> List<Reference> {
 pub type ScopedImport = (Size, Import)
 
 pub fn Model.unused_imports(self, path: Str) -> List<Span> {
-  exact = @seen_as(:told_apart)
+  (exact, real) = (@seen_as(:told_apart), @seen_as(:ends_told_apart))
   var covered = @covered_imports(path)
   loop {
     spans = @unused_along_with(path, covered)
     harmless = covered.filter(((at, named)) => {
       (own, before) = (
         exact.through_import(path, @files[path][at], named, [])[0],
-        exact.visible(path, at, named.name),
+        real.visible(path, at, named.name),
       )
       others = spans.filter(span => span != named.span and @may_give(path, span, at, named.name))
       not spans.has(named.span) or subsets(others).all(chosen => {
-        after = exact.without_imports(path, chosen + [named.span]).visible(path, at, named.name)
+        after = real.without_imports(path, chosen + [named.span]).visible(path, at, named.name)
         after.has(own) and after.all(found => before.has(found))
       })
     })
@@ -209,7 +209,7 @@ pub fn Model.unused_along_with(self, path: Str, covered: [ScopedImport]) -> List
     }
   }
 
-  is_needed.keys().filter(span => not is_needed[span]).sorted_by(span => span.start)
+  is_needed.keys().filter(span => not is_needed[span]).sorted_by(span => (span.start, span.end))
 }
 
 // Returns the names of the uses that get their meaning from this scope.

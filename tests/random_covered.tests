@@ -141,6 +141,57 @@ test "no covered import is held back unless deleting some of them would change a
   })
 }
 
+// Each of these has an x: a's, a rival's, both, or one that leads nowhere.
+const libraries: List<(Text, Text)> = [
+  ("a", "pub def x pub def y"),
+  ("same", "pub from a x"),
+  ("rival", "pub def x"),
+  ("both", "pub from a * pub from rival *"),
+  ("broken", "pub from gone x"),
+  ("circle", "pub from circle x"),
+]
+
+// Every scope imports x, mostly by wildcards that no use needs, and a's is kept at the top.
+fn nest_imports_of_x(edit session: Session) {
+  var source = "from a * y"
+  for _ in 0..2 + session.rng.below(3) {
+    source.add(" \{")
+    for _ in 0..1 + session.rng.below(2) {
+      path = libraries[session.rng.below(if session.rng.below(2) == 0 { 2 } else { 6 })].0
+      source.add(match session.rng.below(5) {
+        0 => " from {path} x"
+        1 | 2 => " from {path} *"
+        else => " from {path} * from {path} x x"
+      })
+    }
+  }
+
+  // Some imports share a span, even from different scopes.
+  var scopes = parse(words_of(source))
+  sharing = session.rng.below(3)
+  move_spans(edit scopes, span => {
+    if session.rng.below(4) < sharing {
+      Span { start: 1000, end: 1001 + u32(session.rng.below(2)) }
+    } else {
+      span
+    }
+  })
+
+  session.index.set_file("main", scopes)
+  session.model.files["main"] = scopes
+}
+
+test "nested imports of one name get the model's answer, and are safe to delete" (seed: u64) {
+  var session = Session(seed)
+  for (path, source) in libraries { write(edit session, path, source, 1) }
+  for _ in 0..15 {
+    nest_imports_of_x(edit session)
+    unused = session.index.unused_imports("main")
+    expect unused == session.model.unused_imports("main")
+    expect not is_any_choice_harmful(session.model, unused)
+  }
+}
+
 test "covered imports only add to the unused ones, and never add a re-export" (seed: u64) {
   after_each_edit(seed, (model, unused) => {
     expect model.unused_along_with("main", []).all(span => unused.has(span))

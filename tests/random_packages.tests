@@ -101,7 +101,7 @@ test "renames among many rivals get the plain index's plans" (seed: u64) {
 
 // Most edits leave the package's x as a's, and only move the file's sites or its declarations.
 fn Pair.change_the_package(edit self, modules: Int) {
-  typed = ["", "typed ", `{ def local local } `, "def private "][@rng.below(4)]
+  typed = ["", "typed ", `{ def local local } `, "def private ", "from a y "][@rng.below(5)]
   (path, other) = ("m{@rng.below(4)}", "m{@rng.below(modules)}")
   match @rng.below(16) {
     0 => expect @index.remove_file(path) == @plain.remove_file(path)
@@ -114,6 +114,7 @@ fn Pair.change_the_package(edit self, modules: Int) {
     7 | 8 => @write("a", "{typed} pub def x pub def y")
     9 => @write("rival", "{typed} pub def x")
     10 | 11 => @write("via", "pub from pkg * pub from {["m0", "rival"][@rng.below(2)]} *")
+    12 | 13 => @write(path, "{typed} pub from gone x")
     else => @write(path, "{typed} pub from a x")
   }
 }
@@ -125,15 +126,18 @@ test "what's remembered about a large package keeps up with edits and the limit"
   pair.write("a", "pub def x pub def y")
   pair.write("pkg", "pub from a * " + List.filled_by(modules, at => "pub from m{at} *").join(" "))
   pair.write("via", "pub from pkg * pub from m0 *")
+  sources = 2 + pair.rng.below(2)
   for at in 0..modules {
-    pair.write("m{at}", "pub from {["a", "pkg"][pair.rng.below(2)]} x")
+    pair.write("m{at}", "pub from {["a", "pkg", "gone"][pair.rng.below(sources)]} x")
   }
 
+  most = List.filled_by(modules - 2, at => "pub from m{at + 2} *").join(" ")
+  pair.write("most", "pub from a * {most}")
   for _ in 0..20 {
     pair.change_the_package(modules)
     var source = "x y "
     for name in ["*", "x", ["*", "x"][pair.rng.below(2)]] {
-      source.add("from {["a", "pkg", "via", "m0"][pair.rng.below(4)]} {name} ")
+      source.add("from {["a", "pkg", "via", "m0", "most"][pair.rng.below(5)]} {name} ")
     }
 
     pair.write("main", source)

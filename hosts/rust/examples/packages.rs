@@ -20,6 +20,7 @@ fn main() -> Result<()> {
         many_qualifiers(layout, modules / 2)?;
         renames_among_rivals(layout, modules)?;
         covering_by_a_package(layout, modules / 2)?;
+        covering_among_broken_imports(layout, modules / 2)?;
     }
     Ok(())
 }
@@ -294,6 +295,27 @@ fn covering_by_a_package(layout: Layout, modules: usize) -> Result<()> {
             }
             Ok(())
         })?;
+    }
+    Ok(())
+}
+
+/// Every module passes on an `x` from outside, and the files' wildcards are compared with that once.
+fn covering_among_broken_imports(layout: Layout, modules: usize) -> Result<()> {
+    let mut project = Project::new(layout, modules, "pub from ext x")?;
+    project.write("a", "pub def x pub def y")?;
+    project.write("pkg", "pub from a * pub from lib *")?;
+    project
+        .write("half", &format!("pub from a * {}", numbered("pub from m# * ", 0..modules / 2)))?;
+    project.write_each("named#", modules, "pub from pkg x")?;
+    for (imports, is_unused) in [
+        ("from pkg * from a x", false),
+        ("from pkg * from named# x", true),
+        ("from half * from pkg x", true),
+        ("from pkg * from half x", false),
+    ] {
+        println!("  files like `{imports} x y`");
+        project.write_each("u#", modules, &format!("{imports} x y"))?;
+        assert_eq!(project.count_unused(modules)?, if is_unused { modules } else { 0 });
     }
     Ok(())
 }
