@@ -1,11 +1,12 @@
 // Finds the named imports that a wildcard in their scope covers, and which of those can be deleted
 // without changing what a name means.
 
-part deleting
+part deleting, landmarks
 
 import ../facts { Span }
 import ./ends { End, Ends, ends_of_binding, ends_of_import }
 import ./lookups { Lookups }
+import ./nesting { Nesting }
 import ./outline { Outline, Site }
 import ./paths { FileId }
 import ./project { BindingId, Project }
@@ -93,7 +94,7 @@ fn WildcardFiles.sole_declarations(
 
   var sole = Set<End>()
   for start in @worth_asking(project, name) {
-    ends = ends_of_import(project, edit lookups, start, name)
+    ends = ends_of_import(project, edit lookups, start, name) else continue
     if ends.sole_declaration() is some(only) { sole.add(only) }
   }
 

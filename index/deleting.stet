@@ -66,7 +66,7 @@ fn Trial.meet(edit self, edit lookups: Lookups, take sources: List<Source>) -> B
     if source.fate == :stays { staying.add(source.ends) }
   }
 
-  if staying.is_offered {
+  if sources.any(source => source.fate == :stays) {
     @safe.retain(declaration => staying.has(declaration))
     return true
   }
@@ -88,12 +88,10 @@ fn Trial.meet(edit self, edit lookups: Lookups, take sources: List<Source>) -> B
   @safe.is_empty()
 }
 
-// Seeing whether the loose scopes can be skipped takes a lookup in each of their hubs. That's worth
-// it after passing as many scopes, or this many.
-const few_scopes = 8
+// A name that passes more scopes than this goes by landmarks for the rest of the way.
+const few_scopes = 3
 
-// What each scope has that may offer one of the covered names. A scope is *loose* if all of that
-// would be reported, each at a span of its own.
+// What each scope has that may offer one of the covered names.
 data Scopes {
   file: FileId,
   // By scope and name.
@@ -101,25 +99,21 @@ data Scopes {
   wildcards: Map<u32, WildcardFiles>,
   // By scope and file.
   wildcard_fates: Map<(u32, FileId), Set<Fate>> = Map(),
-  // For each scope, the nearest one around it that has anything, and the nearest that isn't loose.
+  // For each scope, the nearest one around it that has any of those.
   outer: List<u32?> = [none],
-  outer_firm: List<u32?> = [none],
-  loose_bindings: Map<u32, List<Site>> = Map(),
-  loose_wildcards: WildcardFiles = WildcardFiles {},
-  // For each name that's been asked about, where the loose scopes lead, if they all agree.
-  loose_ends: Map<u32, Ends?> = Map(),
+  landmarks: Landmarks? = none,
 }
 
 fn Scopes.new(project: Project, file: FileId, names: Set<u32>, fates: [Fate]) -> Scopes {
   outline = project.outline(file)
   var scopes = Scopes { file, wildcards: wildcards_by_scope(project, outline) }
-  var is_loose = List<Bool?>.filled(outline.scope_count, none)
+  var has_any = List.filled(outline.scope_count, false)
   for site in outline.first_declaration..outline.site_count {
     is_wildcard = site >= outline.first_wildcard
     if not is_wildcard and not names.has(outline.name_at(site)) { continue }
 
     (scope, fate) = (outline.scope_of(site), fates[site - outline.first_declaration])
-    is_loose[scope] = (is_loose[scope] else true) and fate == :goes_alone
+    has_any[scope] = true
     if is_wildcard {
       scopes.wildcard_fates.get_or_insert((scope, outline.linked_file(site)), Set()).add(fate)
     } else {
@@ -129,19 +123,7 @@ fn Scopes.new(project: Project, file: FileId, names: Set<u32>, fates: [Fate]) ->
 
   for scope in 1..outline.scope_count {
     parent = outline.parent(scope)
-    scopes.outer.push(if is_loose[parent] is none { scopes.outer[parent] } else { parent })
-    scopes.outer_firm.push(
-      if is_loose[parent] == false { parent } else { scopes.outer_firm[parent] }
-    )
-  }
-
-  for site in outline.first_declaration..outline.site_count {
-    if is_loose[outline.scope_of(site)] != true { continue }
-    if site >= outline.first_wildcard {
-      scopes.loose_wildcards.add(project, outline.linked_file(site))
-    } else if names.has(outline.name_at(site)) {
-      scopes.loose_bindings.get_or_insert(outline.name_at(site), []).push(site)
-    }
+    scopes.outer.push(if has_any[parent] { parent } else { scopes.outer[parent] })
   }
 
   scopes
@@ -160,7 +142,7 @@ fn Scopes.safe_among(
 
   name = project.hasher.word(project.outline(@file).name(number))
   var trial = Trial { before: Ends(), safe: declarations }
-  var next: u32? = own_scope, passed = 0, skips_loose = false
+  var next: u32? = own_scope, passed = 0, ahead: List<u32>? = none
   while next is some(scope) {
     bindings = @bindings_in(project, edit lookups, scope, number)
     if scope == own_scope {
@@ -172,11 +154,13 @@ fn Scopes.safe_among(
     if trial.meet(edit lookups, wildcards) { return take trial.safe }
 
     passed += 1
-    if passed == min(@loose_wildcards.hubs.size + 1, few_scopes) {
-      skips_loose = @are_loose_harmless(project, edit lookups, number, name, trial)
+    if passed == few_scopes and trial.safe.size == 1 {
+      if @landmarks is none { @landmarks = Landmarks(project, self) }
+      edit landmarks = @landmarks else panic("they've just been made")
+      ahead = landmarks.around(project, edit lookups, scope, number, trial.safe.key_at(0))
     }
 
-    next = if skips_loose { @outer_firm[scope] } else { @outer[scope] }
+    next = if edit ahead is some(scopes) { scopes.pop() } else { @outer[scope] }
   }
 
   Set()
@@ -213,62 +197,9 @@ fn Scopes.wildcards_in(
   files = @wildcards.get(scope) else return []
   var sources = List<Source>()
   for start in files.worth_asking(project, name) {
-    ends = ends_of_import(project, edit lookups, start, name)
-    if not ends.is_offered { continue }
+    ends = ends_of_import(project, edit lookups, start, name) else continue
     for fate in @wildcard_fates[(scope, start)] { sources.push(Source { fate, ends }) }
   }
 
   sources
-}
-
-// Returns whether meeting all of the file's loose scopes would leave the trial as it is. Thousands
-// of them may nest, and it would be slow to go through those for each of their imports.
-fn Scopes.are_loose_harmless(
-  edit self,
-  project: Project,
-  edit lookups: Lookups,
-  number: u32,
-  name: Word,
-  trial: Trial,
-) -> Bool {
-  proved require lookups.is_for(project)
-
-  if not @loose_ends.has(number) {
-    @loose_ends[number] = @agreed_ends(project, edit lookups, number, name)
-  }
-
-  ends = @loose_ends[number] else return false
-  not ends.is_offered
-    or (ends.is_within(trial.before, edit lookups)
-      and trial.safe.all(declaration => ends.has(declaration)))
-}
-
-// Returns where the loose scopes lead, if all that offers the name there finds one declaration.
-fn Scopes.agreed_ends(
-  self,
-  project: Project,
-  edit lookups: Lookups,
-  number: u32,
-  name: Word,
-) -> Ends? {
-  proved require lookups.is_for(project)
-
-  var found = List<Ends>()
-  if @loose_bindings.get(number) is some(sites) {
-    for site in sites {
-      found.push(ends_of_binding(project, edit lookups, BindingId { file: @file, site }))
-    }
-  }
-
-  for start in @loose_wildcards.worth_asking(project, name) {
-    found.push(ends_of_import(project, edit lookups, start, name))
-  }
-
-  var all = Ends()
-  for ends in found {
-    if ends.is_offered and ends.sole_declaration() is none { return none }
-    all.add(ends)
-  }
-
-  if all.is_offered and all.sole_declaration() is none { none } else { all }
 }

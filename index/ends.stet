@@ -8,7 +8,7 @@ import ./lookups { Lookups }
 import ./outline { Outline, Site }
 import ./paths { FileId }
 import ./project { BindingId, Edit, Project }
-import ./survey { AsWritten, NameId, OfferId, Survey }
+import ./survey { AsWritten, NameId, OfferId, Sketch, Survey }
 import ./words { Word }
 
 // An import that leads to more bindings than this is remembered.
@@ -34,8 +34,6 @@ fn Bundle.add(edit self, project: Project, id: BindingId) {
 
 // The ends of some bindings.
 pub type Ends {
-  // Whether there's any binding, even one that leads nowhere.
-  pub readonly is_offered: Bool = false,
   own: Bundle = Bundle {},
   // No two bundles ever get the same number.
   shared: Map<Int, Frozen<Bundle>> = Map(),
@@ -44,7 +42,6 @@ pub type Ends {
 pub fn Ends.new() -> Ends { Ends {} }
 
 pub fn Ends.add(edit self, other: Ends) {
-  @is_offered |= other.is_offered
   @own.declarations.add_all(other.own.declarations)
   @own.broken.add_all(other.own.broken)
   for number, bundle in other.shared { @shared[number] = bundle }
@@ -92,6 +89,12 @@ pub fn Ends.sole_declaration(self) -> End? {
   if is_alone { sole } else { none }
 }
 
+pub fn Ends.is_just(self, declaration: End) -> Bool {
+  @sole_declaration() == declaration
+    and @own.broken.is_empty()
+    and @shared.all((_, bundle) => bundle.broken.is_empty())
+}
+
 // Returns the ends of a declaration, or of an import's `imported` site.
 pub fn ends_of_binding(project: Project, edit lookups: Lookups, id: BindingId) -> Ends {
   proved require lookups.is_for(project)
@@ -99,39 +102,53 @@ pub fn ends_of_binding(project: Project, edit lookups: Lookups, id: BindingId) -
   outline = project.outline(id.file)
   if not project.declares(id) {
     name = project.name_at(id.file, outline.source_of(id.site))
-    ends = ends_of_import(project, edit lookups, outline.linked_file(id.site), name)
-    if ends.is_offered { return ends }
+    if ends_of_import(project, edit lookups, outline.linked_file(id.site), name) is some(ends) {
+      return ends
+    }
   }
 
-  var ends = Ends { is_offered: true }
+  var ends = Ends()
   ends.own.add(project, id)
   ends
 }
 
-// Returns the ends of all that someone gets by importing a name from `start`.
-pub fn ends_of_import(project: Project, edit lookups: Lookups, start: FileId, name: Word) -> Ends {
+// Returns the ends of all that someone gets by importing a name from `start`, or none if it doesn't
+// offer the name.
+pub inline fn ends_of_import(
+  project: Project,
+  edit lookups: Lookups,
+  start: FileId,
+  name: Word,
+) -> Ends? {
   proved require lookups.is_for(project)
 
-  if lookups.far_ends.get(start, name) is some(known) { return known }
-  near_ends(project, edit lookups, start, name)
-    else lookups.with_far_ends(far_ends => far_ends.find(project, start, name))
+  if not lookups.far_ends.is_quicker_for(project, start, name) {
+    suppliers = lookups.suppliers(project, start, name)
+    if suppliers.is_empty() { return none }
+    if near_ends(project, edit lookups, suppliers, name) is some(ends) { return ends }
+  }
+
+  lookups.with_far_ends(far_ends => far_ends.find(project, start, name))
 }
 
-// Returns none if the import leads to more than a few bindings.
-fn near_ends(project: Project, edit lookups: Lookups, start: FileId, name: Word) -> Ends? {
+// Returns none if the suppliers' exports of the name lead to more than a few bindings.
+fn near_ends(project: Project, edit lookups: Lookups, suppliers: [FileId], name: Word) -> Ends? {
   proved require lookups.is_for(project)
 
-  var seen = Set<BindingId>(), next = 0
-  var ends = Ends { is_offered: try add_offered(project, edit lookups, start, name, edit seen) }
+  var ends = Ends(), seen = Set<BindingId>(), next = 0
+  if not add_exports(project, suppliers, name, edit seen) { return none }
   while next < seen.size {
     id = seen.key_at(next)
     next += 1
     if not project.declares(id) {
       outline = project.outline(id.file)
-      asked = project.name_at(id.file, outline.source_of(id.site))
-      if try add_offered(project, edit lookups, outline.linked_file(id.site), asked, edit seen) {
-        continue
-      }
+      (start, asked) =
+        (outline.linked_file(id.site), project.name_at(id.file, outline.source_of(id.site)))
+      if lookups.far_ends.is_quicker_for(project, start, asked) { return none }
+
+      onward = lookups.suppliers(project, start, asked)
+      if not add_exports(project, onward, asked, edit seen) { return none }
+      if not onward.is_empty() { continue }
     }
 
     ends.own.add(project, id)
@@ -140,35 +157,25 @@ fn near_ends(project: Project, edit lookups: Lookups, start: FileId, name: Word)
   ends
 }
 
-// Adds the bindings that an import gets, and returns whether it gets any. Returns none, without
-// reading the rest, once there are more than a few.
-fn add_offered(
-  project: Project,
-  edit lookups: Lookups,
-  start: FileId,
-  name: Word,
-  edit seen: Set<BindingId>,
-) -> Bool? {
-  proved require lookups.is_for(project)
-
-  suppliers = lookups.suppliers(project, start, name)
-  for file in suppliers {
+// Returns false, without reading the rest, once there are more than a few.
+fn add_exports(project: Project, files: [FileId], name: Word, edit seen: Set<BindingId>) -> Bool {
+  for file in files {
     outline = project.outline(file)
     var next = outline.first_export(name)
     while next is some(at) {
       seen.add(BindingId { file, site: outline.export_site(at) })
-      if seen.size > few_bindings { return none }
+      if seen.size > few_bindings { return false }
       next = outline.next_export(name, at + 1)
     }
   }
 
-  not suppliers.is_empty()
+  true
 }
 
 // No binding has this site, so the survey treats all ends alike.
 const no_target = BindingId { file: FileId(0), site: u32.max_value() }
 
-data Answer { name: List<u8>, ends: Ends }
+data Answer { name: List<u8>, ends: Ends? }
 
 // The ends of the imports that lead to many bindings.
 pub type FarEnds {
@@ -191,23 +198,35 @@ pub fn FarEnds.bytes(self) -> Int { @answer_bytes + @survey.bytes() }
 
 pub fn FarEnds.forget(edit self) { self = FarEnds { bundle_count: @bundle_count } }
 
-inline fn FarEnds.get(self, start: FileId, name: Word) -> read Ends? {
-  answer = try @answers.get((start, name.hash))
-  if answer.name == name.text { answer.ends } else { none }
+// Once a name has been surveyed, a hub isn't looked up for it. Thousands of them may each lead to
+// the same thousands of suppliers.
+inline fn FarEnds.is_quicker_for(self, project: Project, start: FileId, name: Word) -> Bool {
+  @hashes.has(name.hash)
+    and (project.re_exports.is_a_hub(start) or @answers.has((start, name.hash)))
 }
 
 // Allowances for a record and its lists' headers, and for an entry in a set.
 const overhead = 160
 const entry_bytes = 24
 
-fn FarEnds.find(edit self, project: Project, start: FileId, name: Word) -> Ends {
+fn FarEnds.find(edit self, project: Project, start: FileId, name: Word) -> Ends? {
+  if @answers.get((start, name.hash)) is some(known) and known.name == name.text {
+    return known.ends
+  }
+
   known_names = @survey.name_count()
   sketch = @survey.import_sketch(project, start, @survey.name_id(project, name.text))
   for at in known_names..@survey.name_count() { @hashes.add(@survey.word(NameId(u32(at))).hash) }
   @graph_revision = project.re_exports.revision
 
-  // Something is offered, or it wouldn't have taken a survey.
-  var ends = Ends { is_offered: true }
+  ends: Ends? = if sketch is some(offered) { @ends_of(project, offered) } else { none }
+  @answer_bytes += overhead + name.text.size
+  @answers[(start, name.hash)] = Answer { name: copy name.text, ends }
+  ends
+}
+
+fn FarEnds.ends_of(edit self, project: Project, sketch: Sketch) -> Ends {
+  var ends = Ends()
   for id in sketch.ends { ends.own.add(project, id) }
   for offer in sketch.offers {
     if not @bundles.has(offer) { @add_bundle(project, offer) }
@@ -215,8 +234,7 @@ fn FarEnds.find(edit self, project: Project, start: FileId, name: Word) -> Ends 
     ends.shared[number] = bundle
   }
 
-  @answer_bytes += overhead + name.text.size + entry_bytes * (sketch.ends.size + sketch.offers.size)
-  @answers[(start, name.hash)] = Answer { name: copy name.text, ends }
+  @answer_bytes += overhead + entry_bytes * (sketch.ends.size + sketch.offers.size)
   ends
 }
 

@@ -24,11 +24,11 @@ pub fn Survey.binding_sketch(edit self, project: Project, id: BindingId, name: N
   @sketch_of(meaning, [lead])
 }
 
-// And for all that someone gets by importing a name from a file.
-pub fn Survey.import_sketch(edit self, project: Project, file: FileId, name: NameId) -> Sketch {
+// And for all that someone gets by importing a name from a file, unless that's nothing.
+pub fn Survey.import_sketch(edit self, project: Project, file: FileId, name: NameId) -> Sketch? {
   lead = Lead.offer(@offer_id(file, name))
   meaning = @meaning_of(project, lead)
-  @sketch_of(meaning, [lead])
+  if meaning.is_offered { @sketch_of(meaning, [lead]) } else { none }
 }
 
 fn Survey.sketch_of(self, meaning: Meaning, leads: [Lead]) -> Sketch {

@@ -167,11 +167,15 @@ test "a wildcard that shares its span still covers an import, unless that span i
 }
 
 test "a rival holds nothing back if it would have to go with a nearer wildcard" {
-  main = `from a * from rival * y { from same * { from a * from a x x } }`
-  var project = project_with(""), scopes = parse(words_of(main))
-  (rival, own, import_of_x) = (scopes[0].wildcards[1], scopes[2].wildcards[0], scopes[2].imports[0])
-  scopes[1].wildcards[0].span = rival.span
+  between = `{ from c * `.repeat(each(0, 5))
+  var project = project_with("")
+  var scopes =
+    parse(words_of(`from a * from rival * y { from same * ` + between + `{ from a * from a x x`))
+  import_of_x = scopes[scopes.size - 1].imports[0].span
   project.index.set_file("main", scopes)
-  expect project.index.unused_imports("main") == [rival.span, own.span, import_of_x.span]
-  expect unused_in(main) == "main:* main:* main:*"
+  expect not project.index.unused_imports("main").has(import_of_x)
+
+  scopes[1].wildcards[0].span = scopes[0].wildcards[1].span
+  project.index.set_file("main", scopes)
+  expect project.index.unused_imports("main").has(import_of_x)
 }

@@ -141,13 +141,14 @@ test "no covered import is held back unless deleting some of them would change a
   })
 }
 
-// Each of these has an x: a's, a rival's, both, or one that leads nowhere.
+// Each of these has an x: a's, a rival's, one that leads nowhere, or two of those.
 const libraries: List<(Text, Text)> = [
   ("a", "pub def x pub def y"),
   ("same", "pub from a x"),
   ("rival", "pub def x"),
   ("both", "pub from a * pub from rival *"),
   ("broken", "pub from gone x"),
+  ("mixed", "pub from a * pub from broken *"),
   ("circle", "pub from circle x"),
 ]
 
@@ -155,9 +156,12 @@ const libraries: List<(Text, Text)> = [
 fn nest_imports_of_x(edit session: Session) {
   var source = "from a * y"
   for _ in 0..2 + session.rng.below(3) {
-    source.add(" \{")
+    // Scopes that offer nothing, or that are off to one side, give the index some to skip.
+    source.add(` { from gone *`.repeat(session.rng.below(3)))
+    source.add(if session.rng.below(4) == 0 { ` { from rival * } {` } else { ` {` })
     for _ in 0..1 + session.rng.below(2) {
-      path = libraries[session.rng.below(if session.rng.below(2) == 0 { 2 } else { 6 })].0
+      path =
+        libraries[session.rng.below(if session.rng.below(2) == 0 { 2 } else { libraries.size })].0
       source.add(match session.rng.below(5) {
         0 => " from {path} x"
         1 | 2 => " from {path} *"

@@ -277,7 +277,8 @@ fn covering_by_a_package(layout: Layout, modules: usize) -> Result<()> {
         project.write("a", "pub def x pub def y")?;
         project.write("pkg", "pub from a * pub from lib *")?;
         project.write_each("named#", modules, "pub from pkg x")?;
-        let users = ["from a x", "from pkg x", "from named# x", "from a * from a x"];
+        project.write_each("via#", modules, "pub from pkg *")?;
+        let users = ["from a x", "from pkg x", "from named# x", "from via# x", "from a * from a x"];
         for user in users.map(|imports| format!("from pkg * {imports} x y")) {
             println!("  files like `{user}`");
             project.write_each("u#", modules, &user)?;

@@ -409,6 +409,7 @@ fn covered_shapes(count: usize) -> Result<()> {
     println!("{count} covered imports, among as many wildcards or nested scopes");
     let mut index = Index::new()?;
     index.set_file("a", &parse(&format!("pub def y {}", numbered("pub def x# ", count))))?;
+    index.set_file("b", &parse(&numbered("pub def x# ", count)))?;
     for at in 0..count {
         index.set_file(&format!("m{at}"), &parse(&format!("pub def z{at} pub def rival")))?;
     }
@@ -422,6 +423,8 @@ fn covered_shapes(count: usize) -> Result<()> {
         ("from a * y ", "{ from a * from a x0 x0 ", 2 * count),
         ("from a * y ", "{ from m# * from m# z# z# ", count),
         ("", "{ from m# * from m# rival rival ", count),
+        ("from a * y ", "{ from a * from m0 * z0 from a x# x# ", 2 * count),
+        ("from a * y { from b * } ", "{ from a * from a x# x# ", 2 * count + 1),
     ] {
         index.set_file("main", &parse(&(first.to_owned() + &numbered(item, count))))?;
         assert_eq!(
