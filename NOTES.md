@@ -35,4 +35,4 @@ None.
 - An alias whose import is broken or circular still captures other names and can be shadowed, since the import may be mended later.
 - A member that doesn't have the new name or stand for the renamed symbol gets no conflict merely because its qualifier's meaning changes, even if it's spelled like the old name. The conflict at its qualifier is enough.
 - Renaming something to the name that it has needs no edits.
-- `cache_stats` counts one search for all the lookups that start from one file, including whether its wildcard is open, and one more for each answer among rival exports. A name that no file exports fails without a search.
+- `cache_stats` counts one search for all the lookups that start from one file, including whether its wildcard is open, and one more for each answer among rival exports. A name that no file exports fails without a search. Following an import to many bindings, for unused imports, adds to `bytes` but counts as no search.

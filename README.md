@@ -84,8 +84,10 @@ and whether or not it finds anything. Those are the files that the wildcard re-e
 they're remembered once for all the names that are imported from one file. They're searched again
 only when they're next needed and one of them has changed its wildcard re-exports. A table of who
 exports each name settles the rest, so a failed lookup succeeds as soon as its name is exported.
-Where rivals export one name, the answer is remembered too, until they change. Typing in a
-function's body disturbs none of this.
+Where rivals export one name, the answer is remembered too, until they change. For unused imports,
+so is all that an import leads to, if that's over 32 bindings. That lasts until any file changes its
+wildcard re-exports, or its exports of a name on the way. Typing in a function's body disturbs none
+of this.
 
 ## Covered imports
 
@@ -193,7 +195,18 @@ the same for unused imports behind an open prelude of 20,000 modules, and for a 
 that each have a second name.
 
 Looking for covered imports leaves the working day's time as it was. It adds about 1 µs in a file that
-has a wildcard beside a named import, and a file with 20,000 covered imports takes 25 ms.
+has a wildcard beside a named import, and a file with 20,000 covered imports takes 30 ms.
+
+hosts/rust/examples/packages.rs times packages of up to 20,000 modules, laid out in several ways. The
+gate fails if a job takes ten times as long as loading did.
+
+| In a package of 20,000 modules | Time |
+|-|-|
+| All uses of a name that each module has as a member of a different type, and its rename | 30 ms, 60 ms |
+| Unused imports of 20,000 files, if each module exports the name that they import | 45 ms in all |
+| A rename to a name that each module exports, and that 20,000 files use 50 times each | 40 ms |
+
+The first row's rename needs up to 40 MB while it runs, in a program that has 25 MB before it.
 
 A few jobs take quadratic time in unusual projects:
 
@@ -206,10 +219,10 @@ A few jobs take quadratic time in unusual projects:
 | All uses or a rename, if one file has the name as a member of that many different qualifiers | 3 ms | 0.2 s |
 | The same for that many names like `m.n.x`, if `m` is ambiguous among as many module imports | 70 ms | 7 s |
 | A jump from a name with that many members, if each comes through as many named re-exports | 0.2 s | 24 s |
-| Unused imports, if that many named imports are beside as many wildcards of files with wildcard re-exports | 70 ms | 7 s |
-| The same if that many covered imports, or wildcards with an ambiguous name, each lead through as many named re-exports | 0.15 s | 15 s |
-| The same for that many nested scopes, each with a covered import whose wildcard is unused and another wildcard that isn't | 0.1 s | 9 s |
-| The same for that many rival pairs of covered imports, if each shares a span with the next and the first is held back | 2.4 s | 320 s |
+| All uses and a rename, if each file of a circle of re-exports gets a different qualifier from far round it | 50 ms | 2 s, 250 MB |
+| Every file's unused imports, if each imports a different name that two files of one huge package export, and one has wildcard re-exports | 50 ms | 7 s |
+| Unused imports, if that many named imports are beside or inside as many wildcards of files with wildcard re-exports | 80 ms | 11 s |
+| The same if that many wildcards with an ambiguous name each lead through as many named re-exports | 40 ms | 5 s |
 
 A new index asks the system for 32 random bytes, so that nobody can slow it down with names whose
 hashes collide. No answer depends on them.
@@ -251,8 +264,9 @@ index as it was before tuning, which is kept in plain/, and at the sizes where t
   and gathering the list have no such proof.
 - A rename's edits and conflicts, for members too. The tests carry out the renames that have no
   conflicts, and check that no meaning changes.
-- Unused imports, including which are covered or held back, and that finding them ends. The tests
-  delete them, and check that no meaning changes.
+- Unused imports, including which are covered or held back, that what's remembered for them is never
+  stale, and that finding them ends. The tests delete them, one, some or all, and check that no
+  meaning changes and no name reaches a new broken import.
 - That repeating a report changes no answer, and that no list has the same entry twice.
 - That all four answers match an index built from scratch, in the same order, and that adding or
   removing a file ends.
