@@ -9,7 +9,7 @@ part proofs/shortcuts
 import bitset { BitSet }
 import ./paths { FileId }
 import ./re_exports {
-  ReExports, Sources, dead_end, is_source, leads_by_first_hop, leads_stay_in, some_stop_hides,
+  ReExports, Sources, is_source, leads_by_first_hop, leads_stay_in, some_stop_hides,
 }
 
 // A hub has no shortcut for this many names.

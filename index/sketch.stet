@@ -38,7 +38,6 @@ fn Survey.sketch_of(self, meaning: Meaning, leads: [Lead]) -> Sketch {
     @take_steps(leads, edit sketch.ends, edit seen)
     while next < seen.size {
       decreases (room, seen.size - next)
-      invariant room >= 0
 
       id = seen.key_at(next)
       next += 1

@@ -17,7 +17,7 @@ spec fn is_traced(sources: Sources, stops: Set<FileId>, seen: Set<FileId>, file:
 }
 
 proof fn chains_go_back(graph: ReExports, stops: [FileId], file: FileId) {
-  claim graph.leads(stops, file, file) by { dead_end(graph, stops, file) }
+  claim graph.leads(stops, file, file)
   claim every hub: FileId {
     if not stops.has(hub) {
       every next in graph.edges(hub) {

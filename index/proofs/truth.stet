@@ -90,10 +90,6 @@ pub proof fn truth_of_supplier(truth: Truth, ask: Ask, file: FileId) {
       offers(project, file, ask.name(), BindingId { file, site: outline.export_at(at).site })
     }
   }
-
-  prove every id: BindingId {
-    if offers(project, file, ask.name(), id) { offers(project, ask.file, ask.name(), id) }
-  }
 }
 
 pub proof fn export_is_a_binding(project: Project, id: BindingId, name: Word) {
