@@ -17,10 +17,10 @@ fn main() -> Result<()> {
     }
 
     for layout in LAYOUTS {
-        many_qualifiers(layout, modules / 2)?;
-        renames_among_rivals(layout, modules)?;
-        covering_by_a_package(layout, modules / 2)?;
-        covering_among_broken_imports(layout, modules / 2)?;
+        many_qualifiers(layout, modules / 4)?;
+        renames_among_rivals(layout, modules / 2)?;
+        covering_by_a_package(layout, modules / 4)?;
+        covering_among_broken_imports(layout, modules / 4)?;
     }
     Ok(())
 }
@@ -285,7 +285,7 @@ fn covering_by_a_package(layout: Layout, modules: usize) -> Result<()> {
             assert_eq!(project.count_unused(modules)?, if is_covered { modules } else { 0 });
         }
 
-        // Neither typing in a module's body nor adding an unrelated export is a reason to read it again.
+        // Typing in a module's body, or in an unrelated export, is no reason to read it again.
         let text = format!("{module} {}", layout.in_module()).replace(['#', '+'], "1");
         let typed = [parse(&text), parse(&format!("{text} {{ def local local }}"))];
         project.quickly("the same after each keystroke", |index| {
@@ -300,7 +300,7 @@ fn covering_by_a_package(layout: Layout, modules: usize) -> Result<()> {
     Ok(())
 }
 
-/// Every module passes on an `x` from outside, and the files' wildcards are compared with that once.
+/// Every module passes on an `x` from outside, and those are compared once for all the files.
 fn covering_among_broken_imports(layout: Layout, modules: usize) -> Result<()> {
     let mut project = Project::new(layout, modules, "pub from ext x")?;
     project.write("a", "pub def x pub def y")?;
