@@ -127,6 +127,14 @@ test "a covered import is held back if its name would come to a broken import" {
   expect project.unused("main") == "main:*#broken"
 }
 
+test "an import that goes round in a circle holds nothing back, unlike a broken one" {
+  var project = project_with("from a * from c * from a x#1 x y z")
+  project.write("c", "pub from c x pub def z")
+  expect project.unused("main") == "main:x#1"
+  project.write("c", "pub from c w as x pub def z")
+  expect project.unused("main") == ""
+}
+
 test "a broken import that its name comes to already holds nothing back" {
   var project = project_with("from mixed * from mixed x#1 x y")
   project.write("mixed", "pub from a * pub from broken *")

@@ -69,3 +69,15 @@ test "a jump through any number of a package's own re-exports finds each declara
   project.write("package", package)
   expect project.jump("main:x") == "a:x or b:x"
 }
+
+test "an import that's written twice is needed and renamed both times" {
+  var project = Workspace([("a", "pub def x pub def y"), ("main", "from a x#1 from a x#2 x#use")])
+  expect project.unused("main") == ""
+  expect project.plan(each("a:x", "main:x#use"), "z") == "a:x main:x#1 main:x#2 main:x#use"
+}
+
+test "a name that comes both directly and through an alias can be followed, but not renamed" {
+  var project = Workspace([("a", "pub def x pub def y"), ("main", "from a x from a x as x x#use")])
+  expect project.jump("main:x#use") == "a:x" and project.unused("main") == ""
+  expect project.edits("main:x#use") fails :ambiguous_name
+}

@@ -99,3 +99,15 @@ test "a name can go back and forth between two modules 10,000 times" {
   expect project.index.remove_file("b")
   expect project.jump("main:.x") == "unresolved"
 }
+
+test "renaming a method leaves its callers behind, with no conflict" {
+  var project = Workspace([("main", `def C#declared { pub def f } C.f`)])
+  expect project.plan("main:f", "g") == "main:f"
+}
+
+test "a member isn't ambiguous just because its module is imported twice" {
+  var project =
+    Workspace([("a", "pub def x pub def y"), ("main", "import a as m#1 import a as m#2 m#use.x")])
+  expect project.jump("main:m#use") == "main:m#1 or main:m#2" and project.unused("main") == ""
+  expect project.jump("main:.x") == "a:x" and project.uses("a:x") == "main:.x"
+}

@@ -86,3 +86,11 @@ test "a word that also declares something else can't be renamed safely" {
   plan = index.rename_at("a", 0, "y")
   expect plan.conflicts.map(found => (found.kind, found.location.span)) == [(:ambiguous, shared)]
 }
+
+test "a rename that makes a package's export ambiguous has a conflict only once a file imports it" {
+  var project =
+    Workspace([("a", "pub def x"), ("b", "pub def y"), ("pkg", "pub from a * pub from b *")])
+  expect project.plan("a:x", "y") == "a:x"
+  project.write("main", "from pkg y")
+  expect project.plan("a:x", "y") == "a:x; main:y captured: a:x or b:y"
+}
