@@ -93,7 +93,7 @@ data Sites { sites: List<Site> = [], reading: Reading = Reading() }
 // For one reading before the edits and one after, whether each pair of groups has different ends.
 type Changes = Map<(u32, u32), Bool>
 
-data Clash { kind: ConflictKind, span: Span, ends: List<BindingId> }
+data Clash { kind: ConflictKind, span: Span, declarations: List<BindingId> }
 
 // Apart from the surveys and the plan, this describes one file at a time.
 type Planner {
@@ -174,9 +174,9 @@ fn Planner.add_conflicts(edit self, project: Project, paths: Paths, file: FileId
   @clashes.sort_by(clash => (clash.span.start, clash.span.end, Int(clash.kind)))
   var seen = Set<Conflict>()
   for at_one_span in @clashes.chunks_by(clash => clash.span) {
-    for Clash { kind, span, ends } in at_one_span {
+    for Clash { kind, span, declarations } in at_one_span {
       location = Location { path: paths.path(file), span }
-      conflict = Conflict { kind, location, would_mean: project.resolution(paths, ends) }
+      conflict = Conflict { kind, location, would_mean: project.resolution(paths, declarations) }
       if at_one_span.size == 1 or seen.add(conflict) { @plan.conflicts.push(conflict) }
     }
   }
@@ -367,8 +367,8 @@ fn Planner.add_clash(
   site: Site,
   take sketch: Sketch,
 ) {
-  ends = @after.declarations(project, sketch)
-  @clashes.push(Clash { kind, span: project.outline(file).span(site), ends })
+  declarations = @after.declarations(project, sketch)
+  @clashes.push(Clash { kind, span: project.outline(file).span(site), declarations })
 }
 
 // Returns whether a site has different ends in two readings, given its position in each. A circular

@@ -5,9 +5,9 @@ import ./outline { Outline, Site, scopes_rise, sites_are_in_scope_order }
 import ./paths { FileId }
 import ./project { BindingId, Project }
 import ./rules {
-  Jump, Query, binds, deciding_scope, goes_on_to, is_end, jump_gets_no_further, jump_gets_onward,
+  Jump, Query, binds, deciding_scope, goes_on_to, jump_gets_no_further, jump_gets_onward,
   jump_gets_to_its_firsts, means_module, names, offers, qualifier_gives, scope_gives,
-  starts_from_what_it_names, wildcard_gives,
+  starts_from_what_it_names, stops_at, wildcard_gives,
 }
 import ./trail { Trail }
 import ./words { Word }
@@ -63,17 +63,17 @@ pub fn follow_imports(
 
   // An import can only lead to an export, and there are only so many of those.
   spec candidates = pending + project.all_exports()
-  var seen = Set<BindingId>(), ends = List<BindingId>(), trail = Trail()
+  var seen = Set<BindingId>(), meant = List<BindingId>(), trail = Trail()
   while pending.pop() is some(id) {
     decreases (max(candidates.size - seen.size, 0), pending.size)
     invariant every met in pending { jump.gets_to(met) and candidates.has(met) }
     invariant every met in seen { jump.gets_to(met) and candidates.has(met) }
     invariant jump.misses_nothing(seen.keys(), pending)
     invariant every met: BindingId {
-      ends.has(met) == (seen.has(met) and is_end(project, depth, met))
+      meant.has(met) == (seen.has(met) and stops_at(project, depth, met))
     }
 
-    invariant ends.all_distinct(end => end)
+    invariant meant.all_distinct(met => met)
     invariant trail.is_complete(project)
     invariant every met: BindingId {
       if trail.has_given(project, met) { seen.has(met) or pending.has(met) }
@@ -82,7 +82,7 @@ pub fn follow_imports(
     // Most names lead straight to one declaration, and needn't pay for a set.
     outline = project.outline(id.file)
     is_declaration = outline.kind(id.site) == :declaration
-    if is_declaration and pending.is_empty() and ends.is_empty() {
+    if is_declaration and pending.is_empty() and meant.is_empty() {
       proof jump_gets_no_further(jump, seen.keys() + [id])
       return [id]
     }
@@ -91,7 +91,7 @@ pub fn follow_imports(
     proof pigeonhole(seen.keys(), met => met, candidates)
     proof jump_gets_onward(jump, id)
     if is_declaration or (depth == :origins and outline.chooses_its_name(id.site)) {
-      ends.push(id)
+      meant.push(id)
       continue
     }
 
@@ -109,7 +109,7 @@ pub fn follow_imports(
   }
 
   proof jump_gets_no_further(jump, seen.keys())
-  ends
+  meant
 }
 
 // Returns the bindings that a member names. It works forward from the first name of its qualified

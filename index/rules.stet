@@ -119,7 +119,8 @@ pub spec fn is_declaration(project: Project, id: BindingId) -> Bool {
   project.contents(id.file).kind(id.site) == :declaration
 }
 
-pub spec fn is_end(project: Project, depth: Depth, id: BindingId) -> Bool {
+// Whether a jump of this depth goes no further than the binding.
+pub spec fn stops_at(project: Project, depth: Depth, id: BindingId) -> Bool {
   outline = project.contents(id.file)
   is_declaration(project, id)
     or (depth == :origins and (id.site < outline.first_imported or outline.is_aliased(id.site)))
@@ -131,7 +132,7 @@ pub spec fn goes_on_to(project: Project, depth: Depth, imported: BindingId, id: 
 
   outline = project.contents(imported.file)
   source = outline.source_site(imported.site)
-  not is_end(project, depth, imported)
+  not stops_at(project, depth, imported)
     and offers(project, outline.link_target(source), project.word_at(imported.file, source), id)
 }
 
@@ -142,7 +143,7 @@ pub spec data Query { project: Project, file: FileId, site: Site, depth: Depth }
 pub spec fn Query.means(self, id: BindingId) -> Bool {
   decreases (@site, 3)
 
-  @gets_to(id) and is_end(@project, @depth, id)
+  @gets_to(id) and stops_at(@project, @depth, id)
 }
 
 pub spec fn Query.at(self, id: BindingId) -> Query {
@@ -196,7 +197,7 @@ pub spec fn Query.gets_to(self, id: BindingId) -> Bool {
 pub spec data Jump { project: Project, depth: Depth, firsts: List<BindingId> }
 
 pub spec fn Jump.means(self, id: BindingId) -> Bool {
-  @gets_to(id) and is_end(@project, @depth, id)
+  @gets_to(id) and stops_at(@project, @depth, id)
 }
 
 pub spec fn Jump.gets_to(self, id: BindingId) -> Bool {

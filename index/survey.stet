@@ -252,7 +252,7 @@ fn Survey.settle(edit self, project: Project) {
 
   first = @settled
   all = @find_leads(project)
-  incoming = by_end(all, first, @offers.size)
+  incoming = by_next_offer(all, first, @offers.size)
 
   // An import of a name that isn't offered is an end, so that has to be known first.
   @spread(project, all, incoming, first, is_final: false)
@@ -305,8 +305,12 @@ inline fn Lead.next(self) -> OfferId? {
 }
 
 // For each offer from `first` up to `end`, returns the leads that go on to it.
-inline fn by_end(all: [(OfferId, Lead)], first: Size, end: Size) -> List<List<(OfferId, Lead)>> {
-  claim is_by_end(result, all, first)
+inline fn by_next_offer(
+  all: [(OfferId, Lead)],
+  first: Size,
+  end: Size,
+) -> List<List<(OfferId, Lead)>> {
+  claim is_by_next_offer(result, all, first)
 
   var incoming = List.filled(end - first, List<(OfferId, Lead)>())
   for pair in all {
@@ -329,7 +333,7 @@ inline fn Survey.spread(
   spec was_right = (old self).is_right_before(_project, first)
     and lists_leads(all, (old self).truth(_project), old @asks, first, old @asks.size)
 
-  proved require is_by_end(incoming, all, first)
+  proved require is_by_next_offer(incoming, all, first)
   claim if was_right { @is_right_before(_project, first) }
   claim if was_right and is_final {
     every pair in all { @web(_project).has_taken(pair) }

@@ -32,19 +32,19 @@ pub spec fn Truth.query(self, file: FileId, site: Site) -> Query {
 }
 
 // Whether a declaration that a name leads to makes the fact true.
-pub spec fn Truth.counts(self, end: BindingId, fact: Fact) -> Bool {
+pub spec fn Truth.counts(self, meant: BindingId, fact: Fact) -> Bool {
   if fact is :module_besides(other) {
-    return @project.contents(end.file).module_target(end.site) is some(file) and file != other
+    return @project.contents(meant.file).module_target(meant.site) is some(file) and file != other
   }
 
-  (end == @target) == (fact == :target)
+  (meant == @target) == (fact == :target)
 }
 
 // Whether a jump from this site gives a declaration that makes the fact true.
 pub spec fn Truth.of_jump(self, file: FileId, site: Site, fact: Fact) -> Bool {
   opaque
 
-  any end: BindingId { @query(file, site).means(end) and @counts(end, fact) }
+  any meant: BindingId { @query(file, site).means(meant) and @counts(meant, fact) }
 }
 
 pub spec fn Truth.of_binding(self, id: BindingId, fact: Fact) -> Bool {

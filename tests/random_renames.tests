@@ -211,11 +211,12 @@ test "another name that's moved to an edited span is a conflict there" (seed: u6
       expect crowded.edits == plan.edits
 
       // In `after`, the other word has kept its spelling.
-      ends = after.words()
+      declarations = after.words()
         .filter(word => word.location == other.location)
         .flat_map(word => word.meanings)
-        .map(end => if end == other.location { location } else { end })
-      would_mean = Word { ..other, meanings: ends.sorted_by(end => end.order()) }.resolution()
+        .map(found => if found == other.location { location } else { found })
+      would_mean =
+        Word { ..other, meanings: declarations.sorted_by(found => found.order()) }.resolution()
       expect crowded.conflicts.has(Conflict { kind: :ambiguous, location, would_mean })
       expect crowded.conflicts.size == plan.conflicts.size + 1
     }

@@ -23,7 +23,7 @@ fn references_by_jumping(edit session: Session) -> Map<(Text, u32), List<Referen
     }
 
     for (span, is_import) in places.sorted_by(place => place.0.start) {
-      ends: List<Location> = match session.index.definition_at(path, span.start) {
+      declarations: List<Location> = match session.index.definition_at(path, span.start) {
         :found(only) => [only]
         :ambiguous(rivals) => rivals
         :unresolved => []
@@ -32,11 +32,12 @@ fn references_by_jumping(edit session: Session) -> Map<(Text, u32), List<Referen
       reference = Reference {
         location: Location(path, span),
         is_import,
-        is_ambiguous: ends.size > 1,
+        is_ambiguous: declarations.size > 1,
       }
 
-      for end in ends {
-        references.get_or_insert((end.path.value, end.span.start), []).push(reference)
+      for declaration in declarations {
+        references.get_or_insert((declaration.path.value, declaration.span.start), [])
+          .push(reference)
       }
     }
   }

@@ -429,7 +429,7 @@ proof fn what_it_lacks_is_false(
   prove every id: BindingId {
     if offers(project, ask.file, ask.name(), id) { not truth.of_binding(id, fact) }
   } by {
-    gets_only_inside(truth.query(id.file, id.site), end => web.binding_lacks(end, fact))
+    gets_only_inside(truth.query(id.file, id.site), met => web.binding_lacks(met, fact))
   }
 }
 
@@ -462,7 +462,11 @@ proof fn lead_says_what_is_true(
   lead_is_right(web, first, pair.1)
 }
 
-spec fn is_by_end(incoming: [List<(OfferId, Lead)>], all: [(OfferId, Lead)], first: Int) -> Bool {
+spec fn is_by_next_offer(
+  incoming: [List<(OfferId, Lead)>],
+  all: [(OfferId, Lead)],
+  first: Int,
+) -> Bool {
   (every pairs in incoming {
     every pair in pairs { all.has(pair) }
   })

@@ -9,8 +9,8 @@ pub proof fn truth_of_site(truth: Truth, file: FileId, site: Site, fact: Fact) {
 
   gets_by_what_it_names(truth.query(file, site))
   prove every id: BindingId {
-    truth.of_jump(id.file, id.site, fact) == any end: BindingId {
-      truth.query(file, site).at(id).means(end) and truth.counts(end, fact)
+    truth.of_jump(id.file, id.site, fact) == any meant: BindingId {
+      truth.query(file, site).at(id).means(meant) and truth.counts(meant, fact)
     }
   }
 }
@@ -20,7 +20,7 @@ pub proof fn truth_of_declaration(truth: Truth, id: BindingId, fact: Fact) {
   claim truth.of_jump(id.file, id.site, fact) == truth.counts(id, fact)
 
   gets_from_binding(truth.query(id.file, id.site), id)
-  prove every end: BindingId { truth.query(id.file, id.site).means(end) == (end == id) }
+  prove every meant: BindingId { truth.query(id.file, id.site).means(meant) == (meant == id) }
 }
 
 pub proof fn truth_of_import(truth: Truth, id: BindingId, fact: Fact) {
@@ -36,7 +36,7 @@ pub proof fn truth_of_import(truth: Truth, id: BindingId, fact: Fact) {
 
   prove every next: BindingId {
     truth.of_jump(next.file, next.site, fact)
-      == any end: BindingId { query.at(next).means(end) and truth.counts(end, fact) }
+      == any meant: BindingId { query.at(next).means(meant) and truth.counts(meant, fact) }
   } by {
     unfold truth.of_jump(next.file, next.site, fact)
   }
@@ -196,12 +196,12 @@ pub proof fn truth_of_modules(truth: Truth, file: FileId, site: Site, other: Fil
 
   claim truth.of_jump(file, site, :module_besides(other)) == has_another
 
-  prove every end: BindingId {
-    if truth.query(file, site).means(end) and truth.counts(end, :module_besides(other)) {
+  prove every meant: BindingId {
+    if truth.query(file, site).means(meant) and truth.counts(meant, :module_besides(other)) {
       has_another
     }
   } by {
-    if truth.project.contents(end.file).module_target(end.site) is some(found) {
+    if truth.project.contents(meant.file).module_target(meant.site) is some(found) {
       unfold means_module(truth.project, file, site, found)
     }
   }
