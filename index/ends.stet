@@ -5,6 +5,7 @@
 // surveyed, and remembered until a file changes what it exports under one of the names on the way.
 
 import ./lookups { Lookups }
+import ./memory { entry_bytes, record_bytes }
 import ./outline { Outline, Site }
 import ./paths { FileId }
 import ./project { BindingId, Edit, Project }
@@ -205,10 +206,6 @@ inline fn FarEnds.is_quicker_for(self, project: Project, start: FileId, name: Wo
     and (project.re_exports.is_a_hub(start) or @answers.has((start, name.hash)))
 }
 
-// Allowances for a record and its lists' headers, and for an entry in a set.
-const overhead = 160
-const entry_bytes = 24
-
 fn FarEnds.find(edit self, project: Project, start: FileId, name: Word) -> Ends? {
   if @answers.get((start, name.hash)) is some(known) and known.name == name.text {
     return known.ends
@@ -220,7 +217,7 @@ fn FarEnds.find(edit self, project: Project, start: FileId, name: Word) -> Ends?
   @graph_revision = project.re_exports.revision
 
   ends: Ends? = if sketch is some(offered) { @ends_of(project, offered) } else { none }
-  @answer_bytes += overhead + name.text.size
+  @answer_bytes += record_bytes + name.text.size
   @answers[(start, name.hash)] = Answer { name: copy name.text, ends }
   ends
 }
@@ -234,7 +231,7 @@ fn FarEnds.ends_of(edit self, project: Project, sketch: Sketch) -> Ends {
     ends.shared[number] = bundle
   }
 
-  @answer_bytes += overhead + entry_bytes * (sketch.ends.size + sketch.offers.size)
+  @answer_bytes += record_bytes + entry_bytes * (sketch.ends.size + sketch.offers.size)
   ends
 }
 
@@ -242,7 +239,7 @@ fn FarEnds.add_bundle(edit self, project: Project, offer: OfferId) {
   var bundle = Bundle {}
   ids = @survey.offer_ends(offer)
   for id in ids { bundle.add(project, id) }
-  @answer_bytes += overhead + entry_bytes * ids.size
+  @answer_bytes += record_bytes + entry_bytes * ids.size
   @bundle_count += 1
   @bundles[offer] = (@bundle_count, Frozen.of(bundle))
 }
@@ -252,7 +249,7 @@ fn FarEnds.left_over(edit self, number: Int, bundle: Bundle, other: Ends) -> Fro
   key = (number, other.shared.keys())
   if not @leftovers.has(key) {
     left = bundle.broken.keys().filter(end => not other.shares_broken(end))
-    @answer_bytes += overhead + 8 * (other.shared.size + left.size)
+    @answer_bytes += record_bytes + 8 * (other.shared.size + left.size)
     @leftovers[key] = Frozen.of(left)
   }
 

@@ -11,6 +11,7 @@ part proofs/lookups
 
 import bitset { BitSet }
 import ./ends { FarEnds }
+import ./memory { record_bytes }
 import ./paths { FileId }
 import ./project { Edit, Project, exporters_are_listed }
 import ./re_exports {
@@ -355,7 +356,7 @@ fn Lookups.add_walk(edit self, take reached: BitSet, revision: Int) -> u32 {
 
   (file_count, word_count) = (reached.count(), reached.key().size)
   files: FileSet = if file_count < word_count { :listed(reached.list()) } else { :bits(reached) }
-  bytes = overhead + 8 * min(file_count, word_count)
+  bytes = record_bytes + 8 * min(file_count, word_count)
   @walks.push(Walk { files, file_count, starts: [], checked_at: revision, bytes })
   @walk_bytes += bytes
   u32(@walks.size - 1)
@@ -387,10 +388,7 @@ inline fn Lookups.keep_to_limit(edit self) {
   while not @walks.is_empty() { @forget(u32(@walks.size - 1)) }
 }
 
-// An allowance for a record and its lists' headers.
-const overhead = 160
-
-fn Answer.bytes(self) -> Int { overhead + @name.size + 4 * @suppliers.size }
+fn Answer.bytes(self) -> Int { record_bytes + @name.size + 4 * @suppliers.size }
 
 inline fn FileSet.has(self, file: FileId) -> Bool {
   claim if @is_well_formed() { result == @holds(file) }

@@ -7,6 +7,7 @@
 part proofs/shortcuts
 
 import bitset { BitSet }
+import ./memory { record_bytes }
 import ./paths { FileId }
 import ./re_exports {
   ReExports, Sources, is_source, leads_by_first_hop, leads_stay_in, some_stop_hides,
@@ -106,7 +107,7 @@ pub fn Shortcuts.unhidden(
 
   if @sources is none {
     listed = graph.sources()
-    for _, hubs in listed { @bytes += 160 + 16 * hubs.size }
+    for _, hubs in listed { @bytes += record_bytes + 16 * hubs.size }
     @sources = listed
   }
 

@@ -10,6 +10,7 @@ part members, reading, sketch, proofs/leads, proofs/members, proofs/reading, pro
 import ./columns { is_rising }
 import ./lookups { are_the_suppliers }
 import ./meaning { Meaning }
+import ./memory { entry_bytes, record_bytes }
 import ./outline { Outline, Site, SiteKind }
 import ./paths { FileId }
 import ./project { BindingId, Project, exporters_are_listed }
@@ -123,8 +124,8 @@ pub fn Survey.new(take view: V, target: BindingId) -> Survey<V> {
 
 // About how much memory it takes.
 pub fn Survey.bytes(self) -> Int {
-  160 * (@names.size + @offers.size)
-    + 24 * (@leads.size + @exporter_count + @kept_count)
+  record_bytes * (@names.size + @offers.size)
+    + entry_bytes * (@leads.size + @exporter_count + @kept_count)
     + @shortcuts.bytes
 }
 
