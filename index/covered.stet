@@ -4,7 +4,8 @@
 part deleting, landmarks
 
 import ../facts { Span }
-import ./ends { End, Ends, ends_of_binding, ends_of_import }
+import ./end_search { are_within, ends_of_binding, ends_of_import }
+import ./ends { End, Ends }
 import ./lookups { Lookups }
 import ./nesting { Nesting }
 import ./outline { Outline, Site }

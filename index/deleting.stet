@@ -58,7 +58,7 @@ fn Trial.meet(edit self, edit lookups: Lookups, take sources: List<Source>) -> B
   sources.retain(source => not (source.fate is :goes_with(span) and @gone.has(span)))
   var staying = Ends()
   for source in sources {
-    if not source.ends.is_within(@before, edit lookups) {
+    if not are_within(source.ends, @before, edit lookups) {
       @safe.clear()
       return true
     }

@@ -6,14 +6,17 @@
 // against it. A walk is redone when it's next needed after one of its files has changed its
 // wildcard re-exports. Where a name has rival exporters, the walk remembers the answer too. It also
 // remembers whether any of its files is missing.
+//
+// `Lookups` also holds the index's other cache, which is far_ends.stet. The caller sets one limit
+// for the two, and both start over when they pass it.
 
 part proofs/lookups
 
 import bitset { BitSet }
-import ./ends { FarEnds }
+import ./far_ends { FarEnds }
 import ./memory { record_bytes }
 import ./paths { FileId }
-import ./project { Edit, Project, exporters_are_listed }
+import ./project { Edit, Project, are_the_suppliers, exporters_are_listed }
 import ./re_exports {
   ReExports, Sweep, circle_leads_alike, dead_end, leads_alike, some_stop_hides, stops_only_hide,
 }
@@ -93,15 +96,6 @@ pub inline fn Lookups.with_far_ends<T>(edit self, work: fn(edit FarEnds) -> T) -
   found = work(edit @far_ends)
   @keep_to_limit()
   found
-}
-
-pub spec fn are_the_suppliers(
-  files: [FileId],
-  project: Project,
-  start: FileId,
-  name: Word,
-) -> Bool {
-  every file: FileId { files.has(file) == project.supplies(start, name, file) }
 }
 
 // Returns the files whose own export of the name is what an import from `start` gets.

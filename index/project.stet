@@ -78,6 +78,15 @@ pub spec fn Project.supplies(self, start: FileId, name: Word, file: FileId) -> B
   @contents(file).has_export(name) and @re_exports.leads(@files_exporting(name), start, file)
 }
 
+pub spec fn are_the_suppliers(
+  files: [FileId],
+  project: Project,
+  start: FileId,
+  name: Word,
+) -> Bool {
+  every file: FileId { files.has(file) == project.supplies(start, name, file) }
+}
+
 pub spec fn Project.files_exporting(self, name: Word) -> [FileId] {
   opaque
 

@@ -3,17 +3,16 @@
 // Resolving them one by one takes quadratic time on a long chain or circle of re-exports, since
 // each site walks it again. A survey follows each link once, and keeps a summary of where it leads.
 // It lasts for one question, in which no file changes, so nothing in it can go stale. The exception
-// is the one that ends.stet keeps, and drops when it has to.
+// is the one that far_ends.stet keeps, and drops when it has to.
 
 part members, reading, sketch, proofs/leads, proofs/members, proofs/reading, proofs/survey
 
 import ./columns { is_rising }
-import ./lookups { are_the_suppliers }
 import ./meaning { Meaning }
 import ./memory { entry_bytes, record_bytes }
 import ./outline { Outline, Site, SiteKind }
 import ./paths { FileId }
-import ./project { BindingId, Project, exporters_are_listed }
+import ./project { BindingId, Project, are_the_suppliers, exporters_are_listed }
 import ./re_exports { dead_end, leads_alike, leads_by_first_hop, leads_stay_in, stops_only_hide }
 import ./rules {
   binds, deciding_scope, gets_only_inside, goes_on_to, has_clear_qualifiers, has_rival_modules,
