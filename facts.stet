@@ -3,6 +3,8 @@
 // Where something is written. It includes `start` and not `end`, in any unit that the caller likes.
 pub data Span { start: u32, end: u32 } where start <= end
 
+Span is Ordered
+
 // A file is a list of scopes. The first is its top level, and has no parent. Each of the others
 // gives the position of its parent in the list, which has to be earlier than its own. A report
 // that's repeated in one scope counts once. So do reports that differ only in `is_exported`, and
@@ -77,5 +79,3 @@ pub fn check_nesting(scopes: [Scope]) fails BadParent {
     if not is_nested { fail BadParent { scope: at } }
   }
 }
-
-pub fn Span.order(self) -> (u32, u32) { (@start, @end) }

@@ -4,6 +4,7 @@
 
 import ../answers { Conflict, ConflictKind, Location, RenamePlan }
 import ../facts { Span }
+import ./in_order { each_in_both, is_among }
 import ./meaning { Meaning }
 import ./outline { Outline, Site }
 import ./paths { FileId, Paths }
@@ -90,8 +91,11 @@ Renamed is View {
 // The sites that have one name in one file, and what they mean.
 data Sites { sites: List<Site> = [], reading: Reading = Reading() }
 
-// For one reading before the edits and one after, whether each pair of groups has different ends.
-type Changes = Map<(u32, u32), Bool>
+// The uses, sources and members among them, which are the ones that a reading covers.
+inline fn Sites.referring(self) -> [Site] { @sites[..@reading.group_of.size] }
+
+// One name's sites in the file that's being planned, before the edits and after them.
+data Spelling { before: Sites = Sites {}, after: Sites = Sites {} }
 
 data Clash { kind: ConflictKind, span: Span, declarations: List<BindingId> }
 
@@ -99,10 +103,6 @@ data Clash { kind: ConflictKind, span: Span, declarations: List<BindingId> }
 type Planner {
   after: Survey<Renamed>,
   plan: RenamePlan = RenamePlan { edits: [], conflicts: [] },
-  old_before: Sites = Sites {},
-  new_before: Sites = Sites {},
-  old_after: Sites = Sites {},
-  new_after: Sites = Sites {},
   qualifiers_before: Qualifiers = Qualifiers(),
   qualifiers_after: Qualifiers = Qualifiers(),
   edited_spans: List<Span> = [],
@@ -141,32 +141,71 @@ pub fn plan_rename(
     files.dedup()
   }
 
-  var visited = 0
+  var visited = 0, outgoing = Spelling {}, incoming = Spelling {}
   project.each_with_sites(files, old_name, (file, sites) => {
     paths.prefetch_ahead(files, visited, later => later)
     visited += 1
-    planner.plan_file(project, paths, file, sites)
+    if not sites.is_empty() { project.outline(file).prefetch_starts() }
+    outgoing.before.sites.clear()
+    outgoing.before.sites.extend(sites)
+    project.outline(file).find_sites(new_name, edit incoming.before.sites)
+    if not sites.is_empty() or not incoming.before.sites.is_empty() {
+      planner.plan_file(project, paths, file, edit outgoing, edit incoming)
+    }
   })
 
   take planner.plan
 }
 
-fn Planner.plan_file(edit self, project: Project, paths: Paths, file: FileId, old_sites: [Site]) {
-  if not old_sites.is_empty() { project.outline(file).prefetch_starts() }
-  @old_before.sites.clear()
-  @old_before.sites.extend(old_sites)
-  project.outline(file).find_sites(@after.view.new_name, edit @new_before.sites)
-  if @old_before.sites.is_empty() and @new_before.sites.is_empty() { return }
-
-  @find_edits(project, file)
+// Each spelling starts with its sites before the edits. The old name's is the `outgoing` one.
+fn Planner.plan_file(
+  edit self,
+  project: Project,
+  paths: Paths,
+  file: FileId,
+  edit outgoing: Spelling,
+  edit incoming: Spelling,
+) {
+  @read_before(project, file, old_id, edit outgoing.before)
+  @find_edits(project, file, edit outgoing)
   for span in @edited_spans { @plan.edits.push(Location { path: paths.path(file), span }) }
 
-  @check_new_name(project, file)
-  if not @new_before.sites.is_empty() { @check_duplicates(project, file) }
-  if not @old_after.sites.is_empty() { @check_old_name(project, file) }
+  @check_new_name(project, file, outgoing.before, edit incoming)
+  if not incoming.before.sites.is_empty() {
+    @check_duplicates(project, file, incoming.before.sites)
+  }
+
+  if not outgoing.after.sites.is_empty() { @check_old_name(project, file, edit outgoing) }
   if not @after.view.edited.is_empty() { @check_bystanders(project, file) }
 
   if not @clashes.is_empty() { @add_conflicts(project, paths, file) }
+}
+
+inline fn Planner.read_before(
+  edit self,
+  project: Project,
+  file: FileId,
+  name: NameId,
+  edit named: Sites,
+) {
+  @after.view.before.read(
+    project,
+    file,
+    name,
+    named.sites,
+    edit @qualifiers_before,
+    edit named.reading,
+  )
+}
+
+inline fn Planner.read_after(
+  edit self,
+  project: Project,
+  file: FileId,
+  name: NameId,
+  edit named: Sites,
+) {
+  @after.read(project, file, name, named.sites, edit @qualifiers_after, edit named.reading)
 }
 
 // Turns the file's clashes into conflicts. Several sites at one span may have the same one.
@@ -185,22 +224,14 @@ fn Planner.add_conflicts(edit self, project: Project, paths: Paths, file: FileId
 }
 
 // Splits the old name's sites into those that are edited and those that keep it.
-fn Planner.find_edits(edit self, project: Project, file: FileId) {
+fn Planner.find_edits(edit self, project: Project, file: FileId, edit outgoing: Spelling) {
   outline = project.outline(file)
-  @after.view.before.read(
-    project,
-    file,
-    old_id,
-    @old_before.sites,
-    edit @qualifiers_before,
-    edit @old_before.reading,
-  )
   @after.view.edited.clear()
   @edited_spans.clear()
-  @old_after.sites.clear()
-  for at, site in @old_before.sites {
+  outgoing.after.sites.clear()
+  for at, site in outgoing.before.sites {
     is_respelled = if site < outline.first_declaration {
-      is_edited(@old_before.reading.meaning(at))
+      is_edited(outgoing.before.reading.meaning(at))
     } else {
       @after.view.edits_binding(project, file, site)
     }
@@ -209,78 +240,45 @@ fn Planner.find_edits(edit self, project: Project, file: FileId) {
       @after.view.edited.push(site)
       @edited_spans.push(outline.span(site))
     } else {
-      @old_after.sites.push(site)
+      outgoing.after.sites.push(site)
     }
   }
 
-  @edited_spans.sort_by(span => span.order())
+  @edited_spans.sort()
   @edited_spans.dedup()  // One word can be several sites, as in a macro's argument.
 }
 
 // Checks the sites that would have the new name, whether they're edited or have it already.
-fn Planner.check_new_name(edit self, project: Project, file: FileId) {
-  @new_after.sites.clear()
-  @new_after.sites.extend(@after.view.edited)
-  if not @new_before.sites.is_empty() {
-    @after.view.before.read(
-      project,
-      file,
-      new_id,
-      @new_before.sites,
-      edit @qualifiers_before,
-      edit @new_before.reading,
-    )
-    @new_after.sites.extend(@new_before.sites)
-    @new_after.sites.sort()
+fn Planner.check_new_name(
+  edit self,
+  project: Project,
+  file: FileId,
+  old_sites: Sites,
+  edit incoming: Spelling,
+) {
+  incoming.after.sites.clear()
+  incoming.after.sites.extend(@after.view.edited)
+  is_taken = not incoming.before.sites.is_empty()
+  if is_taken {
+    @read_before(project, file, new_id, edit incoming.before)
+    incoming.after.sites.extend(incoming.before.sites)
+    incoming.after.sites.sort()
   }
 
-  @after.read(
-    project,
-    file,
-    new_id,
-    @new_after.sites,
-    edit @qualifiers_after,
-    edit @new_after.reading,
-  )
-  var in_old = 0, in_new = 0, of_old = Changes(), of_new = Changes()
-  for at in 0..@new_after.reading.group_of.size {
-    site = @new_after.sites[at]
-    if @new_before.sites.get(in_new) == site {
-      if has_changed(
-        edit @after,
-        @new_before.reading,
-        in_new,
-        @new_after.reading,
-        at,
-        edit of_new,
-      ) {
-        @add_clash(project, file, :captured, site, @after.sketch(@new_after.reading, at))
-      }
-
-      in_new += 1
-    } else {
-      while @old_before.sites[in_old] != site { in_old += 1 }
-      if has_changed(
-        edit @after,
-        @old_before.reading,
-        in_old,
-        @new_after.reading,
-        at,
-        edit of_old,
-      ) {
-        @add_clash(project, file, :shadowed, site, @after.sketch(@new_after.reading, at))
-      }
-    }
+  @read_after(project, file, new_id, edit incoming.after)
+  @report_changes(project, file, :shadowed, old_sites, incoming.after)
+  if is_taken {
+    @report_changes(project, file, :captured, incoming.before, incoming.after)
   }
 }
 
 // Finds the bindings that already have the new name, in a scope where an edit gives it to another.
-fn Planner.check_duplicates(edit self, project: Project, file: FileId) {
+fn Planner.check_duplicates(edit self, project: Project, file: FileId, new_sites: [Site]) {
   outline = project.outline(file)
   scopes = outline.bindings_among(@after.view.edited).map(site => outline.scope_of(site))
-  for site in outline.bindings_among(@new_before.sites) {
+  for site in outline.bindings_among(new_sites) {
     scope = outline.scope_of(site)
-    if scopes.get(scopes.partition_point(other => other < scope)) == scope {
+    if is_among(scopes, scope) {
       sketch = @after.binding_sketch(project, BindingId { file, site }, new_id)
       @add_clash(project, file, :duplicate, site, sketch)
     }
@@ -288,23 +286,23 @@ fn Planner.check_duplicates(edit self, project: Project, file: FileId) {
 }
 
 // Checks the sites that keep the old name. One may stand for the target and for something else.
-fn Planner.check_old_name(edit self, project: Project, file: FileId) {
-  @after.read(
-    project,
-    file,
-    old_id,
-    @old_after.sites,
-    edit @qualifiers_after,
-    edit @old_after.reading,
-  )
-  var in_old = 0, changes = Changes()
-  for at in 0..@old_after.reading.group_of.size {
-    site = @old_after.sites[at]
-    while @old_before.sites[in_old] != site { in_old += 1 }
-    if not @old_before.reading.meaning(in_old).has_target_origin { continue }
-    if has_changed(edit @after, @old_before.reading, in_old, @old_after.reading, at, edit changes) {
-      @add_clash(project, file, :ambiguous, site, @after.sketch(@old_after.reading, at))
-    }
+fn Planner.check_old_name(edit self, project: Project, file: FileId, edit outgoing: Spelling) {
+  @read_after(project, file, old_id, edit outgoing.after)
+  @report_changes(project, file, :ambiguous, outgoing.before, outgoing.after)
+}
+
+// Adds a clash for each site that's in both lists, if its meaning would change. Any site with the
+// new name can be captured, but one with the old name only counts if it stands for the target.
+inline fn Planner.report_changes(
+  edit self,
+  project: Project,
+  file: FileId,
+  kind: ConflictKind,
+  before: Sites,
+  after: Sites,
+) {
+  for at in changes(edit @after, before, after, was => kind == :captured or was.has_target_origin) {
+    @add_clash(project, file, kind, after.sites[at], @after.sketch(after.reading, at))
   }
 }
 
@@ -314,7 +312,7 @@ fn Planner.check_bystanders(edit self, project: Project, file: FileId) {
   outline = project.outline(file)
   var bystanders = List<Site>()
   outline.each_site_starting(@edited_spans, edit @scratch, site => {
-    if not is_among(@after.view.edited, site) and has_span(@edited_spans, outline.span(site)) {
+    if not is_among(@after.view.edited, site) and is_among(@edited_spans, outline.span(site)) {
       bystanders.push(site)
     }
   })
@@ -350,15 +348,6 @@ fn Planner.report_bystanders(edit self, project: Project, file: FileId, bystande
   }
 }
 
-// For these two, the list has to be in order.
-inline fn is_among(sites: [Site], site: Site) -> Bool {
-  sites.get(sites.partition_point(other => other < site)) == site
-}
-
-fn has_span(spans: [Span], span: Span) -> Bool {
-  spans.get(spans.partition_point(other => other.order() < span.order())) == span
-}
-
 fn Planner.add_clash(
   edit self,
   project: Project,
@@ -371,28 +360,44 @@ fn Planner.add_clash(
   @clashes.push(Clash { kind, span: project.outline(file).span(site), declarations })
 }
 
-// Returns whether a site has different ends in two readings, given its position in each. A circular
-// alias has no ends to show where it's meant, so it counts as one itself, as a broken import does.
-inline fn has_changed(
+// Returns the positions in `after` of the sites that have different ends in `before`. It skips
+// those whose meaning there doesn't matter.
+inline fn changes(
   edit survey: Survey<Renamed>,
-  before: Reading,
-  in_before: Int,
-  after: Reading,
-  in_after: Int,
-  edit known: Changes,
-) -> Bool {
-  (was, now) = (before.meaning(in_before), after.meaning(in_after))
+  before: Sites,
+  after: Sites,
+  matters: fn(Meaning) -> Bool,
+) -> List<Int> {
+  var changed = List<Int>(), by_groups = Map<(u32, u32), Bool>()
+  each_in_both(before.referring(), after.referring(), (in_before, in_after) => {
+    (was, now) = (before.reading.meaning(in_before), after.reading.meaning(in_after))
+    if not matters(was) { return }
+
+    groups = (before.reading.group_of[in_before], after.reading.group_of[in_after])
+    has_changed = summaries_differ(survey, was, now) else by_groups.get_or_insert_by(groups, () => {
+      old_sketch = survey.view.before.sketch(before.reading, in_before)
+      new_sketch = survey.sketch(after.reading, in_after)
+      sketches_differ(edit survey, old_sketch, new_sketch)
+    })
+
+    if has_changed { changed.push(in_after) }
+  })
+
+  changed
+}
+
+// Returns none if there are too many ends for the summaries to tell. A circular alias has no ends
+// to show where it's meant, so it counts as one itself, as a broken import does.
+inline fn summaries_differ(survey: Survey<Renamed>, was: Meaning, now: Meaning) -> Bool? {
   if was.ends_at_target != now.ends_at_target or was.other_ends != now.other_ends { return true }
   if survey.view.is_circular and was.has_target_origin != now.has_target_origin { return true }
   if was.other_ends != :many { return false }
-  if was.has_other_declaration != now.has_other_declaration { return true }
+  if was.has_other_declaration != now.has_other_declaration { true } else { none }
+}
 
-  known.get_or_insert_by((before.group_of[in_before], after.group_of[in_after]), () => {
-    (old_sketch, new_sketch) =
-      (survey.view.before.sketch(before, in_before), survey.sketch(after, in_after))
-    not are_alike(edit survey, old_sketch, new_sketch)
-      and survey.view.before.ends(old_sketch) != survey.ends(new_sketch)
-  })
+fn sketches_differ(edit survey: Survey<Renamed>, before: Sketch, after: Sketch) -> Bool {
+  not are_alike(edit survey, before, after)
+    and survey.view.before.ends(before) != survey.ends(after)
 }
 
 // Returns whether the sketches match part for part, as they do unless an edit is close by. Each

@@ -76,7 +76,7 @@ fn spans_to_delete(outline: Outline, modules: [Site], unused: [Site]) -> List<Sp
     if is_needed[site - first] { spans.swap_remove(import_span(outline, site)) }
   }
 
-  spans.keys().sorted_by(span => span.order())
+  spans.keys().sorted()
 }
 
 fn import_span(outline: Outline, site: Site) -> Span {
