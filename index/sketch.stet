@@ -7,18 +7,18 @@ part of survey
 // small, and have the same offers.
 pub data Sketch { ends: List<BindingId> = [], offers: List<OfferId> = [] }
 
-pub fn Sketch.is_empty(self) -> Bool { @ends.is_empty() and @offers.is_empty() }
+fn Sketch.is_empty(self) -> Bool { @ends.is_empty() and @offers.is_empty() }
 
 // A sketch follows this many leads past the first ones.
 const max_sketched = 64
 
-pub fn Survey.sketch(self, reading: Reading, at: Int) -> Sketch {
+fn Survey.sketch(self, reading: Reading, at: Int) -> Sketch {
   group = reading.groups[reading.group_of[at]]
   @sketch_of(group.meaning, reading.leads[group.leads.0..group.leads.1])
 }
 
 // Does the same for a declaration or an import that has this name.
-pub fn Survey.binding_sketch(edit self, project: Project, id: BindingId, name: NameId) -> Sketch {
+fn Survey.binding_sketch(edit self, project: Project, id: BindingId, name: NameId) -> Sketch {
   lead = @lead_of(project, id, name)
   meaning = @meaning_of(project, lead)
   @sketch_of(meaning, [lead])
@@ -72,7 +72,7 @@ fn put_in_order(edit ends: List<BindingId>) {
 }
 
 // Returns all of a sketch's ends, in order.
-pub fn Survey.ends(edit self, sketch: Sketch) -> List<BindingId> {
+fn Survey.all_ends(edit self, sketch: Sketch) -> List<BindingId> {
   var ends = copy sketch.ends
   for offer in sketch.offers { ends.append(@offer_ends(offer)) }
   put_in_order(edit ends)
@@ -80,7 +80,7 @@ pub fn Survey.ends(edit self, sketch: Sketch) -> List<BindingId> {
 }
 
 // Returns just the declarations among them, which may be far fewer.
-pub fn Survey.declarations(edit self, project: Project, take sketch: Sketch) -> List<BindingId> {
+fn Survey.declarations(edit self, project: Project, take sketch: Sketch) -> List<BindingId> {
   var found = take sketch.ends
   found.retain(id => project.declares(id))
   for offer in sketch.offers {

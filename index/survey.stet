@@ -5,9 +5,11 @@
 // It lasts for one question, in which no file changes, so nothing in it can go stale. The exception
 // is the one that far_ends.stet keeps, and drops when it has to.
 
-part members, reading, sketch, proofs/leads, proofs/members, proofs/reading, proofs/survey
+part comparison, members, reading, renamed, sketch
+part proofs/leads, proofs/members, proofs/reading, proofs/survey
 
 import ./columns { is_rising }
+import ./in_order { each_in_both, is_among }
 import ./meaning { Meaning }
 import ./memory { entry_bytes, record_bytes }
 import ./outline { Outline, Site, SiteKind }
