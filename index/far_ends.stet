@@ -9,7 +9,7 @@ import ./memory { record_bytes }
 import ./outline { Outline }
 import ./paths { FileId }
 import ./project { BindingId, Edit, Project }
-import ./survey { AsWritten, NameId, OfferId, Sketch, Survey }
+import ./survey { AsWritten, Bundler, NameId, Survey }
 import ./words { Word }
 
 // No binding has this site, so the survey treats all ends alike.
@@ -25,17 +25,17 @@ pub type FarEnds {
   graph_revision: Int = 0,
   hashes: Set<u32> = Set(),
   answer_bytes: Int = 0,
-  bundle_count: Int = 0,
-  // These two go by sites, so they last only until one of those exports' files is edited.
+  // These two go by sites, so they start over when one of those exports' files is edited.
   survey: Survey<AsWritten> = Survey(AsWritten {}, no_target),
-  bundles: Map<OfferId, (BundleId, Frozen<Bundle>)> = Map(),
+  bundler: Bundler = Bundler(),
 }
 
 pub fn FarEnds.new() -> FarEnds { FarEnds {} }
 
-pub fn FarEnds.bytes(self) -> Int { @answer_bytes + @survey.bytes() }
+pub fn FarEnds.bytes(self) -> Int { @answer_bytes + @survey.bytes() + @bundler.bytes }
 
-pub fn FarEnds.forget(edit self) { self = FarEnds { bundle_count: @bundle_count } }
+// A question that's under way may still hold some of the old bundles.
+pub fn FarEnds.forget(edit self) { self = FarEnds { bundler: Bundler(@bundler.next_id) } }
 
 // Once a name has been surveyed, a hub isn't looked up for it. Thousands of them may each lead to
 // the same thousands of suppliers.
@@ -51,34 +51,14 @@ pub fn FarEnds.find(edit self, project: Project, start: FileId, name: Word) -> E
   }
 
   known_names = @survey.name_count()
-  sketch = @survey.import_sketch(project, start, @survey.name_id(project, name.text))
+  ends = @survey.import_ends(project, start, @survey.name_id(project, name.text), edit @bundler)
   for at in known_names..@survey.name_count() { @hashes.add(@survey.word(NameId(u32(at))).hash) }
   @graph_revision = project.re_exports.revision
 
-  ends: Ends? = if sketch is some(offered) { @ends_of(project, offered) } else { none }
   @answer_bytes += record_bytes + name.text.size
+  if ends is some(offered) { @answer_bytes += offered.bytes() }
   @answers[(start, name.hash)] = Answer { name: copy name.text, ends }
   ends
-}
-
-fn FarEnds.ends_of(edit self, project: Project, sketch: Sketch) -> Ends {
-  var ends = Ends()
-  for id in sketch.ends { ends.add_end(project, id) }
-  for offer in sketch.offers {
-    if not @bundles.has(offer) { @add_bundle(project, offer) }
-    (id, bundle) = @bundles[offer]
-    ends.share(id, bundle)
-  }
-
-  @answer_bytes += ends.bytes()
-  ends
-}
-
-fn FarEnds.add_bundle(edit self, project: Project, offer: OfferId) {
-  bundle = Bundle(project, @survey.offer_ends(offer))
-  @answer_bytes += bundle.bytes()
-  @bundle_count += 1
-  @bundles[offer] = (@bundle_count, Frozen.of(bundle))
 }
 
 // Returns `bundle.left_over(other)`.
@@ -108,7 +88,7 @@ pub fn FarEnds.follow_edit(edit self, project: Project, change: Edit) {
     @forget()
   } else if not exports.is_empty() {
     @survey = Survey(AsWritten {}, no_target)
-    @bundles.clear()
+    @bundler.forget_offers()
   }
 }
 

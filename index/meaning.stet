@@ -1,9 +1,9 @@
 // A summary of where a name leads, as it concerns one target. A full list for each link could take
 // quadratic memory.
 //
-// A name's *ends* are the declarations and the broken imports that it leads to. A broken import may
-// stand for something real that isn't indexed. Its *origins* are what decides its spelling, which
-// are the same, except that the way stops at an alias.
+// A name's *ends* are the declarations and the broken imports that it leads to, as in ends.stet.
+// Its *origins* are what decides its spelling, which are the same, except that the way stops at an
+// alias.
 
 import ./paths { FileId }
 import ./project { BindingId }

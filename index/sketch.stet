@@ -1,11 +1,14 @@
-// Lists the declarations and broken imports that a name leads to, where a summary won't do.
+// Works out just which ends a name leads to, where a summary won't do.
+//
+// It starts with a sketch, which puts off listing the far ones and only makes sense in its own
+// survey. So no sketch leaves this module: other code gets a list of declarations, or `Ends`.
 
 part of survey
 
 // Where a name leads: the ends that are a few leads away, in order, and the offers that have the
 // rest. Thousands of files may each get thousands of ends from one package, but their sketches are
 // small, and have the same offers.
-pub data Sketch { ends: List<BindingId> = [], offers: List<OfferId> = [] }
+data Sketch { ends: List<BindingId> = [], offers: List<OfferId> = [] }
 
 fn Sketch.is_empty(self) -> Bool { @ends.is_empty() and @offers.is_empty() }
 
@@ -22,13 +25,6 @@ fn Survey.binding_sketch(edit self, project: Project, id: BindingId, name: NameI
   lead = @lead_of(project, id, name)
   meaning = @meaning_of(project, lead)
   @sketch_of(meaning, [lead])
-}
-
-// And for all that someone gets by importing a name from a file, unless that's nothing.
-pub fn Survey.import_sketch(edit self, project: Project, file: FileId, name: NameId) -> Sketch? {
-  lead = Lead.offer(@offer_id(file, name))
-  meaning = @meaning_of(project, lead)
-  if meaning.is_offered { @sketch_of(meaning, [lead]) } else { none }
 }
 
 fn Survey.sketch_of(self, meaning: Meaning, leads: [Lead]) -> Sketch {
@@ -95,6 +91,49 @@ fn Survey.declarations(edit self, project: Project, take sketch: Sketch) -> List
   found
 }
 
+// Makes one bundle of each offer that a survey's sketches have.
+pub type Bundler {
+  made: Map<OfferId, (BundleId, Frozen<Bundle>)> = Map(),
+  pub readonly next_id: BundleId,
+  // About how much memory all the bundles that it has made take.
+  pub readonly bytes: Int = 0,
+}
+
+pub fn Bundler.new(next_id: BundleId = 0) -> Bundler { Bundler { next_id } }
+
+// Readies it for a different survey.
+pub fn Bundler.forget_offers(edit self) { @made.clear() }
+
+fn Bundler.add(edit self, offer: OfferId, take bundle: Bundle) {
+  @bytes += bundle.bytes()
+  @made[offer] = (@next_id, Frozen.of(bundle))
+  @next_id += 1
+}
+
+// Returns the ends of all that someone gets by importing a name from a file, if that's anything.
+pub fn Survey.import_ends(
+  edit self,
+  project: Project,
+  file: FileId,
+  name: NameId,
+  edit bundler: Bundler,
+) -> Ends? {
+  lead = Lead.offer(@offer_id(file, name))
+  meaning = @meaning_of(project, lead)
+  if not meaning.is_offered { return none }
+
+  sketch = @sketch_of(meaning, [lead])
+  var ends = Ends()
+  for id in sketch.ends { ends.add_end(project, id) }
+  for offer in sketch.offers {
+    if not bundler.made.has(offer) { bundler.add(offer, Bundle(project, @offer_ends(offer))) }
+    (id, bundle) = bundler.made[offer]
+    ends.share(id, bundle)
+  }
+
+  ends
+}
+
 // Returns false, and adds nothing, if there are too many ends for the summary to name.
 fn Survey.add_summarized(self, meaning: Meaning, edit ends: List<BindingId>) -> Bool {
   if meaning.other_ends == :many { return false }
@@ -117,7 +156,7 @@ fn Survey.next_offer(self, lead: Lead, edit ends: List<BindingId>) -> OfferId? {
 // Thousands of files may import the same rivals, so their ends are kept, up to this many in all.
 const max_kept_ends = 1 << 20
 
-pub fn Survey.offer_ends(edit self, start: OfferId) -> List<BindingId> {
+fn Survey.offer_ends(edit self, start: OfferId) -> List<BindingId> {
   if @kept_ends.get(start) is some(known) { return known }
 
   var seen = Set.of([start]), ends = List<BindingId>(), next = 0

@@ -9,6 +9,7 @@ part comparison, members, reading, renamed, sketch
 part proofs/leads, proofs/members, proofs/reading, proofs/survey
 
 import ./columns { is_rising }
+import ./ends { Bundle, BundleId, Ends }
 import ./in_order { each_in_both, is_among }
 import ./meaning { Meaning }
 import ./memory { entry_bytes, record_bytes }
