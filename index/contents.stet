@@ -105,8 +105,14 @@ pub spec fn Outline.module_target(self, declaration: Int) -> FileId? {
   FileId(@module_files.number(@block, at))
 }
 
-pub spec fn Outline.is_exported_link(self, site: Int) -> Bool {
-  @link_flags.number(@block, @link_number(site)) & is_exported_bit != 0
+pub spec fn Outline.is_exported_import(self, site: Int) -> Bool {
+  flags = if @first_declaration <= site < @first_imported {
+    @module_flags.number(@block, site - @first_declaration)
+  } else {
+    @link_flags.number(@block, @link_number(site))
+  }
+
+  flags & is_exported_bit != 0
 }
 
 pub spec fn Outline.is_aliased(self, site: Int) -> Bool {
@@ -120,7 +126,7 @@ pub spec fn Outline.source_site(self, imported: Int) -> Int {
 // Whether the file has a wildcard that re-exports `target`.
 pub spec fn Outline.passes_on(self, target: FileId) -> Bool {
   any site in @first_wildcard..@site_count {
-    @is_exported_link(site) and @link_target(site) == target
+    @is_exported_import(site) and @link_target(site) == target
   }
 }
 

@@ -3,9 +3,11 @@
 
 part deleting, landmarks
 
+import bitset { BitSet }
 import ../facts { Span }
 import ./end_search { are_within, ends_of_binding, ends_of_import }
 import ./ends { End, Ends }
+import ./fates { Fate, Fates }
 import ./lookups { Lookups }
 import ./nesting { Nesting }
 import ./outline { Outline, Site }
@@ -21,7 +23,7 @@ pub fn find_covered(
   project: Project,
   edit lookups: Lookups,
   file: FileId,
-  unused: [Site],
+  unused: BitSet,
 ) -> List<Covered> {
   proved require lookups.is_for(project)
 
@@ -31,10 +33,10 @@ pub fn find_covered(
     return []
   }
 
-  (wildcards, is_unused) = (wildcards_by_scope(project, outline), Set.of(unused))
+  wildcards = wildcards_by_scope(project, outline)
   var covered = List<Covered>(), coverable = Map<(u32, u32), Set<End>>()
   for site in outline.first_imported..outline.first_wildcard {
-    if outline.has_alias(site) or outline.is_re_export(site) or is_unused.has(site) { continue }
+    if outline.has_alias(site) or outline.is_re_export(site) or unused.has(site) { continue }
     beside = wildcards.get(outline.scope_of(site)) else continue
     key = scope_and_name(outline, site)
     if not coverable.has(key) {

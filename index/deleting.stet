@@ -7,18 +7,15 @@
 
 part of covered
 
-// Whether an import would be reported. Those that share a span can only be deleted together.
-pub type Fate = stays | goes_alone | goes_with(Span)
-
 // Returns the covered imports whose names can't lose their declaration, gain another, or come to a
-// new broken import. The fates are those of the file's sites, from its first declaration on.
+// new broken import.
 pub fn safe_to_delete(
   project: Project,
   edit lookups: Lookups,
   file: FileId,
   covered: [Covered],
-  fates: [Fate],
-) -> List<Covered> {
+  fates: Fates,
+) -> List<Site> {
   proved require lookups.is_for(project)
 
   outline = project.outline(file)
@@ -28,11 +25,13 @@ pub fn safe_to_delete(
   }
 
   names = Set.of(covered.map(one => outline.name_at(one.site)))
-  var scopes = Scopes(project, file, names, fates), safe = List<Covered>()
+  var scopes = Scopes(project, file, names, fates), safe = List<Site>()
   for (scope, number), imports in by_name {
     declarations = Set.of(imports.map(one => one.declaration))
     kept = scopes.safe_among(project, edit lookups, scope, number, declarations)
-    safe.append(imports.filter(one => kept.has(one.declaration)))
+    for one in imports {
+      if kept.has(one.declaration) { safe.push(one.site) }
+    }
   }
 
   safe
@@ -104,7 +103,7 @@ data Scopes {
   landmarks: Landmarks? = none,
 }
 
-fn Scopes.new(project: Project, file: FileId, names: Set<u32>, fates: [Fate]) -> Scopes {
+fn Scopes.new(project: Project, file: FileId, names: Set<u32>, fates: Fates) -> Scopes {
   outline = project.outline(file)
   var scopes = Scopes { file, wildcards: wildcards_by_scope(project, outline) }
   var has_any = List.filled(outline.scope_count, false)
@@ -112,7 +111,7 @@ fn Scopes.new(project: Project, file: FileId, names: Set<u32>, fates: [Fate]) ->
     is_wildcard = site >= outline.first_wildcard
     if not is_wildcard and not names.has(outline.name_at(site)) { continue }
 
-    (scope, fate) = (outline.scope_of(site), fates[site - outline.first_declaration])
+    (scope, fate) = (outline.scope_of(site), fates.of(outline, site))
     has_any[scope] = true
     if is_wildcard {
       scopes.wildcard_fates.get_or_insert((scope, outline.linked_file(site)), Set()).add(fate)

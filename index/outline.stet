@@ -353,12 +353,18 @@ inline fn Outline.link_has(self, site: Site, bit: u32) -> Bool {
   @link_flags.get(@block, @link(site)) & bit != 0
 }
 
+// Reads a flag of any kind of import. A declaration has none, unless it's a module import.
+inline fn Outline.import_has(self, site: Site, bit: u32) -> Bool {
+  if not @first_declaration <= site < @first_imported { return @link_has(site, bit) }
+  @module_flags.get(@block, site - @first_declaration) & bit != 0
+}
+
 pub fn Outline.has_alias(self, site: Site) -> Bool { @link_has(site, has_alias_bit) }
 
-pub fn Outline.is_re_export(self, site: Site) -> Bool {
-  claim result == @is_exported_link(site)
+pub inline fn Outline.is_re_export(self, site: Site) -> Bool {
+  claim result == @is_exported_import(site)
 
-  @link_has(site, is_exported_bit)
+  @import_has(site, is_exported_bit)
 }
 
 // A declaration or an alias does. A plain import only passes on a name that was chosen elsewhere.
@@ -373,7 +379,9 @@ pub fn Outline.bindings_among(self, sites: [Site]) -> List<Site> {
 }
 
 // Whether the import's name has a use that no inner scope's binding encloses.
-pub fn Outline.is_used_from_top(self, site: Site) -> Bool { @link_has(site, is_used_from_top_bit) }
+pub inline fn Outline.is_used_from_top(self, site: Site) -> Bool {
+  @import_has(site, is_used_from_top_bit)
+}
 
 // Whether some import or wildcard isn't at the top level.
 pub fn Outline.has_inner_links(self) -> Bool { @link_scopes.width() > 0 }
@@ -382,20 +390,21 @@ pub fn Outline.has_inner_links(self) -> Bool { @link_scopes.width() > 0 }
 pub inline fn Outline.module_file(self, declaration: Site) -> FileId? {
   claim result == @module_target(declaration)
 
-  if @module_flags.width() == 0 or not @module_has(declaration, is_module_bit) { return none }
-  FileId(@module_files.get(@block, declaration - @first_declaration))
+  if @module_flags.width() == 0 { return none }
+
+  at = declaration - @first_declaration
+  if @module_flags.get(@block, at) & is_module_bit == 0 { return none }
+  FileId(@module_files.get(@block, at))
 }
 
-// Whether a module import at the top level is re-exported, or has a use that no inner scope's
-// declaration encloses.
-pub fn Outline.is_module_needed_at_top(self, site: Site) -> Bool {
-  @module_has(site, is_exported_bit | is_used_from_top_bit)
+// Whether a binding or a wildcard is an import of any kind.
+pub inline fn Outline.is_import(self, site: Site) -> Bool {
+  site >= @first_imported or @module_file(site) is not none
 }
 
-pub fn Outline.is_module_re_export(self, site: Site) -> Bool { @module_has(site, is_exported_bit) }
-
-inline fn Outline.module_has(self, declaration: Site, bits: u32) -> Bool {
-  @module_flags.get(@block, declaration - @first_declaration) & bits != 0
+// Returns the span at which an import is reported as unused, which is never an alias.
+pub fn Outline.import_span(self, site: Site) -> Span {
+  @span(if @kind(site) == :imported { @source_of(site) } else { site })
 }
 
 // Returns the declarations that are module imports, in order.

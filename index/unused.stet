@@ -6,7 +6,9 @@
 
 import bitset { BitSet }
 import ../facts { Span }
-import ./covered { Fate, find_covered, safe_to_delete }
+import ./covered { find_covered, safe_to_delete }
+import ./fates { Fates }
+import ./imports { Imports }
 import ./lookups { Lookups }
 import ./nesting { Nesting }
 import ./outline { Outline, Site }
@@ -17,70 +19,23 @@ pub fn find_unused_imports(project: Project, edit lookups: Lookups, file: FileId
   proved require lookups.is_for(project)
 
   outline = project.outline(file)
-  modules = outline.module_imports()
-  has_inner_module = modules.last() is some(last) and last >= outline.declarations_in(0).1
-  unused = if outline.has_inner_links() or has_inner_module {
-    unused_in_any_scope(project, edit lookups, outline, modules)
+  imports = Imports(outline)
+  var unused = if imports.are_all_at_top() {
+    unused_at_top(project, edit lookups, outline, imports)
   } else {
-    unused_at_top(project, edit lookups, outline, modules)
+    unused_in_any_scope(project, edit lookups, outline, imports)
   }
 
   covered = find_covered(project, edit lookups, file, unused)
-  if covered.is_empty() { return spans_to_delete(outline, modules, unused) }
-
-  // Holding some back only leaves fewer ways to delete the rest, so one round settles it.
-  fates = fates_of(outline, modules, copy unused + covered.map(one => one.site))
-  safe = safe_to_delete(project, edit lookups, file, covered, fates)
-  spans_to_delete(outline, modules, unused + safe.map(one => one.site))
-}
-
-// Returns what would become of each of the file's bindings and wildcards, if these were unused. The
-// list starts at its first declaration.
-fn fates_of(outline: Outline, modules: [Site], unused: [Site]) -> List<Fate> {
-  var counts = Map.of(spans_to_delete(outline, modules, unused), span => (span, 0))
-  for site in unused {
-    if edit counts.get(import_span(outline, site)) is some(count) { count += 1 }
+  if not covered.is_empty() {
+    // Holding some back only leaves fewer ways to delete the rest, so one round settles it.
+    var at_most = copy unused
+    for one in covered { at_most.add(one.site) }
+    fates = Fates(outline, imports, at_most)
+    for site in safe_to_delete(project, edit lookups, file, covered, fates) { unused.add(site) }
   }
 
-  var fates = List<Fate>.filled(outline.site_count - outline.first_declaration, :stays)
-  for site in unused {
-    span = import_span(outline, site)
-    count = counts.get(span) else continue
-    fates[site - outline.first_declaration] = if count == 1 {
-      :goes_alone
-    } else {
-      :goes_with(span)
-    }
-  }
-
-  fates
-}
-
-// One written import can be several reports, as a wildcard of a package with several files is. It
-// can only be deleted if all of them are unused.
-fn spans_to_delete(outline: Outline, modules: [Site], unused: [Site]) -> List<Span> {
-  if unused.is_empty() { return [] }
-
-  first = modules.first() else outline.first_imported
-  var spans = Set<Span>(), is_needed = List.filled(outline.site_count - first, true)
-  for site in unused {
-    spans.add(import_span(outline, site))
-    is_needed[site - first] = false
-  }
-
-  for site in modules {
-    if is_needed[site - first] { spans.swap_remove(import_span(outline, site)) }
-  }
-
-  for site in outline.first_imported..outline.site_count {
-    if is_needed[site - first] { spans.swap_remove(import_span(outline, site)) }
-  }
-
-  spans.keys().sorted()
-}
-
-fn import_span(outline: Outline, site: Site) -> Span {
-  outline.span(if outline.kind(site) == :imported { outline.source_of(site) } else { site })
+  Fates(outline, imports, unused).spans_to_delete()
 }
 
 // When all the imports are at the top level, the outline already says which names get that far.
@@ -88,7 +43,23 @@ fn unused_at_top(
   project: Project,
   edit lookups: Lookups,
   outline: Outline,
-  modules: [Site],
+  imports: Imports,
+) -> BitSet {
+  proved require lookups.is_for(project)
+
+  var unused = BitSet()
+  for site in unused_wildcards_at_top(project, edit lookups, outline) { unused.add(site) }
+  imports.each_binding(site => {
+    if not outline.is_used_from_top(site) and not outline.is_re_export(site) { unused.add(site) }
+  })
+
+  unused
+}
+
+fn unused_wildcards_at_top(
+  project: Project,
+  edit lookups: Lookups,
+  outline: Outline,
 ) -> List<Site> {
   proved require lookups.is_for(project)
 
@@ -123,14 +94,6 @@ fn unused_at_top(
         and (has_builtin or has_unsupplied_name(project, edit lookups, outline)) {
       unused = closed
     }
-  }
-
-  for site in outline.first_imported..outline.first_wildcard {
-    if not outline.is_re_export(site) and not outline.is_used_from_top(site) { unused.push(site) }
-  }
-
-  for site in modules {
-    if not outline.is_module_needed_at_top(site) { unused.push(site) }
   }
 
   unused
@@ -184,8 +147,8 @@ fn unused_in_any_scope(
   project: Project,
   edit lookups: Lookups,
   outline: Outline,
-  modules: [Site],
-) -> List<Site> {
+  imports: Imports,
+) -> BitSet {
   proved require lookups.is_for(project)
 
   var sight = Sight { nesting: Nesting(), latest: List<u32?>.filled(outline.name_count, none) }
@@ -193,15 +156,11 @@ fn unused_in_any_scope(
   var wildcards = Wildcards(outline), binder_of = Map<Site, u32>()
   for position in 0..outline.scope_count {
     scope = sight.nesting.order[position]
-    (first_declaration, declaration_end) = outline.declarations_in(scope)
-    for site in first_declaration..declaration_end {
-      binder = sight.bind(outline.name_at(site), position)
-      if outline.module_file(site) is not none { binder_of[site] = binder }
-    }
-
-    (first_imported, imported_end) = outline.imports_in(scope)
-    for site in first_imported..imported_end {
-      binder_of[site] = sight.bind(outline.name_at(site), position)
+    for (first, end) in [outline.declarations_in(scope), outline.imports_in(scope)] {
+      for site in first..end {
+        binder = sight.bind(outline.name_at(site), position)
+        if outline.is_import(site) { binder_of[site] = binder }
+      }
     }
 
     (first_use, use_end) = outline.uses_in(scope)
@@ -217,20 +176,15 @@ fn unused_in_any_scope(
     }
   }
 
-  var unused = List<Site>()
-  for site in outline.first_imported..outline.site_count {
+  var unused = BitSet()
+  imports.each_site(site => {
     is_used = match binder_of.get(site) {
       some(at) => sight.binders[at].is_used
       none => wildcards.used.has(site)
     }
 
-    if not is_used and not outline.is_re_export(site) { unused.push(site) }
-  }
-
-  for site in modules {
-    is_used = sight.binders[binder_of[site]].is_used
-    if not is_used and not outline.is_module_re_export(site) { unused.push(site) }
-  }
+    if not is_used and not outline.is_re_export(site) { unused.add(site) }
+  })
 
   unused
 }
