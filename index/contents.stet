@@ -106,7 +106,7 @@ pub spec fn Outline.module_target(self, declaration: Int) -> FileId? {
 }
 
 pub spec fn Outline.is_exported_import(self, site: Int) -> Bool {
-  flags = if @first_declaration <= site < @first_imported {
+  flags = if site < @first_imported {
     @module_flags.number(@block, site - @first_declaration)
   } else {
     @link_flags.number(@block, @link_number(site))

@@ -10,93 +10,60 @@ import ./ends { End, Ends }
 import ./fates { Fate, Fates }
 import ./lookups { Lookups }
 import ./nesting { Nesting }
-import ./outline { Outline, Site }
+import ./outline { NameNumber, Outline, ScopeId, ScopedName, Site }
 import ./paths { FileId }
 import ./project { BindingId, Project }
+import ./wildcards { Wildcards }
 import ./words { Word }
 
-// An import's `imported` site, and the one declaration that both it and a wildcard find.
-pub data Covered { site: Site, declaration: End }
+// An import's `imported` site, what it binds, and the one declaration that both it and a wildcard
+// find.
+pub data Covered { site: Site, bound: ScopedName, declaration: End }
 
 // Returns the covered imports, apart from re-exports and those that are unused anyway.
 pub fn find_covered(
   project: Project,
   edit lookups: Lookups,
   file: FileId,
+  edit wildcards: Wildcards,
   unused: BitSet,
 ) -> List<Covered> {
   proved require lookups.is_for(project)
 
-  outline = project.outline(file)
-  if outline.first_imported == outline.first_wildcard
-      or outline.first_wildcard == outline.site_count {
-    return []
-  }
+  if wildcards.layers.is_empty() { return [] }
 
-  wildcards = wildcards_by_scope(project, outline)
-  var covered = List<Covered>(), coverable = Map<(u32, u32), Set<End>>()
+  outline = project.outline(file)
+  var covered = List<Covered>(), coverable = Map<ScopedName, Set<End>>()
   for site in outline.first_imported..outline.first_wildcard {
     if outline.has_alias(site) or outline.is_re_export(site) or unused.has(site) { continue }
-    beside = wildcards.get(outline.scope_of(site)) else continue
-    key = scope_and_name(outline, site)
-    if not coverable.has(key) {
-      coverable[key] = beside.sole_declarations(project, edit lookups, project.name_at(file, site))
+    bound = ScopedName { scope: outline.scope_of(site), name: outline.name_at(site) }
+    layer = wildcards.own_layer(bound.scope) else continue
+    if not coverable.has(bound) {
+      name = project.name_at(file, site)
+      starts = wildcards.worth_asking(project, layer, name)
+      coverable[bound] = sole_declarations(project, edit lookups, starts, name)
     }
 
-    if coverable[key].is_empty() { continue }
+    if coverable[bound].is_empty() { continue }
     ends = ends_of_binding(project, edit lookups, BindingId { file, site })
     declaration = ends.sole_declaration() else continue
-    if coverable[key].has(declaration) { covered.push(Covered { site, declaration }) }
+    if coverable[bound].has(declaration) { covered.push(Covered { site, bound, declaration }) }
   }
 
   covered
 }
 
-fn scope_and_name(outline: Outline, site: Site) -> (u32, u32) {
-  (outline.scope_of(site), outline.name_at(site))
-}
-
-// The files of one scope's wildcards. One that isn't a hub can only supply what it exports itself.
-data WildcardFiles { hubs: Set<FileId> = Set(), others: Set<FileId> = Set() }
-
-fn WildcardFiles.add(edit self, project: Project, file: FileId) {
-  if project.re_exports.is_a_hub(file) { @hubs.add(file) } else { @others.add(file) }
-}
-
-fn wildcards_by_scope(project: Project, outline: Outline) -> Map<u32, WildcardFiles> {
-  var by_scope = Map<u32, WildcardFiles>()
-  for site in outline.first_wildcard..outline.site_count {
-    edit files = by_scope.get_or_insert(outline.scope_of(site), WildcardFiles {})
-    files.add(project, outline.linked_file(site))
-  }
-
-  by_scope
-}
-
-// A package's index has thousands of wildcards, and few of them need to be asked for any one name.
-fn WildcardFiles.worth_asking(self, project: Project, name: Word) -> List<FileId> {
-  match project.exporters.candidates(name.hash) {
-    :nobody => []
-    :one(exporter) => if @others.has(exporter) { @hubs.keys() + [exporter] } else { @hubs.keys() }
-    :rivals => {
-      rivals = project.exporters.rivals_for(name.hash)
-      if rivals.files.size >= @others.size { return @hubs.keys() + @others.keys() }
-      @hubs.keys() + rivals.files.filter(file => @others.has(file))
-    }
-  }
-}
-
 // Returns each declaration that's the only one found by importing the name from one of the files.
-fn WildcardFiles.sole_declarations(
-  self,
+fn sole_declarations(
   project: Project,
   edit lookups: Lookups,
+  starts: [FileId],
   name: Word,
 ) -> Set<End> {
   proved require lookups.is_for(project)
 
   var sole = Set<End>()
-  for start in @worth_asking(project, name) {
+  for start in starts {
     ends = ends_of_import(project, edit lookups, start, name) else continue
     if ends.sole_declaration() is some(only) { sole.add(only) }
   }

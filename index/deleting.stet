@@ -14,21 +14,19 @@ pub fn safe_to_delete(
   edit lookups: Lookups,
   file: FileId,
   covered: [Covered],
+  take wildcards: Wildcards,
   fates: Fates,
 ) -> List<Site> {
   proved require lookups.is_for(project)
 
-  outline = project.outline(file)
-  var by_name = Map<(u32, u32), List<Covered>>()
-  for one in covered {
-    by_name.get_or_insert(scope_and_name(outline, one.site), []).push(one)
-  }
+  var by_name = Map<ScopedName, List<Covered>>()
+  for one in covered { by_name.get_or_insert(one.bound, []).push(one) }
 
-  names = Set.of(covered.map(one => outline.name_at(one.site)))
-  var scopes = Scopes(project, file, names, fates), safe = List<Site>()
-  for (scope, number), imports in by_name {
+  names = Set.of(covered.map(one => one.bound.name))
+  var judge = Judge(project, file, names, wildcards, fates), safe = List<Site>()
+  for bound, imports in by_name {
     declarations = Set.of(imports.map(one => one.declaration))
-    kept = scopes.safe_among(project, edit lookups, scope, number, declarations)
+    kept = judge.safe_among(project, edit lookups, bound, declarations)
     for one in imports {
       if kept.has(one.declaration) { safe.push(one.site) }
     }
@@ -90,61 +88,62 @@ fn Trial.meet(edit self, edit lookups: Lookups, take sources: List<Source>) -> B
 // A name that passes more scopes than this goes by landmarks for the rest of the way.
 const few_scopes = 3
 
-// What each scope has that may offer one of the covered names.
-data Scopes {
+data Binding { site: Site, fate: Fate }
+
+// All that may offer one of the covered names in a file, and what would become of it.
+data Judge {
   file: FileId,
-  // By scope and name.
-  bindings: Map<(u32, u32), List<(Site, Fate)>> = Map(),
-  wildcards: Map<u32, WildcardFiles>,
-  // By scope and file.
-  wildcard_fates: Map<(u32, FileId), Set<Fate>> = Map(),
+  bindings: Map<ScopedName, List<Binding>> = Map(),
+  wildcards: Wildcards,
   // For each scope, the nearest one around it that has any of those.
-  outer: List<u32?> = [none],
+  outer: List<ScopeId?> = [none],
   landmarks: Landmarks? = none,
 }
 
-fn Scopes.new(project: Project, file: FileId, names: Set<u32>, fates: Fates) -> Scopes {
+fn Judge.new(
+  project: Project,
+  file: FileId,
+  names: Set<NameNumber>,
+  take wildcards: Wildcards,
+  fates: Fates,
+) -> Judge {
   outline = project.outline(file)
-  var scopes = Scopes { file, wildcards: wildcards_by_scope(project, outline) }
-  var has_any = List.filled(outline.scope_count, false)
-  for site in outline.first_declaration..outline.site_count {
-    is_wildcard = site >= outline.first_wildcard
-    if not is_wildcard and not names.has(outline.name_at(site)) { continue }
+  wildcards.note_fates(outline, fates)
+  var judge = Judge { file, wildcards }, has_any = List.filled(outline.scope_count, false)
+  for layer in judge.wildcards.layers { has_any[layer.scope] = true }
+  for site in outline.first_declaration..outline.first_wildcard {
+    if not names.has(outline.name_at(site)) { continue }
 
-    (scope, fate) = (outline.scope_of(site), fates.of(outline, site))
-    has_any[scope] = true
-    if is_wildcard {
-      scopes.wildcard_fates.get_or_insert((scope, outline.linked_file(site)), Set()).add(fate)
-    } else {
-      scopes.bindings.get_or_insert((scope, outline.name_at(site)), []).push((site, fate))
-    }
+    bound = ScopedName { scope: outline.scope_of(site), name: outline.name_at(site) }
+    has_any[bound.scope] = true
+    judge.bindings.get_or_insert(bound, []).push(Binding { site, fate: fates.of(outline, site) })
   }
 
   for scope in 1..outline.scope_count {
     parent = outline.parent(scope)
-    scopes.outer.push(if has_any[parent] { parent } else { scopes.outer[parent] })
+    judge.outer.push(if has_any[parent] { parent } else { judge.outer[parent] })
   }
 
-  scopes
+  judge
 }
 
 // Returns those of the declarations whose covered imports, of this name and scope, are safe.
-fn Scopes.safe_among(
+fn Judge.safe_among(
   edit self,
   project: Project,
   edit lookups: Lookups,
-  own_scope: u32,
-  number: u32,
+  bound: ScopedName,
   take declarations: Set<End>,
 ) -> Set<End> {
   proved require lookups.is_for(project)
 
-  name = project.hasher.word(project.outline(@file).name(number))
+  name = project.hasher.word(project.outline(@file).name(bound.name))
   var trial = Trial { before: Ends(), safe: declarations }
-  var next: u32? = own_scope, passed = 0, ahead: List<u32>? = none
+  var next: ScopeId? = bound.scope, passed = 0, ahead: List<ScopeId>? = none
   while next is some(scope) {
-    bindings = @bindings_in(project, edit lookups, scope, number)
-    if scope == own_scope {
+    here = ScopedName { scope, name: bound.name }
+    bindings = @bindings_in(project, edit lookups, here)
+    if here == bound {
       for source in bindings { trial.before.add(source.ends) }
     }
 
@@ -154,9 +153,7 @@ fn Scopes.safe_among(
 
     passed += 1
     if passed == few_scopes and trial.safe.size == 1 {
-      if @landmarks is none { @landmarks = Landmarks(project, self) }
-      edit landmarks = @landmarks else panic("they've just been made")
-      ahead = landmarks.around(project, edit lookups, scope, number, trial.safe.key_at(0))
+      ahead = @landmarks_around(project, edit lookups, here, trial.safe.key_at(0))
     }
 
     next = if edit ahead is some(scopes) { scopes.pop() } else { @outer[scope] }
@@ -165,18 +162,17 @@ fn Scopes.safe_among(
   Set()
 }
 
-fn Scopes.bindings_in(
+fn Judge.bindings_in(
   self,
   project: Project,
   edit lookups: Lookups,
-  scope: u32,
-  number: u32,
+  here: ScopedName,
 ) -> List<Source> {
   proved require lookups.is_for(project)
 
-  bindings = @bindings.get((scope, number)) else return []
+  bindings = @bindings.get(here) else return []
   var sources = List<Source>()
-  for (site, fate) in bindings {
+  for Binding { site, fate } in bindings {
     ends = ends_of_binding(project, edit lookups, BindingId { file: @file, site })
     sources.push(Source { fate, ends })
   }
@@ -184,20 +180,20 @@ fn Scopes.bindings_in(
   sources
 }
 
-fn Scopes.wildcards_in(
-  self,
+fn Judge.wildcards_in(
+  edit self,
   project: Project,
   edit lookups: Lookups,
-  scope: u32,
+  scope: ScopeId,
   name: Word,
 ) -> List<Source> {
   proved require lookups.is_for(project)
 
-  files = @wildcards.get(scope) else return []
+  layer = @wildcards.own_layer(scope) else return []
   var sources = List<Source>()
-  for start in files.worth_asking(project, name) {
+  for start in @wildcards.worth_asking(project, layer, name) {
     ends = ends_of_import(project, edit lookups, start, name) else continue
-    for fate in @wildcard_fates[(scope, start)] { sources.push(Source { fate, ends }) }
+    @wildcards.places[start].each_fate_in(scope, fate => sources.push(Source { fate, ends }))
   }
 
   sources

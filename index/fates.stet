@@ -17,7 +17,7 @@ pub type Fates {
 }
 
 // `unused` has the sites of some of the imports.
-pub fn Fates.new(outline: Outline, imports: Imports, unused: BitSet) -> Fates {
+pub inline fn Fates.new(outline: Outline, imports: Imports, unused: BitSet) -> Fates {
   var fates = Fates {}
   if unused.is_empty() { return fates }
 
@@ -41,4 +41,8 @@ pub fn Fates.of(self, outline: Outline, site: Site) -> Fate {
   if count == 1 { :goes_alone } else { :goes_with(span) }
 }
 
-pub fn Fates.spans_to_delete(self) -> List<Span> { @import_counts.keys().sorted() }
+pub fn Fates.spans_to_delete(self) -> List<Span> {
+  var spans = @import_counts.keys()
+  spans.sort()
+  spans
+}

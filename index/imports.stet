@@ -24,3 +24,8 @@ pub inline fn Imports.are_all_at_top(self) -> Bool {
   has_inner_module = @modules.last() is some(last) and last >= @outline.declarations_in(0).1
   not has_inner_module and not @outline.has_inner_links()
 }
+
+// Covering takes a named import and a wildcard.
+pub inline fn Imports.may_be_covered(self) -> Bool {
+  @outline.first_imported < @outline.first_wildcard < @outline.site_count
+}

@@ -6,81 +6,71 @@
 
 part of covered
 
-// The scopes that have a wildcard of one file, and those in which one wouldn't go alone.
-data Places { all: List<u32> = [], firm: List<u32> = [] }
-
 data Landmarks {
-  file: FileId,
   // These are for all of the file's scopes together.
-  bindings: Map<u32, List<(Site, Fate)>> = Map(),
-  wildcards: WildcardFiles = WildcardFiles {},
-  places: Map<FileId, Places> = Map(),
+  bindings: Map<NameNumber, List<Binding>> = Map(),
   nesting: Nesting = Nesting(),
   // For each scope, its position in the nesting's order.
   positions: List<u32>,
   // The landmarks of each name and declaration that's been asked about, in order.
-  found: Map<(u32, End), List<u32>> = Map(),
+  found: Map<(NameNumber, End), List<ScopeId>> = Map(),
 }
 
-fn Landmarks.new(project: Project, scopes: Scopes) -> Landmarks {
-  outline = project.outline(scopes.file)
-  var all = Landmarks { file: scopes.file, positions: List.filled(outline.scope_count, u32(0)) }
-  for (_, number), bindings in scopes.bindings {
-    all.bindings.get_or_insert(number, []).extend(bindings)
-  }
-
-  for (scope, start), fates in scopes.wildcard_fates {
-    all.wildcards.add(project, start)
-    edit places = all.places.get_or_insert(start, Places {})
-    places.all.push(scope)
-    if fates.any(fate => fate != :goes_alone) { places.firm.push(scope) }
-  }
+fn Landmarks.new(outline: Outline, bindings: Map<ScopedName, List<Binding>>) -> Landmarks {
+  var all = Landmarks { positions: List.filled(outline.scope_count, u32(0)) }
+  for bound, in_scope in bindings { all.bindings.get_or_insert(bound.name, []).extend(in_scope) }
 
   all.nesting.arrange(List.filled_by(outline.scope_count, scope => outline.parent(u32(scope))))
   for position, scope in all.nesting.order { all.positions[scope] = u32(position) }
   all
 }
 
-// Returns the landmarks around a scope, from the outermost in.
-fn Landmarks.around(
+// Returns a name's landmarks around a scope, from the outermost in.
+fn Judge.landmarks_around(
   edit self,
   project: Project,
   edit lookups: Lookups,
-  scope: u32,
-  number: u32,
+  here: ScopedName,
   declaration: End,
-) -> List<u32> {
+) -> List<ScopeId> {
   proved require lookups.is_for(project)
 
-  if not @found.has((number, declaration)) {
-    @found[(number, declaration)] = @find(project, edit lookups, number, declaration)
+  if @landmarks is none { @landmarks = Landmarks(project.outline(@file), @bindings) }
+  edit all = @landmarks else panic("they've just been made")
+  key = (here.name, declaration)
+  if not all.found.has(key) {
+    bindings = all.bindings[here.name]
+    all.found[key] =
+      find_landmarks(project, edit lookups, @file, bindings, edit @wildcards, declaration)
   }
 
-  @found[(number, declaration)].filter(
-    outer => @positions[outer] < @positions[scope] < @nesting.exits[outer]
-  )
+  position = all.positions[here.scope]
+  all.found[key].filter(outer => all.positions[outer] < position < all.nesting.exits[outer])
 }
 
-fn Landmarks.find(
-  self,
+// The bindings are all those of one name, and the covered import is among them.
+fn find_landmarks(
   project: Project,
   edit lookups: Lookups,
-  number: u32,
+  file: FileId,
+  bindings: [Binding],
+  edit wildcards: Wildcards,
   declaration: End,
-) -> List<u32> {
+) -> List<ScopeId> {
   proved require lookups.is_for(project)
 
-  outline = project.outline(@file)
-  var scopes = List<u32>()
-  for (site, fate) in @bindings[number] {
-    ends = ends_of_binding(project, edit lookups, BindingId { file: @file, site })
+  outline = project.outline(file)
+  var scopes = List<ScopeId>()
+  for Binding { site, fate } in bindings {
+    ends = ends_of_binding(project, edit lookups, BindingId { file, site })
     if fate != :goes_alone or not ends.is_just(declaration) { scopes.push(outline.scope_of(site)) }
   }
 
-  name = project.hasher.word(outline.name(number))
-  for start in @wildcards.worth_asking(project, name) {
+  name = project.name_at(file, bindings[0].site)
+  for start in wildcards.worth_asking_anywhere(project, name) {
     ends = ends_of_import(project, edit lookups, start, name) else continue
-    scopes.extend(if ends.is_just(declaration) { @places[start].firm } else { @places[start].all })
+    places = wildcards.places[start]
+    scopes.extend(if ends.is_just(declaration) { places.firm } else { places.scopes() })
   }
 
   scopes.sort()

@@ -15,6 +15,14 @@ import ./words { Hasher, Word }
 // `SiteKind`, and within a kind in the caller's order, which is also the order of their scopes.
 pub type Site = u32
 
+// A scope's position in the caller's list, so the top level is 0 and a parent is before its child.
+pub type ScopeId = u32
+
+// The number that a name has in one file.
+pub type NameNumber = u32
+
+pub data ScopedName { scope: ScopeId, name: NameNumber }
+
 // An import has two sites. Its `source` is the name that it asks for, and `imported` is the name
 // that it binds, which has the same span unless it's an alias. A module import is a declaration,
 // and follows the others in its scope. So does the first name of a qualified use among the uses.
@@ -110,14 +118,14 @@ pub inline fn Outline.kind(self, site: Site) -> SiteKind {
   if site < @first_wildcard { :imported } else { :wildcard }
 }
 
-pub fn Outline.parent(self, scope: u32) -> u32 {
+pub fn Outline.parent(self, scope: ScopeId) -> ScopeId {
   require scope < @scope_count
   claim result == @outer_scope(scope)
 
   @parents.get(@block, scope)
 }
 
-pub fn Outline.scope_of(self, site: Site) -> u32 {
+pub fn Outline.scope_of(self, site: Site) -> ScopeId {
   claim result == @home_scope(site)
 
   match @kind(site) {
@@ -146,32 +154,32 @@ inline fn Outline.use_before(self, member: Site) -> Site {
 }
 
 // Each of these returns where a scope's sites of one kind start and end.
-pub fn Outline.uses_in(self, scope: u32) -> (Site, Site) { @run(@use_ends, 0, scope) }
+pub fn Outline.uses_in(self, scope: ScopeId) -> (Site, Site) { @run(@use_ends, 0, scope) }
 
-pub fn Outline.declarations_in(self, scope: u32) -> (Site, Site) {
+pub fn Outline.declarations_in(self, scope: ScopeId) -> (Site, Site) {
   claim if scope < @scope_count { @is_run_of(:declaration, scope, result) }
 
   @run(@declaration_ends, @first_declaration, scope)
 }
 
-pub fn Outline.imports_in(self, scope: u32) -> (Site, Site) {
+pub fn Outline.imports_in(self, scope: ScopeId) -> (Site, Site) {
   claim @is_run_of(:imported, scope, result)
 
   @links_in(@first_imported, @first_wildcard, scope)
 }
 
-pub fn Outline.wildcards_in(self, scope: u32) -> (Site, Site) {
+pub fn Outline.wildcards_in(self, scope: ScopeId) -> (Site, Site) {
   claim @are_wildcards_of(scope, result)
 
   @links_in(@first_wildcard, @site_count, scope)
 }
 
-inline fn Outline.run(self, ends: Column, first: Site, scope: u32) -> (Site, Site) {
+inline fn Outline.run(self, ends: Column, first: Site, scope: ScopeId) -> (Site, Site) {
   start = if scope == 0 { 0 } else { ends.get(@block, scope - 1) }
   (first + start, first + ends.get(@block, scope))
 }
 
-inline fn Outline.links_in(self, first: Site, limit: Site, scope: u32) -> (Site, Site) {
+inline fn Outline.links_in(self, first: Site, limit: Site, scope: ScopeId) -> (Site, Site) {
   proved require @first_imported <= first <= limit
   proved require @link_scopes.is_in_order(@block, first - @first_imported, limit - @first_imported)
   claim first <= result.0 <= result.1 <= limit
@@ -201,14 +209,13 @@ pub inline fn Outline.span(self, site: Site) -> Span {
   Span { start, end: start + (@odd_lengths.get(@block, site) ^ size) }
 }
 
-// Returns the number that the site's name has in this file.
-pub inline fn Outline.name_at(self, site: Site) -> u32 {
+pub inline fn Outline.name_at(self, site: Site) -> NameNumber {
   claim result == @name_number(site)
 
   @site_names.get(@block, site)
 }
 
-pub inline fn Outline.name(self, number: u32) -> [u8] {
+pub inline fn Outline.name(self, number: NameNumber) -> [u8] {
   claim result == @spelling(number)
 
   start = @text.start() + @name_bounds.get(@block, number)
@@ -275,7 +282,7 @@ pub fn Outline.find_sites(self, name: Word, edit sites: List<Site>) {
 }
 
 // Fills `sites` with those whose name has this number, in order.
-pub fn Outline.find_sites_numbered(self, number: u32, edit sites: List<Site>) {
+pub fn Outline.find_sites_numbered(self, number: NameNumber, edit sites: List<Site>) {
   proved require sites.is_empty()
   claim is_rising(sites)
   claim every site: Site {
@@ -353,9 +360,9 @@ inline fn Outline.link_has(self, site: Site, bit: u32) -> Bool {
   @link_flags.get(@block, @link(site)) & bit != 0
 }
 
-// Reads a flag of any kind of import. A declaration has none, unless it's a module import.
+// Reads a flag of a binding or a wildcard. A declaration has none, unless it's a module import.
 inline fn Outline.import_has(self, site: Site, bit: u32) -> Bool {
-  if not @first_declaration <= site < @first_imported { return @link_has(site, bit) }
+  if site >= @first_imported { return @link_has(site, bit) }
   @module_flags.get(@block, site - @first_declaration) & bit != 0
 }
 
@@ -378,9 +385,10 @@ pub fn Outline.bindings_among(self, sites: [Site]) -> List<Site> {
   bindings.sorted_by(site => @scope_of(site))
 }
 
-// Whether the import's name has a use that no inner scope's binding encloses.
-pub inline fn Outline.is_used_from_top(self, site: Site) -> Bool {
-  @import_has(site, is_used_from_top_bit)
+// Whether an import at the top level is re-exported, or its name has a use that no inner scope's
+// declaration encloses.
+pub inline fn Outline.is_needed_at_top(self, site: Site) -> Bool {
+  @import_has(site, is_exported_bit | is_used_from_top_bit)
 }
 
 // Whether some import or wildcard isn't at the top level.

@@ -150,7 +150,7 @@ fn Search.add_matches(edit self, project: Project, file: FileId, name: NameId, s
     @matches.push(Match { span: outline.span(site), is_import, is_ambiguous })
     if is_import and outline.has_alias(site) {
       alias = BindingId { file, site: outline.imported_by(site) }
-      @add_name(project, alias, outline.is_re_export(site))
+      @add_name(project, alias, outline.is_re_export(alias.site))
     }
   }
 

@@ -11,28 +11,38 @@ import ./fates { Fates }
 import ./imports { Imports }
 import ./lookups { Lookups }
 import ./nesting { Nesting }
-import ./outline { Outline, Site }
+import ./outline { NameNumber, Outline, ScopeId, ScopedName, Site }
 import ./paths { FileId }
 import ./project { Project }
+import ./wildcards { LayerId, Wildcards }
 
 pub fn find_unused_imports(project: Project, edit lookups: Lookups, file: FileId) -> List<Span> {
   proved require lookups.is_for(project)
 
   outline = project.outline(file)
   imports = Imports(outline)
+
+  // Most files' wildcards needn't be grouped at all.
+  if imports.are_all_at_top() and not imports.may_be_covered() {
+    unused = unused_at_top(project, edit lookups, outline, imports)
+    return Fates(outline, imports, unused).spans_to_delete()
+  }
+
+  var wildcards = Wildcards(project, file)
   var unused = if imports.are_all_at_top() {
     unused_at_top(project, edit lookups, outline, imports)
   } else {
-    unused_in_any_scope(project, edit lookups, outline, imports)
+    unused_in_any_scope(project, edit lookups, outline, imports, wildcards)
   }
 
-  covered = find_covered(project, edit lookups, file, unused)
+  covered = find_covered(project, edit lookups, file, edit wildcards, unused)
   if not covered.is_empty() {
     // Holding some back only leaves fewer ways to delete the rest, so one round settles it.
     var at_most = copy unused
     for one in covered { at_most.add(one.site) }
     fates = Fates(outline, imports, at_most)
-    for site in safe_to_delete(project, edit lookups, file, covered, fates) { unused.add(site) }
+    safe = safe_to_delete(project, edit lookups, file, covered, wildcards, fates)
+    for site in safe { unused.add(site) }
   }
 
   Fates(outline, imports, unused).spans_to_delete()
@@ -50,13 +60,13 @@ fn unused_at_top(
   var unused = BitSet()
   for site in unused_wildcards_at_top(project, edit lookups, outline) { unused.add(site) }
   imports.each_binding(site => {
-    if not outline.is_used_from_top(site) and not outline.is_re_export(site) { unused.add(site) }
+    if not outline.is_needed_at_top(site) { unused.add(site) }
   })
 
   unused
 }
 
-fn unused_wildcards_at_top(
+inline fn unused_wildcards_at_top(
   project: Project,
   edit lookups: Lookups,
   outline: Outline,
@@ -117,14 +127,17 @@ fn has_unsupplied_name(project: Project, edit lookups: Lookups, outline: Outline
   false
 }
 
+// A position among the binders.
+type BinderId = u32
+
 // Stands for all the bindings of one name in one scope. `outer` is the next one out for that name.
-data Binder { scope: u32, outer: u32?, is_used: Bool = false }
+data Binder { scope: ScopeId, outer: BinderId?, is_used: Bool = false }
 
 // Which bindings are in sight, as a pass goes through the scopes in the order of their nesting.
-data Sight { nesting: Nesting, binders: List<Binder> = [], latest: List<u32?> }
+data Sight { nesting: Nesting, binders: List<Binder> = [], latest: List<BinderId?> }
 
 // Returns the name's nearest binder, once those of the scopes that have ended are passed over.
-fn Sight.nearest(edit self, name: u32, position: Int) -> u32? {
+fn Sight.nearest(edit self, name: NameNumber, position: Int) -> BinderId? {
   while @latest[name] is some(at) and @nesting.exits[@binders[at].scope] <= position {
     @latest[name] = @binders[at].outer
   }
@@ -132,7 +145,7 @@ fn Sight.nearest(edit self, name: u32, position: Int) -> u32? {
   @latest[name]
 }
 
-fn Sight.bind(edit self, name: u32, position: Int) -> u32 {
+fn Sight.bind(edit self, name: NameNumber, position: Int) -> BinderId {
   (scope, outer) = (@nesting.order[position], @nearest(name, position))
   if outer is some(same) and @binders[same].scope == scope { return same }
 
@@ -148,12 +161,14 @@ fn unused_in_any_scope(
   edit lookups: Lookups,
   outline: Outline,
   imports: Imports,
+  wildcards: Wildcards,
 ) -> BitSet {
   proved require lookups.is_for(project)
 
-  var sight = Sight { nesting: Nesting(), latest: List<u32?>.filled(outline.name_count, none) }
+  var sight = Sight { nesting: Nesting(), latest: List<BinderId?>.filled(outline.name_count, none) }
   sight.nesting.arrange(List.filled_by(outline.scope_count, scope => outline.parent(u32(scope))))
-  var wildcards = Wildcards(outline), binder_of = Map<Site, u32>()
+  var demand = Demand { last_asked: List<(LayerId, Bool)?>.filled(outline.name_count, none) }
+  var binder_of = Map<Site, BinderId>()
   for position in 0..outline.scope_count {
     scope = sight.nesting.order[position]
     for (first, end) in [outline.declarations_in(scope), outline.imports_in(scope)] {
@@ -165,13 +180,13 @@ fn unused_in_any_scope(
 
     (first_use, use_end) = outline.uses_in(scope)
     for site in first_use..use_end {
-      name = outline.name_at(site)
-      nearest = sight.nearest(name, position)
+      use = ScopedName { scope, name: outline.name_at(site) }
+      nearest = sight.nearest(use.name, position)
       bound_in = nearest.map(at => sight.binders[at].scope)
-      if wildcards.supply(project, edit lookups, outline, name, scope, bound_in) { continue }
+      if demand.supply(project, edit lookups, outline, wildcards, use, bound_in) { continue }
       match nearest {
         some(at) => sight.binders[at].is_used = true
-        none => wildcards.keep_open_ones(project, edit lookups, outline, scope)
+        none => demand.keep_open_ones(project, edit lookups, outline, wildcards, scope)
       }
     }
   }
@@ -180,7 +195,7 @@ fn unused_in_any_scope(
   imports.each_site(site => {
     is_used = match binder_of.get(site) {
       some(at) => sight.binders[at].is_used
-      none => wildcards.used.has(site)
+      none => demand.used.has(site)
     }
 
     if not is_used and not outline.is_re_export(site) { unused.add(site) }
@@ -189,60 +204,40 @@ fn unused_in_any_scope(
   unused
 }
 
-// A scope that has wildcards. `outer` is the position of the next such scope around it.
-data Layer { scope: u32, first: Site, end: Site, outer: u32?, has_unsupplied_use: Bool = false }
-
-data Wildcards {
-  layers: List<Layer>,
-  // For each scope, its own layer, or else the nearest one around it.
-  nearest_layers: List<u32?>,
-  // For each name, the layer that was last asked for it, and whether a wildcard supplied it.
-  last_asked: List<(u32, Bool)?>,
+// What the uses so far need of the wildcards.
+data Demand {
   used: Set<Site> = Set(),
-}
-
-fn Wildcards.new(outline: Outline) -> Wildcards {
-  var layers = List<Layer>(), nearest_layers = List<u32?>()
-  for scope in 0..outline.scope_count {
-    outer = if scope == 0 { none } else { nearest_layers[outline.parent(scope)] }
-    (first, end) = outline.wildcards_in(scope)
-    if first == end {
-      nearest_layers.push(outer)
-    } else {
-      nearest_layers.push(u32(layers.size))
-      layers.push(Layer { scope, first, end, outer })
-    }
-  }
-
-  last_asked = List<(u32, Bool)?>.filled(outline.name_count, none)
-  Wildcards { layers, nearest_layers, last_asked }
+  // For each name, the layer that was last asked for it, and whether a wildcard supplied it.
+  last_asked: List<(LayerId, Bool)?>,
+  // The layers around the uses that get their name from nothing.
+  in_doubt: BitSet = BitSet(),
 }
 
 // Returns whether a use gets its name from wildcards that are nearer than the scope that binds it,
 // and marks them as used.
-fn Wildcards.supply(
+fn Demand.supply(
   edit self,
   project: Project,
   edit lookups: Lookups,
   outline: Outline,
-  name: u32,
-  use_scope: u32,
-  bound_in: u32?,
+  wildcards: Wildcards,
+  use: ScopedName,
+  bound_in: ScopeId?,
 ) -> Bool {
   proved require lookups.is_for(project)
 
   // Both scopes enclose the use, so the one that's earlier in the list is the outer one.
-  first = @nearest_layers[use_scope] else return false
-  if bound_in is some(inner) and inner >= @layers[first].scope { return false }
-  if @last_asked[name] is some((asked, answer)) and asked == first { return answer }
+  first = wildcards.nearest_layer(use.scope) else return false
+  if bound_in is some(inner) and inner >= wildcards.layers[first].scope { return false }
+  if @last_asked[use.name] is some((asked, answer)) and asked == first { return answer }
 
-  word = project.hasher.word(outline.name(name))
+  word = project.hasher.word(outline.name(use.name))
   if project.exporters.candidates(word.hash) == :nobody { return false }
 
   // Nested scopes often import from the same files, which needn't be asked again.
   var next: u32? = first, is_supplied = false, lacking = BitSet()
   while not is_supplied and next is some(at) {
-    layer = @layers[at]
+    layer = wildcards.layers[at]
     if bound_in is some(inner) and inner >= layer.scope { break }
     for site in layer.first..layer.end {
       start = outline.linked_file(site)
@@ -258,25 +253,25 @@ fn Wildcards.supply(
     next = layer.outer
   }
 
-  @last_asked[name] = (first, is_supplied)
+  @last_asked[use.name] = (first, is_supplied)
   is_supplied
 }
 
 // Marks the open wildcards around a use as used, since nothing is known to supply its name.
-fn Wildcards.keep_open_ones(
+fn Demand.keep_open_ones(
   edit self,
   project: Project,
   edit lookups: Lookups,
   outline: Outline,
-  use_scope: u32,
+  wildcards: Wildcards,
+  use_scope: ScopeId,
 ) {
   proved require lookups.is_for(project)
 
   // Once a layer has been done, so have those around it.
-  var next = @nearest_layers[use_scope]
-  while next is some(at) and not @layers[at].has_unsupplied_use {
-    edit layer = @layers[at]
-    layer.has_unsupplied_use = true
+  var next = wildcards.nearest_layer(use_scope)
+  while next is some(at) and @in_doubt.add(at) {
+    layer = wildcards.layers[at]
     for site in layer.first..layer.end {
       if lookups.is_open(project, outline.linked_file(site)) { @used.add(site) }
     }
