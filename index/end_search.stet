@@ -51,7 +51,7 @@ fn near_ends(project: Project, edit lookups: Lookups, suppliers: [FileId], name:
   proved require lookups.is_for(project)
 
   var ends = Ends(), seen = Set<BindingId>(), next = 0
-  if not add_exports(project, suppliers, name, edit seen) { return none }
+  if not add_if_few(project, suppliers, name, edit seen) { return none }
   while next < seen.size {
     id = seen.key_at(next)
     next += 1
@@ -62,7 +62,7 @@ fn near_ends(project: Project, edit lookups: Lookups, suppliers: [FileId], name:
       if lookups.far_ends.is_quicker_for(project, start, asked) { return none }
 
       onward = lookups.suppliers(project, start, asked)
-      if not add_exports(project, onward, asked, edit seen) { return none }
+      if not add_if_few(project, onward, asked, edit seen) { return none }
       if not onward.is_empty() { continue }
     }
 
@@ -72,15 +72,13 @@ fn near_ends(project: Project, edit lookups: Lookups, suppliers: [FileId], name:
   ends
 }
 
-// Returns false, without reading the rest, once there are more than a few.
-fn add_exports(project: Project, files: [FileId], name: Word, edit seen: Set<BindingId>) -> Bool {
+// Adds the files' exports of the name. Returns false, without reading the rest, once it has seen
+// more than a few.
+fn add_if_few(project: Project, files: [FileId], name: Word, edit seen: Set<BindingId>) -> Bool {
   for file in files {
-    outline = project.outline(file)
-    var next = outline.first_export(name)
-    while next is some(at) {
-      seen.add(BindingId { file, site: outline.export_site(at) })
+    for site in project.outline(file).exports_named(name) {
+      seen.add(BindingId { file, site })
       if seen.size > few_bindings { return false }
-      next = outline.next_export(name, at + 1)
     }
   }
 

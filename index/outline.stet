@@ -431,7 +431,7 @@ pub inline fn Outline.export_name(self, at: u32) -> [u8] { @name(@export_names.g
 pub inline fn Outline.export_site(self, at: u32) -> Site { @export_sites.get(@block, at) }
 
 // Returns the position of the first export that has this name.
-pub inline fn Outline.first_export(self, name: Word) -> u32? {
+inline fn Outline.first_export(self, name: Word) -> u32? {
   claim @is_next_export(name, 0, result)
 
   @prefetch(@export_hashes.start(), @link_files.start())
@@ -446,7 +446,7 @@ pub inline fn Outline.first_export(self, name: Word) -> u32? {
 }
 
 // Does the same for the exports from `first` on.
-pub inline fn Outline.next_export(self, name: Word, first: u32) -> u32? {
+inline fn Outline.next_export(self, name: Word, first: u32) -> u32? {
   claim @is_next_export(name, first, result)
 
   is_sorted = @export_count > few_exports
@@ -473,19 +473,27 @@ spec fn Outline.is_next_export(self, name: Word, first: Int, found: u32?) -> Boo
     }
 }
 
-// Visits each declaration and import that the file exports under this name.
-pub inline fn Outline.each_export(self, name: Word, visit: fn(Site)) {
-  var next = @first_export(name)
-  while next is some(at) {
-    decreases @export_count - (next else @export_count)
-    invariant (next else 0) <= @export_count and next != @export_count
+// Goes through the declarations and imports that the file exports under this name.
+pub inline fn Outline.exports_named(self, name: Word) -> NamedExports {
+  NamedExports { outline: self, name, at: @first_export(name) }
+}
 
-    visit(@export_site(at))
-    next = @next_export(name, at + 1)
+// `at` is the position of the next one.
+pub type NamedExports { outline: read Outline, name: Word, at: u32? }
+
+pub NamedExports is Iterator {
+  inline fn next(edit self) -> Site? {
+    at = try @at
+    @at = @outline.next_export(@name, at + 1)
+    @outline.export_site(at)
   }
 }
 
-// Adds an item to `found` for each of those.
+pub spec fn NamedExports.turns_left(self) -> Int {
+  if @at is some(at) { max(@outline.export_count - at, 1) } else { 0 }
+}
+
+// Adds an item to `found` for each export of the name.
 pub inline fn Outline.add_exports<T: Plain + Equal>(
   self,
   name: Word,
@@ -498,21 +506,20 @@ pub inline fn Outline.add_exports<T: Plain + Equal>(
         or any site: Site { @exports_site(name, site) and item_of(site) == item })
   }
 
-  var next = @first_export(name)
-  while next is some(at) {
-    decreases @export_count - (next else @export_count)
-    invariant if next is some(named) { named < @export_count and @export_at(named).is_named(name) }
+  var rest = @exports_named(name)
+  while rest.next() is some(site) {
+    decreases rest.turns_left()
+    invariant identical(rest.outline, self), rest.name == name
+    invariant if rest.at is some(at) { at < @export_count and @export_at(at).is_named(name) }
     invariant every item: T {
       found.has(item)
-        == ((old found).has(item) or any site: Site {
-          @exports_among(next else @export_count, name, site) and item_of(site) == item
+        == ((old found).has(item) or any done: Site {
+          @exports_among(rest.at else @export_count, name, done) and item_of(done) == item
         })
     }
 
-    site = @export_site(at)
     found.push(item_of(site))
-    next = @next_export(name, at + 1)
-    prove @exports_among(next else @export_count, name, site)
+    prove @exports_among(rest.at else @export_count, name, site)
   }
 }
 

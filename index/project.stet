@@ -213,9 +213,9 @@ pub fn Project.name_at(self, file: FileId, site: Site) -> Word {
 }
 
 pub fn Project.is_exported(self, id: BindingId) -> Bool {
-  var is_found = false
-  @outline(id.file).each_export(@name_at(id.file, id.site), site => { is_found |= site == id.site })
-  is_found
+  var sites = List<Site>()
+  @outline(id.file).add_exports(@name_at(id.file, id.site), edit sites, site => site)
+  sites.has(id.site)
 }
 
 pub fn Project.declares(self, id: BindingId) -> Bool {

@@ -63,12 +63,15 @@ Renamed is View {
 
   fn add_exports(edit self, project: Project, file: FileId, name: Word, edit sites: List<Site>) {
     outline = project.outline(file)
-    if name != @old_name { outline.each_export(name, site => sites.push(site)) }
+    if name != @old_name { outline.add_exports(name, edit sites, site => site) }
     if name == @old_name or name == @new_name {
       (old_name, is_new) = (@old_name, name == @new_name)
-      outline.each_export(old_name, site => {
+      var rest = outline.exports_named(old_name)
+      while rest.next() is some(site) {
+        decreases rest.turns_left()
+
         if @edits_binding(project, file, site) == is_new { sites.push(site) }
-      })
+      }
     }
   }
 
