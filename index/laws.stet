@@ -40,7 +40,7 @@ pub proof fn the_nearest_declaration_wins(query: Query, scope: u32, site: Site) 
   } {
     every id: BindingId { query.means(id) == (id == declaration) }
   } by {
-    gets_no_further(query, [declaration])
+    gets_only_inside(query, met => names(query.project, query.file, query.site, met))
   }
 
   that_scope_decides(query, scope, declaration)

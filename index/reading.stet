@@ -118,7 +118,7 @@ fn Survey.read_unqualified(
   (uses, declarations) = (sites[..first_source], sites[first_declaration..first_imported])
   imports = sites[first_imported..]
   prove if is_ready {
-    subject.is_valid() and subject.has_rest(declarations, imports, 0)
+    subject.is_valid() and subject.has_bindings(declarations, imports)
   }
 
   prove if is_ready {
@@ -183,7 +183,7 @@ inline fn Survey.read_uses(
 ) {
   spec subject = (old self).subject(project, file, name, sites)
   spec is_ready = (old self).is_ready_for(subject, name)
-    and subject.has_rest(declarations, imports, 0)
+    and subject.has_bindings(declarations, imports)
     and subject.starts_with_uses(uses)
 
   proved require reading.group_of.is_empty(), not uses.is_empty()
@@ -233,7 +233,7 @@ inline fn Survey.read_outward(
 ) -> u32 {
   spec subject = (old self).subject(project, file, name, _sites)
   spec is_ready = (old self).is_ready_for(subject, name)
-    and subject.has_rest(declarations, imports, 0)
+    and subject.has_bindings(declarations, imports)
     and start < project.contents(file).scope_count
     and subject.has_scope_groups(old reading.group_by_scope, old reading.groups)
 

@@ -5,7 +5,7 @@ import ./outline { Outline, Site, scopes_rise, sites_are_in_scope_order }
 import ./paths { FileId }
 import ./project { BindingId, Project }
 import ./rules {
-  Jump, Query, binds, deciding_scope, goes_on_to, jump_gets_no_further, jump_gets_onward,
+  Jump, Query, binds, deciding_scope, gets_onward, goes_on_to, jump_gets_no_further,
   jump_gets_to_its_firsts, means_module, names, offers, qualifier_gives, scope_gives,
   starts_from_what_it_names, stops_at, wildcard_gives,
 }
@@ -89,7 +89,7 @@ pub fn follow_imports(
 
     if not seen.add(id) { continue }
     proof pigeonhole(seen.keys(), met => met, candidates)
-    proof jump_gets_onward(jump, id)
+    proof gets_onward(project, depth, id)
     if is_declaration or (depth == :origins and outline.chooses_its_name(id.site)) {
       meant.push(id)
       continue

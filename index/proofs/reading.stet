@@ -57,9 +57,10 @@ spec fn Subject.has_part(self, part: [Site], kind: SiteKind, first: Int, last: I
   }
 }
 
-spec fn Subject.has_rest(self, declarations: [Site], imports: [Site], first: Int) -> Bool {
-  @has_part(declarations, :declaration, first, u32.max_value())
-    and @has_part(imports, :imported, first, u32.max_value())
+// Whether these are all of its declarations and all of its imports.
+spec fn Subject.has_bindings(self, declarations: [Site], imports: [Site]) -> Bool {
+  @has_part(declarations, :declaration, 0, u32.max_value())
+    and @has_part(imports, :imported, 0, u32.max_value())
 }
 
 proof fn run_is_part(
@@ -331,7 +332,7 @@ proof fn top_is_read(subject: Subject, declarations: [Site], imports: [Site], me
   spec outline = subject.outline()
   spec wildcards = (outline.first_wildcard, outline.site_count)
 
-  require subject.is_valid(), subject.has_rest(declarations, imports, 0)
+  require subject.is_valid(), subject.has_bindings(declarations, imports)
   require not outline.has_inner_links(),
     every site in declarations { outline.home_scope(site) == 0 }
   require is_meaning_of(meaning, subject.truth, subject.ask, declarations + imports, wildcards)

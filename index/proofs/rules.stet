@@ -10,16 +10,16 @@ proof fn gets_there_in(way: Way, id: BindingId, hops: Hops) {
   claim if way.gets_within(id, hops.count) { way.gets_to(id) }
 }
 
-proof fn gets_onward(query: Query, via: BindingId) {
-  require query.gets_to(via)
-  claim every id: BindingId {
-    if goes_on_to(query.project, query.depth, via, id) { query.gets_to(id) }
-  } by {
-    prove every first: BindingId {
-      if query.way_from(first).gets_to(via) { query.way_from(first).gets_to(id) }
-    } by {
-      one_more_import(query.way_from(first), via, id)
+// Wherever a way starts, if it gets to an import, it gets to all that the import goes on to.
+pub proof fn gets_onward(project: Project, depth: Depth, via: BindingId) {
+  claim every first: BindingId {
+    every id: BindingId {
+      if Way { project, depth, first }.gets_to(via) and goes_on_to(project, depth, via, id) {
+        Way { project, depth, first }.gets_to(id)
+      }
     }
+  } by {
+    one_more_import(Way { project, depth, first }, via, id)
   }
 }
 
@@ -32,28 +32,6 @@ proof fn one_more_import(way: Way, via: BindingId, id: BindingId) {
   } by {
     gets_there_in(way, id, Hops { count: max(hops.count, 0) + 1 })
   }
-}
-
-// Whether all that the site names, and all that the bindings in `done` go on to, is in one of the
-// two lists.
-spec fn Query.misses_nothing(self, done: [BindingId], pending: [BindingId]) -> Bool {
-  (every id: BindingId {
-    if names(@project, @file, @site, id) { done.has(id) or pending.has(id) }
-  })
-    and every via in done {
-      every id: BindingId {
-        if goes_on_to(@project, @depth, via, id) { done.has(id) or pending.has(id) }
-      }
-    }
-}
-
-proof fn gets_no_further(query: Query, done: [BindingId]) {
-  require query.misses_nothing(done, [])
-  claim every id: BindingId {
-    if query.gets_to(id) { done.has(id) }
-  }
-
-  gets_only_inside(query, id => done.has(id))
 }
 
 // What's true of all that the site names, and is passed along each import, is true of all that it
@@ -123,19 +101,6 @@ pub proof fn jump_gets_to_its_firsts(jump: Jump) {
   }
 }
 
-pub proof fn jump_gets_onward(jump: Jump, via: BindingId) {
-  require jump.gets_to(via)
-  claim every id: BindingId {
-    if goes_on_to(jump.project, jump.depth, via, id) { jump.gets_to(id) }
-  } by {
-    prove every first: BindingId {
-      if jump.way_from(first).gets_to(via) { jump.way_from(first).gets_to(id) }
-    } by {
-      one_more_import(jump.way_from(first), via, id)
-    }
-  }
-}
-
 // Whether its first bindings, and all that those in `done` go on to, are in one of the two lists.
 pub spec fn Jump.misses_nothing(self, done: [BindingId], pending: [BindingId]) -> Bool {
   (every id: BindingId {
@@ -186,7 +151,7 @@ proof fn gets_is_closed(query: Query) {
       }
     }
   } by {
-    gets_onward(query, via)
+    gets_onward(query.project, query.depth, via)
   }
 }
 
@@ -246,7 +211,9 @@ pub proof fn gets_from_binding(query: Query, binding: BindingId) {
     query.gets_to(id) == (id == binding or query.gets_past(binding, id))
   }
 
-  gets_onward(query, binding)
+  prove query.gets_to(binding)
+
+  gets_is_closed(query)
   prove every next: BindingId {
     if goes_on_to(query.project, query.depth, binding, next) { query.passes_through(next) }
   } by {
@@ -299,13 +266,7 @@ proof fn stays_in_its_file(query: Query) {
     if outline.kind(site) == :use { use_names_own_declaration(project, file, site, id) }
   }
 
-  own = range_list(outline.first_declaration, outline.first_imported)
-    .map(at => BindingId { file, site: u32(at) })
-  prove every id: BindingId {
-    if names(project, file, site, id) { own.get(id.site - outline.first_declaration) == id }
-  }
-
-  gets_no_further(query, own)
+  gets_only_inside(query, id => id.file == file and is_declaration(project, id))
 }
 
 proof fn use_names_own_declaration(project: Project, file: FileId, use: Site, id: BindingId) {
