@@ -25,8 +25,7 @@ pub type Exports {
   revision: Int = 0,  // Counts the changes to interfaces.
   lookups: Map<(FileId, Name), Lookup> = Map(),
   max_cache_bytes: Size,
-  pub readonly cache_bytes: Int = 0,
-  pub readonly searches: Int = 0,
+  cache_bytes: Int = 0,
 }
   claim @revision >= 0
   claim every _, entry in @entries { entry.changed_at <= @revision }
@@ -80,7 +79,6 @@ pub fn Exports.suppliers(edit self, start: FileId, name: Name) -> List<FileId> {
   lookup = search(@entries, start, name, @revision)
   proof finished_search_is_right(@entries, name, start, lookup.files_read, lookup.suppliers)
   suppliers = copy lookup.suppliers
-  @searches += 1
   @remember(start, name, lookup)
   suppliers
 }

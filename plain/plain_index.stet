@@ -1,6 +1,7 @@
-// The first version of the index, which is plain and slow. The tests compare the tuned one with it.
+// A second index, which gives all the same answers by plain, slow code. It shares none of index/,
+// and the tests compare the two, so each new rule has to be written here too.
 
-import ../answers { CacheStats, Conflict, Location, QueryError, Reference, RenamePlan, Resolution }
+import ../answers { Conflict, Location, QueryError, Reference, RenamePlan, Resolution }
 import ../facts { BadParent, Scope, Span, check_nesting }
 import ./ids { FileId }
 import ./interner { Interner }
@@ -106,11 +107,6 @@ pub fn PlainIndex.rename_at(edit self, path: Str, offset: u32, new_name: Str) ->
 
   conflicts.sort_by(conflict => (conflict.location.order(), Int(conflict.kind)))
   RenamePlan { edits, conflicts: each_once(conflicts) }
-}
-
-// Shows how well lookups are being remembered.
-pub fn PlainIndex.cache_stats(self) -> CacheStats {
-  CacheStats { searches: @resolver.exports.searches, bytes: @resolver.exports.cache_bytes }
 }
 
 fn PlainIndex.find_file(self, path: Str) -> FileId? {
