@@ -1,8 +1,8 @@
-import ../tests/workspace { parse, span_of }
+import ../tests/workspace { scopes_of, span_of }
 
 fn outline_of(source: Str, hasher: Hasher) -> Outline {
   var outliner = Outliner(hasher), paths = Paths()
-  outliner.outline(parse(source.words().map(word => copy word)), edit paths, _ => {})
+  outliner.outline(scopes_of(source), edit paths, _ => {})
 }
 
 test "an outline gives back each site's kind, scope and span" {

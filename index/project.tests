@@ -1,12 +1,12 @@
 import ../facts { Use }
-import ../tests/workspace { Workspace, parse, span_of }
+import ../tests/workspace { Workspace, parse, scopes_of, span_of }
 
 data Bench { project: Project, paths: Paths }
 
 fn Bench.new() -> Bench { Bench { project: Project(Hasher()), paths: Paths() } }
 
 fn Bench.write(edit self, path: Str, source: Str) -> FileId {
-  @project.set(path, parse(source.words().map(word => copy word)), edit @paths)
+  @project.set(path, scopes_of(source), edit @paths)
   @paths.find(@project.hasher.word(path)) else panic("it was just added")
 }
 

@@ -1,4 +1,4 @@
-import ../tests/workspace { parse }
+import ../tests/workspace { scopes_of }
 import ./paths { Paths }
 import ./words { Hasher }
 
@@ -6,9 +6,7 @@ import ./words { Hasher }
 fn survey_x(files: [(Str, Str)]) -> (Survey<AsWritten>, Reading) {
   hasher = Hasher()
   var project = Project(hasher), paths = Paths()
-  for (path, source) in files {
-    project.set(path, parse(source.words().map(word => copy word)), edit paths)
-  }
+  for (path, source) in files { project.set(path, scopes_of(source), edit paths) }
 
   file = paths.find(hasher.word("main")) else panic("there's no main")
   var sites = List<Site>(), qualifiers = Qualifiers(), reading = Reading()

@@ -1,5 +1,5 @@
 import ../facts { Span }
-import ./workspace { Workspace, parse, words_of }
+import ./workspace { Workspace, scopes_of }
 
 fn project_with(main: Str) -> Workspace {
   Workspace([
@@ -145,7 +145,7 @@ test "a broken import that its name comes to already holds nothing back" {
 
 test "an import that finds two declarations isn't covered, even if they share a span" {
   var project = project_with("from a * from a x x y")
-  var scopes = parse(words_of("pub def x pub def z pub def y pub from a z as x"))
+  var scopes = scopes_of("pub def x pub def z pub def y pub from a z as x")
   scopes[0].declarations[1].span = scopes[0].declarations[0].span
   project.index.set_file("a", scopes)
   expect project.unused("main") == ""
@@ -153,7 +153,7 @@ test "an import that finds two declarations isn't covered, even if they share a 
 
 // Each import and wildcard in main gets a span one unit long, which starts where it's told to.
 fn unused_starts(main: Str, wildcards: [u32], imports: [u32]) -> List<u32> {
-  var project = project_with(""), scopes = parse(words_of(main))
+  var project = project_with(""), scopes = scopes_of(main)
   for at, start in wildcards {
     scopes[0].wildcards[at].span = Span { start, end: start + 1 }
   }
@@ -178,7 +178,7 @@ test "a rival holds nothing back if it would have to go with a nearer wildcard" 
   between = `{ from c * `.repeat(each(0, 5))
   var project = project_with("")
   var scopes =
-    parse(words_of(`from a * from rival * y { from same * ` + between + `{ from a * from a x x`))
+    scopes_of(`from a * from rival * y { from same * ` + between + `{ from a * from a x x`)
   import_of_x = scopes[scopes.size - 1].imports[0].span
   project.index.set_file("main", scopes)
   expect not project.index.unused_imports("main").has(import_of_x)

@@ -4,27 +4,14 @@
 import random
 import ../answers { Location }
 import ../facts { Span }
-import ./model { Model, Word, first_names, subsets }
+import ./model { Model, first_names, subsets }
 import ./session { Session, move_spans, names, paths }
-import ./workspace { parse, words_of }
-
-fn pick(edit session: Session, choices: [Text]) -> Text { choices[session.rng.below(choices.size)] }
-
-fn write(edit session: Session, path: Str, source: Str, words_per_span: u32) {
-  var scopes = parse(words_of(source))
-  move_spans(edit scopes, span => {
-    start = span.start / (10 * words_per_span)
-    Span { start, end: start + 1 }
-  })
-
-  session.index.set_file(path, scopes)
-  session.model.files[path] = scopes
-}
+import ./workspace { scopes_of }
 
 fn change_a_library(edit session: Session) {
   var source = ""
   for name in names {
-    path = pick(edit session, paths)
+    path = session.pick(paths)
     source.add(match session.rng.below(8) {
       0..=2 => "pub def {name} "
       3 => "pub from {path} {name} "
@@ -33,19 +20,19 @@ fn change_a_library(edit session: Session) {
     })
   }
 
-  path = pick(edit session, paths)
-  write(edit session, path, source, 1)
+  path = session.pick(paths)
+  session.write(path, source)
 }
 
 fn change_main(edit session: Session, words_per_span: u32) {
   var source = "", depth = 0
   for _ in 0..session.rng.below(20) {
     prefix = if session.rng.below(8) == 0 { "pub " } else { "" }
-    (name, path) = (pick(edit session, names), pick(edit session, paths))
+    (name, path) = (session.pick(names), session.pick(paths))
     item: Text = match session.rng.below(20) {
       0 => "{prefix}def {name}"
       1 => "{prefix}import {path} as {name}"
-      2 => "{prefix}from {path} {name} as {pick(edit session, names)}"
+      2 => "{prefix}from {path} {name} as {session.pick(names)}"
       3..=5 => "{prefix}from {path} {name}"
       6..=8 => "from {path} * {prefix}from {path} {name} {name}"
       9 | 10 => "{prefix}from {path} *"
@@ -58,7 +45,7 @@ fn change_main(edit session: Session, words_per_span: u32) {
     source.add("{item} ")
   }
 
-  write(edit session, "main", source, words_per_span)
+  session.write("main", source, words_per_span)
 }
 
 // Gives `check` the files and main's unused imports, after each of many edits.
@@ -77,22 +64,11 @@ fn after_each_edit(seed: u64, check: fn(Model, [Span])) {
   }
 }
 
-fn uses_in(model: Model) -> List<Word> { model.words().filter(word => word.role == :use) }
-
-fn is_harmless(model: Model, spans: [Span]) -> Bool {
-  uses_in(model.without_imports("main", spans)) == uses_in(model)
-}
-
 test "a file with many covered imports gets the model's answer" (seed: u64) {
   after_each_edit(seed, (model, unused) => { expect unused == model.unused_imports("main") })
 }
 
-test "deleting the covered imports with the other unused ones changes no meaning" (seed: u64) {
-  after_each_edit(seed, (model, unused) => { expect is_harmless(model, unused) })
-}
-
-// What each use in main means.
-fn meanings(model: Model) -> List<Set<Location>> {
+fn meanings_in_main(model: Model) -> List<Set<Location>> {
   var found = List<Set<Location>>()
   for at, scope in model.files["main"] {
     for use in first_names(scope) { found.push(Set.of(model.visible("main", at, use.name))) }
@@ -117,10 +93,10 @@ fn choices_of(spans: [Span]) -> List<List<Span>> {
 // may be a rival in the real program.
 fn is_any_choice_harmful(model: Model, spans: [Span]) -> Bool {
   (exact, real) = (model.seen_as(:told_apart), model.seen_as(:ends_told_apart))
-  (declarations, ends) = (meanings(exact), meanings(real))
+  (declarations, ends) = (meanings_in_main(exact), meanings_in_main(real))
   choices_of(spans).any(chosen => {
-    if meanings(exact.without_imports("main", chosen)) != declarations { return true }
-    for at, after in meanings(real.without_imports("main", chosen)) {
+    if meanings_in_main(exact.without_imports("main", chosen)) != declarations { return true }
+    for at, after in meanings_in_main(real.without_imports("main", chosen)) {
       if not ends[at].has_all(after) { return true }
     }
 
@@ -171,7 +147,7 @@ fn nest_imports_of_x(edit session: Session) {
   }
 
   // Some imports share a span, even from different scopes.
-  var scopes = parse(words_of(source))
+  var scopes = scopes_of(source)
   sharing = session.rng.below(3)
   move_spans(edit scopes, span => {
     if session.rng.below(4) < sharing {
@@ -181,13 +157,12 @@ fn nest_imports_of_x(edit session: Session) {
     }
   })
 
-  session.index.set_file("main", scopes)
-  session.model.files["main"] = scopes
+  session.set_file("main", scopes)
 }
 
 test "nested imports of one name get the model's answer, and are safe to delete" (seed: u64) {
   var session = Session(seed)
-  for (path, source) in libraries { write(edit session, path, source, 1) }
+  for (path, source) in libraries { session.write(path, source) }
   for _ in 0..15 {
     nest_imports_of_x(edit session)
     unused = session.index.unused_imports("main")

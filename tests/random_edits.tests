@@ -40,7 +40,9 @@ test "after each edit, every file's unused imports match the model" (seed: u64) 
   }
 }
 
-fn uses_in(words: [Word]) -> List<Word> { words.filter(word => word.role is :use | :member) }
+fn uses_and_members(words: [Word]) -> List<Word> {
+  words.filter(word => word.role is :use | :member)
+}
 
 // Returns the files without the imports that the index calls unused.
 fn tidied(edit session: Session) -> Model {
@@ -57,7 +59,7 @@ test "deleting all the unused imports changes the meaning of no use" (seed: u64)
   for _ in 0..30 {
     session.change()
     after = tidied(edit session)
-    expect uses_in(after.words()) == uses_in(session.model.words())
+    expect uses_and_members(after.words()) == uses_and_members(session.model.words())
   }
 }
 

@@ -4,7 +4,7 @@ import random
 import ../index/words { Hasher }
 import ../plain/plain_index { PlainIndex }
 import ../scopeindex { Index }
-import ./workspace { parse, span_of, words_of }
+import ./workspace { scopes_of, span_of }
 
 data Pair { index: Index, plain: PlainIndex, rng: random.Rng }
 
@@ -15,7 +15,7 @@ fn Pair.new(seed: u64, max_cache_bytes: Size = 1 << 30) -> Pair {
 }
 
 fn Pair.write(edit self, path: Str, source: Str) {
-  scopes = parse(words_of(source))
+  scopes = scopes_of(source)
   @index.set_file(path, scopes)
   @plain.set_file(path, scopes)
 }

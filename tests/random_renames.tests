@@ -14,7 +14,7 @@ fn next_trials(edit session: Session) -> List<Trial> {
   var trials = List<Trial>()
   for target in session.model.words().filter(word => word.role is :declaration | :alias) {
     choices = (names + ["fresh"]).filter(name => name != target.name)
-    new_name = choices[session.rng.below(choices.size)]
+    new_name = session.pick(choices)
     plan = session.index.rename_at(target.location.path, target.location.span.start, new_name)
     after = edited(session.model, plan.edits, new_name)
     trials.push(Trial { target, new_name, plan, before: session.model, after })
@@ -55,13 +55,15 @@ fn edited(take model: Model, edits: [Location], new_name: Str) -> Model {
   model
 }
 
-fn meanings(model: Model) -> List<List<Location>> { model.words().map(word => word.meanings) }
+fn word_meanings(model: Model) -> List<List<Location>> { model.words().map(word => word.meanings) }
 
 test "a rename with no conflicts changes the meaning of no word" (seed: u64) {
   var session = Session(seed)
   for _ in 0..20 {
     for trial in next_trials(edit session) {
-      if trial.plan.conflicts.is_empty() { expect meanings(trial.after) == meanings(trial.before) }
+      if trial.plan.conflicts.is_empty() {
+        expect word_meanings(trial.after) == word_meanings(trial.before)
+      }
     }
   }
 }
@@ -70,16 +72,16 @@ test "a rename with no conflicts is harmless where words share spans" (seed: u64
   var session = Session { ..Session(seed), words_per_span: each(2, 4) }
   for _ in 0..12 {
     session.change()
-    before = meanings(session.model)
+    before = word_meanings(session.model)
     for Word { location, .. } in session.model.words() {
-      new_name = (names + ["fresh"])[session.rng.below(names.size + 1)]
+      new_name = session.pick(names + ["fresh"])
       plan = session.index.rename_at(location.path, location.span.start, new_name) catch e {
         expect e is :unresolved_name | :ambiguous_name
         continue
       }
 
       if plan.conflicts.is_empty() {
-        expect meanings(edited(session.model, plan.edits, new_name)) == before
+        expect word_meanings(edited(session.model, plan.edits, new_name)) == before
       }
     }
   }
@@ -111,7 +113,8 @@ test "a rename with no conflicts is still harmless once a circle of imports is m
     for trial in next_trials(edit session) {
       if trial.target.role == :alias and trial.plan.conflicts.is_empty() and trial.is_circular() {
         alias = trial.target.location
-        expect meanings(mended(trial.after, alias)) == meanings(mended(trial.before, alias))
+        expect word_meanings(mended(trial.after, alias))
+          == word_meanings(mended(trial.before, alias))
       }
     }
   }
@@ -146,10 +149,10 @@ fn Trial.duplicates(self) -> List<Location> {
 
 fn Trial.expected_conflicts(self) -> List<Conflict> {
   duplicates = @duplicates()
-  before = meanings(@before.seen_as(:with_broken_imports))
-  after = meanings(@after.seen_as(:with_broken_imports))
+  before = word_meanings(@before.seen_as(:with_broken_imports))
+  after = word_meanings(@after.seen_as(:with_broken_imports))
   words_after = @after.words()
-  origins_after = meanings(@after.seen_as(:origins))
+  origins_after = word_meanings(@after.seen_as(:origins))
   (target, is_circular) = (@target.location, @is_circular())
 
   var conflicts = List<Conflict>()

@@ -55,7 +55,7 @@ test "repeating a report in its scope changes no answer" (seed: u64) {
 
     for Word { location, .. } in session.model.words() {
       (path, offset) = (location.path, location.span.start)
-      name = names[session.rng.below(names.size)]
+      name = session.pick(names)
       expect answers_at(edit repeated, path, offset, name)
         == answers_at(edit session.index, path, offset, name)
     }
@@ -72,7 +72,7 @@ test "no list of uses or of conflicts has the same entry twice" (seed: u64) {
     session.change()
     for Word { location, .. } in session.model.words() {
       (path, offset) = (location.path, location.span.start)
-      name = names[session.rng.below(names.size)]
+      name = session.pick(names)
       expect has_no_repeats(session.index.uses_at(path, offset) catch _ { [] })
       plan = session.index.rename_at(path, offset, name) catch _ { continue }
       expect has_no_repeats(plan.conflicts) and has_no_repeats(plan.edits)

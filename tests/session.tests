@@ -5,7 +5,7 @@ import random
 import ../facts { Scope, Span }
 import ../scopeindex { Index }
 import ./model { Model }
-import ./workspace { parse, words_of }
+import ./workspace { scopes_of }
 
 pub const paths: List<Text> = ["a", "b", "c", "d"]
 pub const names: List<Text> = ["x", "y", "z"]
@@ -32,16 +32,26 @@ pub fn Session.change(edit self) {
     was_there = @model.files.swap_remove(path) is not none
     expect @index.remove_file(path) == was_there
   } else {
-    var scopes = parse(words_of(@source()))
-    if @words_per_span > 1 { move_spans(edit scopes, span => @overlapped(span)) }
-
-    @index.set_file(path, scopes)
-    @model.files[path] = scopes
+    @write(path, @source(), @words_per_span)
   }
 }
 
-fn Session.overlapped(self, span: Span) -> Span {
-  start = span.start / (10 * @words_per_span)
+pub fn Session.write(edit self, path: Str, source: Str, words_per_span: u32 = 1) {
+  var scopes = scopes_of(source)
+  if words_per_span > 1 {
+    move_spans(edit scopes, span => overlapped(span, words_per_span))
+  }
+
+  @set_file(path, scopes)
+}
+
+pub fn Session.set_file(edit self, path: Str, take scopes: List<Scope>) {
+  @index.set_file(path, scopes)
+  @model.files[path] = scopes
+}
+
+fn overlapped(span: Span, words_per_span: u32) -> Span {
+  start = span.start / (10 * words_per_span)
   Span { start, end: start + 1 }
 }
 
@@ -63,7 +73,7 @@ pub fn move_spans(edit scopes: [Scope], moved: fn(Span) -> Span) {
   }
 }
 
-fn Session.pick(edit self, choices: [Text]) -> Text { choices[@rng.below(choices.size)] }
+pub fn Session.pick(edit self, choices: [Text]) -> Text { choices[@rng.below(choices.size)] }
 
 fn Session.source(edit self) -> Text {
   var source = "", depth = 0

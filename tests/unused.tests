@@ -1,4 +1,4 @@
-import ./workspace { Workspace, parse }
+import ./workspace { Workspace, scopes_of }
 
 fn unused_in(source: Str) -> Text {
   var project = Workspace([("a", "pub def x pub def y"), ("b", "pub def x"), ("main", source)])
@@ -38,7 +38,7 @@ test "a wildcard that stands for several files is needed if any of them is" {
   source = "from a *#package from b * {uses}"
   var project = Workspace([("a", "pub def x"), ("b", "pub def y"), ("main", source)])
 
-  var scopes = parse(source.words().map(word => copy word))
+  var scopes = scopes_of(source)
   scopes[0].wildcards[1].span = scopes[0].wildcards[0].span
   project.index.set_file("main", scopes)
   expect project.unused("main") == expected

@@ -97,7 +97,9 @@ pub fn Workspace.place(self, location: Location) -> Text {
 // Each word starts ten units after the one before it.
 pub fn span_of(word: Int) -> Span { Span { start: u32(10 * word), end: u32(10 * word + 5) } }
 
-pub fn words_of(source: Str) -> List<Text> {
+pub fn scopes_of(source: Str) -> List<Scope> { parse(words_of(source)) }
+
+fn words_of(source: Str) -> List<Text> {
   spaced = source.replace(".", " .")
   spaced.words().map(word => copy word)
 }
