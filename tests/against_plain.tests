@@ -5,11 +5,9 @@ import random
 import ../facts {
   Alias, Declaration, Import, Member, ModuleImport, QualifiedUse, Scope, Span, Use, Wildcard,
 }
-import ../index/words { Hasher }
-import ../plain/plain_index { PlainIndex }
-import ../scopeindex { Index }
+import ./pair { Pair }
 
-// The range of each choice, which differs from one project to the next.
+// Makes up files and places. The range of each choice differs from one project to the next.
 data Shape {
   paths: List<Text>,
   names: List<Text>,
@@ -17,33 +15,21 @@ data Shape {
   scopes: Int,
   items: Int,
   has_members: Bool,
+  rng: random.Rng,
 }
 
-data Trial { index: Index, plain: PlainIndex, shape: Shape, rng: random.Rng }
-
-fn Trial.new(seed: u64, paths: Int, names: Int, scopes: Int, items: Int) -> Trial {
+fn Shape.new(seed: u64, paths: Int, names: Int, scopes: Int, items: Int) -> Shape {
   var rng = random.new(seed)
   stride = [1, 1, 300, 70_000_000][rng.below(4)]
-  shape = Shape {
+  Shape {
     paths: List.filled_by(paths, at => spelled(at, edit rng)),
     names: List.filled_by(names, at => spelled(at, edit rng)),
     offsets: List.filled_by(4 + rng.below(50), at => u32(at * stride)),
     scopes,
     items,
     has_members: rng.below(4) > 0,
+    rng,
   }
-
-  hasher = if rng.below(3) == 0 { Hasher.colliding() } else { Hasher() }
-  var index = Index.with_hasher(hasher, if rng.below(4) == 0 { 500 } else { 1 << 30 })
-
-  // This file, which no question is about, pushes the others' numbers up.
-  unrelated = List.filled_by(400 * rng.below(2), at => Wildcard {
-    path: "unrelated {at}",
-    span: Span { start: 0, end: 1 },
-  })
-
-  index.set_file("unrelated", [Scope { wildcards: unrelated }])
-  Trial { index, plain: PlainIndex(), shape, rng }
 }
 
 // Words of one size often differ only in the middle, and the first may be empty.
@@ -52,21 +38,21 @@ fn spelled(number: Int, edit rng: random.Rng) -> Text {
   if number == 0 { padding } else { "{padding}{number}{padding}" }
 }
 
-fn Trial.path(edit self) -> Text { @shape.paths[@rng.below(@shape.paths.size)] }
-fn Trial.name(edit self) -> Text { @shape.names[@rng.below(@shape.names.size)] }
-fn Trial.offset(edit self) -> u32 { @shape.offsets[@rng.below(@shape.offsets.size)] }
-fn Trial.is_exported(edit self) -> Bool { @rng.below(3) > 0 }
+fn Shape.path(edit self) -> Text { @paths[@rng.below(@paths.size)] }
+fn Shape.name(edit self) -> Text { @names[@rng.below(@names.size)] }
+fn Shape.offset(edit self) -> u32 { @offsets[@rng.below(@offsets.size)] }
+fn Shape.is_exported(edit self) -> Bool { @rng.below(3) > 0 }
 
-fn Trial.span(edit self) -> Span {
+fn Shape.span(edit self) -> Span {
   start = @offset()
   Span { start, end: if @rng.below(8) == 0 { max(start, @offset()) } else { start + 1 } }
 }
 
-fn Trial.scope(edit self, parent: Size?, has_imports: Bool, has_modules: Bool) -> Scope {
+fn Shape.scope(edit self, parent: Size?, has_imports: Bool, has_modules: Bool) -> Scope {
   var scope = Scope { parent }
-  for _ in 0..@rng.below(if parent is none { 2 * @shape.items } else { @shape.items }) {
+  for _ in 0..@rng.below(if parent is none { 2 * @items } else { @items }) {
     (path, name, span, is_exported) = (@path(), @name(), @span(), @is_exported())
-    match @rng.below(if @shape.has_members { 15 } else { 12 }) {
+    match @rng.below(if @has_members { 15 } else { 12 }) {
       0 | 1 => scope.declarations.push(Declaration { name, span, is_exported })
       2 | 3 if has_imports => {
         alias: Alias? = if @rng.below(3) == 0 {
@@ -92,63 +78,63 @@ fn Trial.scope(edit self, parent: Size?, has_imports: Bool, has_modules: Bool) -
   scope
 }
 
-fn Trial.change(edit self) {
-  path = @path()
-  if @rng.below(8) == 0 {
-    expect @index.remove_file(path) == @plain.remove_file(path)
-    return
-  }
-
+fn Shape.file(edit self) -> List<Scope> {
   has_inner_imports = @rng.below(2) == 0
-  scopes_with_modules = [0, 1, @shape.scopes][@rng.below(3)]
+  scopes_with_modules = [0, 1, @scopes][@rng.below(3)]
   var scopes = List<Scope>()
-  for at in 0..@rng.below(@shape.scopes + 1) {
+  for at in 0..@rng.below(@scopes + 1) {
     parent: Size? = if at == 0 { none } else { @rng.below(at) }
     scopes.push(@scope(parent, at == 0 or has_inner_imports, at < scopes_with_modules))
   }
 
-  @index.set_file(path, scopes)
-  @plain.set_file(path, scopes)
+  scopes
 }
 
-// Returns the answer as text, or the reason that there's none.
-fn shown<T: Shown, E: Shown>(ask: fn() -> T fails E) -> Text {
-  ("{ask()}") catch e { "{e}" }
+fn ask_everything(edit pair: Pair, edit shape: Shape) {
+  (path, at) = (shape.path(), shape.offset())
+  name: Text = if shape.rng.below(4) == 0 { "fresh" } else { shape.name() }
+
+  // There may be no file or no name there, so both may refuse.
+  pair.compare_unused(path) catch _ {}
+  pair.compare_jump(path, at) catch _ {}
+  pair.compare_uses(path, at) catch _ {}
+  pair.compare_rename(path, at, name) catch _ {}
 }
 
-fn Trial.compare(edit self) {
-  (path, at) = (@path(), @offset())
-  name: Text = if @rng.below(4) == 0 { "fresh" } else { @name() }
-  expect shown(() => @index.unused_imports(path)) == shown(() => @plain.unused_imports(path))
-  expect shown(() => @index.definition_at(path, at)) == shown(() => @plain.definition_at(path, at))
-  expect shown(() => @index.uses_at(path, at)) == shown(() => @plain.uses_at(path, at))
-  expect shown(() => @index.rename_at(path, at, name))
-    == shown(() => @plain.rename_at(path, at, name))
-}
+fn compare_answers(take shape: Shape, changes: Int, questions: Int) {
+  var pair =
+    Pair(u64(shape.rng.below(1 << 32)), if shape.rng.below(4) == 0 { 500 } else { 1 << 30 })
 
-fn Trial.run(edit self, changes: Int, questions: Int) {
+  // This file, which no question is about, pushes the others' numbers up.
+  unrelated = List.filled_by(400 * shape.rng.below(2), at => Wildcard {
+    path: "unrelated {at}",
+    span: Span { start: 0, end: 1 },
+  })
+
+  pair.index.set_file("unrelated", [Scope { wildcards: unrelated }])
   for _ in 0..changes {
-    @change()
-    for _ in 0..questions { @compare() }
+    path = shape.path()
+    if shape.rng.below(8) == 0 { pair.remove_file(path) } else { pair.set_file(path, shape.file()) }
+    for _ in 0..questions { ask_everything(edit pair, edit shape) }
   }
 }
 
 test "a few crowded files get the plain index's answers" (seed: u64) {
-  var trial = Trial(seed, paths: 4, names: 4, scopes: 5, items: 5)
-  trial.run(changes: 25, questions: 8)
+  shape = Shape(seed, paths: 4, names: 4, scopes: 5, items: 5)
+  compare_answers(shape, changes: 25, questions: 8)
 }
 
 test "files with so few names that most members resolve get the plain index's answers" (seed: u64) {
-  var trial = Trial(seed, paths: 3, names: 2, scopes: 3, items: 8)
-  trial.run(changes: 15, questions: 8)
+  shape = Shape(seed, paths: 3, names: 2, scopes: 3, items: 8)
+  compare_answers(shape, changes: 15, questions: 8)
 }
 
 test "many small files get the plain index's answers" (seed: u64) {
-  var trial = Trial(seed, paths: 70, names: 3 + Int(seed % 40), scopes: 2, items: 7)
-  trial.run(changes: 150, questions: 1)
+  shape = Shape(seed, paths: 70, names: 3 + Int(seed % 40), scopes: 2, items: 7)
+  compare_answers(shape, changes: 150, questions: 1)
 }
 
 test "large files get the plain index's answers" (seed: u64) {
-  var trial = Trial(seed, paths: 3, names: 400, scopes: 3, items: 300)
-  trial.run(changes: 5, questions: 4)
+  shape = Shape(seed, paths: 3, names: 400, scopes: 3, items: 300)
+  compare_answers(shape, changes: 5, questions: 4)
 }
