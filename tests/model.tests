@@ -4,21 +4,32 @@
 import ../answers { Location, Reference, Resolution }
 import ../facts { Import, Member, Scope, Span, Use }
 
-pub data Model { files: Map<Text, List<Scope>> = Map(), view: View = :declarations }
+pub data Model { files: Map<Text, List<Scope>> = Map(), view: View = View {} }
 
-// What counts as a meaning. Each view has those of the view before it, but in `origins` an alias
-// stands for itself. In `modules` only a module import counts, and has the path that it imports.
-// `told_apart` is like `declarations`, but adds to each path what tells those at one span apart.
-// `ends_told_apart` does that for `with_broken_imports`.
-pub type View =
-  | modules
-  | declarations
-  | told_apart
-  | with_broken_imports
-  | ends_told_apart
-  | origins
+// What counts as a meaning. By default, that's each declaration, at its own location.
+pub data View {
+  // A broken import counts too.
+  has_broken_imports: Bool = false,
+  // An alias stands for itself, and isn't followed.
+  stops_at_aliases: Bool = false,
+  // Each path also has what tells apart the meanings at one span.
+  tells_apart: Bool = false,
+  // Only a module import counts, and has the path that it imports.
+  has_only_modules: Bool = false,
+}
 
-pub fn Model.seen_as(self, view: View) -> Model { Model { ..self, view } }
+pub fn Model.with_broken_imports(self) -> Model {
+  @seen_as(View { ..@view, has_broken_imports: true })
+}
+
+pub fn Model.told_apart(self) -> Model { @seen_as(View { ..@view, tells_apart: true }) }
+
+// A name's origins are what decides its spelling.
+pub fn Model.as_origins(self) -> Model {
+  @seen_as(View { ..@view, has_broken_imports: true, stops_at_aliases: true })
+}
+
+fn Model.seen_as(self, view: View) -> Model { Model { ..self, view } }
 
 pub type Role = declaration | use | member | import_source | alias
 
@@ -30,7 +41,7 @@ type Trail = List<(Text, Text)>
 
 pub fn Model.words(self) -> List<Word> {
   var words = List<Word>()
-  as_modules = @seen_as(:modules)
+  as_modules = @seen_as(View { has_only_modules: true })
   for path, scopes in @files {
     for at, scope in scopes {
       for declaration in scope.declarations {
@@ -111,7 +122,7 @@ pub fn references_to(declaration: Location, words: [Word]) -> List<Reference> {
 pub type ScopedImport = (Size, Import)
 
 pub fn Model.unused_imports(self, path: Str) -> List<Span> {
-  (exact, real) = (@seen_as(:told_apart), @seen_as(:ends_told_apart))
+  (exact, real) = (@told_apart(), @told_apart().with_broken_imports())
   var covered = @covered_imports(path)
   loop {
     spans = @unused_along_with(path, covered)
@@ -151,7 +162,7 @@ pub fn subsets(spans: [Span]) -> List<List<Span>> {
 }
 
 pub fn Model.covered_imports(self, path: Str) -> List<ScopedImport> {
-  exact = @seen_as(:told_apart)
+  exact = @told_apart()
   var covered = List<ScopedImport>()
   for at, scope in @files[path] {
     for named in scope.imports {
@@ -271,10 +282,9 @@ fn Model.through_import(
   named: Import,
   trail: Trail,
 ) -> List<Location> {
-  if @view == :origins and named.alias is some(alias) { return [Location(path, alias.span)] }
+  if @view.stops_at_aliases and named.alias is some(alias) { return [Location(path, alias.span)] }
 
-  if @view is :with_broken_imports | :ends_told_apart | :origins
-      and @seen_as(:declarations).imported(named.path, named.name, []) is none {
+  if @view.has_broken_imports and @seen_as(View {}).imported(named.path, named.name, []) is none {
     alias: Text = if named.alias is some(it) { "{it.name} at {it.span}" } else { "" }
     return [Location(@home(path, scope, "from {named.path} {named.name} {alias}"), named.span)]
   }
@@ -284,7 +294,7 @@ fn Model.through_import(
 
 // Returns the path that a declaration has in this view.
 fn Model.home(self, path: Str, scope: Scope, written: Str) -> Text {
-  if @view is not :told_apart | :ends_told_apart { return path }
+  if not @view.tells_apart { return path }
   if scope.parent is none { "{path}: {written}" } else { "{path}, further in: {written}" }
 }
 
@@ -300,14 +310,14 @@ fn Model.in_scope(
   for declaration in scope.declarations {
     if declaration.name == name and (declaration.is_exported or not is_from_outside) {
       home = @home(path, scope, "def {name}")
-      found.push(if @view == :modules { [] } else { [Location(home, declaration.span)] })
+      found.push(if @view.has_only_modules { [] } else { [Location(home, declaration.span)] })
     }
   }
 
   for whole in scope.module_imports {
     if whole.name == name and (whole.is_exported or not is_from_outside) {
       home = @home(path, scope, "import {whole.path} as {name}")
-      found.push([Location(if @view == :modules { whole.path } else { home }, whole.span)])
+      found.push([Location(if @view.has_only_modules { whole.path } else { home }, whole.span)])
     }
   }
 

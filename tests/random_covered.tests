@@ -92,7 +92,7 @@ fn choices_of(spans: [Span]) -> List<List<Span>> {
 // Whether some choice changes a use's declarations, or lets it come to another broken import, which
 // may be a rival in the real program.
 fn is_any_choice_harmful(model: Model, spans: [Span]) -> Bool {
-  (exact, real) = (model.seen_as(:told_apart), model.seen_as(:ends_told_apart))
+  (exact, real) = (model.told_apart(), model.told_apart().with_broken_imports())
   (declarations, ends) = (meanings_in_main(exact), meanings_in_main(real))
   choices_of(spans).any(chosen => {
     if meanings_in_main(exact.without_imports("main", chosen)) != declarations { return true }

@@ -87,7 +87,7 @@ test "a rename edits just the words whose only origin is the renamed one" (seed:
   var session = Session(seed)
   for _ in 0..30 {
     session.change()
-    words = session.model.seen_as(:origins).words()
+    words = session.model.as_origins().words()
     for target in words.filter(word => word.role is :declaration | :alias) {
       edits = words.filter(word => word.meanings == [target.location]).map(word => word.location)
       for cursor in edits {

@@ -89,8 +89,7 @@ test "a rename with no conflicts is harmless where words share spans" (seed: u64
 
 // Whether the target leads to no declaration, and not even to a broken import, before or after.
 fn Trial.is_circular(self) -> Bool {
-  words =
-    @before.seen_as(:with_broken_imports).words() + @after.seen_as(:with_broken_imports).words()
+  words = @before.with_broken_imports().words() + @after.with_broken_imports().words()
   words.any(word => word.location == @target.location and word.meanings.is_empty())
 }
 
@@ -149,14 +148,14 @@ fn Trial.duplicates(self) -> List<Location> {
 
 fn Trial.expected_conflicts(self) -> List<Conflict> {
   duplicates = @duplicates()
-  before = word_meanings(@before.seen_as(:with_broken_imports))
-  after = word_meanings(@after.seen_as(:with_broken_imports))
+  before = word_meanings(@before.with_broken_imports())
+  after = word_meanings(@after.with_broken_imports())
   words_after = @after.words()
-  origins_after = word_meanings(@after.seen_as(:origins))
+  origins_after = word_meanings(@after.as_origins())
   (target, is_circular) = (@target.location, @is_circular())
 
   var conflicts = List<Conflict>()
-  for at, word in @before.seen_as(:origins).words() {
+  for at, word in @before.as_origins().words() {
     var kinds = List<ConflictKind>()
     if duplicates.has(word.location) { kinds.push(:duplicate) }
     has_changed = before[at] != after[at]
