@@ -1,9 +1,10 @@
 //! Checks that questions about a large package take time in step with its size, and not its square.
 //! Its argument is the number of modules, which is 20,000 if it's left out.
 
+use editor::timing::{measure, numbered, within};
 use editor::{parser::parse, Result};
 use std::collections::HashSet;
-use std::time::{Duration, Instant};
+use std::time::Duration;
 use stet_scopeindex::Index;
 
 fn main() -> Result<()> {
@@ -98,9 +99,8 @@ impl Project {
     }
 
     fn write(&mut self, path: &str, text: &str) -> Result<()> {
-        let start = Instant::now();
-        self.index.set_file(path, &parse(text))?;
-        let time = start.elapsed();
+        let (outcome, time) = measure(|| self.index.set_file(path, &parse(text)));
+        outcome?;
         if self.paths.insert(path.into()) {
             self.load += time;
         }
@@ -116,19 +116,9 @@ impl Project {
         Ok(())
     }
 
-    /// Fails if the job takes far longer than loading did. It gets three tries, since the machine
-    /// may be busy.
+    /// Fails if the job takes ten times as long as loading did.
     fn quickly<T>(&mut self, label: &str, job: impl Fn(&mut Index) -> Result<T>) -> Result<T> {
-        for _ in 0..3 {
-            let start = Instant::now();
-            let answer = job(&mut self.index)?;
-            let time = start.elapsed();
-            println!("  {time:>10.1?}  {label}");
-            if time < 10 * self.load {
-                return Ok(answer);
-            }
-        }
-        Err(format!("that's too slow for a project that loads in {:.1?}", self.load).into())
+        within(10 * self.load, label, || job(&mut self.index))
     }
 
     fn count_uses(&mut self, path: &str) -> Result<usize> {
@@ -149,11 +139,6 @@ impl Project {
             Ok((plan.edits.len(), plan.conflicts.len()))
         })
     }
-}
-
-/// Returns a copy of `item` for each number, with that number for `#`.
-fn numbered(item: &str, numbers: std::ops::Range<usize>) -> String {
-    numbers.map(|at| item.replace('#', &at.to_string())).collect()
 }
 
 fn methods_of_one_name(layout: Layout, modules: usize) -> Result<()> {
@@ -205,12 +190,9 @@ fn imports_beside_a_package(modules: usize) -> Result<()> {
             .write("pkg", &format!("pub from a * {}", numbered("pub from m# * ", 0..modules)))?;
         project.write_each("u#", modules, user)?;
         assert_eq!(project.count_unused(modules)?, unused * modules);
-
-        let again = (0..9).map(|_| {
-            let start = Instant::now();
-            project.index.unused_imports("u0").map(|_| start.elapsed())
-        });
-        assert!(again.flatten().min() < Some(Duration::from_micros(100)));
+        within(Duration::from_micros(100), "one file again", || {
+            project.index.unused_imports("u0")
+        })?;
 
         if module == "pub from a x" {
             for rival in ["pub def x", "pub from ext x"] {

@@ -1,9 +1,10 @@
 //! Times the index on a large project and on some hostile ones, and checks its answers there.
 //! Its argument is the number of files, which is 20,000 if it's left out.
 
+use editor::timing::{measure, numbered, timed, within};
 use editor::{parser::parse, Result};
 use std::time::{Duration, Instant};
-use stet_scopeindex::{Index, Resolution};
+use stet_scopeindex::{Index, Resolution, Scope};
 
 const MODULES_IN_PRELUDE: usize = 200;
 const FUNCTIONS_PER_FILE: usize = 20;
@@ -44,19 +45,13 @@ fn main() -> Result<()> {
     tiny_projects(files)
 }
 
-fn timed<T>(label: &str, work: impl FnOnce() -> T) -> T {
-    let start = Instant::now();
-    let result = work();
-    println!("  {:>10.1?}  {label}", start.elapsed());
-    result
-}
-
-/// The quickest of several runs, which a busy machine seldom disturbs.
-fn best_time<T>(mut work: impl FnMut() -> T) -> Duration {
-    (0..9).fold(Duration::MAX, |best, _| {
-        let start = Instant::now();
-        work();
-        best.min(start.elapsed())
+/// Sets one file, and returns how long that takes. It's the best of several times, since a limit
+/// that's based on a slow one would be too loose.
+fn load_file(index: &mut Index, path: &str, scopes: &[Scope]) -> Result<Duration> {
+    (0..9).try_fold(Duration::MAX, |best, _| {
+        let (outcome, time) = measure(|| index.set_file(path, scopes));
+        outcome?;
+        Ok(best.min(time))
     })
 }
 
@@ -76,7 +71,7 @@ fn module_text(module: usize, files: usize) -> String {
 fn large_project(files: usize) -> Result<()> {
     println!("{files} files with 500 uses each, and a prelude of {MODULES_IN_PRELUDE} wildcards");
     let mut index = Index::new()?;
-    let prelude: String = (0..MODULES_IN_PRELUDE).map(|at| format!("pub from m{at} * ")).collect();
+    let prelude = numbered("pub from m# * ", 0..MODULES_IN_PRELUDE);
     timed("write, parse and load them all", || -> Result<()> {
         for module in 0..files {
             index.set_file(&format!("m{module}"), &parse(&module_text(module, files)))?;
@@ -131,18 +126,19 @@ fn nested_wildcards(depth: usize, exporters: usize) -> Result<()> {
     println!("{depth} nested wildcards, and unresolved names that {exporters} other files export");
     let mut index = Index::new()?;
     index.set_file("a", &parse("pub def x"))?;
-    let exports: String = (0..depth).map(|at| format!("pub def y{at} ")).collect();
+    let exports = numbered("pub def y# ", 0..depth);
     for at in 0..exporters {
         index.set_file(&format!("other{at}"), &parse(&exports))?;
     }
 
-    let text: String = (0..depth).map(|at| format!("{{ from a * x y{at} ")).collect();
+    let text = numbered("{ from a * x y# ", 0..depth);
     let scopes = parse(&text);
-    let load = best_time(|| index.set_file("user", &scopes));
-    assert!(timed("unused imports", || index.unused_imports("user"))?.is_empty());
+    let load = load_file(&mut index, "user", &scopes)?;
 
     // The two take about as long, unless every wildcard is asked for names that nobody exports.
-    assert!(exporters > 0 || best_time(|| index.unused_imports("user")) < 20 * load);
+    // That does have to be done for names that somebody exports.
+    let limit = if exporters == 0 { 20 * load } else { Duration::MAX };
+    assert!(within(limit, "unused imports", || index.unused_imports("user"))?.is_empty());
     Ok(())
 }
 
@@ -175,7 +171,7 @@ fn circular_package(gathered: &str, imported: &str, files: usize) -> Result<()> 
         "a package that re-exports {gathered} from {files} modules, and they {imported} from it"
     );
     let module = parse(&format!("x pub from package {imported}"));
-    let package: String = (0..files).map(|at| format!("pub from m{at} {gathered} ")).collect();
+    let package = numbered("pub from m# {gathered} ", 0..files);
     let mut index = Index::new()?;
     let start = Instant::now();
     for at in 0..files {
@@ -185,21 +181,18 @@ fn circular_package(gathered: &str, imported: &str, files: usize) -> Result<()> 
     index.set_file("base", &parse("pub def x"))?;
     let load = start.elapsed();
 
-    let resolution = timed("a jump", || index.definition_at("m0", 0))?;
-    assert!(matches!(resolution, Resolution::Found(location) if location.path == "base"));
-    let uses = timed("uses", || index.uses_at("m0", 0))?;
-    assert_eq!(uses.iter().filter(|found| !found.is_import).count(), files);
-    timed("a rename", || index.rename_at("base", 8, "y"))?;
-
     // Each takes about as long as loading, unless it goes through all the modules for each of them.
-    assert!(best_time(|| index.definition_at("m0", 0)) < 20 * load);
-    assert!(best_time(|| index.uses_at("m0", 0)) < 20 * load);
-    assert!(best_time(|| index.rename_at("base", 8, "y")) < 20 * load);
+    let limit = 20 * load;
+    let resolution = within(limit, "a jump", || index.definition_at("m0", 0))?;
+    assert!(matches!(resolution, Resolution::Found(location) if location.path == "base"));
+    let uses = within(limit, "uses", || index.uses_at("m0", 0))?;
+    assert_eq!(uses.iter().filter(|found| !found.is_import).count(), files);
+    within(limit, "a rename", || index.rename_at("base", 8, "y"))?;
 
-    let wildcards = numbered("pub from m# * ", files);
+    let wildcards = numbered("pub from m# * ", 0..files);
     index.set_file("user", &parse(&format!("{wildcards} from base x x")))?;
-    assert_eq!(timed("an import that they all cover", || index.unused_imports("user"))?.len(), 1);
-    assert!(best_time(|| index.unused_imports("user")) < 20 * load);
+    let unused = within(limit, "an import that they all cover", || index.unused_imports("user"))?;
+    assert_eq!(unused.len(), 1);
     Ok(())
 }
 
@@ -250,9 +243,9 @@ fn rivals_behind_many_files() -> Result<()> {
     for at in 0..rivals {
         index.set_file(&format!("m{at}"), &parse("pub def x"))?;
     }
-    let all: String = (0..rivals).map(|at| format!("pub from m{at} * ")).collect();
+    let all = numbered("pub from m# * ", 0..rivals);
     index.set_file("all", &parse(&all))?;
-    let hub = parse(&format!("pub from all * {}", numbered("pub from m# * ", 100)));
+    let hub = parse(&format!("pub from all * {}", numbered("pub from m# * ", 0..100)));
     for at in 0..hubs {
         index.set_file(&format!("hub{at}"), &hub)?;
         index.set_file(&format!("user{at}"), &parse(&format!("from hub{at} * x")))?;
@@ -269,7 +262,7 @@ fn rivals_behind_many_files() -> Result<()> {
 fn many_exports(count: usize) -> Result<()> {
     println!("one file with {count} exports, and one that uses them all");
     let mut index = Index::new()?;
-    let names: String = (0..count).map(|at| format!("x{at} ")).collect();
+    let names = numbered("x# ", 0..count);
     let (library, user) =
         (parse(&names.replace('x', "pub def x")), parse(&(names + "from a * from b *")));
     timed("load them", || index.set_file("a", &library).and(index.set_file("user", &user)))?;
@@ -283,7 +276,7 @@ fn open_prelude(files: usize) -> Result<()> {
     println!("a prelude that re-exports {files} modules, and then a missing file");
     let mut index = Index::new()?;
     let module = parse("from prelude * print");
-    let prelude: String = (0..files).map(|at| format!("pub from m{at} * ")).collect();
+    let prelude = numbered("pub from m# * ", 0..files);
     let start = Instant::now();
     for at in 0..files {
         index.set_file(&format!("m{at}"), &module)?;
@@ -296,10 +289,9 @@ fn open_prelude(files: usize) -> Result<()> {
     };
     assert_eq!(timed("unused imports of every file", || count_unused(&mut index))?, 0);
     index.set_file("numpy", &[])?;
-    assert_eq!(timed("the same once it's there", || count_unused(&mut index))?, files);
 
-    // That takes about as long as loading, unless each module looks for the missing file afresh.
-    assert!(best_time(|| count_unused(&mut index)) < 20 * load);
+    // This takes about as long as loading, unless each module looks for the missing file afresh.
+    assert_eq!(within(20 * load, "the same once it's there", || count_unused(&mut index))?, files);
     Ok(())
 }
 
@@ -317,20 +309,18 @@ fn macro_arguments(count: usize) -> Result<()> {
     }
 
     let mut index = Index::new()?;
-    timed("load it", || index.set_file("a", &scopes))?;
+    let load = load_file(&mut index, "a", &scopes)?;
     assert_eq!(timed("uses", || index.uses_at("a", 4))?.len(), count - 1);
-    let plan = timed("a rename", || index.rename_at("a", 4, "y"))?;
-    assert_eq!((plan.edits.len(), plan.conflicts.len()), (count, count));
 
     // The rename takes a few times as long as loading, unless it reads the file for each edit.
-    let load = best_time(|| index.set_file("a", &scopes));
-    assert!(best_time(|| index.rename_at("a", 4, "y")) < 30 * load);
+    let plan = within(30 * load, "a rename", || index.rename_at("a", 4, "y"))?;
+    assert_eq!((plan.edits.len(), plan.conflicts.len()), (count, count));
     Ok(())
 }
 
 fn generated_names(count: usize) -> Result<()> {
     println!("one word from which a macro makes {count} names, each used in a scope of its own");
-    let text: String = (0..count).map(|at| format!("{{ def x{at} x{at} }} ")).collect();
+    let text = numbered("{ def x# x# } ", 0..count);
     let mut scopes = parse(&format!("def x x {text}"));
     let word = scopes[0].uses[0].span;
     for scope in &mut scopes {
@@ -350,21 +340,19 @@ fn qualified_names(item: &str, count: usize, last: &str, uses: usize) -> Result<
     let mut index = Index::new()?;
     index.set_file("a", &parse("pub import b as n pub def x"))?;
     index.set_file("b", &parse("pub import a as n"))?;
-    let text = format!("import a as m m{}{last}", numbered(item, count));
+    let text = format!("import a as m m{}{last}", numbered(item, 0..count));
     let (scopes, cursor) = (parse(&text), u32::try_from(text.len() - 1)?);
     timed("load it", || index.set_file("main", &scopes))?;
 
-    let resolution = timed("a jump", || index.definition_at("main", cursor))?;
+    // These take seconds if each member goes over the names before it, or reads every scope.
+    let limit = Duration::from_secs(1);
+    let resolution = within(limit, "a jump", || index.definition_at("main", cursor))?;
     assert!(matches!(resolution, Resolution::Found(location) if location.path == "a"));
     assert_eq!(timed("uses", || index.uses_at("main", cursor))?.len(), uses);
     assert!(timed("unused imports", || index.unused_imports("main"))?.is_empty());
-    let plan = timed("a rename", || index.rename_at("main", cursor, "z"))?;
+    let plan = within(limit, "a rename", || index.rename_at("main", cursor, "z"))?;
     assert!(plan.edits.len() == uses + 1 && plan.conflicts.is_empty());
-
-    // These take seconds if each member goes over the names before it, or reads every scope.
-    assert!(best_time(|| index.definition_at("main", cursor)) < Duration::from_secs(1));
-    assert!(best_time(|| index.rename_at("main", cursor, "z")) < Duration::from_secs(1));
-    assert!(best_time(|| index.rename_at("a", 16, "k").unwrap()) < Duration::from_secs(1));
+    within(limit, "a rename of a's n", || index.rename_at("a", 16, "k"))?;
     Ok(())
 }
 
@@ -380,36 +368,31 @@ fn re_exported_module(files: usize) -> Result<()> {
     let load = start.elapsed();
 
     assert_eq!(timed("uses", || index.uses_at("m0", 2))?.len(), files);
-    assert_eq!(timed("a rename", || index.rename_at("m0", 2, "y"))?.edits.len(), files + 1);
 
-    // That takes about as long as loading, unless it follows the chain again for each qualifier.
-    assert!(best_time(|| index.rename_at("m0", 2, "y")) < 20 * load);
+    // This takes about as long as loading, unless it follows the chain again for each qualifier.
+    let plan = within(20 * load, "a rename", || index.rename_at("m0", 2, "y"))?;
+    assert_eq!(plan.edits.len(), files + 1);
     Ok(())
-}
-
-/// Returns `count` copies of `item`, each with its own number for `#`.
-fn numbered(item: &str, count: usize) -> String {
-    (0..count).map(|at| item.replace('#', &at.to_string())).collect()
 }
 
 fn covered_imports(count: usize) -> Result<()> {
     println!("a wildcard that covers {count} named imports");
     let mut index = Index::new()?;
-    index.set_file("a", &parse(&format!("pub def y {}", numbered("pub def x# ", count))))?;
-    let scopes = parse(&format!("from a * y {}", numbered("from a x# x# ", count)));
+    index.set_file("a", &parse(&format!("pub def y {}", numbered("pub def x# ", 0..count))))?;
+    let scopes = parse(&format!("from a * y {}", numbered("from a x# x# ", 0..count)));
     index.set_file("main", &scopes)?;
 
     let spans: Vec<_> = scopes[0].imports.iter().map(|named| named.span).collect();
-    assert_eq!(timed("unused imports", || index.unused_imports("main"))?, spans);
-    assert!(best_time(|| index.unused_imports("main")) < Duration::from_millis(250));
+    let limit = Duration::from_millis(250);
+    assert_eq!(within(limit, "unused imports", || index.unused_imports("main"))?, spans);
     Ok(())
 }
 
 fn covered_shapes(count: usize) -> Result<()> {
     println!("{count} covered imports, among as many wildcards or nested scopes");
     let mut index = Index::new()?;
-    index.set_file("a", &parse(&format!("pub def y {}", numbered("pub def x# ", count))))?;
-    index.set_file("b", &parse(&numbered("pub def x# ", count)))?;
+    index.set_file("a", &parse(&format!("pub def y {}", numbered("pub def x# ", 0..count))))?;
+    index.set_file("b", &parse(&numbered("pub def x# ", 0..count)))?;
     for at in 0..count {
         index.set_file(&format!("m{at}"), &parse(&format!("pub def z{at} pub def rival")))?;
     }
@@ -426,14 +409,11 @@ fn covered_shapes(count: usize) -> Result<()> {
         ("from a * y ", "{ from a * from m0 * z0 from a x# x# ", 2 * count),
         ("from a * y { from b * } ", "{ from a * from a x# x# ", 2 * count + 1),
     ] {
-        index.set_file("main", &parse(&(first.to_owned() + &numbered(item, count))))?;
-        assert_eq!(
-            timed(&format!("{first}{item}"), || index.unused_imports("main"))?.len(),
-            unused
-        );
+        index.set_file("main", &parse(&(first.to_owned() + &numbered(item, 0..count))))?;
 
         // This takes seconds if each import asks every wildcard, or every scope around it.
-        assert!(best_time(|| index.unused_imports("main")) < Duration::from_millis(500));
+        let (limit, label) = (Duration::from_millis(500), format!("{first}{item}"));
+        assert_eq!(within(limit, &label, || index.unused_imports("main"))?.len(), unused);
     }
     Ok(())
 }

@@ -1,6 +1,7 @@
 //! A small editor server: it parses a toy language, and leaves the names to the index.
 
 pub mod parser;
+pub mod timing;
 
 use std::{collections::BTreeMap, error::Error};
 use stet_scopeindex::{Conflict, ConflictKind, Index, Location, Resolution};
