@@ -1,11 +1,12 @@
 //! Checks that questions about a large package take time in step with its size, and not its square.
+//! Every shape in which one file re-exports a thousand modules or more belongs here.
 //! Its argument is the number of modules, which is 20,000 if it's left out.
 
-use editor::timing::{measure, numbered, within};
+use editor::timing::{measure, numbered, timed, within};
 use editor::{parser::parse, Result};
 use std::collections::HashSet;
-use std::time::Duration;
-use stet_scopeindex::Index;
+use std::time::{Duration, Instant};
+use stet_scopeindex::{Index, Resolution};
 
 fn main() -> Result<()> {
     let modules = std::env::args().nth(1).map_or(Ok(20_000), |count| count.parse())?;
@@ -13,9 +14,17 @@ fn main() -> Result<()> {
         methods_of_one_name(layout, modules)?;
     }
     imports_beside_a_package(modules)?;
+    a_rival_comes_and_goes(modules)?;
     for module in ["pub from ext List", "pub def List"] {
         new_name_in_every_module(module, modules)?;
     }
+    for gathered in ["*", "x"] {
+        for imported in ["*", "x", "x as x"] {
+            circular_package(gathered, imported, modules)?;
+        }
+    }
+    rivals_behind_many_files()?;
+    open_prelude(modules)?;
 
     for layout in LAYOUTS {
         many_qualifiers(layout, modules / 4)?;
@@ -178,31 +187,39 @@ fn many_qualifiers(layout: Layout, modules: usize) -> Result<()> {
     Ok(())
 }
 
+/// The file pkg re-exports a and all the modules, and there's a file like `user` for each module.
+fn package_with_users(modules: usize, module: &str, user: &str) -> Result<Project> {
+    let mut project = Project::new(Layout::Plain, modules, module)?;
+    project.write("a", "pub def x pub def y")?;
+    project.write("pkg", &format!("pub from a * {}", numbered("pub from m# * ", 0..modules)))?;
+    project.write_each("u#", modules, user)?;
+    Ok(project)
+}
+
 fn imports_beside_a_package(modules: usize) -> Result<()> {
     for (module, user, unused) in [
         ("pub def Error", "from pkg * from m# Error Error y", 0),
         ("pub from a x", "from pkg * from a x x y", 1),
         ("pub from pkg x", "from pkg * from pkg x x y", 1),
     ] {
-        let mut project = Project::new(Layout::Plain, modules, module)?;
-        project.write("a", "pub def x pub def y")?;
-        project
-            .write("pkg", &format!("pub from a * {}", numbered("pub from m# * ", 0..modules)))?;
-        project.write_each("u#", modules, user)?;
+        let mut project = package_with_users(modules, module, user)?;
         assert_eq!(project.count_unused(modules)?, unused * modules);
-        within(Duration::from_micros(100), "one file again", || {
-            project.index.unused_imports("u0")
-        })?;
-
-        if module == "pub from a x" {
-            for rival in ["pub def x", "pub from ext x"] {
-                project.write("m5", rival)?;
-                assert_eq!(project.index.unused_imports("u0")?.len(), 0);
-            }
-            project.index.remove_file("m5")?;
-            assert_eq!(project.index.unused_imports("u0")?.len(), 1);
-        }
+        let limit = Duration::from_micros(100);
+        within(limit, "one file again", || project.index.unused_imports("u0"))?;
     }
+    Ok(())
+}
+
+/// What's remembered about a package has to be forgotten when just one of its modules changes.
+fn a_rival_comes_and_goes(modules: usize) -> Result<()> {
+    let mut project = package_with_users(modules, "pub from a x", "from pkg * from a x x y")?;
+    assert_eq!(project.count_unused(modules)?, modules);
+    for rival in ["pub def x", "pub from ext x"] {
+        project.write("m5", rival)?;
+        assert_eq!(project.index.unused_imports("u0")?.len(), 0);
+    }
+    project.index.remove_file("m5")?;
+    assert_eq!(project.index.unused_imports("u0")?.len(), 1);
     Ok(())
 }
 
@@ -300,5 +317,84 @@ fn covering_among_broken_imports(layout: Layout, modules: usize) -> Result<()> {
         project.write_each("u#", modules, &format!("{imports} x y"))?;
         assert_eq!(project.count_unused(modules)?, if is_unused { modules } else { 0 });
     }
+    Ok(())
+}
+
+/// A package re-exports `gathered` from each of its modules, which each re-export `imported` from it.
+fn circular_package(gathered: &str, imported: &str, files: usize) -> Result<()> {
+    println!(
+        "a package that re-exports {gathered} from {files} modules, and they {imported} from it"
+    );
+    let module = parse(&format!("x pub from package {imported}"));
+    let package = numbered("pub from m# {gathered} ", 0..files);
+    let mut index = Index::new()?;
+    let start = Instant::now();
+    for at in 0..files {
+        index.set_file(&format!("m{at}"), &module)?;
+    }
+    index.set_file("package", &parse(&format!("{package} pub from base {gathered}")))?;
+    index.set_file("base", &parse("pub def x"))?;
+    let load = start.elapsed();
+
+    // Each takes about as long as loading, unless it goes through all the modules for each of them.
+    let limit = 20 * load;
+    let resolution = within(limit, "a jump", || index.definition_at("m0", 0))?;
+    assert!(matches!(resolution, Resolution::Found(location) if location.path == "base"));
+    let uses = within(limit, "uses", || index.uses_at("m0", 0))?;
+    assert_eq!(uses.iter().filter(|found| !found.is_import).count(), files);
+    within(limit, "a rename", || index.rename_at("base", 8, "y"))?;
+
+    let wildcards = numbered("pub from m# * ", 0..files);
+    index.set_file("user", &parse(&format!("{wildcards} from base x x")))?;
+    let unused = within(limit, "an import that they all cover", || index.unused_imports("user"))?;
+    assert_eq!(unused.len(), 1);
+    Ok(())
+}
+
+/// The rename meets more ends than a survey keeps, which is `max_kept_ends` in index/sketch.stet.
+/// Each hub has too many re-exports of its own to share a sketch with the others.
+fn rivals_behind_many_files() -> Result<()> {
+    let (rivals, hubs) = (1_000, 1_100);
+    println!("{rivals} rival exports, which are imported by way of {hubs} different files");
+    let mut index = Index::new()?;
+    for at in 0..rivals {
+        index.set_file(&format!("m{at}"), &parse("pub def x"))?;
+    }
+    let all = numbered("pub from m# * ", 0..rivals);
+    index.set_file("all", &parse(&all))?;
+    let hub = parse(&format!("pub from all * {}", numbered("pub from m# * ", 0..100)));
+    for at in 0..hubs {
+        index.set_file(&format!("hub{at}"), &hub)?;
+        index.set_file(&format!("user{at}"), &parse(&format!("from hub{at} * x")))?;
+    }
+
+    let plan = timed("a rename of one", || index.rename_at("m0", 8, "y"))?;
+    assert_eq!((plan.edits.len(), plan.conflicts.len()), (1, hubs));
+    let others = &plan.conflicts[0].would_mean;
+    assert!(matches!(others, Resolution::Ambiguous(left) if left.len() == rivals - 1));
+    assert!(plan.conflicts.iter().all(|conflict| conflict.would_mean == *others));
+    Ok(())
+}
+
+fn open_prelude(files: usize) -> Result<()> {
+    println!("a prelude that re-exports {files} modules, and then a missing file");
+    let mut index = Index::new()?;
+    let module = parse("from prelude * print");
+    let prelude = numbered("pub from m# * ", 0..files);
+    let start = Instant::now();
+    for at in 0..files {
+        index.set_file(&format!("m{at}"), &module)?;
+    }
+    index.set_file("prelude", &parse(&(prelude + "pub from numpy *")))?;
+    let load = start.elapsed();
+
+    let count_unused = |index: &mut Index| -> Result<usize> {
+        (0..files).map(|at| Ok(index.unused_imports(&format!("m{at}"))?.len())).sum()
+    };
+    assert_eq!(timed("unused imports of every file", || count_unused(&mut index))?, 0);
+    index.set_file("numpy", &[])?;
+
+    // This takes about as long as loading, unless each module looks for the missing file afresh.
+    assert_eq!(within(20 * load, "the same once it's there", || count_unused(&mut index))?, files);
     Ok(())
 }

@@ -1,4 +1,5 @@
 //! Times the index on a large project and on some hostile ones, and checks its answers there.
+//! A shape that's about one large package belongs in packages.rs, and any other belongs here.
 //! Its argument is the number of files, which is 20,000 if it's left out.
 
 use editor::timing::{measure, numbered, timed, within};
@@ -22,23 +23,13 @@ fn main() -> Result<()> {
     }
     long_circle("*", files)?;
     long_circle("x", files)?;
-    for gathered in ["*", "x"] {
-        for imported in ["*", "x", "x as x"] {
-            circular_package(gathered, imported, files)?;
-        }
-    }
     many_rivals(files)?;
-    rivals_behind_many_files()?;
     many_exports(5 * files)?;
-    open_prelude(files)?;
     macro_arguments(files)?;
     generated_names(files / 10)?;
-    qualified_names(".n.n", 20_000, ".x", 1)?;
-    qualified_names(" { def m# m.n.n.x", 20_000, "", 20_000)?;
-    qualified_names(" import gone# as m m.x", 20_000, "", 20_000)?;
-    qualified_names(" } { import a as m# m#.x", 10_000, "", 10_000)?;
-    qualified_names(" { def v# v#.x", 10_000, " m.x", 1)?;
-    qualified_names(" import gone# as m m.n.n.x", 2_000, "", 2_000)?;
+    for shape in MEMBER_SHAPES {
+        many_members(shape)?;
+    }
     re_exported_module(files)?;
     covered_imports(20_000)?;
     covered_shapes(files)?;
@@ -165,37 +156,6 @@ fn long_circle(imported: &str, files: usize) -> Result<()> {
     Ok(())
 }
 
-/// A package re-exports `gathered` from each of its modules, which each re-export `imported` from it.
-fn circular_package(gathered: &str, imported: &str, files: usize) -> Result<()> {
-    println!(
-        "a package that re-exports {gathered} from {files} modules, and they {imported} from it"
-    );
-    let module = parse(&format!("x pub from package {imported}"));
-    let package = numbered("pub from m# {gathered} ", 0..files);
-    let mut index = Index::new()?;
-    let start = Instant::now();
-    for at in 0..files {
-        index.set_file(&format!("m{at}"), &module)?;
-    }
-    index.set_file("package", &parse(&format!("{package} pub from base {gathered}")))?;
-    index.set_file("base", &parse("pub def x"))?;
-    let load = start.elapsed();
-
-    // Each takes about as long as loading, unless it goes through all the modules for each of them.
-    let limit = 20 * load;
-    let resolution = within(limit, "a jump", || index.definition_at("m0", 0))?;
-    assert!(matches!(resolution, Resolution::Found(location) if location.path == "base"));
-    let uses = within(limit, "uses", || index.uses_at("m0", 0))?;
-    assert_eq!(uses.iter().filter(|found| !found.is_import).count(), files);
-    within(limit, "a rename", || index.rename_at("base", 8, "y"))?;
-
-    let wildcards = numbered("pub from m# * ", 0..files);
-    index.set_file("user", &parse(&format!("{wildcards} from base x x")))?;
-    let unused = within(limit, "an import that they all cover", || index.unused_imports("user"))?;
-    assert_eq!(unused.len(), 1);
-    Ok(())
-}
-
 /// Every file exports the same name, and has its own imports in an inner scope.
 fn many_rivals(files: usize) -> Result<()> {
     println!("{files} files that all export one long name, with a prelude for each ten");
@@ -234,31 +194,6 @@ fn many_rivals(files: usize) -> Result<()> {
     })
 }
 
-/// The rename meets more ends than a survey keeps, which is `max_kept_ends` in index/sketch.stet.
-/// Each hub has too many re-exports of its own to share a sketch with the others.
-fn rivals_behind_many_files() -> Result<()> {
-    let (rivals, hubs) = (1_000, 1_100);
-    println!("{rivals} rival exports, which are imported by way of {hubs} different files");
-    let mut index = Index::new()?;
-    for at in 0..rivals {
-        index.set_file(&format!("m{at}"), &parse("pub def x"))?;
-    }
-    let all = numbered("pub from m# * ", 0..rivals);
-    index.set_file("all", &parse(&all))?;
-    let hub = parse(&format!("pub from all * {}", numbered("pub from m# * ", 0..100)));
-    for at in 0..hubs {
-        index.set_file(&format!("hub{at}"), &hub)?;
-        index.set_file(&format!("user{at}"), &parse(&format!("from hub{at} * x")))?;
-    }
-
-    let plan = timed("a rename of one", || index.rename_at("m0", 8, "y"))?;
-    assert_eq!((plan.edits.len(), plan.conflicts.len()), (1, hubs));
-    let others = &plan.conflicts[0].would_mean;
-    assert!(matches!(others, Resolution::Ambiguous(left) if left.len() == rivals - 1));
-    assert!(plan.conflicts.iter().all(|conflict| conflict.would_mean == *others));
-    Ok(())
-}
-
 fn many_exports(count: usize) -> Result<()> {
     println!("one file with {count} exports, and one that uses them all");
     let mut index = Index::new()?;
@@ -269,29 +204,6 @@ fn many_exports(count: usize) -> Result<()> {
     assert_eq!(timed("unused imports", || index.unused_imports("user"))?.len(), 1);
     assert!(matches!(timed("a jump", || index.definition_at("user", 0))?, Resolution::Found(_)));
     assert_eq!(timed("a rename", || index.rename_at("user", 0, "x1"))?.edits.len(), 2);
-    Ok(())
-}
-
-fn open_prelude(files: usize) -> Result<()> {
-    println!("a prelude that re-exports {files} modules, and then a missing file");
-    let mut index = Index::new()?;
-    let module = parse("from prelude * print");
-    let prelude = numbered("pub from m# * ", 0..files);
-    let start = Instant::now();
-    for at in 0..files {
-        index.set_file(&format!("m{at}"), &module)?;
-    }
-    index.set_file("prelude", &parse(&(prelude + "pub from numpy *")))?;
-    let load = start.elapsed();
-
-    let count_unused = |index: &mut Index| -> Result<usize> {
-        (0..files).map(|at| Ok(index.unused_imports(&format!("m{at}"))?.len())).sum()
-    };
-    assert_eq!(timed("unused imports of every file", || count_unused(&mut index))?, 0);
-    index.set_file("numpy", &[])?;
-
-    // This takes about as long as loading, unless each module looks for the missing file afresh.
-    assert_eq!(within(20 * load, "the same once it's there", || count_unused(&mut index))?, files);
     Ok(())
 }
 
@@ -333,14 +245,68 @@ fn generated_names(count: usize) -> Result<()> {
     Ok(())
 }
 
-/// The file has `count` copies of `item`, each with its own number for `#`, and then `last`. That
-/// ends with a member which means the `x` in a.
-fn qualified_names(item: &str, count: usize, last: &str, uses: usize) -> Result<()> {
-    println!("one file with `{item}` {count} times");
+/// A file that's `import a as m m`, then some copies of `item`, each with its own number for `#`,
+/// and then `last`. It ends with a member which means the `x` in a, and that has this many `uses`.
+/// The modules a and b each export the other as `n`.
+struct MemberShape {
+    about: &'static str,
+    item: &'static str,
+    copies: usize,
+    last: &'static str,
+    uses: usize,
+}
+
+const MEMBER_SHAPES: [MemberShape; 6] = [
+    MemberShape {
+        about: "one name that goes back and forth between two modules",
+        item: ".n.n",
+        copies: 20_000,
+        last: ".x",
+        uses: 1,
+    },
+    MemberShape {
+        about: "one qualifier in many nested scopes",
+        item: " { def m# m.n.n.x",
+        copies: 20_000,
+        last: "",
+        uses: 20_000,
+    },
+    MemberShape {
+        about: "a qualifier that may mean many modules",
+        item: " import gone# as m m.x",
+        copies: 20_000,
+        last: "",
+        uses: 20_000,
+    },
+    MemberShape {
+        about: "longer names after such a qualifier",
+        item: " import gone# as m m.n.n.x",
+        copies: 2_000,
+        last: "",
+        uses: 2_000,
+    },
+    MemberShape {
+        about: "a different qualifier in each of many scopes",
+        item: " } { import a as m# m#.x",
+        copies: 10_000,
+        last: "",
+        uses: 10_000,
+    },
+    MemberShape {
+        about: "nested locals with a field of the same name",
+        item: " { def v# v#.x",
+        copies: 10_000,
+        last: " m.x",
+        uses: 1,
+    },
+];
+
+fn many_members(MemberShape { about, item, copies, last, uses }: MemberShape) -> Result<()> {
+    println!("{about}: `{item}` {copies} times");
     let mut index = Index::new()?;
     index.set_file("a", &parse("pub import b as n pub def x"))?;
     index.set_file("b", &parse("pub import a as n"))?;
-    let text = format!("import a as m m{}{last}", numbered(item, 0..count));
+    let text = format!("import a as m m{}{last}", numbered(item, 0..copies));
     let (scopes, cursor) = (parse(&text), u32::try_from(text.len() - 1)?);
     timed("load it", || index.set_file("main", &scopes))?;
 
