@@ -17,10 +17,11 @@ pub type Fates {
 }
 
 // `unused` has the sites of some of the imports.
-pub inline fn Fates.new(outline: Outline, imports: Imports, unused: BitSet) -> Fates {
+pub inline fn Fates.new(imports: Imports, unused: BitSet) -> Fates {
   var fates = Fates {}
   if unused.is_empty() { return fates }
 
+  outline = imports.outline
   for site in unused.iter() {
     fates.import_counts.increment(outline.import_span(u32(site)))
   }

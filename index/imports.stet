@@ -3,7 +3,7 @@
 
 import ./outline { Outline, Site }
 
-pub type Imports { outline: read Outline, modules: List<Site> }
+pub type Imports { pub readonly outline: read Outline, modules: List<Site> }
 
 pub inline fn Imports.new(outline: Outline) -> Imports {
   Imports { outline, modules: outline.module_imports() }

@@ -484,8 +484,9 @@ pub type NamedExports { outline: read Outline, name: Word, at: u32? }
 pub NamedExports is Iterator {
   inline fn next(edit self) -> Site? {
     at = try @at
+    site = @outline.export_site(at)
     @at = @outline.next_export(@name, at + 1)
-    @outline.export_site(at)
+    site
   }
 }
 

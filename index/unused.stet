@@ -19,20 +19,19 @@ import ./wildcards { LayerId, Wildcards }
 pub fn find_unused_imports(project: Project, edit lookups: Lookups, file: FileId) -> List<Span> {
   proved require lookups.is_for(project)
 
-  outline = project.outline(file)
-  imports = Imports(outline)
+  imports = Imports(project.outline(file))
 
   // Most files' wildcards needn't be grouped at all.
   if imports.are_all_at_top() and not imports.may_be_covered() {
-    unused = unused_at_top(project, edit lookups, outline, imports)
-    return Fates(outline, imports, unused).spans_to_delete()
+    unused = unused_at_top(project, edit lookups, imports)
+    return Fates(imports, unused).spans_to_delete()
   }
 
   var wildcards = Wildcards(project, file)
   var unused = if imports.are_all_at_top() {
-    unused_at_top(project, edit lookups, outline, imports)
+    unused_at_top(project, edit lookups, imports)
   } else {
-    unused_in_any_scope(project, edit lookups, outline, imports, wildcards)
+    unused_in_any_scope(project, edit lookups, imports, wildcards)
   }
 
   covered = find_covered(project, edit lookups, file, edit wildcards, unused)
@@ -40,23 +39,19 @@ pub fn find_unused_imports(project: Project, edit lookups: Lookups, file: FileId
     // Holding some back only leaves fewer ways to delete the rest, so one round settles it.
     var at_most = copy unused
     for one in covered { at_most.add(one.site) }
-    fates = Fates(outline, imports, at_most)
+    fates = Fates(imports, at_most)
     safe = safe_to_delete(project, edit lookups, file, covered, wildcards, fates)
     for site in safe { unused.add(site) }
   }
 
-  Fates(outline, imports, unused).spans_to_delete()
+  Fates(imports, unused).spans_to_delete()
 }
 
 // When all the imports are at the top level, the outline already says which names get that far.
-fn unused_at_top(
-  project: Project,
-  edit lookups: Lookups,
-  outline: Outline,
-  imports: Imports,
-) -> BitSet {
+fn unused_at_top(project: Project, edit lookups: Lookups, imports: Imports) -> BitSet {
   proved require lookups.is_for(project)
 
+  outline = imports.outline
   var unused = BitSet()
   for site in unused_wildcards_at_top(project, edit lookups, outline) { unused.add(site) }
   imports.each_binding(site => {
@@ -159,12 +154,12 @@ fn Sight.bind(edit self, name: NameNumber, position: Int) -> BinderId {
 fn unused_in_any_scope(
   project: Project,
   edit lookups: Lookups,
-  outline: Outline,
   imports: Imports,
   wildcards: Wildcards,
 ) -> BitSet {
   proved require lookups.is_for(project)
 
+  outline = imports.outline
   var sight = Sight { nesting: Nesting(), latest: List<BinderId?>.filled(outline.name_count, none) }
   sight.nesting.arrange(List.filled_by(outline.scope_count, scope => outline.parent(u32(scope))))
   var demand = Demand { last_asked: List<(LayerId, Bool)?>.filled(outline.name_count, none) }
@@ -215,7 +210,7 @@ data Demand {
 
 // Returns whether a use gets its name from wildcards that are nearer than the scope that binds it,
 // and marks them as used.
-fn Demand.supply(
+inline fn Demand.supply(
   edit self,
   project: Project,
   edit lookups: Lookups,
