@@ -1,18 +1,28 @@
 # Live Symbol Scope Index
 
-A library for an editor server in Rust. You parse files and report their scopes, declarations,
-imports and uses, including qualified names such as `shapes.area`. It answers jump-to-definition, all
-uses, unused imports and rename conflicts, and keeps those answers current as files are replaced and
-removed.
+This library tells an editor what the names in a project mean, and keeps up as people type. It's
+written in Stet, for an editor server in Rust to call.
+
+Your server parses each file, and reports its scopes, declarations, imports and uses. The index can
+then find a name's definition, list a symbol's uses, list a file's unused imports, and plan a rename,
+with a warning wherever that would change what a name means. Its answers stay current as you replace
+and remove files. It never reads or writes a file itself.
 
 ## Build and run
 
-    stet release scopeindex.stet --lib rust -o dist/rust
-    cargo run --offline --manifest-path hosts/rust/Cargo.toml
+Run these commands in this folder. The first writes the Rust crate, and takes several minutes the first
+time, because it also runs the proofs and the tests. Write `build` in place of `release` to skip them.
+The second plays a short session in the small editor server in hosts/rust, and prints what
+hosts/rust/demo.txt shows.
 
-The first line writes the crate. The second plays a short session in the small editor server in
-hosts/rust, which has a parser for a toy language. In your own program, depend on
-`stet_scopeindex = { path = "dist/rust" }`:
+```sh
+stet release scopeindex.stet --lib rust -o dist/rust
+cargo run --offline --manifest-path hosts/rust/Cargo.toml
+```
+
+To use the crate in your own program, add `stet_scopeindex = { path = "dist/rust" }` to your
+dependencies, with the path from your Cargo.toml. This whole program reports two files, and then asks
+each of the four questions:
 
 ```rust
 use stet_scopeindex::*;
@@ -21,20 +31,22 @@ fn main() -> Result<(), Box<dyn std::error::Error>> {
     let span = |start, end| Span { start, end };
     let mut index = Index::new()?;
 
-    // main is `use shapes::*; area()`.
+    // The file main is `use shapes::*; area()`. Nothing declares `area` yet.
     let mut top = Scope::with_defaults();
     top.wildcards.push(Wildcard { path: "shapes".into(), span: span(12, 13), is_exported: false });
     top.uses.push(Use { name: "area".into(), span: span(15, 19) });
     index.set_file("main", &[top])?;
     assert_eq!(index.definition_at("main", 16)?, Resolution::Unresolved);
 
-    // shapes is `pub fn area() {}`.
+    // The file shapes is `pub fn area() {}`. Now the same jump finds it.
     let mut top = Scope::with_defaults();
     top.declarations.push(Declaration { name: "area".into(), span: span(7, 11), is_exported: true });
     index.set_file("shapes", &[top])?;
     let area = Location { path: "shapes".into(), span: span(7, 11) };
     assert_eq!(index.definition_at("main", 16)?, Resolution::Found(area));
 
+    assert_eq!(index.uses_at("shapes", 7)?.len(), 1);
+    assert!(index.unused_imports("main")?.is_empty());
     let plan = index.rename_at("main", 16, "size")?;
     assert!(plan.edits.len() == 2 && plan.conflicts.is_empty());
     Ok(())
@@ -43,21 +55,41 @@ fn main() -> Result<(), Box<dyn std::error::Error>> {
 
 | Call | What it does |
 |-|-|
-| `set_file(path, scopes)` | Adds or replaces a file. Scope 0 is its top level, and each other scope names an earlier one as its parent |
-| `remove_file(path)` | Removes a file |
-| `definition_at(path, offset)` | Returns `Found`, `Ambiguous` with all the candidates, or `Unresolved` |
-| `uses_at(path, offset)` | Lists the symbol's uses, members and imports, through aliases too, and marks the ambiguous ones |
-| `unused_imports(path)` | Lists the imports that no use needs, and those that a wildcard covers. A re-export is never unused |
-| `rename_at(path, offset, new_name)` | Returns the edits and conflicts of renaming a declaration or an alias. You make the edits |
-| `Index::with_cache_limit(bytes)`, `cache_stats()` | Limit and watch the memory for remembered lookups, which is up to about 256 MiB by default. The limit can't be over 2^56 |
+| `set_file(path, scopes)` | It adds or replaces a file. Scope 0 is its top level, and each other scope names an earlier one as its parent. |
+| `remove_file(path)` | It removes a file. |
+| `definition_at(path, offset)` | It returns `Found`, `Ambiguous` with all the candidates, or `Unresolved`. |
+| `uses_at(path, offset)` | It lists the symbol's uses, members and imports, through aliases too, and marks the ambiguous ones. |
+| `unused_imports(path)` | It lists the imports that no use needs, and those that a wildcard covers. A re-export is never unused. |
+| `rename_at(path, offset, new_name)` | It returns the edits and conflicts of renaming a declaration or an alias. You make the edits. |
+| `Index::with_cache_limit(bytes)`, `cache_stats()` | They limit and show the memory for remembered lookups, which is up to about 256 MiB by default. The limit can't be over 2^56. |
 
 facts.stet describes what you pass, and answers.stet what you get, as does the crate's `cargo doc`.
 A question takes `&mut self`, since it may remember a lookup, so share an index by a `Mutex`.
 
+## The toy language
+
+The library has no parser, and isn't tied to one language. The small server, the tests and the short
+examples below write their files in a toy language, whose words are separated by spaces.
+
+| You write | It means |
+|-|-|
+| `def x` | The scope declares `x`. |
+| `x` | The scope uses `x`. |
+| `{ … }` | What's inside is in a nested scope. |
+| `from a x` | This *named import* brings in the `x` that the file a exports. |
+| `from a x as y` | This does the same under the *alias* `y`. |
+| `from a *` | This *wildcard* brings in all that a exports. |
+| `import a as m` | This *module import* gives the name `m` to the whole file a. A module is always a file. |
+| `m.x` | This uses `m`, and then its *member* `x`. |
+| `pub …` | The declaration or import that follows is exported. An exported import is a *re-export*. |
+
+So `from a * from a x x y` has a wildcard of a, a named import of a's `x`, and uses of `x` and `y`.
+
 ## How names resolve
 
-- The nearest scope that has the name decides. In one scope, declarations and named imports come
-  before wildcards. If that leaves different declarations, the name is ambiguous.
+- The nearest scope that declares or imports the name decides, so a wildcard in an inner scope hides a
+  declaration in an outer one. In one scope, declarations and named imports come before wildcards. If
+  that leaves different declarations, the name is ambiguous.
 - A declaration is visible in all of its scope, so open a new scope at each `let`.
 - Another file can import what's exported at the top level. A file's own export hides the same name
   in the wildcards that it re-exports.
@@ -78,16 +110,6 @@ A macro may make several names from one word. If a rename edits a span at which 
 a different name, as a declaration, an imported name, an alias, a use or a member, it has an
 `Ambiguous` conflict there. Its `would_mean` is what that name would mean if it kept its spelling. Only
 equal spans count, so there's no warning about a name that merely overlaps an edit.
-
-The index remembers which files each lookup of an imported name depends on, including missing files,
-and whether or not it finds anything. Those are the files that the wildcard re-exports lead to, so
-they're remembered once for all the names that are imported from one file. They're searched again
-only when they're next needed and one of them has changed its wildcard re-exports. A table of who
-exports each name settles the rest, so a failed lookup succeeds as soon as its name is exported.
-Where rivals export one name, the answer is remembered too, until they change. For unused imports,
-so is all that an import leads to, if that's over 32 bindings. That lasts until any file changes its
-wildcard re-exports, or its exports of a name on the way. Typing in a function's body disturbs none
-of this.
 
 ## Covered imports
 
@@ -120,24 +142,37 @@ and ext isn't in the index:
 
 ## Qualified names
 
-Report `import shapes as s` in a scope's `module_imports`, and `s.area` in its `qualified_uses`. This
-goes on from the example above:
+Report `import shapes as s` in a scope's `module_imports`, and `s.area` in its `qualified_uses`:
 
 ```rust
-// report is `import shapes as s; s.area()`.
-let mut top = Scope::with_defaults();
-top.module_imports.push(ModuleImport {
-    path: "shapes".into(),
-    name: "s".into(),
-    span: span(17, 18),
-    is_exported: false,
-});
-let members = vec![Member { name: "area".into(), span: span(22, 26) }];
-top.qualified_uses.push(QualifiedUse { name: "s".into(), span: span(20, 21), members });
-index.set_file("report", &[top])?;
+use stet_scopeindex::*;
 
-assert_eq!(index.definition_at("report", 22)?, index.definition_at("main", 16)?);
-assert_eq!(index.rename_at("report", 22, "size")?.edits.len(), 3);
+fn main() -> Result<(), Box<dyn std::error::Error>> {
+    let span = |start, end| Span { start, end };
+    let mut index = Index::new()?;
+
+    // The file shapes is `pub fn area() {}`.
+    let mut top = Scope::with_defaults();
+    top.declarations.push(Declaration { name: "area".into(), span: span(7, 11), is_exported: true });
+    index.set_file("shapes", &[top])?;
+
+    // The file report is `import shapes as s; s.area()`.
+    let mut top = Scope::with_defaults();
+    top.module_imports.push(ModuleImport {
+        path: "shapes".into(),
+        name: "s".into(),
+        span: span(17, 18),
+        is_exported: false,
+    });
+    let members = vec![Member { name: "area".into(), span: span(22, 26) }];
+    top.qualified_uses.push(QualifiedUse { name: "s".into(), span: span(20, 21), members });
+    index.set_file("report", &[top])?;
+
+    let area = Location { path: "shapes".into(), span: span(7, 11) };
+    assert_eq!(index.definition_at("report", 22)?, Resolution::Found(area));
+    assert_eq!(index.rename_at("report", 22, "size")?.edits.len(), 2);
+    Ok(())
+}
 ```
 
 - A module import is a declaration of its name, even if its file isn't in the index, so a jump stops
@@ -153,76 +188,102 @@ assert_eq!(index.rename_at("report", 22, "size")?.edits.len(), 3);
   `import shapes`, the plan has an edit at that word. It's for your editor to write an alias there,
   such as `import shapes as figures`.
 
+## Limits
+
+- A rename warns only about names in indexed files. So it can hide one of a package's exports, or make
+  it ambiguous, with no conflict. Say that a is `pub def x`, b is `pub def y`, and pkg is
+  `pub from a * pub from b *`. Renaming `x` to `y` has no conflict until some indexed file gets one of
+  those names from pkg, though it makes `y` ambiguous for pkg's outside users.
+- Renaming a method or a field leaves its callers behind, with no conflict, because the index only
+  finds the members of modules. In `def C { pub def f } C.f`, renaming the declared `f` edits just
+  that word.
+- An exported import in an inner scope isn't a re-export, so no other file gets it, and it can be
+  called unused. Report an inline module as a file of its own.
+- Each conflict lists every rival declaration, so a plan that has 2,000 conflicts with 2,000 rivals
+  each takes about 500 MiB.
+- Some jobs take quadratic time in unusual projects. The next section lists them.
+
 ## Speed
 
-hosts/rust/examples/day plays an editor's working day, on 20,000 files with 6 million uses:
+The times here are for the index's calls alone, on one thread of a shared machine, where they can
+differ by half or more from run to run.
 
-    cargo run --offline --release --manifest-path hosts/rust/Cargo.toml --example day
+### A working day
 
-These times are for the index's calls alone, on one thread. They vary by about a fifth from run to run.
+This command plays an editor's working day, on 20,000 files with 6 million uses:
 
-| Job | Time | Before tuning | With members |
-|-|-|-|-|
-| Load everything | 0.26 s | 1.0 s | 0.33 s |
-| Every file's unused imports | 37 ms | 87 s | 26 ms |
-| A keystroke: replace the file, jump, and list its unused imports | 9 µs | 700 µs | 11 µs |
-| All uses of an ordinary export, and of one that most files use | 40 µs, 10 ms | 2.4 ms, 54 ms | 35 µs, 12 ms |
-| Rename a local, an ordinary export, and one that most files use | 20 µs, 1.7 ms, 16 ms | 1.1 ms, 33 ms, 290 ms | 26 µs, 12 ms, 30 ms |
-| A switch of branch, with 1,000 files | 12 ms | 43 ms | 15 ms |
-| The whole day, with 5,000 keystrokes | 0.54 s | 94 s | 0.82 s |
-| The program's peak memory | 114 MB | 970 MB | 116 MB |
+```sh
+cargo run --offline --release --manifest-path hosts/rust/Cargo.toml --example day
+```
 
-The ordinary export's rename is an average. Most of it comes from renames to a builtin's name, which
-have to check every file that uses the builtin.
+If you add the word `members`, five imports in six are of whole modules, whose names are written as
+members, and one use of a local in four has a field.
 
-The last column is for `--example day members`. There five imports in six are of whole modules, whose
-names are written as members, and one use of a local in four has a field. A rename to a name that
-fields have has to check what each of their qualifiers means. In a name with 10,000 members, a jump,
-all uses and a rename each take 1 to 4 ms.
+| Job | Time | With `members` |
+|-|-|-|
+| Loading everything | 0.45 s | 0.55 s |
+| Every file's unused imports | 50 ms | 35 ms |
+| A keystroke, which replaces the file, jumps, and lists its unused imports | 19 µs | 19 µs |
+| All uses of an ordinary export | 70 µs | 50 µs |
+| All uses of an export that most files use | 15 ms | 20 ms |
+| Renaming a local | 30 µs | 35 µs |
+| Renaming an ordinary export | 3 ms | 16 ms |
+| Renaming an export that most files use | 30 ms | 45 ms |
+| A switch of branch, with 1,000 files | 20 ms | 20 ms |
+| The whole day, with 5,000 keystrokes | 1.0 s | 1.3 s |
 
-hosts/rust/examples/scale.rs times unusual projects. In a circle of 20,000 re-exports, a jump takes
-about 1 ms, all uses 10 ms and a rename 15 ms. Of the jobs that are timed, two are slower than they
-were before tuning: loading one file with 200,000 nested scopes (60 ms, from 46), and making an index
-of two tiny files and asking it each question (7 µs, from 6).
+The program's memory peaks at about 115 MB in both. The ordinary export's rename is an average. Most of
+it comes from renames to a builtin's name, which have to check every file that uses the builtin, and to
+a name that fields have, which have to check what each of their qualifiers means.
 
-Unused imports take 0.5 ms in a file of 4,000 nested scopes that each have a wildcard and an
-unresolved name (75 ms before tuning), and the gate fails if that gets far slower than loading the
-file. If unrelated files export those names, the time is still quadratic in the depth: 20 ms there.
+### What's remembered
 
-In a package that re-exports 20,000 modules, which each re-export a name from the package, a jump,
-all uses and a rename each take under 25 ms. The gate compares those with loading too. It does
-the same for unused imports behind an open prelude of 20,000 modules, and for a rename of 20,000 words
-that each have a second name.
+The index remembers which files each lookup of an imported name depends on, including missing files,
+and whether or not it finds anything. Those are the files that the wildcard re-exports lead to, so
+they're remembered once for all the names that are imported from one file. They're searched again
+only when they're next needed and one of them has changed its wildcard re-exports. A table of who
+exports each name settles the rest, so a failed lookup succeeds as soon as its name is exported.
+Where rivals export one name, the answer is remembered too, until they change. For unused imports,
+so is all that an import leads to, if that's over 32 bindings. That lasts until any file changes its
+wildcard re-exports, or its exports of a name on the way. Typing in a function's body disturbs none
+of this.
 
-Looking for covered imports leaves the working day's time as it was. It adds about 1 µs in a file that
-has a wildcard beside a named import, and a file with 20,000 covered imports takes 30 ms.
+### Unusual projects
 
-hosts/rust/examples/packages.rs times packages of up to 20,000 modules, laid out in several ways. The
-gate fails if a job takes ten times as long as loading did.
+Write `scale` in place of `day` to time huge files and long circles, or `packages` to time large
+packages. Each fails if one of its jobs passes a limit, which is usually 10 or 20 times as long as
+loading took.
 
-| In a package of 20,000 modules | Time |
+| Job | Time |
 |-|-|
-| All uses of a name that each module has as a member of a different type, and its rename | 30 ms, 60 ms |
-| Unused imports of 20,000 files, if each module exports the name that they import | 45 ms in all |
-| A rename to a name that each module exports, and that 20,000 files use 50 times each | 40 ms |
+| A jump, all uses and a rename, in a circle of 20,000 re-exports | 2 ms, 15 ms, 20 ms |
+| Loading one file with 200,000 nested scopes | 110 ms |
+| Unused imports, in a file with 20,000 covered ones | 35 ms |
+| A jump, all uses and a rename, in a name with 40,000 members | 10 ms, 15 ms, 20 ms |
+| All uses and a rename of a name that each of 20,000 modules has as a member of a different type | 60 ms, 130 ms |
+| Unused imports of 20,000 files, if each of as many modules exports the name that they import | 100 ms in all |
+| A rename to a name that 20,000 modules export, and that as many files use 50 times each | 60 ms |
 
-The first row's rename needs up to 40 MB while it runs, in a program that has 25 MB before it.
-
-A few jobs take quadratic time in unusual projects:
+These jobs take quadratic time:
 
 | Job | With 2,000 | With 20,000 |
 |-|-|-|
+| A jump from a name with that many members, if each comes through as many named re-exports | 0.5 s | 50 s |
+| All uses of a symbol that has that many different aliases in one file's inner scopes | 5 ms | 0.25 s |
+| All uses or a rename, if one file has the name as a member of that many different qualifiers | 8 ms | 0.5 s |
+| The same for that many names like `m.n.x`, if `m` is ambiguous among as many module imports | 0.1 s | 14 s |
+| All uses or a rename, if each file of a circle of re-exports gets a different qualifier from far round it | 70 ms | 2 s, and 200 MB |
 | A rename, if the old or the new name is ambiguous in every file of a circle of re-exports | 0.1 s | 10 s |
-| Every file's unused imports, if each gets to one huge prelude by way of a different file | 45 ms | 5 s |
-| All uses of a symbol that has that many different aliases in one file's inner scopes | 2 ms | 0.1 s |
-| A rename whose edits share spans with that many different names, each from its own inner scope | 2 ms | 0.1 s |
-| All uses or a rename, if one file has the name as a member of that many different qualifiers | 3 ms | 0.2 s |
-| The same for that many names like `m.n.x`, if `m` is ambiguous among as many module imports | 70 ms | 7 s |
-| A jump from a name with that many members, if each comes through as many named re-exports | 0.2 s | 24 s |
-| All uses and a rename, if each file of a circle of re-exports gets a different qualifier from far round it | 50 ms | 2 s, 250 MB |
-| Every file's unused imports, if each imports a different name that two files of one huge package export, and one has wildcard re-exports | 50 ms | 7 s |
-| Unused imports, if that many named imports are beside or inside as many wildcards of files with wildcard re-exports | 80 ms | 11 s |
-| The same if that many wildcards with an ambiguous name each lead through as many named re-exports | 40 ms | 5 s |
+| A rename whose edits share spans with that many different names, each from its own inner scope | 5 ms | 0.25 s |
+| Unused imports, if that many nested scopes each have a wildcard, and a name that only unrelated files export | 10 ms | 1.4 s |
+| Unused imports, if that many named imports are beside or inside as many wildcards of files with wildcard re-exports | 0.15 s | 14 s |
+| Unused imports, if that many wildcards with an ambiguous name each lead through as many named re-exports | 80 ms | 5 s |
+| Unused imports, in a file with that many covered imports whose names another file re-exports | 85 ms | 8 s |
+| Unused imports, in a file with that many wildcards whose names another file re-exports | 50 ms | 5 s |
+| Every file's unused imports, if each gets to one huge prelude by way of a different file | 15 ms | 1 to 5 s |
+| Every file's unused imports, if each imports a different name that two files of one huge package export, and one has wildcard re-exports | 80 ms | 9 s |
+| Asking for each module's unused imports while its package loads, if each has a wildcard of the package and a wildcard re-export | 55 ms | 6 s |
+| Removing that many files, if they all export the same 100 names | 15 ms | 2 s |
 
 A new index asks the system for 32 random bytes, so that nobody can slow it down with names whose
 hashes collide. No answer depends on them.
@@ -255,23 +316,23 @@ after any edits, whatever is remembered, and even if hashes collide.
 files, as `open` does in `sys.open` if `sys` may be unix or win. The same goes for a listed use that
 shares its span with such a member.
 
-The rest is only tested: by examples, against a separate plain model over random edits, against the
-index as it was before tuning, which is kept in plain/, and at the sizes where the code changes course.
-- That the outlines have just the files, scopes, names, spans, imports, exports and qualifiers that
-  you last gave, that names and paths are matched by their spelling, and that a cursor picks the right
-  name.
-- That a list of uses leaves nothing out. Finding a name's places in each file, following its aliases
-  and gathering the list have no such proof.
-- A rename's edits and conflicts, for members too. The tests carry out the renames that have no
-  conflicts, and check that no meaning changes.
-- Unused imports, including which are covered or held back, that what's remembered for them is never
-  stale, and that finding them ends. The tests delete them, one, some or all, and check that no
-  meaning changes and no name reaches a new broken import.
-- That repeating a report changes no answer, and that no list has the same entry twice.
-- That all four answers match an index built from scratch, in the same order, and that adding or
-  removing a file ends.
+Everything else is only tested. The tests use examples, and the sizes at which the code changes course.
+Over random edits, they also compare the index with a model, and with a second, slow index in plain/.
+- They check that the outlines have just the files, scopes, names, spans, imports, exports and
+  qualifiers that you last gave, that names and paths are matched by their spelling, and that a cursor
+  picks the right name.
+- They check that a list of uses leaves nothing out. Finding a name's places in each file, following
+  its aliases and gathering the list have no such proof.
+- They check a rename's edits and conflicts, for members too. They carry out the renames that have no
+  conflicts, and see that no meaning changes.
+- They check which imports are unused, covered or held back, that what's remembered for them is never
+  stale, and that finding them ends. They delete them, one, some or all, and see that no meaning
+  changes and no name reaches a new broken import.
+- They check that repeating a report changes no answer, and that no list has the same entry twice.
+- They check that all four answers match an index built from scratch, in the same order, and that
+  adding or removing a file ends.
 
-Checked at run time: a span that ends before it starts is refused. No proof says that a call never
-panics. Many of the index's own array accesses are checked as it runs, so a bug there would return an
-error and may close the index, which you'd then have to load again. So would a file whose different
-names add up to 4 GiB.
+Every call checks that no span ends before it starts, and refuses one that does. No proof says that a
+call never panics. Many of the index's own array accesses are checked as it runs, so a bug there
+would return an error and may close the index, which you'd then have to load again. So would a file
+whose different names add up to 4 GiB.

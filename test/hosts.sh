@@ -1,6 +1,6 @@
 #!/bin/sh
-# Builds the library as a Rust crate, and runs the Rust caller: its tests, its demo, and the largest
-# projects. It runs in the package's folder.
+# Builds the library as a Rust crate, and runs the Rust caller: its tests, README.md's programs, its
+# demo, and the largest projects. It runs in the package's folder.
 set -eu
 
 stet build --lib rust scopeindex.stet -o dist/rust

@@ -94,3 +94,8 @@ test "a rename that makes a package's export ambiguous has a conflict only once 
   project.write("main", "from pkg y")
   expect project.plan("a:x", "y") == "a:x; main:y captured: a:x or b:y"
 }
+
+test "a rename can hide a package's export with no conflict, while no file imports it" {
+  var project = Workspace([("a", "pub def x"), ("pkg", "pub from a * pub def y")])
+  expect project.plan("a:x", "y") == "a:x"
+}

@@ -6,6 +6,11 @@ pub mod timing;
 use std::{collections::BTreeMap, error::Error};
 use stet_scopeindex::{Conflict, ConflictKind, Index, Location, Resolution};
 
+/// This makes `cargo test` run the programs in README.md.
+#[cfg(doctest)]
+#[doc = include_str!("../../../README.md")]
+struct Readme;
+
 pub type Result<T> = std::result::Result<T, Box<dyn Error>>;
 
 /// Keeps the text of each file, and tells the index whenever one changes.
