@@ -332,7 +332,7 @@ Over random edits, they also compare the index with a model, and with a second, 
 - They check that all four answers match an index built from scratch, in the same order, and that
   adding or removing a file ends.
 
-Every call checks that no span ends before it starts, and refuses one that does. No proof says that a
+`set_file` checks that no span ends before it starts, and refuses one that does. No proof says that a
 call never panics. Many of the index's own array accesses are checked as it runs, so a bug there
 would return an error and may close the index, which you'd then have to load again. So would a file
 whose different names add up to 4 GiB.

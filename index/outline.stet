@@ -510,7 +510,6 @@ pub inline fn Outline.add_exports<T: Plain + Equal>(
   var rest = @exports_named(name)
   while rest.next() is some(site) {
     decreases rest.turns_left()
-    invariant identical(rest.outline, self), rest.name == name
     invariant if rest.at is some(at) { at < @export_count and @export_at(at).is_named(name) }
     invariant every item: T {
       found.has(item)

@@ -139,6 +139,8 @@ fn named_by_member(
   loop {
     decreases member - next
     invariant outline.first_member <= next <= member, qualifier == outline.qualifier_site(next)
+
+    // The members that are left follow one another, so counting up gets to the last.
     invariant qualifier < next, are_in_a_row(outline, next, member)
 
     // Each turn starts from what the next member's qualifier names.
