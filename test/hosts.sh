@@ -10,6 +10,12 @@ cargo run --offline --quiet --manifest-path hosts/rust/Cargo.toml | diff - hosts
 cargo run --offline --quiet --manifest-path hosts/rust/Cargo.toml --release --example scale
 cargo run --offline --quiet --manifest-path hosts/rust/Cargo.toml --release --example packages
 
+if command -v valgrind > /dev/null && grep -qsw avx2 /proc/cpuinfo; then
+  cargo run --offline --quiet --manifest-path hosts/rust/Cargo.toml --release --example instructions
+else
+  echo "no instructions were counted, since that takes Valgrind and AVX2" >&2
+fi
+
 # The digest covers every answer of a working day, as the index in plain/ gave them.
 digest=$(cargo run --offline --quiet --manifest-path hosts/rust/Cargo.toml --release --example day 1000 2000)
 test "$digest" = c905744069191937

@@ -91,3 +91,46 @@ test "a name that nothing supplies keeps every open wildcard around it, and no o
   expect unused_in(`from numpy * { from b *#b y }`) == "main:*#b"
   expect unused_in("from numpy * from b *#b y") == "main:*#b"
 }
+
+// Returns a copy of `item` for each number under `count`, with that number for `%`.
+fn numbered(item: Str, count: Int) -> Text {
+  List.filled_by(count, at => item.replace("%", "{at}")).join(" ")
+}
+
+// Each of 4,000 files exports one name. main has a wildcard of each, and uses the names.
+fn generated_project(without_use: Str = "none") -> Workspace {
+  source = numbered("from f% *#% x%", 4_000)
+  var project = Workspace([("main", source.replace(" {without_use} ", " "))])
+  for at in 0..4_000 { project.write("f{at}", "pub def x{at}") }
+  project
+}
+
+test "among thousands of wildcards, just one whose name has no use is unused" {
+  (without_use, expected) = each(("none", ""), ("x7", "main:*#7"))
+  var project = generated_project(without_use)
+  expect project.unused("main") == expected
+}
+
+test "among thousands of wildcards, two that compete for a name are both needed" {
+  var project = generated_project(without_use: "x8")
+  project.write("f8", "pub def x8 pub def x7")
+  expect project.unused("main") == ""
+  expect project.jump("main:x7") == "f7:x7 or f8:x7"
+}
+
+test "one of thousands of wildcards is judged afresh as its file goes, empties and re-exports" {
+  var project = generated_project()
+  expect project.index.remove_file("f7")
+  expect project.unused("main") == ""
+  project.write("f7", "")
+  expect project.unused("main") == "main:*#7"
+  project.write("f7", "pub from g *")
+  project.write("g", "pub def x7")
+  expect project.unused("main") == ""
+}
+
+test "among thousands of module imports, just one whose name has no use is unused" {
+  source = numbered("import a as m%#import m%.x", 20_000)
+  expect unused_in(source) == ""
+  expect unused_in(source.replace(" m7.x ", " ")) == "main:m7#import"
+}
