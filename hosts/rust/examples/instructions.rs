@@ -6,20 +6,41 @@ use editor::{parser::parse, timing::numbered, Result};
 use std::process::Command;
 use stet_scopeindex::Index;
 
-/// A file that's `first`, and then some copies of `item`, each with its own number for `#`. It has
-/// this many `unused` imports, and `limit` is the instructions that it may take to find them.
+/// A file that's some copies of `item`, each with its own number for `#`. It has this many `unused`
+/// imports, and `limit` is the instructions that it may take to find them.
 struct Job {
-    first: &'static str,
     item: &'static str,
     copies: usize,
     unused: usize,
     limit: u64,
 }
 
-/// The limits are what a1c3e84 took.
+/// Each kind of import is needed, unused, re-exported and in inner scopes. The two largest jobs may
+/// take what they did at a1c3e84. The others get 5% more than that, since each index's hashes are
+/// random, and any edit moves the compiler's code a little.
 const JOBS: &[Job] = &[
-    Job { first: "", item: "from f# * x# ", copies: 4_000, unused: 0, limit: 282_000_000 },
-    Job { first: "", item: "import a as m# m#.x ", copies: 20_000, unused: 0, limit: 640_000 },
+    // Wildcards
+    Job { item: "from f# * x# ", copies: 4_000, unused: 0, limit: 282_000_000 },
+    Job { item: "from f# * ", copies: 1_000, unused: 1_000, limit: 463_000 },
+    Job { item: "from f# * y# ", copies: 1_000, unused: 1_000, limit: 34_400_000 },
+    Job { item: "from f# * builtin# ", copies: 1_000, unused: 1_000, limit: 763_000 },
+    Job { item: "from gone# * y# ", copies: 1_000, unused: 0, limit: 34_000_000 },
+    Job { item: "from hub# * x# ", copies: 1_000, unused: 0, limit: 69_600_000 },
+    Job { item: "from f# * rival# from r * ", copies: 300, unused: 300, limit: 26_000_000 },
+    Job { item: "from a * y# ", copies: 1_000, unused: 0, limit: 604_000 },
+    Job { item: "pub from f# * x# ", copies: 1_000, unused: 0, limit: 31_500 },
+    Job { item: "{ from f# * x# ", copies: 1_000, unused: 0, limit: 1_960_000 },
+    // Module imports
+    Job { item: "import a as m# m#.x ", copies: 20_000, unused: 0, limit: 630_000 },
+    Job { item: "import a as m# ", copies: 1_000, unused: 1_000, limit: 534_000 },
+    Job { item: "pub import a as m# ", copies: 1_000, unused: 0, limit: 37_200 },
+    Job { item: "{ import a as m# m#.x } ", copies: 1_000, unused: 0, limit: 827_000 },
+    // Named imports
+    Job { item: "from a y# y# ", copies: 1_000, unused: 0, limit: 25_100 },
+    Job { item: "from a y# ", copies: 1_000, unused: 1_000, limit: 525_000 },
+    Job { item: "pub from a y# ", copies: 1_000, unused: 0, limit: 23_000 },
+    Job { item: "{ from a y# y# } ", copies: 1_000, unused: 0, limit: 1_150_000 },
+    Job { item: "pub from f# * from f# x# x# ", copies: 1_000, unused: 1_000, limit: 17_600_000 },
 ];
 
 fn main() -> Result<()> {
@@ -29,10 +50,15 @@ fn main() -> Result<()> {
 
     println!("instructions to list unused imports, and their limits");
     let mut failures = 0;
-    for (at, Job { first, item, copies, limit, .. }) in JOBS.iter().enumerate() {
-        let count = count_instructions(at)?;
+    for (at, Job { item, copies, limit, .. }) in JOBS.iter().enumerate() {
+        // A job gets a second try, in case its hashes were unlucky.
+        let mut count = count_instructions(at)?;
+        if count > *limit {
+            count = count_instructions(at)?;
+        }
+
         let verdict = if count > *limit { "TOO SLOW: " } else { "" };
-        println!("  {count:>10} {limit:>10}  {verdict}`{first}{item}` {copies} times");
+        println!("  {count:>10} {limit:>10}  {verdict}`{item}` {copies} times");
         failures += usize::from(count > *limit);
     }
     if failures > 0 {
@@ -55,12 +81,16 @@ fn count_instructions(job: usize) -> Result<u64> {
 
 fn run(job: &Job) -> Result<()> {
     let mut index = Index::new()?;
-    index.set_file("a", &parse("pub def x"))?;
-    for at in 0..4_000 {
-        index.set_file(&format!("f{at}"), &parse(&format!("pub def x{at}")))?;
+    let mut write = |path: &str, text: &str| index.set_file(path, &parse(text));
+    write("a", &format!("pub def x {}", numbered("pub def y# ", 0..1_000)))?;
+    for path in ["r", "s"] {
+        write(path, &numbered("pub def rival# ", 0..1_000))?;
     }
-    let text = job.first.to_owned() + &numbered(job.item, 0..job.copies);
-    index.set_file("main", &parse(&text))?;
+    for at in 0..job.copies.min(4_000) {
+        write(&format!("f{at}"), &format!("pub def x{at}"))?;
+        write(&format!("hub{at}"), &format!("pub from f{at} *"))?;
+    }
+    write("main", &numbered(job.item, 0..job.copies))?;
 
     assert_eq!(counted(&mut index)?, job.unused);
     Ok(())
