@@ -53,7 +53,15 @@ fn unused_at_top(project: Project, edit lookups: Lookups, imports: Imports) -> B
 
   outline = imports.outline
   var unused = BitSet()
-  for site in unused_wildcards_at_top(project, edit lookups, outline) { unused.add(site) }
+  if outline.free_name_count > 0 {
+    for one in unused_wildcards_at_top(project, edit lookups, outline) { unused.add(one.site) }
+  } else {
+    // No use gets as far as the wildcards.
+    for site in outline.first_wildcard..outline.site_count {
+      if not outline.is_re_export(site) { unused.add(site) }
+    }
+  }
+
   imports.each_binding(site => {
     if not outline.is_needed_at_top(site) { unused.add(site) }
   })
@@ -61,16 +69,20 @@ fn unused_at_top(project: Project, edit lookups: Lookups, imports: Imports) -> B
   unused
 }
 
-inline fn unused_wildcards_at_top(
+// A wildcard may be asked for every name, so the file that it reads is unpacked just once.
+data UnpackedWildcard { site: Site, start: FileId }
+
+fn unused_wildcards_at_top(
   project: Project,
   edit lookups: Lookups,
   outline: Outline,
-) -> List<Site> {
+) -> List<UnpackedWildcard> {
   proved require lookups.is_for(project)
 
-  var unused = List<Site>()
+  var unused = List<UnpackedWildcard>()
   for site in outline.first_wildcard..outline.site_count {
-    if not outline.is_re_export(site) { unused.push(site) }
+    if outline.is_re_export(site) { continue }
+    unused.push(UnpackedWildcard { site, start: outline.linked_file(site) })
   }
 
   // A name that nobody exports, as most files have, saves a search for one that nothing supplies.
@@ -81,27 +93,15 @@ inline fn unused_wildcards_at_top(
     match project.exporters.candidates(name.hash) {
       :nobody => has_builtin = true
       :one(exporter) => {
-        unused.retain(
-          site => not lookups.is_supplier(project, outline.linked_file(site), exporter, name)
-        )
+        unused.retain(one => not lookups.is_supplier(project, one.start, exporter, name))
       }
-      :rivals => {
-        unused.retain(
-          site => lookups.suppliers(project, outline.linked_file(site), name).is_empty()
-        )
-      }
+      :rivals => unused.retain(one => lookups.suppliers(project, one.start, name).is_empty())
     }
   }
 
-  if outline.free_name_count > 0 {
-    closed = unused.filter(site => not lookups.is_open(project, outline.linked_file(site)))
-    if closed.size < unused.size
-        and (has_builtin or has_unsupplied_name(project, edit lookups, outline)) {
-      unused = closed
-    }
-  }
-
-  unused
+  closed = unused.filter(one => not lookups.is_open(project, one.start))
+  if closed.size == unused.size { return unused }
+  if has_builtin or has_unsupplied_name(project, edit lookups, outline) { closed } else { unused }
 }
 
 // Returns whether some use gets its name from nothing, given that no import is in an inner scope.
