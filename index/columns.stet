@@ -12,6 +12,10 @@ pub inline fn Column.start(self) -> Size { @packed >> 3 }
 pub inline fn Column.width(self) -> Size { @packed & 7 }
 inline fn Column.largest(self) -> u32 { u32.wrap((1 << (8 * @width())) - 1) }
 
+pub inline fn Column.without_first(self, count: u32) -> Column {
+  Column { packed: 8 * (@start() + Int(count) * @width()) + @width() }
+}
+
 // The number at a position, or zero if that's outside the block.
 pub spec fn Column.number(self, block: [u8], at: Int) -> u32 {
   opaque

@@ -415,12 +415,22 @@ pub fn Outline.import_span(self, site: Site) -> Span {
   @span(if @kind(site) == :imported { @source_of(site) } else { site })
 }
 
-// Returns the declarations that are module imports, in order.
-pub inline fn Outline.module_imports(self) -> List<Site> {
+// Returns where the top level's module imports start and end, or none if no scope has any. They're
+// its last declarations.
+pub inline fn Outline.top_module_imports(self) -> (Site, Site)? {
+  if @module_flags.width() == 0 { return none }
+
+  (first, end) = @declarations_in(0)
+  others = Int(end - first).partition_point(at => not @is_import(first + u32(at)))
+  (first + u32(others), end)
+}
+
+// Returns the declarations from `first` on that are module imports, in order.
+pub inline fn Outline.module_imports_from(self, first: Site) -> List<Site> {
   var sites = List<Site>()
-  count = @first_imported - @first_declaration
-  @module_flags.find_all(@block, count, is_module_bit, u32.max_value(), edit sites)
-  for edit site in sites { site += @first_declaration }
+  flags = @module_flags.without_first(first - @first_declaration)
+  flags.find_all(@block, @first_imported - first, is_module_bit, u32.max_value(), edit sites)
+  for edit site in sites { site += first }
   sites
 }
 

@@ -28,6 +28,23 @@ test "a name is free if one of its uses is outside all its bindings" {
   expect names == ["both", "out"]
 }
 
+test "the module imports are found among few or many declarations, at the top level and inside" {
+  (others, top, inner) = (each(0, 1, 70), each(0, 1, 70), each(0, 1, 70))
+  (declarations, module) = ("def x ".repeat(others), "import a as m ")
+  source = "{module.repeat(top)} {declarations} \{ {module.repeat(inner)} {declarations} }"
+  outline = outline_of(source, Hasher())
+  sites = outline.module_imports_from(outline.first_declaration)
+  expect sites.map(site => Int(outline.scope_of(site)))
+    == List.filled(top, 0) + List.filled(inner, 1)
+
+  if outline.top_module_imports() is some((first, end)) {
+    expect List.filled_by(end - first, at => first + u32(at)) == sites[..top]
+    expect outline.module_imports_from(end) == sites[top..]
+  } else {
+    expect sites.is_empty()
+  }
+}
+
 test "an export is found among few or many" {
   (hasher, count) = (each(Hasher(), Hasher.colliding()), each(3, few_exports, few_exports + 1, 200))
   source = List.filled_by(count, at => "pub def x{at}").join(" ") + ` def no { pub def inner }`

@@ -349,7 +349,7 @@ fn Project.put(
   if outline.is_missing() != @outlines[u32(file)].is_missing() { @roster_revision += 1 }
   before = replace(edit @outlines[u32(file)], outline)
   for site in before.first_imported..before.site_count { paths.release(before.linked_file(site)) }
-  for site in before.module_imports() {
+  for site in before.module_imports_from(before.first_declaration) {
     paths.release(before.module_file(site) else panic("a module import has a file"))
   }
 
