@@ -356,17 +356,18 @@ pub inline fn Outline.linked_file(self, site: Site) -> FileId {
   FileId(@link_files.get(@block, @link(site)))
 }
 
-inline fn Outline.link_has(self, site: Site, bit: u32) -> Bool {
-  @link_flags.get(@block, @link(site)) & bit != 0
-}
-
 // Reads a flag of a binding or a wildcard. A declaration has none, unless it's a module import.
 inline fn Outline.import_has(self, site: Site, bit: u32) -> Bool {
-  if site >= @first_imported { return @link_has(site, bit) }
+  if site >= @first_imported {
+    return @link_flags.get(@block, site - @first_imported) & bit != 0
+  }
+
   @module_flags.get(@block, site - @first_declaration) & bit != 0
 }
 
-pub fn Outline.has_alias(self, site: Site) -> Bool { @link_has(site, has_alias_bit) }
+pub fn Outline.has_alias(self, site: Site) -> Bool {
+  @link_flags.get(@block, @link(site)) & has_alias_bit != 0
+}
 
 pub inline fn Outline.is_re_export(self, site: Site) -> Bool {
   claim result == @is_exported_import(site)
