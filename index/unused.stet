@@ -93,15 +93,30 @@ fn unused_wildcards_at_top(
     match project.exporters.candidates(name.hash) {
       :nobody => has_builtin = true
       :one(exporter) => {
-        unused.retain(one => not lookups.is_supplier(project, one.start, exporter, name))
+        drop_suppliers(edit unused, start => lookups.is_supplier(project, start, exporter, name))
       }
-      :rivals => unused.retain(one => lookups.suppliers(project, one.start, name).is_empty())
+      :rivals => {
+        drop_suppliers(edit unused, start => not lookups.suppliers(project, start, name).is_empty())
+      }
     }
   }
 
   closed = unused.filter(one => not lookups.is_open(project, one.start))
   if closed.size == unused.size { return unused }
   if has_builtin or has_unsupplied_name(project, edit lookups, outline) { closed } else { unused }
+}
+
+// `List.retain` is slower here, since it swaps a dropped item past each of those that follow it.
+inline fn drop_suppliers(edit wildcards: List<UnpackedWildcard>, supplies: fn(FileId) -> Bool) {
+  var kept = 0
+  for at in 0..wildcards.size {
+    one = wildcards[at]
+    if supplies(one.start) { continue }
+    wildcards[kept] = one
+    kept += 1
+  }
+
+  wildcards.truncate(kept)
 }
 
 // Returns whether some use gets its name from nothing, given that no import is in an inner scope.
