@@ -252,7 +252,9 @@ of this.
 
 Write `scale` in place of `day` to time huge files and long circles, or `packages` to time large
 packages. Each fails if one of its jobs passes a limit, which is usually 10 or 20 times as long as
-loading took.
+loading took. A third example, `instructions`, catches smaller slowdowns in listing unused imports. It
+counts instructions, so it needs Valgrind, and test/hosts.sh leaves it out on a machine without that
+or AVX2.
 
 | Job | Time |
 |-|-|
@@ -279,7 +281,9 @@ These jobs take quadratic time:
 | Unused imports, if that many named imports are beside or inside as many wildcards of files with wildcard re-exports | 0.15 s | 14 s |
 | Unused imports, if that many wildcards with an ambiguous name each lead through as many named re-exports | 80 ms | 5 s |
 | Unused imports, in a file with that many covered imports whose names another file re-exports | 85 ms | 8 s |
-| Unused imports, in a file with that many wildcards whose names another file re-exports | 50 ms | 5 s |
+| Unused imports, in a file with that many wildcards that uses as many exported names, as generated code does | 3 ms | 0.3 s |
+| The same, if one more wildcard is open, or their files have wildcard re-exports | 20 to 30 ms | 3 s |
+| The same, if another file re-exports the names, or the file has an import in an inner scope | 50 ms | 5 s |
 | Every file's unused imports, if each gets to one huge prelude by way of a different file | 15 ms | 1 to 5 s |
 | Every file's unused imports, if each imports a different name that two files of one huge package export, and one has wildcard re-exports | 80 ms | 9 s |
 | Asking for each module's unused imports while its package loads, if each has a wildcard of the package and a wildcard re-export | 55 ms | 6 s |
