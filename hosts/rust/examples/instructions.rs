@@ -48,15 +48,15 @@ fn main() -> Result<()> {
         return run(&JOBS[job.parse::<usize>()?]);
     }
 
+    // A busy machine doesn't change a count, so the jobs run side by side.
+    let threads: Vec<_> = (0..JOBS.len())
+        .map(|at| std::thread::spawn(move || count_fairly(at).map_err(|error| error.to_string())))
+        .collect();
+
     println!("instructions to list unused imports, and their limits");
     let mut failures = 0;
-    for (at, Job { item, copies, limit, .. }) in JOBS.iter().enumerate() {
-        // A job gets a second try, in case its hashes were unlucky.
-        let mut count = count_instructions(at)?;
-        if count > *limit {
-            count = count_instructions(at)?;
-        }
-
+    for (Job { item, copies, limit, .. }, thread) in JOBS.iter().zip(threads) {
+        let count = thread.join().map_err(|_| "counting panicked")??;
         let verdict = if count > *limit { "TOO SLOW: " } else { "" };
         println!("  {count:>10} {limit:>10}  {verdict}`{item}` {copies} times");
         failures += usize::from(count > *limit);
@@ -65,6 +65,15 @@ fn main() -> Result<()> {
         return Err(format!("{failures} jobs take too many instructions").into());
     }
     Ok(())
+}
+
+/// A job that's over its limit gets a second try, in case its hashes were unlucky.
+fn count_fairly(job: usize) -> Result<u64> {
+    let count = count_instructions(job)?;
+    if count > JOBS[job].limit {
+        return count_instructions(job);
+    }
+    Ok(count)
 }
 
 /// Runs this program again under Valgrind, for one job.
